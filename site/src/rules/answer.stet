@@ -1,0 +1,36 @@
+// What an official said, as the adviser noted it.
+import time { Date }
+import ./question { QuestionId }
+
+// Something that follows from an answer: the office's promise, the client's task, or just a date.
+pub type FollowUpKind = promise | to_do | diary
+
+pub data FollowUp { kind: FollowUpKind, what: Text = "", due: Date? = none }
+
+pub fn FollowUp.is_blank(self) -> Bool { @what.is_blank() and @due is none }
+
+// Everything that's read back together, so that a promise or a date is confirmed with its answer.
+pub data Wording { text: Text = "", follow_ups: List<FollowUp> = [] }
+
+pub fn Wording.is_blank(self) -> Bool {
+  @text.is_blank() and @follow_ups.all(follow_up => follow_up.is_blank())
+}
+
+// `by` is the position among the line's officials of the one who heard the read-back.
+pub type Stage = draft | noted | correcting | confirmed(by: Size)
+
+pub data Answer {
+  key id: Size,
+  question: QuestionId,
+  official: Size,
+  wording: Wording,
+  stage: Stage = :draft,
+  earlier: List<Wording> = [],  // What it said before each correction.
+}
+
+pub fn Answer.is_confirmed(self) -> Bool { @stage is :confirmed(_) }
+
+pub fn Answer.is_being_typed(self) -> Bool { @stage is :draft | :correcting }
+
+// An answer that was typed and then rubbed out before it was saved has nothing to show.
+pub fn Answer.is_empty(self) -> Bool { @wording.is_blank() and @earlier.is_empty() }

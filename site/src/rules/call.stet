@@ -1,0 +1,228 @@
+// The record of a call. Its fields can only be changed here, and the claims below its type hold for
+// every method, so no screen can break them.
+import json { Json }
+import ./answer { Answer, Wording }
+import ./line { Consent, Event, Line }
+import ./question { Question, QuestionId }
+
+pub type Call {
+  pub readonly questions: Map<QuestionId, Question> = Map(),
+  pub readonly next_id: QuestionId = 1,
+  pub readonly line: Line = Line(),
+  pub readonly answers: List<Answer> = [],
+}
+  claim every id, question in @questions { question.id == id and id < @next_id }
+  claim every i, answer in @answers {
+    answer.id == i and @questions.has(answer.question) and answer.official < @line.officials.size
+  }
+  claim every answer in @answers {
+    if answer.stage is :confirmed(by) { by < @line.officials.size }
+  }
+
+  // No answer is ever lost, or moved to another question or another official.
+  claim every pub method {
+    @answers.size >= old @answers.size
+      and every i, was in old @answers { is_kept(was, @answers[i]) }
+  }
+
+  // A question that has an answer keeps its words, and stays as personal as it was.
+  claim every pub method {
+    every answer in old @answers {
+      is_same_question((old @questions).get(answer.question), @questions.get(answer.question))
+    }
+  }
+
+  // A new answer is always the current official's, to a question that wasn't locked.
+  claim every pub method {
+    every i in (old @answers.size)..@answers.size {
+      may_ask(old self, @answers[i].question) and @answers[i].official == @line.officials.size - 1
+    }
+  }
+
+  // While a personal question is locked against someone on the line, its answers can't be reworded.
+  claim every pub method {
+    every i, was in old @answers {
+      if old @line.state == :talking and not may_ask(old self, was.question) {
+        @answers[i].wording == was.wording
+      }
+    }
+  }
+
+  // Nothing but a read-back confirms an answer, and a confirmed answer is word for word what it
+  // was.
+  claim every pub method except [confirm] {
+    every i, answer in @answers {
+      if answer.stage is :confirmed(_) { (old @answers).get(i) == answer }
+    }
+  }
+
+pub Call is Json
+
+// Once an answer has been saved, its words survive any correction.
+spec fn is_kept(was: Answer, now: Answer) -> Bool {
+  now.question == was.question
+    and now.official == was.official
+    and (every wording in was.earlier { now.earlier.has(wording) })
+    and (was.is_being_typed() or now.wording == was.wording)
+    and (was.is_being_typed() or not now.is_being_typed() or now.earlier.has(was.wording))
+}
+
+spec fn is_same_question(was: Question?, now: Question?) -> Bool {
+  now?.text == was?.text and now?.is_personal == was?.is_personal
+}
+
+// The rule of consent, spelled out apart from the code that keeps it.
+pub spec fn may_ask(call: Call, id: QuestionId) -> Bool {
+  question = call.questions.get(id) else return false
+  official = call.line.officials.last() else return false
+  call.line.state == :talking and official.is_introduced and match official.consent {
+    :confirmed => true
+    :refused => not question.is_personal
+    :not_asked => false
+  }
+}
+
+pub fn Call.new() -> Call { Call {} }
+
+pub fn Call.is_unlocked(self, id: QuestionId) -> Bool {
+  claim result == may_ask(self, id)
+
+  question = @questions.get(id) else return false
+  if question.is_personal { @line.has_consent() } else { @line.is_ready() }
+}
+
+pub fn Call.has_notes_on(self, id: QuestionId) -> Bool {
+  @answers.any(answer => answer.question == id)
+}
+
+pub fn Call.add_question(edit self, question: Question) -> QuestionId {
+  id = @next_id
+  @questions[id] = Question { ..question, id }
+  @next_id += 1
+  id
+}
+
+pub fn Call.change_question(edit self, question: Question) {
+  was = @questions.get(question.id) else return
+  @questions[question.id] = if @has_notes_on(question.id) {
+    Question { ..question, text: was.text, is_personal: was.is_personal }
+  } else {
+    question
+  }
+}
+
+pub fn Call.remove_question(edit self, id: QuestionId) {
+  if not @has_notes_on(id) { _ = @questions.swap_remove(id) }
+}
+
+// Whatever happens to the line, even a drop in the middle of a word, every answer stays as it is.
+pub fn Call.apply(edit self, event: Event, now: Moment, department: Str = "") {
+  claim @answers == old @answers
+  claim if event == :new_person {
+    every id: QuestionId { not may_ask(self, id) }
+  }
+
+  @line.apply(event, now, department: department)
+}
+
+pub fn Call.identify(edit self, name: Str, department: Str, reference: Str) {
+  @line.identify(name, department, reference)
+}
+
+pub fn Call.finish_introduction(edit self) { @line.finish_introduction() }
+
+pub fn Call.record_consent(edit self, consent: Consent) { @line.record_consent(consent) }
+
+fn Call.is_from_latest_official(self, answer: Answer) -> Bool {
+  answer.official == @line.officials.size - 1
+}
+
+// The answer that the latest official has begun to give to this question.
+pub fn Call.draft_for(self, id: QuestionId) -> Answer? {
+  @answers.last_where(
+    answer => answer.question == id and answer.stage == :draft and @is_from_latest_official(answer)
+  )
+}
+
+// Takes down what the current official is saying. It's called at every key, so there's no moment
+// at which an answer is on the screen and not in the record.
+pub fn Call.take_down(edit self, id: QuestionId, wording: Wording) {
+  claim if may_ask(old self, id) {
+    any answer in @answers { answer.question == id and answer.wording == wording }
+  }
+
+  // What one official says never replaces what another said.
+  claim every i, was in old @answers {
+    if was.official != @line.officials.size - 1 { @answers[i] == was }
+  }
+
+  if not @is_unlocked(id) { return }
+  if @draft_for(id) is some(draft) {
+    @answers[draft.id].wording = wording
+  } else {
+    official = @line.officials.size - 1
+    @answers.push(Answer { id: @answers.size, question: id, official, wording })
+  }
+}
+
+// The adviser may tidy her notes while nobody is on the line. Once someone is, she may only change
+// what that person said, so that a second opinion can't be typed over the first.
+pub fn Call.may_reword(self, answer: Answer) -> Bool {
+  not answer.is_confirmed()
+    and (@line.state != :talking
+      or (@is_from_latest_official(answer) and @is_unlocked(answer.question)))
+}
+
+pub fn Call.reword(edit self, id: Size, wording: Wording) {
+  claim every i, was in old @answers {
+    if @line.state == :talking and was.official != @line.officials.size - 1 { @answers[i] == was }
+  }
+
+  answer = @answers.get(id) else return
+  if answer.is_being_typed() and @may_reword(answer) { @answers[id].wording = wording }
+}
+
+pub fn Call.save_answer(edit self, id: Size) {
+  answer = @answers.get(id) else return
+  if answer.is_being_typed() and not answer.is_empty() { @answers[id].stage = :noted }
+}
+
+pub fn Call.begin_correction(edit self, id: Size) {
+  answer = @answers.get(id) else return
+  if answer.stage == :correcting or not @may_reword(answer) { return }
+  @answers[id] = Answer { ..answer, stage: :correcting, earlier: answer.earlier + [answer.wording] }
+}
+
+// Whether this answer could be read back right now, and still needs to be. An earlier official's
+// answer can be, which is how one is rescued after a dropped call.
+pub fn Call.awaits_read_back(self, answer: Answer) -> Bool {
+  not answer.is_confirmed() and not answer.wording.is_blank() and @is_unlocked(answer.question)
+}
+
+// Records that the current official agreed with `read_out`, which is what the screen was showing.
+pub fn Call.confirm(edit self, id: Size, read_out: Wording) {
+  claim @answers.size == old @answers.size
+  claim every i, was in old @answers {
+    if i == id and was.wording == read_out and (old self).awaits_read_back(was) {
+      may_ask(old self, was.question)
+        and @answers[i] == Answer { ..was, stage: :confirmed(@line.officials.size - 1) }
+    } else {
+      @answers[i] == was
+    }
+  }
+
+  answer = @answers.get(id) else return
+  if answer.wording == read_out and @awaits_read_back(answer) {
+    @answers[id].stage = :confirmed(@line.officials.size - 1)
+  }
+}
+
+// A slip of the finger can be taken back, until someone else picks up.
+pub fn Call.may_unconfirm(self, answer: Answer) -> Bool {
+  answer.stage is :confirmed(by) and by == @line.officials.size - 1
+}
+
+pub fn Call.unconfirm(edit self, id: Size) {
+  answer = @answers.get(id) else return
+  if @may_unconfirm(answer) { @answers[id].stage = :noted }
+}

@@ -1,0 +1,93 @@
+import json
+
+const personal = 1
+const general = 2
+
+fn saying(text: Str) -> Wording { Wording { text } }
+
+fn Call.meet_someone(edit self, consent: Consent) {
+  @apply(:dial, Moment.epoch())
+  @apply(:new_person, Moment.epoch())
+  @finish_introduction()
+  @record_consent(consent)
+}
+
+fn call_with(consent: Consent) -> Call {
+  var call = Call()
+  _ = call.add_question(Question { text: "Why did it stop?" })
+  _ = call.add_question(Question { text: "Where do forms go?", is_personal: false })
+  call.meet_someone(consent)
+  call
+}
+
+fn Call.texts(self) -> List<Text> { @answers.map(answer => answer.wording.text) }
+
+test "without consent, only a general question takes an answer" {
+  var call = call_with(:refused)
+  call.take_down(personal, saying("A missed form"))
+  call.take_down(general, saying("Freepost"))
+  expect call.texts() == ["Freepost"]
+}
+
+test "a half-typed answer outlasts a drop, and can be finished from memory" {
+  var call = call_with(:confirmed)
+  call.take_down(personal, saying("A mis"))
+  call.apply(:drop, Moment.epoch())
+  expect call.texts() == ["A mis"]
+  call.reword(0, saying("A missed form"))
+  expect call.texts() == ["A missed form"]
+}
+
+test "a second official's answer goes beside the first" {
+  var call = call_with(:confirmed)
+  call.take_down(personal, saying("A missed form"))
+  call.meet_someone(:confirmed)
+  call.reword(0, saying("Typed over"))
+  call.take_down(personal, saying("A sanction"))
+  expect call.texts() == ["A missed form", "A sanction"]
+}
+
+test "a read-back of other words confirms nothing" {
+  var call = call_with(:confirmed)
+  call.take_down(personal, saying("£50"))
+  call.confirm(0, saying("£15"))
+  expect call.answers[0].stage == :draft
+  call.confirm(0, saying("£50"))
+  expect call.answers[0].stage == :confirmed(0)
+}
+
+test "a personal answer can't be read back to someone without consent" {
+  var call = call_with(:confirmed)
+  call.take_down(personal, saying("£50"))
+  call.meet_someone(:refused)
+  call.confirm(0, saying("£50"))
+  expect not call.answers[0].is_confirmed()
+  call.record_consent(:confirmed)
+  call.confirm(0, saying("£50"))
+  expect call.answers[0].stage == :confirmed(1)
+}
+
+test "a correction keeps what was noted first" {
+  var call = call_with(:confirmed)
+  call.take_down(personal, saying("£15"))
+  call.save_answer(0)
+  call.begin_correction(0)
+  call.reword(0, saying("£50"))
+  expect call.texts() == ["£50"] and call.answers[0].earlier == [saying("£15")]
+}
+
+test "an answered question can't be removed, reworded or made general" {
+  var call = call_with(:confirmed)
+  call.take_down(personal, saying("A missed form"))
+  call.remove_question(personal)
+  call.change_question(Question { id: personal, is_personal: false, department: "Debt" })
+  expected = Question { id: personal, text: "Why did it stop?", department: "Debt" }
+  expect call.questions.get(personal) == expected
+}
+
+test "a call reads back from JSON as it was saved" {
+  var call = call_with(:confirmed)
+  call.take_down(personal, saying("£50"))
+  call.confirm(0, saying("£50"))
+  expect json.try_decode<Call>(json.encode(call)) == call
+}
