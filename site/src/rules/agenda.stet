@@ -1,0 +1,103 @@
+// Which question comes next, and how the rest are grouped.
+import ./call { Call, may_ask }
+import ./question { Question, QuestionId, is_same_name }
+
+// The questions that are waiting for one department.
+pub data Group { key department: Text, questions: List<Question> }
+
+pub data Agenda {
+  is_short_of_time: Bool,
+  here: List<Question>,  // These are for the department on the line, or for anyone.
+  elsewhere: List<Group>,
+  skipped: List<Question>,
+  answered: List<Question>,
+}
+
+// A draft doesn't count, since it may have been cut off.
+pub fn is_answered(call: Call, id: QuestionId) -> Bool {
+  call.answers.any(
+    answer => answer.question == id and answer.stage != :draft and not answer.wording.is_blank()
+  )
+}
+
+// The adviser's own order stands until time is short.
+pub fn by_urgency(questions: [Question], is_short_of_time: Bool) -> List<Question> {
+  claim is_permutation(result, questions)
+  claim if not is_short_of_time { result == questions }
+  claim if is_short_of_time { has_essentials_first(result) }
+
+  if not is_short_of_time { return copy questions }
+  questions.sorted_by(question => if question.is_essential { 0 } else { 1 })
+}
+
+spec fn has_essentials_first(questions: [Question]) -> Bool {
+  every later in 0..questions.size {
+    every earlier in 0..later {
+      questions[earlier].is_essential or not questions[later].is_essential
+    }
+  }
+}
+
+// The departments that these questions name, each once, in the order that they first come up.
+pub fn departments_of(questions: [Question]) -> List<Text> {
+  var names = List<Text>()
+  for question in questions {
+    is_new = not names.any(name => is_same_name(name, question.department))
+    if is_new and not question.department.is_empty() { names.push(question.department) }
+  }
+
+  names
+}
+
+fn by_department(questions: [Question]) -> List<Group> {
+  departments_of(questions).map(department => Group {
+    department,
+    questions: questions.filter(question => question.is_for(department)),
+  })
+}
+
+pub fn Agenda.new(
+  call: Call,
+  questions: [Question],
+  department: Str,
+  skipped: [QuestionId],
+  is_short_of_time: Bool,
+) -> Agenda {
+  claim result.is_short_of_time == is_short_of_time
+  claim if is_short_of_time { has_essentials_first(result.here) }
+
+  unanswered = questions.filter(question => not is_answered(call, question.id))
+  waiting = unanswered.filter(question => not skipped.has(question.id))
+  here = waiting.filter(question => question.is_for(department))
+  elsewhere = waiting.filter(question => not question.is_for(department))
+  Agenda {
+    is_short_of_time,
+    here: by_urgency(here, is_short_of_time),
+    elsewhere: by_department(by_urgency(elsewhere, is_short_of_time)),
+    skipped: unanswered.filter(question => skipped.has(question.id)),
+    answered: questions.filter(question => is_answered(call, question.id)),
+  }
+}
+
+pub fn Group.has_essentials(self) -> Bool { @questions.any(question => question.is_essential) }
+
+// The department to be put through to now, because time is short and it has essential questions.
+pub fn Agenda.urgent_transfer(self) -> Group? {
+  if @is_short_of_time { @elsewhere.first_where(group => group.has_essentials()) } else { none }
+}
+
+// When time is short, a transfer for an essential question comes before any optional one here.
+pub fn Agenda.next(self, call: Call) -> Question? {
+  claim if result is some(next) { may_ask(call, next.id) and @here.has(next) }
+  claim if result is none and @urgent_transfer() is none {
+    every question in @here { not may_ask(call, question.id) }
+  }
+
+  // No optional question is offered ahead of an essential one that could be asked instead.
+  claim if has_essentials_first(@here) and result?.is_essential != true {
+    every question in @here { not (question.is_essential and may_ask(call, question.id)) }
+  }
+
+  first = try @here.first_where(question => call.is_unlocked(question.id))
+  if first.is_essential or @urgent_transfer() is none { first } else { none }
+}
