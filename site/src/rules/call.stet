@@ -59,7 +59,7 @@ pub type Call {
 pub Call is Json
 
 // Once an answer has been saved, its words survive any correction.
-spec fn is_kept(was: Answer, now: Answer) -> Bool {
+pub spec fn is_kept(was: Answer, now: Answer) -> Bool {
   now.question == was.question
     and now.official == was.official
     and (every wording in was.earlier { now.earlier.has(wording) })

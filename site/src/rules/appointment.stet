@@ -1,0 +1,233 @@
+// One client's appointment: the details, the call, the clock, and the adviser's place in it.
+import json { Json }
+import ./agenda { Agenda }
+import ./answer { Answer, Wording }
+import ./call { Call, is_kept }
+import ./line { Consent, Event }
+import ./question { Fact, Question, QuestionId, is_same_name }
+import ./timer { Minutes, Pace, Timer }
+
+pub data Details {
+  client: Text = "",
+  adviser: Text = "",
+  venue: Text = "",
+  office: Text = "",
+  phone: Text = "",
+}
+
+pub type Place = between_questions | question(QuestionId) | read_back
+
+// Everything that the adviser can do to the call.
+pub type Step =
+  | save_question(Question)
+  | remove_question(QuestionId)
+  | dial(minutes_left: Minutes)
+  | extend(Minutes)
+  | line(Event)
+  | transfer(department: Text)
+  | identify(name: Text, department: Text, reference: Text)
+  | finish_introduction
+  | record_consent(Consent)
+  | go_to(Place)
+  | skip(QuestionId)
+  | redirect(QuestionId, department: Text)
+  | take_down(QuestionId, Wording)
+  | reword(Size, Wording)
+  | save_answer(Size)
+  | begin_correction(Size)
+  | confirm(Size, read_out: Wording)
+  | unconfirm(Size)
+
+pub type Appointment {
+  pub readonly id: Text,
+  pub readonly created: Moment,
+  pub details: Details,
+  pub facts: List<Fact>,
+  pub order: List<QuestionId> = [],  // A question that isn't listed goes last.
+  pub readonly call: Call = Call(),
+  pub readonly timer: Timer? = none,
+  pub readonly place: Place = :between_questions,
+  pub readonly skipped: List<QuestionId> = [],  // These were put off with the current official.
+  pub readonly heading_for: Text = "",          // The department that a transfer was asked for.
+}
+  // No step loses an answer.
+  claim every pub method {
+    @call.answers.size >= old @call.answers.size
+      and every i, was in old @call.answers { is_kept(was, @call.answers[i]) }
+  }
+
+pub Appointment is Json
+
+pub fn Appointment.new(id: Str, created: Moment, details: Details, facts: [Fact]) -> Appointment {
+  Appointment { id, created, details, facts }
+}
+
+pub fn Appointment.questions(self) -> List<Question> {
+  claim is_permutation(result, @call.questions.values())
+
+  @call.questions.values().sorted_by(it => (@order.find(it.id) else @order.size, it.id))
+}
+
+pub fn Appointment.departments(self) -> List<Text> { agenda.departments_of(@questions()) }
+
+// The department that the adviser is speaking to, or expects to be next.
+pub fn Appointment.department(self) -> Text {
+  if @call.line.state is :talking | :on_hold {
+    @call.line.officials.last()?.department else ""
+  } else {
+    @heading_for
+  }
+}
+
+pub fn Appointment.pace(self, now: Moment) -> Pace {
+  running = @timer else return :steady
+  unanswered = @call.questions.count((id, _) => not agenda.is_answered(@call, id))
+  timer.pace(running.left(now), unanswered)
+}
+
+pub fn Appointment.agenda(self, now: Moment) -> Agenda {
+  Agenda(@call, @questions(), @department(), @skipped, @pace(now) != :steady)
+}
+
+pub fn Appointment.current_question(self) -> Question? {
+  if @place is :question(id) { @call.questions.get(id) } else { none }
+}
+
+pub fn Appointment.to_read_back(self) -> List<Answer> {
+  @call.answers.filter(answer => @call.awaits_read_back(answer))
+}
+
+pub fn Appointment.unconfirmed_count(self) -> Size {
+  @call.answers.count(answer => not answer.is_confirmed() and not answer.wording.is_blank())
+}
+
+pub fn Appointment.take_step(edit self, step: Step, now: Moment) {
+  // While there's something to read back, she can hang up only from the read-back.
+  claim if @call.line.state == :ended and old @call.line.state == :talking {
+    old @place == :read_back or (old self).to_read_back().is_empty()
+  }
+
+  claim if step is :line(_) | :transfer(_) { @call.answers == old @call.answers }
+
+  match step {
+    :save_question(question) => @save_question(question)
+    :remove_question(id) => @call.remove_question(id)
+    :dial(minutes_left) => @dial(minutes_left, now)
+    :extend(minutes) => if edit @timer is some(running) { running.extend(1m * minutes, now) }
+    :line(event) => @change_line(event, now)
+    :transfer(department) => {
+      @change_line(:transfer, now)
+      @heading_for = department
+    }
+    :identify(name, department, reference) => @call.identify(name, department, reference)
+    :finish_introduction => @call.finish_introduction()
+    :record_consent(consent) => @record_consent(consent, now)
+    :go_to(place) => @go_to(place)
+    :skip(id) => {
+      @skipped.push(id)
+      @leave(id)
+    }
+    :redirect(id, department) => @redirect(id, department)
+    :take_down(id, wording) => @call.take_down(id, wording)
+    :reword(id, wording) => @call.reword(id, wording)
+    :save_answer(id) => @save_answer(id)
+    :begin_correction(id) => @call.begin_correction(id)
+    :confirm(id, read_out) => @call.confirm(id, read_out)
+    :unconfirm(id) => @call.unconfirm(id)
+  }
+
+  @find_place(now)
+}
+
+// Only a step moves her place. If the clock did, an answer could land under the wrong question.
+fn Appointment.find_place(edit self, now: Moment) {
+  if not @call.line.is_ready() or @place == :read_back { return }
+  if @place is :question(id) and @call.is_unlocked(id) { return }
+  next = @agenda(now).next(@call)
+  @place = if next is some(question) { :question(question.id) } else { :between_questions }
+}
+
+fn Appointment.go_to(edit self, place: Place) {
+  if not @call.line.is_ready() { return }
+  if place is :question(id) {
+    if not @call.is_unlocked(id) { return }
+    @skipped.retain(other => other != id)
+  }
+
+  @place = place
+}
+
+fn Appointment.leave(edit self, id: QuestionId) {
+  if @place == :question(id) { @place = :between_questions }
+}
+
+fn Appointment.dial(edit self, minutes_left: Minutes, now: Moment) {
+  if @call.line.state is not :not_dialled | :ended { return }
+  @timer = Timer { from: now, until: now + 1m * minutes_left }
+  @change_line(:dial, now)
+}
+
+fn Appointment.change_line(edit self, event: Event, now: Moment) {
+  if event == :hang_up and @place != :read_back and not @to_read_back().is_empty() {
+    @place = :read_back
+    return
+  }
+
+  @call.apply(event, now, department: @heading_for)
+  @heading_for = ""
+  if event == :new_person { @skipped.clear() }
+
+  // A read-back that a dropped line interrupts is taken up again with the next official.
+  if @place == :read_back and event is :transfer | :hang_up { @place = :between_questions }
+}
+
+// After a new official's consent step, she picks up where she was if that's still worth asking.
+fn Appointment.record_consent(edit self, consent: Consent, now: Moment) {
+  was_ready = @call.line.is_ready()
+  @call.record_consent(consent)
+  question = @current_question() else return
+  plan = @agenda(now)
+  can_wait = plan.is_short_of_time and not question.is_essential
+  if not was_ready and (can_wait or not plan.here.has(question)) { @place = :between_questions }
+}
+
+fn Appointment.redirect(edit self, id: QuestionId, department: Str) {
+  question = @call.questions.get(id) else return
+  @save_question(Question { ..question, department })
+  @leave(id)
+}
+
+fn Appointment.save_answer(edit self, id: Size) {
+  answer = copy (@call.answers.get(id) else return)
+  @call.save_answer(id)
+  if answer.stage == :draft and not answer.is_empty() { @leave(answer.question) }
+}
+
+// A department or a fact that's already known keeps its first spelling.
+fn Appointment.save_question(edit self, question: Question) {
+  others = @questions().filter(other => other.id != question.id)
+  department = known_spelling(question.department, agenda.departments_of(others))
+  var facts = List<Text>()
+  for typed in question.facts {
+    label = @add_fact(typed)
+    if not facts.has(label) { facts.push(label) }
+  }
+
+  tidied = Question { ..question, text: question.text.trim(), department, facts }
+  if @call.questions.has(question.id) {
+    @call.change_question(tidied)
+  } else {
+    _ = @call.add_question(tidied)
+  }
+}
+
+// Adds the fact unless it's there already, and returns its label.
+pub fn Appointment.add_fact(edit self, typed: Str) -> Text {
+  label = known_spelling(typed, @facts.map(fact => fact.label))
+  if not @facts.any(fact => fact.label == label) { @facts.push(Fact { label }) }
+  label
+}
+
+fn known_spelling(typed: Str, known: [Text]) -> Text {
+  known.first_where(name => is_same_name(name, typed)) else typed.trim()
+}

@@ -1,0 +1,79 @@
+import ./example
+
+fn at(minutes: Int) -> Moment { Moment.epoch() + 1m * minutes }
+
+fn Appointment.take_steps(edit self, minute: Int, steps: [Step]) {
+  for step in steps { @take_step(step, at(minute)) }
+}
+
+fn Appointment.meet(edit self, minute: Int, department: Str) {
+  @take_steps(minute, [:line(:new_person), :identify("Dev", department, "")])
+  @take_steps(minute, [:finish_introduction, :record_consent(:confirmed)])
+}
+
+// The practice call, with Claims on the line and the first question answered.
+fn under_way() -> Appointment {
+  var it = example.practice("test", at(0))
+  it.take_step(:dial(30), at(0))
+  it.meet(1, "Claims")
+  it.take_steps(2, [:take_down(1, Wording { text: "A missed form" }), :save_answer(0)])
+  it
+}
+
+test "her place is kept through a hold, and through a drop" {
+  var it = under_way()
+  it.take_steps(3, [:go_to(:question(3)), :line(:hold), :line(:same_person)])
+  expect it.place == :question(3)
+  it.take_steps(4, [:line(:drop), :line(:dial)])
+  it.meet(5, "Claims")
+  expect it.place == :question(3)
+}
+
+test "after a long wait, she starts with what's essential" {
+  var it = under_way()
+  expect it.place == :question(2)
+  it.take_steps(4, [:line(:drop), :line(:dial)])
+  it.meet(22, "Claims")
+  expect it.place == :question(4)
+}
+
+test "running short of time doesn't swap the question that she's asking" {
+  var it = under_way()
+  it.take_step(:take_down(2, Wording { text: "Yes" }), at(25))
+  expect it.place == :question(2)
+  it.take_step(:save_answer(1), at(25))
+  expect it.place == :question(4)
+}
+
+test "a skipped question comes round again with the next official" {
+  var it = under_way()
+  it.take_steps(3, [:skip(2), :skip(3), :skip(4)])
+  expect it.place == :between_questions
+  it.meet(4, "Claims")
+  expect it.place == :question(2)
+}
+
+test "hanging up leads to the read-back first" {
+  var it = under_way()
+  it.take_step(:line(:hang_up), at(3))
+  expect it.place == :read_back and it.call.line.state == :talking
+  it.take_step(:line(:hang_up), at(3))
+  expect it.call.line.state == :ended
+}
+
+test "a department or a fact keeps one spelling" {
+  var it = example.practice("test", at(0))
+  question = Question { text: " Why? ", department: "DEBT ", facts: ["postcode", "Rent", "rent"] }
+  it.take_step(:save_question(question), at(0))
+  tidied = Question { id: 7, text: "Why?", department: "Debt", facts: ["Postcode", "Rent"] }
+  expect it.questions().last() == tidied
+  expect it.facts.size == 6
+}
+
+test "whatever she does, her place is never a locked question" (steps: List<Step>) {
+  var it = under_way()
+  for minute, step in steps {
+    it.take_step(step, at(minute))
+    if it.call.line.is_ready() and it.place is :question(id) { expect it.call.is_unlocked(id) }
+  }
+}
