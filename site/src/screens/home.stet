@@ -1,0 +1,125 @@
+// The first screen: what the page is for, and the appointments so far.
+import icons { Icon }
+import locale
+import router
+import widgets/dialog
+import ../desk
+import ../rules/appointment { Appointment }
+import ./frame { Frame, TopBar }
+
+view Home() at "/" in Frame {
+  <title>"Hold the Line"</title>
+  <TopBar/>
+  <main class="home">
+    <section class="welcome">
+      <div class="pitch">
+        <p class="eyebrow">"For advisers who ring benefits offices"</p>
+        <h1>"Half an hour. "<br/>"Most of it on hold. "<br/>"Make the rest count."</h1>
+        <p class="lead">
+          "Hold the Line keeps your place through queues, transfers and dropped calls, and sends "
+          "your client home with the answers in writing."
+        </p>
+        <div class="row">
+          <button class="primary large" on.click={open(desk.add_empty())}>
+            <Icon name={icons.plus}/>"New appointment"
+          </button>
+          <button class="large" on.click={open(desk.add_practice())}>"Try a practice call"</button>
+        </div>
+      </div>
+      <HowItGoes/>
+    </section>
+    if not desk.newest_first.is_empty() {
+      <section class="panel">
+        <h2>"Appointments"</h2>
+        <ul class="list" tabindex="-1">
+          for appointment in desk.newest_first key appointment.id {
+            <Row appointment={appointment}/>
+          }
+        </ul>
+      </section>
+    }
+    if desk.unreadable_count > 0 {
+      <p class="alert warning">
+        "{desk.unreadable_count.with_noun("saved appointment", "saved appointments")} couldn’t be read."
+      </p>
+    }
+    <p class="muted privacy">
+      <Icon name={icons.shield_check}/>
+      "Everything stays in this browser. On a shared computer, erase each appointment once its sheet is printed."
+    </p>
+  </main>
+}
+
+fn open(id: Str) { router.push("/appointments/{id}/prepare") }
+
+view HowItGoes() {
+  <ol class="panel bare how">
+    <li>
+      <Icon name={icons.list_checks}/>
+      <h2>"Prepare"</h2>
+      <p>"List the questions, who can answer each, and the facts to have ready."</p>
+    </li>
+    <li>
+      <Icon name={icons.phone_call}/>
+      <h2>"Call"</h2>
+      <p>
+        "Each new official gets the introduction and consent. Essentials go first as time runs out."
+      </p>
+    </li>
+    <li>
+      <Icon name={icons.file_text}/>
+      <h2>"Take home"</h2>
+      <p>"Read the answers back, then print a plain sheet of answers, promises and dates."</p>
+    </li>
+  </ol>
+}
+
+view Row(appointment: Appointment) {
+  live name = if appointment.details.client.is_blank() {
+    "Unnamed client"
+  } else {
+    appointment.details.client
+  }
+
+  action ask_to_erase() {
+    skip if running
+
+    detail = "Its questions, answers and take-home sheet will be gone for good."
+    if await dialog.confirm(
+      "Erase {@name}’s appointment?",
+      detail: detail,
+      accept: "Erase",
+      is_destructive: true,
+    ) {
+      desk.erase(appointment.id)
+    }
+  }
+
+  <li>
+    <div>
+      <a href={where_left_off(appointment)}>{@name}</a>
+      <small>
+        "{locale.date_time(appointment.created)} · "
+        {appointment.call.questions.size.with_noun("question", "questions")}
+      </small>
+    </div>
+    <span class="row">
+      match appointment.call.line.state {
+        :not_dialled => <span class="badge">"Preparing"</span>
+        :ended => <span class="badge success">"Sheet ready"</span>
+        else => <span class="badge warning">"Call under way"</span>
+      }
+      <button class="ghost icon" aria-label="Erase {@name}" on.click={ask_to_erase()}>
+        <Icon name={icons.trash_2}/>
+      </button>
+    </span>
+  </li>
+}
+
+fn where_left_off(appointment: Appointment) -> Href {
+  match appointment.call.line.state {
+    :not_dialled => "/appointments/{appointment.id}/prepare"
+    :ended => "/appointments/{appointment.id}/sheet"
+    else => "/appointments/{appointment.id}/call"
+  }
+}

@@ -1,0 +1,25 @@
+import test_tabs { css, open_tab }
+
+with test_tabs
+
+test "an appointment is kept until the adviser agrees to erase it" {
+  tab = open_tab("/")
+  expect not tab.is_visible("Appointments")
+  tab.click("Try a practice call")
+  tab.visit("/")
+  expect tab.is_visible("Appointments") and tab.has_text(css(".list"), "· 6 questions")
+  tab.click("Erase Maureen Okafor")
+  tab.click("Cancel")
+  expect tab.texts(css(".list a")) == ["Maureen Okafor"]
+  tab.click("Erase Maureen Okafor")
+  tab.click("Erase")
+  tab.reload()
+  expect not tab.is_visible("Appointments")
+}
+
+test "a saved appointment that can't be read is reported" {
+  tab = open_tab("/")
+  tab.store_file("appointments/damaged", "\{".bytes)
+  tab.reload()
+  expect tab.is_visible("1 saved appointment couldn’t be read.")
+}
