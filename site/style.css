@@ -34,7 +34,7 @@ main {
   box-shadow: 0 1px 2px rgb(60 45 20 / 6%);
 }
 
-.panel > *, .panel hgroup > * { margin: 0 }
+.panel > :not(dialog), .panel hgroup > * { margin: 0 }
 .panel h2 { font-size: 1.4rem }
 
 .eyebrow {
@@ -48,3 +48,5 @@ main {
 
 button.large, .button.large { min-height: 2.9rem; padding-inline: 1.2rem; font-size: 1.02rem }
 button.large { height: auto; white-space: normal }
+
+dialog:not(.confirm) { width: 34rem }

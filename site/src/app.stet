@@ -2,6 +2,7 @@ import widgets/dialog
 import ./desk
 import ./screens/frame { Frame, NotFound }
 import ./screens/home
+import ./screens/prepare
 
 // An appointment is erased only after the adviser has said yes.
 claim before desk.erase(_) { dialog.confirm returned true }

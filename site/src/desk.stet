@@ -3,6 +3,7 @@ import page
 import storage
 import ./rules/appointment { Appointment, Details, Step }
 import ./rules/example
+import ./rules/question { Fact, Question, QuestionId }
 
 live saved = storage.records<Appointment>("appointments")
 
@@ -26,3 +27,34 @@ fn add(appointment: Appointment) -> Text {
 }
 
 pub fn erase(id: Str) { @saved.remove(id) }
+
+pub fn take_step(id: Str, step: Step) {
+  now = Clock.now()
+  @saved.change(id, it => it.take_step(step, now))
+}
+
+pub fn change_details(id: Str, change: fn(edit Details)) {
+  @saved.change(id, it => change(edit it.details))
+}
+
+pub fn reorder(id: Str, order: [QuestionId]) { @saved.change(id, it => it.order = copy order) }
+
+// A removed question comes back under a new id, in the position that it had before.
+pub fn restore_question(before: Appointment, question: Question) {
+  new_id = find(before.id)?.call.next_id else return
+  take_step(before.id, :save_question(question))
+  reorder(before.id, before.questions()
+    .map(it => if it.id == question.id { new_id } else { it.id }))
+}
+
+pub fn add_fact(id: Str, label: Str) { @saved.change(id, it => _ = it.add_fact(label)) }
+
+pub fn change_fact(id: Str, label: Str, change: fn(edit Fact)) {
+  @saved.change(id, it => {
+    if edit it.facts.first_where(fact => fact.label == label) is some(fact) { change(edit fact) }
+  })
+}
+
+pub fn remove_fact(id: Str, label: Str) {
+  @saved.change(id, it => it.facts.retain(fact => fact.label != label))
+}

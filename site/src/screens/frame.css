@@ -20,6 +20,39 @@
 
 .name img { width: 1.8rem }
 
+nav { display: flex; gap: 0.15rem }
+
+nav a {
+  display: flex;
+  gap: 0.45rem;
+  align-items: center;
+  padding: 0.4rem 0.8rem 0.4rem 0.45rem;
+  border-radius: 2rem;
+  color: var(--muted-foreground);
+  font-weight: 600;
+  text-decoration: none;
+  white-space: nowrap;
+}
+
+nav a:hover { background: var(--muted) }
+nav a[aria-current] { background: var(--selected); color: var(--primary-text) }
+
+.step {
+  width: 1.4rem;
+  border-radius: 50%;
+  background: var(--secondary);
+  font-size: 0.8rem;
+  line-height: 1.4rem;
+  text-align: center;
+}
+
+[aria-current] .step { background: var(--primary); color: var(--primary-foreground) }
+.client { margin-inline-start: auto; color: var(--muted-foreground) }
+
+@media (max-width: 26rem) {
+  nav { font-size: 0.88rem }
+}
+
 @media print {
   .top-bar { display: none }
 }
