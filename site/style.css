@@ -50,3 +50,6 @@ button.large, .button.large { min-height: 2.9rem; padding-inline: 1.2rem; font-s
 button.large { height: auto; white-space: normal }
 
 dialog:not(.confirm) { width: 34rem }
+
+.panel > .eyebrow + h2 { margin-top: -0.85rem }
+.panel hgroup .eyebrow { margin-bottom: 0.15rem }

@@ -1,5 +1,6 @@
 import widgets/dialog
 import ./desk
+import ./screens/call/screen
 import ./screens/frame { Frame, NotFound }
 import ./screens/home
 import ./screens/prepare

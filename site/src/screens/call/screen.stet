@@ -1,0 +1,38 @@
+// The call. What's in the middle follows from the saved appointment, so a reload keeps her place.
+import /site/src/rules/appointment { Appointment }
+import ../frame { AppointmentScreen, Frame }
+import ./greeting { ConsentStep, Introduction }
+import ./line_bar { LineBar }
+import ./waiting { Dial, Dropped, Waiting }
+
+view CallScreen(id: Text) at "/appointments/{id}/call" in Frame {
+  <AppointmentScreen id={id} section={:call}>
+    view content(appointment) {
+      <title>"Call · Hold the Line"</title>
+      <main class="call">
+        <h1 class="sr-only">"The call"</h1>
+        <div class="console"><LineBar appointment={appointment}/></div>
+        <div class="stage" tabindex="-1"><Stage appointment={appointment}/></div>
+      </main>
+    }
+  </AppointmentScreen>
+}
+
+view Stage(appointment: Appointment) {
+  match appointment.call.line.state {
+    :not_dialled | :ended => <Dial appointment={appointment}/>
+    :queueing | :transferring | :on_hold => <Waiting appointment={appointment}/>
+    :dropped => <Dropped appointment={appointment}/>
+    :talking => <Conversation key={appointment.call.line.officials.size} appointment={appointment}/>
+  }
+}
+
+view Conversation(appointment: Appointment) {
+  official = appointment.call.line.official() else return
+
+  if not official.is_introduced {
+    <Introduction appointment={appointment} official={official}/>
+  } else if official.consent == :not_asked {
+    <ConsentStep appointment={appointment}/>
+  }
+}

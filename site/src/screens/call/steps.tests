@@ -1,0 +1,41 @@
+// What an adviser does over and over, for the page tests to share.
+import test_tabs { BrowserTab, css, open_tab }
+
+pub fn dial_practice_call() -> BrowserTab {
+  tab = open_tab("/")
+  tab.click("Try a practice call")
+  tab.click("Go to the call")
+  tab.click("I’ve dialled")
+  tab
+}
+
+pub fn introduce(tab: BrowserTab, name: Str, department: Str) {
+  tab.type("Their name", name)
+  tab.click(department)
+  tab.click("Next: consent")
+}
+
+pub fn give_consent(tab: BrowserTab) {
+  tab.click("Permission was given, and this official accepted it")
+  tab.click("Unlock personal questions")
+}
+
+pub fn meet(tab: BrowserTab, name: Str, department: Str) {
+  tab.click("Someone has answered")
+  introduce(tab, name, department)
+  give_consent(tab)
+}
+
+// The practice call, with Dev in Claims on the line and consent confirmed.
+pub fn talking_to_dev() -> BrowserTab {
+  tab = dial_practice_call()
+  meet(tab, "Dev", "Claims")
+  tab
+}
+
+pub fn drop_and_redial(tab: BrowserTab) {
+  tab.click("Line dropped")
+  tab.click("I’ve redialled")
+}
+
+pub fn line_status(tab: BrowserTab) -> Text { tab.texts(css(".who")).join("") }

@@ -1,0 +1,33 @@
+// Asks where the call is going, so that the questions can be regrouped during the wait.
+import widgets/dialog
+import /site/src/desk
+import /site/src/rules/appointment { Appointment, Step }
+import /site/src/rules/question { is_same_name }
+
+pub view TransferDialog(appointment: Appointment, on.close) {
+  live others =
+    appointment.departments().filter(name => not is_same_name(name, appointment.department()))
+
+  fn choose(step: Step) {
+    desk.take_step(appointment.id, step)
+    on.close()
+  }
+
+  <dialog.Dialog aria-label="Transfer" on.close={on.close()}>
+    <h2>"Where are they putting you through to?"</h2>
+    <div class="stack">
+      <div class="row">
+        for department in @others {
+          <button class="large" on.click={choose(:transfer(department))}>{department}</button>
+        }
+        <button class="large" on.click={choose(:transfer(""))}>"Not sure"</button>
+      </div>
+      <footer class="row">
+        <button class="ghost" on.click={choose(:line(:new_person))}>
+          "Someone new is already on"
+        </button>
+        <button class="ghost end" on.click={on.close()}>"Cancel"</button>
+      </footer>
+    </div>
+  </dialog.Dialog>
+}
