@@ -3,7 +3,11 @@ import time { Date }
 import ./question { QuestionId }
 
 // Something that follows from an answer: the office's promise, the client's task, or just a date.
-pub type FollowUpKind = promise | to_do | diary
+pub table FollowUpKind | label: Str {
+  promise              | "They promised"
+  to_do                | "To do"
+  diary                | "Date to note"
+}
 
 pub data FollowUp { kind: FollowUpKind, what: Text = "", due: Date? = none }
 
@@ -34,3 +38,15 @@ pub fn Answer.is_being_typed(self) -> Bool { @stage is :draft | :correcting }
 
 // An answer that was typed and then rubbed out before it was saved has nothing to show.
 pub fn Answer.is_empty(self) -> Bool { @wording.is_blank() and @earlier.is_empty() }
+
+// The page can't tell a contradiction from an addition, so any difference in wording counts.
+pub fn differ(answers: [Answer]) -> Bool {
+  claim result == any one in answers {
+    any other in answers {
+      not one.wording.is_blank() and not other.wording.is_blank() and one.wording != other.wording
+    }
+  }
+
+  first = answers.first_where(answer => not answer.wording.is_blank()) else return false
+  answers.any(answer => not answer.wording.is_blank() and answer.wording != first.wording)
+}

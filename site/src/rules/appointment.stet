@@ -79,6 +79,10 @@ pub fn Appointment.department(self) -> Text {
   }
 }
 
+pub fn Appointment.departments_elsewhere(self) -> List<Text> {
+  @departments().filter(name => not is_same_name(name, @department()))
+}
+
 pub fn Appointment.pace(self, now: Moment) -> Pace {
   running = @timer else return :steady
   unanswered = @call.questions.count((id, _) => not agenda.is_answered(@call, id))

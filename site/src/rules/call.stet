@@ -95,6 +95,10 @@ pub fn Call.has_notes_on(self, id: QuestionId) -> Bool {
   @answers.any(answer => answer.question == id)
 }
 
+pub fn Call.answers_to(self, id: QuestionId) -> List<Answer> {
+  @answers.filter(answer => answer.question == id and not answer.is_empty())
+}
+
 pub fn Call.add_question(edit self, question: Question) -> QuestionId {
   id = @next_id
   @questions[id] = Question { ..question, id }

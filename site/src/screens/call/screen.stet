@@ -1,6 +1,8 @@
 // The call. What's in the middle follows from the saved appointment, so a reload keeps her place.
 import /site/src/rules/appointment { Appointment }
+import ./answers { UnfinishedNotes }
 import ../frame { AppointmentScreen, Frame }
+import ./asking { Asking }
 import ./greeting { ConsentStep, Introduction }
 import ./line_bar { LineBar }
 import ./waiting { Dial, Dropped, Waiting }
@@ -25,6 +27,7 @@ view Stage(appointment: Appointment) {
     :dropped => <Dropped appointment={appointment}/>
     :talking => <Conversation key={appointment.call.line.officials.size} appointment={appointment}/>
   }
+  if appointment.call.line.state != :talking { <UnfinishedNotes appointment={appointment}/> }
 }
 
 view Conversation(appointment: Appointment) {
@@ -34,5 +37,7 @@ view Conversation(appointment: Appointment) {
     <Introduction appointment={appointment} official={official}/>
   } else if official.consent == :not_asked {
     <ConsentStep appointment={appointment}/>
+  } else if appointment.current_question() is some(question) {
+    <Asking key={question.id} appointment={appointment} question={question}/>
   }
 }

@@ -39,3 +39,10 @@ pub fn drop_and_redial(tab: BrowserTab) {
 }
 
 pub fn line_status(tab: BrowserTab) -> Text { tab.texts(css(".who")).join("") }
+
+pub fn answer(tab: BrowserTab, text: Str) {
+  tab.type("What they said", text)
+  tab.click("Save answer")
+}
+
+pub fn current_question(tab: BrowserTab) -> Text { tab.texts(css(".asking h2")).join("") }

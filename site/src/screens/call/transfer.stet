@@ -2,12 +2,8 @@
 import widgets/dialog
 import /site/src/desk
 import /site/src/rules/appointment { Appointment, Step }
-import /site/src/rules/question { is_same_name }
 
 pub view TransferDialog(appointment: Appointment, on.close) {
-  live others =
-    appointment.departments().filter(name => not is_same_name(name, appointment.department()))
-
   fn choose(step: Step) {
     desk.take_step(appointment.id, step)
     on.close()
@@ -17,7 +13,7 @@ pub view TransferDialog(appointment: Appointment, on.close) {
     <h2>"Where are they putting you through to?"</h2>
     <div class="stack">
       <div class="row">
-        for department in @others {
+        for department in appointment.departments_elsewhere() {
           <button class="large" on.click={choose(:transfer(department))}>{department}</button>
         }
         <button class="large" on.click={choose(:transfer(""))}>"Not sure"</button>

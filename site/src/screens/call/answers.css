@@ -1,0 +1,21 @@
+.answer {
+  display: grid;
+  grid-template-columns: minmax(0, 1fr);
+  gap: 0.35rem;
+  padding: 0.75rem 1rem;
+  border: 1px solid var(--border);
+  border-radius: var(--radius);
+}
+
+.answer.confirmed { border-color: var(--success-mark); background: var(--success-soft) }
+.answer p { margin: 0 }
+.answer .row:empty { display: none }
+
+.source {
+  display: flex;
+  flex-wrap: wrap;
+  gap: 0.25rem 0.5rem;
+  justify-content: space-between;
+  color: var(--muted-foreground);
+  font-size: 0.88rem;
+}

@@ -1,0 +1,88 @@
+// Answers that have already been noted.
+import icons { Icon }
+import /site/src/desk
+import /site/src/rules/answer { Answer }
+import /site/src/rules/appointment { Appointment, Step }
+import /site/src/rules/script
+import ../wording { WordingLines }
+import ./wording_form { WordingForm }
+
+// `children` are more buttons, which show unless the answer is being corrected.
+pub view AnswerCard(appointment: Appointment, answer: Answer, children: view()) {
+  live may_reword = appointment.call.may_reword(answer)
+
+  <div class="answer" class.confirmed={answer.is_confirmed()}>
+    <p class="source">
+      <span>"{script.title_of(appointment.call.line, answer.official)} said"</span>
+      match answer.stage {
+        :confirmed(_) => <span class="badge success"><Icon name={icons.check}/>"Confirmed"</span>
+        :noted => <span class="badge">"Not read back"</span>
+        :draft | :correcting => <span class="badge warning">"Unfinished note"</span>
+      }
+    </p>
+    if answer.stage == :correcting and @may_reword {
+      <AnswerEditor
+        appointment={appointment}
+        answer={answer}
+        label="The corrected answer"
+        takes_focus={true}
+      />
+    } else {
+      <WordingLines wording={answer.wording}/>
+      if answer.wording.is_blank() { <p class="muted">"Crossed out."</p> }
+      <div class="row">
+        children()
+        if @may_reword {
+          <button
+            class="ghost"
+            on.click={desk.take_step(appointment.id, :begin_correction(answer.id))}
+          >
+            <Icon name={icons.pencil}/>"Correct it"
+          </button>
+        }
+      </div>
+    }
+  </div>
+}
+
+view AnswerEditor(appointment: Appointment, answer: Answer, label: Str, takes_focus: Bool) {
+  fn take_step(step: Step) { desk.take_step(appointment.id, step) }
+
+  <WordingForm
+    label={label}
+    wording={answer.wording}
+    takes_focus={takes_focus}
+    on.change={take_step(:reword(answer.id, value))}
+    on.save={take_step(:save_answer(answer.id))}
+  >
+    <button disabled={answer.is_empty()}>
+      if answer.wording.is_blank() and not answer.is_empty() { "Cross it out" } else { "Save note" }
+    </button>
+  </WordingForm>
+}
+
+// While nobody is on the line, she can finish from memory whatever was interrupted.
+pub view UnfinishedNotes(appointment: Appointment) {
+  for answer in appointment.call.answers if answer.is_being_typed() {
+    <UnfinishedNote appointment={appointment} answer={answer}/>
+  }
+}
+
+view UnfinishedNote(appointment: Appointment, answer: Answer) {
+  // A note that she clears in order to retype it has to stay on the screen.
+  var is_touched = false
+
+  if answer.is_empty() and not @is_touched { return }
+  <section class="panel unfinished" on.input={@is_touched = true}>
+    <p class="eyebrow">
+      "Finish your note of what {script.name_of(appointment.call.line, answer.official)} said"
+    </p>
+    <h2>{appointment.call.questions.get(answer.question)?.text else ""}</h2>
+    <AnswerEditor
+      appointment={appointment}
+      answer={answer}
+      label="Your note so far"
+      takes_focus={false}
+    />
+  </section>
+}

@@ -1,0 +1,88 @@
+import test_tabs { css, open_tab }
+import ./steps {
+  answer, current_question, dial_practice_call, drop_and_redial, introduce, meet, talking_to_dev,
+}
+
+with test_tabs
+
+test "questions come one after another, each with its own facts and an empty box" {
+  tab = talking_to_dev()
+  expect current_question(tab) == "Why did the payments stop?"
+  expect tab.texts(css(".asking dd")) == ["18 December", "£393.45 on 28 November"]
+  expect tab.is_disabled("Save answer")
+  tab.type("What they said", "A missed form")
+  tab.press("ctrl+enter")
+  expect current_question(tab) == "Is the new address on the claim?"
+  expect tab.value("What they said") == "" and tab.is_focused("What they said")
+}
+
+test "without consent, she's led only to the general question" {
+  tab = dial_practice_call()
+  tab.click("Someone has answered")
+  introduce(tab, "Dev", "Claims")
+  tab.click("Go on without consent")
+  expect current_question(tab) == "Where should a fit note be sent?"
+  answer(tab, "By post")
+  expect not tab.is_visible("What they said")
+}
+
+test "withdrawing consent locks the question that she was on" {
+  tab = talking_to_dev()
+  tab.click("Consent confirmed")
+  tab.click("Go on without consent")
+  expect current_question(tab) == "Where should a fit note be sent?"
+}
+
+test "a half-typed answer outlasts a hold and a reload" {
+  tab = talking_to_dev()
+  tab.type("What they said", "A mis")
+  tab.click("Add: They promised")
+  tab.type("They promised", "to post it")
+  tab.type("They promised: date", "2027-03-05")
+  tab.click("On hold")
+  tab.reload()
+  tab.click("Dev is back")
+  expect tab.value("What they said") == "A mis" and tab.value("They promised") == "to post it"
+  expect tab.value("They promised: date") == "2027-03-05"
+}
+
+test "an answer that a drop cut off can be cleared and retyped from memory" {
+  tab = talking_to_dev()
+  tab.type("What they said", "A mis")
+  tab.click("Line dropped")
+  expect tab.value("Your note so far") == "A mis"
+  tab.type("Your note so far", "")
+  tab.type("Your note so far", "A missed form")
+  tab.click("Save note")
+  expect not tab.is_visible("Your note so far")
+}
+
+test "the next official is asked the question that was cut off, and can't overwrite the note" {
+  tab = talking_to_dev()
+  tab.type("What they said", "A mis")
+  drop_and_redial(tab)
+  meet(tab, "Pat", "Claims")
+  expect current_question(tab) == "Why did the payments stop?"
+  expect tab.texts(css(".answer .words")) == ["A mis"] and tab.value("What they said") == ""
+  expect not tab.is_visible("Correct it")
+}
+
+test "removing one follow-up leaves the other as it was" {
+  tab = talking_to_dev()
+  tab.click("Add: They promised")
+  tab.type("They promised: date", "2027-03-05")
+  tab.click("Add: To do")
+  tab.type("To do", "sign it")
+  tab.press("enter")
+  tab.click("Remove: They promised")
+  expect tab.value("To do") == "sign it" and tab.value("To do: date") == ""
+}
+
+test "a second tab carries on from the first" {
+  tab = talking_to_dev()
+  other = open_tab(tab.address())
+  tab.type("What they said", "A missed form")
+  expect other.value("What they said") == "A missed form"
+  other.click("Line dropped")
+  expect tab.value("Your note so far") == "A missed form"
+}

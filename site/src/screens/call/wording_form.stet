@@ -1,0 +1,87 @@
+// Where an answer is typed. It has no copy of its own, since each key goes straight to the record.
+import icons { Icon }
+import /site/src/rules/answer { FollowUp, FollowUpKind, Wording }
+
+table hint_for(kind: FollowUpKind) -> Str {
+  :promise => "to post a new form"
+  :to_do   => "send in the fit note"
+  :diary   => "next payment"
+}
+
+pub view WordingForm(
+  label: Str,
+  wording: Wording,
+  takes_focus: Bool = true,
+  on.change: Wording,
+  on.save,
+  children: view(),
+) {
+  fn change_follow_ups(change: fn(edit List<FollowUp>)) {
+    var changed = wording
+    change(edit changed.follow_ups)
+    on.change(changed)
+  }
+
+  <form on.submit={on.save()} on.keydown.enter={if event.ctrl or event.meta { on.save() }}>
+    <label>
+      {label}
+      <textarea
+        autofocus={takes_focus}
+        value={wording.text}
+        on.input={on.change(Wording { ..wording, text: value })}
+      ></textarea>
+    </label>
+    for i, follow_up in wording.follow_ups key i {
+      <FollowUpFields
+        follow_up={follow_up}
+        takes_focus={takes_focus and follow_up.is_blank()}
+        on.change={change_follow_ups(all => all[i] = value)}
+        on.remove={change_follow_ups(all => _ = all.remove(i))}
+      />
+    }
+    <div class="row" style.--gap="0.35rem">
+      for kind in FollowUpKind.all {
+        <button
+          type="button"
+          class="small"
+          aria-label="Add: {kind.label}"
+          on.click={change_follow_ups(all => all.push(FollowUp { kind }))}
+        >
+          <Icon name={icons.plus}/>{kind.label}
+        </button>
+      }
+    </div>
+    <div class="row">children()</div>
+  </form>
+}
+
+view FollowUpFields(follow_up: FollowUp, takes_focus: Bool, on.change: FollowUp, on.remove) {
+  live label = follow_up.kind.label
+
+  // Enter in one of these fields would otherwise save the answer and move on.
+  <div class="follow-up" on.keydown.enter={if event.in_text_field { event.prevent_default() }}>
+    <label>
+      {@label}
+      <input
+        autofocus={takes_focus}
+        autocomplete="off"
+        placeholder={hint_for(follow_up.kind)}
+        value={follow_up.what}
+        on.input={on.change(FollowUp { ..follow_up, what: value })}
+      />
+    </label>
+    <label>
+      if follow_up.kind == :diary { "On" } else { "By" }
+      <input
+        type="date"
+        aria-label="{@label}: date"
+        max="9999-12-31"
+        value={follow_up.due}
+        on.change={on.change(FollowUp { ..follow_up, due: value })}
+      />
+    </label>
+    <button type="button" class="ghost icon" aria-label="Remove: {@label}" on.click={on.remove()}>
+      <Icon name={icons.x}/>
+    </button>
+  </div>
+}
