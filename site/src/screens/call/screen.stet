@@ -1,7 +1,11 @@
 // The call. What's in the middle follows from the saved appointment, so a reload keeps her place.
+import /site/src/rules/agenda { Agenda }
 import /site/src/rules/appointment { Appointment }
 import ./answers { UnfinishedNotes }
 import ../frame { AppointmentScreen, Frame }
+import ./agenda_list { AgendaList }
+import ./next_move { NextMove }
+import ./now
 import ./asking { Asking }
 import ./greeting { ConsentStep, Introduction }
 import ./line_bar { LineBar }
@@ -9,28 +13,37 @@ import ./waiting { Dial, Dropped, Waiting }
 
 view CallScreen(id: Text) at "/appointments/{id}/call" in Frame {
   <AppointmentScreen id={id} section={:call}>
-    view content(appointment) {
-      <title>"Call · Hold the Line"</title>
-      <main class="call">
-        <h1 class="sr-only">"The call"</h1>
-        <div class="console"><LineBar appointment={appointment}/></div>
-        <div class="stage" tabindex="-1"><Stage appointment={appointment}/></div>
-      </main>
-    }
+    view content(appointment) { <Call appointment={appointment}/> }
   </AppointmentScreen>
 }
 
-view Stage(appointment: Appointment) {
+view Call(appointment: Appointment) {
+  live agenda = appointment.agenda(now.moment)
+
+  <title>"Call · Hold the Line"</title>
+  <main class="call">
+    <h1 class="sr-only">"The call"</h1>
+    <div class="console"><LineBar appointment={appointment}/></div>
+    <div class="stage" tabindex="-1"><Stage appointment={appointment} agenda={@agenda}/></div>
+    <aside class="stack"><AgendaList appointment={appointment} agenda={@agenda}/></aside>
+  </main>
+}
+
+view Stage(appointment: Appointment, agenda: Agenda) {
   match appointment.call.line.state {
     :not_dialled | :ended => <Dial appointment={appointment}/>
     :queueing | :transferring | :on_hold => <Waiting appointment={appointment}/>
     :dropped => <Dropped appointment={appointment}/>
-    :talking => <Conversation key={appointment.call.line.officials.size} appointment={appointment}/>
+    :talking => <Conversation
+      key={appointment.call.line.officials.size}
+      appointment={appointment}
+      agenda={agenda}
+    />
   }
   if appointment.call.line.state != :talking { <UnfinishedNotes appointment={appointment}/> }
 }
 
-view Conversation(appointment: Appointment) {
+view Conversation(appointment: Appointment, agenda: Agenda) {
   official = appointment.call.line.official() else return
 
   if not official.is_introduced {
@@ -39,5 +52,7 @@ view Conversation(appointment: Appointment) {
     <ConsentStep appointment={appointment}/>
   } else if appointment.current_question() is some(question) {
     <Asking key={question.id} appointment={appointment} question={question}/>
+  } else {
+    <NextMove appointment={appointment} agenda={agenda}/>
   }
 }

@@ -46,3 +46,5 @@ pub fn answer(tab: BrowserTab, text: Str) {
 }
 
 pub fn current_question(tab: BrowserTab) -> Text { tab.texts(css(".asking h2")).join("") }
+
+pub fn pick(tab: BrowserTab, question: Str) { tab.click(css(".agenda .text", text: question)) }

@@ -1,0 +1,88 @@
+import test_tabs { BrowserTab, css }
+import ./steps {
+  answer, current_question, dial_practice_call, introduce, meet, pick, talking_to_dev,
+}
+
+with test_tabs
+
+// The headings and the questions under them, from top to bottom.
+fn listed(tab: BrowserTab) -> List<Text> { tab.texts(css(".agenda h2, .agenda .text")) }
+
+test "the questions are regrouped for the department that she's transferred to" {
+  tab = talking_to_dev()
+  answer(tab, "A missed form")
+  tab.click("Skip for now")
+  expect listed(tab) == [
+    "For Claims",
+    "Where should a fit note be sent?",
+    "What is the deadline for challenging the decision?",
+    "Waiting for Debt",
+    "Can the monthly deductions be lowered?",
+    "Waiting for Payments",
+    "When will the missed money be paid?",
+    "Skipped for now",
+    "Is the new address on the claim?",
+    "Answered",
+    "Why did the payments stop?",
+  ]
+  tab.click("Transfer")
+  tab.click("Payments")
+  meet(tab, "Pat", "Payments")
+  expect listed(tab) == [
+    "For Payments",
+    "Where should a fit note be sent?",
+    "When will the missed money be paid?",
+    "Waiting for Claims",
+    "Is the new address on the claim?",
+    "What is the deadline for challenging the decision?",
+    "Waiting for Debt",
+    "Can the monthly deductions be lowered?",
+    "Answered",
+    "Why did the payments stop?",
+  ]
+}
+
+test "a personal question can't be picked from the list until there's consent" {
+  tab = dial_practice_call()
+  expect tab.count(css(".item:disabled")) == 6
+  tab.click("Someone has answered")
+  introduce(tab, "Dev", "Claims")
+  tab.click("Go on without consent")
+  expect tab.texts(css(".item:enabled .text")) == ["Where should a fit note be sent?"]
+  expect tab.count(css("[aria-label='Locked until consent']")) == 5
+  tab.click("Skip for now")
+  expect tab.is_visible("3 personal questions are still locked.")
+}
+
+test "a question that belongs elsewhere is moved there, and she's led to ask for a transfer" {
+  tab = dial_practice_call()
+  meet(tab, "Dev", "Debt")
+  tab.click("Skip for now")
+  tab.click("Wrong department")
+  tab.click("Ask Claims")
+  expect tab.texts(css("blockquote"))
+    == ["Could you put us through to Claims, please? We have 4 questions for them."]
+}
+
+test "a question that comes up during the call can be added and asked" {
+  tab = talking_to_dev()
+  tab.type("What they said", "A missed")
+  tab.click("Add a question")
+  tab.type("Question", "Which form?")
+  tab.click("Save question")
+  pick(tab, "Which form?")
+  expect current_question(tab) == "Which form?" and tab.value("What they said") == ""
+  pick(tab, "Why did the payments stop?")
+  expect tab.value("What they said") == "A missed"
+}
+
+test "the order that she dragged the questions into is the order of the call" {
+  tab = dial_practice_call()
+  tab.click("Prepare")
+  tab.press_in("Move Why did the payments stop?", "space")
+  tab.press("down")
+  tab.press("space")
+  tab.click("Go to the call")
+  meet(tab, "Dev", "Claims")
+  expect current_question(tab) == "Is the new address on the claim?"
+}
