@@ -89,8 +89,8 @@ pub fn Appointment.pace(self, now: Moment) -> Pace {
   timer.pace(running.left(now), unanswered)
 }
 
-pub fn Appointment.agenda(self, now: Moment) -> Agenda {
-  Agenda(@call, @questions(), @department(), @skipped, @pace(now) != :steady)
+pub fn Appointment.agenda(self, pace: Pace) -> Agenda {
+  Agenda(@call, @questions(), @department(), @skipped, pace != :steady)
 }
 
 pub fn Appointment.current_question(self) -> Question? {
@@ -147,7 +147,7 @@ pub fn Appointment.take_step(edit self, step: Step, now: Moment) {
 fn Appointment.find_place(edit self, now: Moment) {
   if not @call.line.is_ready() or @place == :read_back { return }
   if @place is :question(id) and @call.is_unlocked(id) { return }
-  next = @agenda(now).next(@call)
+  next = @agenda(@pace(now)).next(@call)
   @place = if next is some(question) { :question(question.id) } else { :between_questions }
 }
 
@@ -190,7 +190,7 @@ fn Appointment.record_consent(edit self, consent: Consent, now: Moment) {
   was_ready = @call.line.is_ready()
   @call.record_consent(consent)
   question = @current_question() else return
-  plan = @agenda(now)
+  plan = @agenda(@pace(now))
   can_wait = plan.is_short_of_time and not question.is_essential
   if not was_ready and (can_wait or not plan.here.has(question)) { @place = :between_questions }
 }

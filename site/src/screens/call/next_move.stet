@@ -24,6 +24,11 @@ pub view NextMove(appointment: Appointment, agenda: Agenda) {
       <p class="eyebrow">"Next"</p>
       <h2>"That’s all you can ask here"</h2>
     }
+    if agenda.here.size > @locked {
+      <p class="muted">
+        "Time is short, so the optional questions here can wait. To ask one anyway, pick it from the list."
+      </p>
+    }
     if @locked > 0 {
       <div class="alert warning row">
         <span>

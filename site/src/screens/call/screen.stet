@@ -7,9 +7,10 @@ import ./agenda_list { AgendaList }
 import ./next_move { NextMove }
 import ./now
 import ./asking { Asking }
+import ./clock { ClockBar, Hurry, time_left }
 import ./greeting { ConsentStep, Introduction }
-import ./line_bar { LineBar }
-import ./waiting { Dial, Dropped, Waiting }
+import ./line_bar { LineBar, describe }
+import ./waiting { Dial, Dropped, Meanwhile, Waiting }
 
 view CallScreen(id: Text) at "/appointments/{id}/call" in Frame {
   <AppointmentScreen id={id} section={:call}>
@@ -18,15 +19,28 @@ view CallScreen(id: Text) at "/appointments/{id}/call" in Frame {
 }
 
 view Call(appointment: Appointment) {
-  live agenda = appointment.agenda(now.moment)
+  live pace = appointment.pace(now.moment)
+  live agenda = appointment.agenda(@pace)
 
-  <title>"Call · Hold the Line"</title>
+  <title>{title_for(appointment, now.moment)}</title>
   <main class="call">
     <h1 class="sr-only">"The call"</h1>
-    <div class="console"><LineBar appointment={appointment}/></div>
+    <div class="console">
+      <LineBar appointment={appointment}/>
+      if appointment.timer is some(timer) { <ClockBar appointment={appointment} running={timer}/> }
+    </div>
     <div class="stage" tabindex="-1"><Stage appointment={appointment} agenda={@agenda}/></div>
     <aside class="stack"><AgendaList appointment={appointment} agenda={@agenda}/></aside>
   </main>
+}
+
+// The browser's tab shows the time, for when she has gone to another during a hold.
+fn title_for(appointment: Appointment, at: Moment) -> Text {
+  if appointment.timer is some(timer) and appointment.call.line.state != :ended {
+    "{time_left(timer, at)} · {describe(appointment.call.line)}"
+  } else {
+    "Call · Hold the Line"
+  }
 }
 
 view Stage(appointment: Appointment, agenda: Agenda) {
@@ -40,7 +54,10 @@ view Stage(appointment: Appointment, agenda: Agenda) {
       agenda={agenda}
     />
   }
-  if appointment.call.line.state != :talking { <UnfinishedNotes appointment={appointment}/> }
+  if appointment.call.line.state != :talking {
+    <UnfinishedNotes appointment={appointment}/>
+    <Meanwhile appointment={appointment}/>
+  }
 }
 
 view Conversation(appointment: Appointment, agenda: Agenda) {
@@ -51,6 +68,7 @@ view Conversation(appointment: Appointment, agenda: Agenda) {
   } else if official.consent == :not_asked {
     <ConsentStep appointment={appointment}/>
   } else if appointment.current_question() is some(question) {
+    <Hurry appointment={appointment} agenda={agenda}/>
     <Asking key={question.id} appointment={appointment} question={question}/>
   } else {
     <NextMove appointment={appointment} agenda={agenda}/>

@@ -1,10 +1,11 @@
 // What an adviser does over and over, for the page tests to share.
 import test_tabs { BrowserTab, css, open_tab }
 
-pub fn dial_practice_call() -> BrowserTab {
+pub fn dial_practice_call(minutes: Int = 30) -> BrowserTab {
   tab = open_tab("/")
   tab.click("Try a practice call")
   tab.click("Go to the call")
+  tab.type("Minutes left in the appointment", "{minutes}")
   tab.click("I’ve dialled")
   tab
 }
@@ -27,8 +28,8 @@ pub fn meet(tab: BrowserTab, name: Str, department: Str) {
 }
 
 // The practice call, with Dev in Claims on the line and consent confirmed.
-pub fn talking_to_dev() -> BrowserTab {
-  tab = dial_practice_call()
+pub fn talking_to_dev(minutes: Int = 30) -> BrowserTab {
+  tab = dial_practice_call(minutes)
   meet(tab, "Dev", "Claims")
   tab
 }

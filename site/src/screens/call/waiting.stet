@@ -4,12 +4,20 @@ import /site/src/desk
 import /site/src/rules/appointment { Appointment }
 import /site/src/rules/line { Event }
 import /site/src/rules/script
-import /site/src/rules/timer { Minutes }
+import /site/src/rules/timer { Minutes, digits }
+import ./facts { FactCards }
+import ./now
 
 const usual_minutes = 30
 
+// A second call in the same appointment has only the time that the first one left.
+fn minutes_to_offer(appointment: Appointment, at: Moment) -> Minutes {
+  running = appointment.timer else return usual_minutes
+  Minutes.of(running.left(at).seconds().ceil_div(60)) else usual_minutes
+}
+
 pub view Dial(appointment: Appointment) {
-  var minutes: Minutes? = usual_minutes
+  var minutes: Minutes? = minutes_to_offer(appointment, Clock.now())
   live has_ended = appointment.call.line.state == :ended
 
   <section class="panel">
@@ -51,6 +59,9 @@ pub view Waiting(appointment: Appointment) {
         "Waiting for {appointment.heading_for}"
       }
     </p>
+    if @phone.history.last() is some(spell) {
+      <p class="figure" role="timer">{digits(max(0s, now.moment - spell.from))}</p>
+    }
     if @phone.state == :on_hold {
       name = script.name_of(@phone, @phone.officials.size - 1)
       <h2>"Who comes back on the line?"</h2>
@@ -83,5 +94,30 @@ pub view Dropped(appointment: Appointment) {
         <Icon name={icons.phone}/>"I’ve redialled"
       </button>
     </div>
+  </section>
+}
+
+// A wait is the time to find her place and get the facts together.
+pub view Meanwhile(appointment: Appointment) {
+  live missing = appointment.facts.filter(fact => fact.value.is_blank()).map(fact => fact.label)
+  live place = appointment.current_question()
+  live has_any = not appointment.facts.is_empty() or @place is not none
+
+  if appointment.call.line.state == :ended or not @has_any { return }
+  <section class="panel meanwhile">
+    if @place is some(question) and appointment.call.line.state != :transferring {
+      <p>"You had got to: "<strong>{question.text}</strong></p>
+    }
+    <p class="eyebrow">"Have these ready"</p>
+    <FactCards
+      heading="All the facts"
+      facts={appointment.facts.filter(fact => not fact.value.is_blank())}
+    />
+    if not @missing.is_empty() {
+      <p class="alert warning row">
+        <span>"Still to find: {@missing.join(", ")}."</span>
+        <a class="end" href="/appointments/{appointment.id}/prepare">"Fill them in"</a>
+      </p>
+    }
   </section>
 }

@@ -1,0 +1,109 @@
+// How much of the appointment is left, and where the rest of it went.
+import icons { Icon }
+import /site/src/desk
+import /site/src/rules/agenda { Agenda }
+import /site/src/rules/appointment { Appointment }
+import /site/src/rules/line { Line }
+import /site/src/rules/timer { Pace, Stretch, Timer, digits, read_back_time, time_spent }
+import ./line_bar { tone_of }
+import ./now
+
+// The picture stands still once the call has ended.
+pub fn shown_moment(line: Line, present: Moment) -> Moment {
+  latest = line.history.last() else return present
+  if line.state == :ended { latest.from } else { max(present, latest.from) }
+}
+
+pub fn time_left(timer: Timer, at: Moment) -> Text {
+  left = timer.left(at)
+  "{digits(left)} {if left < 0s { "over" } else { "left" }}"
+}
+
+table advice(pace: Pace) -> Str {
+  :steady       => "On time"
+  :short        => "Time is short: essentials first"
+  :last_minutes => "Time to read back"
+}
+
+pub view ClockBar(appointment: Appointment, running: Timer) {
+  live at = shown_moment(appointment.call.line, now.moment)
+  live stretches = running.stretches(appointment.call.line.history, @at)
+  live pace = appointment.pace(@at)
+  live is_live = appointment.call.line.state != :ended
+
+  <div class="clock {@pace.name}">
+    <p class="left" role="timer">{time_left(running, @at)}</p>
+    <Timeline running={running} stretches={@stretches} at={@at}/>
+    <p class="legend">
+      <span class="key talking">"Talking {digits(time_spent(@stretches, [:talking]))}"</span>
+      <span class="key waiting">
+        "Waiting {digits(time_spent(@stretches, [:queueing, :on_hold, :transferring]))}"
+      </span>
+      if @is_live {
+        <strong class="pace" role="status">{advice(@pace)}</strong>
+      }
+    </p>
+    if @is_live {
+      <button
+        class="small"
+        aria-label="Add 5 minutes"
+        on.click={desk.take_step(appointment.id, :extend(5))}
+      >
+        "+5 min"
+      </button>
+    }
+  </div>
+}
+
+view Timeline(running: Timer, stretches: [Stretch], at: Moment) {
+  live whole = max(1s, max(running.until, at) - running.from)
+
+  <div class="timeline" aria-hidden="true">
+    for i, stretch in stretches key i {
+      <div
+        class={tone_of(stretch.state)}
+        style.width="{percent(stretch.until - stretch.from, @whole)}%"
+      ></div>
+    }
+    <span
+      class="reserve"
+      title="Kept for the read-back"
+      style.left="{percent(running.until - read_back_time - running.from, @whole)}%"
+    ></span>
+  </div>
+}
+
+fn percent(part: Duration, whole: Duration) -> F64 {
+  (max(0s, part).float_seconds() * 10_000.0 / whole.float_seconds()).round() / 100.0
+}
+
+// The clock never takes a question away from her, so this offers the switch instead.
+pub view Hurry(appointment: Appointment, agenda: Agenda) {
+  live is_pressed =
+    agenda.is_short_of_time and appointment.current_question()?.is_essential == false
+
+  fn move_on() { desk.take_step(appointment.id, :go_to(:between_questions)) }
+
+  if not @is_pressed { return }
+  if agenda.next(appointment.call) is some(next) and next.is_essential {
+    <Nudge
+      text="Time is short, and this is essential: {next.text}"
+      button="Ask it now"
+      on.click={move_on()}
+    />
+  } else if agenda.urgent_transfer() is some(group) {
+    <Nudge
+      text="Time is short, and {group.department} has an essential question."
+      button="Ask for a transfer"
+      on.click={move_on()}
+    />
+  }
+}
+
+view Nudge(text: Str, button: Str, on.click) {
+  <div class="nudge" role="alert">
+    <Icon name={icons.alarm_clock}/>
+    <span>{text}</span>
+    <button on.click={on.click()}>{button}</button>
+  </div>
+}

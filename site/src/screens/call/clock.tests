@@ -1,0 +1,60 @@
+import test_tabs { BrowserTab, css, wait }
+import ./steps { answer, current_question, dial_practice_call, meet, talking_to_dev }
+
+with test_tabs
+
+fn figures(tab: BrowserTab) -> List<Text> { tab.texts(css(".left, .key, .pace")) }
+
+test "the clock and its picture add up the waiting and the talking" {
+  tab = dial_practice_call()
+  wait(6m)
+  expect tab.texts(css(".figure")) == ["6:00"]
+  meet(tab, "Dev", "Claims")
+  wait(3m)
+  tab.click("On hold")
+  wait(90s)
+  tab.reload()
+  expect figures(tab) == ["19:30 left", "Talking 3:00", "Waiting 7:30", "On time"]
+  expect tab.texts(css(".figure")) == ["1:30"]
+  expect tab.title() == "19:30 left · On hold for Dev in Claims"
+  widths = [1, 2, 3].map(n => tab.attribute(css(".timeline > :nth-child({n})"), "style") else "")
+  expect widths == ["width: 20%;", "width: 10%;", "width: 5%;"]
+  expect tab.count(css(".timeline .waiting")) == 2
+}
+
+test "an overrun is shown, and more time can be added" {
+  tab = dial_practice_call(minutes: 1)
+  wait(3m)
+  expect figures(tab) == ["2:00 over", "Talking 0:00", "Waiting 3:00", "Time to read back"]
+  tab.click("Add 5 minutes")
+  expect figures(tab).first() == "5:00 left"
+}
+
+test "when time gets short, an essential question is offered without losing what she's typing" {
+  tab = talking_to_dev(minutes: 16)
+  answer(tab, "A missed form")
+  tab.type("What they said", "Yes, since")
+  expect not tab.is_visible("Ask it now")
+  wait(4m)  // Five questions and a read-back need 13 minutes, and now there are 12.
+  expect current_question(tab) == "Is the new address on the claim?"
+  expect tab.texts(css(".agenda .text")).first()
+    == "What is the deadline for challenging the decision?"
+  tab.click("Ask it now")
+  expect current_question(tab) == "What is the deadline for challenging the decision?"
+  expect tab.is_visible("Note started")
+
+  // The optional questions for Claims now give way to the essential one for Payments.
+  wait(2m)
+  answer(tab, "One month")
+  expect tab.is_visible("Ask to be put through to Payments")
+}
+
+test "while she waits, she sees her place and any fact that's missing" {
+  tab = talking_to_dev()
+  tab.click("On hold")
+  expect tab.texts(css(".meanwhile strong")) == ["Why did the payments stop?"]
+  tab.click("Prepare")
+  tab.type("Postcode", "")
+  tab.click("Go to the call")
+  expect tab.is_visible("Still to find: Postcode.")
+}
