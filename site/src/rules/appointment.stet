@@ -83,10 +83,13 @@ pub fn Appointment.departments_elsewhere(self) -> List<Text> {
   @departments().filter(name => not is_same_name(name, @department()))
 }
 
+pub fn Appointment.unanswered_count(self) -> Size {
+  @call.questions.count((id, _) => not agenda.is_answered(@call, id))
+}
+
 pub fn Appointment.pace(self, now: Moment) -> Pace {
   running = @timer else return :steady
-  unanswered = @call.questions.count((id, _) => not agenda.is_answered(@call, id))
-  timer.pace(running.left(now), unanswered)
+  timer.pace(running.left(now), @unanswered_count())
 }
 
 pub fn Appointment.agenda(self, pace: Pace) -> Agenda {
@@ -99,6 +102,10 @@ pub fn Appointment.current_question(self) -> Question? {
 
 pub fn Appointment.to_read_back(self) -> List<Answer> {
   @call.answers.filter(answer => @call.awaits_read_back(answer))
+}
+
+pub fn Appointment.needs_read_back_prompt(self) -> Bool {
+  @place != :read_back and not @to_read_back().is_empty()
 }
 
 pub fn Appointment.unconfirmed_count(self) -> Size {
@@ -172,7 +179,7 @@ fn Appointment.dial(edit self, minutes_left: Minutes, now: Moment) {
 }
 
 fn Appointment.change_line(edit self, event: Event, now: Moment) {
-  if event == :hang_up and @place != :read_back and not @to_read_back().is_empty() {
+  if event == :hang_up and @needs_read_back_prompt() {
     @place = :read_back
     return
   }

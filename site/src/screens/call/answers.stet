@@ -11,7 +11,7 @@ import ./wording_form { WordingForm }
 pub view AnswerCard(appointment: Appointment, answer: Answer, children: view()) {
   live may_reword = appointment.call.may_reword(answer)
 
-  <div class="answer" class.confirmed={answer.is_confirmed()}>
+  <li class="answer" class.confirmed={answer.is_confirmed()}>
     <p class="source">
       <span>"{script.title_of(appointment.call.line, answer.official)} said"</span>
       match answer.stage {
@@ -42,7 +42,7 @@ pub view AnswerCard(appointment: Appointment, answer: Answer, children: view()) 
         }
       </div>
     }
-  </div>
+  </li>
 }
 
 view AnswerEditor(appointment: Appointment, answer: Answer, label: Str, takes_focus: Bool) {

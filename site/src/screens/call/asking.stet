@@ -27,8 +27,10 @@ pub view Asking(appointment: Appointment, question: Question) {
       heading="Facts for this question"
       facts={appointment.facts.filter(fact => question.facts.has(fact.label))}
     />
-    for answer in @given { <AnswerCard appointment={appointment} answer={answer}/> }
     if not @given.is_empty() {
+      <ul class="bare stack" style.--gap="0.5rem">
+        for answer in @given { <AnswerCard appointment={appointment} answer={answer}/> }
+      </ul>
       <p class="muted">
         "If you’re told something different, note it below. Both answers are kept."
       </p>

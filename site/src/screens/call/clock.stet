@@ -2,7 +2,7 @@
 import icons { Icon }
 import /site/src/desk
 import /site/src/rules/agenda { Agenda }
-import /site/src/rules/appointment { Appointment }
+import /site/src/rules/appointment { Appointment, Place }
 import /site/src/rules/line { Line }
 import /site/src/rules/timer { Pace, Stretch, Timer, digits, read_back_time, time_spent }
 import ./line_bar { tone_of }
@@ -82,20 +82,29 @@ pub view Hurry(appointment: Appointment, agenda: Agenda) {
   live is_pressed =
     agenda.is_short_of_time and appointment.current_question()?.is_essential == false
 
-  fn move_on() { desk.take_step(appointment.id, :go_to(:between_questions)) }
+  fn go_to(place: Place) { desk.take_step(appointment.id, :go_to(place)) }
+
+  if appointment.pace(now.moment) == :last_minutes and appointment.needs_read_back_prompt() {
+    <Nudge
+      text="Time is nearly up, and only answers that are read back count as confirmed."
+      button="Read back now"
+      on.click={go_to(:read_back)}
+    />
+    return
+  }
 
   if not @is_pressed { return }
   if agenda.next(appointment.call) is some(next) and next.is_essential {
     <Nudge
       text="Time is short, and this is essential: {next.text}"
       button="Ask it now"
-      on.click={move_on()}
+      on.click={go_to(:between_questions)}
     />
   } else if agenda.urgent_transfer() is some(group) {
     <Nudge
       text="Time is short, and {group.department} has an essential question."
       button="Ask for a transfer"
-      on.click={move_on()}
+      on.click={go_to(:between_questions)}
     />
   }
 }

@@ -4,6 +4,7 @@ import /site/src/desk
 import /site/src/rules/appointment { Appointment }
 import /site/src/rules/line { Event, Line, State, state_after }
 import /site/src/rules/script
+import ./read_back
 import ./transfer { TransferDialog }
 
 pub table tone_of(state: State) -> Literal {
@@ -45,7 +46,9 @@ pub view LineBar(appointment: Appointment) {
         <button disabled={not allows(@phone, :drop)} on.click={tell(:drop)}>
           <Icon name={icons.unplug}/>"Line dropped"
         </button>
-        <button on.click={tell(:hang_up)}><Icon name={icons.phone_off}/>"Finish"</button>
+        <button on.click={read_back.finish_call(appointment.id)}>
+          <Icon name={icons.phone_off}/>"Finish"
+        </button>
       </div>
     }
   </div>

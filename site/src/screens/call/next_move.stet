@@ -4,27 +4,43 @@ import /site/src/desk
 import /site/src/rules/agenda { Agenda, Group }
 import /site/src/rules/appointment { Appointment, Step }
 import ./greeting { Say }
+import ./read_back
 
 pub view NextMove(appointment: Appointment, agenda: Agenda) {
   live locked = agenda.here.count(question => not appointment.call.is_unlocked(question.id))
+  live unread = appointment.to_read_back().size
 
   fn take_step(step: Step) { desk.take_step(appointment.id, step) }
 
   <section class="panel next-move">
+    <p class="eyebrow">"Next"</p>
     if agenda.elsewhere.first() is some(group) {
-      <p class="eyebrow">"Next"</p>
       <h2>"Ask to be put through to {group.department}"</h2>
-      <Say words="Could you put us through to {group.department}, please? We have {count_of(group)} for them."/>
-      <div class="row">
-        <button class="primary large" on.click={take_step(:transfer(group.department))}>
-          <Icon name={icons.phone_forwarded}/>"They’re transferring us"
-        </button>
-      </div>
+      <Say words={request_for_transfer(group)}/>
     } else {
-      <p class="eyebrow">"Next"</p>
       <h2>"That’s all you can ask here"</h2>
     }
-    if agenda.here.size > @locked {
+    <div class="row">
+      if @unread > 0 {
+        <button class="primary large" on.click={take_step(:go_to(:read_back))}>
+          <Icon name={icons.repeat}/>"Read back {@unread.with_noun("answer", "answers")} first"
+        </button>
+      }
+      if agenda.elsewhere.first() is some(group) {
+        <button
+          class="large"
+          class.primary={@unread == 0}
+          on.click={take_step(:transfer(group.department))}
+        >
+          <Icon name={icons.phone_forwarded}/>"They’re transferring us"
+        </button>
+      } else if @unread == 0 {
+        <button class="primary large" on.click={read_back.finish_call(appointment.id)}>
+          <Icon name={icons.phone_off}/>"Hang up"
+        </button>
+      }
+    </div>
+    if agenda.urgent_transfer() is not none and agenda.here.size > @locked {
       <p class="muted">
         "Time is short, so the optional questions here can wait. To ask one anyway, pick it from the list."
       </p>
@@ -42,4 +58,7 @@ pub view NextMove(appointment: Appointment, agenda: Agenda) {
   </section>
 }
 
-fn count_of(group: Group) -> Text { group.questions.size.with_noun("question", "questions") }
+fn request_for_transfer(group: Group) -> Text {
+  count = group.questions.size.with_noun("question", "questions")
+  "Could you put us through to {group.department}, please? We have {count} for them."
+}

@@ -10,6 +10,7 @@ import ./asking { Asking }
 import ./clock { ClockBar, Hurry, time_left }
 import ./greeting { ConsentStep, Introduction }
 import ./line_bar { LineBar, describe }
+import ./read_back { ReadBack }
 import ./waiting { Dial, Dropped, Meanwhile, Waiting }
 
 view CallScreen(id: Text) at "/appointments/{id}/call" in Frame {
@@ -67,6 +68,8 @@ view Conversation(appointment: Appointment, agenda: Agenda) {
     <Introduction appointment={appointment} official={official}/>
   } else if official.consent == :not_asked {
     <ConsentStep appointment={appointment}/>
+  } else if appointment.place == :read_back {
+    <ReadBack appointment={appointment}/>
   } else if appointment.current_question() is some(question) {
     <Hurry appointment={appointment} agenda={agenda}/>
     <Asking key={question.id} appointment={appointment} question={question}/>

@@ -1,5 +1,5 @@
 // What an adviser does over and over, for the page tests to share.
-import test_tabs { BrowserTab, css, open_tab }
+import test_tabs { BrowserTab, css, in_row, open_tab }
 
 pub fn dial_practice_call(minutes: Int = 30) -> BrowserTab {
   tab = open_tab("/")
@@ -49,3 +49,6 @@ pub fn answer(tab: BrowserTab, text: Str) {
 pub fn current_question(tab: BrowserTab) -> Text { tab.texts(css(".asking h2")).join("") }
 
 pub fn pick(tab: BrowserTab, question: Str) { tab.click(css(".agenda .text", text: question)) }
+
+// Confirms the read-back of the answer that has these words.
+pub fn agree(tab: BrowserTab, words: Str) { tab.click(in_row(words, "Read back, and they agree")) }

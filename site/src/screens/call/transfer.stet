@@ -12,6 +12,12 @@ pub view TransferDialog(appointment: Appointment, on.close) {
   <dialog.Dialog aria-label="Transfer" on.close={on.close()}>
     <h2>"Where are they putting you through to?"</h2>
     <div class="stack">
+      if appointment.needs_read_back_prompt() {
+        <p class="alert warning row">
+          <span>"Some answers haven’t been read back."</span>
+          <button class="end" on.click={choose(:go_to(:read_back))}>"Read back first"</button>
+        </p>
+      }
       <div class="row">
         for department in appointment.departments_elsewhere() {
           <button class="large" on.click={choose(:transfer(department))}>{department}</button>

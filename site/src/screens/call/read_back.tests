@@ -1,0 +1,102 @@
+import test_tabs { BrowserTab, css, wait }
+import ./steps {
+  agree, answer, drop_and_redial, give_consent, introduce, line_status, meet, talking_to_dev,
+}
+
+with test_tabs
+
+fn badges(tab: BrowserTab) -> List<Text> { tab.texts(css(".answer .badge")) }
+
+test "finishing leads to a read-back of every answer, even one that wasn't saved" {
+  tab = talking_to_dev()
+  answer(tab, "A missed form")
+  tab.type("What they said", "Yes")
+  tab.click("Add: They promised")
+  tab.type("They promised", "to write")
+  tab.type("They promised: date", "2027-03-05")
+  tab.click("Finish")
+  expect line_status(tab) == "Talking to Dev in Claims"
+  expect tab.texts(css(".words"))
+    == ["A missed form", "Yes", "They promised: to write, by Friday, 5 March 2027"]
+  expect tab.is_visible("2 left to read back")
+  agree(tab, "A missed form")
+  expect badges(tab) == ["Confirmed", "Unfinished note"] and tab.is_visible("1 left to read back")
+  tab.click("Undo")
+  expect badges(tab) == ["Not read back", "Unfinished note"]
+}
+
+test "pressing Finish twice doesn't skip the read-back" {
+  tab = talking_to_dev()
+  answer(tab, "A missed form")
+  tab.click("Finish")
+  tab.click("Finish")
+  expect tab.is_visible("The sheet will show 1 answer as not confirmed.")
+  tab.click("Not yet")
+  expect line_status(tab) == "Talking to Dev in Claims"
+}
+
+test "a corrected answer still has to be read back" {
+  tab = talking_to_dev()
+  answer(tab, "£15")
+  tab.click("Finish")
+  tab.click("Correct it")
+  tab.type("The corrected answer", "£50")
+  tab.click("Save note")
+  expect tab.texts(css(".words")) == ["£50"] and badges(tab) == ["Not read back"]
+}
+
+test "a read-back that's cut off goes on with the next official, once there's consent" {
+  tab = talking_to_dev()
+  answer(tab, "A missed form")
+  answer(tab, "Yes")
+  tab.click("Finish")
+  agree(tab, "A missed form")
+  drop_and_redial(tab)
+  tab.click("Someone has answered")
+  introduce(tab, "Pat", "Claims")
+  tab.click("Go on without consent")
+  expect badges(tab) == []
+    and tab.is_visible("1 personal answer can’t be read back without consent.")
+  tab.click("No consent")
+  give_consent(tab)
+  expect badges(tab) == ["Confirmed", "Not read back"] and not tab.is_visible("Undo")
+}
+
+test "an official who disagrees with an earlier answer adds their own" {
+  tab = talking_to_dev()
+  answer(tab, "A missed form")
+  drop_and_redial(tab)
+  meet(tab, "Pat", "Claims")
+  tab.click("Finish")
+  tab.click("They say something different")
+  answer(tab, "A sanction")
+  tab.click("Finish")
+  expect tab.texts(css(".words")) == ["A missed form", "A sanction"]
+  expect tab.is_visible("Different answers, all kept")
+}
+
+test "a read-back is offered before a transfer" {
+  tab = talking_to_dev()
+  answer(tab, "A missed form")
+  tab.click("Transfer")
+  tab.click("Read back first")
+  expect tab.is_visible("1 left to read back")
+}
+
+test "in the last three minutes, she's prompted to read back" {
+  tab = talking_to_dev(minutes: 4)
+  answer(tab, "A missed form")
+  expect not tab.is_visible("Read back now")
+  wait(61s)
+  tab.click("Read back now")
+  expect tab.is_visible("1 left to read back")
+}
+
+test "giving up during a hold warns of answers that weren't read back" {
+  tab = talking_to_dev()
+  answer(tab, "A missed form")
+  tab.click("On hold")
+  tab.click("Finish")
+  tab.click("Hang up anyway")
+  expect tab.address().ends_with("/sheet")
+}
