@@ -1,0 +1,73 @@
+// What goes on the take-home sheet.
+import ./agenda
+import ./answer { Answer, FollowUp, FollowUpKind, Wording }
+import ./appointment { Appointment }
+import ./question { Question }
+
+// A question, and every answer that it was given.
+pub data Entry { question: Question, answers: List<Answer> }
+
+// A promise, a task or a date, with the answer that it came from.
+pub data Reminder { follow_up: FollowUp, source: Answer }
+
+pub fn entries(appointment: Appointment) -> List<Entry> {
+  // Every answer is on the sheet under its own question, whatever other answers say.
+  claim every answer in appointment.call.answers {
+    answer.is_empty() or any entry in result {
+      entry.question.id == answer.question and entry.answers.has(answer)
+    }
+  }
+
+  // The sheet has nothing but the call's own answers, so none is confirmed here and not there.
+  claim every entry in result {
+    every answer in entry.answers {
+      appointment.call.answers.has(answer) and answer.question == entry.question.id
+    }
+  }
+
+  appointment.questions()
+    .map(question => Entry { question, answers: appointment.call.answers_to(question.id) })
+    .filter(entry => not entry.answers.is_empty())
+}
+
+pub fn still_to_ask(appointment: Appointment) -> List<Question> {
+  agenda.by_urgency(
+    appointment.questions()
+      .filter(question => not agenda.is_answered(appointment.call, question.id)),
+    true,
+  )
+}
+
+// The soonest comes first, and those with no date come last.
+pub fn reminders(answers: [Answer], kind: FollowUpKind) -> List<Reminder> {
+  claim every reminder in result {
+    answers.has(reminder.source) and reminder.source.wording.follow_ups.has(reminder.follow_up)
+  }
+
+  claim every source in answers {
+    every follow_up in source.wording.follow_ups {
+      follow_up.kind != kind or follow_up.is_blank() or result.has(Reminder { follow_up, source })
+    }
+  }
+
+  answers
+    .flat_map(source => source.wording.follow_ups.map(follow_up => Reminder { follow_up, source }))
+    .filter(reminder => reminder.follow_up.kind == kind and not reminder.follow_up.is_blank())
+    .sorted_by(reminder => day_of(reminder.follow_up))
+}
+
+fn day_of(follow_up: FollowUp) -> Int {
+  if follow_up.due is some(due) { due.day_number() } else { Int.max_value() }
+}
+
+// What an answer said before it was corrected, leaving out a correction that changed nothing.
+pub fn superseded(answer: Answer) -> List<Wording> {
+  var found = List<Wording>()
+  for wording in answer.earlier {
+    if wording != answer.wording and not wording.is_blank() and not found.has(wording) {
+      found.push(wording)
+    }
+  }
+
+  found
+}
