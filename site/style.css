@@ -10,7 +10,7 @@
 }
 
 @media screen {
-  body { background: var(--desk) }
+  html, body { background: var(--desk) }
 }
 
 h1, h2 { font-family: var(--font-heading); letter-spacing: -0.01em }

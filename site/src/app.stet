@@ -4,6 +4,7 @@ import ./screens/call/screen
 import ./screens/frame { Frame, NotFound }
 import ./screens/home
 import ./screens/prepare
+import ./screens/take_home
 
 // An appointment is erased only after the adviser has said yes.
 claim before desk.erase(_) { dialog.confirm returned true }

@@ -4,6 +4,7 @@ import json { Json }
 pub type Consent = not_asked | confirmed | refused
 
 pub data Official {
+  picked_up: Moment,
   name: Text = "",
   department: Text = "",
   reference: Text = "",
@@ -85,7 +86,7 @@ pub fn Line.apply(edit self, event: Event, now: Moment, department: Str = "") {
 
   @state = state_after(@state, event) else return
   @history.push(Spell { state: @state, from: now })
-  if event == :new_person { @officials.push(Official { department }) }
+  if event == :new_person { @officials.push(Official { picked_up: now, department }) }
 }
 
 // Notes who the official says they are. This can be done bit by bit, as the adviser types.

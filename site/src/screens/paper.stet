@@ -1,0 +1,172 @@
+// The take-home sheet. It speaks to the client, and has to be clear in black and white.
+import icons { Icon }
+import locale
+import time { Date }
+import ../rules/answer { Answer, FollowUpKind, differ }
+import ../rules/appointment { Appointment }
+import ../rules/call { Call }
+import ../rules/line { Line }
+import ../rules/script { name_of, or_else, title_of }
+import ../rules/sheet { Entry, Reminder }
+import ./wording { WordingLines, lines_of }
+
+table heading_for(kind: FollowUpKind) -> Str {
+  :to_do   => "What you need to do"
+  :promise => "What they promised"
+  :diary   => "Dates to remember"
+}
+
+pub view Paper(appointment: Appointment, is_large_print: Bool) {
+  live entries = sheet.entries(appointment)
+  live still_to_ask = sheet.still_to_ask(appointment)
+
+  <article class="paper light" class.large-print={is_large_print}>
+    <Heading appointment={appointment}/>
+    for kind in [FollowUpKind.to_do, :promise, :diary] {
+      <Reminders call={appointment.call} kind={kind}/>
+    }
+    <section class="answers">
+      <h2>"What we asked"</h2>
+      for entry in @entries key entry.question.id {
+        <Asked line={appointment.call.line} entry={entry}/>
+      }
+      if @entries.is_empty() { <p>"We have no answers yet."</p> }
+    </section>
+    if not @still_to_ask.is_empty() {
+      <section class="still-to-ask">
+        <h2>"Still to ask"</h2>
+        <ul>
+          for question in @still_to_ask {
+            <li>
+              {question.text}
+              if not question.department.is_empty() { " (ask {question.department})" }
+              if question.is_essential { <strong>" Important."</strong> }
+            </li>
+          }
+        </ul>
+      </section>
+    }
+    <Officials line={appointment.call.line}/>
+  </article>
+}
+
+view Heading(appointment: Appointment) {
+  live details = appointment.details
+  live facts = [
+    ("For", @details.client),
+    ("Date", locale.moment_date(appointment.timer?.from else appointment.created, :long)),
+    ("Their number", @details.phone),
+    ("Your adviser", [@details.adviser, @details.venue].filter(it => not it.is_blank()).join(", ")),
+  ]
+
+  <header>
+    <h1>"Your call to {or_else(@details.office, "the benefits office")}"</h1>
+    <dl>
+      for (label, text) in @facts if not text.is_blank() key label {
+        <div><dt>{label}</dt><dd>{text}</dd></div>
+      }
+    </dl>
+    <p class="key">
+      <strong>"Confirmed"</strong>" means that we read it back and the official agreed. "
+      <strong>"Not confirmed"</strong>
+      " means that it’s only our note, so check before you rely on it."
+    </p>
+  </header>
+}
+
+view Mark(answer: Answer) {
+  if answer.is_confirmed() {
+    <span class="mark sure"><Icon name={icons.check}/>"Confirmed"</span>
+  } else {
+    <span class="mark">"Not confirmed"</span>
+  }
+}
+
+view Reminders(call: Call, kind: FollowUpKind) {
+  live reminders = sheet.reminders(call.answers, kind)
+
+  if @reminders.is_empty() { return }
+  <section class={kind.name}>
+    <h2>{heading_for(kind)}</h2>
+    for i, reminder in @reminders key i { <ReminderRow call={call} reminder={reminder}/> }
+  </section>
+}
+
+view ReminderRow(call: Call, reminder: Reminder) {
+  live source = reminder.source
+  live asked = call.questions.get(@source.question)?.text else ""
+
+  <div class="item reminder">
+    <When due={reminder.follow_up.due} is_deadline={reminder.follow_up.kind != :diary}/>
+    <div>
+      <p class="what">{or_else(reminder.follow_up.what, @asked)}</p>
+      <small>"From {title_of(call.line, @source.official)}, on “{@asked}”"</small>
+      if differ(call.answers_to(@source.question)) {
+        <small><strong>"We had different answers to this question. See below."</strong></small>
+      }
+    </div>
+    <Mark answer={@source}/>
+  </div>
+}
+
+view When(due: Date?, is_deadline: Bool) {
+  <p class="when">
+    if due is some(day) {
+      <small>"{if is_deadline { "By" } else { "On" }} {locale.date(day, :weekday)} "</small>
+      {locale.date(day)}
+    } else {
+      <small>"No date given"</small>
+    }
+  </p>
+}
+
+view Asked(line: Line, entry: Entry) {
+  <div class="entry">
+    <h3>{entry.question.text}</h3>
+    if differ(entry.answers) {
+      <p class="differ">
+        "We had different answers. If they disagree, ask the office to say in writing which is right."
+      </p>
+    }
+    for answer in entry.answers {
+      <div class="item">
+        <div>
+          <WordingLines wording={answer.wording}/>
+          for i, wording in sheet.superseded(answer) key i {
+            <small>
+              "We first noted, and then corrected: "<s>{lines_of(wording).join(" · ")}</s>
+            </small>
+          }
+          <small class="source">{source_of(line, answer)}</small>
+        </div>
+        <Mark answer={answer}/>
+      </div>
+    }
+  </div>
+}
+
+fn source_of(line: Line, answer: Answer) -> Text {
+  from = "From {title_of(line, answer.official)}."
+  match answer.stage {
+    :confirmed(by) if by != answer.official => "{from} Read back to {title_of(line, by)}."
+    :draft | :correcting => "{from} Our note may be unfinished."
+    else => from
+  }
+}
+
+view Officials(line: Line) {
+  if line.officials.is_empty() { return }
+  <section class="officials">
+    <h2>"Who we spoke to"</h2>
+    <ul>
+      for i, official in line.officials key i {
+        <li>
+          "{title_of(line, i)}, {locale.date_time(official.picked_up)}."
+          if not official.reference.is_blank() {
+            " Reference: " <strong>{official.reference}</strong>
+          }
+        </li>
+      }
+    </ul>
+  </section>
+}

@@ -1,0 +1,105 @@
+import test_tabs { BrowserTab, css, open_tab }
+import ./call/steps { agree, answer, drop_and_redial, meet, pick, talking_to_dev }
+
+with test_tabs
+
+fn follow_up(tab: BrowserTab, kind: Str, what: Str, date: Str) {
+  tab.click("Add: {kind}")
+  tab.type(kind, what)
+  tab.type("{kind}: date", date)
+}
+
+// Dev gives two answers and is cut off in a third. Pat contradicts the first and confirms the
+// second.
+fn after_a_bad_call() -> BrowserTab {
+  tab = talking_to_dev()
+  follow_up(tab, "They promised", "to post a form", "2027-03-19")
+  answer(tab, "A missed form")
+  follow_up(tab, "To do", "send the tenancy", "2027-03-08")
+  answer(tab, "Not yet")
+  tab.type("What they said", "Freep")
+  drop_and_redial(tab)
+  meet(tab, "Pat", "Payments")
+  pick(tab, "Why did the payments stop?")
+  follow_up(tab, "They promised", "to ring back", "2027-03-05")
+  answer(tab, "A sanction")
+  tab.click("Finish")
+  agree(tab, "A sanction")
+  agree(tab, "Not yet")
+  tab.click(css("summary", text: "Check their name and the call’s reference"))
+  tab.type("Call reference, if any", "AB123")
+  tab.click("Hang up")
+  tab.click("Hang up anyway")
+  tab
+}
+
+test "the sheet keeps both conflicting answers, and confirms only what was read back" {
+  tab = after_a_bad_call()
+  expect tab.texts(css(".entry :is(h3, .words, .source, .mark)")) == [
+    "Why did the payments stop?",
+    "A missed form",
+    "They promised: to post a form, by Friday, 19 March 2027",
+    "From Dev in Claims.",
+    "Not confirmed",
+    "A sanction",
+    "They promised: to ring back, by Friday, 5 March 2027",
+    "From Pat in Payments.",
+    "Confirmed",
+    "Is the new address on the claim?",
+    "Not yet",
+    "To do: send the tenancy, by Monday, 8 March 2027",
+    "From Dev in Claims. Read back to Pat in Payments.",
+    "Confirmed",
+    "Where should a fit note be sent?",
+    "Freep",
+    "From Dev in Claims. Our note may be unfinished.",
+    "Not confirmed",
+  ]
+  expect tab.count(css(".differ")) == 1 and tab.has_text(css(".standing"), "2 answers weren’t")
+}
+
+test "the sheet lists promises by date, what's left to ask, and who to quote" {
+  tab = after_a_bad_call()
+  expect tab.texts(css(".promise :is(.when, .what, .mark)")) == [
+    "By Friday 5 Mar 2027", "to ring back", "Confirmed",
+    "By Friday 19 Mar 2027", "to post a form", "Not confirmed",
+  ]
+  expect tab.count(css(".promise strong")) == 2 and tab.count(css(".to_do strong")) == 0
+  expect tab.texts(css(".to_do .what")) == ["send the tenancy"]
+  expect tab.texts(css(".still-to-ask li")) == [
+    "What is the deadline for challenging the decision? (ask Claims) Important.",
+    "When will the missed money be paid? (ask Payments) Important.",
+    "Where should a fit note be sent?",
+    "Can the monthly deductions be lowered? (ask Debt)",
+  ]
+  expect tab.texts(css(".officials li"))
+    == ["Dev in Claims, 1 Mar 2027, 09:00.", "Pat in Payments, 1 Mar 2027, 09:00. Reference: AB123"]
+  expect not tab.screen().contains("QQ 12")
+}
+
+test "a correction shows what was first noted, and a bare date takes its question's words" {
+  tab = talking_to_dev()
+  follow_up(tab, "Date to note", "", "2027-04-01")
+  answer(tab, "£15")
+  tab.click("Finish")
+  tab.click("Correct it")
+  tab.type("The corrected answer", "£50")
+  tab.click("Save note")
+  agree(tab, "£50")
+  tab.click("Hang up")
+  expect tab.texts(css("s")) == ["£15 · Date to note: on Thursday, 1 April 2027"]
+  expect tab.texts(css(".diary :is(.when, .what, .mark)"))
+    == ["On Thursday 1 Apr 2027", "Why did the payments stop?", "Confirmed"]
+  expect tab.is_visible("Ready to print.")
+}
+
+test "an empty appointment still has a sheet that makes sense, and only the sheet is printed" {
+  tab = open_tab("/")
+  tab.click("New appointment")
+  tab.click("Take-home sheet")
+  expect tab.texts(css(".paper :is(h1, h2, dd)"))
+    == ["Your call to the benefits office", "1 March 2027", "What we asked"]
+  expect tab.is_visible("Print")
+  tab.set_printing(true)
+  expect tab.is_visible("We have no answers yet.") and not tab.is_visible("Print")
+}
