@@ -1,12 +1,39 @@
+import site
 import widgets/dialog
+import widgets/toasts
+import ./address
 import ./desk
-import ./screens/call/screen
-import ./screens/frame { Frame, NotFound }
-import ./screens/home
-import ./screens/prepare
-import ./screens/take_home
+import ./rules/appointment { Appointment }
+import ./screens/call/screen { CallScreen }
+import ./screens/frame { NotFound, SectionLinks, TopBar }
+import ./screens/home { Home }
+import ./screens/prepare { Prepare }
+import ./screens/take_home { TakeHome }
+
+const config = site.Config { base: "./" }
 
 // An appointment is erased only after the adviser has said yes.
 claim before desk.erase(_) { dialog.confirm returned true }
 
-view Unknown() at else in Frame { <NotFound/> }
+view Page() {
+  if address.appointment_id is some(id) {
+    if desk.find(id) is some(appointment) {
+      <AppointmentScreen key={id} appointment={appointment}/>
+    } else if not desk.is_loading {
+      <NotFound/>
+    }
+  } else {
+    <Home/>
+  }
+  <dialog.ConfirmDialog/>
+  <toasts.ToastList/>
+}
+
+view AppointmentScreen(appointment: Appointment) {
+  <TopBar><SectionLinks appointment={appointment}/></TopBar>
+  match address.section {
+    :prepare => <Prepare appointment={appointment}/>
+    :call => <CallScreen appointment={appointment}/>
+    :sheet => <TakeHome appointment={appointment}/>
+  }
+}

@@ -3,11 +3,13 @@ import icons { Icon }
 import locale
 import router
 import widgets/dialog
+import ../address { Section }
 import ../desk
 import ../rules/appointment { Appointment }
-import ./frame { Frame, TopBar }
+import ../rules/line { State }
+import ./frame { TopBar }
 
-view Home() at "/" in Frame {
+pub view Home() {
   <title>"Hold the Line"</title>
   <TopBar/>
   <main class="home">
@@ -50,7 +52,7 @@ view Home() at "/" in Frame {
   </main>
 }
 
-fn open(id: Str) { router.push("/appointments/{id}/prepare") }
+fn open(id: Str) { router.push(address.of(id, :prepare)) }
 
 view HowItGoes() {
   <ol class="panel bare how">
@@ -97,7 +99,7 @@ view Row(appointment: Appointment) {
 
   <li>
     <div>
-      <a href={where_left_off(appointment)}>{@name}</a>
+      <a href={address.of(appointment.id, where_left_off(appointment.call.line.state))}>{@name}</a>
       <small>
         "{locale.date_time(appointment.created)} · "
         {appointment.call.questions.size.with_noun("question", "questions")}
@@ -116,10 +118,8 @@ view Row(appointment: Appointment) {
   </li>
 }
 
-fn where_left_off(appointment: Appointment) -> Href {
-  match appointment.call.line.state {
-    :not_dialled => "/appointments/{appointment.id}/prepare"
-    :ended => "/appointments/{appointment.id}/sheet"
-    else => "/appointments/{appointment.id}/call"
-  }
+table where_left_off(state: State) -> Section {
+  :not_dialled => :prepare
+  :ended       => :sheet
+  else         => :call
 }

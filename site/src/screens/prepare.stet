@@ -2,29 +2,25 @@
 import icons { Icon }
 import extra/sortable { Sortable }
 import widgets/toasts
+import ../address
 import ../desk
 import ../rules/appointment { Appointment, Details }
 import ../rules/question { Fact, Question }
-import ./frame { AppointmentScreen, Frame }
 import ./question_form { QuestionBadges, QuestionForm }
 
-view Prepare(id: Text) at "/appointments/{id}/prepare" in Frame {
-  <AppointmentScreen id={id} section={:prepare}>
-    view content(appointment) {
-      <title>"Prepare · Hold the Line"</title>
-      <main class="prepare">
-        <header>
-          <h1>"Prepare the call"</h1>
-          <a class="button primary large" href="/appointments/{id}/call">
-            "Go to the call"<Icon name={icons.arrow_right}/>
-          </a>
-        </header>
-        <People id={id} details={appointment.details}/>
-        <Questions appointment={appointment}/>
-        <Facts appointment={appointment}/>
-      </main>
-    }
-  </AppointmentScreen>
+pub view Prepare(appointment: Appointment) {
+  <title>"Prepare · Hold the Line"</title>
+  <main class="prepare">
+    <header>
+      <h1>"Prepare the call"</h1>
+      <a class="button primary large" href={address.of(appointment.id, :call)}>
+        "Go to the call"<Icon name={icons.arrow_right}/>
+      </a>
+    </header>
+    <People id={appointment.id} details={appointment.details}/>
+    <Questions appointment={appointment}/>
+    <Facts appointment={appointment}/>
+  </main>
 }
 
 view People(id: Str, details: Details) {

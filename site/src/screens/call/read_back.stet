@@ -2,6 +2,7 @@
 import icons { Icon }
 import router
 import widgets/dialog
+import /site/src/address
 import /site/src/desk
 import /site/src/rules/answer { Answer, differ }
 import /site/src/rules/appointment { Appointment, Step }
@@ -113,5 +114,5 @@ pub action finish_call(id: Text) {
   }
 
   desk.take_step(id, :line(:hang_up))
-  if desk.find(id)?.call.line.state == :ended { router.push("/appointments/{id}/sheet") }
+  if desk.find(id)?.call.line.state == :ended { router.push(address.of(id, :sheet)) }
 }

@@ -98,5 +98,5 @@ test "giving up during a hold warns of answers that weren't read back" {
   tab.click("On hold")
   tab.click("Finish")
   tab.click("Hang up anyway")
-  expect tab.address().ends_with("/sheet")
+  expect tab.address().ends_with("section=sheet")
 }

@@ -2,7 +2,6 @@
 import /site/src/rules/agenda { Agenda }
 import /site/src/rules/appointment { Appointment }
 import ./answers { UnfinishedNotes }
-import ../frame { AppointmentScreen, Frame }
 import ./agenda_list { AgendaList }
 import ./next_move { NextMove }
 import ./now
@@ -13,13 +12,7 @@ import ./line_bar { LineBar, describe }
 import ./read_back { ReadBack }
 import ./waiting { Dial, Dropped, Meanwhile, Waiting }
 
-view CallScreen(id: Text) at "/appointments/{id}/call" in Frame {
-  <AppointmentScreen id={id} section={:call}>
-    view content(appointment) { <Call appointment={appointment}/> }
-  </AppointmentScreen>
-}
-
-view Call(appointment: Appointment) {
+pub view CallScreen(appointment: Appointment) {
   live pace = appointment.pace(now.moment)
   live agenda = appointment.agenda(@pace)
 

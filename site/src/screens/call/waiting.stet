@@ -1,5 +1,6 @@
 // The times when nobody is on the line: before dialling, on hold, and after a drop.
 import icons { Icon }
+import /site/src/address
 import /site/src/desk
 import /site/src/rules/appointment { Appointment }
 import /site/src/rules/line { Event }
@@ -116,7 +117,7 @@ pub view Meanwhile(appointment: Appointment) {
     if not @missing.is_empty() {
       <p class="alert warning row">
         <span>"Still to find: {@missing.join(", ")}."</span>
-        <a class="end" href="/appointments/{appointment.id}/prepare">"Fill them in"</a>
+        <a class="end" href={address.of(appointment.id, :prepare)}>"Fill them in"</a>
       </p>
     }
   </section>
