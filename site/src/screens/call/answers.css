@@ -19,3 +19,5 @@
   color: var(--muted-foreground);
   font-size: 0.88rem;
 }
+
+h3 { margin: 0; font-size: 1.05rem }

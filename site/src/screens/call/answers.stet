@@ -63,7 +63,7 @@ view AnswerEditor(appointment: Appointment, answer: Answer, label: Str, takes_fo
 
 // While nobody is on the line, she can finish from memory whatever was interrupted.
 pub view UnfinishedNotes(appointment: Appointment) {
-  for answer in appointment.call.answers if answer.is_being_typed() {
+  for answer in appointment.call.answers if answer.stage == :draft {
     <UnfinishedNote appointment={appointment} answer={answer}/>
   }
 }
@@ -84,5 +84,25 @@ view UnfinishedNote(appointment: Appointment, answer: Answer) {
       label="Your note so far"
       takes_focus={false}
     />
+  </section>
+}
+
+// A wait is also a chance to check the notes that she typed in a hurry.
+pub view NotesSoFar(appointment: Appointment) {
+  live saved = appointment.call.answers.filter(answer => answer.stage != :draft)
+
+  if @saved.is_empty() { return }
+  <section class="panel notes">
+    <p class="eyebrow">"Your notes so far"</p>
+    for question in appointment.questions() {
+      answers = @saved.filter(answer => answer.question == question.id)
+      if answers.is_empty() { continue }
+      <div class="stack" style.--gap="0.5rem">
+        <h3>{question.text}</h3>
+        <ul class="bare stack" style.--gap="0.5rem">
+          for answer in answers { <AnswerCard appointment={appointment} answer={answer}/> }
+        </ul>
+      </div>
+    }
   </section>
 }

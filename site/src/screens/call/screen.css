@@ -28,3 +28,9 @@
   .call { grid-template-columns: minmax(0, 1fr) }
   .console { padding-inline: 0.9rem }
 }
+
+/* Where there's room, the line's buttons stay in reach however far she has scrolled. */
+@media (min-width: 56rem) and (min-height: 44rem) {
+  .console { position: sticky; top: 0.5rem; z-index: 1; box-shadow: 0 -0.75rem 0 0.25rem var(--desk) }
+  .stage :global(*), aside :global(*) { scroll-margin-top: 11rem }
+}

@@ -1,7 +1,7 @@
 // The call. What's in the middle follows from the saved appointment, so a reload keeps her place.
 import /site/src/rules/agenda { Agenda }
 import /site/src/rules/appointment { Appointment }
-import ./answers { UnfinishedNotes }
+import ./answers { NotesSoFar, UnfinishedNotes }
 import ./agenda_list { AgendaList }
 import ./next_move { NextMove }
 import ./now
@@ -10,6 +10,7 @@ import ./clock { ClockBar, Hurry, time_left }
 import ./greeting { ConsentStep, Introduction }
 import ./line_bar { LineBar, describe }
 import ./read_back { ReadBack }
+import ./to_hand { ToHand }
 import ./waiting { Dial, Dropped, Meanwhile, Waiting }
 
 pub view CallScreen(appointment: Appointment) {
@@ -24,7 +25,10 @@ pub view CallScreen(appointment: Appointment) {
       if appointment.timer is some(timer) { <ClockBar appointment={appointment} running={timer}/> }
     </div>
     <div class="stage" tabindex="-1"><Stage appointment={appointment} agenda={@agenda}/></div>
-    <aside class="stack"><AgendaList appointment={appointment} agenda={@agenda}/></aside>
+    <aside class="stack">
+      <AgendaList appointment={appointment} agenda={@agenda}/>
+      if appointment.call.line.is_ready() { <ToHand appointment={appointment}/> }
+    </aside>
   </main>
 }
 
@@ -51,6 +55,7 @@ view Stage(appointment: Appointment, agenda: Agenda) {
   if appointment.call.line.state != :talking {
     <UnfinishedNotes appointment={appointment}/>
     <Meanwhile appointment={appointment}/>
+    <NotesSoFar appointment={appointment}/>
   }
 }
 

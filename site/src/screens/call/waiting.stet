@@ -21,6 +21,16 @@ pub view Dial(appointment: Appointment) {
   var minutes: Minutes? = minutes_to_offer(appointment, Clock.now())
   live has_ended = appointment.call.line.state == :ended
 
+  if @has_ended {
+    <section class="panel">
+      <h2>"The take-home sheet is ready"</h2>
+      <div>
+        <a class="button primary large" href={address.of(appointment.id, :sheet)}>
+          "See the sheet"
+        </a>
+      </div>
+    </section>
+  }
   <section class="panel">
     <p class="eyebrow">
       if @has_ended { "Need to ring again?" } else { "When you’re ready" }
@@ -38,7 +48,9 @@ pub view Dial(appointment: Appointment) {
         "Minutes left in the appointment"
         <input inputmode="numeric" required value={edit @minutes}/>
       </label>
-      <button class="primary large"><Icon name={icons.phone}/>"I’ve dialled"</button>
+      <button class="large" class.primary={not @has_ended}>
+        <Icon name={icons.phone}/>"I’ve dialled"
+      </button>
     </form>
   </section>
 }
@@ -73,7 +85,7 @@ pub view Waiting(appointment: Appointment) {
     } else {
       <h2>"Press when you hear a person"</h2>
       <div class="row">
-        <button class="primary large" autofocus on.click={tell(:new_person)}>
+        <button class="primary large" on.click={tell(:new_person)}>
           <Icon name={icons.phone_incoming}/>"Someone has answered"
         </button>
       </div>
