@@ -186,7 +186,7 @@ fn Appointment.change_line(edit self, event: Event, now: Moment) {
 
   @call.apply(event, now, department: @heading_for)
   @heading_for = ""
-  if event == :new_person { @skipped.clear() }
+  if event is not :hold | :same_person { @skipped.clear() }
 
   // A read-back that a dropped line interrupts is taken up again with the next official.
   if @place == :read_back and event is :transfer | :hang_up { @place = :between_questions }

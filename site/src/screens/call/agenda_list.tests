@@ -86,3 +86,21 @@ test "the order that she dragged the questions into is the order of the call" {
   meet(tab, "Dev", "Claims")
   expect current_question(tab) == "Is the new address on the claim?"
 }
+
+test "a question can be sent to a department that she hadn't planned on" {
+  tab = talking_to_dev()
+  tab.click("Wrong department")
+  tab.type("Another department", "Reviews")
+  tab.press("enter")
+  expect current_question(tab) == "Is the new address on the claim?"
+  tab.click("Skip for now")
+  tab.click("Transfer")
+  tab.click("Reviews")
+  expect listed(tab)[..5] == [
+    "For Reviews",
+    "Why did the payments stop?",
+    "Where should a fit note be sent?",
+    "Waiting for Claims",
+    "Is the new address on the claim?",
+  ]
+}

@@ -1,21 +1,27 @@
 // The question that she's asking now.
 import icons { Icon }
-import widgets/menus
+import widgets/dialog
 import /site/src/desk
 import /site/src/rules/answer { Wording }
 import /site/src/rules/appointment { Appointment, Step }
-import /site/src/rules/question { Question, is_same_name }
+import /site/src/rules/question { Question }
 import ../question_form { QuestionBadges }
 import ./answers { AnswerCard }
 import ./facts { FactCards }
 import ./wording_form { WordingForm }
 
 pub view Asking(appointment: Appointment, question: Question) {
+  var is_redirecting = false
   live draft = appointment.call.draft_for(question.id)
   live wording = @draft?.wording else Wording {}
   live given = appointment.call.answers_to(question.id).filter(answer => answer.id != @draft?.id)
 
   fn take_step(step: Step) { desk.take_step(appointment.id, step) }
+
+  fn redirect(department: Str) {
+    @is_redirecting = false
+    take_step(:redirect(question.id, department))
+  }
 
   <section class="panel asking">
     <header class="row" style.--gap="0.35rem">
@@ -47,26 +53,39 @@ pub view Asking(appointment: Appointment, question: Question) {
       <button type="button" class="ghost" on.click={take_step(:skip(question.id))}>
         if @given.is_empty() { "Skip for now" } else { "Move on" }
       </button>
-      <RedirectMenu appointment={appointment} on.pick={take_step(:redirect(question.id, value))}/>
+      <button type="button" class="ghost" on.click={@is_redirecting = true}>
+        "Wrong department"
+      </button>
     </WordingForm>
   </section>
+  if @is_redirecting {
+    <RedirectDialog
+      known={appointment.departments_elsewhere()}
+      on.pick={redirect(value)}
+      on.close={@is_redirecting = false}
+    />
+  }
 }
 
 // For when the official says that the question belongs to someone else.
-view RedirectMenu(appointment: Appointment, on.pick: Text) {
-  live others = appointment.departments_elsewhere()
+view RedirectDialog(known: [Text], on.pick: Text, on.close) {
+  var other = ""
 
-  <menus.Menu class="ghost" type="button">
-    view label() { "Wrong department" <Icon name={icons.chevron_down}/> }
-    for department in @others {
-      <menus.MenuItem on.click={on.pick(department)}>"Ask {department}"</menus.MenuItem>
-    }
-    if not @others.has(unknown_department) {
-      <menus.MenuItem on.click={on.pick(unknown_department)}>
-        "Ask another department"
-      </menus.MenuItem>
-    }
-  </menus.Menu>
+  <dialog.Dialog aria-label="Wrong department" on.close={on.close()}>
+    <h2>"Who can answer it?"</h2>
+    <form on.submit={if not @other.is_blank() { on.pick(@other) }}>
+      <div class="row">
+        for department in known {
+          <button type="button" class="large" on.click={on.pick(department)}>
+            "Ask {department}"
+          </button>
+        }
+      </div>
+      <label>"Another department" <input autocomplete="off" value={edit @other}/></label>
+      <footer>
+        <button disabled={@other.is_blank()}>"Move the question"</button>
+        <button type="button" class="ghost" on.click={on.close()}>"Cancel"</button>
+      </footer>
+    </form>
+  </dialog.Dialog>
 }
-
-const unknown_department = "Another department"
