@@ -2,7 +2,7 @@
 import json { Json }
 import ./agenda { Agenda }
 import ./answer { Answer, Wording }
-import ./call { Call, is_kept }
+import ./call { Call, is_kept, may_ask }
 import ./line { Consent, Event }
 import ./question { Fact, Question, QuestionId, is_same_name }
 import ./timer { Minutes, Pace, Timer }
@@ -115,8 +115,12 @@ pub fn Appointment.unconfirmed_count(self) -> Size {
 pub fn Appointment.take_step(edit self, step: Step, now: Moment) {
   // While there's something to read back, she can hang up only from the read-back.
   claim if @call.line.state == :ended and old @call.line.state == :talking {
-    old @place == :read_back or (old self).to_read_back().is_empty()
+    old @place == :read_back
+      or every answer in old @call.answers { not (old @call).awaits_read_back(answer) }
   }
+
+  // The question that she's led to is never a locked one.
+  claim if @call.line.is_ready() and @place is :question(id) { may_ask(@call, id) }
 
   claim if step is :line(_) | :transfer(_) { @call.answers == old @call.answers }
 

@@ -1,4 +1,5 @@
 import ./example
+import ./sheet
 
 fn at(minutes: Int) -> Moment { Moment.epoch() + 1m * minutes }
 
@@ -75,5 +76,60 @@ test "whatever she does, her place is never a locked question" (steps: List<Step
   for minute, step in steps {
     it.take_step(step, at(minute))
     if it.call.line.is_ready() and it.place is :question(id) { expect it.call.is_unlocked(id) }
+  }
+}
+
+// Generated steps seldom get as far as an answer, so these are the moves of a real call.
+type Move = event(Event) | greet(Bool) | note(u8) | read_back(u8) | correct(u8)
+
+// The third question is the only general one.
+fn is_open(it: Appointment, id: QuestionId) -> Bool {
+  consent = it.call.line.official()?.consent
+  consent == Consent.confirmed or (id == 3 and consent == Consent.refused)
+}
+
+test "the sheet agrees with a plain diary of the call" (moves: List<Move>) {
+  var it = under_way()
+  var said: List<Text> = ["A missed form"], read_out = List<Text>()
+  for i, move in moves {
+    match move {
+      :event(event) => it.take_step(:line(event), at(3))
+      :greet(agrees) => {
+        consent = if agrees { Consent.confirmed } else { Consent.refused }
+        it.take_steps(3, [
+          :line(:dial),
+          :line(:new_person),
+          :finish_introduction,
+          :record_consent(consent),
+        ])
+      }
+      :note(number) => {
+        id = Int(number % 6) + 1
+        count = it.call.answers.size
+        it.take_steps(3, [:take_down(id, Wording { text: "Note {i}" }), :save_answer(count)])
+        if is_open(it, id) { said.push("Note {i}") }
+      }
+      :read_back(number) => {
+        answer = copy it.call.answers[Int(number) % it.call.answers.size]
+        it.take_step(:confirm(answer.id, answer.wording), at(3))
+        if is_open(it, answer.question) { read_out.push(answer.wording.text) }
+      }
+      :correct(number) => {
+        id = Int(number) % it.call.answers.size
+        it.take_steps(3, [
+          :begin_correction(id),
+          :reword(id, Wording { text: "Fix {i}" }),
+          :save_answer(id),
+        ])
+        if it.call.answers[id].wording.text == "Fix {i}" { said.push("Fix {i}") }
+      }
+    }
+  }
+
+  shown = sheet.entries(it).flat_map(entry => entry.answers)
+  printed = shown.flat_map(answer => sheet.superseded(answer) + [answer.wording])
+  expect printed.map(wording => wording.text).sorted() == said.sorted()
+  for answer in shown {
+    expect answer.is_confirmed() == read_out.has(answer.wording.text)
   }
 }

@@ -63,8 +63,10 @@ pub spec fn is_kept(was: Answer, now: Answer) -> Bool {
   now.question == was.question
     and now.official == was.official
     and (every wording in was.earlier { now.earlier.has(wording) })
-    and (was.is_being_typed() or now.wording == was.wording)
-    and (was.is_being_typed() or not now.is_being_typed() or now.earlier.has(was.wording))
+    and (was.stage is :draft | :correcting or now.wording == was.wording)
+    and (was.stage is :draft | :correcting
+      or now.stage is :noted | :confirmed(_)
+      or now.earlier.has(was.wording))
 }
 
 spec fn is_same_question(was: Question?, now: Question?) -> Bool {
@@ -200,6 +202,11 @@ pub fn Call.begin_correction(edit self, id: Size) {
 // Whether this answer could be read back right now, and still needs to be. An earlier official's
 // answer can be, which is how one is rescued after a dropped call.
 pub fn Call.awaits_read_back(self, answer: Answer) -> Bool {
+  claim result
+    == (answer.stage is not :confirmed(_)
+      and not answer.wording.is_blank()
+      and may_ask(self, answer.question))
+
   not answer.is_confirmed() and not answer.wording.is_blank() and @is_unlocked(answer.question)
 }
 

@@ -82,6 +82,12 @@ pub fn Line.apply(edit self, event: Event, now: Moment, department: Str = "") {
     @officials == old @officials and old @state is :talking | :on_hold
   }
 
+  // After a transfer, a drop or hanging up, no event leads back to someone who had consent.
+  claim if @state is :talking | :on_hold and old @state is not :talking | :on_hold {
+    @officials.last()?.consent == Consent.not_asked
+  }
+
+  claim if event is :transfer | :drop | :hang_up { @state is not :talking | :on_hold }
   claim if event == :same_person and old @state == :on_hold { @officials == old @officials }
 
   @state = state_after(@state, event) else return

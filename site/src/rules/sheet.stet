@@ -13,7 +13,7 @@ pub data Reminder { follow_up: FollowUp, source: Answer }
 pub fn entries(appointment: Appointment) -> List<Entry> {
   // Every answer is on the sheet under its own question, whatever other answers say.
   claim every answer in appointment.call.answers {
-    answer.is_empty() or any entry in result {
+    (answer.wording.is_blank() and answer.earlier.is_empty()) or any entry in result {
       entry.question.id == answer.question and entry.answers.has(answer)
     }
   }
