@@ -5,7 +5,7 @@ import ./address
 import ./desk
 import ./rules/appointment { Appointment }
 import ./screens/call/screen { CallScreen }
-import ./screens/frame { NotFound, SectionLinks, TopBar }
+import ./screens/frame { NotFound, SaveWarning, SectionLinks, TopBar }
 import ./screens/home { Home }
 import ./screens/prepare { Prepare }
 import ./screens/take_home { TakeHome }
@@ -16,6 +16,7 @@ const config = site.Config { base: "./" }
 claim before desk.erase(_) { dialog.confirm returned true }
 
 view Page() {
+  if desk.cannot_save { <SaveWarning/> }
   if address.appointment_id is some(id) {
     if desk.find(id) is some(appointment) {
       <AppointmentScreen key={id} appointment={appointment}/>

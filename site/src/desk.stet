@@ -5,9 +5,10 @@ import ./rules/appointment { Appointment, Details, Step }
 import ./rules/example
 import ./rules/question { Fact, Question, QuestionId }
 
-live saved = storage.records<Appointment>("appointments")
+live saved = storage.records<Appointment>("appointments", shows_notice: false)
 
 pub live is_loading = @saved.is_loading
+pub live cannot_save = @saved.has_failed or @saved.is_unavailable
 pub live unreadable_count = @saved.unreadable.size
 pub live newest_first = @saved.all.values().sorted_by(it => it.created).reversed()
 

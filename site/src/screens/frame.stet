@@ -34,3 +34,9 @@ pub view SectionLinks(appointment: Appointment) {
   </nav>
   <span class="client wide-only">{appointment.details.client}</span>
 }
+
+pub view SaveWarning() {
+  <p class="save-warning" role="alert">
+    "This browser isn’t saving your notes. Keep this tab open until you’ve printed the sheet."
+  </p>
+}

@@ -75,6 +75,7 @@ view FollowUpFields(follow_up: FollowUp, takes_focus: Bool, on.change: FollowUp,
       <input
         type="date"
         aria-label="{@label}: date"
+        min="2000-01-01"
         max="9999-12-31"
         value={follow_up.due}
         on.change={on.change(FollowUp { ..follow_up, due: value })}
