@@ -13,6 +13,10 @@
   html, body { background: var(--desk) }
 }
 
+@media print {
+  html, body { background: #fff; color-scheme: light }
+}
+
 h1, h2 { font-family: var(--font-heading); letter-spacing: -0.01em }
 
 main {

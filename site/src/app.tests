@@ -39,3 +39,14 @@ test "every screen fits a phone, even with a very long word in an answer" {
 
   expect not tab.overflows_horizontally(css("html"))
 }
+
+test "when the line drops, the way to redial is in sight however far she had scrolled" {
+  set_time_limit(120s)
+  tab = talking_to_dev()
+  for _ in 0..4 { answer(tab, "A long\nanswer\nof many\nlines") }
+  tab.click("Finish")
+  tab.scroll_by(css("main"), 0.0, 600.0)
+  expect tab.bounding_box(css(".top-bar")).y < -300.0
+  tab.click("Line dropped")
+  expect tab.bounding_box(css(".top-bar")).y == 0.0
+}

@@ -74,7 +74,7 @@ pub fn Agenda.new(
     is_short_of_time,
     here: by_urgency(here, is_short_of_time),
     elsewhere: by_department(by_urgency(elsewhere, is_short_of_time)),
-    skipped: unanswered.filter(question => skipped.has(question.id)),
+    skipped: by_urgency(unanswered.filter(question => skipped.has(question.id)), is_short_of_time),
     answered: questions.filter(question => is_answered(call, question.id)),
   }
 }

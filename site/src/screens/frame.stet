@@ -3,7 +3,7 @@ import ../address { Section }
 import ../rules/appointment { Appointment }
 
 pub view TopBar(children: view()) {
-  <header class="top-bar">
+  <header class="top-bar" id="top">
     <a class="name" href="./"><img src="./icon.svg" alt=""/>"Hold the Line"</a>
     children()
   </header>

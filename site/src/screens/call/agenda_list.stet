@@ -51,6 +51,7 @@ view Section(appointment: Appointment, heading: Str, questions: [Question]) {
 
 view Item(appointment: Appointment, question: Question) {
   live is_locked = question.is_personal and not appointment.call.line.has_consent()
+  live is_confirmed = appointment.call.answers_to(question.id).any(it => it.is_confirmed())
   live is_answered = agenda.is_answered(appointment.call, question.id)
 
   <li>
@@ -61,7 +62,7 @@ view Item(appointment: Appointment, question: Question) {
       on.click={desk.take_step(appointment.id, :go_to(:question(question.id)))}
     >
       if @is_answered {
-        <span class="mark success"><Icon name={icons.circle_check}/></span>
+        <span class="mark" class.success={@is_confirmed}><Icon name={icons.circle_check}/></span>
       } else if @is_locked {
         <span class="mark" role="img" aria-label="Locked until consent">
           <Icon name={icons.lock}/>

@@ -104,3 +104,11 @@ test "a question can be sent to a department that she hadn't planned on" {
     "Is the new address on the claim?",
   ]
 }
+
+test "before she leaves a department, she's reminded of what she skipped" {
+  tab = talking_to_dev()
+  for _ in 0..4 { tab.click("Skip for now") }
+  expect tab.is_visible("You skipped 4 questions.")
+  tab.click("Go back and ask")
+  expect current_question(tab) == "Why did the payments stop?"
+}

@@ -18,7 +18,7 @@ pub view NextMove(appointment: Appointment, agenda: Agenda) {
       <h2>"Ask to be put through to {group.department}"</h2>
       <Say words={request_for_transfer(group)}/>
     } else {
-      <h2>"That’s all you can ask here"</h2>
+      <h2>"Time to wrap up"</h2>
     }
     <div class="row">
       if @unread > 0 {
@@ -44,6 +44,14 @@ pub view NextMove(appointment: Appointment, agenda: Agenda) {
       <p class="muted">
         "Time is short, so the optional questions here can wait. To ask one anyway, pick it from the list."
       </p>
+    }
+    if agenda.skipped.first_where(it => appointment.call.is_unlocked(it.id)) is some(first) {
+      <div class="alert row">
+        <span>"You skipped {agenda.skipped.size.with_noun("question", "questions")}."</span>
+        <button class="end" on.click={take_step(:go_to(:question(first.id)))}>
+          "Go back and ask"
+        </button>
+      </div>
     }
     if @locked > 0 {
       <div class="alert warning row">

@@ -94,25 +94,34 @@ view Verdicts(appointment: Appointment, answer: Answer) {
   }
 }
 
-// The first press leads to the read-back, if there's anything to read. Ending the call with answers
-// still unconfirmed then takes a yes.
+// The first press leads to the read-back, if there's anything to read. Ending the call with
+// something left undone then takes a yes.
 pub action finish_call(id: Text) {
   skip if running
 
-  appointment = desk.find(id) else return
-  unconfirmed = appointment.unconfirmed_count()
-  if unconfirmed > 0 and not appointment.needs_read_back_prompt() {
-    detail = "The sheet will show {unconfirmed.with_noun("answer", "answers")} as not confirmed."
-    if not await dialog.confirm(
-      "Hang up without a full read-back?",
-      detail: detail,
+  if warning_for(desk.find(id) else return) is some(warning) {
+    is_sure = await dialog.confirm(
+      "Hang up now?",
+      detail: warning,
       accept: "Hang up anyway",
       decline: "Not yet",
-    ) {
-      return
-    }
+    )
+    if not is_sure { return }
   }
 
   desk.take_step(id, :line(:hang_up))
   if desk.find(id)?.call.line.state == :ended { router.push(address.of(id, :sheet)) }
+}
+
+fn warning_for(appointment: Appointment) -> Text? {
+  if appointment.needs_read_back_prompt() { return none }
+  unconfirmed = appointment.unconfirmed_count()
+  if unconfirmed > 0 {
+    return "The sheet will show {unconfirmed.with_noun("answer", "answers")} as not confirmed."
+  }
+
+  // The read-back already says how many questions are left.
+  unanswered = appointment.unanswered_count()
+  if unanswered == 0 or appointment.place == :read_back { return none }
+  "{unanswered.with_noun("question has", "questions have")} no answer yet."
 }

@@ -100,3 +100,11 @@ test "giving up during a hold warns of answers that weren't read back" {
   tab.click("Hang up anyway")
   expect tab.address().ends_with("section=sheet")
 }
+
+test "a slip on Finish doesn't end a call that she has queued for" {
+  tab = talking_to_dev()
+  tab.click("Finish")
+  expect tab.is_visible("6 questions have no answer yet.")
+  tab.click("Not yet")
+  expect tab.is_visible("Consent confirmed")
+}

@@ -16,6 +16,14 @@ import ./waiting { Dial, Dropped, Meanwhile, Waiting }
 pub view CallScreen(appointment: Appointment) {
   live pace = appointment.pace(now.moment)
   live agenda = appointment.agenda(@pace)
+  live state = appointment.call.line.state
+
+  // She may be far down her notes when the line changes, and what to do next is at the top.
+  task show_the_next_step {
+    restart on @state
+
+    Window.scroll_into_view("top")
+  }
 
   <title>{title_for(appointment, now.moment)}</title>
   <main class="call">
