@@ -1,4 +1,5 @@
 import test_tabs { css, open_tab }
+import ./call/steps { line_status, talking_to_dev }
 
 with test_tabs
 
@@ -22,4 +23,18 @@ test "a saved appointment that can't be read is reported" {
   tab.store_file("appointments/damaged", "\{".bytes)
   tab.reload()
   expect tab.is_visible("1 saved appointment couldn’t be read.")
+}
+
+test "an appointment opens where she left off" {
+  tab = talking_to_dev()
+  tab.visit("/")
+  expect tab.texts(css(".list .badge")) == ["Call under way"]
+  tab.click("Maureen Okafor")
+  expect line_status(tab) == "Talking to Dev in Claims"
+  tab.click("Finish")
+  tab.click("Hang up anyway")
+  tab.visit("/")
+  expect tab.texts(css(".list .badge")) == ["Sheet ready"]
+  tab.click("Maureen Okafor")
+  expect tab.is_visible("Your call to the benefits helpline")
 }

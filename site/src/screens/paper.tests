@@ -1,4 +1,4 @@
-import test_tabs { BrowserTab, css, open_tab }
+import test_tabs { BrowserTab, css, open_tab, wait }
 import ./call/steps { agree, answer, drop_and_redial, meet, pick, talking_to_dev }
 
 with test_tabs
@@ -102,4 +102,23 @@ test "an empty appointment still has a sheet that makes sense, and only the shee
   expect tab.is_visible("Print")
   tab.set_printing(true)
   expect tab.is_visible("We have no answers yet.") and not tab.is_visible("Print")
+}
+
+test "the sheet is headed with the people, and the day of the call and not of its preparation" {
+  first = open_tab("/")
+  first.click("Try a practice call")
+  first.close()
+  wait(48h)
+  tab = open_tab("/")
+  tab.click("Maureen Okafor")
+  tab.click("Go to the call")
+  tab.click("I’ve dialled")
+  tab.click("Take-home sheet")
+  expect tab.texts(css(".paper :is(h1, dd)")) == [
+    "Your call to the benefits helpline",
+    "Maureen Okafor",
+    "3 March 2027",
+    "01632 960 412",
+    "Ruth, Eastgate Library",
+  ]
 }

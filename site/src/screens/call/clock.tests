@@ -58,3 +58,18 @@ test "while she waits, she sees her place and any fact that's missing" {
   tab.click("Go to the call")
   expect tab.is_visible("Still to find: Postcode.")
 }
+
+test "a transfer counts as waiting, a dead line doesn't, and the clock stops with the call" {
+  tab = talking_to_dev(minutes: 12)
+  expect tab.attribute(css(".reserve"), "style") == "left: 75%;"
+  tab.click("Transfer")
+  tab.click("Not sure")
+  wait(20s)
+  tab.click("Line dropped")
+  wait(10s)
+  tab.click("Finish")
+  tab.click("Hang up anyway")
+  wait(15s)
+  tab.click("Call")
+  expect figures(tab) == ["11:30 left", "Talking 0:00", "Waiting 0:20"]
+}

@@ -21,7 +21,9 @@ test "finishing leads to a read-back of every answer, even one that wasn't saved
   expect tab.is_visible("2 left to read back")
   agree(tab, "A missed form")
   expect badges(tab) == ["Confirmed", "Unfinished note"] and tab.is_visible("1 left to read back")
+  expect tab.texts(css(".agenda small")) == ["Note started", "Confirmed"]
   tab.click("Undo")
+  expect tab.texts(css(".agenda small")) == ["Note started", "Not read back yet"]
   expect badges(tab) == ["Not read back", "Unfinished note"]
 }
 
