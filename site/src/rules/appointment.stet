@@ -119,6 +119,15 @@ pub fn Appointment.take_step(edit self, step: Step, now: Moment) {
       or every answer in old @call.answers { not (old @call).awaits_read_back(answer) }
   }
 
+  // No other step gives consent or confirms an answer on the side.
+  claim if @call.line.has_consent() and not (old @call.line).has_consent() {
+    step is :record_consent(:confirmed) | :line(:same_person)
+  }
+
+  claim step is :confirm(_, _) or every i, answer in @call.answers {
+    if answer.stage is :confirmed(_) { (old @call.answers).get(i) == answer }
+  }
+
   // The question that she's led to is never a locked one.
   claim if @call.line.is_ready() and @place is :question(id) { may_ask(@call, id) }
 

@@ -45,6 +45,10 @@ pub type Line {
   // Only `record_consent` can give consent. The one way to get it back is for the official who
   // had it to return from a hold, which `apply` claims.
   claim every method except [record_consent, apply] { @has_consent() == old @has_consent() }
+  // Nothing can be recorded of an official who isn't listening.
+  claim every method except [apply] {
+    if old @state != :talking { self == old self }
+  }
 
 pub Line is Json
 
