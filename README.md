@@ -28,8 +28,8 @@ is sent anywhere.
 ## The rules that it keeps
 
 The page can't hear the call. "Consent" and "read back" below mean that the adviser has pressed the
-button that says so. The proofs are about the code in site/src/rules. What the screens draw, and
-that each button takes the right step, are only tested.
+button that says so. The proofs are about the code in site/src/rules. What the screens draw, that
+each button takes the right step, and what counts as a blank note, are only tested.
 
 **Personal questions stay locked until consent is confirmed with the current official.**
 - Proved: a personal question can't be put in front of her to ask, be given a new answer or have an

@@ -222,9 +222,9 @@ fn Appointment.redirect(edit self, id: QuestionId, department: Str) {
 }
 
 fn Appointment.save_answer(edit self, id: Size) {
-  answer = copy (@call.answers.get(id) else return)
-  @call.save_answer(id)
+  answer = @call.answers.get(id) else return
   if answer.stage == :draft and not answer.is_empty() { @leave(answer.question) }
+  @call.save_answer(id)
 }
 
 // A department or a fact that's already known keeps its first spelling.

@@ -1,14 +1,14 @@
 // The call. What's in the middle follows from the saved appointment, so a reload keeps her place.
 import /site/src/rules/agenda { Agenda }
 import /site/src/rules/appointment { Appointment }
-import ./answers { NotesSoFar, UnfinishedNotes }
 import ./agenda_list { AgendaList }
-import ./next_move { NextMove }
-import ./now
+import ./answers { NotesSoFar, UnfinishedNotes }
 import ./asking { Asking }
 import ./clock { ClockBar, Hurry, time_left }
 import ./greeting { ConsentStep, Introduction }
 import ./line_bar { LineBar, describe }
+import ./next_move { NextMove }
+import ./now
 import ./read_back { ReadBack }
 import ./to_hand { ToHand }
 import ./waiting { Dial, Dropped, Meanwhile, Waiting }
