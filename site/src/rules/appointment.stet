@@ -3,6 +3,7 @@ import json { Json }
 import ./agenda { Agenda }
 import ./answer { Answer, Wording }
 import ./call { Call, is_kept, may_ask }
+import ./guarantees
 import ./line { Consent, Event }
 import ./question { Fact, Question, QuestionId, is_same_name }
 import ./timer { Minutes, Pace, Timer }
@@ -54,6 +55,11 @@ pub type Appointment {
   claim every pub method {
     @call.answers.size >= old @call.answers.size
       and every i, was in old @call.answers { is_kept(was, @call.answers[i]) }
+  }
+
+  // The call changes only by a step, so what `take_step` claims can't be gone around.
+  claim every pub method except [take_step] {
+    identical(@call, old @call) and @place == old @place and @timer == old @timer
   }
 
 pub Appointment is Json
@@ -131,7 +137,14 @@ pub fn Appointment.take_step(edit self, step: Step, now: Moment) {
   // The question that she's led to is never a locked one.
   claim if @call.line.is_ready() and @place is :question(id) { may_ask(@call, id) }
 
-  claim if step is :line(_) | :transfer(_) { @call.answers == old @call.answers }
+  // Nothing that happens to the line changes an answer, and nor does skipping a question.
+  claim if step is :dial(_) | :line(_) | :transfer(_) | :skip(_) {
+    @call.answers == old @call.answers
+  }
+
+  claim guarantees.leaves_other_notes_alone(old @call, step, @call)
+  claim guarantees.words_are_as_typed(old @call, step, @call)
+  claim guarantees.notes_begin_as_typed(old @call, step, @call)
 
   match step {
     :save_question(question) => @save_question(question)

@@ -62,6 +62,19 @@ test "hanging up leads to the read-back first" {
   expect it.call.line.state == :ended
 }
 
+fn Appointment.texts(self) -> List<Text> { @call.answers.map(answer => answer.wording.text) }
+
+test "a half-typed note outlasts a skip, hanging up and dialling again" {
+  var it = under_way()
+  it.take_step(:take_down(2, Wording { text: "Not ye" }), at(3))
+  for step in [Step.skip(2), :line(:hang_up), :line(:hang_up), :dial(20)] {
+    it.take_step(step, at(4))
+    expect it.texts() == ["A missed form", "Not ye"]
+  }
+
+  expect it.call.line.state == :queueing
+}
+
 test "a department or a fact keeps one spelling" {
   var it = example.practice("test", at(0))
   question = Question { text: " Why? ", department: "DEBT ", facts: ["postcode", "Rent", "rent"] }
