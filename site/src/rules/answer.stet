@@ -17,6 +17,11 @@ pub fn FollowUp.is_blank(self) -> Bool { @what.is_blank() and @due is none }
 pub data Wording { text: Text = "", follow_ups: List<FollowUp> = [] }
 
 pub fn Wording.is_blank(self) -> Bool {
+  // Other claims let off a blank note, so one that has a word or a date anywhere mustn't count.
+  claim result
+    == (@text.is_blank()
+      and every follow_up in @follow_ups { follow_up.what.is_blank() and follow_up.due is none })
+
   @text.is_blank() and @follow_ups.all(follow_up => follow_up.is_blank())
 }
 
@@ -32,7 +37,11 @@ pub data Answer {
   earlier: List<Wording> = [],  // What it said before each correction.
 }
 
-pub fn Answer.is_confirmed(self) -> Bool { @stage is :confirmed(_) }
+pub fn Answer.is_confirmed(self) -> Bool {
+  claim result == (@stage is not :draft | :noted | :correcting)
+
+  @stage is :confirmed(_)
+}
 
 pub fn Answer.is_being_typed(self) -> Bool { @stage is :draft | :correcting }
 

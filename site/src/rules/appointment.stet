@@ -145,6 +145,17 @@ pub fn Appointment.take_step(edit self, step: Step, now: Moment) {
   claim guarantees.leaves_other_notes_alone(old @call, step, @call)
   claim guarantees.words_are_as_typed(old @call, step, @call)
   claim guarantees.notes_begin_as_typed(old @call, step, @call)
+  claim guarantees.strikes_only_what_was_noted(old @call, step, @call)
+  claim guarantees.confirms_what_was_read_back(old @call, step, @call)
+
+  // Saving a note that has something in it finishes it.
+  claim every i, was in old @call.answers {
+    if step == :save_answer(i)
+        and was.stage is :draft | :correcting
+        and not was.wording.is_blank() {
+      @call.answers[i].stage == :noted
+    }
+  }
 
   match step {
     :save_question(question) => @save_question(question)

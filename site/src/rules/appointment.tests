@@ -75,6 +75,15 @@ test "a half-typed note outlasts a skip, hanging up and dialling again" {
   expect it.call.line.state == :queueing
 }
 
+test "reading back one Yes doesn't confirm another" {
+  var it = under_way()
+  yes = Wording { text: "Yes" }
+  it.take_steps(3, [:take_down(2, yes), :save_answer(1), :take_down(3, yes), :save_answer(2)])
+  id = each(1, 2)
+  it.take_step(:confirm(id, yes), at(4))
+  expect it.call.answers.filter(answer => answer.is_confirmed()).map(answer => answer.id) == [id]
+}
+
 test "a department or a fact keeps one spelling" {
   var it = example.practice("test", at(0))
   question = Question { text: " Why? ", department: "DEBT ", facts: ["postcode", "Rent", "rent"] }

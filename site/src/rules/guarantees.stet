@@ -64,3 +64,34 @@ pub spec fn notes_begin_as_typed(before: Call, step: Step, after: Call) -> Bool 
     and note.earlier.is_empty()
     and is_begun_by_latest(before, note, question)
 }
+
+// Whether this step reads this very note back, word for word, to someone who may hear it.
+spec fn reads_back(call: Call, step: Step, note: Answer) -> Bool {
+  step == :confirm(note.id, note.wording)
+    and not note.wording.is_blank()
+    and may_ask(call, note.question)
+}
+
+// A read-back confirms its own answer and no other, even one that has the same words. It names the
+// official who heard it, and only Undo takes it back, before anyone else has picked up.
+pub spec fn confirms_what_was_read_back(before: Call, step: Step, after: Call) -> Bool {
+  every i, was in before.answers {
+    if was.stage is :confirmed(by) {
+      is_undone = step == :unconfirm(i) and by == latest_official(before)
+      after.answers.get(i) == if is_undone { Answer { ..was, stage: :noted } } else { was }
+    } else if reads_back(before, step, was) {
+      after.answers.get(i)?.stage is some(:confirmed(by)) and by == latest_official(before)
+    } else {
+      after.answers.get(i)?.stage is not some(:confirmed(_))
+    }
+  }
+}
+
+// What's struck through on the sheet is only ever what the note said when she began to correct it.
+pub spec fn strikes_only_what_was_noted(before: Call, step: Step, after: Call) -> Bool {
+  every i, was in before.answers {
+    earlier = after.answers.get(i)?.earlier else []
+    earlier == was.earlier
+      or (step == :begin_correction(i) and earlier == was.earlier + [was.wording])
+  }
+}
