@@ -125,6 +125,20 @@ pub fn Appointment.take_step(edit self, step: Step, now: Moment) {
       or every answer in old @call.answers { not (old @call).awaits_read_back(answer) }
   }
 
+  // She's never stopped from hanging up for any other reason.
+  claim if step == :line(:hang_up) and @call.line.state is not :ended | :not_dialled {
+    @place == :read_back
+      and old @place != :read_back
+      and any answer in @call.answers { @call.awaits_read_back(answer) }
+  }
+
+  claim guarantees.line_follows_her(old @call.line.state, step, @call.line.state)
+  claim guarantees.officials_are_as_noted(old @call.line, step, @call.line)
+  claim guarantees.newcomers_start_afresh(old @call.line, step, now, @call.line)
+
+  // Consent never passes from one official to the next.
+  claim if @call.line.has_consent() { @call.line.officials.size == old @call.line.officials.size }
+
   // No other step gives consent or confirms an answer on the side.
   claim if @call.line.has_consent() and not (old @call.line).has_consent() {
     step is :record_consent(:confirmed) | :line(:same_person)

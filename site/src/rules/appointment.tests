@@ -84,6 +84,19 @@ test "reading back one Yes doesn't confirm another" {
   expect it.call.answers.filter(answer => answer.is_confirmed()).map(answer => answer.id) == [id]
 }
 
+test "each official keeps their own name and reference, however many pick up" {
+  var it = example.practice("test", at(0))
+  it.take_step(:dial(30), at(0))
+  people = [("Dev", "Claims", "A1"), ("Pat", "Debt", "B2"), ("Sam", "Payments", "C3")]
+  for (name, department, reference) in people {
+    it.take_steps(1, [:line(:new_person), :identify(name, department, reference)])
+    it.take_steps(1, [:line(:drop), :identify("Nobody", "", ""), :line(:dial)])
+  }
+
+  expect it.call.line.officials.map(one => "{one.name} {one.department} {one.reference}")
+    == ["Dev Claims A1", "Pat Debt B2", "Sam Payments C3"]
+}
+
 test "a department or a fact keeps one spelling" {
   var it = example.practice("test", at(0))
   question = Question { text: " Why? ", department: "DEBT ", facts: ["postcode", "Rent", "rent"] }

@@ -3,6 +3,7 @@
 import ./answer { Answer }
 import ./appointment { Step }
 import ./call { Call, may_ask }
+import ./line { Line, Official, State }
 import ./question { QuestionId }
 
 spec fn latest_official(call: Call) -> Int { call.line.officials.size - 1 }
@@ -94,4 +95,55 @@ pub spec fn strikes_only_what_was_noted(before: Call, step: Step, after: Call) -
     earlier == was.earlier
       or (step == :begin_correction(i) and earlier == was.earlier + [was.wording])
   }
+}
+
+// The line does what she says has happened to it, if that can happen, and no other step moves it.
+// Whether hanging up ends the call is left to the claims about the read-back.
+pub spec fn line_follows_her(before: State, step: Step, after: State) -> Bool {
+  has_someone = before is :talking | :on_hold
+  is_connected = has_someone or before is :queueing | :transferring
+  match step {
+    :dial(_) if before is :not_dialled | :ended => after == :queueing
+    :line(:dial) if not is_connected => after == :queueing
+    :line(:new_person) if is_connected => after == :talking
+    :line(:hold) if before == :talking => after == :on_hold
+    :line(:same_person) if before == :on_hold => after == :talking
+    :line(:transfer) | :transfer(_) if has_someone => after == :transferring
+    :line(:drop) if is_connected => after == :dropped
+    :line(:hang_up) if before != :not_dialled => after == :ended or after == before
+    else => after == before
+  }
+}
+
+// The sheet quotes the officials, so each one's record changes only while they're listening, and
+// then only in the part that the step is about.
+pub spec fn officials_are_as_noted(before: Line, step: Step, after: Line) -> Bool {
+  every i, was in before.officials {
+    is_listening = before.state == :talking and i == before.officials.size - 1
+    after.officials.get(i) == match step {
+      :identify(name, department, reference) if is_listening => Official {
+        ..was,
+        name,
+        department,
+        reference,
+      }
+      :finish_introduction if is_listening and not was.is_introduced => Official {
+        ..was,
+        is_introduced: true,
+        consent: :not_asked,
+      }
+      :record_consent(consent) if is_listening and was.is_introduced => Official { ..was, consent }
+      else => was
+    }
+  }
+}
+
+// Whoever picks up gets a record of their own, and inherits no name, reference or consent.
+pub spec fn newcomers_start_afresh(before: Line, step: Step, now: Moment, after: Line) -> Bool {
+  count = before.officials.size
+  has_picked_up = step == :line(:new_person) and after.state == :talking
+  if not has_picked_up { return after.officials.size == count }
+  newcomer = after.officials.get(count) else return false
+  after.officials.size == count + 1
+    and newcomer == Official { picked_up: now, department: newcomer.department }
 }

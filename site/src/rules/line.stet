@@ -42,6 +42,10 @@ pub type Line {
 }
   claim if @state is :talking | :on_hold { not @officials.is_empty() }
   claim every method { @officials.size >= old @officials.size }
+  // Once someone else has picked up, an official's name, department and reference are fixed.
+  claim every method {
+    every i in 0..(old @officials.size) - 1 { @officials[i] == (old @officials)[i] }
+  }
   // Only `record_consent` can give consent. The one way to get it back is for the official who
   // had it to return from a hold, which `apply` claims.
   claim every method except [record_consent, apply] { @has_consent() == old @has_consent() }
@@ -65,13 +69,21 @@ pub fn Line.official(self) -> Official? {
 
 // Whether the introduction and the consent step are both over, whichever way consent went.
 pub fn Line.is_ready(self) -> Bool {
+  claim result
+    == (@state == :talking
+      and @officials.last() is some(last)
+      and last.is_introduced
+      and last.consent is :confirmed | :refused)
+
   @official() is some(official) and official.is_introduced and official.consent != :not_asked
 }
 
 pub fn Line.has_consent(self) -> Bool {
-  claim if result {
-    @state == :talking and @officials.last()?.consent == Consent.confirmed
-  }
+  claim result
+    == (@state == :talking
+      and @officials.last() is some(last)
+      and last.is_introduced
+      and last.consent == :confirmed)
 
   @is_ready() and @official()?.consent == Consent.confirmed
 }
