@@ -162,6 +162,9 @@ pub fn Appointment.take_step(edit self, step: Step, now: Moment) {
   claim guarantees.strikes_only_what_was_noted(old @call, step, @call)
   claim guarantees.confirms_what_was_read_back(old @call, step, @call)
 
+  claim guarantees.leaves_other_questions_alone(old @call, step, @call)
+  claim guarantees.marks_are_as_ticked(old @call, step, @call)
+
   // Saving a note that has something in it finishes it.
   claim every i, was in old @call.answers {
     if step == :save_answer(i)

@@ -4,7 +4,7 @@ import ./answer { Answer }
 import ./appointment { Step }
 import ./call { Call, may_ask }
 import ./line { Line, Official, State }
-import ./question { QuestionId }
+import ./question { Question, QuestionId }
 
 spec fn latest_official(call: Call) -> Int { call.line.officials.size - 1 }
 
@@ -146,4 +146,44 @@ pub spec fn newcomers_start_afresh(before: Line, step: Step, now: Moment, after:
   newcomer = after.officials.get(count) else return false
   after.officials.size == count + 1
     and newcomer == Official { picked_up: now, department: newcomer.department }
+}
+
+// A question that she saves is a new one, unless the call already has it.
+spec fn id_to_save(call: Call, question: Question) -> QuestionId {
+  if call.questions.has(question.id) { question.id } else { call.next_id }
+}
+
+// A step changes or removes only the question that it names, and only saving one can add one.
+pub spec fn leaves_other_questions_alone(before: Call, step: Step, after: Call) -> Bool {
+  every id: QuestionId {
+    after.questions.get(id) == before.questions.get(id) or match step {
+      :save_question(question) => id == id_to_save(before, question)
+      :redirect(named, _) => id == named and before.questions.has(id)
+      :remove_question(named) => id == named and not after.questions.has(id)
+      else => false
+    }
+  }
+}
+
+// A question is personal or essential just as she marked it, even once it's sent elsewhere. If it
+// has a note, its lock is fixed.
+pub spec fn marks_are_as_ticked(before: Call, step: Step, after: Call) -> Bool {
+  match step {
+    :save_question(ticked) => {
+      saved = after.questions.get(id_to_save(before, ticked)) else return false
+      has_note = any note in before.answers { note.question == ticked.id }
+      lock = if has_note {
+        before.questions.get(ticked.id)?.is_personal
+      } else {
+        ticked.is_personal
+      }
+
+      saved.is_essential == ticked.is_essential and lock == saved.is_personal
+    }
+    :redirect(id, _) => {
+      (was, now) = (before.questions.get(id), after.questions.get(id))
+      now?.is_personal == was?.is_personal and now?.is_essential == was?.is_essential
+    }
+    else => true
+  }
 }
