@@ -15,9 +15,20 @@ pub data Agenda {
 
 // A draft doesn't count, since it may have been cut off.
 pub fn is_answered(call: Call, id: QuestionId) -> Bool {
+  claim result == has_an_answer(call, id)
+
   call.answers.any(
     answer => answer.question == id and answer.stage != :draft and not answer.wording.is_blank()
   )
+}
+
+// The same, spelled out apart from the code for the claims to use.
+pub spec fn has_an_answer(call: Call, id: QuestionId) -> Bool {
+  any note in call.answers {
+    note.question == id
+      and note.stage is :noted | :correcting | :confirmed(_)
+      and not note.wording.is_blank()
+  }
 }
 
 // The adviser's own order stands until time is short.
@@ -30,7 +41,7 @@ pub fn by_urgency(questions: [Question], is_short_of_time: Bool) -> List<Questio
   questions.sorted_by(question => if question.is_essential { 0 } else { 1 })
 }
 
-spec fn has_essentials_first(questions: [Question]) -> Bool {
+pub spec fn has_essentials_first(questions: [Question]) -> Bool {
   every later in 0..questions.size {
     every earlier in 0..later {
       questions[earlier].is_essential or not questions[later].is_essential
@@ -40,8 +51,26 @@ spec fn has_essentials_first(questions: [Question]) -> Bool {
 
 // The departments that these questions name, each once, in the order that they first come up.
 pub fn departments_of(questions: [Question]) -> List<Text> {
+  claim every question in questions {
+    question.department.is_empty() or any name in result { is_same_name(name, question.department) }
+  }
+
+  claim if questions.first() is some(first) and not first.department.is_empty() {
+    result.first() == first.department
+  }
+
   var names = List<Text>()
-  for question in questions {
+  for at, question in questions {
+    invariant every done in questions[..at] {
+      done.department.is_empty() or any name in names { is_same_name(name, done.department) }
+    }
+
+    invariant if at == 0 {
+      names.is_empty()
+    } else if not questions[0].department.is_empty() {
+      names.first() == questions[0].department
+    }
+
     is_new = not names.any(name => is_same_name(name, question.department))
     if is_new and not question.department.is_empty() { names.push(question.department) }
   }
@@ -50,6 +79,20 @@ pub fn departments_of(questions: [Question]) -> List<Text> {
 }
 
 fn by_department(questions: [Question]) -> List<Group> {
+  claim every question in questions {
+    question.department.is_empty() or any group in result { group.questions.has(question) }
+  }
+
+  claim every group in result {
+    every question in group.questions {
+      questions.has(question) and question.is_for(group.department)
+    }
+  }
+
+  claim if questions.first() is some(first) and not first.department.is_empty() {
+    result.first() is some(group) and group.questions.has(first)
+  }
+
   departments_of(questions).map(department => Group {
     department,
     questions: questions.filter(question => question.is_for(department)),
@@ -65,6 +108,28 @@ pub fn Agenda.new(
 ) -> Agenda {
   claim result.is_short_of_time == is_short_of_time
   claim if is_short_of_time { has_essentials_first(result.here) }
+
+  // Every question is listed in the part that it belongs in, and in no other.
+  spec open = questions.filter(it => not is_answered(call, it.id))
+  spec to_ask = open.filter(it => not skipped.has(it.id))
+  claim is_permutation(result.here, to_ask.filter(it => it.is_for(department)))
+  claim if not is_short_of_time { result.here == to_ask.filter(it => it.is_for(department)) }
+  claim result.answered == questions.filter(it => is_answered(call, it.id))
+  claim is_permutation(result.skipped, open.filter(it => skipped.has(it.id)))
+  claim every question in to_ask {
+    question.is_for(department) or any group in result.elsewhere { group.questions.has(question) }
+  }
+
+  claim every group in result.elsewhere {
+    every question in group.questions {
+      to_ask.has(question) and question.is_for(group.department) and not question.is_for(department)
+    }
+  }
+
+  // The first group is the transfer that she's told to ask for.
+  claim if is_short_of_time and any it in to_ask { it.is_essential and not it.is_for(department) } {
+    result.elsewhere.first() is some(group) and any it in group.questions { it.is_essential }
+  }
 
   unanswered = questions.filter(question => not is_answered(call, question.id))
   waiting = unanswered.filter(question => not skipped.has(question.id))
@@ -83,6 +148,11 @@ pub fn Group.has_essentials(self) -> Bool { @questions.any(question => question.
 
 // The department to be put through to now, because time is short and it has essential questions.
 pub fn Agenda.urgent_transfer(self) -> Group? {
+  claim (result is not none)
+    == (@is_short_of_time and any group in @elsewhere {
+      any question in group.questions { question.is_essential }
+    })
+
   if @is_short_of_time { @elsewhere.first_where(group => group.has_essentials()) } else { none }
 }
 
@@ -97,6 +167,8 @@ pub fn Agenda.next(self, call: Call) -> Question? {
   claim if has_essentials_first(@here) and result?.is_essential != true {
     every question in @here { not (question.is_essential and may_ask(call, question.id)) }
   }
+
+  claim if result is some(next) and not next.is_essential { @urgent_transfer() is none }
 
   first = try @here.first_where(question => call.is_unlocked(question.id))
   if first.is_essential or @urgent_transfer() is none { first } else { none }

@@ -16,7 +16,7 @@ pub data Fact { key label: Text, value: Text = "", is_for_security: Bool = false
 
 // Whether two departments or two labels are the same, whatever their capitals and spaces.
 pub fn is_same_name(one: Str, other: Str) -> Bool {
-  unicode.name_key(one) == unicode.name_key(other)
+  one == other or unicode.name_key(one) == unicode.name_key(other)
 }
 
 pub fn Question.is_for(self, department: Str) -> Bool {

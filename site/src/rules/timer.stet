@@ -17,8 +17,14 @@ pub fn Timer.extend(edit self, extra: Duration, now: Moment) { @until = max(@unt
 pub type Pace = steady | short | last_minutes
 
 // Time is short in the last ten minutes, or sooner if the questions that are left wouldn't fit.
+pub spec fn is_short(left: Duration, questions_left: Size) -> Bool {
+  left <= 10m or left < 2m * questions_left + 3m
+}
+
 pub fn pace(left: Duration, questions_left: Size) -> Pace {
   claim if left <= 10m { result != :steady }
+  claim (result != :steady) == is_short(left, questions_left)
+  claim (result == :last_minutes) == (left <= 3m)
 
   if left <= read_back_time { return :last_minutes }
   needed = time_for_a_question * questions_left + read_back_time
