@@ -113,6 +113,7 @@ pub fn Agenda.new(
   spec open = questions.filter(it => not is_answered(call, it.id))
   spec to_ask = open.filter(it => not skipped.has(it.id))
   claim is_permutation(result.here, to_ask.filter(it => it.is_for(department)))
+  claim every question in result.here { question.is_for(department) }
   claim if not is_short_of_time { result.here == to_ask.filter(it => it.is_for(department)) }
   claim result.answered == questions.filter(it => is_answered(call, it.id))
   claim is_permutation(result.skipped, open.filter(it => skipped.has(it.id)))

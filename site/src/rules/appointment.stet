@@ -4,6 +4,7 @@ import ./agenda { Agenda }
 import ./answer { Answer, Wording }
 import ./call { Call, is_kept, may_ask }
 import ./guarantees
+import ./leading { is_good_place, is_short_of_time, is_waiting }
 import ./line { Consent, Event }
 import ./question { Fact, Question, QuestionId, is_same_name }
 import ./timer { Minutes, Pace, Timer }
@@ -94,11 +95,30 @@ pub fn Appointment.unanswered_count(self) -> Size {
 }
 
 pub fn Appointment.pace(self, now: Moment) -> Pace {
+  claim (result != :steady) == is_short_of_time(@call, @timer, now)
+
   running = @timer else return :steady
   timer.pace(running.left(now), @unanswered_count())
 }
 
 pub fn Appointment.agenda(self, pace: Pace) -> Agenda {
+  claim result.is_short_of_time == (pace != :steady)
+  claim if pace != :steady { agenda.has_essentials_first(result.here) }
+  claim every it in result.here {
+    @call.questions.get(it.id) == it
+      and is_waiting(@call, @skipped, it)
+      and it.is_for(@department())
+  }
+
+  claim every _, it in @call.questions {
+    if is_waiting(@call, @skipped, it) and it.is_for(@department()) { result.here.has(it) }
+  }
+
+  claim (result.urgent_transfer() is not none)
+    == (pace != :steady and any _, it in @call.questions {
+      it.is_essential and is_waiting(@call, @skipped, it) and not it.is_for(@department())
+    })
+
   Agenda(@call, @questions(), @department(), @skipped, pace != :steady)
 }
 
@@ -165,6 +185,8 @@ pub fn Appointment.take_step(edit self, step: Step, now: Moment) {
   claim guarantees.leaves_other_questions_alone(old @call, step, @call)
   claim guarantees.marks_are_as_ticked(old @call, step, @call)
 
+  claim leading.leads_her_well(old self, step, now, self)
+
   // Saving a note that has something in it finishes it.
   claim every i, was in old @call.answers {
     if step == :save_answer(i)
@@ -208,8 +230,15 @@ pub fn Appointment.take_step(edit self, step: Step, now: Moment) {
 fn Appointment.find_place(edit self, now: Moment) {
   if not @call.line.is_ready() or @place == :read_back { return }
   if @place is :question(id) and @call.is_unlocked(id) { return }
+  @place = @next_place(now)
+}
+
+fn Appointment.next_place(self, now: Moment) -> Place {
+  proved require @call.line.is_ready()
+  claim is_good_place(result, @call, @skipped, is_short_of_time(@call, @timer, now))
+
   next = @agenda(@pace(now)).next(@call)
-  @place = if next is some(question) { :question(question.id) } else { :between_questions }
+  if next is some(question) { :question(question.id) } else { :between_questions }
 }
 
 fn Appointment.go_to(edit self, place: Place) {
@@ -248,6 +277,10 @@ fn Appointment.change_line(edit self, event: Event, now: Moment) {
 
 // After a new official's consent step, she picks up where she was if that's still worth asking.
 fn Appointment.record_consent(edit self, consent: Consent, now: Moment) {
+  claim if not (old @call.line).is_ready() and @place is :question(id) and may_ask(@call, id) {
+    is_good_place(@place, @call, @skipped, is_short_of_time(@call, @timer, now))
+  }
+
   was_ready = @call.line.is_ready()
   @call.record_consent(consent)
   question = @current_question() else return

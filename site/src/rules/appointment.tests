@@ -46,6 +46,20 @@ test "running short of time doesn't swap the question that she's asking" {
   expect it.place == :question(4)
 }
 
+test "when time is short, each way of moving on leads to what's essential" {
+  var it = under_way()
+  it.take_step(:take_down(2, Wording { text: "Yes" }), at(2))
+  step = each(Step.skip(2), :redirect(2, "Debt"), :go_to(:between_questions), :save_answer(1))
+  it.take_step(step, at(25))
+  expect it.place == :question(4)
+
+  // Only optional questions are left here, and Payments has an essential one.
+  it.take_steps(26, [:take_down(4, Wording { text: "A month" }), :save_answer(2)])
+  expect it.place == :between_questions
+  it.take_step(:extend(30), at(26))
+  expect it.current_question()?.is_essential == false
+}
+
 test "a skipped question comes round again with the next official" {
   var it = under_way()
   it.take_steps(3, [:skip(2), :skip(3), :skip(4)])
