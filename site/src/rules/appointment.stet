@@ -60,7 +60,7 @@ pub type Appointment {
 
   // The call changes only by a step, so what `take_step` claims can't be gone around.
   claim every pub method except [take_step] {
-    identical(@call, old @call) and @place == old @place and @timer == old @timer
+    identical(@call, old @call) and (@place, @timer, @skipped) == old (@place, @timer, @skipped)
   }
 
 pub Appointment is Json
@@ -186,6 +186,22 @@ pub fn Appointment.take_step(edit self, step: Step, now: Moment) {
   claim guarantees.marks_are_as_ticked(old @call, step, @call)
 
   claim leading.leads_her_well(old self, step, now, self)
+  claim leading.keeps_her_place(old self, step, self)
+  claim leading.resumes_her_question(old self, step, now, self)
+
+  // A question is put off only when she skips it, and never past the official that she skipped it
+  // with.
+  claim every id in @skipped { (old @skipped).has(id) or step == :skip(id) }
+  claim if step == :line(:new_person) { @skipped.is_empty() }
+
+  // The clock is set by dialling, and only she can add to it.
+  claim match step {
+    :dial(minutes) if old @call.line.state is :not_dialled | :ended =>
+      @timer?.until == now + 1m * minutes
+    :extend(minutes) if old @timer is some(was) =>
+      @timer?.until == max(was.until, now) + 1m * minutes
+    else => @timer == old @timer
+  }
 
   // Saving a note that has something in it finishes it.
   claim every i, was in old @call.answers {

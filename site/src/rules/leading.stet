@@ -93,3 +93,43 @@ pub spec fn leads_her_well(
     is_short_of_time(after.call, after.timer, now),
   )
 }
+
+// Holds, transfers, drops and typing leave her where she was. She loses a question only by moving
+// on from it, or because the official who is ready for it may not be asked it.
+pub spec fn keeps_her_place(before: Appointment, step: Step, after: Appointment) -> Bool {
+  if step is :go_to(place) and before.call.line.is_ready() {
+    return match place {
+      :question(id) if not may_ask(before.call, id) => after.place != place
+      :between_questions => after.place != :read_back
+      else => after.place == place
+    }
+  }
+
+  if step == :line(:hang_up) and after.call.line.state == :talking {
+    return after.place == :read_back
+  }
+
+  match before.place {
+    :question(id) => after.place == before.place
+      or (after.place != :read_back
+        and (moves_on(before.call, step, id)
+          or (after.call.line.is_ready() and not may_ask(after.call, id))))
+    :between_questions => after.place != :read_back
+    :read_back =>
+      (after.place == :read_back) == (step is not :line(:transfer | :hang_up) | :transfer(_))
+  }
+}
+
+// After the consent step, she takes up her old question again if it's still a good one to be at.
+pub spec fn resumes_her_question(
+  before: Appointment,
+  step: Step,
+  now: Moment,
+  after: Appointment,
+) -> Bool {
+  :question(id) = before.place else return true
+  question = after.call.questions.get(id) else return true
+  is_worth_asking = can_be_asked_now(after.call, after.skipped, question)
+    and (question.is_essential or not is_short_of_time(after.call, after.timer, now))
+  step is not :record_consent(_) or not is_worth_asking or after.place == before.place
+}
