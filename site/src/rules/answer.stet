@@ -11,7 +11,11 @@ pub table FollowUpKind | label: Str {
 
 pub data FollowUp { kind: FollowUpKind, what: Text = "", due: Date? = none }
 
-pub fn FollowUp.is_blank(self) -> Bool { @what.is_blank() and @due is none }
+pub fn FollowUp.is_blank(self) -> Bool {
+  claim if @due is not none or not @what.is_blank() { not result }
+
+  @what.is_blank() and @due is none
+}
 
 // Everything that's read back together, so that a promise or a date is confirmed with its answer.
 pub data Wording { text: Text = "", follow_ups: List<FollowUp> = [] }

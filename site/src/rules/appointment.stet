@@ -135,6 +135,10 @@ pub fn Appointment.needs_read_back_prompt(self) -> Bool {
 }
 
 pub fn Appointment.unconfirmed_count(self) -> Size {
+  // It decides whether she's warned before she hangs up.
+  claim (result == 0)
+    == every answer in @call.answers { answer.stage is :confirmed(_) or answer.wording.is_blank() }
+
   @call.answers.count(answer => not answer.is_confirmed() and not answer.wording.is_blank())
 }
 

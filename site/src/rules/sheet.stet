@@ -1,5 +1,5 @@
 // What goes on the take-home sheet.
-import ./agenda
+import ./agenda { has_essentials_first }
 import ./answer { Answer, FollowUp, FollowUpKind, Wording }
 import ./appointment { Appointment }
 import ./question { Question }
@@ -25,12 +25,35 @@ pub fn entries(appointment: Appointment) -> List<Entry> {
     }
   }
 
+  // An entry has the question's own words, and its answers once each, in the order they were given.
+  claim every entry in result {
+    appointment.call.questions.get(entry.question.id) == entry.question
+      and entry.answers == appointment.call.answers.filter(
+        it => it.question == entry.question.id and not it.is_empty()
+      )
+  }
+
   appointment.questions()
     .map(question => Entry { question, answers: appointment.call.answers_to(question.id) })
     .filter(entry => not entry.answers.is_empty())
 }
 
 pub fn still_to_ask(appointment: Appointment) -> List<Question> {
+  // It lists each question that has no answer, once, with the essential ones first.
+  claim is_permutation(
+    result,
+    appointment.call.questions.values()
+      .filter(it => not agenda.is_answered(appointment.call, it.id)),
+  )
+  claim has_essentials_first(result)
+
+  // No question drops off the sheet: one that isn't listed here has words under "What we asked".
+  claim every id, question in appointment.call.questions {
+    result.has(question) or any answer in appointment.call.answers {
+      answer.question == id and not answer.wording.is_blank()
+    }
+  }
+
   agenda.by_urgency(
     appointment.questions()
       .filter(question => not agenda.is_answered(appointment.call, question.id)),
@@ -50,6 +73,17 @@ pub fn reminders(answers: [Answer], kind: FollowUpKind) -> List<Reminder> {
     }
   }
 
+  // A promise is never listed as the client's own task, or the other way round.
+  claim every reminder in result {
+    reminder.follow_up.kind == kind and not reminder.follow_up.is_blank()
+  }
+
+  claim every i in 1..result.size {
+    if result[i].follow_up.due is some(later) {
+      result[i - 1].follow_up.due is some(sooner) and sooner.day_number() <= later.day_number()
+    }
+  }
+
   answers
     .flat_map(source => source.wording.follow_ups.map(follow_up => Reminder { follow_up, source }))
     .filter(reminder => reminder.follow_up.kind == kind and not reminder.follow_up.is_blank())
@@ -62,6 +96,12 @@ fn day_of(follow_up: FollowUp) -> Int {
 
 // What an answer said before it was corrected, leaving out a correction that changed nothing.
 pub fn superseded(answer: Answer) -> List<Wording> {
+  claim every wording in answer.earlier {
+    wording == answer.wording or wording.is_blank() or result.has(wording)
+  }
+
+  claim every wording in result { answer.earlier.has(wording) and wording != answer.wording }
+
   var found = List<Wording>()
   for wording in answer.earlier {
     if wording != answer.wording and not wording.is_blank() and not found.has(wording) {
