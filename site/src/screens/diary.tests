@@ -1,0 +1,241 @@
+// Makes up a whole call, presses the buttons for it, and compares the screens with a plain diary.
+// The diary uses none of the page's own code.
+import random
+import test_tabs { BrowserTab, css, open_tab }
+import ./call/steps { dial_practice_call, drop_and_redial, give_consent, introduce, pick }
+
+with test_tabs
+
+// The first four questions of the practice call.
+const questions: List<Text> = [
+  "Why did the payments stop?",
+  "Is the new address on the claim?",
+  "Where should a fit note be sent?",
+  "What is the deadline for challenging the decision?",
+]
+
+const general_question = 2
+
+// There are few replies, so that two answers often have the same words.
+const replies: List<Text> = ["Yes", "No", "£50"]
+const departments: List<Text> = ["Claims", "Debt", "Payments"]
+
+data Note {
+  question: Int,
+  said_by: Int,
+  words: Text,
+  has_promise: Bool = false,
+  is_saved: Bool = false,
+  heard_by: Int? = none,
+  struck: List<Text> = [],
+}
+
+data Diary { notes: List<Note> = [], official: Int = 0, has_consent: Bool = false }
+
+fn title(official: Int) -> Text { "Person {official} in {departments[official % 3]}" }
+
+fn Note.lines(self) -> List<Text> {
+  var lines: List<Text> = [@words]
+  if @has_promise { lines.push("They promised: to write") }
+  lines
+}
+
+fn Note.mark(self) -> Text {
+  if @heard_by is none { "Not confirmed" } else { "Confirmed" }
+}
+
+fn Diary.may_ask(self, question: Int) -> Bool { @has_consent or question == general_question }
+
+fn Diary.notes_on(self, question: Int) -> List<Note> {
+  @notes.filter(it => it.question == question)
+}
+
+fn Diary.greet(edit self, tab: BrowserTab, has_consent: Bool) {
+  @official += 1
+  @has_consent = has_consent
+  expect tab.value("Their name") == "" and tab.value("Call reference, if any") == ""
+  tab.type("Call reference, if any", "R{@official}")
+  introduce(tab, "Person {@official}", departments[@official % 3])
+  expect tab.count(css(".item:enabled")) == 0 and not tab.is_visible("What they said")
+  if has_consent { give_consent(tab) } else { tab.click("Go on without consent") }
+}
+
+type Parting = transfer | takeover | hold | drop | hang_up
+
+fn reach_someone_new(tab: BrowserTab, parting: Parting) {
+  match parting {
+    :transfer => for label in ["Transfer", "Not sure", "Someone has answered"] { tab.click(label) }
+    :takeover => for label in ["Transfer", "Someone new is already on"] { tab.click(label) }
+    :hold => for label in ["On hold", "It’s someone new"] { tab.click(label) }
+    :drop => {
+      drop_and_redial(tab)
+      tab.click("Someone has answered")
+    }
+    :hang_up => {
+      tab.click("On hold")
+      tab.click("Finish")
+      if tab.is_visible("Hang up anyway") { tab.click("Hang up anyway") }
+      for label in ["Call", "I’ve dialled", "Someone has answered"] { tab.click(label) }
+    }
+  }
+}
+
+type Ending = save | skip | leave | promise
+
+fn Diary.take_down(edit self, tab: BrowserTab, question: Int, words: Str, ending: Ending) {
+  if not @may_ask(question) { return }
+  pick(tab, questions[question])
+  begun =
+    @notes.find_where(it => it.question == question and it.said_by == @official and not it.is_saved)
+  if begun is none {
+    @notes.push(Note { question, said_by: @official, words: "" })
+  }
+
+  edit note = @notes[begun else @notes.size - 1]
+  expect tab.value("What they said") == note.words
+  tab.type("What they said", words)
+  note.words = words
+  match ending {
+    :save => {
+      tab.click("Save answer")
+      note.is_saved = true
+    }
+    :skip => tab.click(if tab.is_visible("Move on") { "Move on" } else { "Skip for now" })
+    :promise if not note.has_promise => {
+      tab.click("Add: They promised")
+      tab.type("They promised", "to write")
+      note.has_promise = true
+    }
+    else => {}
+  }
+}
+
+type Verdict = agree | correct
+
+// Goes to the read-back, if there's anything to read, and deals with one of the notes there.
+fn Diary.read_back(edit self, tab: BrowserTab, choice: Int, verdict: Verdict, words: Str) {
+  if not @notes.any(it => @may_ask(it.question) and it.heard_by is none) { return }
+  if not tab.is_visible("Read the answers back") { tab.click("Finish") }
+  var cards = List<(Int, Text)>(), groups = 0
+  for question in 0..questions.size {
+    if not @may_ask(question) or @notes_on(question).is_empty() { continue }
+    groups += 1
+    var row = 0
+    for at, note in @notes {
+      if note.question != question { continue }
+      row += 1
+      card = ".read-back > div:nth-of-type({groups}) li:nth-child({row})"
+      expect tab.texts(css("{card} :is(.source > :first-child, .words)"))
+        == ["{title(note.said_by)} said"] + note.lines()
+      cards.push((at, card))
+    }
+  }
+
+  expect tab.count(css(".read-back .answer")) == cards.size
+  (at, card) = cards[choice % cards.size]
+  official = @official
+  @notes[at].hear(tab, card, official, verdict, words)
+}
+
+fn Note.hear(edit self, tab: BrowserTab, card: Str, official: Int, verdict: Verdict, words: Str) {
+  buttons = "{card} button"
+  if @heard_by is some(hearer) {
+    expect tab.texts(css(buttons)).join("") == if hearer == official { "Undo" } else { "" }
+    if hearer != official { return }
+    tab.click(css(buttons))
+    @heard_by = none
+  } else if verdict == :agree {
+    tab.click(css(buttons, text: "Read back, and they agree"))
+    @heard_by = official
+    @is_saved = true
+  } else if @said_by == official {
+    tab.click(css(buttons, text: "Correct it"))
+    tab.type("The corrected answer", words)
+    tab.click("Save note")
+    @struck.push(@lines().join(" · "))
+    @words = words
+    @is_saved = true
+  } else {
+    expect tab.texts(css(buttons)) == ["Read back, and they agree", "They say something different"]
+  }
+}
+
+fn Note.as_printed(self) -> List<Text> {
+  var lines = @lines(), seen: List<Text> = [@lines().join(" · ")]
+  for words in @struck {
+    if not seen.has(words) { lines.push(words) }
+    seen.push(words)
+  }
+
+  var source = "From {title(@said_by)}."
+  if @heard_by is some(hearer) and hearer != @said_by {
+    source.add(" Read back to {title(hearer)}.")
+  }
+
+  if not @is_saved { source.add(" Our note may be unfinished.") }
+  lines + [source, @mark()]
+}
+
+fn Diary.compare_with_sheet(self, sheet: BrowserTab) {
+  var asked = List<Text>(), unanswered = List<Text>()
+  for number, question in questions {
+    notes = @notes_on(number)
+    if not notes.any(it => it.is_saved) { unanswered.push(question) }
+    if notes.is_empty() { continue }
+    asked.push(question)
+    if notes.any(it => it.lines() != notes[0].lines()) { asked.push(different_answers) }
+    for note in notes { asked.append(note.as_printed()) }
+  }
+
+  expect sheet.texts(css(".entry :is(h3, .differ, .words, s, .source, .mark)")) == asked
+  still_to_ask = sheet.texts(css(".still-to-ask li"))
+  expect questions.filter(it => still_to_ask.any(line => line.starts_with(it))) == unanswered
+
+  var promises = List<Text>()
+  for note in @notes {
+    if not note.has_promise { continue }
+    promises.append(["From {title(note.said_by)}, on “{questions[note.question]}”", note.mark()])
+  }
+
+  expect sheet.texts(css(".promise :is(.what + small, .mark)")) == promises
+  people = sheet.texts(css(".officials li"))
+  expect people.size == @official
+  for at, line in people {
+    expect line.starts_with("{title(at + 1)}, ") and line.ends_with(" Reference: R{at + 1}")
+  }
+}
+
+const different_answers =
+  "We had different answers. If they disagree, ask the office to say in writing which is right."
+
+test "the screens agree with a diary of a call that's led from two tabs" {
+  set_time_limit(120s)
+  var rng = random.new(each(1..=4)), diary = Diary {}
+  first = dial_practice_call()
+  first.click("Someone has answered")
+  diary.greet(first, true)
+  tabs = [first, open_tab(first.address())]
+  sheet = open_tab(first.address())
+  sheet.click("Take-home sheet")
+  for _ in 0..30 {
+    tab = tabs[rng.below(2)]
+    words = replies[rng.below(3)]
+    match rng.below(12) {
+      0..=4 => diary.take_down(tab, rng.below(4), words, Ending.all[rng.below(4)])
+      5..=7 => diary.read_back(tab, rng.below(100), :agree, words)
+      8 => diary.read_back(tab, rng.below(100), :correct, words)
+      9 => {
+        tab.click("On hold")
+        tab.reload()
+        tab.click("Person {diary.official} is back")
+      }
+      else => {
+        reach_someone_new(tab, Parting.all[rng.below(5)])
+        diary.greet(tab, rng.below(3) > 0)
+      }
+    }
+
+    expect tab.count(css(".item:enabled")) == if diary.has_consent { 6 } else { 1 }
+    diary.compare_with_sheet(sheet)
+  }
+}
