@@ -1,6 +1,7 @@
-import test_tabs { BrowserTab, css }
+import test_tabs { BrowserTab, css, open_tab }
 import ./steps {
-  answer, current_question, dial_practice_call, introduce, meet, pick, talking_to_dev,
+  agree, answer, current_question, dial_practice_call, drop_and_redial, introduce, meet, pick,
+  talking_to_dev,
 }
 
 with test_tabs
@@ -111,4 +112,44 @@ test "before she leaves a department, she's reminded of what she skipped" {
   expect tab.is_visible("You skipped 4 questions.")
   tab.click("Go back and ask")
   expect current_question(tab) == "Why did the payments stop?"
+}
+
+test "the list marks where she is, what's essential, and which answers are confirmed" {
+  tab = talking_to_dev()
+  answer(tab, "A missed form")
+  answer(tab, "Yes")
+  expect tab.texts(css(".item[aria-current] .text")) == ["Where should a fit note be sent?"]
+  expect tab.texts(css(".item:has([aria-label='Essential']) .text")) == [
+    "What is the deadline for challenging the decision?",
+    "When will the missed money be paid?",
+    "Why did the payments stop?",
+  ]
+  expect tab.count(css(".item .success")) == 0
+  tab.click("Finish")
+  agree(tab, "Yes")
+  expect tab.texts(css(".item:has(.success) .text")) == ["Is the new address on the claim?"]
+}
+
+test "the same words from two officials count as one answer in the list" {
+  tab = talking_to_dev()
+  tab.type("What they said", "A sanction")
+  drop_and_redial(tab)
+  meet(tab, "Pat", "Claims")
+  answer(tab, "A sanction")
+  expect tab.texts(css(".agenda small")) == ["Not read back yet"]
+  tab.click("Finish")
+  tab.click(css(".answer:last-child button", text: "Read back, and they agree"))
+  expect tab.texts(css(".agenda small")) == ["Confirmed"] and tab.count(css(".item .success")) == 1
+}
+
+test "the list says that it's empty only when it is" {
+  tab = open_tab("/")
+  tab.click("New appointment")
+  tab.click("Go to the call")
+  expect tab.is_visible("There are no questions yet.")
+  tab.click("Add a question")
+  tab.type("Question", "Which form?")
+  tab.click("Save question")
+  expect listed(tab) == ["For anyone", "Which form?"]
+  expect not tab.is_visible("There are no questions yet.")
 }

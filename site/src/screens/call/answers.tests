@@ -1,5 +1,5 @@
-import test_tabs { css, wait }
-import ./steps { agree, answer, meet, talking_to_dev }
+import test_tabs { css, in_row, wait }
+import ./steps { agree, answer, drop_and_redial, meet, talking_to_dev }
 
 with test_tabs
 
@@ -52,4 +52,61 @@ test "a reference that's given in the middle of the call reaches the sheet" {
   tab.type("Call reference, if any", "AB123")
   tab.click("Take-home sheet")
   expect tab.texts(css(".officials strong")) == ["AB123"]
+}
+
+test "during a wait, each note is shown under its own question and official, and changed alone" {
+  tab = talking_to_dev()
+  answer(tab, "A missed form")
+  tab.type("What they said", "Not ye")
+  tab.click("Skip for now")
+  drop_and_redial(tab)
+  meet(tab, "Pat", "Debt")
+  answer(tab, "By post")
+  tab.type("What they said", "To £1")
+  tab.click("On hold")
+  expect tab.texts(css(".unfinished :is(.eyebrow, h2)")) == [
+    "Finish your note of what Dev said",
+    "Is the new address on the claim?",
+    "Finish your note of what Pat said",
+    "Can the monthly deductions be lowered?",
+  ]
+  expect tab.texts(css(".notes :is(h3, .source > :first-child, .words)")) == [
+    "Why did the payments stop?", "Dev in Claims said", "A missed form",
+    "Where should a fit note be sent?", "Pat in Debt said", "By post",
+  ]
+  tab.type(css(".unfinished + .unfinished textarea"), "To £10")
+  tab.click(css(".unfinished + .unfinished button", text: "Save note"))
+  expect tab.value("Your note so far") == "Not ye"
+  tab.click(in_row("By post", "Correct it"))
+  tab.type("The corrected answer", "Freepost")
+  tab.press("ctrl+enter")
+  expect tab.texts(css(".notes .words")) == ["A missed form", "Freepost", "To £10"]
+}
+
+test "a correction that's left open can't be typed in while someone else is on the line" {
+  tab = talking_to_dev()
+  answer(tab, "£15")
+  drop_and_redial(tab)
+  tab.click("Correct it")
+  tab.type("The corrected answer", "£50")
+  meet(tab, "Pat", "Claims")
+  tab.click("Finish")
+  expect tab.texts(css(".answer :is(.badge, .words)")) == ["Unfinished note", "£50"]
+  expect not tab.is_visible("The corrected answer")
+  tab.click("Take-home sheet")
+  expect tab.texts(css(".entry :is(s, .source, .mark)"))
+    == ["£15", "From Dev in Claims. Our note may be unfinished.", "Not confirmed"]
+}
+
+test "a crossed-out note says so, and neither it nor a rubbed-out one counts as an answer" {
+  tab = talking_to_dev()
+  answer(tab, "By post")
+  tab.type("What they said", "Ye")
+  tab.type("What they said", "")
+  tab.click("On hold")
+  expect not tab.is_visible("Crossed out.") and not tab.is_visible("Your note so far")
+  tab.click("Correct it")
+  tab.type("The corrected answer", "")
+  tab.click("Cross it out")
+  expect tab.is_visible("Crossed out.") and tab.count(css(".agenda small")) == 0
 }

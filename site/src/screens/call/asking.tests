@@ -1,6 +1,7 @@
 import test_tabs { css, open_tab }
 import ./steps {
-  answer, current_question, dial_practice_call, drop_and_redial, introduce, meet, talking_to_dev,
+  answer, current_question, dial_practice_call, drop_and_redial, introduce, meet, pick,
+  talking_to_dev,
 }
 
 with test_tabs
@@ -85,4 +86,62 @@ test "a second tab carries on from the first" {
   expect other.value("What they said") == "A missed form"
   other.click("Line dropped")
   expect tab.value("Your note so far") == "A missed form"
+}
+
+test "a question that's asked again shows what was said before, apart from what she's typing" {
+  tab = talking_to_dev()
+  reminder = "If you’re told something different, note it below. Both answers are kept."
+  expect tab.texts(css(".asking header .badge")) == ["Essential", "Claims", "Personal"]
+  tab.type("What they said", "A missed form")
+  expect tab.count(css(".asking .answer")) == 0 and not tab.is_visible(reminder)
+  expect not tab.is_visible("Move on")
+  tab.click("Save answer")
+  pick(tab, "Why did the payments stop?")
+  tab.type("What they said", "A sanction")
+  expect tab.texts(css(".asking .words")) == ["A missed form"] and tab.is_visible(reminder)
+  tab.click("Move on")
+  expect current_question(tab) == "Is the new address on the claim?"
+}
+
+test "a half-typed note outlasts being skipped or sent to another department" {
+  tab = talking_to_dev()
+  tab.type("What they said", "A mis")
+  tab.click("Skip for now")
+  tab.type("What they said", "Not ye")
+  tab.click("Wrong department")
+  expect tab.texts(css("dialog .row button")) == ["Ask Debt", "Ask Payments"]
+  expect tab.is_disabled("Move the question")
+  tab.click("Ask Debt")
+  pick(tab, "Why did the payments stop?")
+  expect tab.value("What they said") == "A mis"
+  pick(tab, "Is the new address on the claim?")
+  expect tab.value("What they said") == "Not ye"
+}
+
+test "each follow-up keeps its own words and date, and can be the whole answer" {
+  tab = talking_to_dev()
+  tab.click("Add: They promised")
+  tab.click("Add: Date to note")
+  expect tab.is_disabled("Save answer")
+  tab.type("Date to note: date", "2027-04-01")
+  tab.type("They promised", "to write")
+  tab.type("Date to note", "next payment")
+  tab.click("Add: To do")
+  tab.type("To do", "sign it")
+  tab.click("Remove: To do")
+  tab.click("Save answer")
+  tab.click("Finish")
+  expect tab.texts(css(".words"))
+    == ["They promised: to write", "Date to note: next payment, on Thursday, 1 April 2027"]
+}
+
+test "every fact is to hand during a question, and a missing one says so" {
+  tab = talking_to_dev()
+  tab.click("Prepare")
+  tab.type("Last payment", "")
+  tab.click("Go to the call")
+  expect tab.texts(css(".asking dd")) == ["18 December", "Not noted yet"]
+  tab.click(css("summary", text: "All the facts"))
+  expect tab.texts(css(".to-hand dd:not(.spelling)"))
+    == ["14 March 1961", "QQ 12 34 56 C", "EG4 7TL", "18 December", "Not noted yet"]
 }
