@@ -1,5 +1,5 @@
 import test_tabs { BrowserTab, css, wait }
-import ./steps { answer, current_question, dial_practice_call, meet, talking_to_dev }
+import ./steps { answer, current_question, dial_practice_call, meet, pick, talking_to_dev }
 
 with test_tabs
 
@@ -72,4 +72,14 @@ test "a transfer counts as waiting, a dead line doesn't, and the clock stops wit
   wait(15s)
   tab.click("Call")
   expect figures(tab) == ["11:30 left", "Talking 0:00", "Waiting 0:20"]
+}
+
+test "she isn't hurried away from an essential question, or to a read-back of nothing" {
+  tab = talking_to_dev(minutes: 2)
+  expect current_question(tab) == "Why did the payments stop?" and tab.count(css(".nudge")) == 0
+  pick(tab, "Where should a fit note be sent?")
+  expect tab.texts(css(".nudge span"))
+    == ["Time is short, and this is essential: Why did the payments stop?"]
+  tab.type("What they said", "By post")
+  expect tab.texts(css(".nudge button")) == ["Read back now"]
 }

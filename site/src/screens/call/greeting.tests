@@ -1,5 +1,5 @@
 import test_tabs { css, open_tab }
-import ./steps { dial_practice_call, drop_and_redial, introduce, line_status, talking_to_dev }
+import ./steps { dial_practice_call, drop_and_redial, introduce, line_status, meet, talking_to_dev }
 
 with test_tabs
 
@@ -57,4 +57,37 @@ test "the clock won't start on a length that makes no sense" {
   tab.type("Minutes left in the appointment", each("", "0", "soon"))
   tab.click("I’ve dialled")
   expect line_status(tab) == "Not dialled yet"
+}
+
+test "the consent step names the official who is on the line, and the people who are calling" {
+  tab = talking_to_dev()
+  drop_and_redial(tab)
+  meet(tab, "Pat", "Debt")
+  drop_and_redial(tab)
+  tab.click("Someone has answered")
+  expect tab.has_text(css("blockquote"), "We were speaking to Pat earlier.")
+  introduce(tab, "Sam", "Payments")
+  expect tab.texts(css(".stage :is(h2, figcaption, blockquote)")) == [
+    "Confirm consent with Sam",
+    "You say",
+    "Maureen Okafor would like me to speak for them. "
+      + "Shall I pass the phone over for your security questions?",
+    "Maureen Okafor says",
+    "I give permission for Ruth to speak for me on this call.",
+  ]
+}
+
+test "an official's name, department and reference can be typed in any order" {
+  tab = dial_practice_call()
+  tab.click("Someone has answered")
+  fields = [("Their name", "Dev"), ("Their department", "debt"), ("Call reference, if any", "AB1")]
+  first = each(0..3)
+  for i in 0..3 {
+    (label, text) = fields[(first + i) % 3]
+    tab.type(label, text)
+  }
+
+  expect tab.texts(css(".official [aria-pressed='true']")) == ["Debt"]
+  tab.click("Take-home sheet")
+  expect tab.texts(css(".officials li")) == ["Dev in debt, 1 Mar 2027, 09:00. Reference: AB1"]
 }

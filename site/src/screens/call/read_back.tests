@@ -1,6 +1,6 @@
 import test_tabs { BrowserTab, css, wait }
 import ./steps {
-  agree, answer, drop_and_redial, give_consent, introduce, line_status, meet, talking_to_dev,
+  agree, answer, drop_and_redial, give_consent, introduce, line_status, meet, pick, talking_to_dev,
 }
 
 with test_tabs
@@ -109,4 +109,21 @@ test "a slip on Finish doesn't end a call that she has queued for" {
   expect tab.is_visible("6 questions have no answer yet.")
   tab.click("Not yet")
   expect tab.is_visible("Consent confirmed")
+}
+
+test "the read-back warns of different answers only under the question that has them" {
+  tab = talking_to_dev()
+  answer(tab, "A missed form")
+  answer(tab, "Yes")
+  pick(tab, "Is the new address on the claim?")
+  answer(tab, "No")
+  tab.click("Finish")
+  expect tab.texts(css(".read-back :is(h3, .warning, .words)")) == [
+    "Why did the payments stop?",
+    "A missed form",
+    "Is the new address on the claim?",
+    "You’ve been given different answers. All of them go on the sheet.",
+    "Yes",
+    "No",
+  ]
 }
