@@ -1,4 +1,4 @@
-import test_tabs { css, open_tab }
+import test_tabs { css, open_tab, wait }
 import ./call/steps { line_status, talking_to_dev }
 
 with test_tabs
@@ -37,4 +37,26 @@ test "an appointment opens where she left off" {
   expect tab.texts(css(".list .badge")) == ["Sheet ready"]
   tab.click("Maureen Okafor")
   expect tab.is_visible("Your call to the benefits helpline")
+}
+
+test "changing or erasing one appointment leaves the others as they were" {
+  tab = talking_to_dev()
+  tab.type("What they said", "A mis")
+  for client in ["Tom", ""] {
+    wait(1m)
+    tab.visit("/")
+    tab.click("New appointment")
+    tab.type("Client’s name", client)
+  }
+
+  tab.visit("/")
+  expect tab.texts(css(".list :is(a, .badge)"))
+    == ["Unnamed client", "Preparing", "Tom", "Preparing", "Maureen Okafor", "Call under way"]
+  tab.click("Erase Tom")
+  tab.click("Erase")
+  tab.reload()
+  expect tab.texts(css(".list a")) == ["Unnamed client", "Maureen Okafor"]
+  expect tab.count(css(".alert")) == 0
+  tab.click("Maureen Okafor")
+  expect tab.value("What they said") == "A mis"
 }

@@ -1,4 +1,4 @@
-import test_tabs { BrowserTab, css, open_tab, wait }
+import test_tabs { BrowserTab, css, open_blank_tab, open_tab, wait }
 import ./call/steps { agree, answer, drop_and_redial, meet, pick, talking_to_dev }
 
 with test_tabs
@@ -121,4 +121,54 @@ test "the sheet is headed with the people, and the day of the call and not of it
     "01632 960 412",
     "Ruth, Eastgate Library",
   ]
+}
+
+test "tasks, promises and dates are under their own headings, each with its own mark" {
+  tab = talking_to_dev()
+  follow_up(tab, "Date to note", "next payment", "2027-04-01")
+  follow_up(tab, "They promised", "to write", "")
+  answer(tab, "A missed form")
+  follow_up(tab, "To do", "send the tenancy", "2027-03-08")
+  answer(tab, "Not yet")
+  tab.click("Finish")
+  agree(tab, "Not yet")
+  tab.click("Take-home sheet")
+  expect tab.texts(css(":is(.to_do, .promise, .diary) :is(h2, .when, .what, .mark)")) == [
+    "What you need to do", "By Monday 8 Mar 2027", "send the tenancy", "Confirmed",
+    "What they promised", "No date given", "to write", "Not confirmed",
+    "Dates to remember", "On Thursday 1 Apr 2027", "next payment", "Not confirmed",
+  ]
+  expect not tab.is_visible("We have no answers yet.")
+  expect tab.texts(css(".standing")) == ["The call is still going. Back to the call"]
+  tab.click("Back to the call")
+  expect tab.is_visible("1 left to read back")
+}
+
+test "a date is the same day on the sheet in any time zone" {
+  tab = talking_to_dev()
+  follow_up(tab, "To do", "send the tenancy", "2027-03-08")
+  tab.click("Take-home sheet")
+  abroad = open_blank_tab()
+  abroad.set_time_zone(each("Pacific/Honolulu", "Pacific/Auckland"))
+  abroad.visit(tab.address())
+  expect abroad.texts(css(".when, .words"))
+    == ["By Monday 8 Mar 2027", "To do: send the tenancy, by Monday, 8 March 2027"]
+}
+
+test "printing hides nothing on the sheet, in either size of print" {
+  set_time_limit(120s)
+  tab = after_a_bad_call()
+  lines = css(".paper :is(h1, h2, h3, p, li, dd, small, .mark)")
+  on_screen = tab.texts(lines)
+  expect on_screen.size == tab.count(lines) and tab.count(css(".large-print")) == 0
+  expect tab.texts(css(".key")) == [
+    "Confirmed means that we read it back and the official agreed. "
+      + "Not confirmed means that it’s only our note, so check before you rely on it.",
+  ]
+  tab.set_printing(true)
+  expect tab.texts(lines) == on_screen
+  tab.set_printing(false)
+  tab.click("Large print")
+  tab.set_printing(true)
+  expect tab.texts(lines) == on_screen and tab.count(css(".large-print")) == 1
 }

@@ -1,4 +1,5 @@
 import test_tabs { BrowserTab, css, open_tab }
+import ./call/steps { talking_to_dev }
 
 with test_tabs
 
@@ -72,4 +73,65 @@ test "a fact can be added once, and removed" {
   tab.click("Remove Postcode")
   expect tab.texts(css(".fact label"))
     == ["Date of birth", "National Insurance number", "Claim number"]
+}
+
+const personal = "Personal: it stays locked until there’s consent"
+
+test "the tick that makes a question personal is what locks it during the call" {
+  tab = talking_to_dev()
+  tab.click("Prepare")
+  for question in ["Why did the payments stop?", "Where should a fit note be sent?"] {
+    tab.click("Edit {question}")
+    tab.click(personal)
+    tab.click("Save question")
+  }
+
+  expect tab.texts(css(".question .badge"))[..6]
+    == ["Essential", "Claims", "Claims", "Personal", "Anyone", "Personal"]
+  tab.click("Go to the call")
+  tab.click("Consent confirmed")
+  tab.click("Go on without consent")
+  expect tab.texts(css(".item:enabled .text")) == ["Why did the payments stop?"]
+}
+
+test "a question that's answered in another tab keeps its words and its lock" {
+  tab = talking_to_dev()
+  other = open_tab(tab.address())
+  other.click("Prepare")
+  other.click("Edit Why did the payments stop?")
+  other.type("Question", "Why?")
+  other.click(personal)
+  fixed = "It has been asked, so its words and its lock are fixed."
+  expect not other.is_visible(fixed)
+  tab.type("What they said", "A mis")
+  expect other.is_visible(fixed) and other.is_disabled(personal)
+  other.click("Save question")
+  expect other.is_disabled("Remove Why did the payments stop?")
+  expect tab.texts(css(".asking :is(h2, header .badge)"))
+    == ["Essential", "Claims", "Personal", "Why did the payments stop?"]
+  expect tab.value("What they said") == "A mis"
+}
+
+test "what she prepares reaches the call and the sheet, each in its own place" {
+  tab = opened("New appointment")
+  tab.type("Client’s name", "Tom")
+  tab.type("Office to ring", "the council")
+  tab.type("Its phone number", "01632 960 001")
+  tab.type("Your name", "Asha")
+  tab.type("Your library", "Northfield")
+  tab.type("Postcode", "n1 1aa")
+  tab.click("Date of birth is a security question")
+  tab.click("Take-home sheet")
+  expect tab.texts(css(".paper :is(h1, dt, dd)")) == [
+    "Your call to the council",
+    "For", "Tom", "Date", "1 March 2027",
+    "Their number", "01632 960 001", "Your adviser", "Asha, Northfield",
+  ]
+  tab.click("Call")
+  expect tab.texts(css(".stage :is(h2, .figure)")) == ["Ring the council", "01632 960 001"]
+  tab.click("I’ve dialled")
+  tab.click("Someone has answered")
+  tab.click("Next: consent")
+  expect tab.texts(css(".stage :is(dt, dd)"))
+    == ["National Insurance number", "Not noted yet", "Postcode", "n1 1aa"]
 }
