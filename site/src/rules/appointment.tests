@@ -1,3 +1,4 @@
+import json
 import ./example
 import ./sheet
 
@@ -126,6 +127,17 @@ test "whatever she does, her place is never a locked question" (steps: List<Step
     it.take_step(step, at(minute))
     if it.call.line.is_ready() and it.place is :question(id) { expect it.call.is_unlocked(id) }
   }
+}
+
+// One word or date that couldn't be read back from storage would lose the whole appointment.
+test "whatever she types and does, the appointment reads back as it was saved" (
+  wording: Wording,
+  steps: List<Step>,
+) {
+  var it = under_way()
+  it.take_steps(3, [:take_down(2, wording), :begin_correction(1)])
+  it.take_steps(4, steps)
+  expect json.try_decode<Appointment>(json.encode(it)) == it
 }
 
 // Generated steps seldom get as far as an answer, so these are the moves of a real call.

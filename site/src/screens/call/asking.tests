@@ -145,3 +145,19 @@ test "every fact is to hand during a question, and a missing one says so" {
   expect tab.texts(css(".to-hand dd:not(.spelling)"))
     == ["14 March 1961", "QQ 12 34 56 C", "EG4 7TL", "18 December", "Not noted yet"]
 }
+
+test "a date that's half typed, or far off, doesn't stop the note from being kept" {
+  tab = talking_to_dev()
+
+  // A field passes on no date until its year has four digits.
+  (typed, kept) = each(("0002-03-05", ""), ("9999-12-31", "9999-12-31"))
+  tab.type("What they said", "“£50” <b>\\ 🙂")
+  tab.click("Add: To do")
+  tab.type("To do", "sign it")
+  tab.type("To do: date", typed)
+  tab.click("Line dropped")
+  tab.reload()
+  expect tab.value("Your note so far") == "“£50” <b>\\ 🙂" and tab.value("To do: date") == kept
+  tab.click("Take-home sheet")
+  expect tab.count(css(".to_do .when")) == 1 and tab.count(css(".words")) == 2
+}
