@@ -1,4 +1,4 @@
-import test_tabs { BrowserTab, css, open_tab }
+import test_tabs { BrowserTab, css, open_tab, wait }
 import ./call/steps { talking_to_dev }
 
 with test_tabs
@@ -134,4 +134,28 @@ test "what she prepares reaches the call and the sheet, each in its own place" {
   tab.click("Next: consent")
   expect tab.texts(css(".stage :is(dt, dd)"))
     == ["National Insurance number", "Not noted yet", "Postcode", "n1 1aa"]
+}
+
+test "undoing a removal keeps the order of the other questions" {
+  tab = opened("Try a practice call")
+  before = questions(tab)
+  expect tab.texts(css(".question small"))[..3]
+    == ["Needs: Date on the letter, Last payment", "Needs: Postcode", "Needs: Date on the letter"]
+  expect not tab.is_visible(css(".empty"))
+  tab.click("Remove Where should a fit note be sent?")
+  tab.click("Undo")
+  expect questions(tab) == before
+}
+
+test "a new appointment is for the latest adviser" {
+  tab = open_tab("/")
+  for adviser in ["Asha", "Ben"] {
+    tab.click("New appointment")
+    tab.type("Your name", adviser)
+    wait(1m)
+    tab.visit("/")
+  }
+
+  tab.click("New appointment")
+  expect tab.value("Your name") == "Ben"
 }

@@ -128,7 +128,9 @@ test "each follow-up keeps its own words and date, and can be the whole answer" 
   tab.type("Date to note", "next payment")
   tab.click("Add: To do")
   tab.type("To do", "sign it")
+  expect tab.texts(css(".follow-up label + label")) == ["By", "On", "By"]
   tab.click("Remove: To do")
+  tab.click("Add: To do")  // This one is left blank.
   tab.click("Save answer")
   tab.click("Finish")
   expect tab.texts(css(".words"))

@@ -1,5 +1,5 @@
-import test_tabs { BrowserTab, css }
-import ./steps { answer, dial_practice_call, line_status, meet, talking_to_dev }
+import test_tabs { BrowserTab, css, open_tab }
+import ./steps { answer, dial_practice_call, drop_and_redial, line_status, meet, talking_to_dev }
 
 with test_tabs
 
@@ -36,6 +36,7 @@ test "the bar says what's happening, and offers only what can happen next" {
   tab.click("Call")
   expect bar(tab) == ["The call has ended"] and tab.title() == "Call · Hold the Line"
   expect not tab.is_visible("Add 5 minutes") and not tab.is_visible("Have these ready")
+  expect tab.is_visible("Need to ring again?")
   tab.click("See the sheet")
   expect tab.is_visible("Ready to print.")
 }
@@ -49,4 +50,28 @@ test "a transfer offers the other departments, and a read-back only if there's s
   answer(tab, "A missed form")
   tab.click("Transfer")
   expect tab.texts(css("dialog button")) == ["Read back first"] + others
+}
+
+test "before the call, nothing says that it's over" {
+  tab = open_tab("/")
+  tab.click("New appointment")
+  tab.click("Go to the call")
+  expect tab.texts(css("nav [aria-current]")) == ["2 Call"]
+  expect tab.texts(css(".stage :is(.eyebrow, h2, .figure, dt, .alert > span)")) == [
+    "When you’re ready",
+    "Ring the office",
+    "Have these ready",
+    "Still to find: Date of birth, National Insurance number, Postcode.",
+  ]
+}
+
+test "after a hold, she's asked about the official who put her on it" {
+  tab = talking_to_dev()
+  drop_and_redial(tab)
+  tab.click("Someone has answered")
+  tab.type("Their name", "Pat")
+  tab.click("On hold")
+  expect line_status(tab) == "On hold for Pat" and tab.count(css(".meanwhile .alert")) == 0
+  tab.click("Pat is back")
+  expect tab.is_visible("Introduce yourselves") and not tab.is_visible("All the facts")
 }

@@ -22,9 +22,12 @@ test "she's led through each department and its read-back, and then to hang up" 
   tab.click("Back to the questions (2 left)")
   expect offered(tab) == ["Ask to be put through to Debt", "They’re transferring us"]
   tab.click("They’re transferring us")
-  expect tab.is_visible("Waiting for Debt") and line_status(tab) == "Being transferred"
+  expect tab.texts(css(".stage .eyebrow")).first() == "Waiting for Debt"
+  expect line_status(tab) == "Being transferred"
   meet(tab, "Pat", "Debt")
   answer(tab, "No")
+  tab.click("Read back 1 answer first")
+  tab.click("Back to the questions (1 left)")
   tab.click("They’re transferring us")
   meet(tab, "Sam", "Payments")
   answer(tab, "Friday")

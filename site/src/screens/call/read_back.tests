@@ -127,3 +127,19 @@ test "the read-back warns of different answers only under the question that has 
     "No",
   ]
 }
+
+test "each button in the read-back acts on its own answer, even when two say the same" {
+  tab = talking_to_dev()
+  for _ in 0..3 { answer(tab, "Yes") }
+  tab.click("Finish")
+  expect tab.texts(css("blockquote"))
+    == ["Before we go, may I read back my notes? Please stop me if anything is wrong."]
+  expect tab.texts(css(".answer button"))[..3]
+    == ["Read back, and they agree", "Correct it", "Read back, and they agree"]
+  second = ".read-back > div:nth-of-type(2) button"
+  tab.click(css(second, text: "Read back, and they agree"))
+  expect badges(tab) == ["Not read back", "Confirmed", "Not read back"]
+  tab.click(css(".read-back > div:nth-of-type(1) button", text: "Read back, and they agree"))
+  tab.click(css(second, text: "Undo"))
+  expect badges(tab) == ["Confirmed", "Not read back", "Not read back"]
+}
