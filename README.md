@@ -28,47 +28,77 @@ is sent anywhere.
 ## The rules that it keeps
 
 The page can't hear the call. "Consent" and "read back" below mean that the adviser has pressed the
-button that says so. The proofs are about the code in site/src/rules. What the screens draw, that
-each button takes the right step, and what counts as a blank note, are only tested.
+button that says so. A *step* is one thing that she does, such as dialling or typing a key.
+
+The proofs are about the code in site/src/rules, for every step from every state. What the screens
+draw, and that each button takes the right step, are only tested. One of those tests makes up whole
+calls, and compares the read-back and the sheet with a plain diary after each move.
 
 **Personal questions stay locked until consent is confirmed with the current official.**
 - Proved: a personal question can't be put in front of her to ask, be given a new answer or have an
   answer confirmed, unless the official on the line has been introduced and has consent.
 - Proved: each new official starts without consent. It's suspended during a hold, and nothing
   brings it back after a transfer, a drop or hanging up, except the consent step.
-- Proved: once a question has an answer, it can't be removed, reworded or made general.
+- Proved: the line does what she says has happened to it, if that can happen, and no other step
+  moves it.
+- Proved: a question is personal or essential just as she ticked it, and no step changes a question
+  that it doesn't name. Once one has a note, it can't be removed, reworded or made general.
 
 **A dropped call never loses an answer, and conflicting answers are both kept.**
-- Proved: nothing that happens to the line changes any answer, even a half-typed one.
+- Proved: nothing that happens to the line changes any answer, even a half-typed one. Nor does
+  dialling again, or skipping a question.
+- Proved: what she types under an unlocked question is recorded. A note's words change only when she
+  types in that note, and are then just what she typed.
 - Proved: no answer is removed, or moved to another question or official. Once it has been saved,
   its words survive any correction.
 - Proved: while one official is on the line, nothing she types changes what another said.
-- Proved: the sheet's lists have every answer, promise, task and date that isn't blank.
-- Only tested: each key is saved to the browser, a reload or a second tab carries on from there, and
-  a warning shows if the browser can't save.
+- Proved: an official's name, department and reference change only when she types them while that
+  official is on the line.
+- Proved: the sheet's lists have every answer, promise, task and date that isn't blank, and what a
+  corrected answer said before. A blank note is one with no date, and nothing but spaces in it.
+- Proved: "Still to ask" has exactly the questions with no answer, essential ones first. A note that
+  was never saved, corrected or read back doesn't count as an answer there.
+- Only tested: that "Correct it" opens a note, each key is saved to the browser, a reload or a second
+  tab carries on from there, and a warning shows if the browser can't save.
+- Not covered: if two tabs change one appointment in the same instant, the later save wins.
 
 **Only answers that were read back appear as confirmed.**
-- Proved: only a read-back of an answer's exact words confirms it, and those words, with their
-  promises and dates, can't change while it's confirmed. The sheet's lists hold the call's own
-  answers, unchanged.
+- Proved: a read-back of an answer's exact words confirms that answer and no other, and records who
+  heard it. Nothing else confirms one.
+- Proved: a confirmed answer, with its promises and dates, stays as it is unless she presses Undo
+  before anyone else picks up. The sheet's lists hold the call's own answers, unchanged.
 - Proved: while an official is on the line and an answer could be read back to them, she can hang up
-  only from the read-back.
-- Only tested: the marks that are printed beside them.
+  only from the read-back. No other rule stops her hanging up.
+- Only tested: the marks and the sources that are printed beside them, and the warning before she
+  hangs up.
 
 **Essential questions come first as time runs out.**
-- Proved: the last ten minutes always count as short of time. When the agenda is told that time is
-  short, it lists the current department's essential questions first, and doesn't offer an optional
-  one ahead of an essential one there that could be asked.
-- Only tested: the clock, passing its verdict to the agenda, grouping by department, choosing the
-  next transfer, and keeping her place.
+- Proved: time is short in the last ten minutes, or if the unanswered questions wouldn't fit, and at
+  no other time. Only dialling and adding time set the clock.
+- Proved: when a step leads her to a question, it's unlocked, unanswered, not skipped, and for the
+  department on the line or for anyone. If time is short, it's optional only when no essential one
+  could be asked instead, here or after a transfer. That leaves out one that she has skipped, and a
+  question that she picks herself or is already asking.
+- Proved: after a step, she's left between questions only if there's none to ask, or if time is
+  short and an essential one needs a transfer. The agenda then puts such a department first.
+- Proved: the agenda lists every question, in the part that it belongs in.
+- Only tested: which names count as the same department, that her own order is followed, the
+  clock's figures, and the offer to switch when time gets short in the middle of a question.
 
-It's also proved, under Stet's experimental model of a page, that an appointment is erased only
-after a yes.
+**She keeps her place.**
+- Proved: holds, transfers, drops and typing leave her at her question, unless it's locked when she
+  comes back to it. After a new official's consent step she takes it up again if it's still
+  waiting, unlocked and theirs, unless it's optional and time is short.
+
+It's also proved, under Stet's experimental model of a page, that the page calls its function to
+erase an appointment only after a yes. That nothing else removes one is only tested.
 
 ## Choices where the brief is silent
 
 - Time is also short when the unanswered questions wouldn't fit, at two minutes each and three for
   the read-back. The clock never swaps the question that she's asking. It offers the switch.
+- A question that she skips, even an essential one, isn't offered again until she goes back to it or
+  the official changes.
 - Without consent, general questions can still be asked. A locked question's title stays in the list.
 - A later official can confirm an earlier one's answer, and the sheet names both. That's how an
   answer is rescued after a drop.
@@ -82,7 +112,9 @@ after a yes.
 ## The code
 
 - site/src/rules has no vars or views. Start with call.stet, which holds the record and its claims,
-  and appointment.stet, which lists every step that the adviser can take.
+  and appointment.stet, which lists every step that the adviser can take. guarantees.stet and
+  leading.stet spell out what those steps must do. They never run, and are kept apart from the code
+  so that one slip can't change both.
 - site/src/desk.stet saves appointments, and site/src/screens draws them.
 
 It uses Stet's look, icons, dialogs, toasts, combobox and sortable list. It leaves out these parts:
