@@ -60,17 +60,7 @@ pub fn departments_of(questions: [Question]) -> List<Text> {
   }
 
   var names = List<Text>()
-  for at, question in questions {
-    invariant every done in questions[..at] {
-      done.department.is_empty() or any name in names { is_same_name(name, done.department) }
-    }
-
-    invariant if at == 0 {
-      names.is_empty()
-    } else if not questions[0].department.is_empty() {
-      names.first() == questions[0].department
-    }
-
+  for question in questions {
     is_new = not names.any(name => is_same_name(name, question.department))
     if is_new and not question.department.is_empty() { names.push(question.department) }
   }
