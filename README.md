@@ -97,8 +97,8 @@ erase an appointment only after a yes. That nothing else removes one is only tes
 
 - Time is also short when the unanswered questions wouldn't fit, at two minutes each and three for
   the read-back. The clock never swaps the question that she's asking. It offers the switch.
-- A question that she skips, even an essential one, isn't offered again until she goes back to it or
-  the official changes.
+- She isn't led back to a question that she skips, even an essential one, until the official changes.
+  She's reminded of it when the other questions for this one run out.
 - Without consent, general questions can still be asked. A locked question's title stays in the list.
 - A later official can confirm an earlier one's answer, and the sheet names both. That's how an
   answer is rescued after a drop.

@@ -114,6 +114,20 @@ pub fn Appointment.agenda(self, pace: Pace) -> Agenda {
     if is_waiting(@call, @skipped, it) and it.is_for(@department()) { result.here.has(it) }
   }
 
+  claim every _, it in @call.questions {
+    if agenda.has_an_answer(@call, it.id) {
+      result.answered.has(it)
+    } else if @skipped.has(it.id) {
+      result.skipped.has(it)
+    } else {
+      it.is_for(@department()) or any group in result.elsewhere { group.questions.has(it) }
+    }
+  }
+
+  claim if result.urgent_transfer() is not none {
+    result.elsewhere.first() is some(group) and any it in group.questions { it.is_essential }
+  }
+
   claim (result.urgent_transfer() is not none)
     == (pace != :steady and any _, it in @call.questions {
       it.is_essential and is_waiting(@call, @skipped, it) and not it.is_for(@department())
