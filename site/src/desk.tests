@@ -1,5 +1,6 @@
+import random
 import test_tabs { BrowserTab, css, open_tab }
-import ./screens/call/steps { answer, talking_to_dev }
+import ./screens/call/steps { answer, pick, talking_to_dev }
 
 with test_tabs
 
@@ -32,4 +33,26 @@ test "a tab that once failed to save doesn't wipe what she went on to note in an
   answer(second, "Yes")
   first.click("Line dropped")
   expect saved_sheets() == [["A missed form"], ["A sanction", "Yes"]]
+}
+
+test "whichever tab notes an answer, and whichever saves fail, each is saved in the end" {
+  set_time_limit(120s)
+  var rng = random.new(each(1..=8))
+  first = talking_to_dev()
+  tabs = [first, open_tab(first.address())]
+  said = List.filled_by(8, i => "Answer {i}")
+  for words in said {
+    tab = tabs[rng.below(2)]
+    tab.set_storage_full(rng.below(2) == 0)
+    pick(tab, "Why did the payments stop?")
+    answer(tab, words)
+  }
+
+  for tab in tabs {
+    tab.set_storage_full(false)
+    tab.click("Add 5 minutes")
+  }
+
+  sheets = saved_sheets()
+  expect said.filter(words => not sheets.any(sheet => sheet.has(words))) == []
 }
