@@ -60,7 +60,9 @@ calls, and compares the read-back and the sheet with a plain diary after each mo
   was never saved, corrected or read back doesn't count as an answer there.
 - Only tested: that "Correct it" opens a note, each key is saved to the browser, a reload or a second
   tab carries on from there, and a warning shows if the browser can't save.
-- Not covered: if two tabs change one appointment in the same instant, the later save wins.
+- Only tested: if one tab can't save, and another then changes that appointment, both versions are
+  kept. Each links to the other, and they aren't merged.
+- Not covered: if two tabs save one appointment within milliseconds, the later save wins.
 
 **Only answers that were read back appear as confirmed.**
 - Proved: a read-back of an answer's exact words confirms that answer and no other, and records who

@@ -5,7 +5,7 @@ import ./address
 import ./desk
 import ./rules/appointment { Appointment }
 import ./screens/call/screen { CallScreen }
-import ./screens/frame { NotFound, SaveWarning, SectionLinks, TopBar }
+import ./screens/frame { NotFound, OtherVersions, SaveWarning, SectionLinks, TopBar }
 import ./screens/home { Home }
 import ./screens/prepare { Prepare }
 import ./screens/take_home { TakeHome }
@@ -32,6 +32,7 @@ view Page() {
 
 view AppointmentScreen(appointment: Appointment) {
   <TopBar><SectionLinks appointment={appointment}/></TopBar>
+  <OtherVersions appointment={appointment}/>
   match address.section {
     :prepare => <Prepare appointment={appointment}/>
     :call => <CallScreen appointment={appointment}/>

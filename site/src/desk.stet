@@ -1,4 +1,5 @@
 // The appointments that are saved in this browser. Every change is saved as it's made.
+import json
 import page
 import storage
 import ./rules/appointment { Appointment, Details, Step }
@@ -6,6 +7,10 @@ import ./rules/example
 import ./rules/question { Fact, Question, QuestionId }
 
 live saved = storage.records<Appointment>("appointments", shows_notice: false)
+live other_tabs = storage.watch("appointments/", on.outside_change: keep_both_versions())
+
+// How each appointment stood before the changes that this tab has yet to save.
+var last_saved = Map<Text, Appointment>()
 
 pub live is_loading = @saved.is_loading
 pub live cannot_save = @saved.has_failed or @saved.is_unavailable
@@ -13,6 +18,10 @@ pub live unreadable_count = @saved.unreadable.size
 pub live newest_first = @saved.all.values().sorted_by(it => it.created).reversed()
 
 pub fn find(id: Str) -> Appointment? { @saved.all.get(id) }
+
+pub fn other_versions(appointment: Appointment) -> List<Appointment> {
+  @newest_first.filter(it => it.first_id() == appointment.first_id() and it.id != appointment.id)
+}
 
 // Returns the new appointment's id.
 pub fn add_empty() -> Text {
@@ -29,16 +38,44 @@ fn add(appointment: Appointment) -> Text {
 
 pub fn erase(id: Str) { @saved.remove(id) }
 
+fn update(id: Str, change: fn(edit Appointment)) {
+  if @saved.is_saved { @last_saved.clear() }
+  if not @last_saved.has(id) { @last_saved[id] = find(id) else return }
+  @saved.change(id, change)
+}
+
+// A change that couldn't be saved is tried again later, and would replace whatever another tab has
+// saved since. So this tab's version becomes a copy, and it takes up the other's.
+action keep_both_versions() {
+  queue if running
+
+  for id in @last_saved.keys() {
+    if not @saved.has_failed { return }
+    theirs = await read_from_disk(id) else continue
+    ours = find(id) else continue
+    before = @last_saved.get(id) else continue
+    if theirs == before or theirs == ours { continue }
+    if ours != before { _ = add(ours.copied_as(page.uuid())) }
+    @saved.set(id, theirs)
+    @last_saved[id] = theirs
+  }
+}
+
+fn read_from_disk(id: Str) -> Appointment? {
+  :found(file) = await Storage.get_file("appointments/{id}") else return none
+  json.try_decode<Appointment>(try await Files.read_text(file))
+}
+
 pub fn take_step(id: Str, step: Step) {
   now = Clock.now()
-  @saved.change(id, it => it.take_step(step, now))
+  update(id, it => it.take_step(step, now))
 }
 
 pub fn change_details(id: Str, change: fn(edit Details)) {
-  @saved.change(id, it => change(edit it.details))
+  update(id, it => change(edit it.details))
 }
 
-pub fn reorder(id: Str, order: [QuestionId]) { @saved.change(id, it => it.order = copy order) }
+pub fn reorder(id: Str, order: [QuestionId]) { update(id, it => it.order = copy order) }
 
 // A removed question comes back under a new id, in the position that it had before.
 pub fn restore_question(before: Appointment, question: Question) {
@@ -48,14 +85,14 @@ pub fn restore_question(before: Appointment, question: Question) {
     .map(it => if it.id == question.id { new_id } else { it.id }))
 }
 
-pub fn add_fact(id: Str, label: Str) { @saved.change(id, it => _ = it.add_fact(label)) }
+pub fn add_fact(id: Str, label: Str) { update(id, it => _ = it.add_fact(label)) }
 
 pub fn change_fact(id: Str, label: Str, change: fn(edit Fact)) {
-  @saved.change(id, it => {
+  update(id, it => {
     if edit it.facts.first_where(fact => fact.label == label) is some(fact) { change(edit fact) }
   })
 }
 
 pub fn remove_fact(id: Str, label: Str) {
-  @saved.change(id, it => it.facts.retain(fact => fact.label != label))
+  update(id, it => it.facts.retain(fact => fact.label != label))
 }

@@ -1,5 +1,5 @@
 import random
-import test_tabs { BrowserTab, css, open_tab }
+import test_tabs { BrowserTab, css, in_row, open_tab }
 import ./screens/call/steps { answer, pick, talking_to_dev }
 
 with test_tabs
@@ -55,4 +55,28 @@ test "whichever tab notes an answer, and whichever saves fail, each is saved in 
 
   sheets = saved_sheets()
   expect said.filter(words => not sheets.any(sheet => sheet.has(words))) == []
+}
+
+test "each version leads to the other, until one is erased" {
+  first = talking_to_dev()
+  answer_unsaved(first, "A missed form")
+  second = open_tab(first.address())
+  answer(second, "A sanction")
+  for words in ["A missed form", "A sanction"] {
+    second.click("See that version")
+    expect second.texts(css(".words")) == [words]
+  }
+
+  first.click("Hold the Line")
+  first.click(in_row("Another version", "Erase Maureen Okafor"))
+  first.click("Erase")
+  expect not second.is_visible("See that version") and saved_sheets() == [["A sanction"]]
+}
+
+test "a failed save makes no second version if the other tab changes another appointment" {
+  first = talking_to_dev()
+  answer_unsaved(first, "A missed form")
+  open_tab("/").click("New appointment")
+  answer(first, "Yes")
+  expect saved_sheets() == [[], ["A missed form", "Yes"]]
 }

@@ -43,6 +43,7 @@ pub type Step =
 pub type Appointment {
   pub readonly id: Text,
   pub readonly created: Moment,
+  pub readonly copy_of: Text? = none,  // The id of the appointment that this is another version of.
   pub details: Details,
   pub facts: List<Fact>,
   pub order: List<QuestionId> = [],  // A question that isn't listed goes last.
@@ -67,6 +68,15 @@ pub Appointment is Json
 
 pub fn Appointment.new(id: Str, created: Moment, details: Details, facts: [Fact]) -> Appointment {
   Appointment { id, created, details, facts }
+}
+
+// All the versions of an appointment have the same first id.
+pub fn Appointment.first_id(self) -> Text { @copy_of else @id }
+
+pub fn Appointment.copied_as(self, id: Str) -> Appointment {
+  claim identical(result.call, @call) and result.id == id
+
+  Appointment { ..self, id, copy_of: @first_id() }
 }
 
 pub fn Appointment.questions(self) -> List<Question> {

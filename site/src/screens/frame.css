@@ -49,19 +49,14 @@ nav a[aria-current] { background: var(--selected); color: var(--primary-text) }
 [aria-current] .step { background: var(--primary); color: var(--primary-foreground) }
 .client { margin-inline-start: auto; color: var(--muted-foreground) }
 
-.save-warning {
-  margin: 0;
-  padding: 0.6rem 1rem;
-  background: var(--destructive-fill);
-  color: var(--destructive-foreground);
-  font-weight: 600;
-  text-align: center;
-}
+.save-warning, .other-version { margin: 0; padding: 0.6rem 1rem; font-weight: 600; text-align: center }
+.save-warning { background: var(--destructive-fill); color: var(--destructive-foreground) }
+.other-version { background: var(--warning-soft) }
 
 @media (max-width: 26rem) {
   nav { font-size: 0.88rem }
 }
 
 @media print {
-  .top-bar, .save-warning { display: none }
+  .top-bar, .save-warning, .other-version { display: none }
 }

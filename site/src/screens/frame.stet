@@ -1,5 +1,6 @@
 // What surrounds every screen.
 import ../address { Section }
+import ../desk
 import ../rules/appointment { Appointment }
 
 pub view TopBar(children: view()) {
@@ -39,4 +40,13 @@ pub view SaveWarning() {
   <p class="save-warning" role="alert">
     "This browser isn’t saving your notes. Keep this tab open until you’ve printed the sheet."
   </p>
+}
+
+pub view OtherVersions(appointment: Appointment) {
+  for other in desk.other_versions(appointment) key other.id {
+    <p class="other-version" role="alert">
+      "This appointment was changed in two tabs, so some notes may be in another version. "
+      <a href={address.of(other.id, :sheet)}>"See that version"</a>
+    </p>
+  }
 }

@@ -106,6 +106,7 @@ view Row(appointment: Appointment) {
       </small>
     </div>
     <span class="row">
+      if appointment.copy_of is not none { <span class="badge">"Another version"</span> }
       match appointment.call.line.state {
         :not_dialled => <span class="badge">"Preparing"</span>
         :ended => <span class="badge success">"Sheet ready"</span>
