@@ -1,0 +1,31 @@
+import test_tabs { BrowserTab, css }
+import ./steps { current_question, talking_to_dev }
+
+with test_tabs
+
+fn noting_a_task() -> BrowserTab {
+  tab = talking_to_dev()
+  tab.click("Add: To do")
+  tab.type("To do", "appeal")
+  tab
+}
+
+fn dates_on_sheet(tab: BrowserTab) -> List<Text> {
+  tab.click("Take-home sheet")
+  tab.texts(css(".when"))
+}
+
+// A browser's date field takes 05/03/27 to be in the year 0027.
+test "a deadline that's typed with a short year outlasts a drop" {
+  tab = noting_a_task()
+  tab.type("To do: date", "0027-03-05")
+  tab.click("Line dropped")
+  expect dates_on_sheet(tab) == ["By Friday 5 Mar 2027"]
+}
+
+test "Ctrl+Enter, like the button, doesn't move on from a date that makes no sense" {
+  tab = noting_a_task()
+  tab.type("To do: date", "0202-03-05")
+  if each(false, true) { tab.press("ctrl+enter") } else { tab.click("Save answer") }
+  expect current_question(tab) == "Why did the payments stop?"
+}
