@@ -29,3 +29,25 @@ test "Ctrl+Enter, like the button, doesn't move on from a date that makes no sen
   if each(false, true) { tab.press("ctrl+enter") } else { tab.click("Save answer") }
   expect current_question(tab) == "Why did the payments stop?"
 }
+
+test "however she leaves a note, the sheet has the date that she typed last, and no other" {
+  set_time_limit(120s)
+  (typed, printed) = each(
+    ("2028-04-06", "By Thursday 6 Apr 2028"),
+    ("0028-04-06", "By Thursday 6 Apr 2028"),
+    ("0020-04-06", "No date given"),  // She had got half way through 2028.
+    ("", "No date given"),
+  )
+  way = each("ctrl+enter", "reload", "Save answer", "Skip for now", "Line dropped", "Finish")
+  tab = noting_a_task()
+  tab.type("To do: date", "2027-03-05")
+  tab.focus("To do")
+  tab.type("To do: date", typed)
+  match way {
+    "ctrl+enter" => tab.press(way)
+    "reload" => tab.reload()
+    else => tab.click(way)
+  }
+
+  expect dates_on_sheet(tab) == [printed]
+}
