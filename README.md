@@ -108,6 +108,8 @@ erase an appointment only after a yes. That nothing else removes one is only tes
   with the first wording struck through.
 - The page can't tell a contradiction from an addition, so it flags any two answers to one question
   whose wording differs.
+- A year from 21 to 99 means 2021 to 2099. A date with no year, or half of one, stops the note from
+  being saved. If she leaves the note some other way, its words are kept, with no date.
 - She can hang up without a full read-back, after a warning. Those answers are marked "Not confirmed".
 - The prepared facts, such as a National Insurance number, are left off the sheet.
 

@@ -17,6 +17,13 @@ pub fn FollowUp.is_blank(self) -> Bool {
   @what.is_blank() and @due is none
 }
 
+// A date field gives 05/03/27 as "0027-03-05". A year of 2, 20 or 202 is one that isn't finished.
+pub fn date_meant(typed: Str) -> Date? {
+  date = try Date.parse(typed)
+  if 21 <= date.year <= 99 { return Date.parse("20{try typed.strip_prefix("00")}") }
+  if date.year >= 2000 { date } else { none }
+}
+
 // Everything that's read back together, so that a promise or a date is confirmed with its answer.
 pub data Wording { text: Text = "", follow_ups: List<FollowUp> = [] }
 

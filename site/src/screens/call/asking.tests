@@ -151,7 +151,7 @@ test "every fact is to hand during a question, and a missing one says so" {
 test "a date that's half typed, or far off, doesn't stop the note from being kept" {
   tab = talking_to_dev()
 
-  // A field passes on no date until its year has four digits.
+  // One digit of a year isn't enough to make a date.
   (typed, kept) = each(("0002-03-05", ""), ("9999-12-31", "9999-12-31"))
   tab.type("What they said", "“£50” <b>\\ 🙂")
   tab.click("Add: To do")

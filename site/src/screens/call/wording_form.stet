@@ -1,6 +1,6 @@
 // Where an answer is typed. It has no copy of its own, since each key goes straight to the record.
 import icons { Icon }
-import /site/src/rules/answer { FollowUp, FollowUpKind, Wording }
+import /site/src/rules/answer { FollowUp, FollowUpKind, Wording, date_meant }
 
 table hint_for(kind: FollowUpKind) -> Str {
   :promise => "to post a new form"
@@ -22,7 +22,7 @@ pub view WordingForm(
     on.change(changed)
   }
 
-  <form on.submit={on.save()} on.keydown.enter={if event.ctrl or event.meta { on.save() }}>
+  <form on.submit={on.save()} on.keydown.enter={if event.ctrl or event.meta { form.submit() }}>
     <label>
       {label}
       <textarea
@@ -56,7 +56,21 @@ pub view WordingForm(
 }
 
 view FollowUpFields(follow_up: FollowUp, takes_focus: Bool, on.change: FollowUp, on.remove) {
+  // An entry that isn't a date yet stays in the field, where it stops the form from being sent.
+  var unfinished_date = ""
   live label = follow_up.kind.label
+
+  fn note_date(typed: Str) {
+    due = date_meant(typed)
+    @unfinished_date = if due is none { typed } else { "" }
+    on.change(FollowUp { ..follow_up, due })
+  }
+
+  // The next follow-up moves up into these fields.
+  fn remove() {
+    @unfinished_date = ""
+    on.remove()
+  }
 
   // Enter in one of these fields would otherwise save the answer and move on.
   <div class="follow-up" on.keydown.enter={if event.in_text_field { event.prevent_default() }}>
@@ -77,11 +91,11 @@ view FollowUpFields(follow_up: FollowUp, takes_focus: Bool, on.change: FollowUp,
         aria-label="{@label}: date"
         min="2000-01-01"
         max="9999-12-31"
-        value={follow_up.due}
-        on.change={on.change(FollowUp { ..follow_up, due: value })}
+        value={if follow_up.due is some(due) { "{due}" } else { @unfinished_date }}
+        on.input={note_date(value)}
       />
     </label>
-    <button type="button" class="ghost icon" aria-label="Remove: {@label}" on.click={on.remove()}>
+    <button type="button" class="ghost icon" aria-label="Remove: {@label}" on.click={remove()}>
       <Icon name={icons.x}/>
     </button>
   </div>
