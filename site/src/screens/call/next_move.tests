@@ -1,7 +1,7 @@
 import test_tabs { BrowserTab, css, wait }
 import ./steps {
   agree, answer, current_question, dial_practice_call, give_consent, introduce, line_status, meet,
-  talking_to_dev,
+  pick, talking_to_dev,
 }
 
 with test_tabs
@@ -76,4 +76,12 @@ test "when time gets short at an optional question, she's offered the transfer t
     "1 personal question is still locked.",
     "Try consent again",
   ]
+}
+
+test "a question that she tried on the wrong department, and skipped, still leads to a transfer" {
+  tab = talking_to_dev(minutes: 9)
+  pick(tab, "When will the missed money be paid?")
+  tab.click("Skip for now")
+  for words in ["A missed form", "A month"] { answer(tab, words) }
+  expect offered(tab).first() == "Ask to be put through to Payments"
 }
