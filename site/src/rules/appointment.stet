@@ -127,10 +127,10 @@ pub fn Appointment.agenda(self, pace: Pace) -> Agenda {
   claim every _, it in @call.questions {
     if agenda.has_an_answer(@call, it.id) {
       result.answered.has(it)
-    } else if @skipped.has(it.id) {
-      result.skipped.has(it)
+    } else if it.is_for(@department()) {
+      not @skipped.has(it.id) or result.skipped.has(it)
     } else {
-      it.is_for(@department()) or any group in result.elsewhere { group.questions.has(it) }
+      any group in result.elsewhere { group.questions.has(it) }
     }
   }
 
@@ -140,7 +140,7 @@ pub fn Appointment.agenda(self, pace: Pace) -> Agenda {
 
   claim (result.urgent_transfer() is not none)
     == (pace != :steady and any _, it in @call.questions {
-      it.is_essential and is_waiting(@call, @skipped, it) and not it.is_for(@department())
+      it.is_essential and not agenda.has_an_answer(@call, it.id) and not it.is_for(@department())
     })
 
   Agenda(@call, @questions(), @department(), @skipped, pace != :steady)

@@ -29,9 +29,10 @@ spec fn has_essential_here(call: Call, skipped: [QuestionId]) -> Bool {
   any _, it in call.questions { it.is_essential and can_be_asked_now(call, skipped, it) }
 }
 
-spec fn has_essential_elsewhere(call: Call, skipped: [QuestionId]) -> Bool {
+// Skipping a question with this official doesn't make it any less pressing for another.
+spec fn has_essential_elsewhere(call: Call) -> Bool {
   any _, it in call.questions {
-    it.is_essential and is_waiting(call, skipped, it) and not is_for_this_official(call, it)
+    it.is_essential and not has_an_answer(call, it.id) and not is_for_this_official(call, it)
   }
 }
 
@@ -44,7 +45,7 @@ pub spec fn is_good_place(
   skipped: [QuestionId],
   is_pressed: Bool,
 ) -> Bool {
-  needs_transfer = is_pressed and has_essential_elsewhere(call, skipped)
+  needs_transfer = is_pressed and has_essential_elsewhere(call)
   match place {
     :question(id) => {
       question = call.questions.get(id) else return false
