@@ -83,7 +83,8 @@ calls, and compares the read-back and the sheet with a plain diary after each mo
   question that she picks herself or is already asking.
 - Proved: after a step, she's left between questions only if there's none to ask, or if time is
   short and an essential one needs a transfer. The agenda then puts such a department first.
-- Proved: the agenda lists every question, in the part that it belongs in.
+- Proved: the agenda lists every question, in the part that it belongs in. One that's for another
+  department waits for that department, even if she has skipped it here.
 - Only tested: which names count as the same department, that her own order is followed, the
   clock's figures, and the offer to switch when time gets short in the middle of a question.
 

@@ -9,7 +9,7 @@ pub data Agenda {
   is_short_of_time: Bool,
   here: List<Question>,  // These are for the department on the line, or for anyone.
   elsewhere: List<Group>,
-  skipped: List<Question>,
+  skipped: List<Question>,  // These would be in `here`, but she has put them off.
   answered: List<Question>,
 }
 
@@ -101,36 +101,36 @@ pub fn Agenda.new(
 
   // Every question is listed in the part that it belongs in, and in no other.
   spec open = questions.filter(it => not is_answered(call, it.id))
-  spec to_ask = open.filter(it => not skipped.has(it.id))
-  claim is_permutation(result.here, to_ask.filter(it => it.is_for(department)))
+  spec theirs = open.filter(it => it.is_for(department))
+  claim is_permutation(result.here, theirs.filter(it => not skipped.has(it.id)))
   claim every question in result.here { question.is_for(department) }
-  claim if not is_short_of_time { result.here == to_ask.filter(it => it.is_for(department)) }
+  claim if not is_short_of_time { result.here == theirs.filter(it => not skipped.has(it.id)) }
   claim result.answered == questions.filter(it => is_answered(call, it.id))
-  claim is_permutation(result.skipped, open.filter(it => skipped.has(it.id)))
-  claim every question in to_ask {
+  claim is_permutation(result.skipped, theirs.filter(it => skipped.has(it.id)))
+  claim every question in open {
     question.is_for(department) or any group in result.elsewhere { group.questions.has(question) }
   }
 
   claim every group in result.elsewhere {
     every question in group.questions {
-      to_ask.has(question) and question.is_for(group.department) and not question.is_for(department)
+      open.has(question) and question.is_for(group.department) and not question.is_for(department)
     }
   }
 
   // The first group is the transfer that she's told to ask for.
-  claim if is_short_of_time and any it in to_ask { it.is_essential and not it.is_for(department) } {
+  claim if is_short_of_time and any it in open { it.is_essential and not it.is_for(department) } {
     result.elsewhere.first() is some(group) and any it in group.questions { it.is_essential }
   }
 
   unanswered = questions.filter(question => not is_answered(call, question.id))
-  waiting = unanswered.filter(question => not skipped.has(question.id))
-  here = waiting.filter(question => question.is_for(department))
-  elsewhere = waiting.filter(question => not question.is_for(department))
+  for_them = unanswered.filter(question => question.is_for(department))
+  here = for_them.filter(question => not skipped.has(question.id))
+  elsewhere = unanswered.filter(question => not question.is_for(department))
   Agenda {
     is_short_of_time,
     here: by_urgency(here, is_short_of_time),
     elsewhere: by_department(by_urgency(elsewhere, is_short_of_time)),
-    skipped: by_urgency(unanswered.filter(question => skipped.has(question.id)), is_short_of_time),
+    skipped: by_urgency(for_them.filter(question => skipped.has(question.id)), is_short_of_time),
     answered: questions.filter(question => is_answered(call, question.id)),
   }
 }
