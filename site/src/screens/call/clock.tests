@@ -83,3 +83,23 @@ test "she isn't hurried away from an essential question, or to a read-back of no
   tab.type("What they said", "By post")
   expect tab.texts(css(".nudge button")) == ["Read back now"]
 }
+
+test "when time is short, an essential question that she skipped is offered ahead of optional ones" {
+  tab = talking_to_dev(minutes: 12)
+  tab.click("Skip for now")
+  answer(tab, "A month")
+  pick(tab, "When will the missed money be paid?")
+  answer(tab, "Friday")
+  expect current_question(tab) == "Is the new address on the claim?"
+  expect tab.count(css(".nudge")) == 0
+  wait(2m)
+  offer: List<Text> = ["Time is short, and this is essential: Why did the payments stop?"]
+  for words in ["Yes", "By post"] {
+    expect tab.texts(css(".nudge span")) == offer
+    answer(tab, words)
+  }
+
+  expect tab.is_visible("Ask to be put through to Debt") and tab.texts(css(".nudge span")) == offer
+  tab.click("Ask it now")
+  expect current_question(tab) == "Why did the payments stop?" and tab.count(css(".nudge")) == 0
+}
