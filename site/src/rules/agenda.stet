@@ -147,6 +147,21 @@ pub fn Agenda.urgent_transfer(self) -> Group? {
   if @is_short_of_time { @elsewhere.first_where(group => group.has_essentials()) } else { none }
 }
 
+// The question to offer her now, because time is short and it's essential.
+pub fn Agenda.urgent_question(self, call: Call) -> Question? {
+  claim if result is some(it) {
+    it.is_essential and may_ask(call, it.id) and (@here.has(it) or @skipped.has(it))
+  }
+
+  // Time never runs out in silence on an essential question that this official could be asked.
+  claim (result is not none)
+    == (@is_short_of_time
+      and any it in @here + @skipped { it.is_essential and may_ask(call, it.id) })
+
+  next = try @next(call)
+  if @is_short_of_time and next.is_essential { next } else { none }
+}
+
 // When time is short, a transfer for an essential question comes before any optional one here.
 pub fn Agenda.next(self, call: Call) -> Question? {
   claim if result is some(next) { may_ask(call, next.id) and @here.has(next) }

@@ -94,7 +94,7 @@ pub view Hurry(appointment: Appointment, agenda: Agenda) {
   }
 
   if not @is_pressed { return }
-  if agenda.next(appointment.call) is some(next) and next.is_essential {
+  if agenda.urgent_question(appointment.call) is some(next) {
     <Nudge
       text="Time is short, and this is essential: {next.text}"
       button="Ask it now"
