@@ -79,14 +79,16 @@ calls, and compares the read-back and the sheet with a plain diary after each mo
   no other time. Only dialling and adding time set the clock.
 - Proved: when a step leads her to a question, it's unlocked, unanswered, not skipped, and for the
   department on the line or for anyone. If time is short, it's optional only when no essential one
-  could be asked instead, here or after a transfer. That leaves out one that she has skipped, and a
-  question that she picks herself or is already asking.
+  could be asked instead, here or after a transfer. That leaves out one that she has skipped here,
+  and a question that she picks herself or is already asking.
+- Proved: when time is short, the agenda has an essential question to offer whenever this official
+  could be asked one, even if she has skipped it.
 - Proved: after a step, she's left between questions only if there's none to ask, or if time is
   short and an essential one needs a transfer. The agenda then puts such a department first.
 - Proved: the agenda lists every question, in the part that it belongs in. One that's for another
   department waits for that department, even if she has skipped it here.
 - Only tested: which names count as the same department, that her own order is followed, the
-  clock's figures, and the offer to switch when time gets short in the middle of a question.
+  clock's figures, and that those offers are shown.
 
 **She keeps her place.**
 - Proved: holds, transfers, drops and typing leave her at her question, unless it's locked when she
@@ -100,8 +102,9 @@ erase an appointment only after a yes. That nothing else removes one is only tes
 
 - Time is also short when the unanswered questions wouldn't fit, at two minutes each and three for
   the read-back. The clock never swaps the question that she's asking. It offers the switch.
-- She isn't led back to a question that she skips, even an essential one, until the official changes.
-  She's reminded of it when the other questions for this one run out.
+- She isn't moved back to a question that she skips until the official changes, since they may not
+  know the answer. She's reminded of it when their other questions run out, and an essential one is
+  offered for as long as time is short. In the last three minutes, the read-back is offered first.
 - Without consent, general questions can still be asked. A locked question's title stays in the list.
 - A later official can confirm an earlier one's answer, and the sheet names both. That's how an
   answer is rescued after a drop.

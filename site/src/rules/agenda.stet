@@ -158,8 +158,8 @@ pub fn Agenda.urgent_question(self, call: Call) -> Question? {
     == (@is_short_of_time
       and any it in @here + @skipped { it.is_essential and may_ask(call, it.id) })
 
-  next = try @next(call)
-  if @is_short_of_time and next.is_essential { next } else { none }
+  if not @is_short_of_time { return none }
+  (@here + @skipped).first_where(it => it.is_essential and call.is_unlocked(it.id))
 }
 
 // When time is short, a transfer for an essential question comes before any optional one here.

@@ -79,8 +79,7 @@ fn percent(part: Duration, whole: Duration) -> F64 {
 
 // The clock never takes a question away from her, so this offers the switch instead.
 pub view Hurry(appointment: Appointment, agenda: Agenda) {
-  live is_pressed =
-    agenda.is_short_of_time and appointment.current_question()?.is_essential == false
+  live asking = appointment.current_question()
 
   fn go_to(place: Place) { desk.take_step(appointment.id, :go_to(place)) }
 
@@ -93,14 +92,14 @@ pub view Hurry(appointment: Appointment, agenda: Agenda) {
     return
   }
 
-  if not @is_pressed { return }
+  if @asking?.is_essential == true { return }
   if agenda.urgent_question(appointment.call) is some(next) {
     <Nudge
       text="Time is short, and this is essential: {next.text}"
       button="Ask it now"
-      on.click={go_to(:between_questions)}
+      on.click={go_to(:question(next.id))}
     />
-  } else if agenda.urgent_transfer() is some(group) {
+  } else if @asking is not none and agenda.urgent_transfer() is some(group) {
     <Nudge
       text="Time is short, and {group.department} has an essential question."
       button="Ask for a transfer"

@@ -76,10 +76,12 @@ view Conversation(appointment: Appointment, agenda: Agenda) {
     <ConsentStep appointment={appointment}/>
   } else if appointment.place == :read_back {
     <ReadBack appointment={appointment}/>
-  } else if appointment.current_question() is some(question) {
-    <Hurry appointment={appointment} agenda={agenda}/>
-    <Asking key={question.id} appointment={appointment} question={question}/>
   } else {
-    <NextMove appointment={appointment} agenda={agenda}/>
+    <Hurry appointment={appointment} agenda={agenda}/>
+    if appointment.current_question() is some(question) {
+      <Asking key={question.id} appointment={appointment} question={question}/>
+    } else {
+      <NextMove appointment={appointment} agenda={agenda}/>
+    }
   }
 }
