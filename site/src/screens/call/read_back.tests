@@ -1,6 +1,7 @@
 import test_tabs { BrowserTab, css, wait }
 import ./steps {
-  agree, answer, drop_and_redial, give_consent, introduce, line_status, meet, pick, talking_to_dev,
+  agree, answer, current_question, drop_and_redial, give_consent, introduce, line_status, meet,
+  pick, talking_to_dev,
 }
 
 with test_tabs
@@ -142,4 +143,14 @@ test "each button in the read-back acts on its own answer, even when two say the
   tab.click(css(".read-back > div:nth-of-type(1) button", text: "Read back, and they agree"))
   tab.click(css(second, text: "Undo"))
   expect badges(tab) == ["Confirmed", "Not read back", "Not read back"]
+}
+
+test "a read-back that's over isn't started again with the next official" {
+  tab = talking_to_dev(minutes: 9)
+  answer(tab, "A missed form")
+  tab.click("Finish")
+  agree(tab, "A missed form")
+  drop_and_redial(tab)
+  meet(tab, "Pat", "Payments")
+  expect current_question(tab) == "When will the missed money be paid?"
 }
