@@ -95,6 +95,17 @@ pub spec fn leads_her_well(
   )
 }
 
+// A read-back goes on with a new official only if it's unfinished.
+spec fn ends_read_back(call: Call, step: Step) -> Bool {
+  match step {
+    :line(:transfer | :hang_up) | :transfer(_) => true
+    :line(:new_person) => every note in call.answers {
+      note.stage is :confirmed(_) or note.wording.is_blank()
+    }
+    else => false
+  }
+}
+
 // Holds, transfers, drops and typing leave her where she was. She loses a question only by moving
 // on from it, or because the official who is ready for it may not be asked it.
 pub spec fn keeps_her_place(before: Appointment, step: Step, after: Appointment) -> Bool {
@@ -116,8 +127,7 @@ pub spec fn keeps_her_place(before: Appointment, step: Step, after: Appointment)
         and (moves_on(before.call, step, id)
           or (after.call.line.is_ready() and not may_ask(after.call, id))))
     :between_questions => after.place != :read_back
-    :read_back =>
-      (after.place == :read_back) == (step is not :line(:transfer | :hang_up) | :transfer(_))
+    :read_back => (after.place != :read_back) == ends_read_back(before.call, step)
   }
 }
 
