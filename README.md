@@ -94,6 +94,8 @@ calls, and compares the read-back and the sheet with a plain diary after each mo
 - Proved: holds, transfers, drops and typing leave her at her question, unless it's locked when she
   comes back to it. After a new official's consent step she takes it up again if it's still
   waiting, unlocked and theirs, unless it's optional and time is short.
+- Proved: after a drop or a hold, a read-back goes on with a new official if any answer is still
+  unconfirmed, and not otherwise.
 
 It's also proved, under Stet's experimental model of a page, that the page calls its function to
 erase an appointment only after a yes. That nothing else removes one is only tested.

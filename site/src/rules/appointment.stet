@@ -316,7 +316,8 @@ fn Appointment.change_line(edit self, event: Event, now: Moment) {
   if event is not :hold | :same_person { @skipped.clear() }
 
   // A read-back that a dropped line interrupts is taken up again with the next official.
-  if @place == :read_back and event is :transfer | :hang_up { @place = :between_questions }
+  is_over = event is :transfer | :hang_up or (event == :new_person and @unconfirmed_count() == 0)
+  if @place == :read_back and is_over { @place = :between_questions }
 }
 
 // After a new official's consent step, she picks up where she was if that's still worth asking.
