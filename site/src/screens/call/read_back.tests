@@ -154,3 +154,13 @@ test "a read-back that's over isn't started again with the next official" {
   meet(tab, "Pat", "Payments")
   expect current_question(tab) == "When will the missed money be paid?"
 }
+
+test "a slip on Finish doesn't end a call that she has redialled after a read-back" {
+  tab = talking_to_dev()
+  answer(tab, "A missed form")
+  tab.click("Finish")
+  agree(tab, "A missed form")
+  drop_and_redial(tab)
+  tab.click("Finish")
+  expect tab.is_visible("5 questions have no answer yet.")
+}
