@@ -164,3 +164,22 @@ test "a slip on Finish doesn't end a call that she has redialled after a read-ba
   tab.click("Finish")
   expect tab.is_visible("5 questions have no answer yet.")
 }
+
+test "whatever the line is doing, she's told what's unasked before the call ends" {
+  set_time_limit(120s)
+  tab = talking_to_dev()
+  answer(tab, "A missed form")
+  tab.click("Finish")
+  agree(tab, "A missed form")
+  if each(false, true) { tab.click("Back to the questions (5 left)") }
+  presses: List<Text> = [
+    "On hold", "It’s someone new", "Next: consent", "Line dropped", "I’ve redialled",
+    "Someone has answered", "Next: consent", "Go on without consent",
+  ]
+  for label in presses[..each(0..=presses.size)] { tab.click(label) }
+  if tab.is_visible("Consent confirmed") and each(false, true) { tab.click("Consent confirmed") }
+
+  is_told_already = tab.is_visible("Back to the questions (5 left)")
+  tab.click("Finish")
+  expect tab.is_visible("5 questions have no answer yet.") == not is_told_already
+}
