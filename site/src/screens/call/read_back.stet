@@ -122,6 +122,7 @@ fn warning_for(appointment: Appointment) -> Text? {
 
   // The read-back already says how many questions are left.
   unanswered = appointment.unanswered_count()
-  if unanswered == 0 or appointment.place == :read_back { return none }
+  is_reading_back = appointment.place == :read_back and appointment.call.line.is_ready()
+  if unanswered == 0 or is_reading_back { return none }
   "{unanswered.with_noun("question has", "questions have")} no answer yet."
 }
