@@ -1,5 +1,5 @@
 import test_tabs { BrowserTab, css, open_tab, wait }
-import ./call/steps { talking_to_dev }
+import ./call/steps { answer, drop_and_redial, introduce, pick, talking_to_dev }
 
 with test_tabs
 
@@ -92,6 +92,23 @@ test "the tick that makes a question personal is what locks it during the call" 
   tab.click("Consent confirmed")
   tab.click("Go on without consent")
   expect tab.texts(css(".item:enabled .text")) == ["Why did the payments stop?"]
+}
+
+test "a general question can be locked once its answer has turned out to be personal" {
+  tab = talking_to_dev()
+  pick(tab, "Where should a fit note be sent?")
+  answer(tab, "To the fraud team, who have her file")
+  for label in ["Prepare", "Edit Where should a fit note be sent?", personal, "Save question"] {
+    tab.click(label)
+  }
+
+  tab.click("Go to the call")
+  drop_and_redial(tab)
+  tab.click("Someone has answered")
+  introduce(tab, "Pat", "Claims")
+  tab.click("Go on without consent")
+  tab.click("Finish")
+  expect tab.count(css(".item:enabled")) == 0 and not tab.screen().contains("fraud")
 }
 
 test "a question that's answered in another tab keeps its words and its lock" {
