@@ -25,7 +25,7 @@ pub type Call {
       and every i, was in old @answers { is_kept(was, @answers[i]) }
   }
 
-  // A question that has an answer keeps its words, and stays as personal as it was.
+  // A question that has an answer keeps its words, and is never made general.
   claim every pub method {
     every answer in old @answers {
       is_same_question((old @questions).get(answer.question), @questions.get(answer.question))
@@ -70,7 +70,7 @@ pub spec fn is_kept(was: Answer, now: Answer) -> Bool {
 }
 
 spec fn is_same_question(was: Question?, now: Question?) -> Bool {
-  now?.text == was?.text and now?.is_personal == was?.is_personal
+  now?.text == was?.text and (now?.is_personal == true or was?.is_personal != true)
 }
 
 // The rule of consent, spelled out apart from the code that keeps it.
