@@ -111,7 +111,7 @@ pub fn Call.add_question(edit self, question: Question) -> QuestionId {
 pub fn Call.change_question(edit self, question: Question) {
   was = @questions.get(question.id) else return
   @questions[question.id] = if @has_notes_on(question.id) {
-    Question { ..question, text: was.text, is_personal: was.is_personal }
+    Question { ..question, text: was.text, is_personal: was.is_personal or question.is_personal }
   } else {
     question
   }

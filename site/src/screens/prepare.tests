@@ -118,7 +118,7 @@ test "a question that's answered in another tab keeps its words and its lock" {
   other.click("Edit Why did the payments stop?")
   other.type("Question", "Why?")
   other.click(personal)
-  fixed = "It has been asked, so its words and its lock are fixed."
+  fixed = "It has been asked, so it can’t be reworded or unlocked."
   expect not other.is_visible(fixed)
   tab.type("What they said", "A mis")
   expect other.is_visible(fixed) and other.is_disabled(personal)

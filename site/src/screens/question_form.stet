@@ -11,6 +11,7 @@ pub view QuestionForm(appointment: Appointment, question: Question, on.close) {
   var draft = question
   live is_new = not appointment.call.questions.has(question.id)
   live is_fixed = appointment.call.has_notes_on(question.id)
+  live stays_personal = @is_fixed and appointment.call.questions.get(question.id)?.is_personal == true
   live heading = if @is_new { "A new question" } else { "Edit the question" }
 
   fn save() {
@@ -28,7 +29,7 @@ pub view QuestionForm(appointment: Appointment, question: Question, on.close) {
         <input autofocus autocomplete="off" readonly={@is_fixed} value={edit @draft.text}/>
       </label>
       if @is_fixed {
-        <small class="muted">"It has been asked, so its words and its lock are fixed."</small>
+        <small class="muted">"It has been asked, so it can’t be reworded or unlocked."</small>
       }
       <DepartmentField
         label="Who can answer it"
@@ -43,7 +44,7 @@ pub view QuestionForm(appointment: Appointment, question: Question, on.close) {
         "Essential: it goes first when time is short"
       </label>
       <label>
-        <input type="checkbox" disabled={@is_fixed} checked={edit @draft.is_personal}/>
+        <input type="checkbox" disabled={@stays_personal} checked={edit @draft.is_personal}/>
         "Personal: it stays locked until there’s consent"
       </label>
       <footer>
