@@ -183,3 +183,16 @@ test "whatever the line is doing, she's told what's unasked before the call ends
   tab.click("Finish")
   expect tab.is_visible("5 questions have no answer yet.") == not is_told_already
 }
+
+test "a cut-off note that's confirmed by a slip is unfinished again after Undo" {
+  tab = talking_to_dev()
+  tab.type("What they said", "A mis")
+  drop_and_redial(tab)
+  meet(tab, "Pat", "Claims")
+  tab.click("Finish")
+  agree(tab, "A mis")
+  tab.click("Undo")
+  tab.click("Take-home sheet")
+  expect tab.has_text(css(".still-to-ask"), "Why did the payments stop?")
+  expect tab.texts(css(".source")) == ["From Dev in Claims. Our note may be unfinished."]
+}
