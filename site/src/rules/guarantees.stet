@@ -88,6 +88,20 @@ pub spec fn confirms_what_was_read_back(before: Call, step: Step, after: Call) -
   }
 }
 
+spec fn after_slip_and_undo(call: Call, note: Answer) -> Call {
+  var after = call
+  after.confirm(note.id, note.wording)
+  after.unconfirm(note.id)
+  after
+}
+
+// A read-back that's undone leaves the note as finished or unfinished as it was.
+pub proof fn undo_takes_back_a_slip(call: Call, id: Size) {
+  claim if call.answers.get(id) is some(note) and note.stage is not :confirmed(_) {
+    after_slip_and_undo(call, note).answers.get(id)?.stage == note.stage
+  }
+}
+
 // What's struck through on the sheet is only ever what the note said when she began to correct it.
 pub spec fn strikes_only_what_was_noted(before: Call, step: Step, after: Call) -> Bool {
   every i, was in before.answers {

@@ -11,7 +11,8 @@ pub view QuestionForm(appointment: Appointment, question: Question, on.close) {
   var draft = question
   live is_new = not appointment.call.questions.has(question.id)
   live is_fixed = appointment.call.has_notes_on(question.id)
-  live stays_personal = @is_fixed and appointment.call.questions.get(question.id)?.is_personal == true
+  live stays_personal =
+    @is_fixed and appointment.call.questions.get(question.id)?.is_personal == true
   live heading = if @is_new { "A new question" } else { "Edit the question" }
 
   fn save() {
