@@ -57,7 +57,7 @@ calls, and compares the read-back and the sheet with a plain diary after each mo
 - Proved: the sheet's lists have every answer, promise, task and date that isn't blank, and what a
   corrected answer said before. A blank note is one with no date, and nothing but spaces in it.
 - Proved: "Still to ask" has exactly the questions with no answer, essential ones first. A note that
-  was never saved, corrected or read back doesn't count as an answer there.
+  was never saved or corrected counts as an answer there only while it's confirmed.
 - Only tested: that "Correct it" opens a note, each key is saved to the browser, a reload or a second
   tab carries on from there, and a warning shows if the browser can't save.
 - Only tested: if one tab can't save, and another then changes that appointment, both versions are
@@ -69,6 +69,7 @@ calls, and compares the read-back and the sheet with a plain diary after each mo
   heard it. Nothing else confirms one.
 - Proved: a confirmed answer, with its promises and dates, stays as it is unless she presses Undo
   before anyone else picks up. The sheet's lists hold the call's own answers, unchanged.
+- Proved: Undo leaves a note as finished or unfinished as it was before the read-back.
 - Proved: while an official is on the line and an answer could be read back to them, she can hang up
   only from the read-back. No other rule stops her hanging up.
 - Only tested: the marks and the sources that are printed beside them, and the warning before she

@@ -38,6 +38,7 @@ pub fn Wording.is_blank(self) -> Bool {
 
 // `by` is the position among the line's officials of the one who heard the read-back.
 pub type Stage = draft | noted | correcting | confirmed(by: Size)
+pub type Unconfirmed = Stage where it is not :confirmed(_)
 
 pub data Answer {
   key id: Size,
@@ -45,7 +46,8 @@ pub data Answer {
   official: Size,
   wording: Wording,
   stage: Stage = :draft,
-  earlier: List<Wording> = [],  // What it said before each correction.
+  earlier: List<Wording> = [],             // What it said before each correction.
+  before_read_back: Unconfirmed = :noted,  // The stage that Undo goes back to.
 }
 
 pub fn Answer.is_confirmed(self) -> Bool {

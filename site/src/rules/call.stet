@@ -64,9 +64,11 @@ pub spec fn is_kept(was: Answer, now: Answer) -> Bool {
     and now.official == was.official
     and (every wording in was.earlier { now.earlier.has(wording) })
     and (was.stage is :draft | :correcting or now.wording == was.wording)
-    and (was.stage is :draft | :correcting
-      or now.stage is :noted | :confirmed(_)
-      or now.earlier.has(was.wording))
+    and (not is_saved(was) or is_saved(now) or now.earlier.has(was.wording))
+}
+
+spec fn is_saved(answer: Answer) -> Bool {
+  answer.stage == :noted or (answer.stage is :confirmed(_) and answer.before_read_back == :noted)
 }
 
 spec fn is_same_question(was: Question?, now: Question?) -> Bool {
@@ -216,7 +218,11 @@ pub fn Call.confirm(edit self, id: Size, read_out: Wording) {
   claim every i, was in old @answers {
     if i == id and was.wording == read_out and (old self).awaits_read_back(was) {
       may_ask(old self, was.question)
-        and @answers[i] == Answer { ..was, stage: :confirmed(@line.officials.size - 1) }
+        and @answers[i] == Answer {
+          ..was,
+          stage: :confirmed(@line.officials.size - 1),
+          before_read_back: was.stage,
+        }
     } else {
       @answers[i] == was
     }
@@ -224,7 +230,8 @@ pub fn Call.confirm(edit self, id: Size, read_out: Wording) {
 
   answer = @answers.get(id) else return
   if answer.wording == read_out and @awaits_read_back(answer) {
-    @answers[id].stage = :confirmed(@line.officials.size - 1)
+    by = @line.officials.size - 1
+    @answers[id] = Answer { ..answer, stage: :confirmed(by), before_read_back: answer.stage }
   }
 }
 
@@ -235,5 +242,5 @@ pub fn Call.may_unconfirm(self, answer: Answer) -> Bool {
 
 pub fn Call.unconfirm(edit self, id: Size) {
   answer = @answers.get(id) else return
-  if @may_unconfirm(answer) { @answers[id].stage = :noted }
+  if @may_unconfirm(answer) { @answers[id].stage = answer.before_read_back }
 }

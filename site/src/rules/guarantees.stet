@@ -79,7 +79,8 @@ pub spec fn confirms_what_was_read_back(before: Call, step: Step, after: Call) -
   every i, was in before.answers {
     if was.stage is :confirmed(by) {
       is_undone = step == :unconfirm(i) and by == latest_official(before)
-      after.answers.get(i) == if is_undone { Answer { ..was, stage: :noted } } else { was }
+      after.answers.get(i)
+        == if is_undone { Answer { ..was, stage: was.before_read_back } } else { was }
     } else if reads_back(before, step, was) {
       after.answers.get(i)?.stage is some(:confirmed(by)) and by == latest_official(before)
     } else {

@@ -40,6 +40,8 @@ fn Note.lines(self) -> List<Text> {
   lines
 }
 
+fn Note.is_finished(self) -> Bool { @is_saved or @heard_by is not none }
+
 fn Note.mark(self) -> Text {
   if @heard_by is none { "Not confirmed" } else { "Confirmed" }
 }
@@ -85,8 +87,9 @@ type Ending = save | skip | leave | promise
 fn Diary.take_down(edit self, tab: BrowserTab, question: Int, words: Str, ending: Ending) {
   if not @may_ask(question) { return }
   pick(tab, questions[question])
-  begun =
-    @notes.find_where(it => it.question == question and it.said_by == @official and not it.is_saved)
+  begun = @notes.find_last_where(
+    it => it.question == question and it.said_by == @official and not it.is_finished()
+  )
   if begun is none {
     @notes.push(Note { question, said_by: @official, words: "" })
   }
@@ -147,7 +150,6 @@ fn Note.hear(edit self, tab: BrowserTab, card: Str, official: Int, verdict: Verd
   } else if verdict == :agree {
     tab.click(css(buttons, text: "Read back, and they agree"))
     @heard_by = official
-    @is_saved = true
   } else if @said_by == official {
     tab.click(css(buttons, text: "Correct it"))
     tab.type("The corrected answer", words)
@@ -172,7 +174,7 @@ fn Note.as_printed(self) -> List<Text> {
     source.add(" Read back to {title(hearer)}.")
   }
 
-  if not @is_saved { source.add(" Our note may be unfinished.") }
+  if not @is_finished() { source.add(" Our note may be unfinished.") }
   lines + [source, @mark()]
 }
 
@@ -180,7 +182,7 @@ fn Diary.compare_with_sheet(self, sheet: BrowserTab) {
   var asked = List<Text>(), unanswered = List<Text>()
   for number, question in questions {
     notes = @notes_on(number)
-    if not notes.any(it => it.is_saved) { unanswered.push(question) }
+    if not notes.any(it => it.is_finished()) { unanswered.push(question) }
     if notes.is_empty() { continue }
     asked.push(question)
     if notes.any(it => it.lines() != notes[0].lines()) { asked.push(different_answers) }
