@@ -172,3 +172,14 @@ test "printing hides nothing on the sheet, in either size of print" {
   tab.set_printing(true)
   expect tab.texts(lines) == on_screen and tab.count(css(".large-print")) == 1
 }
+
+test "a stray space or an empty row isn't printed as a conflict or a correction" {
+  tab = talking_to_dev()
+  answer(tab, "Yes")
+  tab.click("Finish")
+  for label in ["Correct it", "Add: To do", "Save note"] { tab.click(label) }
+  pick(tab, "Why did the payments stop?")
+  answer(tab, "Yes ")
+  tab.click("Take-home sheet")
+  expect tab.texts(css(".entry :is(.differ, .words, s)")) == ["Yes", "Yes"]
+}
