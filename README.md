@@ -56,6 +56,7 @@ calls, and compares the read-back and the sheet with a plain diary after each mo
   official is on the line.
 - Proved: the sheet's lists have every answer, promise, task and date that isn't blank, and what a
   corrected answer said before. A blank note is one with no date, and nothing but spaces in it.
+  An earlier wording that reads the same is left out, and which wordings do is only tested.
 - Proved: "Still to ask" has exactly the questions with no answer, essential ones first. A note that
   was never saved or corrected counts as an answer there only while it's confirmed.
 - Only tested: that "Correct it" opens a note, each key is saved to the browser, a reload or a second
@@ -114,7 +115,7 @@ erase an appointment only after a yes. That nothing else removes one is only tes
 - She can finish or correct an unconfirmed note while nobody is on the line. A correction is printed
   with the first wording struck through.
 - The page can't tell a contradiction from an addition, so it flags any two answers to one question
-  whose wording differs.
+  whose wording differs in more than its spacing.
 - A year from 21 to 99 means 2021 to 2099. A date with no year, or half of one, stops the note from
   being saved. If she leaves the note some other way, its words are kept, with no date.
 - She can hang up without a full read-back, after a warning. Those answers are marked "Not confirmed".

@@ -12,7 +12,7 @@ pub table FollowUpKind | label: Str {
 pub data FollowUp { kind: FollowUpKind, what: Text = "", due: Date? = none }
 
 pub fn FollowUp.is_blank(self) -> Bool {
-  claim if @due is not none or not @what.is_blank() { not result }
+  claim result == (@due is none and @what.is_blank())
 
   @what.is_blank() and @due is none
 }
@@ -35,6 +35,19 @@ pub fn Wording.is_blank(self) -> Bool {
 
   @text.is_blank() and @follow_ups.all(follow_up => follow_up.is_blank())
 }
+
+// The wording as it reads on paper, where stray spaces and empty rows don't show.
+fn Wording.tidied(self) -> Wording {
+  filled_in = @follow_ups.filter(it => not it.is_blank())
+  Wording {
+    text: single_spaced(@text),
+    follow_ups: filled_in.map(it => FollowUp { ..it, what: single_spaced(it.what) }),
+  }
+}
+
+fn single_spaced(text: Str) -> Text { text.words().list().join(" ") }
+
+pub fn Wording.reads_like(self, other: Wording) -> Bool { @tidied() == other.tidied() }
 
 // `by` is the position among the line's officials of the one who heard the read-back.
 pub type Stage = draft | noted | correcting | confirmed(by: Size)
@@ -65,10 +78,10 @@ pub fn Answer.is_empty(self) -> Bool { @wording.is_blank() and @earlier.is_empty
 pub fn differ(answers: [Answer]) -> Bool {
   claim result == any one in answers {
     any other in answers {
-      not one.wording.is_blank() and not other.wording.is_blank() and one.wording != other.wording
+      not one.wording.is_blank() and not other.wording.is_blank() and not one.wording.reads_like(other.wording)
     }
   }
 
   first = answers.first_where(answer => not answer.wording.is_blank()) else return false
-  answers.any(answer => not answer.wording.is_blank() and answer.wording != first.wording)
+  answers.any(answer => not answer.wording.is_blank() and not answer.wording.reads_like(first.wording))
 }

@@ -97,14 +97,18 @@ fn day_of(follow_up: FollowUp) -> Int {
 // What an answer said before it was corrected, leaving out a correction that changed nothing.
 pub fn superseded(answer: Answer) -> List<Wording> {
   claim every wording in answer.earlier {
-    wording == answer.wording or wording.is_blank() or result.has(wording)
+    wording.reads_like(answer.wording) or wording.is_blank() or result.has(wording)
   }
 
-  claim every wording in result { answer.earlier.has(wording) and wording != answer.wording }
+  claim every wording in result {
+    answer.earlier.has(wording) and not wording.reads_like(answer.wording)
+  }
 
   var found = List<Wording>()
   for wording in answer.earlier {
-    if wording != answer.wording and not wording.is_blank() and not found.has(wording) {
+    if not wording.reads_like(answer.wording)
+        and not wording.is_blank()
+        and not found.has(wording) {
       found.push(wording)
     }
   }
