@@ -176,3 +176,11 @@ test "a new appointment is for the latest adviser" {
   tab.click("New appointment")
   expect tab.value("Your name") == "Ben"
 }
+
+test "the practice call's made-up adviser doesn't reach a real appointment" {
+  tab = opened("Try a practice call")
+  tab.type("Client’s name", "Tom")
+  tab.visit("/")
+  tab.click("New appointment")
+  expect tab.value("Your name") == "" and tab.value("Your library") == ""
+}
