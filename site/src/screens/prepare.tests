@@ -184,3 +184,16 @@ test "the practice call's made-up adviser doesn't reach a real appointment" {
   tab.click("New appointment")
   expect tab.value("Your name") == "" and tab.value("Your library") == ""
 }
+
+test "whatever she changes in a practice call, the next appointment is for the real adviser" {
+  tab = opened("New appointment")
+  tab.type("Your name", "Asha")
+  tab.type("Your library", "Northfield")
+  wait(1m)
+  tab.visit("/")
+  tab.click("Try a practice call")
+  tab.type(css(".people label:nth-child({each(1..=5)}) input"), "Test")
+  tab.visit("/")
+  tab.click("New appointment")
+  expect tab.value("Your name") == "Asha" and tab.value("Your library") == "Northfield"
+}
