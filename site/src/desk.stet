@@ -25,7 +25,10 @@ pub fn other_versions(appointment: Appointment) -> List<Appointment> {
 
 // Returns the new appointment's id.
 pub fn add_empty() -> Text {
-  known = @newest_first.map(it => it.details).filter(it => it != example.practice_details)
+  real = @newest_first.filter(it => not it.is_practice)
+
+  // A practice call from an earlier version of the page is known only by its details.
+  known = real.map(it => it.details).filter(it => it != example.practice_details)
   add(example.empty(page.uuid(), Clock.now(), known.first() else Details {}))
 }
 

@@ -44,6 +44,7 @@ pub type Appointment {
   pub readonly id: Text,
   pub readonly created: Moment,
   pub readonly copy_of: Text? = none,  // The id of the appointment that this is another version of.
+  pub is_practice: Bool = false,
   pub details: Details,
   pub facts: List<Fact>,
   pub order: List<QuestionId> = [],  // A question that isn't listed goes last.

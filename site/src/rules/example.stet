@@ -57,6 +57,7 @@ const practice_questions: List<Question> = [
 
 pub fn practice(id: Str, now: Moment) -> Appointment {
   var appointment = Appointment(id, now, practice_details, practice_facts)
+  appointment.is_practice = true
   for question in practice_questions { appointment.take_step(:save_question(question), now) }
 
   appointment
