@@ -197,3 +197,18 @@ test "whatever she changes in a practice call, the next appointment is for the r
   tab.click("New appointment")
   expect tab.value("Your name") == "Asha" and tab.value("Your library") == "Northfield"
 }
+
+// Removes two questions, and then presses Undo on one of the two notices, and on the other.
+fn remove_and_undo(tab: BrowserTab, first: Str, second: Str, notice: Int) {
+  for question in [first, second] { tab.click("Remove {question}") }
+  tab.click(css("[data-kind]:nth-child({notice}) button", text: "Undo"))
+  wait(1s)
+  tab.click("Undo")
+}
+
+test "undoing two removals puts both questions back where they were" {
+  tab = opened("Try a practice call")
+  before = questions(tab)
+  remove_and_undo(tab, before[0], before[2], 2)
+  expect questions(tab) == before
+}
