@@ -212,3 +212,17 @@ test "undoing two removals puts both questions back where they were" {
   remove_and_undo(tab, before[0], before[2], 2)
   expect questions(tab) == before
 }
+
+test "her own order outlasts any two removals that are undone" {
+  set_time_limit(120s)
+  tab = opened("Try a practice call")
+  if each(false, true) {
+    tab.press_in("Move Why did the payments stop?", "space")
+    for key in ["down", "space"] { tab.press(key) }
+  }
+
+  before = questions(tab)
+  (first, second) = each((0, 1), (3, 1))
+  remove_and_undo(tab, before[first], before[second], each(1, 2))
+  expect questions(tab) == before
+}
