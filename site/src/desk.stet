@@ -80,12 +80,13 @@ pub fn change_details(id: Str, change: fn(edit Details)) {
 
 pub fn reorder(id: Str, order: [QuestionId]) { update(id, it => it.order = copy order) }
 
-// A removed question comes back under a new id, in the position that it had before.
-pub fn restore_question(before: Appointment, question: Question) {
-  new_id = find(before.id)?.call.next_id else return
-  take_step(before.id, :save_question(question))
-  reorder(before.id, before.questions()
-    .map(it => if it.id == question.id { new_id } else { it.id }))
+// A removed question comes back under a new id, which takes the old one's place in the order.
+pub fn restore_question(id: Str, question: Question) {
+  before = find(id) else return
+  new_id = before.call.next_id
+  unlisted = List.filled_by(new_id, i => i).filter(it => not before.order.has(it))
+  take_step(id, :save_question(question))
+  reorder(id, (before.order + unlisted).map(it => if it == question.id { new_id } else { it }))
 }
 
 pub fn add_fact(id: Str, label: Str) { update(id, it => _ = it.add_fact(label)) }

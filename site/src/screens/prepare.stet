@@ -117,19 +117,19 @@ view QuestionRow(appointment: Appointment, question: Question, on.edit) {
       class="ghost icon"
       aria-label="Remove {question.text}"
       disabled={appointment.call.has_notes_on(question.id)}
-      on.click={remove_question(appointment, question)}
+      on.click={remove_question(appointment.id, question)}
     >
       <Icon name={icons.trash_2}/>
     </button>
   </div>
 }
 
-action remove_question(before: Appointment, question: Question) {
+action remove_question(id: Text, question: Question) {
   overlap if running
 
-  desk.take_step(before.id, :remove_question(question.id))
+  desk.take_step(id, :remove_question(question.id))
   if await toasts.show_with_button("Question removed", "Undo") {
-    desk.restore_question(before, question)
+    desk.restore_question(id, question)
   }
 }
 
