@@ -1,4 +1,4 @@
-import test_tabs { css, open_tab }
+import test_tabs { css, open_tab, role, wait }
 import ./screens/call/steps { answer, talking_to_dev }
 
 with test_tabs
@@ -49,4 +49,12 @@ test "when the line drops, the way to redial is in sight however far she had scr
   expect tab.bounding_box(css(".top-bar")).y < -300.0
   tab.click("Line dropped")
   expect tab.bounding_box(css(".top-bar")).y == 0.0
+}
+
+test "a button's hint shows when the keyboard reaches it" {
+  set_time_limit(120s)
+  tab = talking_to_dev()
+  tab.press_in("On hold", "shift+tab")
+  wait(1s)
+  expect tab.texts(role(:tooltip)) == ["Go back to the consent step"]
 }
