@@ -58,3 +58,15 @@ test "a button's hint shows when the keyboard reaches it" {
   wait(1s)
   expect tab.texts(role(:tooltip)) == ["Go back to the consent step"]
 }
+
+test "no screen keeps a hint in a title, which a keyboard can't show" {
+  tab = talking_to_dev()
+  answer(tab, "A missed form")
+  presses: List<Text> = ["Call", "Finish", "On hold", "Prepare", "Take-home sheet", "Hold the Line"]
+  for label in presses {
+    tab.click(label)
+
+    // The list of prepared questions already says what a star means, and which facts are needed.
+    expect tab.count(css("[title]:not(.star, .fact :disabled)")) == 0
+  }
+}
