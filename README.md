@@ -129,7 +129,8 @@ erase an appointment only after a yes. That nothing else removes one is only tes
   so that one slip can't change both.
 - site/src/desk.stet saves appointments, and site/src/screens draws them.
 
-It uses Stet's look, icons, dialogs, toasts, combobox and sortable list. It leaves out these parts:
+It uses Stet's look, icons, dialogs, toasts, tooltips, combobox and sortable list. It leaves out
+these parts:
 
 - widgets/tabs, since the three sections are links with addresses of their own.
 - extra/data_table, since nothing here is a table. The sheet is prose for a printer.

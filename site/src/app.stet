@@ -1,6 +1,7 @@
 import site
 import widgets/dialog
 import widgets/toasts
+import widgets/tooltips
 import ./address
 import ./desk
 import ./rules/appointment { Appointment }
@@ -28,6 +29,7 @@ view Page() {
   }
   <dialog.ConfirmDialog/>
   <toasts.ToastList/>
+  <tooltips.Tooltips/>
 }
 
 view AppointmentScreen(appointment: Appointment) {

@@ -78,10 +78,14 @@ pub fn Answer.is_empty(self) -> Bool { @wording.is_blank() and @earlier.is_empty
 pub fn differ(answers: [Answer]) -> Bool {
   claim result == any one in answers {
     any other in answers {
-      not one.wording.is_blank() and not other.wording.is_blank() and not one.wording.reads_like(other.wording)
+      not one.wording.is_blank()
+        and not other.wording.is_blank()
+        and not one.wording.reads_like(other.wording)
     }
   }
 
   first = answers.first_where(answer => not answer.wording.is_blank()) else return false
-  answers.any(answer => not answer.wording.is_blank() and not answer.wording.reads_like(first.wording))
+  answers.any(
+    answer => not answer.wording.is_blank() and not answer.wording.reads_like(first.wording)
+  )
 }

@@ -172,7 +172,7 @@ view FactRow(appointment: Appointment, fact: Fact) {
     <button
       class="ghost small"
       aria-label="{fact.label} is a security question"
-      title="Show it for the security questions"
+      data-tip="Show it for the security questions"
       aria-pressed={fact.is_for_security}
       on.click={desk.change_fact(
         @id,

@@ -47,7 +47,7 @@ pub view Asking(appointment: Appointment, question: Question) {
       on.change={take_step(:take_down(question.id, value))}
       on.save={if @draft is some(draft) { take_step(:save_answer(draft.id)) }}
     >
-      <button class="primary large" title="Ctrl+Enter" disabled={@wording.is_blank()}>
+      <button class="primary large" data-tip="Ctrl+Enter" disabled={@wording.is_blank()}>
         "Save answer"<Icon name={icons.arrow_right}/>
       </button>
       <button type="button" class="ghost" on.click={take_step(:skip(question.id))}>

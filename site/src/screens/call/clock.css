@@ -30,16 +30,20 @@
 .waiting { --fill: var(--waiting) }
 .dropped { --fill: var(--dropped) }
 
+.reserve, .reserve-key {
+  --fill: repeating-linear-gradient(-55deg, rgb(255 255 255 / 35%) 0 2px, transparent 2px 6px);
+}
+
 .reserve {
   position: absolute;
   inset-block: 0;
   right: 0;
-  background: repeating-linear-gradient(-55deg, rgb(255 255 255 / 35%) 0 2px, transparent 2px 6px);
+  background: var(--fill);
 }
 
 .legend { display: flex; flex-wrap: wrap; grid-area: legend; gap: 0 1rem; color: var(--quiet); font-size: 0.85rem }
 
-.key::before {
+.key::before, .reserve-key::before {
   display: inline-block;
   width: 0.6rem;
   height: 0.6rem;

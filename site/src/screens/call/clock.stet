@@ -39,6 +39,7 @@ pub view ClockBar(appointment: Appointment, running: Timer) {
       <span class="key waiting">
         "Waiting {digits(time_spent(@stretches, [:queueing, :on_hold, :transferring]))}"
       </span>
+      <span class="reserve-key">"Kept for the read-back"</span>
       if @is_live {
         <strong class="pace" role="status">{advice(@pace)}</strong>
       }
@@ -67,7 +68,6 @@ view Timeline(running: Timer, stretches: [Stretch], at: Moment) {
     }
     <span
       class="reserve"
-      title="Kept for the read-back"
       style.left="{percent(running.until - read_back_time - running.from, @whole)}%"
     ></span>
   </div>

@@ -66,7 +66,7 @@ view ConsentChip(appointment: Appointment) {
   <button
     class="consent"
     class.given={@has_consent}
-    title="Go back to the consent step"
+    data-tip="Go back to the consent step"
     on.click={desk.take_step(appointment.id, :record_consent(:not_asked))}
   >
     <Icon name={if @has_consent { icons.lock_open } else { icons.lock }}/>
