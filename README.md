@@ -7,6 +7,17 @@ the client to take home.
 It's a web page with no server, written in Stet. Stet's pages are experimental, and this one has
 been tried only in Chromium.
 
+## Questions for the owner
+
+- Should she be able to note an official's reference after they've gone? It can be typed only while
+  they're on the line, so one that's given just before a drop never reaches "Who we spoke to".
+- Should a cut-off note count as an answer once she presses "Correct it"? It does, even if the line
+  drops before she finishes. The sheet calls it unfinished, but leaves it out of "Still to ask".
+- Should removing a fact have an Undo, and a half-written question outlast Escape or a reload? Both
+  are discarded at once.
+- Should she be able to erase a damaged appointment? It's counted on the first screen, and stays on
+  the computer until the browser's data is cleared.
+
 ## Using it
 
 Press **Try a practice call** for a made-up appointment that's ready to dial.
