@@ -118,8 +118,9 @@ erase an appointment only after a yes. That nothing else removes one is only tes
 - Time is also short when the unanswered questions wouldn't fit, at two minutes each and three for
   the read-back. The clock never swaps the question that she's asking. It offers the switch.
 - She isn't moved back to a question that she skips until the official changes, since they may not
-  know the answer. She's reminded of it when their other questions run out, and an essential one is
-  offered for as long as time is short. In the last three minutes, the read-back is offered first.
+  know the answer. She's reminded of it when their other questions run out. While time is short, an
+  essential one is offered, unless she's asking another or reading back. In the last three minutes,
+  the read-back is offered first.
 - Without consent, general questions can still be asked. A locked question's title stays in the list.
 - A later official can confirm an earlier one's answer, and the sheet names both. That's how an
   answer is rescued after a drop.
