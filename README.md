@@ -7,17 +7,6 @@ the client to take home.
 It's a web page with no server, written in Stet. Stet's pages are experimental, and this one has
 been tried only in Chromium.
 
-## Questions for the owner
-
-- Should she be able to note an official's reference after they've gone? It can be typed only while
-  they're on the line, so one that's given just before a drop never reaches "Who we spoke to".
-- Should a cut-off note count as an answer once she presses "Correct it"? It does, even if the line
-  drops before she finishes. The sheet calls it unfinished, but leaves it out of "Still to ask".
-- Should removing a fact have an Undo, and a half-written question outlast Escape or a reload? Both
-  are discarded at once.
-- Should she be able to erase a damaged appointment? It's counted on the first screen, and stays on
-  the computer until the browser's data is cleared.
-
 ## Using it
 
 Press **Try a practice call** for a made-up appointment that's ready to dial.
@@ -130,6 +119,7 @@ erase an appointment only after a yes. That nothing else removes one is only tes
   whose wording differs in more than its spacing.
 - A year from 21 to 99 means 2021 to 2099. A date with no year, or half of one, stops the note from
   being saved. If she leaves the note some other way, its words are kept, with no date.
+- Escape or a reload discards a half-written question.
 - She can hang up without a full read-back, after a warning. Those answers are marked "Not confirmed".
 - The prepared facts, such as a National Insurance number, are left off the sheet.
 
