@@ -110,3 +110,15 @@ test "a crossed-out note says so, and neither it nor a rubbed-out one counts as 
   tab.click("Cross it out")
   expect tab.is_visible("Crossed out.") and tab.count(css(".agenda small")) == 0
 }
+
+test "typing in a crossed-out note doesn't make it an answer until it's saved" {
+  tab = talking_to_dev()
+  answer(tab, "By post")
+  for label in ["Line dropped", "Correct it"] { tab.click(label) }
+  tab.type("The corrected answer", "")
+  for label in ["Cross it out", "Correct it"] { tab.click(label) }
+  tab.type("The corrected answer", "A missed f")
+  expect not tab.is_visible("Answered")
+  tab.click("Save note")
+  expect tab.is_visible("Answered")
+}

@@ -1,4 +1,4 @@
-import test_tabs { BrowserTab, css, wait }
+import test_tabs { BrowserTab, css, open_tab, wait }
 import ./steps {
   agree, answer, current_question, drop_and_redial, give_consent, introduce, line_status, meet,
   pick, talking_to_dev,
@@ -195,4 +195,47 @@ test "a cut-off note that's confirmed by a slip is unfinished again after Undo" 
   tab.click("Take-home sheet")
   expect tab.has_text(css(".still-to-ask"), "Why did the payments stop?")
   expect tab.texts(css(".source")) == ["From Dev in Claims. Our note may be unfinished."]
+}
+
+// The questions in one part of the agenda.
+fn listed_under(tab: BrowserTab, heading: Str) -> List<Text> {
+  part = tab.texts(css(".agenda h2")).find(heading) else return []
+  tab.texts(css(".agenda > div:nth-of-type({part + 1}) .text"))
+}
+
+const why = "Why did the payments stop?"
+
+test "a cut-off note isn't an answer just because she began to correct it" {
+  tab = talking_to_dev()
+  tab.type("What they said", "A missed f")
+  for label in ["Finish", "Correct it", "Line dropped"] { tab.click(label) }
+  expect listed_under(tab, "Waiting for Claims").first() == why
+  expect tab.texts(css(".agenda small")) == ["Note started"]
+  tab.click("Take-home sheet")
+  expect tab.texts(css(".still-to-ask li")).first() == "{why} (ask Claims) Important."
+  expect tab.texts(css(".entry :is(.words, s, .source, .mark)"))
+    == ["A missed f", "From Dev in Claims. Our note may be unfinished.", "Not confirmed"]
+  tab.click("Call")
+  tab.click("I’ve redialled")
+  meet(tab, "Sam", "Claims")
+  tab.click("Back to the questions (6 left)")
+  expect current_question(tab) == why
+}
+
+test "a note that she has saved is still an answer while she corrects it" {
+  tab = talking_to_dev()
+  tab.type("What they said", "A missed f")
+  for label in ["Finish", "Correct it"] { tab.click(label) }
+  tab.type("The corrected answer", "A missed form")
+  tab.click("Save note")
+  expect listed_under(tab, "Answered") == [why]
+  sheet = open_tab(tab.address())
+  sheet.click("Take-home sheet")
+  expect not sheet.has_text(css(".still-to-ask"), why)
+  tab.click("Correct it")
+  tab.type("The corrected answer", "A late f")
+  tab.click("Line dropped")
+  expect listed_under(tab, "Answered") == [why] and not sheet.has_text(css(".still-to-ask"), why)
+  expect sheet.texts(css(".entry .words")) == ["A late f"]
+  expect sheet.texts(css(".entry s")) == ["A missed f", "A missed form"]
 }
