@@ -1,4 +1,5 @@
 // Which question comes next, and how the rest are grouped.
+import ./answer { Answer }
 import ./call { Call, may_ask }
 import ./question { Question, QuestionId, is_same_name }
 
@@ -24,10 +25,16 @@ pub fn is_answered(call: Call, id: QuestionId) -> Bool {
 
 // The same, spelled out apart from the code for the claims to use.
 pub spec fn has_an_answer(call: Call, id: QuestionId) -> Bool {
-  any note in call.answers {
-    note.question == id
-      and note.stage is :noted | :correcting | :confirmed(_)
-      and not note.wording.is_blank()
+  any note in call.answers { note.question == id and counts(note) and not note.wording.is_blank() }
+}
+
+// Whether any words in this note are an answer.
+pub spec fn counts(note: Answer) -> Bool {
+  match note.stage {
+    :draft => false
+    :noted => not note.wording.is_blank()
+    :correcting => true
+    :confirmed(_) => true
   }
 }
 

@@ -208,6 +208,7 @@ pub fn Appointment.take_step(edit self, step: Step, now: Moment) {
   claim guarantees.leaves_other_notes_alone(old @call, step, @call)
   claim guarantees.words_are_as_typed(old @call, step, @call)
   claim guarantees.notes_begin_as_typed(old @call, step, @call)
+  claim guarantees.counts_only_once_saved(old @call, step, @call)
   claim guarantees.strikes_only_what_was_noted(old @call, step, @call)
   claim guarantees.confirms_what_was_read_back(old @call, step, @call)
 

@@ -1,5 +1,6 @@
 // What `Appointment.take_step` guarantees, spelled out apart from the code that keeps it. Each
 // function looks at one step, and at how things stood before and after it.
+import ./agenda { counts }
 import ./answer { Answer }
 import ./appointment { Step }
 import ./call { Call, may_ask }
@@ -66,6 +67,18 @@ pub spec fn notes_begin_as_typed(before: Call, step: Step, after: Call) -> Bool 
     and is_begun_by_latest(before, note, question)
 }
 
+// A note begins to count as an answer only when she saves it or has it confirmed. Opening it or
+// typing in it doesn't make it count, or stop it from counting.
+pub spec fn counts_only_once_saved(before: Call, step: Step, after: Call) -> Bool {
+  every i, note in after.answers {
+    did_count = before.answers.get(i) is some(was) and counts(was)
+    counts(note) == did_count or match step {
+      :save_answer(id) | :confirm(id, _) | :unconfirm(id) => id == i
+      else => false
+    }
+  }
+}
+
 // Whether this step reads this very note back, word for word, to someone who may hear it.
 spec fn reads_back(call: Call, step: Step, note: Answer) -> Bool {
   step == :confirm(note.id, note.wording)
@@ -99,7 +112,9 @@ spec fn after_slip_and_undo(call: Call, note: Answer) -> Call {
 // A read-back that's undone leaves the note as finished or unfinished as it was.
 pub proof fn undo_takes_back_a_slip(call: Call, id: Size) {
   claim if call.answers.get(id) is some(note) and note.stage is not :confirmed(_) {
-    after_slip_and_undo(call, note).answers.get(id)?.stage == note.stage
+    after_slip_and_undo(call, note).answers.get(id) is some(now)
+      and now.stage == note.stage
+      and counts(now) == counts(note)
   }
 }
 

@@ -26,6 +26,7 @@ data Note {
   words: Text,
   has_promise: Bool = false,
   is_saved: Bool = false,
+  is_being_corrected: Bool = false,
   heard_by: Int? = none,
   struck: List<Text> = [],
 }
@@ -41,6 +42,12 @@ fn Note.lines(self) -> List<Text> {
 }
 
 fn Note.is_finished(self) -> Bool { @is_saved or @heard_by is not none }
+
+fn Note.is_first_draft(self) -> Bool { not @is_finished() and not @is_being_corrected }
+
+fn Note.is_open_to(self, official: Int) -> Bool {
+  @is_being_corrected and @heard_by is none and @said_by == official
+}
 
 fn Note.mark(self) -> Text {
   if @heard_by is none { "Not confirmed" } else { "Confirmed" }
@@ -88,7 +95,7 @@ fn Diary.take_down(edit self, tab: BrowserTab, question: Int, words: Str, ending
   if not @may_ask(question) { return }
   pick(tab, questions[question])
   begun = @notes.find_last_where(
-    it => it.question == question and it.said_by == @official and not it.is_finished()
+    it => it.question == question and it.said_by == @official and it.is_first_draft()
   )
   if begun is none {
     @notes.push(Note { question, said_by: @official, words: "" })
@@ -105,15 +112,15 @@ fn Diary.take_down(edit self, tab: BrowserTab, question: Int, words: Str, ending
     }
     :skip => tab.click(if tab.is_visible("Move on") { "Move on" } else { "Skip for now" })
     :promise if not note.has_promise => {
-      tab.click("Add: They promised")
-      tab.type("They promised", "to write")
+      tab.click(css(".asking > form button", text: "They promised"))
+      tab.type(css(".asking > form [placeholder]"), "to write")
       note.has_promise = true
     }
     else => {}
   }
 }
 
-type Verdict = agree | correct
+type Verdict = agree | correct | half_correct
 
 // Goes to the read-back, if there's anything to read, and deals with one of the notes there.
 fn Diary.read_back(edit self, tab: BrowserTab, choice: Int, verdict: Verdict, words: Str) {
@@ -128,8 +135,9 @@ fn Diary.read_back(edit self, tab: BrowserTab, choice: Int, verdict: Verdict, wo
       if note.question != question { continue }
       row += 1
       card = ".read-back > div:nth-of-type({groups}) li:nth-child({row})"
+      lines = if note.is_open_to(@official) { [] } else { note.lines() }
       expect tab.texts(css("{card} :is(.source > :first-child, .words)"))
-        == ["{title(note.said_by)} said"] + note.lines()
+        == ["{title(note.said_by)} said"] + lines
       cards.push((at, card))
     }
   }
@@ -147,16 +155,22 @@ fn Note.hear(edit self, tab: BrowserTab, card: Str, official: Int, verdict: Verd
     if hearer != official { return }
     tab.click(css(buttons))
     @heard_by = none
-  } else if verdict == :agree {
+  } else if verdict == :agree and not @is_open_to(official) {
     tab.click(css(buttons, text: "Read back, and they agree"))
     @heard_by = official
   } else if @said_by == official {
-    tab.click(css(buttons, text: "Correct it"))
-    tab.type("The corrected answer", words)
-    tab.click("Save note")
-    @struck.push(@lines().join(" · "))
+    if not @is_being_corrected {
+      tab.click(css(buttons, text: "Correct it"))
+      @struck.push(@lines().join(" · "))
+    }
+
+    tab.type(css("{card} textarea"), words)
     @words = words
-    @is_saved = true
+    @is_being_corrected = verdict == :half_correct
+    if not @is_being_corrected {
+      tab.click(css(buttons, text: "Save note"))
+      @is_saved = true
+    }
   } else {
     expect tab.texts(css(buttons)) == ["Read back, and they agree", "They say something different"]
   }
@@ -174,7 +188,10 @@ fn Note.as_printed(self) -> List<Text> {
     source.add(" Read back to {title(hearer)}.")
   }
 
-  if not @is_finished() { source.add(" Our note may be unfinished.") }
+  if @heard_by is none and (@is_being_corrected or not @is_saved) {
+    source.add(" Our note may be unfinished.")
+  }
+
   lines + [source, @mark()]
 }
 
@@ -222,11 +239,12 @@ test "the screens agree with a diary of a call that's led from two tabs" {
   for _ in 0..30 {
     tab = tabs[rng.below(2)]
     words = replies[rng.below(3)]
-    match rng.below(12) {
+    match rng.below(14) {
       0..=4 => diary.take_down(tab, rng.below(4), words, Ending.all[rng.below(4)])
       5..=7 => diary.read_back(tab, rng.below(100), :agree, words)
       8 => diary.read_back(tab, rng.below(100), :correct, words)
-      9 => {
+      9..=10 => diary.read_back(tab, rng.below(100), :half_correct, words)
+      11 => {
         tab.click("On hold")
         tab.reload()
         tab.click("Person {diary.official} is back")
