@@ -57,8 +57,10 @@ calls, and compares the read-back and the sheet with a plain diary after each mo
 - Proved: the sheet's lists have every answer, promise, task and date that isn't blank, and what a
   corrected answer said before. A blank note is one with no date, and nothing but spaces in it.
   An earlier wording that reads the same is left out, and which wordings do is only tested.
-- Proved: "Still to ask" has exactly the questions with no answer, essential ones first. A note that
-  was never saved or corrected counts as an answer there only while it's confirmed.
+- Proved: "Still to ask" has exactly the questions with no answer, essential ones first.
+- Proved: a note counts as an answer only once she has saved it, or while it's confirmed. Opening it
+  or typing in it doesn't make it count, even if it was saved before and then crossed out. One that
+  counts goes on counting while she corrects it, so long as it isn't blank.
 - Only tested: that "Correct it" opens a note, each key is saved to the browser, a reload or a second
   tab carries on from there, and a warning shows if the browser can't save.
 - Only tested: if one tab can't save, and another then changes that appointment, both versions are
@@ -114,7 +116,8 @@ erase an appointment only after a yes. That nothing else removes one is only tes
 - A later official can confirm an earlier one's answer, and the sheet names both. That's how an
   answer is rescued after a drop.
 - She can finish or correct an unconfirmed note while nobody is on the line. A correction is printed
-  with the first wording struck through.
+  with the first wording struck through. One that an earlier version of the page left open counts as
+  an answer, since that version didn't record whether the note had been saved.
 - The page can't tell a contradiction from an addition, so it flags any two answers to one question
   whose wording differs in more than its spacing.
 - A year from 21 to 99 means 2021 to 2099. A date with no year, or half of one, stops the note from

@@ -14,18 +14,17 @@ pub data Agenda {
   answered: List<Question>,
 }
 
-// A draft doesn't count, since it may have been cut off.
 pub fn is_answered(call: Call, id: QuestionId) -> Bool {
   claim result == has_an_answer(call, id)
 
-  call.answers.any(
-    answer => answer.question == id and answer.stage != :draft and not answer.wording.is_blank()
-  )
+  call.answers.any(answer => answer.question == id and answer.is_an_answer())
 }
 
 // The same, spelled out apart from the code for the claims to use.
 pub spec fn has_an_answer(call: Call, id: QuestionId) -> Bool {
-  any note in call.answers { note.question == id and counts(note) and not note.wording.is_blank() }
+  any note in call.answers {
+    note.question == id and counts(note) and not note.wording.is_blank()
+  }
 }
 
 // Whether any words in this note are an answer.
@@ -33,7 +32,7 @@ pub spec fn counts(note: Answer) -> Bool {
   match note.stage {
     :draft => false
     :noted => not note.wording.is_blank()
-    :correcting => true
+    :correcting => note.was_an_answer
     :confirmed(_) => true
   }
 }

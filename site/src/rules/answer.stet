@@ -61,12 +61,18 @@ pub data Answer {
   stage: Stage = :draft,
   earlier: List<Wording> = [],             // What it said before each correction.
   before_read_back: Unconfirmed = :noted,  // The stage that Undo goes back to.
+  was_an_answer: Bool = true,              // Whether it was one when she began to correct it.
 }
 
 pub fn Answer.is_confirmed(self) -> Bool {
   claim result == (@stage is not :draft | :noted | :correcting)
 
   @stage is :confirmed(_)
+}
+
+// A note that has never been saved may have been cut off, however often she has opened it since.
+pub fn Answer.is_an_answer(self) -> Bool {
+  not @wording.is_blank() and if @stage == :correcting { @was_an_answer } else { @stage != :draft }
 }
 
 pub fn Answer.is_being_typed(self) -> Bool { @stage is :draft | :correcting }

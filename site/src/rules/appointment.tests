@@ -194,3 +194,11 @@ test "the sheet agrees with a plain diary of the call" (moves: List<Move>) {
     expect answer.is_confirmed() == read_out.has(answer.wording.text)
   }
 }
+
+test "a saved note that an earlier version of the page left open is still an answer" {
+  var it = under_way()
+  it.take_step(:begin_correction(0), at(3))
+  earlier_text = json.encode(it).replace(`,"was_an_answer":true`, "")
+  expect not earlier_text.contains("was_an_answer")
+  expect json.try_decode<Appointment>(earlier_text)?.unanswered_count() == 5
+}

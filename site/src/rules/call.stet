@@ -198,7 +198,12 @@ pub fn Call.save_answer(edit self, id: Size) {
 pub fn Call.begin_correction(edit self, id: Size) {
   answer = @answers.get(id) else return
   if answer.stage == :correcting or not @may_reword(answer) { return }
-  @answers[id] = Answer { ..answer, stage: :correcting, earlier: answer.earlier + [answer.wording] }
+  @answers[id] = Answer {
+    ..answer,
+    stage: :correcting,
+    earlier: answer.earlier + [answer.wording],
+    was_an_answer: answer.is_an_answer(),
+  }
 }
 
 // Whether this answer could be read back right now, and still needs to be. An earlier official's

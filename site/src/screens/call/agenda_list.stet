@@ -88,5 +88,5 @@ fn progress(call: Call, question: Question) -> Text? {
   if answers.is_empty() { return none }
   if differ(answers) { return "Different answers, all kept" }
   if answers.any(answer => answer.is_confirmed()) { return "Confirmed" }
-  if answers.all(answer => answer.stage == :draft) { "Note started" } else { "Not read back yet" }
+  if answers.any(answer => answer.is_an_answer()) { "Not read back yet" } else { "Note started" }
 }
