@@ -1,0 +1,60 @@
+import test_tabs { BrowserTab, css }
+import ./steps { agree, answer, current_question, give_consent, introduce, meet, talking_to_dev }
+
+with test_tabs
+
+const devs = "Reference from Dev in Claims"
+
+fn who_we_spoke_to(tab: BrowserTab) -> List<Text> {
+  tab.click("Take-home sheet")
+  people = tab.texts(css(".officials li"))
+  tab.click("Call")
+  people
+}
+
+test "a reference that's given just before a drop reaches the sheet, and stays with its official" {
+  tab = talking_to_dev()
+  answer(tab, "A missed form")
+  tab.click("Line dropped")
+  tab.type(devs, "AB1234")
+  tab.reload()
+  expect who_we_spoke_to(tab) == ["Dev in Claims, 1 Mar 2027, 09:00. Reference: AB1234"]
+  tab.click("I’ve redialled")
+  expect tab.is_visible(devs) and tab.value(devs) == "AB1234"
+  tab.click("Someone has answered")
+  expect tab.value("Call reference, if any") == "" and not tab.is_visible(devs)
+  introduce(tab, "Sam", "Claims")
+  expect tab.count(css(".item:enabled")) == 0 and not tab.is_visible(devs)
+  give_consent(tab)
+  expect current_question(tab) == "Is the new address on the claim?" and not tab.is_visible(devs)
+}
+
+test "after hanging up, each official can be given a reference, and a confirmed answer stays so" {
+  tab = talking_to_dev()
+  answer(tab, "A missed form")
+  for label in ["Transfer", "Payments"] { tab.click(label) }
+  meet(tab, "Ola", "Payments")
+  tab.click("Finish")
+  agree(tab, "A missed form")
+  for label in ["Hang up", "Call"] { tab.click(label) }
+  tab.type(devs, "AB1234")
+  tab.type("Reference from Ola in Payments", "ZX9")
+  expect who_we_spoke_to(tab) == [
+    "Dev in Claims, 1 Mar 2027, 09:00. Reference: AB1234",
+    "Ola in Payments, 1 Mar 2027, 09:00. Reference: ZX9",
+  ]
+  tab.click("Take-home sheet")
+  expect tab.texts(css(".entry :is(.words, .source, .mark)"))
+    == ["A missed form", "From Dev in Claims. Read back to Ola in Payments.", "Confirmed"]
+}
+
+test "noting a reference during a hold keeps her consent and her place" {
+  tab = talking_to_dev()
+  tab.click("On hold")
+  tab.type(devs, "AB1234")
+  tab.click("Dev is back")
+  expect tab.is_visible("Consent confirmed")
+  expect current_question(tab) == "Why did the payments stop?"
+  tab.click(css("summary", text: "Their name and reference"))
+  expect tab.value("Call reference, if any") == "AB1234"
+}
