@@ -31,7 +31,12 @@ data Note {
   struck: List<Text> = [],
 }
 
-data Diary { notes: List<Note> = [], official: Int = 0, has_consent: Bool = false }
+data Diary {
+  notes: List<Note> = [],
+  official: Int = 0,
+  has_consent: Bool = false,
+  references: List<Text> = [],
+}
 
 fn title(official: Int) -> Text { "Person {official} in {departments[official % 3]}" }
 
@@ -64,6 +69,7 @@ fn Diary.greet(edit self, tab: BrowserTab, has_consent: Bool) {
   @has_consent = has_consent
   expect tab.value("Their name") == "" and tab.value("Call reference, if any") == ""
   tab.type("Call reference, if any", "R{@official}")
+  @references.push("R{@official}")
   introduce(tab, "Person {@official}", departments[@official % 3])
   expect tab.count(css(".item:enabled")) == 0 and not tab.is_visible("What they said")
   if has_consent { give_consent(tab) } else { tab.click("Go on without consent") }
@@ -71,22 +77,34 @@ fn Diary.greet(edit self, tab: BrowserTab, has_consent: Bool) {
 
 type Parting = transfer | takeover | hold | drop | hang_up
 
-fn reach_someone_new(tab: BrowserTab, parting: Parting) {
+fn Diary.note_reference(edit self, tab: BrowserTab, choice: Int) {
+  at = choice % @references.size
+  field = "Reference from {title(at + 1)}"
+  expect tab.value(field) == @references[at]
+  tab.type(field, "L{choice}")
+  @references[at] = "L{choice}"
+}
+
+// If there's a wait, she changes a reference during it.
+fn Diary.reach_someone_new(edit self, tab: BrowserTab, parting: Parting, choice: Int) {
   match parting {
-    :transfer => for label in ["Transfer", "Not sure", "Someone has answered"] { tab.click(label) }
-    :takeover => for label in ["Transfer", "Someone new is already on"] { tab.click(label) }
-    :hold => for label in ["On hold", "It’s someone new"] { tab.click(label) }
-    :drop => {
-      drop_and_redial(tab)
-      tab.click("Someone has answered")
+    :transfer => for label in ["Transfer", "Not sure"] { tab.click(label) }
+    :takeover => {
+      for label in ["Transfer", "Someone new is already on"] { tab.click(label) }
+      return
     }
+    :hold => tab.click("On hold")
+    :drop => drop_and_redial(tab)
     :hang_up => {
       tab.click("On hold")
       tab.click("Finish")
       if tab.is_visible("Hang up anyway") { tab.click("Hang up anyway") }
-      for label in ["Call", "I’ve dialled", "Someone has answered"] { tab.click(label) }
+      for label in ["Call", "I’ve dialled"] { tab.click(label) }
     }
   }
+
+  @note_reference(tab, choice)
+  tab.click(if parting == :hold { "It’s someone new" } else { "Someone has answered" })
 }
 
 type Ending = save | skip | leave | promise
@@ -220,7 +238,7 @@ fn Diary.compare_with_sheet(self, sheet: BrowserTab) {
   people = sheet.texts(css(".officials li"))
   expect people.size == @official
   for at, line in people {
-    expect line.starts_with("{title(at + 1)}, ") and line.ends_with(" Reference: R{at + 1}")
+    expect line.starts_with("{title(at + 1)}, ") and line.ends_with(" Reference: {@references[at]}")
   }
 }
 
@@ -246,11 +264,12 @@ test "the screens agree with a diary of a call that's led from two tabs" {
       9..=10 => diary.read_back(tab, rng.below(100), :half_correct, words)
       11 => {
         tab.click("On hold")
+        diary.note_reference(tab, rng.below(100))
         tab.reload()
         tab.click("Person {diary.official} is back")
       }
       else => {
-        reach_someone_new(tab, Parting.all[rng.below(5)])
+        diary.reach_someone_new(tab, Parting.all[rng.below(5)], rng.below(100))
         diary.greet(tab, rng.below(3) > 0)
       }
     }

@@ -1,5 +1,7 @@
-import test_tabs { BrowserTab, css }
-import ./steps { agree, answer, current_question, give_consent, introduce, meet, talking_to_dev }
+import test_tabs { BrowserTab, css, wait }
+import ./steps {
+  agree, answer, current_question, drop_and_redial, give_consent, introduce, meet, talking_to_dev,
+}
 
 with test_tabs
 
@@ -57,4 +59,43 @@ test "noting a reference during a hold keeps her consent and her place" {
   expect current_question(tab) == "Why did the payments stop?"
   tab.click(css("summary", text: "Their name and reference"))
   expect tab.value("Call reference, if any") == "AB1234"
+}
+
+test "whenever nobody is talking, any official's reference can be changed, and nothing else is" {
+  set_time_limit(120s)
+  tab = talking_to_dev()
+  answer(tab, "A missed form")
+  for name in ["Dev", ""] {
+    drop_and_redial(tab)
+    wait(1m)
+    meet(tab, name, "Claims")
+  }
+
+  // These lead to a hold, a transfer, a drop, the queue and the end of the call.
+  moves: List<List<Text>> = [
+    ["On hold"],
+    ["Transfer", "Not sure"],
+    ["Line dropped"],
+    ["I’ve redialled"],
+    ["Finish", "Hang up anyway", "Call"],
+  ]
+  for turn, labels in moves {
+    for label in labels { tab.click(label) }
+    expect tab.texts(css(".references :is(label, small)")) == [
+      devs, "Picked up 1 Mar 2027, 09:00",
+      devs, "Picked up 1 Mar 2027, 09:01",
+      "Reference from Official 3 in Claims", "Picked up 1 Mar 2027, 09:02",
+    ]
+    screen = tab.screen()
+    for row in 1..=3 {
+      tab.type(css(".references li:nth-child({row}) input"), "R{turn}-{row}")
+    }
+
+    expect tab.screen() == screen
+    expect who_we_spoke_to(tab) == [
+      "Dev in Claims, 1 Mar 2027, 09:00. Reference: R{turn}-1",
+      "Dev in Claims, 1 Mar 2027, 09:01. Reference: R{turn}-2",
+      "Official 3 in Claims, 1 Mar 2027, 09:02. Reference: R{turn}-3",
+    ]
+  }
 }
