@@ -15,6 +15,7 @@ Press **Try a practice call** for a made-up appointment that's ready to dial.
    are essential, and which aren't personal.
 2. **Call.** Dial on your own phone, and tell the page what happens: someone answers, you're on
    hold, you're transferred, the line drops. It shows what to say next. Ctrl+Enter saves an answer.
+   Whenever nobody is talking, even after hanging up, you can note any official's reference there.
 3. **Take home.** **Finish** leads to the read-back. Then hang up and print the sheet.
 
 Appointments stay in this browser, unencrypted, until they're erased from the first screen. Nothing
@@ -52,8 +53,10 @@ calls, and compares the read-back and the sheet with a plain diary after each mo
 - Proved: no answer is removed, or moved to another question or official. Once it has been saved,
   its words survive any correction.
 - Proved: while one official is on the line, nothing she types changes what another said.
-- Proved: an official's name, department and reference change only when she types them while that
-  official is on the line.
+- Proved: an official's name and department change only when she types them while that official is
+  talking to her. So does their reference, except that she can change anyone's while nobody is talking.
+- Proved: a reference that she notes while nobody is talking is recorded as typed, for that official
+  alone, and leaves consent, the answers, their confirmations and her place as they were.
 - Proved: the sheet's lists have every answer, promise, task and date that isn't blank, and what a
   corrected answer said before. A blank note is one with no date, and nothing but spaces in it.
   An earlier wording that reads the same is left out, and which wordings do is only tested.

@@ -28,6 +28,7 @@ pub type Step =
   | line(Event)
   | transfer(department: Text)
   | identify(name: Text, department: Text, reference: Text)
+  | note_reference(official: Size, reference: Text)
   | finish_introduction
   | record_consent(Consent)
   | go_to(Place)
@@ -205,6 +206,12 @@ pub fn Appointment.take_step(edit self, step: Step, now: Moment) {
     @call.answers == old @call.answers
   }
 
+  // A reference that she notes during a wait never touches an answer, a confirmation or her place.
+  claim if step is :note_reference(_, _) and old @call.line.state != :talking {
+    @call.answers == old @call.answers
+      and (@place, @skipped, @heading_for) == old (@place, @skipped, @heading_for)
+  }
+
   claim guarantees.leaves_other_notes_alone(old @call, step, @call)
   claim guarantees.words_are_as_typed(old @call, step, @call)
   claim guarantees.notes_begin_as_typed(old @call, step, @call)
@@ -253,6 +260,7 @@ pub fn Appointment.take_step(edit self, step: Step, now: Moment) {
       @heading_for = department
     }
     :identify(name, department, reference) => @call.identify(name, department, reference)
+    :note_reference(official, reference) => @call.note_reference(official, reference)
     :finish_introduction => @call.finish_introduction()
     :record_consent(consent) => @record_consent(consent, now)
     :go_to(place) => @go_to(place)

@@ -137,6 +137,10 @@ pub fn Call.identify(edit self, name: Str, department: Str, reference: Str) {
   @line.identify(name, department, reference)
 }
 
+pub fn Call.note_reference(edit self, position: Size, reference: Str) {
+  @line.note_reference(position, reference)
+}
+
 pub fn Call.finish_introduction(edit self) { @line.finish_introduction() }
 
 pub fn Call.record_consent(edit self, consent: Consent) { @line.record_consent(consent) }

@@ -146,7 +146,8 @@ pub spec fn line_follows_her(before: State, step: Step, after: State) -> Bool {
 }
 
 // The sheet quotes the officials, so each one's record changes only while they're listening, and
-// then only in the part that the step is about.
+// then only in the part that the step is about. Any one reference can also be changed while nobody
+// is talking.
 pub spec fn officials_are_as_noted(before: Line, step: Step, after: Line) -> Bool {
   every i, was in before.officials {
     is_listening = before.state == :talking and i == before.officials.size - 1
@@ -157,6 +158,8 @@ pub spec fn officials_are_as_noted(before: Line, step: Step, after: Line) -> Boo
         department,
         reference,
       }
+      :note_reference(position, reference) if position == i and before.state != :talking =>
+        Official { ..was, reference }
       :finish_introduction if is_listening and not was.is_introduced => Official {
         ..was,
         is_introduced: true,

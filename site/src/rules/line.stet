@@ -42,15 +42,15 @@ pub type Line {
 }
   claim if @state is :talking | :on_hold { not @officials.is_empty() }
   claim every method { @officials.size >= old @officials.size }
-  // Once someone else has picked up, an official's name, department and reference are fixed.
-  claim every method {
+  // Once someone else has picked up, an official's record is fixed, except for their reference.
+  claim every method except [note_reference] {
     every i in 0..(old @officials.size) - 1 { @officials[i] == (old @officials)[i] }
   }
   // Only `record_consent` can give consent. The one way to get it back is for the official who
   // had it to return from a hold, which `apply` claims.
   claim every method except [record_consent, apply] { @has_consent() == old @has_consent() }
-  // Nothing can be recorded of an official who isn't listening.
-  claim every method except [apply] {
+  // Nothing but a reference can be recorded of an official who isn't listening.
+  claim every method except [apply, note_reference] {
     if old @state != :talking { self == old self }
   }
 
@@ -120,6 +120,19 @@ pub fn Line.identify(edit self, name: Str, department: Str, reference: Str) {
   official.name = name
   official.department = department
   official.reference = reference
+}
+
+// While someone is talking, only `identify` changes a reference, and only theirs.
+pub fn Line.note_reference(edit self, position: Size, reference: Str) {
+  claim (@state, @history, @officials.size) == old (@state, @history, @officials.size)
+  claim every i, was in old @officials {
+    is_noted = i == position and @state != :talking
+    @officials[i] == if is_noted { Official { ..was, reference } } else { was }
+  }
+
+  if @state != :talking and position < @officials.size {
+    @officials[position].reference = reference
+  }
 }
 
 pub fn Line.finish_introduction(edit self) {

@@ -61,6 +61,11 @@ test "noting a reference during a hold keeps her consent and her place" {
   expect tab.value("Call reference, if any") == "AB1234"
 }
 
+fn all_but_references(tab: BrowserTab) -> List<Text> {
+  screen = tab.screen()
+  screen.lines().filter(line => not line.starts_with("Reference from")).map(line => "{line}")
+}
+
 test "whenever nobody is talking, any official's reference can be changed, and nothing else is" {
   set_time_limit(120s)
   tab = talking_to_dev()
@@ -86,12 +91,12 @@ test "whenever nobody is talking, any official's reference can be changed, and n
       devs, "Picked up 1 Mar 2027, 09:01",
       "Reference from Official 3 in Claims", "Picked up 1 Mar 2027, 09:02",
     ]
-    screen = tab.screen()
+    screen = all_but_references(tab)
     for row in 1..=3 {
       tab.type(css(".references li:nth-child({row}) input"), "R{turn}-{row}")
     }
 
-    expect tab.screen() == screen
+    expect all_but_references(tab) == screen
     expect who_we_spoke_to(tab) == [
       "Dev in Claims, 1 Mar 2027, 09:00. Reference: R{turn}-1",
       "Dev in Claims, 1 Mar 2027, 09:01. Reference: R{turn}-2",

@@ -10,6 +10,7 @@ import ./line_bar { LineBar, describe }
 import ./next_move { NextMove }
 import ./now
 import ./read_back { ReadBack }
+import ./references { References }
 import ./to_hand { ToHand }
 import ./waiting { Dial, Dropped, Meanwhile, Waiting }
 
@@ -62,6 +63,7 @@ view Stage(appointment: Appointment, agenda: Agenda) {
   }
   if appointment.call.line.state != :talking {
     <UnfinishedNotes appointment={appointment}/>
+    <References appointment={appointment}/>
     <Meanwhile appointment={appointment}/>
     <NotesSoFar appointment={appointment}/>
   }
