@@ -1,5 +1,5 @@
 import test_tabs { css, open_tab, wait }
-import ./call/steps { line_status, talking_to_dev }
+import ./call/steps { agree, answer, line_status, talking_to_dev }
 
 with test_tabs
 
@@ -59,4 +59,25 @@ test "changing or erasing one appointment leaves the others as they were" {
   expect tab.count(css(".alert")) == 0
   tab.click("Maureen Okafor")
   expect tab.value("What they said") == "A mis"
+}
+
+test "starting another call doesn't erase a practice call that has ended" {
+  tab = talking_to_dev()
+  answer(tab, "A missed form")
+  tab.click("Finish")
+  agree(tab, "A missed form")
+  tab.click("Hang up")
+  for label in ["Try a practice call", "New appointment"] {
+    wait(1m)
+    tab.click("Hold the Line")
+    tab.click(label)
+  }
+
+  tab.click("Hold the Line")
+  tab.reload()
+  expect tab.texts(css(".list :is(a, .badge)")) == [
+    "Unnamed client", "Preparing", "Maureen Okafor", "Preparing", "Maureen Okafor", "Sheet ready",
+  ]
+  tab.click(css(".list li:nth-child(3) a"))
+  expect tab.texts(css(".entry :is(.words, .mark)")) == ["A missed form", "Confirmed"]
 }
