@@ -104,8 +104,12 @@ calls, and compares the read-back and the sheet with a plain diary after each mo
 - Proved: after a drop or a hold, a read-back goes on with a new official if any answer is still
   unconfirmed, and not otherwise.
 
-It's also proved, under Stet's experimental model of a page, that the page calls its function to
-erase an appointment only after a yes. That nothing else removes one is only tested.
+**No appointment is erased without a yes to erasing it.**
+- Proved, under Stet's experimental model of a page: whatever code asks shelf.stet to remove an
+  appointment has first had a yes to a question about that one. The compiler stops any other file
+  from using the `Storage` port to write.
+- Only tested: the question's words, that shelf.stet removes nothing by itself, and that saving one
+  appointment doesn't replace another.
 
 ## Choices where the brief is silent
 
@@ -135,7 +139,7 @@ erase an appointment only after a yes. That nothing else removes one is only tes
   and appointment.stet, which lists every step that the adviser can take. guarantees.stet and
   leading.stet spell out what those steps must do. They never run, and are kept apart from the code
   so that one slip can't change both.
-- site/src/desk.stet saves appointments, and site/src/screens draws them.
+- site/src/desk.stet saves appointments, by way of shelf.stet, and site/src/screens draws them.
 
 It uses Stet's look, icons, dialogs, toasts, tooltips, combobox and sortable list. It leaves out
 these parts:

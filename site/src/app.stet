@@ -10,11 +10,14 @@ import ./screens/frame { NotFound, OtherVersions, SaveWarning, SectionLinks, Top
 import ./screens/home { Home }
 import ./screens/prepare { Prepare }
 import ./screens/take_home { TakeHome }
+import ./shelf
 
 const config = site.Config { base: "./" }
 
-// An appointment is erased only after the adviser has said yes.
-claim before desk.erase(_) { dialog.confirm returned true }
+// An appointment is erased only after the adviser has said yes to erasing that one.
+claim before shelf.appointments.remove(id) {
+  any home.agrees_to_erase(asked_about) returned true { asked_about.id == id }
+}
 
 view Page() {
   if desk.cannot_save { <SaveWarning/> }

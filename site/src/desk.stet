@@ -5,8 +5,9 @@ import storage
 import ./rules/appointment { Appointment, Details, Step }
 import ./rules/example
 import ./rules/question { Fact, Question, QuestionId }
+import ./shelf
 
-live saved = storage.records<Appointment>("appointments", shows_notice: false)
+live saved = shelf.appointments()
 live other_tabs = storage.watch("appointments/", on.outside_change: keep_both_versions())
 
 // How each appointment stood before the changes that this tab has yet to save.

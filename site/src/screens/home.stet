@@ -76,25 +76,29 @@ view HowItGoes() {
   </ol>
 }
 
+fn client_of(appointment: Appointment) -> Text {
+  if appointment.details.client.is_blank() { "Unnamed client" } else { appointment.details.client }
+}
+
+fn agrees_to_erase(appointment: Appointment) -> Bool {
+  claim if result { dialog.confirm(accept: "Erase") returned true }
+
+  await dialog.confirm(
+    "Erase {client_of(appointment)}’s appointment?",
+    detail: "Its questions, answers and take-home sheet will be gone for good.",
+    accept: "Erase",
+    is_destructive: true,
+  )
+}
+
 view Row(appointment: Appointment) {
-  live name = if appointment.details.client.is_blank() {
-    "Unnamed client"
-  } else {
-    appointment.details.client
-  }
+  live name = client_of(appointment)
 
   action ask_to_erase() {
     skip if running
 
-    detail = "Its questions, answers and take-home sheet will be gone for good."
-    if await dialog.confirm(
-      "Erase {@name}’s appointment?",
-      detail: detail,
-      accept: "Erase",
-      is_destructive: true,
-    ) {
-      desk.erase(appointment.id)
-    }
+    asked_about = copy appointment
+    if await agrees_to_erase(asked_about) { desk.erase(asked_about.id) }
   }
 
   <li>

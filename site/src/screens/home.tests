@@ -1,4 +1,4 @@
-import test_tabs { css, open_tab, wait }
+import test_tabs { BrowserTab, css, open_tab, wait }
 import ./call/steps { agree, answer, line_status, talking_to_dev }
 
 with test_tabs
@@ -80,4 +80,53 @@ test "starting another call doesn't erase a practice call that has ended" {
   ]
   tab.click(css(".list li:nth-child(3) a"))
   expect tab.texts(css(".entry :is(.words, .mark)")) == ["A missed form", "Confirmed"]
+}
+
+// Where the appointment that's on the screen is stored.
+fn file_of(tab: BrowserTab) -> Text {
+  address = tab.address()
+  (_, some(rest)) = address.cut('=') else panic("no appointment is open")
+  "appointments/{rest.cut('&').0}"
+}
+
+fn contents(tab: BrowserTab, files: [Text]) -> List<Text?> {
+  files.map(file => tab.stored_file(file).map(it => it.text()))
+}
+
+const whole_call: List<Text> = [
+  "Go to the call",
+  "I’ve dialled",
+  "Someone has answered",
+  "Line dropped",
+  "Finish",
+]
+
+test "without a yes, no other call, reload or passing of time removes or replaces an appointment" {
+  set_time_limit(120s)
+  tab = open_tab("/")
+  tab.store_file("appointments/damaged", "\{".bytes)
+  var files: List<Text> = ["appointments/damaged"]
+  var stored = contents(tab, files)
+  for start in ["Try a practice call", "New appointment"] {
+    for progress in [whole_call.size, 0, 3, whole_call.size] {
+      tab.click(start)
+      for label in whole_call[..progress] { tab.click(label) }
+      if start == "Try a practice call" and progress == whole_call.size {
+        tab.click("Hang up anyway")
+      }
+
+      files.push(file_of(tab))
+      stored.append(contents(tab, [file_of(tab)]))
+      tab.click("Hold the Line")
+      tab.click(css(".list li:first-child button"))
+      tab.click("Cancel")
+    }
+  }
+
+  tab.close()
+  wait(24h * 400)
+  later = open_tab("/")
+  wait(1m)
+  expect stored.all(it => it is not none) and contents(later, files) == stored
+  expect later.count(css(".list li")) == 8
 }
