@@ -1,4 +1,4 @@
-import test_tabs { BrowserTab, css, open_tab, wait }
+import test_tabs { BrowserTab, TabStorageArea, css, open_tab, wait }
 import ./call/steps { agree, answer, line_status, talking_to_dev }
 
 with test_tabs
@@ -129,4 +129,44 @@ test "without a yes, no other call, reload or passing of time removes or replace
   wait(1m)
   expect stored.all(it => it is not none) and contents(later, files) == stored
   expect later.count(css(".list li")) == 8
+}
+
+fn add_appointments(tab: BrowserTab, count: Size) -> List<Text> {
+  var files = List<Text>()
+  for _ in 0..count {
+    tab.click("Try a practice call")
+    files.push(file_of(tab))
+    tab.click("Hold the Line")
+  }
+
+  files
+}
+
+fn question_asked(tab: BrowserTab) -> Text { tab.texts(css("dialog :is(h2, p)")).join(" ") }
+
+test "damaged appointments are erased after a yes, and the others are left as they were" {
+  tab = open_tab("/")
+  files = add_appointments(tab, 3)
+  for file in files[..2] {
+    whole = tab.stored_file(file)?.body else panic("it was saved")
+    tab.store_file(file, whole[..whole.size - 1])
+  }
+
+  stored = contents(tab, files)
+  tab.reload()
+  tab.click("Erase them")
+  expect question_asked(tab)
+    == "Erase what couldn’t be read? 2 saved appointments will be gone for good."
+  tab.click("Cancel")
+  expect contents(tab, files) == stored
+  expect tab.is_visible("2 saved appointments couldn’t be read.")
+  tab.click("Erase them")
+  tab.click("Erase")
+  expect tab.count(css(".alert")) == 0
+  tab.reload()
+  expect tab.count(css(".alert")) == 0 and tab.texts(css(".list a")) == ["Maureen Okafor"]
+  expect contents(tab, files) == [none, none, stored[2]]
+  for area in TabStorageArea.all {
+    expect tab.stored_keys(area).all(key => not (tab.stored(area, key) else "").contains("QQ 12"))
+  }
 }
