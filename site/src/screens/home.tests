@@ -170,3 +170,45 @@ test "damaged appointments are erased after a yes, and the others are left as th
     expect tab.stored_keys(area).all(key => not (tab.stored(area, key) else "").contains("QQ 12"))
   }
 }
+
+type Damage = emptied | not_text | another_shape | unknown_case | breaks_a_claim
+
+fn damaged(text: Str, damage: Damage) -> List<u8> {
+  match damage {
+    :emptied => []
+    :not_text => concat([[u8(0xff)], text])
+    :another_shape => concat(["[{text}]"])
+    :unknown_case => concat([text.replace("not_dialled", "on_speaker")])
+    :breaks_a_claim => concat([text.replace("not_dialled", "talking")])
+  }
+}
+
+test "however an appointment is damaged, a yes erases it, and Escape doesn't" {
+  tab = open_tab("/")
+  files = add_appointments(tab, 2)
+  text = tab.stored_file(files[1])?.text() else panic("it was saved")
+  tab.store_file(files[0], damaged(text, each(Damage.all)))
+  if each(false, true) { tab.reload() }
+  tab.click("Erase it")
+  expect question_asked(tab)
+    == "Erase what couldn’t be read? 1 saved appointment will be gone for good."
+  tab.press("escape")
+  expect tab.stored_file(files[0]) is not none
+  tab.click("Erase it")
+  tab.click("Erase")
+  expect contents(tab, files) == [none, text] and tab.count(css(".alert")) == 0
+}
+
+test "a yes spares what another tab has damaged or mended since she was asked" {
+  tab = open_tab("/")
+  files = add_appointments(tab, 3)
+  whole = tab.stored_file(files[0])?.body else panic("it was saved")
+  for file in files[..2] { tab.store_file(file, "\{".bytes) }
+  tab.click("Erase them")
+  tab.store_file(files[0], whole)
+  tab.store_file(files[2], "\{".bytes)
+  stored = contents(tab, files)
+  tab.click("Erase")
+  expect contents(tab, files) == [stored[0], none, stored[2]]
+  expect tab.is_visible("1 saved appointment couldn’t be read.")
+}
