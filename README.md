@@ -18,8 +18,8 @@ Press **Try a practice call** for a made-up appointment that's ready to dial.
    Whenever nobody is talking, even after hanging up, you can note any official's reference there.
 3. **Take home.** **Finish** leads to the read-back. Then hang up and print the sheet.
 
-Appointments stay in this browser, unencrypted, until they're erased from the first screen. Nothing
-is sent anywhere.
+Appointments stay in this browser, unencrypted, until they're erased from the first screen. Any
+that can't be read are counted there, and can be erased together. Nothing is sent anywhere.
 
     stet run --watch    # serves it at http://127.0.0.1:8080
     stet test           # runs the tests
@@ -104,12 +104,12 @@ calls, and compares the read-back and the sheet with a plain diary after each mo
 - Proved: after a drop or a hold, a read-back goes on with a new official if any answer is still
   unconfirmed, and not otherwise.
 
-**No appointment is erased without a yes to erasing it.**
+**No appointment, readable or not, is erased without a yes to erasing it.**
 - Proved, under Stet's experimental model of a page: whatever code asks shelf.stet to remove an
-  appointment has first had a yes to a question about that one. The compiler stops any other file
-  from using the `Storage` port to write.
-- Only tested: the question's words, that shelf.stet removes nothing by itself, and that saving one
-  appointment doesn't replace another.
+  appointment has first had a yes to a question about that one, or about a list of unreadable ones
+  that has it. The compiler stops any other file from using the `Storage` port to write.
+- Only tested: the questions' words, which appointments are unreadable, that a yes does erase them,
+  that shelf.stet removes nothing by itself, and that saving one appointment doesn't replace another.
 
 ## Choices where the brief is silent
 

@@ -16,7 +16,8 @@ const config = site.Config { base: "./" }
 
 // An appointment is erased only after the adviser has said yes to erasing that one.
 claim before shelf.appointments.remove(id) {
-  any home.agrees_to_erase(asked_about) returned true { asked_about.id == id }
+  (any home.agrees_to_erase(asked_about) returned true { asked_about.id == id })
+    or any home.agrees_to_erase_unreadable(ids) returned true { ids.has(id) }
 }
 
 view Page() {

@@ -15,7 +15,7 @@ var last_saved = Map<Text, Appointment>()
 
 pub live is_loading = @saved.is_loading
 pub live cannot_save = @saved.has_failed or @saved.is_unavailable
-pub live unreadable_count = @saved.unreadable.size
+pub live unreadable = @saved.unreadable
 pub live newest_first = @saved.all.values().sorted_by(it => it.created).reversed()
 
 pub fn find(id: Str) -> Appointment? { @saved.all.get(id) }

@@ -40,11 +40,7 @@ pub view Home() {
         </ul>
       </section>
     }
-    if desk.unreadable_count > 0 {
-      <p class="alert warning">
-        "{desk.unreadable_count.with_noun("saved appointment", "saved appointments")} couldn’t be read."
-      </p>
-    }
+    if not desk.unreadable.is_empty() { <Unreadable/> }
     <p class="muted privacy">
       <Icon name={icons.shield_check}/>
       "Everything stays in this browser. On a shared computer, erase each appointment once its sheet is printed."
@@ -121,6 +117,41 @@ view Row(appointment: Appointment) {
       </button>
     </span>
   </li>
+}
+
+fn saved_appointments(count: Size) -> Text {
+  count.with_noun("saved appointment", "saved appointments")
+}
+
+fn agrees_to_erase_unreadable(ids: [Text]) -> Bool {
+  claim if result { dialog.confirm(accept: "Erase") returned true }
+
+  await dialog.confirm(
+    "Erase what couldn’t be read?",
+    detail: "{saved_appointments(ids.size)} will be gone for good.",
+    accept: "Erase",
+    is_destructive: true,
+  )
+}
+
+view Unreadable() {
+  action ask_to_erase() {
+    skip if running
+
+    // While she decides, another tab may damage one more, or save over one of these.
+    asked_about = copy desk.unreadable
+    if not await agrees_to_erase_unreadable(asked_about) { return }
+    for id in asked_about {
+      if desk.unreadable.has(id) { desk.erase(id) }
+    }
+  }
+
+  <p class="alert warning row">
+    <span>"{saved_appointments(desk.unreadable.size)} couldn’t be read."</span>
+    <button class="end" on.click={ask_to_erase()}>
+      if desk.unreadable.size == 1 { "Erase it" } else { "Erase them" }
+    </button>
+  </p>
 }
 
 table where_left_off(state: State) -> Section {
