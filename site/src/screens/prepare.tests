@@ -226,3 +226,42 @@ test "her own order outlasts any two removals that are undone" {
   remove_and_undo(tab, before[first], before[second], each(1, 2))
   expect questions(tab) == before
 }
+
+// Each fact's name, its value and whether it's marked Security.
+fn facts(tab: BrowserTab) -> List<(Text, Text, Bool)> {
+  tab.texts(css(".fact label")).map(
+    label => (
+      label,
+      tab.value(label),
+      tab.attribute("{label} is a security question", "aria-pressed") == "true",
+    )
+  )
+}
+
+fn add_fact(tab: BrowserTab, label: Str, value: Str) {
+  tab.type("Another fact", label)
+  tab.click("Add fact")
+  tab.type(label, value)
+}
+
+fn undo(tab: BrowserTab, removed: Str) {
+  notice = tab.texts(css("[data-kind]")).find_where(it => it.starts_with("{removed} removed"))
+    else panic("no notice says that {removed} was removed")
+  tab.click(css("[data-kind]:nth-child({notice + 1}) button", text: "Undo"))
+  wait(1s)
+}
+
+test "removed facts can be brought back in either order, but not over a newer one" {
+  tab = opened("Try a practice call")
+  before = facts(tab)
+  expect before[1] == ("National Insurance number", "QQ 12 34 56 C", true)
+  removed: List<Text> = ["Date of birth", "National Insurance number"]
+  for label in removed { tab.click("Remove {label}") }
+  expect facts(tab) == before[2..]
+  for label in each(removed, removed.reversed()) { undo(tab, label) }
+  expect facts(tab) == before
+  tab.click("Remove Date of birth")
+  add_fact(tab, "Date of birth", "1 May 1970")
+  undo(tab, "Date of birth")
+  expect facts(tab) == before[1..] + [("Date of birth", "1 May 1970", false)]
+}
