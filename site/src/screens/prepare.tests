@@ -1,3 +1,4 @@
+import random
 import test_tabs { BrowserTab, css, open_tab, wait }
 import ./call/steps { answer, drop_and_redial, introduce, pick, talking_to_dev }
 
@@ -264,4 +265,28 @@ test "removed facts can be brought back in either order, but not over a newer on
   add_fact(tab, "Date of birth", "1 May 1970")
   undo(tab, "Date of birth")
   expect facts(tab) == before[1..] + [("Date of birth", "1 May 1970", false)]
+}
+
+test "whatever she removes, undoing it all in any order leaves the preparation as it was" {
+  set_time_limit(120s)
+  var rng = random.new(each(1..=6))
+  tab = opened("Try a practice call")
+  add_fact(tab, "Claim number", "C42")
+  before = (facts(tab), questions(tab))
+
+  // The postcode can't be removed until the question that needs it has gone.
+  tab.click("Remove Is the new address on the claim?")
+  var removed: List<Text> = [
+    "Date of birth",
+    "National Insurance number",
+    "Postcode",
+    "Claim number",
+  ]
+  rng.shuffle(edit removed)
+  for label in removed { tab.click("Remove {label}") }
+  removed.push("Question")
+  rng.shuffle(edit removed)
+  for label in removed { undo(tab, label) }
+  tab.reload()
+  expect (facts(tab), questions(tab)) == before
 }
