@@ -111,6 +111,11 @@ calls, and compares the read-back and the sheet with a plain diary after each mo
 - Only tested: the questions' words, which appointments are unreadable, that a yes does erase them,
   that shelf.stet removes nothing by itself, and that saving one appointment doesn't replace another.
 
+**A removed fact can be brought back.**
+- Proved: neither removing a fact nor its Undo loses or changes a fact that has another name.
+- Only tested: it comes back with its value, its Security mark and its place, whatever order the
+  removals are undone in. If she has since added one with the same name, that one stays as it is.
+
 ## Choices where the brief is silent
 
 - Time is also short when the unanswered questions wouldn't fit, at two minutes each and three for
@@ -129,6 +134,9 @@ calls, and compares the read-back and the sheet with a plain diary after each mo
   whose wording differs in more than its spacing.
 - A year from 21 to 99 means 2021 to 2099. A date with no year, or half of one, stops the note from
   being saved. If she leaves the note some other way, its words are kept, with no date.
+- Undo is offered for ten seconds, and not after a reload. Undoing a question's removal also brings
+  back any fact that it needs whose own Undo is still on offer in that tab.
+- If she removes two facts with the same name and undoes both, she's left with the newer one.
 - Escape or a reload discards a half-written question.
 - She can hang up without a full read-back, after a warning. Those answers are marked "Not confirmed".
 - The prepared facts, such as a National Insurance number, are left off the sheet.

@@ -4,7 +4,7 @@ import page
 import storage
 import ./rules/appointment { Appointment, Details, Step }
 import ./rules/example
-import ./rules/question { Fact, Question, QuestionId }
+import ./rules/question { Fact, Question, QuestionId, RemovedFact }
 import ./shelf
 
 live saved = shelf.appointments()
@@ -98,6 +98,10 @@ pub fn change_fact(id: Str, label: Str, change: fn(edit Fact)) {
   })
 }
 
-pub fn remove_fact(id: Str, label: Str) {
-  update(id, it => it.facts.retain(fact => fact.label != label))
+pub fn remove_fact(id: Str, label: Str) -> RemovedFact? {
+  var removed: RemovedFact? = none
+  update(id, it => removed = it.remove_fact(label))
+  removed
 }
+
+pub fn restore_fact(id: Str, removed: RemovedFact) { update(id, it => it.restore_fact(removed)) }

@@ -6,7 +6,7 @@ import ./call { Call, is_kept, may_ask }
 import ./guarantees
 import ./leading { is_good_place, is_short_of_time, is_waiting }
 import ./line { Consent, Event }
-import ./question { Fact, Question, QuestionId, is_same_name }
+import ./question { Fact, Question, QuestionId, RemovedFact, is_same_name }
 import ./timer { Minutes, Pace, Timer }
 
 pub data Details {
@@ -48,7 +48,8 @@ pub type Appointment {
   pub is_practice: Bool = false,
   pub details: Details,
   pub facts: List<Fact>,
-  pub order: List<QuestionId> = [],  // A question that isn't listed goes last.
+  pub readonly fact_gaps: List<Size> = [],  // The places of the facts that have been removed.
+  pub order: List<QuestionId> = [],         // A question that isn't listed goes last.
   pub readonly call: Call = Call(),
   pub readonly timer: Timer? = none,
   pub readonly place: Place = :between_questions,
@@ -379,6 +380,40 @@ pub fn Appointment.add_fact(edit self, typed: Str) -> Text {
   label = known_spelling(typed, @facts.map(fact => fact.label))
   if not @facts.any(fact => fact.label == label) { @facts.push(Fact { label }) }
   label
+}
+
+pub fn Appointment.remove_fact(edit self, label: Str) -> RemovedFact? {
+  claim every fact in old @facts { @facts.has(fact) or fact.label == label }
+
+  at = try @facts.find_where(fact => fact.label == label)
+  var place = at
+  for gap in @fact_gaps.sorted() {
+    if gap <= place { place += 1 }
+  }
+
+  @fact_gaps.push(place)
+  RemovedFact { fact: @facts.remove(at), place }
+}
+
+// Of two facts with the same name, the newer one stands. That's the one that's further down.
+pub fn Appointment.restore_fact(edit self, removed: RemovedFact) {
+  // Undo never disturbs a fact that has another name.
+  claim every fact in old @facts {
+    @facts.has(fact) or is_same_name(fact.label, removed.fact.label)
+  }
+
+  if not @fact_gaps.has(removed.place) { return }
+  at = removed.place - @fact_gaps.count(gap => gap < removed.place)
+  namesake = @facts.find_where(fact => is_same_name(fact.label, removed.fact.label))
+  if namesake is some(newer) and newer >= at { return }
+  @fact_gaps.retain(gap => gap != removed.place)
+  @facts.insert(at, removed.fact)
+  if namesake is some(older) {
+    // A question may need it by that spelling.
+    label = copy @facts[older].label
+    @facts[at].label = label
+    _ = @remove_fact(label)
+  }
 }
 
 fn known_spelling(typed: Str, known: [Text]) -> Text {

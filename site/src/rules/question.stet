@@ -14,6 +14,9 @@ pub data Question {
 
 pub data Fact { key label: Text, value: Text = "", is_for_security: Bool = false }
 
+// What Undo needs. `place` is among all the facts that the list has had, even those that have gone.
+pub data RemovedFact { fact: Fact, place: Size }
+
 // Whether two departments or two labels are the same, whatever their capitals and spaces.
 pub fn is_same_name(one: Str, other: Str) -> Bool {
   one == other or unicode.name_key(one) == unicode.name_key(other)

@@ -290,3 +290,13 @@ test "whatever she removes, undoing it all in any order leaves the preparation a
   tab.reload()
   expect (facts(tab), questions(tab)) == before
 }
+
+test "once a fact's Undo has gone, a question that needs it brings it back blank" {
+  tab = opened("Try a practice call")
+  tab.click("Remove Is the new address on the claim?")
+  tab.click("Remove Postcode")
+  tab.click(css("[data-kind]:first-child [aria-label='Dismiss']"))
+  wait(1s)
+  undo(tab, "Question")
+  expect facts(tab).last() == ("Postcode", "", false)
+}
