@@ -54,7 +54,7 @@ calls, and compares the read-back and the sheet with a plain diary after each mo
   its words survive any correction.
 - Proved: while one official is on the line, nothing she types changes what another said.
 - Proved: an official's name and department change only when she types them while that official is
-  talking to her. So does their reference, except that she can change anyone's while nobody is talking.
+  talking. So does their reference, except that she can change anyone's while nobody is talking.
 - Proved: a reference that she notes while nobody is talking is recorded as typed, for that official
   alone, and leaves consent, the answers, their confirmations and her place as they were.
 - Proved: the sheet's lists have every answer, promise, task and date that isn't blank, and what a
@@ -109,7 +109,7 @@ calls, and compares the read-back and the sheet with a plain diary after each mo
   appointment has first had a yes to a question about that one, or about a list of unreadable ones
   that has it. The compiler stops any other file from using the `Storage` port to write.
 - Only tested: the questions' words, which appointments are unreadable, that a yes does erase them,
-  that shelf.stet removes nothing by itself, and that saving one appointment doesn't replace another.
+  that shelf.stet removes nothing by itself, and that saving one doesn't replace another.
 
 **A removed fact can be brought back.**
 - Proved: neither removing a fact nor its Undo loses or changes a fact that has another name.

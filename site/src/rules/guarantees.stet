@@ -73,7 +73,9 @@ pub spec fn counts_only_once_saved(before: Call, step: Step, after: Call) -> Boo
   every i, note in after.answers {
     did_count = before.answers.get(i) is some(was) and counts(was)
     counts(note) == did_count or match step {
-      :save_answer(id) | :confirm(id, _) | :unconfirm(id) => id == i
+      :save_answer(id) => id == i
+      :confirm(id, _) => id == i and note.stage is :confirmed(_)
+      :unconfirm(id) => id == i and before.answers.get(i)?.stage is some(:confirmed(_))
       else => false
     }
   }
@@ -158,8 +160,8 @@ pub spec fn officials_are_as_noted(before: Line, step: Step, after: Line) -> Boo
         department,
         reference,
       }
-      :note_reference(position, reference) if position == i and before.state != :talking =>
-        Official { ..was, reference }
+      :note_reference(position, reference)
+        if position == i and before.state != :talking => Official { ..was, reference }
       :finish_introduction if is_listening and not was.is_introduced => Official {
         ..was,
         is_introduced: true,
