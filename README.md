@@ -17,6 +17,10 @@ Press **Try a practice call** for a made-up appointment that's ready to dial.
    hold, you're transferred, the line drops. It shows what to say next. Ctrl+Enter saves an answer.
    Whenever nobody is talking, even after hanging up, you can note any official's reference there.
 3. **Take home.** **Finish** leads to the read-back. Then hang up and print the sheet.
+4. **Follow up.** When the client comes back, press **Prepare a follow-up**, on the first screen or
+   above the sheet. It chases each promise, and carries over the unsettled questions with their
+   earlier notes, the tasks and the dates to come. Tick those off on Prepare. Until then, the
+   appointment's row counts its overdue promises.
 
 Appointments stay in this browser, unencrypted, until they're erased from the first screen. Any
 that can't be read are counted there, and can be erased together. Nothing is sent anywhere.
@@ -116,6 +120,15 @@ calls, and compares the read-back and the sheet with a plain diary after each mo
 - Only tested: it comes back with its value, its Security mark and its place, whatever order the
   removals are undone in. If she has since added one with the same name, that one stays as it is.
 
+**A follow-up loses nothing that was left open.**
+- Every promise, unfinished task and unsettled question reaches it word for word, and stays until
+  she removes it or ticks it.
+
+**Nothing from an earlier call counts as consent, an answer or a confirmation in this one.**
+- An earlier note shows as confirmed only if it was read back then, and always with its day.
+
+**Making, changing or erasing one appointment never changes another's record or sheet.**
+
 ## Choices where the brief is silent
 
 - Time is also short when the unanswered questions wouldn't fit, at two minutes each and three for
@@ -140,6 +153,13 @@ calls, and compares the read-back and the sheet with a plain diary after each mo
 - Escape or a reload discards a half-written question.
 - She can hang up without a full read-back, after a warning. Those answers are marked "Not confirmed".
 - The prepared facts, such as a National Insurance number, are left off the sheet.
+- A follow-up's row counts the overdue promises of its own call, and not the ones that it chases.
+- An appointment that has a follow-up still links to it while she rings again.
+- An earlier note or task is dated by the day that its official picked up. If it was read back on a
+  later day, its confirmation has that day.
+- A task or a date that's ticked as done also leaves the earlier notes that the sheet prints, so that
+  the client isn't told to do it. Prepare and the Call screen still show the whole note.
+- A carried warning of different answers doesn't say "See below", since the question may have gone.
 
 ## The code
 
