@@ -32,6 +32,17 @@ pub type Call {
     }
   }
 
+  // So does one that has notes from an earlier call, and those never change while it's there.
+  claim every pub method {
+    every id, was in old @questions {
+      if @questions.get(id) is some(now) {
+        now.earlier_notes == was.earlier_notes
+          and now.chases == was.chases
+          and (was.earlier_notes.is_empty() or is_same_question(was, now))
+      }
+    }
+  }
+
   // A new answer is always the current official's, to a question that wasn't locked.
   claim every pub method {
     every i in (old @answers.size)..@answers.size {
@@ -99,6 +110,11 @@ pub fn Call.has_notes_on(self, id: QuestionId) -> Bool {
   @answers.any(answer => answer.question == id)
 }
 
+// Whether it has a note, from this call or an earlier one.
+pub fn Call.has_been_asked(self, question: Question) -> Bool {
+  @has_notes_on(question.id) or not question.earlier_notes.is_empty()
+}
+
 pub fn Call.answers_to(self, id: QuestionId) -> List<Answer> {
   @answers.filter(answer => answer.question == id and not answer.is_empty())
 }
@@ -111,12 +127,13 @@ pub fn Call.add_question(edit self, question: Question) -> QuestionId {
 }
 
 pub fn Call.change_question(edit self, question: Question) {
-  was = @questions.get(question.id) else return
-  @questions[question.id] = if @has_notes_on(question.id) {
-    Question { ..question, text: was.text, is_personal: was.is_personal or question.is_personal }
-  } else {
-    question
-  }
+  is_fixed = @has_been_asked(@questions.get(question.id) else return)
+  edit kept = @questions[question.id]
+  if not is_fixed { kept.text = question.text }
+  kept.is_personal = question.is_personal or (is_fixed and kept.is_personal)
+  kept.is_essential = question.is_essential
+  kept.department = question.department
+  kept.facts = question.facts
 }
 
 pub fn Call.remove_question(edit self, id: QuestionId) {

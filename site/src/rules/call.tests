@@ -1,4 +1,5 @@
 import json
+import ./history { EarlierNote, Source }
 
 const personal = 1
 const general = 2
@@ -83,6 +84,20 @@ test "an answered question can't be removed, reworded or made general" {
   call.change_question(Question { id: personal, is_personal: false, department: "Debt" })
   expected = Question { id: personal, text: "Why did it stop?", department: "Debt" }
   expect call.questions.get(personal) == expected
+}
+
+test "a question with earlier notes can be changed or removed, but not reworded or made general" (
+  source: Source,
+) {
+  var call = call_with(:confirmed)
+  earlier_notes = [EarlierNote { wording: saying("One month"), source }]
+  carried = Question { text: "How long is there?", earlier_notes }
+  id = call.add_question(carried)
+  call.change_question(Question { id, is_personal: false, department: "Debt", is_essential: true })
+  expect call.questions.get(id)
+    == Question { ..carried, id, department: "Debt", is_essential: true }
+  call.remove_question(id)
+  expect not call.questions.has(id)
 }
 
 test "a call reads back from JSON as it was saved" {

@@ -201,13 +201,15 @@ pub spec fn leaves_other_questions_alone(before: Call, step: Step, after: Call) 
 }
 
 // A question is personal or essential just as she marked it, even once it's sent elsewhere. If it
-// has a note, she can still lock it, but can't unlock it.
+// has a note, from this call or an earlier one, she can still lock it, but can't unlock it.
 pub spec fn marks_are_as_ticked(before: Call, step: Step, after: Call) -> Bool {
   match step {
     :save_question(ticked) => {
       saved = after.questions.get(id_to_save(before, ticked)) else return false
       has_note = any note in before.answers { note.question == ticked.id }
-      stays_locked = has_note and before.questions.get(ticked.id)?.is_personal == true
+      stays_locked = before.questions.get(ticked.id) is some(was)
+        and was.is_personal
+        and (has_note or not was.earlier_notes.is_empty())
       saved.is_essential == ticked.is_essential
         and saved.is_personal == (ticked.is_personal or stays_locked)
     }

@@ -1,5 +1,6 @@
 // What the adviser prepares: her questions, and the facts to have ready for them.
 import unicode
+import ./history { EarlierNote, EarlierReminder }
 
 pub type QuestionId = Int
 
@@ -10,6 +11,8 @@ pub data Question {
   is_personal: Bool = true,  // A question is locked unless the adviser says that it needn't be.
   is_essential: Bool = false,
   facts: List<Text> = [],  // The labels of the facts that it needs.
+  earlier_notes: List<EarlierNote> = [],  // From earlier calls, oldest first.
+  chases: EarlierReminder? = none,  // The promise that it asks after, if it's a chase.
 }
 
 pub data Fact { key label: Text, value: Text = "", is_for_security: Bool = false }

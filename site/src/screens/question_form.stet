@@ -10,9 +10,9 @@ import ../rules/question { Question }
 pub view QuestionForm(appointment: Appointment, question: Question, on.close) {
   var draft = question
   live is_new = not appointment.call.questions.has(question.id)
-  live is_fixed = appointment.call.has_notes_on(question.id)
+  live is_fixed = appointment.call.has_been_asked(question)
   live stays_personal =
-    @is_fixed and appointment.call.questions.get(question.id)?.is_personal == true
+    @is_fixed and (appointment.call.questions.get(question.id) else question).is_personal
   live heading = if @is_new { "A new question" } else { "Edit the question" }
 
   fn save() {
