@@ -26,11 +26,8 @@ pub fn other_versions(appointment: Appointment) -> List<Appointment> {
 
 // Returns the new appointment's id.
 pub fn add_empty() -> Text {
-  real = @newest_first.filter(it => not it.is_practice)
-
-  // A practice call from an earlier version of the page is known only by its details.
-  known = real.map(it => it.details).filter(it => it != example.practice_details)
-  add(example.empty(page.uuid(), Clock.now(), known.first() else Details {}))
+  previous = @newest_first.first_where(it => not example.is_practice(it))
+  add(example.empty(page.uuid(), Clock.now(), previous?.details else Details {}))
 }
 
 pub fn add_practice() -> Text { add(example.practice(page.uuid(), Clock.now())) }

@@ -45,6 +45,7 @@ pub type Appointment {
   pub readonly id: Text,
   pub readonly created: Moment,
   pub readonly copy_of: Text? = none,  // The id of the appointment that this is another version of.
+  pub readonly follows: Text? = none,  // The id of the one that it follows up, which may have gone.
   pub is_practice: Bool = false,
   pub details: Details,
   pub facts: List<Fact>,
@@ -80,6 +81,19 @@ pub fn Appointment.copied_as(self, id: Str) -> Appointment {
   claim identical(result.call, @call) and result.id == id
 
   Appointment { ..self, id, copy_of: @first_id() }
+}
+
+// carry_over.stet chooses the questions.
+pub fn Appointment.followed_by(
+  self,
+  id: Str,
+  created: Moment,
+  questions: [Question],
+) -> Appointment {
+  var call = Call()
+  for question in questions { _ = call.add_question(question) }
+
+  Appointment { id, created, follows: @id, details: @details, facts: @facts, call }
 }
 
 pub fn Appointment.questions(self) -> List<Question> {
@@ -416,6 +430,6 @@ pub fn Appointment.restore_fact(edit self, removed: RemovedFact) {
   }
 }
 
-fn known_spelling(typed: Str, known: [Text]) -> Text {
+pub fn known_spelling(typed: Str, known: [Text]) -> Text {
   known.first_where(name => is_same_name(name, typed)) else typed.trim()
 }

@@ -15,7 +15,7 @@ pub fn empty(id: Str, now: Moment, previous: Details) -> Appointment {
 }
 
 // The people and the numbers here are made up.
-pub const practice_details = Details {
+const practice_details = Details {
   client: "Maureen Okafor",
   adviser: "Ruth",
   venue: "Eastgate Library",
@@ -61,4 +61,9 @@ pub fn practice(id: Str, now: Moment) -> Appointment {
   for question in practice_questions { appointment.take_step(:save_question(question), now) }
 
   appointment
+}
+
+// A practice call from an earlier version of the page is known only by its details.
+pub fn is_practice(appointment: Appointment) -> Bool {
+  appointment.is_practice or appointment.details == practice_details
 }

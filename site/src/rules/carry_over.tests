@@ -1,0 +1,120 @@
+import json
+import time
+import ./answer { Wording }
+import ./cases {
+  agree_to, dated, first_call, followed_up, greet, hang_up, january, morning_of, note, second_call,
+  take_steps,
+}
+
+const chasing = "What has happened about this promise:"
+
+fn summary(question: Question) -> Text {
+  marks = [
+    if question.is_essential { "essential" } else { "optional" },
+    if question.is_personal { "personal" } else { "general" },
+  ]
+  "{question.text} [{question.department}] {marks.join(" ")} [{question.facts.join(", ")}]"
+}
+
+fn notes_of(question: Question) -> List<Text> {
+  question.earlier_notes.map(it => {
+    who = it.source.said_by
+    standing = match it.source.standing {
+      :confirmed(by) => "confirmed by {by.name}"
+      :noted => "noted"
+      :unfinished => "unfinished"
+    }
+
+    "{time.date(who.picked_up).day} {who.name} [{who.reference}] {it.wording.text}, {standing}"
+  })
+}
+
+test "a promise is overdue from the day after its date" {
+  expect [13, 14, 15, 16].map(day => overdue_count(first_call(), january(day))) == [0, 1, 1, 2]
+}
+
+test "a follow-up chases each promise, and then asks what's unsettled" {
+  first = first_call()
+  next = followed_up(first, 15)
+  expect next.details == first.details and next.facts == first.facts and next.is_practice
+  expect next.follows == "first" and next.call.line == Line() and next.timer is none
+  expect next.questions().map(summary) == [
+    "{chasing} to post a new form? [Claims] essential personal [Date on the letter, Last payment]",
+    "{chasing} to ring back? [Payments] optional personal [Last payment]",
+    "Is the new address on the claim? [Claims] optional personal [Postcode]",
+    "What is the deadline for challenging the decision? [Claims] essential personal [Date on the letter]",
+    "Can the monthly deductions be lowered? [Debt] optional personal []",
+  ]
+  expect next.questions().map(notes_of) == [
+    ["8 Dev [AB1234] A missed form, confirmed by Dev"],
+    ["8 Ola [ZX9] After the form is back, confirmed by Ola"],
+    ["8 Dev [AB1234] Yes, noted"],
+    ["8 Dev [AB1234] One month, confirmed by Dev", "8 Ola [ZX9] Thirteen months, confirmed by Ola"],
+    [],
+  ]
+}
+
+test "a second follow-up keeps an open chase once, and the notes of both calls" {
+  third = followed_up(second_call(), 22)
+  expect third.questions().map(summary) == [
+    "{chasing} to post it today? [Claims] essential personal [Date on the letter, Last payment]",
+    "{chasing} to ring back? [Payments] essential personal [Last payment]",
+    "Is the new address on the claim? [Claims] optional personal [Postcode]",
+    "Can the monthly deductions be lowered? [Debt] optional personal []",
+  ]
+  expect third.questions().map(notes_of) == [
+    [
+      "8 Dev [AB1234] A missed form, confirmed by Dev",
+      "15 Sam [] It was never sent, confirmed by Sam",
+    ],
+    ["8 Ola [ZX9] After the form is back, confirmed by Ola"],
+    ["8 Dev [AB1234] Yes, noted"],
+    [],
+  ]
+  expect json.try_decode<Appointment>(json.encode(third)) == third
+}
+
+test "a promise in a note that was cut off is chased, and its question is asked again" {
+  var first = example.practice("first", morning_of(8))
+  greet(edit first, 8, "Dev", each("", "  "), "")
+  follow_ups = [FollowUp { kind: :promise, what: "to text the address" }]
+  cut_off = Wording { text: "Post it to the Freep", follow_ups }
+  take_steps(edit first, 8, [:take_down(3, cut_off), :line(:drop), :line(:hang_up)])
+  questions = followed_up(first, 15).questions()
+  expect questions.map(summary)
+    == ["{chasing} to text the address? [] optional personal []"] + first.questions().map(summary)
+  expect notes_of(questions[3]) == ["8 Dev [] Post it to the Freep, unfinished"]
+}
+
+test "chases are in the sheet's order, and a promise with no words takes its question's" {
+  var first = example.practice("first", morning_of(8))
+  greet(edit first, 8, "Dev", " claims", "")
+  note(edit first, 1, "", follow_ups: [FollowUp { kind: :promise, what: " to write " }])
+  note(edit first, 2, "", follow_ups: [FollowUp { kind: :promise }, dated(:promise, " ", 20)])
+  expect followed_up(first, 15).questions()[..3].map(it => "{it.text} {it.department}") == [
+    "{chasing} Is the new address on the claim? Claims",
+    "{chasing} to write? Claims",
+    "Why did the payments stop? Claims",
+  ]
+}
+
+test "her own order is kept, and struck-through wordings stay behind" {
+  var first = example.practice("first", morning_of(8))
+  first.order = [5, 2, 1]
+  greet(edit first, 8, "Dev", "Claims", "")
+  note(edit first, 1, "£15", follow_ups: [dated(:promise, "to write", 9)])
+  note(edit first, 2, "Yes")
+  take_steps(edit first, 8, [:begin_correction(0), :reword(0, Wording { text: "£50" })])
+  take_steps(edit first, 8, [:begin_correction(1), :reword(1, Wording {}), :save_answer(1)])
+  questions = followed_up(first, 15).questions()
+  expect questions.map(it => it.text) == first.questions().map(it => it.text)
+  expect questions[..3].map(notes_of) == [[], [], ["8 Dev [] £50, unfinished"]]
+}
+
+test "a practice call from an earlier version of the page has a practice call for a follow-up" {
+  var first = first_call()
+  first.is_practice = false
+  expect followed_up(first, 15).is_practice
+  first.details.client = "Tom"
+  expect not followed_up(first, 15).is_practice
+}
