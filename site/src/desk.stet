@@ -2,7 +2,9 @@
 import json
 import page
 import storage
+import time { Date }
 import ./rules/appointment { Appointment, Details, Step }
+import ./rules/carry_over
 import ./rules/example
 import ./rules/question { Fact, Question, QuestionId, RemovedFact }
 import ./shelf
@@ -24,13 +26,22 @@ pub fn other_versions(appointment: Appointment) -> List<Appointment> {
   @newest_first.filter(it => it.first_id() == appointment.first_id() and it.id != appointment.id)
 }
 
+// The id of each appointment's follow-up. If that has two versions, either leads to the other.
+live follow_ups = Map.of(@newest_first.filter_map(it => (try it.follows, it.id)), pair => pair)
+
+pub fn follow_up_of(id: Str) -> Appointment? { find(try @follow_ups.get(id)) }
+
 // Returns the new appointment's id.
 pub fn add_empty() -> Text {
-  previous = @newest_first.first_where(it => not example.is_practice(it))
-  add(example.empty(page.uuid(), Clock.now(), previous?.details else Details {}))
+  known = @newest_first.filter(it => not example.is_practice(it)).map(it => it.details)
+  add(example.empty(page.uuid(), Clock.now(), known.first() else Details {}))
 }
 
 pub fn add_practice() -> Text { add(example.practice(page.uuid(), Clock.now())) }
+
+pub fn add_follow_up(id: Str, today: Date) -> Text? {
+  add(carry_over.follow_up_to(try find(id), page.uuid(), Clock.now(), today))
+}
 
 fn add(appointment: Appointment) -> Text {
   @saved.set(appointment.id, appointment)

@@ -3,10 +3,12 @@ import icons { Icon }
 import locale
 import router
 import widgets/dialog
-import ../address { Section }
+import ../address
 import ../desk
 import ../rules/appointment { Appointment }
-import ../rules/line { State }
+import ../rules/carry_over
+import ./call/now
+import ./follow_up { FollowUpOffer }
 import ./frame { TopBar }
 
 pub view Home() {
@@ -43,7 +45,8 @@ pub view Home() {
     if not desk.unreadable.is_empty() { <Unreadable/> }
     <p class="muted privacy">
       <Icon name={icons.shield_check}/>
-      "Everything stays in this browser. On a shared computer, erase each appointment once its sheet is printed."
+      "Everything stays in this browser. On a shared computer, erase each appointment once its sheet "
+      "is printed. If the client is coming back, keep it until you’ve prepared their follow-up."
     </p>
   </main>
 }
@@ -89,6 +92,7 @@ fn agrees_to_erase(appointment: Appointment) -> Bool {
 
 view Row(appointment: Appointment) {
   live name = client_of(appointment)
+  live overdue = carry_over.overdue_count(appointment, now.today)
 
   action ask_to_erase() {
     skip if running
@@ -99,7 +103,7 @@ view Row(appointment: Appointment) {
 
   <li>
     <div>
-      <a href={address.of(appointment.id, where_left_off(appointment.call.line.state))}>{@name}</a>
+      <a href={address.where_left_off(appointment)}>{@name}</a>
       <small>
         "{locale.date_time(appointment.created)} · "
         {appointment.call.questions.size.with_noun("question", "questions")}
@@ -107,11 +111,18 @@ view Row(appointment: Appointment) {
     </div>
     <span class="row">
       if appointment.copy_of is not none { <span class="badge">"Another version"</span> }
+      if appointment.follows is not none { <span class="badge hue-1">"Follow-up"</span> }
+      if follow_up.is_on_offer(appointment) and @overdue > 0 {
+        <span class="badge danger">
+          {@overdue.with_noun("overdue promise", "overdue promises")}
+        </span>
+      }
       match appointment.call.line.state {
         :not_dialled => <span class="badge">"Preparing"</span>
         :ended => <span class="badge success">"Sheet ready"</span>
         else => <span class="badge warning">"Call under way"</span>
       }
+      <FollowUpOffer appointment={appointment}/>
       <button class="ghost icon" aria-label="Erase {@name}" on.click={ask_to_erase()}>
         <Icon name={icons.trash_2}/>
       </button>
@@ -152,10 +163,4 @@ view Unreadable() {
       if desk.unreadable.size == 1 { "Erase it" } else { "Erase them" }
     </button>
   </p>
-}
-
-table where_left_off(state: State) -> Section {
-  :not_dialled => :prepare
-  :ended       => :sheet
-  else         => :call
 }

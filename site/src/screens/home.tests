@@ -118,7 +118,7 @@ test "without a yes, no other call, reload or passing of time removes or replace
       files.push(file_of(tab))
       stored.append(contents(tab, [file_of(tab)]))
       tab.click("Hold the Line")
-      tab.click(css(".list li:first-child button"))
+      tab.click(css(".list li:first-child button.icon"))
       tab.click("Cancel")
     }
   }

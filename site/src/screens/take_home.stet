@@ -2,6 +2,7 @@
 import icons { Icon }
 import ../address
 import ../rules/appointment { Appointment }
+import ./follow_up { FollowUpOffer }
 import ./paper { Paper }
 
 pub view TakeHome(appointment: Appointment) {
@@ -11,6 +12,7 @@ pub view TakeHome(appointment: Appointment) {
   <main class="take-home">
     <div class="tools">
       <Standing appointment={appointment}/>
+      <FollowUpOffer appointment={appointment}/>
       <label>
         <input type="checkbox" role="switch" checked={edit @is_large_print}/>"Large print"
       </label>

@@ -1,6 +1,9 @@
 // The time, for the views that count it. It's read from the clock each second and not counted up,
 // so it stays right in a tab that has been asleep.
+import locale
+
 pub var moment = Clock.now()
+pub live today = locale.local_date(@moment) else panic("a computer knows its own time zone")
 
 task keep_up {
   loop {

@@ -1,0 +1,104 @@
+import test_tabs { BrowserTab, css, in_row, open_tab, wait }
+import ../rules/cases { first_call }
+import ./call/steps { dial_practice_call }
+import ./visits { clock_on, days_later, home_with, preparing_follow_up }
+
+with test_tabs
+with Clock = clock_on(15)
+
+fn rows(tab: BrowserTab) -> List<Text> {
+  tab.texts(css(".list :is(.badge, .button, button:not(.icon))"))
+}
+
+test "a row counts its overdue promises until it has a follow-up, and again if that's erased" {
+  first = home_with([first_call()])
+  expect rows(first) == ["1 overdue promise", "Sheet ready", "Prepare a follow-up"]
+  tab = days_later(first, 1)
+  offered: List<Text> = ["2 overdue promises", "Sheet ready", "Prepare a follow-up"]
+  expect rows(tab) == offered
+  tab.click("Prepare a follow-up")
+  made = tab.address()
+  tab.click("Hold the Line")
+  expect rows(tab) == ["Follow-up", "Preparing", "Sheet ready", "Go to the follow-up"]
+  tab.click("Go to the follow-up")
+  expect tab.address() == made
+  tab.click("Hold the Line")
+  tab.click(in_row("Follow-up", "Erase Maureen Okafor"))
+  tab.click("Erase")
+  expect rows(tab) == offered
+}
+
+// It begins at ten seconds to midnight on 15 January in Auckland.
+test "a promise falls overdue at this computer's midnight"
+    with Clock = clock_on(15, after: 2h - 10s) {
+  tab = home_with([first_call()], zone: "Pacific/Auckland")
+  expect rows(tab).first() == "1 overdue promise"
+  wait(15s)
+  expect rows(tab).first() == "2 overdue promises"
+  tab.click("Prepare a follow-up")
+  expect tab.texts(css(".question .badge"))[..6]
+    == ["Essential", "Claims", "Personal", "Essential", "Payments", "Personal"]
+}
+
+test "only an appointment whose call has ended offers a follow-up, above its sheet too" {
+  tab = dial_practice_call()
+  tab.click("Take-home sheet")
+  home = open_tab("/")
+  home.click("New appointment")
+  home.click("Take-home sheet")
+  for it in [tab, home] { expect not it.is_visible("Prepare a follow-up") }
+  home.click("Hold the Line")
+  expect rows(home).sorted() == ["Call under way", "Preparing"]
+  for label in ["Call", "Finish", "Hang up anyway"] { tab.click(label) }
+  expect rows(home).sorted() == ["Prepare a follow-up", "Preparing", "Sheet ready"]
+  home.click("Prepare a follow-up")
+  expect not tab.is_visible("Prepare a follow-up")
+  tab.click("Go to the follow-up")
+  expect tab.address() == home.address()
+}
+
+test "a follow-up has the same details and facts, and Ruth doesn't reach a real appointment" {
+  tab = preparing_follow_up()
+  expect tab.value("Client’s name") == "Maureen Okafor" and tab.value("Your name") == "Ruth"
+  shown = tab.texts(css(".fact label")).map(label => {
+    is_marked = tab.attribute("{label} is a security question", "aria-pressed") == "true"
+    (label, tab.value(label), is_marked)
+  })
+
+  expect shown == first_call().facts.map(it => (it.label, it.value, it.is_for_security))
+  expect tab.count(css(".question")) == 5
+  tab.type("Office to ring", "the council")
+  tab.click("Hold the Line")
+  tab.click("New appointment")
+  expect tab.value("Your name") == ""
+}
+
+// The page saved this before it had follow-ups.
+const saved_before: [u8] = embed "saved_before_follow_ups.json"
+
+test "an appointment that was saved before there were follow-ups opens, and can have one" {
+  tab = open_tab("/")
+  tab.store_file("appointments/old", saved_before)
+  tab.reload()
+  tab.click("Maureen Okafor")
+  expect tab.texts(css(".promise .what")) == ["to post a new form"]
+  tab.click("Prepare a follow-up")
+  expect tab.texts(css(".question strong")) == [
+    "What has happened about this promise: to post a new form?",
+    "Why did the payments stop?",
+    "Where should a fit note be sent?",
+  ]
+}
+
+test "a follow-up that two tabs have saved differently is still linked to" {
+  first = preparing_follow_up()
+  first.set_storage_full(true)
+  first.type("Postcode", "N1 1AA")
+  first.set_storage_full(false)
+  second = open_tab(first.address())
+  second.type("Postcode", "N2 2BB")
+  second.click("Hold the Line")
+  expect rows(second).count(it => it == "Follow-up") == 2
+  second.click("Go to the follow-up")
+  expect second.is_visible("See that version")
+}
