@@ -6,6 +6,7 @@ import ../address
 import ../desk
 import ../rules/appointment { Appointment, Details }
 import ../rules/question { Fact, Question, RemovedFact, is_same_name }
+import ./earlier { EarlierNotes }
 import ./question_form { QuestionBadges, QuestionForm }
 
 pub view Prepare(appointment: Appointment) {
@@ -84,7 +85,10 @@ view Questions(appointment: Appointment) {
       on.move={reorder(value)}
     >
       view row(question) {
-        <QuestionRow appointment={appointment} question={question} on.edit={@editing = question}/>
+        <div class="with-notes">
+          <QuestionRow appointment={appointment} question={question} on.edit={@editing = question}/>
+          <EarlierNotes notes={question.earlier_notes}/>
+        </div>
       }
     </Sortable>
     <div>

@@ -5,9 +5,11 @@ import /site/src/desk
 import /site/src/rules/answer { Wording }
 import /site/src/rules/appointment { Appointment, Step }
 import /site/src/rules/question { Question }
+import ../earlier { EarlierNotes, words_to_chase }
 import ../question_form { QuestionBadges }
 import ./answers { AnswerCard }
 import ./facts { FactCards }
+import ./greeting { Say }
 import ./wording_form { WordingForm }
 
 pub view Asking(appointment: Appointment, question: Question) {
@@ -29,10 +31,12 @@ pub view Asking(appointment: Appointment, question: Question) {
       <QuestionBadges question={question}/>
     </header>
     <h2 aria-live="polite">{question.text}</h2>
+    if question.chases is some(promise) { <Say words={words_to_chase(promise)}/> }
     <FactCards
       heading="Facts for this question"
       facts={appointment.facts.filter(fact => question.facts.has(fact.label))}
     />
+    <EarlierNotes notes={question.earlier_notes}/>
     if not @given.is_empty() {
       <ul class="bare stack" style.--gap="0.5rem">
         for answer in @given { <AnswerCard appointment={appointment} answer={answer}/> }

@@ -1,0 +1,148 @@
+import test_tabs { BrowserTab, css, open_tab }
+import ../rules/cases { agree_to, dated, first_call, greet, hang_up, morning_of, note }
+import ../rules/example
+import ./call/steps { answer, current_question, give_consent, introduce, meet, pick }
+import ./visits { clock_on, dial, home_with, preparing_follow_up }
+
+with test_tabs
+with Clock = clock_on(15)
+
+const deadline = "What is the deadline for challenging the decision?"
+const personal = "Personal: it stays locked until there’s consent"
+
+fn notes(tab: BrowserTab, within: Str = "main") -> List<Text> {
+  tab.texts(css("{within} .earlier :is(.words, .source, .badge)"))
+}
+
+const on_the_deadline: List<Text> = [
+  "One month",
+  "To do: ask for a reconsideration, by Monday, 18 January 2027",
+  "From Dev in Claims on 8 January 2027. Reference: AB1234.",
+  "Confirmed on 8 January 2027",
+  "Thirteen months",
+  "From Ola in Payments on 8 January 2027. Reference: ZX9.",
+  "Confirmed on 8 January 2027",
+]
+
+test "during the call, earlier notes show only under the question that she's asking" {
+  tab = preparing_follow_up()
+  dial(tab, 10)
+  expect notes(tab) == []
+  tab.click("Someone has answered")
+  introduce(tab, "Sam", "Claims")
+  tab.click("Go on without consent")
+  expect tab.count(css(".item:disabled")) == 5
+  expect notes(tab) == [] and not tab.screen().contains("A missed form")
+  tab.click("Try consent again")
+  give_consent(tab)
+  expect current_question(tab) == "What has happened about this promise: to post a new form?"
+  expect notes(tab) == [
+    "A missed form",
+    "They promised: to post a new form, by Wednesday, 13 January 2027",
+    "From Dev in Claims on 8 January 2027. Reference: AB1234.",
+    "Confirmed on 8 January 2027",
+  ]
+  expect tab.texts(css(".asking blockquote")) == [
+    "On 8 January 2027, Dev in Claims promised “to post a new form”, by 13 January 2027. "
+      + "The reference is AB1234. What has happened about that?",
+  ]
+  expect tab.count(css(".answer, .agenda small")) == 0
+
+  // With something to read back, this would lead there.
+  tab.click("Finish")
+  expect tab.is_visible("5 questions have no answer yet.")
+  tab.click("Not yet")
+  answer(tab, "It was never sent")
+  expect current_question(tab) == deadline and notes(tab) == on_the_deadline
+  expect tab.count(css(".asking blockquote")) == 0
+  answer(tab, "Until 18 January")
+  expect tab.texts(css(".agenda small")) == ["Not read back yet", "Not read back yet"]
+  for label in ["Finish", "On hold"] {
+    tab.click(label)
+    expect notes(tab) == []
+    expect tab.texts(css(".words")) == ["It was never sent", "Until 18 January"]
+  }
+}
+
+test "a question with earlier notes keeps its words and its lock, and Undo brings the notes back" {
+  tab = preparing_follow_up()
+  fourth = "[aria-label='Questions'] > :nth-child(4)"
+  expect notes(tab, within: fourth) == on_the_deadline
+  tab.click("Edit {deadline}")
+  expect tab.attribute("Question", "readonly") is not none and tab.is_disabled(personal)
+  tab.type("Who can answer it", "Appeals")
+  tab.click("Essential: it goes first when time is short")
+  tab.click("Save question")
+  tab.click("Remove {deadline}")
+  expect not tab.is_visible("One month")
+  tab.click("Undo")
+  tab.reload()
+  expect tab.texts(css("{fourth} .question :is(strong, .badge)"))
+    == [deadline, "Appeals", "Personal"]
+  expect notes(tab, within: fourth) == on_the_deadline
+  tab.click("Edit Can the monthly deductions be lowered?")
+  expect tab.attribute("Question", "readonly") is none and tab.is_enabled(personal)
+  tab.click("Cancel")
+  dial(tab, 30)
+  meet(tab, "Sam", "Claims")
+  pick(tab, deadline)
+  tab.type("What they said", "Until")
+  tab.click("Prepare")
+  expect tab.is_disabled("Remove {deadline}")
+}
+
+test "a note that was cut off is carried as one that may be unfinished" {
+  tab = open_tab("/")
+  tab.click("Try a practice call")
+  dial(tab, 30)
+  tab.click("Someone has answered")
+  tab.type("Their name", "Dev")
+  tab.click("Next: consent")
+  give_consent(tab)
+  pick(tab, "Where should a fit note be sent?")
+  tab.type("What they said", "Post it to the Freep")
+  tab.click("Add: They promised")
+  tab.type("They promised", "to text the address")
+  for label in ["Line dropped", "Finish", "Hang up anyway", "Prepare a follow-up"] {
+    tab.click(label)
+  }
+
+  expect tab.count(css(".question")) == 7
+  (first, fourth) =
+    ("[aria-label='Questions'] > :first-child", "[aria-label='Questions'] > :nth-child(4)")
+  expect tab.texts(css(":is({first}, {fourth}) .question :is(strong, .badge)")) == [
+    "What has happened about this promise: to text the address?",
+    "Anyone",
+    "Personal",
+    "Where should a fit note be sent?",
+    "Anyone",
+  ]
+  expect notes(tab, within: fourth) == [
+    "Post it to the Freep",
+    "They promised: to text the address",
+    "From Dev on 15 January 2027. Our note may be unfinished.",
+    "Not confirmed",
+  ]
+}
+
+test "a note that was read back days later has both days, and a bare promise still makes sense" {
+  var first = example.practice("first", morning_of(4))
+  greet(edit first, 8, "", "", "")
+  note(edit first, 1, "A missed form", follow_ups: [dated(:promise, "", 13)])
+  hang_up(edit first, 8)
+  greet(edit first, 11, "Pat", "Claims", "P1")
+  agree_to(edit first, [0])
+  hang_up(edit first, 11)
+  tab = home_with([first])
+  tab.click("Prepare a follow-up")
+  dial(tab, 30)
+  meet(tab, "Sam", "Claims")
+  expect notes(tab)[2..] == [
+    "From Official 1 on 8 January 2027. Read back to Pat in Claims.",
+    "Confirmed on 11 January 2027",
+  ]
+  expect tab.texts(css(".asking blockquote")) == [
+    "On 8 January 2027, a colleague of yours promised something about “Why did the payments stop?”, "
+      + "by 13 January 2027. What has happened about that?",
+  ]
+}
