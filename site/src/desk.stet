@@ -98,6 +98,8 @@ pub fn restore_question(id: Str, question: Question) {
   reorder(id, (before.order + unlisted).map(it => if it == question.id { new_id } else { it }))
 }
 
+pub fn tick(id: Str, position: Size, is_done: Bool) { update(id, it => it.tick(position, is_done)) }
+
 pub fn add_fact(id: Str, label: Str) { update(id, it => _ = it.add_fact(label)) }
 
 pub fn change_fact(id: Str, label: Str, change: fn(edit Fact)) {

@@ -4,6 +4,7 @@ import ./agenda { Agenda }
 import ./answer { Answer, Wording }
 import ./call { Call, is_kept, may_ask }
 import ./guarantees
+import ./history { Carried, EarlierReminder }
 import ./leading { is_good_place, is_short_of_time, is_waiting }
 import ./line { Consent, Event }
 import ./question { Fact, Question, QuestionId, RemovedFact, is_same_name }
@@ -56,6 +57,7 @@ pub type Appointment {
   pub readonly place: Place = :between_questions,
   pub readonly skipped: List<QuestionId> = [],  // These were put off with the current official.
   pub readonly heading_for: Text = "",          // The department that a transfer was asked for.
+  pub readonly carried: List<Carried> = [],
 }
   // No step loses an answer.
   claim every pub method {
@@ -67,6 +69,9 @@ pub type Appointment {
   claim every pub method except [take_step] {
     identical(@call, old @call) and (@place, @timer, @skipped) == old (@place, @timer, @skipped)
   }
+
+  // A carried task or date stays just as it came, until she ticks it.
+  claim every pub method except [tick] { @carried == old @carried }
 
 pub Appointment is Json
 
@@ -83,17 +88,28 @@ pub fn Appointment.copied_as(self, id: Str) -> Appointment {
   Appointment { ..self, id, copy_of: @first_id() }
 }
 
-// carry_over.stet chooses the questions.
+// carry_over.stet chooses the questions, the tasks and the dates.
 pub fn Appointment.followed_by(
   self,
   id: Str,
   created: Moment,
   questions: [Question],
+  reminders: [EarlierReminder],
 ) -> Appointment {
   var call = Call()
   for question in questions { _ = call.add_question(question) }
 
-  Appointment { id, created, follows: @id, details: @details, facts: @facts, call }
+  carried = reminders.map(reminder => Carried { reminder })
+  Appointment { id, created, follows: @id, details: @details, facts: @facts, call, carried }
+}
+
+pub fn Appointment.tick(edit self, position: Size, is_done: Bool) {
+  claim @carried.size == old @carried.size
+  claim every i, was in old @carried {
+    @carried[i] == if i == position { Carried { ..was, is_done } } else { was }
+  }
+
+  if position < @carried.size { @carried[position].is_done = is_done }
 }
 
 pub fn Appointment.questions(self) -> List<Question> {

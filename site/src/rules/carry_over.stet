@@ -12,7 +12,7 @@ import ./sheet { Reminder }
 
 pub fn follow_up_to(earlier: Appointment, id: Str, now: Moment, today: Date) -> Appointment {
   questions = chases(earlier, today) + unsettled(earlier, today)
-  var next = earlier.followed_by(id, now, questions)
+  var next = earlier.followed_by(id, now, questions, tasks_and_dates(earlier, today))
   next.is_practice = example.is_practice(earlier)
   next
 }
@@ -70,6 +70,14 @@ fn notes_on(call: Call, question: Question) -> List<EarlierNote> {
     + call.answers
       .filter(answer => answer.question == question.id and not answer.wording.is_blank())
       .map(answer => EarlierNote { wording: answer.wording, source: source_of(call.line, answer) })
+}
+
+fn tasks_and_dates(earlier: Appointment, today: Date) -> List<EarlierReminder> {
+  to_come = sheet.listed(earlier, :diary).filter(it => not has_passed(it.follow_up(), today))
+  (sheet.listed(earlier, :to_do) + to_come).map(it => match it {
+    :earlier(reminder) => reminder
+    :today(reminder) => as_history(earlier.call, reminder)
+  })
 }
 
 fn as_history(call: Call, reminder: Reminder) -> EarlierReminder {

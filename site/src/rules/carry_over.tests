@@ -1,6 +1,6 @@
 import json
 import time
-import ./answer { Wording }
+import ./answer { FollowUpKind, Wording }
 import ./cases {
   agree_to, dated, first_call, followed_up, greet, hang_up, january, morning_of, note, second_call,
   take_steps,
@@ -117,4 +117,29 @@ test "a practice call from an earlier version of the page has a practice call fo
   expect followed_up(first, 15).is_practice
   first.details.client = "Tom"
   expect not followed_up(first, 15).is_practice
+}
+
+fn carried(it: Appointment) -> List<Text> { it.carried.map(item => item.reminder.follow_up.what) }
+
+test "every task is carried, and every date that hasn't passed" {
+  (task_name, payment) = ("ask for a reconsideration", "next payment")
+  expect carried(followed_up(first_call(), 12)) == [task_name, "fit note runs out", payment]
+  expect carried(followed_up(first_call(), 13)) == [task_name, payment]
+  expect carried(followed_up(second_call(), 28)) == [task_name, payment]
+  expect carried(followed_up(second_call(), 29)) == [task_name]
+}
+
+test "carried tasks and dates join today's in order of date, the older first on a tie" {
+  kind = each(FollowUpKind.to_do, :diary)
+  var it = example.practice("first", morning_of(1))
+  for day, due in [25, 24, 25] {
+    greet(edit it, day + 1, "Dev", "Claims", "")
+    follow_ups = [FollowUp { kind, what: "undated {day}" }, dated(kind, "dated {day}", due)]
+    note(edit it, 1, "", follow_ups: follow_ups + [FollowUp { kind }])
+    if day < 2 { it = followed_up(it, day + 2) }
+  }
+
+  expected: List<Text> = ["dated 1", "dated 0", "dated 2", "undated 0", "undated 1", "undated 2"]
+  expect sheet.listed(it, kind).map(row => row.follow_up().what) == expected
+  expect carried(followed_up(it, 4)) == expected
 }

@@ -26,3 +26,6 @@ pub data EarlierReminder {
   source: Source,
   had_different_answers: Bool,
 }
+
+// A task or a date that a follow-up has taken over.
+pub data Carried { reminder: EarlierReminder, is_done: Bool = false }

@@ -2,6 +2,7 @@
 import ./agenda { has_essentials_first }
 import ./answer { Answer, FollowUp, FollowUpKind, Wording }
 import ./appointment { Appointment }
+import ./history { EarlierReminder }
 import ./question { Question }
 
 // A question, and every answer that it was given.
@@ -9,6 +10,16 @@ pub data Entry { question: Question, answers: List<Answer> }
 
 // A promise, a task or a date, with the answer that it came from.
 pub data Reminder { follow_up: FollowUp, source: Answer }
+
+// A row of one of the sheet's lists.
+pub type Listed = earlier(EarlierReminder) | today(Reminder)
+
+pub fn Listed.follow_up(self) -> FollowUp {
+  match self {
+    :earlier(reminder) => reminder.follow_up
+    :today(reminder) => reminder.follow_up
+  }
+}
 
 pub fn entries(appointment: Appointment) -> List<Entry> {
   // Every answer is on the sheet under its own question, whatever other answers say.
@@ -88,6 +99,14 @@ pub fn reminders(answers: [Answer], kind: FollowUpKind) -> List<Reminder> {
     .flat_map(source => source.wording.follow_ups.map(follow_up => Reminder { follow_up, source }))
     .filter(reminder => reminder.follow_up.kind == kind and not reminder.follow_up.is_blank())
     .sorted_by(reminder => day_of(reminder.follow_up))
+}
+
+// Those that were carried and aren't done join today's, and come first on a tie.
+pub fn listed(appointment: Appointment, kind: FollowUpKind) -> List<Listed> {
+  open = appointment.carried.filter(it => it.reminder.follow_up.kind == kind and not it.is_done)
+  earlier = open.map(it => Listed.earlier(it.reminder))
+  today = reminders(appointment.call.answers, kind).map(it => Listed.today(it))
+  (earlier + today).sorted_by(it => day_of(it.follow_up()))
 }
 
 fn day_of(follow_up: FollowUp) -> Int {

@@ -5,9 +5,11 @@ import time { Date }
 import ../rules/answer { Answer, FollowUpKind, differ }
 import ../rules/appointment { Appointment }
 import ../rules/call { Call }
+import ../rules/history { EarlierReminder, Source }
 import ../rules/line { Line }
 import ../rules/script { name_of, or_else, title_of }
 import ../rules/sheet { Entry, Reminder }
+import ./earlier
 import ./wording { WordingLines, lines_of }
 
 table heading_for(kind: FollowUpKind) -> Str {
@@ -23,7 +25,7 @@ pub view Paper(appointment: Appointment, is_large_print: Bool) {
   <article class="paper light" class.large-print={is_large_print}>
     <Heading appointment={appointment}/>
     for kind in [FollowUpKind.to_do, :promise, :diary] {
-      <Reminders call={appointment.call} kind={kind}/>
+      <Reminders appointment={appointment} kind={kind}/>
     }
     <section class="answers">
       <h2>"What we asked"</h2>
@@ -82,13 +84,22 @@ view Mark(answer: Answer) {
   }
 }
 
-view Reminders(call: Call, kind: FollowUpKind) {
-  live reminders = sheet.reminders(call.answers, kind)
+view EarlierMark(source: Source) {
+  <span class="mark" class.sure={source.standing is :confirmed(_)}>{earlier.mark_of(source)}</span>
+}
+
+view Reminders(appointment: Appointment, kind: FollowUpKind) {
+  live reminders = sheet.listed(appointment, kind)
 
   if @reminders.is_empty() { return }
   <section class={kind.name}>
     <h2>{heading_for(kind)}</h2>
-    for i, reminder in @reminders key i { <ReminderRow call={call} reminder={reminder}/> }
+    for i, row in @reminders key i {
+      match row {
+        :earlier(reminder) => <EarlierReminderRow reminder={reminder}/>
+        :today(reminder) => <ReminderRow call={appointment.call} reminder={reminder}/>
+      }
+    }
   </section>
 }
 
@@ -106,6 +117,20 @@ view ReminderRow(call: Call, reminder: Reminder) {
       }
     </div>
     <Mark answer={@source}/>
+  </div>
+}
+
+view EarlierReminderRow(reminder: EarlierReminder) {
+  <div class="item reminder">
+    <When due={reminder.follow_up.due} is_deadline={reminder.follow_up.kind != :diary}/>
+    <div>
+      <p class="what">{or_else(reminder.follow_up.what, reminder.asked)}</p>
+      <small>"{earlier.who_and_when(reminder.source)}, on “{reminder.asked}”"</small>
+      if reminder.had_different_answers {
+        <small><strong>"We had different answers to this question."</strong></small>
+      }
+    </div>
+    <EarlierMark source={reminder.source}/>
   </div>
 }
 

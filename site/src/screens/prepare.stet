@@ -6,6 +6,7 @@ import ../address
 import ../desk
 import ../rules/appointment { Appointment, Details }
 import ../rules/question { Fact, Question, RemovedFact, is_same_name }
+import ./carried { CarriedList }
 import ./earlier { EarlierNotes }
 import ./question_form { QuestionBadges, QuestionForm }
 
@@ -19,6 +20,7 @@ pub view Prepare(appointment: Appointment) {
       </a>
     </header>
     <People id={appointment.id} details={appointment.details}/>
+    <CarriedList appointment={appointment}/>
     <Questions appointment={appointment}/>
     <Facts appointment={appointment}/>
   </main>

@@ -13,7 +13,7 @@ pub fn lines_of(wording: Wording) -> List<Text> {
   lines
 }
 
-fn describe(follow_up: FollowUp) -> Text {
+pub fn describe(follow_up: FollowUp) -> Text {
   var parts = List<Text>()
   if not follow_up.what.is_blank() { parts.push(follow_up.what.trim()) }
   if follow_up.due is some(due) {

@@ -1,0 +1,32 @@
+// The tasks and dates that a follow-up has taken over, for her to tick off.
+import ../desk
+import ../rules/answer { FollowUp }
+import ../rules/appointment { Appointment }
+import ../rules/script { or_else }
+import ./earlier { mark_of, who_and_when }
+import ./wording { describe }
+
+pub view CarriedList(appointment: Appointment) {
+  if appointment.carried.is_empty() { return }
+  <section class="panel carried">
+    <hgroup>
+      <h2>"Tasks and dates from earlier calls"</h2>
+      <p>"Tick any that are done, to take them off the sheet."</p>
+    </hgroup>
+    for i, item in appointment.carried key i {
+      follow_up = item.reminder.follow_up
+      what = or_else(follow_up.what, item.reminder.asked)
+      <div>
+        <label>
+          <input
+            type="checkbox"
+            checked={item.is_done}
+            on.change={desk.tick(appointment.id, i, checked)}
+          />
+          {describe(FollowUp { ..follow_up, what })}
+        </label>
+        <small>"{who_and_when(item.reminder.source)} · {mark_of(item.reminder.source)}"</small>
+      </div>
+    }
+  </section>
+}

@@ -1,0 +1,62 @@
+import test_tabs { BrowserTab, browser_only, css, open_tab }
+import ../rules/cases { first_call, second_call }
+import ./visits { clock_on, days_later, home_with, preparing_follow_up }
+
+with test_tabs
+with Clock = clock_on(15)
+
+const the_task = "To do: ask for a reconsideration, by Monday, 18 January 2027"
+const the_date = "Date to note: next payment, on Thursday, 28 January 2027"
+
+fn listed(tab: BrowserTab) -> List<Text> { tab.texts(css(".paper .reminder .what")) }
+
+test "the sheet has the carried tasks and dates, even once their question is removed" {
+  browser_only()  // There, the sheet's styles give each row a capital.
+  tab = preparing_follow_up()
+  expect tab.texts(css(".carried label")) == [the_task, the_date]
+  tab.click("Remove What is the deadline for challenging the decision?")
+  tab.click("Take-home sheet")
+  expect tab.texts(css(":is(.to_do, .promise, .diary) :is(h2, .when, .what, div > small, .mark)"))
+    == [
+      "What you need to do",
+      "By Monday 18 Jan 2027",
+      "Ask for a reconsideration",
+      "From Dev in Claims on 8 January 2027, on “What is the deadline for challenging the decision?”",
+      "We had different answers to this question.",
+      "Confirmed on 8 January 2027",
+      "Dates to remember",
+      "On Thursday 28 Jan 2027",
+      "Next payment",
+      "From Ola in Payments on 8 January 2027, on “When will the missed money be paid?”",
+      "Confirmed on 8 January 2027",
+    ]
+}
+
+test "a tick takes one off the sheet, until it's unticked" {
+  tab = preparing_follow_up()
+  sheet = open_tab(tab.address())
+  sheet.click("Take-home sheet")
+  tab.click(the_date)
+  tab.reload()
+  expect tab.is_checked(the_date) and not tab.is_checked(the_task)
+  expect listed(sheet) == ["ask for a reconsideration"]
+  tab.click(the_task)
+  expect listed(sheet) == []
+  tab.click(the_date)
+  expect listed(sheet) == ["next payment"]
+}
+
+test "a task is carried again, though it's overdue, unless it's done" {
+  is_done = each(false, true)
+  before = home_with([first_call(), second_call()])
+  before.visit("/?appointment={second_call().id}")
+  if is_done { before.click(the_task) }
+  tab = days_later(before, 7)
+  tab.click("Prepare a follow-up")
+  open: List<Text> = if is_done { [the_date] } else { [the_task, the_date] }
+  expect tab.texts(css(".carried label")) == open
+  tab.click("Take-home sheet")
+  expect listed(tab).has("ask for a reconsideration") == not is_done
+  tab.visit("/?appointment=first&section=sheet")
+  expect listed(tab).first() == "ask for a reconsideration"
+}
