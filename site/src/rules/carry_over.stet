@@ -28,10 +28,11 @@ fn has_passed(follow_up: FollowUp, today: Date) -> Bool {
 fn chases(earlier: Appointment, today: Date) -> List<Question> {
   departments = earlier.departments()
   sheet.reminders(earlier.call.answers, :promise)
-    .map(promise => chase(earlier.call, promise, departments, today))
+    .map(promise => chase(earlier, promise, departments, today))
 }
 
-fn chase(call: Call, promise: Reminder, departments: [Text], today: Date) -> Question {
+fn chase(earlier: Appointment, promise: Reminder, departments: [Text], today: Date) -> Question {
+  call = earlier.call
   asked = call.questions[promise.source.question]
   words = or_else(promise.follow_up.what, asked.text)
   Question {
@@ -43,7 +44,7 @@ fn chase(call: Call, promise: Reminder, departments: [Text], today: Date) -> Que
     is_personal: true,
     is_essential: has_passed(promise.follow_up, today),
     facts: asked.facts,
-    earlier_notes: notes_on(call, asked),
+    earlier_notes: notes_on(earlier, asked),
     chases: as_history(call, promise),
   }
 }
@@ -55,7 +56,7 @@ fn unsettled(earlier: Appointment, today: Date) -> List<Question> {
       ..question,
       is_essential: question.is_essential
         or (question.chases is some(promise) and has_passed(promise.follow_up, today)),
-      earlier_notes: notes_on(earlier.call, question),
+      earlier_notes: notes_on(earlier, question),
     })
 }
 
@@ -65,11 +66,12 @@ fn is_settled(call: Call, question: Question) -> Bool {
 }
 
 // A note that has been crossed out has nothing left but its struck-through wordings.
-fn notes_on(call: Call, question: Question) -> List<EarlierNote> {
-  question.earlier_notes
-    + call.answers
-      .filter(answer => answer.question == question.id and not answer.wording.is_blank())
-      .map(answer => EarlierNote { wording: answer.wording, source: source_of(call.line, answer) })
+fn notes_on(earlier: Appointment, question: Question) -> List<EarlierNote> {
+  older = question.earlier_notes.map(it => EarlierNote { ..it, done: it.ticked(earlier.carried) })
+  newer = earlier.call.answers
+    .filter(it => it.question == question.id and not it.wording.is_blank())
+    .map(it => EarlierNote { wording: it.wording, source: source_of(earlier.call.line, it) })
+  older + newer
 }
 
 fn tasks_and_dates(earlier: Appointment, today: Date) -> List<EarlierReminder> {

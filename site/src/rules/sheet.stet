@@ -2,7 +2,7 @@
 import ./agenda { has_essentials_first }
 import ./answer { Answer, FollowUp, FollowUpKind, Wording }
 import ./appointment { Appointment }
-import ./history { EarlierReminder }
+import ./history { Carried, EarlierNote, EarlierReminder }
 import ./question { Question }
 
 // A question, and every answer that it was given.
@@ -111,6 +111,12 @@ pub fn listed(appointment: Appointment, kind: FollowUpKind) -> List<Listed> {
 
 fn day_of(follow_up: FollowUp) -> Int {
   if follow_up.due is some(due) { due.day_number() } else { Int.max_value() }
+}
+
+// What's printed of an earlier note. A task or a date that's done has left the sheet, even here.
+pub fn still_standing(note: EarlierNote, carried: [Carried]) -> Wording {
+  done = note.ticked(carried)
+  Wording { ..note.wording, follow_ups: note.wording.follow_ups.filter(it => not done.has(it)) }
 }
 
 // What an answer said before it was corrected, leaving out a correction that changed nothing.

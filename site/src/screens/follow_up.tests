@@ -1,7 +1,8 @@
+import json
 import test_tabs { BrowserTab, css, in_row, open_tab, wait }
 import ../rules/cases { first_call }
-import ./call/steps { dial_practice_call }
-import ./visits { clock_on, days_later, home_with, preparing_follow_up }
+import ./call/steps { agree, dial_practice_call, meet }
+import ./visits { clock_on, days_later, dial, home_with, preparing_follow_up }
 
 with test_tabs
 with Clock = clock_on(15)
@@ -101,4 +102,36 @@ test "a follow-up that two tabs have saved differently is still linked to" {
   expect rows(second).count(it => it == "Follow-up") == 2
   second.click("Go to the follow-up")
   expect second.is_visible("See that version")
+}
+
+fn prepared_and_printed(tab: BrowserTab) -> List<Text> {
+  tab.click("Prepare")
+  prepared = tab.texts(css("main"))
+  tab.click("Take-home sheet")
+  prepared + tab.texts(css(".paper"))
+}
+
+test "changing or erasing an appointment or its follow-up leaves the other as it was" {
+  set_time_limit(120s)
+  next = preparing_follow_up()
+  next.type("Postcode", "N1 1AA")
+  next.click("Date to note: next payment, on Thursday, 28 January 2027")
+  first = open_tab("/?appointment=first")
+  expect first.value("Postcode") == "EG4 7TL"
+  expect first.stored_file("appointments/first")?.text() == json.encode(first_call())
+  before = prepared_and_printed(next)
+  dial(first, 30)
+  meet(first, "Pat", "Claims")
+  first.click("Finish")
+  agree(first, "Yes")
+  first.click("Take-home sheet")
+  expect not first.texts(css(".mark")).has("Not confirmed")
+  expect first.is_visible("Go to the follow-up")
+  expect next.texts(css(".mark")).has("Not confirmed") and prepared_and_printed(next) == before
+  first.click("Hold the Line")
+  first.click(in_row("Call under way", "Erase Maureen Okafor"))
+  first.click("Erase")
+  expect rows(first) == ["Follow-up", "Preparing"]
+  next.reload()
+  expect prepared_and_printed(next) == before and before.size == 2
 }

@@ -5,7 +5,7 @@ import time { Date }
 import ../rules/answer { Answer, FollowUpKind, differ }
 import ../rules/appointment { Appointment }
 import ../rules/call { Call }
-import ../rules/history { EarlierReminder, Source }
+import ../rules/history { Carried, EarlierNote, EarlierReminder, Source }
 import ../rules/line { Line }
 import ../rules/script { name_of, or_else, title_of }
 import ../rules/sheet { Entry, Reminder }
@@ -30,7 +30,7 @@ pub view Paper(appointment: Appointment, is_large_print: Bool) {
     <section class="answers">
       <h2>"What we asked"</h2>
       for entry in @entries key entry.question.id {
-        <Asked line={appointment.call.line} entry={entry}/>
+        <Asked line={appointment.call.line} entry={entry} carried={appointment.carried}/>
       }
       if @entries.is_empty() { <p>"We have no answers yet."</p> }
     </section>
@@ -43,6 +43,10 @@ pub view Paper(appointment: Appointment, is_large_print: Bool) {
               {question.text}
               if not question.department.is_empty() { " (ask {question.department})" }
               if question.is_essential { <strong>" Important."</strong> }
+              // A question with an unfinished note is under "What we asked" as well.
+              if not @entries.any(entry => entry.question.id == question.id) {
+                <EarlierNotes notes={question.earlier_notes} carried={appointment.carried}/>
+              }
             </li>
           }
         </ul>
@@ -145,7 +149,7 @@ view When(due: Date?, is_deadline: Bool) {
   </p>
 }
 
-view Asked(line: Line, entry: Entry) {
+view Asked(line: Line, entry: Entry, carried: [Carried]) {
   <div class="entry">
     <h3>{entry.question.text}</h3>
     if differ(entry.answers) {
@@ -165,6 +169,25 @@ view Asked(line: Line, entry: Entry) {
           <small class="source">{source_of(line, answer)}</small>
         </div>
         <Mark answer={answer}/>
+      </div>
+    }
+    <EarlierNotes notes={entry.question.earlier_notes} carried={carried}/>
+  </div>
+}
+
+view EarlierNotes(notes: [EarlierNote], carried: [Carried]) {
+  if notes.is_empty() { return }
+  <div class="earlier">
+    <h4>"From earlier calls, not this one"</h4>
+    for i, note in notes key i {
+      wording = sheet.still_standing(note, carried)
+      <div class="item">
+        <div>
+          <WordingLines wording={wording}/>
+          if wording.is_blank() { <p>"This has since been done."</p> }
+          <small class="source">{earlier.source_of(note)}</small>
+        </div>
+        <EarlierMark source={note.source}/>
       </div>
     }
   </div>

@@ -1,5 +1,8 @@
 import test_tabs { BrowserTab, css, open_blank_tab, open_tab, wait }
+import ../rules/cases { dated, followed_up, greet, hang_up, morning_of, note }
+import ../rules/example
 import ./call/steps { agree, answer, drop_and_redial, meet, pick, talking_to_dev }
+import ./visits { clock_on, dial, home_with, preparing_follow_up }
 
 with test_tabs
 
@@ -182,4 +185,84 @@ test "a stray space or an empty row isn't printed as a conflict or a correction"
   answer(tab, "Yes ")
   tab.click("Take-home sheet")
   expect tab.texts(css(".entry :is(.differ, .words, s)")) == ["Yes", "Yes"]
+}
+
+test "a follow-up's sheet sets earlier notes apart from today's" with Clock = clock_on(15) {
+  set_time_limit(120s)
+  tab = preparing_follow_up()
+  dial(tab, 30)
+  meet(tab, "Sam", "Claims")
+  follow_up(tab, "They promised", "to post it today", "2027-01-20")
+  answer(tab, "It was never sent")
+  tab.click("Skip for now")
+  answer(tab, "Until 18 January")
+  tab.click("Finish")
+  for words in ["It was never sent", "Until 18 January"] { agree(tab, words) }
+  tab.click("Hang up")
+  expect tab.texts(css(".paper dd"))[1] == "15 January 2027"
+  expect tab.texts(css(".officials li")) == ["Sam in Claims, 15 Jan 2027, 09:00."]
+  expect tab.texts(css(".promise .what")) == ["to post it today"]
+  expect tab.texts(css(":is(.to_do, .diary) :is(.what, strong, .mark)")) == [
+    "ask for a reconsideration",
+    "We had different answers to this question.",
+    "Confirmed on 8 January 2027",
+    "next payment",
+    "Confirmed on 8 January 2027",
+  ]
+  expect tab.texts(css(".entry:last-child :is(h3, h4, .differ, .words, .source, .mark)")) == [
+    "What is the deadline for challenging the decision?",
+    "Until 18 January",
+    "From Sam in Claims.",
+    "Confirmed",
+    "From earlier calls, not this one",
+    "One month",
+    "To do: ask for a reconsideration, by Monday, 18 January 2027",
+    "From Dev in Claims on 8 January 2027. Reference: AB1234.",
+    "Confirmed on 8 January 2027",
+    "Thirteen months",
+    "From Ola in Payments on 8 January 2027. Reference: ZX9.",
+    "Confirmed on 8 January 2027",
+  ]
+  expect tab.texts(css(".still-to-ask li")).map(it => "{it.cut('?').0}") == [
+    "What has happened about this promise: to ring back",
+    "Is the new address on the claim",
+    "Can the monthly deductions be lowered",
+  ]
+  expect tab.texts(css(".still-to-ask li:nth-child(2) .earlier :is(.words, .source, .mark)"))
+    == ["Yes", "From Dev in Claims on 8 January 2027. Reference: AB1234.", "Not confirmed"]
+  expect tab.is_visible("Ready to print.")
+  tab.click("Prepare")
+  tab.click("To do: ask for a reconsideration, by Monday, 18 January 2027")
+  expect tab.texts(css(".earlier .words")).any(it => it.contains("reconsideration"))
+  tab.click("Take-home sheet")
+  expect tab.is_visible("One month") and not tab.screen().contains("reconsideration")
+}
+
+test "earlier notes print once, though a question with an unfinished note is listed twice"
+    with Clock = clock_on(15) {
+  tab = preparing_follow_up()
+  dial(tab, 30)
+  meet(tab, "Sam", "Claims")
+  tab.type("What they said", "It was ne")
+  tab.click("Take-home sheet")
+  expect tab.texts(css(".still-to-ask li"))[0]
+    .starts_with("What has happened about this promise: to post")
+  expect tab.texts(css(".words")).count(it => it == "A missed form") == 1
+  expect tab.texts(css(".entry .earlier .words")).first() == "A missed form"
+}
+
+test "a task that was done stays off later sheets, though its note is carried on"
+    with Clock = clock_on(22) {
+  var first = example.practice("first", morning_of(8))
+  greet(edit first, 8, "Dev", "Claims", "")
+  note(edit first, 1, "", follow_ups: [dated(:to_do, "send the tenancy", 18)])
+  hang_up(edit first, 8)
+  var second = followed_up(first, 15)
+  second.tick(0, true)
+  tab = home_with([followed_up(followed_up(second, 20), 22)])
+  tab.click("Maureen Okafor")
+  expect tab.screen().contains("send the tenancy") and tab.count(css(".carried")) == 0
+  tab.click("Take-home sheet")
+  expect tab.is_visible("This has since been done.")
+    and not tab.screen().contains("send the tenancy")
 }
