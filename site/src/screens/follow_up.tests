@@ -1,6 +1,6 @@
 import json
 import test_tabs { BrowserTab, css, in_row, open_tab, wait }
-import ../rules/cases { first_call }
+import ../rules/cases { first_call, second_call }
 import ./call/steps { agree, dial_practice_call, meet }
 import ./visits { clock_on, days_later, dial, home_with, preparing_follow_up }
 
@@ -134,4 +134,18 @@ test "changing or erasing an appointment or its follow-up leaves the other as it
   expect rows(first) == ["Follow-up", "Preparing"]
   next.reload()
   expect prepared_and_printed(next) == before and before.size == 2
+}
+
+test "a follow-up's screens fit a phone" with Clock = clock_on(22) {
+  set_time_limit(120s)
+  tab = home_with([second_call()])
+  tab.resize(360, 740)
+  for label in ["Prepare a follow-up", "Take-home sheet", "Large print", "Call"] {
+    expect not tab.overflows_horizontally(css("html"))
+    tab.click(label)
+  }
+
+  dial(tab, 30)
+  meet(tab, "Jo", "Claims")
+  expect tab.is_visible("A missed form") and not tab.overflows_horizontally(css("html"))
 }

@@ -43,6 +43,7 @@ h1 { font-size: clamp(2.2rem, 5vw, 3.7rem); line-height: 1.05 }
 }
 
 .list a { font-weight: 600 }
+.list .row { flex-wrap: wrap; max-width: 100% }
 .privacy { display: flex; gap: 0.5rem; justify-content: center; margin: 0; font-size: 0.9rem }
 .privacy > :global(svg) { flex: none; margin-top: 0.2rem }
 

@@ -21,8 +21,8 @@ ul { padding-inline-start: 1.2em }
 .what { font-size: 1.1em }
 .what::first-letter { text-transform: uppercase }
 .paper .differ { margin-block: 0.3em; padding-inline-start: 0.6em; border-inline-start: 4px solid; font-size: 0.9em }
-.earlier { margin-block: 0.4em; padding: 0.4em 0.8em; border: 1px dotted #555; border-radius: 5px; font-size: 0.85em }
-.paper h4 { margin: 0; font-size: 1em; font-style: italic; break-after: avoid }
+.earlier { margin-block: 0.4em; padding: 0.4em 0.8em; border: 1px dotted #555; border-radius: 5px }
+.paper h4 { margin: 0; font-size: 0.9em; font-style: italic; break-after: avoid }
 
 .mark {
   display: inline-flex;

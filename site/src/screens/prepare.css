@@ -19,6 +19,7 @@ h1 { margin: 0; font-size: 2rem }
 .panel.people { grid-template-columns: repeat(auto-fit, minmax(11rem, 1fr)) }
 
 .with-notes { display: grid; flex: 1; grid-template-columns: minmax(0, 1fr); gap: 0.3rem; min-width: 0 }
+.with-notes > :global(.earlier) { margin-bottom: 0.3rem }
 .question { display: flex; gap: 0.15rem; align-items: center; min-width: 0; padding-block: 0.2rem }
 .question > div { flex: 1 }
 .tags { display: flex; flex-wrap: wrap; gap: 0.35rem; align-items: center; margin-top: 0.3rem }
