@@ -1,4 +1,4 @@
-import test_tabs { BrowserTab, browser_only, css, open_tab }
+import test_tabs { BrowserTab, css, open_tab }
 import ../rules/cases { first_call, second_call }
 import ./visits { clock_on, days_later, home_with, preparing_follow_up }
 
@@ -11,11 +11,12 @@ const the_date = "Date to note: next payment, on Thursday, 28 January 2027"
 fn listed(tab: BrowserTab) -> List<Text> { tab.texts(css(".paper .reminder .what")) }
 
 test "the sheet has the carried tasks and dates, even once their question is removed" {
-  browser_only()  // There, the sheet's styles give each row a capital.
   tab = preparing_follow_up()
   expect tab.texts(css(".carried label")) == [the_task, the_date]
   tab.click("Remove What is the deadline for challenging the decision?")
   tab.click("Take-home sheet")
+
+  // Removing a question moves this test to Chromium, where the styles give each row a capital.
   expect tab.texts(css(":is(.to_do, .promise, .diary) :is(h2, .when, .what, div > small, .mark)"))
     == [
       "What you need to do",
