@@ -6,7 +6,7 @@ import ./call { Call, is_kept, may_ask }
 import ./guarantees
 import ./history { Carried, EarlierReminder }
 import ./leading { is_good_place, is_short_of_time, is_waiting }
-import ./line { Consent, Event }
+import ./line { Consent, Event, Line }
 import ./question { Fact, Question, QuestionId, RemovedFact, is_same_name }
 import ./timer { Minutes, Pace, Timer }
 
@@ -96,8 +96,29 @@ pub fn Appointment.followed_by(
   questions: [Question],
   reminders: [EarlierReminder],
 ) -> Appointment {
+  claim result.id == id and result.follows == @id
+  claim result.details == @details and result.facts == @facts and result.timer is none
+  claim result.carried == reminders.map(reminder => Carried { reminder, is_done: false })
+  claim result.call.answers.is_empty() and result.call.line == Line()
+  claim result.call.questions.size == questions.size
+  claim every i, question in questions {
+    result.call.questions.get(i + 1) == Question { ..question, id: i + 1 }
+  }
+
+  claim every number, _ in result.call.questions { 1 <= number <= questions.size }
+
   var call = Call()
-  for question in questions { _ = call.add_question(question) }
+  for at, question in questions {
+    invariant call.next_id == at + 1 and call.questions.size == at
+    invariant call.answers.is_empty() and call.line == Line()
+    invariant every i in 0..at {
+      call.questions.get(i + 1) == Question { ..questions[i], id: i + 1 }
+    }
+
+    invariant every number, _ in call.questions { 1 <= number }
+
+    _ = call.add_question(question)
+  }
 
   carried = reminders.map(reminder => Carried { reminder })
   Appointment { id, created, follows: @id, details: @details, facts: @facts, call, carried }

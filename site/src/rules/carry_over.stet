@@ -1,18 +1,39 @@
 // What a follow-up takes over from the appointment before it.
 import time { Date }
+import ./agenda { has_an_answer }
 import ./answer { Answer, FollowUp, differ }
 import ./appointment { Appointment, known_spelling }
-import ./call { Call }
+import ./call { Call, may_ask }
+import ./carrying { asks_again, is_chase_of, is_copy_of, is_promise, is_still_ahead, is_unsettled }
 import ./example
 import ./history { EarlierNote, EarlierReminder, Source, Speaker }
 import ./line { Line }
-import ./question { Question }
+import ./question { Question, QuestionId }
 import ./script { or_else }
 import ./sheet { Reminder }
 
 pub fn follow_up_to(earlier: Appointment, id: Str, now: Moment, today: Date) -> Appointment {
+  claim result.id == id and result.follows == earlier.id
+  claim result.details == earlier.details and result.facts == earlier.facts
+  claim if earlier.is_practice { result.is_practice }
+
+  // Nothing from before counts as consent, an answer or a confirmation.
+  claim result.call.answers.is_empty() and result.call.line.officials.is_empty()
+  claim result.call.line.state == :not_dialled and result.timer is none
+  claim every question: QuestionId {
+    not may_ask(result.call, question) and not has_an_answer(result.call, question)
+  }
+
+  // Nothing that was left open is lost, and nothing else comes with it.
+  claim carrying.chases_every_promise(earlier.call, result.call, today)
+  claim carrying.asks_all_that_is_unsettled(earlier.call, result.call, today)
+  claim carrying.asks_nothing_else(earlier.call, result.call, today)
+  claim carrying.keeps_every_task(earlier, result, today)
+  claim carrying.keeps_no_other_task(earlier, result, today)
+
   questions = chases(earlier, today) + unsettled(earlier, today)
   var next = earlier.followed_by(id, now, questions, tasks_and_dates(earlier, today))
+  proof carrying.numbering_adds_nothing(questions, earlier.call, next.call, today)
   next.is_practice = example.is_practice(earlier)
   next
 }
@@ -26,12 +47,24 @@ fn has_passed(follow_up: FollowUp, today: Date) -> Bool {
 }
 
 fn chases(earlier: Appointment, today: Date) -> List<Question> {
+  claim every answer in earlier.call.answers {
+    every promise in answer.wording.follow_ups {
+      not is_promise(promise)
+        or any it in result { is_chase_of(it, earlier.call, answer, promise, today) }
+    }
+  }
+
+  claim every it in result { carrying.is_a_chase(it, earlier.call, today) }
+
   departments = earlier.departments()
   sheet.reminders(earlier.call.answers, :promise)
     .map(promise => chase(earlier, promise, departments, today))
 }
 
 fn chase(earlier: Appointment, promise: Reminder, departments: [Text], today: Date) -> Question {
+  proved require earlier.call.answers.has(promise.source)
+  claim is_chase_of(result, earlier.call, promise.source, promise.follow_up, today)
+
   call = earlier.call
   asked = call.questions[promise.source.question]
   words = or_else(promise.follow_up.what, asked.text)
@@ -50,6 +83,13 @@ fn chase(earlier: Appointment, promise: Reminder, departments: [Text], today: Da
 }
 
 fn unsettled(earlier: Appointment, today: Date) -> List<Question> {
+  claim every id, was in earlier.call.questions {
+    not is_unsettled(earlier.call, id)
+      or any it in result { asks_again(it, earlier.call, was, today) }
+  }
+
+  claim every it in result { carrying.is_asked_again(it, earlier.call, today) }
+
   earlier.questions()
     .filter(question => not is_settled(earlier.call, question))
     .map(question => Question {
@@ -61,12 +101,16 @@ fn unsettled(earlier: Appointment, today: Date) -> List<Question> {
 }
 
 fn is_settled(call: Call, question: Question) -> Bool {
+  claim result == not is_unsettled(call, question.id)
+
   answers = call.answers_to(question.id)
   answers.any(answer => answer.is_confirmed()) and not differ(answers)
 }
 
 // A note that has been crossed out has nothing left but its struck-through wordings.
 fn notes_on(earlier: Appointment, question: Question) -> List<EarlierNote> {
+  claim carrying.are_notes_on(result, earlier.call, question)
+
   older = question.earlier_notes.map(it => EarlierNote { ..it, done: it.ticked(earlier.carried) })
   newer = earlier.call.answers
     .filter(it => it.question == question.id and not it.wording.is_blank())
@@ -75,6 +119,20 @@ fn notes_on(earlier: Appointment, question: Question) -> List<EarlierNote> {
 }
 
 fn tasks_and_dates(earlier: Appointment, today: Date) -> List<EarlierReminder> {
+  claim every was in earlier.carried {
+    was.is_done or not is_still_ahead(was.reminder.follow_up, today) or result.has(was.reminder)
+  }
+
+  claim every answer in earlier.call.answers {
+    every follow_up in answer.wording.follow_ups {
+      follow_up.is_blank()
+        or not is_still_ahead(follow_up, today)
+        or any it in result { is_copy_of(it, earlier.call, answer, follow_up) }
+    }
+  }
+
+  claim every it in result { carrying.is_an_open_task(it, earlier, today) }
+
   to_come = sheet.listed(earlier, :diary).filter(it => not has_passed(it.follow_up(), today))
   (sheet.listed(earlier, :to_do) + to_come).map(it => match it {
     :earlier(reminder) => reminder
@@ -83,6 +141,9 @@ fn tasks_and_dates(earlier: Appointment, today: Date) -> List<EarlierReminder> {
 }
 
 fn as_history(call: Call, reminder: Reminder) -> EarlierReminder {
+  proved require call.answers.has(reminder.source)
+  claim is_copy_of(result, call, reminder.source, reminder.follow_up)
+
   EarlierReminder {
     follow_up: reminder.follow_up,
     asked: call.questions[reminder.source.question].text,

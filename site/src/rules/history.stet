@@ -20,7 +20,8 @@ pub data Source { said_by: Speaker, standing: Standing }
 pub data EarlierNote {
   wording: Wording,
   source: Source,
-  done: List<FollowUp> = [],  // Its tasks and dates that were ticked before this follow-up was made.
+  // Its tasks and dates that were ticked before this follow-up was made.
+  done: List<FollowUp> = [],
 }
 
 // A promise, a task or a date. `asked` is the question that it came from, which may have gone.
@@ -36,7 +37,10 @@ pub data Carried { reminder: EarlierReminder, is_done: Bool = false }
 
 // The note's tasks and dates that have been ticked, in this follow-up or one before it.
 pub fn EarlierNote.ticked(self, carried: [Carried]) -> List<FollowUp> {
-  @wording.follow_ups.filter(follow_up => @done.has(follow_up) or carried.any(
-    it => it.is_done and it.reminder.follow_up == follow_up and it.reminder.source == @source
-  ))
+  @wording.follow_ups.filter(
+    follow_up => @done.has(follow_up)
+      or carried.any(
+        it => it.is_done and it.reminder.follow_up == follow_up and it.reminder.source == @source
+      )
+  )
 }

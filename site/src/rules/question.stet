@@ -10,9 +10,9 @@ pub data Question {
   department: Text = "",     // This is empty if anyone can answer.
   is_personal: Bool = true,  // A question is locked unless the adviser says that it needn't be.
   is_essential: Bool = false,
-  facts: List<Text> = [],  // The labels of the facts that it needs.
+  facts: List<Text> = [],                 // The labels of the facts that it needs.
   earlier_notes: List<EarlierNote> = [],  // From earlier calls, oldest first.
-  chases: EarlierReminder? = none,  // The promise that it asks after, if it's a chase.
+  chases: EarlierReminder? = none,        // The promise that it asks after, if it's a chase.
 }
 
 pub data Fact { key label: Text, value: Text = "", is_for_security: Bool = false }

@@ -103,6 +103,34 @@ pub fn reminders(answers: [Answer], kind: FollowUpKind) -> List<Reminder> {
 
 // Those that were carried and aren't done join today's, and come first on a tie.
 pub fn listed(appointment: Appointment, kind: FollowUpKind) -> List<Listed> {
+  // A carried one is on the sheet just until it's ticked, and none of today's is crowded out.
+  claim every it in appointment.carried {
+    it.is_done or it.reminder.follow_up.kind != kind or result.has(:earlier(it.reminder))
+  }
+
+  claim every source in appointment.call.answers {
+    every follow_up in source.wording.follow_ups {
+      follow_up.kind != kind
+        or follow_up.is_blank()
+        or result.has(:today(Reminder { follow_up, source }))
+    }
+  }
+
+  claim every row in result {
+    row.follow_up().kind == kind and match row {
+      :earlier(reminder) => appointment.carried.has(Carried { reminder, is_done: false })
+      :today(reminder) => appointment.call.answers.has(reminder.source)
+        and reminder.source.wording.follow_ups.has(reminder.follow_up)
+        and not reminder.follow_up.is_blank()
+    }
+  }
+
+  claim every i in 1..result.size {
+    if result[i].follow_up().due is some(later) {
+      result[i - 1].follow_up().due is some(sooner) and sooner.day_number() <= later.day_number()
+    }
+  }
+
   open = appointment.carried.filter(it => it.reminder.follow_up.kind == kind and not it.is_done)
   earlier = open.map(it => Listed.earlier(it.reminder))
   today = reminders(appointment.call.answers, kind).map(it => Listed.today(it))

@@ -14,7 +14,10 @@ pub fn home_with(saved: [Appointment], zone: Str = "UTC") -> BrowserTab {
   tab = open_blank_tab()
   tab.set_time_zone(zone)
   tab.visit("/")
-  for it in saved { tab.store_file("appointments/{it.id}", json.encode(it).bytes) }
+  for it in saved {
+    tab.store_file("appointments/{it.id}", json.encode(it).bytes)
+  }
+
   tab.reload()
   tab
 }

@@ -1,0 +1,180 @@
+// What a follow-up must have, spelled out from the earlier call's own notes, apart from the code
+// that makes one.
+import time { Date }
+import ./answer { Answer, FollowUp, differ }
+import ./appointment { Appointment }
+import ./call { Call }
+import ./history { Carried, EarlierNote, EarlierReminder, Source, Speaker }
+import ./question { Question, QuestionId }
+
+pub spec fn is_overdue(follow_up: FollowUp, today: Date) -> Bool {
+  follow_up.due is some(due) and today.day_number() - due.day_number() >= 1
+}
+
+spec fn is_official(speaker: Speaker, call: Call, position: Size) -> Bool {
+  official = call.line.officials.get(position) else return false
+  speaker.name == official.name
+    and speaker.department == official.department
+    and speaker.reference == official.reference
+    and speaker.picked_up == official.picked_up
+}
+
+// It names the official who gave the answer, and is confirmed only if the answer was read back.
+pub spec fn is_source_of(source: Source, call: Call, answer: Answer) -> Bool {
+  is_official(source.said_by, call, answer.official) and match source.standing {
+    :confirmed(hearer) => answer.stage is :confirmed(by) and is_official(hearer, call, by)
+    :noted => answer.stage == :noted
+    :unfinished => answer.stage is :draft | :correcting
+  }
+}
+
+// The notes are those that the question had already, and then this call's, word for word.
+pub spec fn are_notes_on(notes: [EarlierNote], call: Call, question: Question) -> Bool {
+  older = question.earlier_notes
+  newer = call.answers.filter(it => it.question == question.id and not it.wording.is_blank())
+  notes.size == older.size + newer.size
+    and (every i, was in older {
+      notes[i].wording == was.wording and notes[i].source == was.source
+    })
+    and every i, answer in newer {
+      note = notes[older.size + i]
+      note.wording == answer.wording and is_source_of(note.source, call, answer)
+    }
+}
+
+pub spec fn is_copy_of(
+  it: EarlierReminder,
+  call: Call,
+  answer: Answer,
+  follow_up: FollowUp,
+) -> Bool {
+  it.follow_up == follow_up
+    and call.questions.get(answer.question)?.text == it.asked
+    and is_source_of(it.source, call, answer)
+    and it.had_different_answers == differ(call.answers_to(answer.question))
+}
+
+pub spec fn is_promise(follow_up: FollowUp) -> Bool {
+  follow_up.kind == :promise and not follow_up.is_blank()
+}
+
+pub spec fn is_chase_of(
+  it: Question,
+  call: Call,
+  answer: Answer,
+  promise: FollowUp,
+  today: Date,
+) -> Bool {
+  asked = call.questions.get(answer.question) else return false
+  chased = it.chases else return false
+  is_copy_of(chased, call, answer, promise)
+    and it.is_personal
+    and it.is_essential == is_overdue(promise, today)
+    and it.facts == asked.facts
+    and are_notes_on(it.earlier_notes, call, asked)
+}
+
+pub spec fn is_unsettled(call: Call, id: QuestionId) -> Bool {
+  differ(call.answers_to(id)) or every answer in call.answers {
+    answer.question != id or answer.stage is not :confirmed(_) or answer.is_empty()
+  }
+}
+
+pub spec fn asks_again(it: Question, call: Call, was: Question, today: Date) -> Bool {
+  is_pressing = was.chases is some(promise) and is_overdue(promise.follow_up, today)
+  it.text == was.text
+    and it.department == was.department
+    and it.is_personal == was.is_personal
+    and it.is_essential == (was.is_essential or is_pressing)
+    and it.facts == was.facts
+    and it.chases == was.chases
+    and are_notes_on(it.earlier_notes, call, was)
+}
+
+pub spec fn chases_every_promise(call: Call, next: Call, today: Date) -> Bool {
+  every answer in call.answers {
+    every promise in answer.wording.follow_ups {
+      not is_promise(promise)
+        or any _, it in next.questions { is_chase_of(it, call, answer, promise, today) }
+    }
+  }
+}
+
+pub spec fn asks_all_that_is_unsettled(call: Call, next: Call, today: Date) -> Bool {
+  every id, was in call.questions {
+    not is_unsettled(call, id) or any _, it in next.questions { asks_again(it, call, was, today) }
+  }
+}
+
+pub spec fn is_a_chase(it: Question, call: Call, today: Date) -> Bool {
+  any answer in call.answers {
+    any promise in answer.wording.follow_ups {
+      is_promise(promise) and is_chase_of(it, call, answer, promise, today)
+    }
+  }
+}
+
+pub spec fn is_asked_again(it: Question, call: Call, today: Date) -> Bool {
+  any id, was in call.questions { is_unsettled(call, id) and asks_again(it, call, was, today) }
+}
+
+// So no earlier note is made up, or better confirmed than it was.
+pub spec fn asks_nothing_else(call: Call, next: Call, today: Date) -> Bool {
+  every _, it in next.questions {
+    is_a_chase(it, call, today) or is_asked_again(it, call, today)
+  }
+}
+
+pub spec fn is_still_ahead(follow_up: FollowUp, today: Date) -> Bool {
+  follow_up.kind == :to_do or (follow_up.kind == :diary and not is_overdue(follow_up, today))
+}
+
+pub spec fn keeps_every_task(earlier: Appointment, next: Appointment, today: Date) -> Bool {
+  (every was in earlier.carried {
+    was.is_done or not is_still_ahead(was.reminder.follow_up, today) or next.carried.has(was)
+  })
+    and every answer in earlier.call.answers {
+      every follow_up in answer.wording.follow_ups {
+        follow_up.is_blank()
+          or not is_still_ahead(follow_up, today)
+          or any it in next.carried { is_copy_of(it.reminder, earlier.call, answer, follow_up) }
+      }
+    }
+}
+
+// That rules out a promise, a date that has passed, and one that she has ticked.
+pub spec fn is_an_open_task(it: EarlierReminder, earlier: Appointment, today: Date) -> Bool {
+  is_still_ahead(it.follow_up, today)
+    and (earlier.carried.has(Carried { reminder: it, is_done: false })
+      or any answer in earlier.call.answers {
+        answer.wording.follow_ups.has(it.follow_up)
+          and is_copy_of(it, earlier.call, answer, it.follow_up)
+      })
+}
+
+pub spec fn keeps_no_other_task(earlier: Appointment, next: Appointment, today: Date) -> Bool {
+  every it in next.carried {
+    not it.is_done and is_an_open_task(it.reminder, earlier, today)
+  }
+}
+
+// Giving the questions their new ids doesn't change where they came from.
+pub proof fn numbering_adds_nothing(questions: [Question], call: Call, next: Call, today: Date) {
+  require every it in questions {
+    is_a_chase(it, call, today) or is_asked_again(it, call, today)
+  }
+
+  require every id, it in next.questions {
+    1 <= id <= questions.size and it == Question { ..questions[id - 1], id }
+  }
+
+  claim asks_nothing_else(call, next, today)
+
+  prove every id, it in next.questions {
+    if is_a_chase(questions[id - 1], call, today) { is_a_chase(it, call, today) }
+  }
+
+  prove every id, it in next.questions {
+    if is_asked_again(questions[id - 1], call, today) { is_asked_again(it, call, today) }
+  }
+}
