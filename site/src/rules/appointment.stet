@@ -110,12 +110,9 @@ pub fn Appointment.followed_by(
   var call = Call()
   for at, question in questions {
     invariant call.next_id == at + 1 and call.questions.size == at
-    invariant call.answers.is_empty() and call.line == Line()
     invariant every i in 0..at {
       call.questions.get(i + 1) == Question { ..questions[i], id: i + 1 }
     }
-
-    invariant every number, _ in call.questions { 1 <= number }
 
     _ = call.add_question(question)
   }

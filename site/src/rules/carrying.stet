@@ -169,12 +169,4 @@ pub proof fn numbering_adds_nothing(questions: [Question], call: Call, next: Cal
   }
 
   claim asks_nothing_else(call, next, today)
-
-  prove every id, it in next.questions {
-    if is_a_chase(questions[id - 1], call, today) { is_a_chase(it, call, today) }
-  }
-
-  prove every id, it in next.questions {
-    if is_asked_again(questions[id - 1], call, today) { is_asked_again(it, call, today) }
-  }
 }
