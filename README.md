@@ -7,6 +7,13 @@ the client to take home.
 It's a web page with no server, written in Stet. Stet's pages are experimental, and this one has
 been tried only in Chromium.
 
+## A question for the owner
+
+Should a follow-up's row also count the overdue promises that it still has to chase? The ticket says
+"its overdue promises", so today it counts only those under its own "What they promised". On
+22 January, case 4's row counts "to post it today" and not "to ring back", though the next follow-up
+chases both.
+
 ## Using it
 
 Press **Try a practice call** for a made-up appointment that's ready to dial.
@@ -19,8 +26,8 @@ Press **Try a practice call** for a made-up appointment that's ready to dial.
 3. **Take home.** **Finish** leads to the read-back. Then hang up and print the sheet.
 4. **Follow up.** When the client comes back, press **Prepare a follow-up**, on the first screen or
    above the sheet. It chases each promise, and carries over the unsettled questions with their
-   earlier notes, the tasks and the dates to come. Tick those off on Prepare. Until then, the
-   appointment's row counts its overdue promises.
+   earlier notes, the tasks and the dates to come. Tick those off on Prepare. Until an appointment
+   has a follow-up, its row counts its overdue promises.
 
 Appointments stay in this browser, unencrypted, until they're erased from the first screen. Any
 that can't be read are counted there, and can be erased together. Nothing is sent anywhere.
@@ -47,7 +54,8 @@ calls, and compares the read-back and the sheet with a plain diary after each mo
 - Proved: the line does what she says has happened to it, if that can happen, and no other step
   moves it.
 - Proved: a question is personal or essential just as she ticked it, and no step changes a question
-  that it doesn't name. Once one has a note, it can't be removed, reworded or made general.
+  that it doesn't name. Once one has a note in this call, it can't be removed, reworded or made
+  general.
 
 **A dropped call never loses an answer, and conflicting answers are both kept.**
 - Proved: nothing that happens to the line changes any answer, even a half-typed one. Nor does
@@ -78,7 +86,8 @@ calls, and compares the read-back and the sheet with a plain diary after each mo
 - Proved: a read-back of an answer's exact words confirms that answer and no other, and records who
   heard it. Nothing else confirms one.
 - Proved: a confirmed answer, with its promises and dates, stays as it is unless she presses Undo
-  before anyone else picks up. The sheet's lists hold the call's own answers, unchanged.
+  before anyone else picks up. The sheet's lists hold the call's own answers, unchanged, and a
+  follow-up's carried tasks and dates.
 - Proved: Undo leaves a note as finished or unfinished as it was before the read-back.
 - Proved: while an official is on the line and an answer could be read back to them, she can hang up
   only from the read-back. No other rule stops her hanging up.
@@ -121,13 +130,35 @@ calls, and compares the read-back and the sheet with a plain diary after each mo
   removals are undone in. If she has since added one with the same name, that one stays as it is.
 
 **A follow-up loses nothing that was left open.**
-- Every promise, unfinished task and unsettled question reaches it word for word, and stays until
-  she removes it or ticks it.
+- Proved: it has the same details and facts, and a practice call's follow-up is a practice call.
+- Proved: every promise that isn't blank has a chase, which holds the promise word for word. It's
+  personal, needs its question's facts, and is essential just if the promise is overdue.
+- Proved: every question with no confirmed answer, or with different answers, is carried with its
+  words, department, marks and facts, and a chase becomes essential once it's overdue. No other
+  question is carried.
+- Proved: each of those has every note on its question that isn't blank, word for word, after the
+  ones from calls before, with its official, their reference and when they picked up.
+- Proved: every task that isn't done is carried, and every date that isn't done and hasn't passed,
+  with its source, its mark and any warning of different answers. Nothing else is.
+- Proved: a carried question stays until she removes it. While it's there its earlier notes don't
+  change, and if it has any it can't be reworded or made general.
+- Proved: a carried task or date changes only by its own tick, and is in the sheet's lists just
+  while it isn't ticked. Those lists are in order of date.
+- Only tested: a chase's title, department and suggested words, the order of the questions, that the
+  older comes first on a tie, that nothing is carried twice, and that Undo brings earlier notes back.
+- Only tested: which day is today, the count of overdue promises, when a follow-up is offered, and
+  where earlier notes are shown and printed.
 
 **Nothing from an earlier call counts as consent, an answer or a confirmation in this one.**
-- An earlier note shows as confirmed only if it was read back then, and always with its day.
+- Proved: a follow-up starts undialled, with no official and no answer, so no question can be asked
+  and none is answered. The rules above on consent and reading back then hold as in any other call.
+- Proved: an earlier note, task or date is recorded as confirmed just if it had been read back when
+  it was first carried, and names who heard it.
+- Only tested: that it's always shown with its day, and doesn't make today's answer look different.
 
 **Making, changing or erasing one appointment never changes another's record or sheet.**
+- Only tested. A follow-up holds its own copy of all that it shows, and the id of the appointment
+  that it follows. That one holds nothing about it.
 
 ## Choices where the brief is silent
 
@@ -153,7 +184,6 @@ calls, and compares the read-back and the sheet with a plain diary after each mo
 - Escape or a reload discards a half-written question.
 - She can hang up without a full read-back, after a warning. Those answers are marked "Not confirmed".
 - The prepared facts, such as a National Insurance number, are left off the sheet.
-- A follow-up's row counts the overdue promises of its own call, and not the ones that it chases.
 - An appointment that has a follow-up still links to it while she rings again.
 - An earlier note or task is dated by the day that its official picked up. If it was read back on a
   later day, its confirmation has that day.
@@ -167,6 +197,9 @@ calls, and compares the read-back and the sheet with a plain diary after each mo
   and appointment.stet, which lists every step that the adviser can take. guarantees.stet and
   leading.stet spell out what those steps must do. They never run, and are kept apart from the code
   so that one slip can't change both.
+- In the same folder, carry_over.stet makes a follow-up, history.stet has the types of what it keeps,
+  and carrying.stet spells out what it must have. The type `FollowUp` is something else: a promise, a
+  task or a date that follows from an answer.
 - site/src/desk.stet saves appointments, by way of shelf.stet, and site/src/screens draws them.
 
 It uses Stet's look, icons, dialogs, toasts, tooltips, combobox and sortable list. It leaves out
