@@ -150,7 +150,7 @@ calls, and compares the read-back and the sheet with a plain diary after each mo
   where earlier notes are shown and printed.
 
 **Nothing from an earlier call counts as consent, an answer or a confirmation in this one.**
-- Proved: a follow-up starts undialled, with no official and no answer, so no question can be asked
+- Proved: a follow-up starts undialled, with no official and no answer, so no question is unlocked
   and none is answered. The rules above on consent and reading back then hold as in any other call.
 - Proved: an earlier note, task or date is recorded as confirmed just if it had been read back when
   it was first carried, and names who heard it.
