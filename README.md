@@ -9,10 +9,9 @@ been tried only in Chromium.
 
 ## A question for the owner
 
-Should a follow-up's row also count the overdue promises that it still has to chase? The ticket says
-"its overdue promises", so today it counts only those under its own "What they promised". On
-22 January, case 4's row counts "to post it today" and not "to ring back", though the next follow-up
-chases both.
+When she says that answers are the same and none is confirmed, should a saved note be printed ahead
+of a later one that was cut off? The ticket says "the last noted", so today "A missed form" from Dev
+and then "A missed f" from Sam print as "A missed f", with "Our note may be unfinished."
 
 ## Using it
 
@@ -23,11 +22,15 @@ Press **Try a practice call** for a made-up appointment that's ready to dial.
 2. **Call.** Dial on your own phone, and tell the page what happens: someone answers, you're on
    hold, you're transferred, the line drops. It shows what to say next. Ctrl+Enter saves an answer.
    Whenever nobody is talking, even after hanging up, you can note any official's reference there.
-3. **Take home.** **Finish** leads to the read-back. Then hang up and print the sheet.
+3. **Take home.** **Finish** leads to the read-back. Then hang up and print the sheet. If a
+   question's answers differ only in their words, press **These say the same**, in the read-back or
+   under "Your notes so far". The warning goes, the sheet prints one of them, and a follow-up asks
+   again only if none is confirmed. **They're different after all** takes that back.
 4. **Follow up.** When the client comes back, press **Prepare a follow-up**, on the first screen or
    above the sheet. It chases each promise, and carries over the unsettled questions with their
    earlier notes, the tasks and the dates to come. Tick those off on Prepare. Until an appointment
-   has a follow-up, its row counts its overdue promises.
+   has a follow-up, its row counts its overdue promises, and the earlier ones that a follow-up would
+   chase again.
 
 Appointments stay in this browser, unencrypted, until they're erased from the first screen. Any
 that can't be read are counted there, and can be erased together. Nothing is sent anywhere.
@@ -93,6 +96,12 @@ calls, and compares the read-back and the sheet with a plain diary after each mo
   only from the read-back. No other rule stops her hanging up.
 - Only tested: the marks and the sources that are printed beside them, and the warning before she
   hangs up.
+
+**Answers are treated as the same only while she says so.**
+- Her choice covers just the words that she was shown, so a different answer that comes later is
+  never hidden.
+- Neither button changes a note's words, a confirmation, consent or her place.
+- Once she takes it back, the sheet and a new follow-up are as if she had never pressed it.
 
 **Essential questions come first as time runs out.**
 - Proved: time is short in the last ten minutes, or if the unanswered questions wouldn't fit, and at
@@ -175,7 +184,17 @@ calls, and compares the read-back and the sheet with a plain diary after each mo
   with the first wording struck through. One that an earlier version of the page left open counts as
   an answer, since that version didn't record whether the note had been saved.
 - The page can't tell a contradiction from an addition, so it flags any two answers to one question
-  whose wording differs in more than its spacing.
+  whose wording differs in more than its spacing, until she says that they're the same.
+- If a note is then added or changed, and reads like none of those that she compared, the warning
+  and "These say the same" come back. Her choice holds again if those words go. It needs two notes
+  that aren't blank.
+- The one answer is printed with its own corrections. The other notes' corrections are left off,
+  and so is a crossed-out note, whose official isn't said to have said the same.
+- Each pick-up is another official, so Dev can be said to have said the same as Dev before a drop.
+- "Your notes so far" lists a question's unsaved notes too while it has either button, so that she
+  sees all that she's comparing.
+- She's still warned before hanging up about a note that wasn't read back, even one that the sheet
+  leaves off.
 - A year from 21 to 99 means 2021 to 2099. A date with no year, or half of one, stops the note from
   being saved. If she leaves the note some other way, its words are kept, with no date.
 - Undo is offered for ten seconds, and not after a reload. Undoing a question's removal also brings
