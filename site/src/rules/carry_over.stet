@@ -38,8 +38,15 @@ pub fn follow_up_to(earlier: Appointment, id: Str, now: Moment, today: Date) -> 
   next
 }
 
-pub fn overdue_count(appointment: Appointment, today: Date) -> Size {
-  sheet.reminders(appointment.call.answers, :promise).count(it => has_passed(it.follow_up, today))
+// It counts this call's promises, and the earlier ones that a follow-up would chase again.
+pub fn overdue_count(appointment: Appointment, today: Date) -> Int {
+  call = appointment.call
+  sheet.reminders(call.answers, :promise).count(it => has_passed(it.follow_up, today))
+    + call.questions.count((_, it) => is_overdue_chase(it, today) and not is_settled(call, it))
+}
+
+fn is_overdue_chase(question: Question, today: Date) -> Bool {
+  question.chases is some(promise) and has_passed(promise.follow_up, today)
 }
 
 fn has_passed(follow_up: FollowUp, today: Date) -> Bool {
@@ -94,8 +101,7 @@ fn unsettled(earlier: Appointment, today: Date) -> List<Question> {
     .filter(question => not is_settled(earlier.call, question))
     .map(question => Question {
       ..question,
-      is_essential: question.is_essential
-        or (question.chases is some(promise) and has_passed(promise.follow_up, today)),
+      is_essential: question.is_essential or is_overdue_chase(question, today),
       earlier_notes: notes_on(earlier, question),
     })
 }

@@ -33,6 +33,20 @@ test "a promise is overdue from the day after its date" {
   expect [13, 14, 15, 16].map(day => overdue_count(first_call(), january(day))) == [0, 1, 1, 2]
 }
 
+test "an earlier promise is counted just while a follow-up would chase it again" {
+  var it = followed_up(first_call(), 15)
+  expect overdue_count(it, january(16)) == 2
+  greet(edit it, 15, "Sam", "Claims", "")
+  take_steps(edit it, 15, [:remove_question(2)])
+  expect overdue_count(it, january(16)) == 1
+  note(edit it, 1, "It was sent")
+  expect overdue_count(it, january(16)) == 1
+  agree_to(edit it, [0])
+  expect overdue_count(it, january(16)) == 0
+  note(edit it, 1, "It was never sent", follow_ups: [dated(:promise, "to post it today", 15)])
+  expect overdue_count(it, january(16)) == 2
+}
+
 test "a follow-up chases each promise, and then asks what's unsettled" {
   first = first_call()
   next = followed_up(first, 15)

@@ -4,6 +4,7 @@ import json
 import random
 import ./answer { FollowUp, FollowUpKind, Wording }
 import ./appointment { Appointment }
+import ./carry_over { overdue_count }
 import ./cases { agree_to, followed_up, greet, january, morning_of, take_steps }
 import ./example
 import ./sheet
@@ -121,6 +122,11 @@ test "each follow-up agrees with a diary of the visits" {
     }
 
     diary.compare(it)
+    for today in day..=day + 5 {
+      expect overdue_count(it, january(today))
+        == diary.next(today).topics.count(one => one.promised_for < today)
+    }
+
     it = json.decode<Appointment>(json.encode(followed_up(it, day + 5)))
     diary = diary.next(day + 5)
     diary.compare(it)

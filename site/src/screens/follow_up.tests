@@ -1,6 +1,9 @@
 import json
 import test_tabs { BrowserTab, css, in_row, open_tab, wait }
-import ../rules/cases { first_call, second_call }
+import ../rules/cases {
+  agree_to, dated, first_call, followed_up, greet, hang_up, morning_of, note, second_call,
+}
+import ../rules/example
 import ./call/steps { agree, dial_practice_call, meet }
 import ./visits { clock_on, days_later, dial, home_with, preparing_follow_up }
 
@@ -27,6 +30,28 @@ test "a row counts its overdue promises until it has a follow-up, and again if t
   tab.click(in_row("Follow-up", "Erase Maureen Okafor"))
   tab.click("Erase")
   expect rows(tab) == offered
+}
+
+test "a follow-up's row also counts an overdue promise that it didn't get to chase" {
+  var first = example.practice("first", morning_of(8))
+  greet(edit first, 8, "Dev", "Claims", "")
+  promises = [dated(:promise, "to post a new form", 13), dated(:promise, "to ring back", 15)]
+  note(edit first, 1, "A missed form", follow_ups: promises)
+  hang_up(edit first, 8)
+  var second = followed_up(first, 15)
+  greet(edit second, 15, "Sam", "Claims", "")
+  note(edit second, 1, "It was never sent", follow_ups: [dated(:promise, "to post it today", 20)])
+  agree_to(edit second, [0])
+  hang_up(edit second, 15)
+  var tab = home_with([first, second])
+  var counts = List<Text>()
+  for _ in 15..=21 {
+    counts.push(tab.texts(css(".badge.danger")).join(""))
+    tab = days_later(tab, 1)
+  }
+
+  one = "1 overdue promise"
+  expect counts == ["", one, one, one, one, one, "2 overdue promises"]
 }
 
 // It begins at ten seconds to midnight on 15 January in Auckland.
