@@ -41,6 +41,8 @@ pub type Step =
   | begin_correction(Size)
   | confirm(Size, read_out: Wording)
   | unconfirm(Size)
+  | say_the_same(QuestionId, compared: List<Wording>)
+  | say_different(QuestionId)
 
 pub type Appointment {
   pub readonly id: Text,
@@ -324,6 +326,8 @@ pub fn Appointment.take_step(edit self, step: Step, now: Moment) {
     :begin_correction(id) => @call.begin_correction(id)
     :confirm(id, read_out) => @call.confirm(id, read_out)
     :unconfirm(id) => @call.unconfirm(id)
+    :say_the_same(id, compared) => @call.say_the_same(id, compared)
+    :say_different(id) => @call.say_different(id)
   }
 
   @find_place(now)

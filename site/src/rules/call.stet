@@ -1,7 +1,7 @@
 // The record of a call. Its fields can only be changed here, and the claims below its type hold for
 // every method, so no screen can break them.
 import json { Json }
-import ./answer { Answer, Wording }
+import ./answer { Answer, Wording, differ }
 import ./line { Consent, Event, Line }
 import ./question { Question, QuestionId }
 
@@ -10,6 +10,8 @@ pub type Call {
   pub readonly next_id: QuestionId = 1,
   pub readonly line: Line = Line(),
   pub readonly answers: List<Answer> = [],
+  // The wordings that she compared, for each question whose answers she has said are the same.
+  pub readonly said_the_same: Map<QuestionId, List<Wording>> = Map(),
 }
   claim every id, question in @questions { question.id == id and id < @next_id }
   claim every i, answer in @answers {
@@ -270,3 +272,26 @@ pub fn Call.unconfirm(edit self, id: Size) {
   answer = @answers.get(id) else return
   if @may_unconfirm(answer) { @answers[id].stage = answer.before_read_back }
 }
+
+// What the officials said to this question, leaving out a note that has been crossed out.
+pub fn Call.wordings_of(self, id: QuestionId) -> List<Wording> {
+  @answers.filter(it => it.question == id and not it.wording.is_blank()).map(it => it.wording)
+}
+
+// Her choice covers only the words that she compared, so it can't hide a later contradiction.
+pub fn Call.are_the_same(self, id: QuestionId) -> Bool {
+  compared = @said_the_same.get(id) else return false
+  said = @wordings_of(id)
+  said.size > 1 and said.all(wording => compared.any(it => it.reads_like(wording)))
+}
+
+pub fn Call.has_different_answers(self, id: QuestionId) -> Bool {
+  differ(@answers_to(id)) and not @are_the_same(id)
+}
+
+// `compared` is what the screen was showing, which another tab may have changed since.
+pub fn Call.say_the_same(edit self, id: QuestionId, compared: [Wording]) {
+  if compared == @wordings_of(id) and differ(@answers_to(id)) { @said_the_same[id] = compared }
+}
+
+pub fn Call.say_different(edit self, id: QuestionId) { _ = @said_the_same.swap_remove(id) }

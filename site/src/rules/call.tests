@@ -100,9 +100,69 @@ test "a question with earlier notes can be changed or removed, but not reworded 
   expect not call.questions.has(id)
 }
 
-test "a call reads back from JSON as it was saved" {
+// Each of these is said by a new official, and she says that they're the same.
+fn call_agreeing(texts: [Text]) -> Call {
   var call = call_with(:confirmed)
-  call.take_down(personal, saying("£50"))
-  call.confirm(0, saying("£50"))
+  for text in texts {
+    call.meet_someone(:confirmed)
+    call.take_down(personal, saying(text))
+  }
+
+  call.say_the_same(personal, texts.map(it => saying(it)))
+  call
+}
+
+test "she can say that one question's answers are the same, and take it back" {
+  var call = call_agreeing(["One month", "A calendar month"])
+  call.take_down(general, saying("One month"))
+  call.save_answer(2)
+  call.take_down(general, saying("A calendar month"))
+  expect call.are_the_same(personal) and not call.has_different_answers(personal)
+  expect call.has_different_answers(general) and not call.are_the_same(general)
+  call.say_different(general)
+  expect call.are_the_same(personal)
+  call.say_different(personal)
+  expect call.has_different_answers(personal) and not call.are_the_same(personal)
+}
+
+test "only answers that differ can be said to be the same" {
+  expect call_agreeing([]).said_the_same.is_empty()
+  expect call_agreeing(["Yes"]).said_the_same.is_empty()
+  expect call_agreeing(["Yes", " Yes"]).said_the_same.is_empty()
+}
+
+test "a later note or correction is different unless it reads like one that she compared" {
+  (text, is_covered) = each(("Thirteen months", false), (" One  month", true))
+  var call = call_agreeing(["One month", "A calendar month"])
+  if each(false, true) { call.meet_someone(:confirmed) }
+  call.take_down(personal, saying(text))
+  expect call.are_the_same(personal) == is_covered
+  expect call.has_different_answers(personal) != is_covered
+}
+
+test "her choice holds again once the other words go, so long as two notes are left" {
+  var call = call_agreeing(["One month", "A calendar month"])
+  call.meet_someone(:confirmed)
+  call.take_down(personal, saying("Thirteen"))
+  call.apply(:drop, Moment.epoch())
+  call.reword(2, Wording {})
+  expect call.are_the_same(personal)
+  call.reword(0, Wording {})
+  expect not call.are_the_same(personal) and not call.has_different_answers(personal)
+}
+
+test "a press on a screen that's out of date does nothing" {
+  var call = call_agreeing(["One month", "A calendar month"])
+  call.say_different(personal)
+  shown = call.wordings_of(personal)
+  call.take_down(personal, saying("Thirteen months"))
+  before = copy call
+  call.say_the_same(personal, shown)
+  expect call == before
+}
+
+test "a call reads back from JSON as it was saved" {
+  var call = call_agreeing(["Fifty pounds", "£50"])
+  call.confirm(1, saying("£50"))
   expect json.try_decode<Call>(json.encode(call)) == call
 }
