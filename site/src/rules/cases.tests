@@ -35,6 +35,10 @@ pub fn agree_to(edit it: Appointment, ids: [Size]) {
   }
 }
 
+pub fn say_the_same(edit it: Appointment, question: QuestionId) {
+  take_steps(edit it, 1, [:say_the_same(question, it.call.wordings_of(question))])
+}
+
 pub fn hang_up(edit it: Appointment, day: Int) {
   take_steps(edit it, day, [:line(:hang_up), :line(:hang_up)])
 }

@@ -2,11 +2,13 @@
 import ./agenda { has_essentials_first }
 import ./answer { Answer, FollowUp, FollowUpKind, Wording }
 import ./appointment { Appointment }
+import ./call { Call }
 import ./history { Carried, EarlierNote, EarlierReminder }
 import ./question { Question }
 
-// A question, and every answer that it was given.
-pub data Entry { question: Question, answers: List<Answer> }
+// A question, and every answer that it was given. If she has said that they're the same, it has
+// just one of them, and the positions of the other officials who answered.
+pub data Entry { question: Question, answers: List<Answer>, also_said_by: List<Size> = [] }
 
 // A promise, a task or a date, with the answer that it came from.
 pub data Reminder { follow_up: FollowUp, source: Answer }
@@ -22,10 +24,11 @@ pub fn Listed.follow_up(self) -> FollowUp {
 }
 
 pub fn entries(appointment: Appointment) -> List<Entry> {
-  // Every answer is on the sheet under its own question, whatever other answers say.
+  // Every answer is on the sheet under its own question, unless she has said that they're the same.
   claim every answer in appointment.call.answers {
     (answer.wording.is_blank() and answer.earlier.is_empty()) or any entry in result {
-      entry.question.id == answer.question and entry.answers.has(answer)
+      entry.question.id == answer.question
+        and (entry.answers.has(answer) or appointment.call.are_the_same(answer.question))
     }
   }
 
@@ -39,14 +42,28 @@ pub fn entries(appointment: Appointment) -> List<Entry> {
   // An entry has the question's own words, and its answers once each, in the order they were given.
   claim every entry in result {
     appointment.call.questions.get(entry.question.id) == entry.question
-      and entry.answers == appointment.call.answers.filter(
-        it => it.question == entry.question.id and not it.is_empty()
-      )
+      and (appointment.call.are_the_same(entry.question.id)
+        or entry.answers == appointment.call.answers.filter(
+          it => it.question == entry.question.id and not it.is_empty()
+        ))
   }
 
   appointment.questions()
-    .map(question => Entry { question, answers: appointment.call.answers_to(question.id) })
+    .map(question => entry_for(appointment.call, question))
     .filter(entry => not entry.answers.is_empty())
+}
+
+fn entry_for(call: Call, question: Question) -> Entry {
+  if not call.are_the_same(question.id) {
+    return Entry { question, answers: call.answers_to(question.id) }
+  }
+
+  said = call.answers.filter(it => it.question == question.id and not it.wording.is_blank())
+  printed = said.last_where(it => it.is_confirmed()) else said[said.size - 1]
+  also_said_by = List
+    .filled_by(call.line.officials.size, position => Size(position))
+    .filter(position => position != printed.official and said.any(it => it.official == position))
+  Entry { question, answers: [printed], also_said_by }
 }
 
 pub fn still_to_ask(appointment: Appointment) -> List<Question> {

@@ -1,5 +1,7 @@
 import time { Date }
 import ./answer { differ }
+import ./cases { agree_to, greet, morning_of, note, say_the_same, take_steps }
+import ./example
 
 fn promising(id: Size, what: Str, due: Str) -> Answer {
   follow_ups = [
@@ -55,4 +57,32 @@ test "two wordings are a conflict or a correction just when they read differentl
       expect superseded(Answer { ..first, earlier: [hurried] }).is_empty() == (i == j)
     }
   }
+}
+
+// Official 0 says A, 1 says nothing, 2 says B and C, 3 says D, and 4's note is crossed out.
+fn said_in_four_ways() -> Appointment {
+  var it = example.practice("test", morning_of(8))
+  for letters in ["A", "", "B C", "D", "E"] {
+    greet(edit it, 8, "", "Claims", "")
+    for letter in letters.words() { note(edit it, 1, letter) }
+  }
+
+  take_steps(edit it, 8, [:begin_correction(4), :reword(4, Wording {}), :save_answer(4)])
+  say_the_same(edit it, 1)
+  it
+}
+
+fn printed_when_confirmed(ids: [Size]) -> Text {
+  var it = said_in_four_ways()
+  agree_to(edit it, ids)
+  [entry] = entries(it) else panic("one question has notes")
+  words = entry.answers.map(answer => answer.wording.text)
+  (words + entry.also_said_by.map(position => "{position}")).join(" ")
+}
+
+test "of answers that are the same, the sheet has the last that's confirmed, or else the last" {
+  expect printed_when_confirmed([]) == "D 0 2"
+  expect printed_when_confirmed([0]) == "A 2 3"
+  expect printed_when_confirmed([1, 0]) == "B 0 3"
+  expect printed_when_confirmed([1, 2]) == "C 0 3"
 }

@@ -116,7 +116,7 @@ view ReminderRow(call: Call, reminder: Reminder) {
     <div>
       <p class="what">{or_else(reminder.follow_up.what, @asked)}</p>
       <small>"From {title_of(call.line, @source.official)}, on “{@asked}”"</small>
-      if differ(call.answers_to(@source.question)) {
+      if call.has_different_answers(@source.question) {
         <small><strong>"We had different answers to this question. See below."</strong></small>
       }
     </div>
@@ -170,6 +170,9 @@ view Asked(line: Line, entry: Entry, carried: [Carried]) {
         </div>
         <Mark answer={answer}/>
       </div>
+    }
+    for position in entry.also_said_by {
+      <small class="same">"{title_of(line, position)} said the same."</small>
     }
     <EarlierNotes notes={entry.question.earlier_notes} carried={carried}/>
   </div>

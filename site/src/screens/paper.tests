@@ -1,5 +1,7 @@
 import test_tabs { BrowserTab, css, open_blank_tab, open_tab, wait }
-import ../rules/cases { dated, followed_up, greet, hang_up, morning_of, note }
+import ../rules/cases {
+  dated, first_call, followed_up, greet, hang_up, morning_of, note, say_the_same,
+}
 import ../rules/example
 import ./call/steps { agree, answer, drop_and_redial, meet, pick, talking_to_dev }
 import ./visits { clock_on, dial, home_with, preparing_follow_up }
@@ -265,4 +267,20 @@ test "a task that was done stays off later sheets, though its note is carried on
   tab.click("Take-home sheet")
   expect tab.is_visible("This has since been done.")
     and not tab.screen().contains("send the tenancy")
+}
+
+test "answers that say the same are printed once, and their task stays without its warning" {
+  var it = first_call()
+  say_the_same(edit it, 4)
+  tab = home_with([it])
+  tab.click("Maureen Okafor")
+  expect tab.texts(css(".entry:nth-of-type(4) :is(h3, .words, .source, .mark, .same)")) == [
+    "What is the deadline for challenging the decision?",
+    "Thirteen months",
+    "From Ola in Payments.",
+    "Confirmed",
+    "Dev in Claims said the same.",
+  ]
+  expect tab.texts(css(".to_do .what")) == ["ask for a reconsideration"]
+  expect tab.count(css(".same")) == 1 and not tab.screen().contains("different answers")
 }
