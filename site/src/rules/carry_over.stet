@@ -1,7 +1,7 @@
 // What a follow-up takes over from the appointment before it.
 import time { Date }
 import ./agenda { has_an_answer }
-import ./answer { Answer, FollowUp, differ }
+import ./answer { Answer, FollowUp }
 import ./appointment { Appointment, known_spelling }
 import ./call { Call, may_ask }
 import ./carrying { asks_again, is_chase_of, is_copy_of, is_promise, is_still_ahead, is_unsettled }
@@ -109,8 +109,8 @@ fn unsettled(earlier: Appointment, today: Date) -> List<Question> {
 fn is_settled(call: Call, question: Question) -> Bool {
   claim result == not is_unsettled(call, question.id)
 
-  answers = call.answers_to(question.id)
-  answers.any(answer => answer.is_confirmed()) and not differ(answers)
+  call.answers_to(question.id).any(answer => answer.is_confirmed())
+    and not call.has_different_answers(question.id)
 }
 
 // A note that has been crossed out has nothing left but its struck-through wordings.
@@ -154,7 +154,7 @@ fn as_history(call: Call, reminder: Reminder) -> EarlierReminder {
     follow_up: reminder.follow_up,
     asked: call.questions[reminder.source.question].text,
     source: source_of(call.line, reminder.source),
-    had_different_answers: differ(call.answers_to(reminder.source.question)),
+    had_different_answers: call.has_different_answers(reminder.source.question),
   }
 }
 

@@ -2,8 +2,8 @@ import json
 import time
 import ./answer { FollowUpKind, Wording }
 import ./cases {
-  agree_to, dated, first_call, followed_up, greet, hang_up, january, morning_of, note, second_call,
-  take_steps,
+  agree_to, dated, first_call, followed_up, greet, hang_up, january, morning_of, note, say_the_same,
+  second_call, take_steps,
 }
 
 const chasing = "What has happened about this promise:"
@@ -156,4 +156,35 @@ test "carried tasks and dates join today's in order of date, the older first on 
   expected: List<Text> = ["dated 1", "dated 0", "dated 2", "undated 0", "undated 1", "undated 2"]
   expect sheet.listed(it, kind).map(row => row.follow_up().what) == expected
   expect carried(followed_up(it, 4)) == expected
+}
+
+test "answers that say the same are asked about again only if none is confirmed" {
+  var first = example.practice("first", morning_of(8))
+  greet(edit first, 8, "Dev", "Claims", "")
+  follow_ups = [dated(:to_do, "appeal", 18), dated(:diary, "last day", 19)]
+  note(edit first, 4, "One month", follow_ups: follow_ups + [dated(:promise, "to write", 20)])
+  greet(edit first, 8, "Ola", "Payments", "")
+  note(edit first, 4, "A calendar month")
+  say_the_same(edit first, 4)
+  next = followed_up(first, 15)
+  expect next.questions().size == 7
+  expect notes_of(next.questions()[4])
+    == ["8 Dev [] One month, noted", "8 Ola [] A calendar month, noted"]
+  expect next.carried.map(it => it.reminder.had_different_answers) == [false, false]
+
+  // The promise is chased, though its note isn't the one that's printed.
+  agree_to(edit first, [1])
+  questions = followed_up(first, 15).questions()
+  expect questions.size == 6 and not questions.any(it => it.text.contains("deadline"))
+  expect questions[0].text == "{chasing} to write?" and questions[0].earlier_notes.size == 2
+}
+
+test "a warning from an earlier call stays, whatever she says of this call's answers" {
+  var second = followed_up(first_call(), 15)
+  greet(edit second, 15, "Sam", "Claims", "")
+  for words in ["One month", "A calendar month"] { note(edit second, 4, words) }
+  say_the_same(edit second, 4)
+  third = followed_up(second, 22)
+  expect third.carried.map(it => it.reminder.had_different_answers) == [true, false]
+  expect second.call.are_the_same(4) and third.call.said_the_same.is_empty()
 }

@@ -1,7 +1,7 @@
 // What a follow-up must have, spelled out from the earlier call's own notes, apart from the code
 // that makes one.
 import time { Date }
-import ./answer { Answer, FollowUp, differ }
+import ./answer { Answer, FollowUp }
 import ./appointment { Appointment }
 import ./call { Call }
 import ./history { Carried, EarlierNote, EarlierReminder, Source, Speaker }
@@ -51,7 +51,7 @@ pub spec fn is_copy_of(
   it.follow_up == follow_up
     and call.questions.get(answer.question)?.text == it.asked
     and is_source_of(it.source, call, answer)
-    and it.had_different_answers == differ(call.answers_to(answer.question))
+    and it.had_different_answers == call.has_different_answers(answer.question)
 }
 
 pub spec fn is_promise(follow_up: FollowUp) -> Bool {
@@ -75,7 +75,7 @@ pub spec fn is_chase_of(
 }
 
 pub spec fn is_unsettled(call: Call, id: QuestionId) -> Bool {
-  differ(call.answers_to(id)) or every answer in call.answers {
+  call.has_different_answers(id) or every answer in call.answers {
     answer.question != id or answer.stage is not :confirmed(_) or answer.is_empty()
   }
 }

@@ -5,7 +5,7 @@ import random
 import ./answer { FollowUp, FollowUpKind, Wording }
 import ./appointment { Appointment }
 import ./carry_over { overdue_count }
-import ./cases { agree_to, followed_up, greet, january, morning_of, take_steps }
+import ./cases { agree_to, followed_up, greet, january, morning_of, say_the_same, take_steps }
 import ./example
 import ./sheet
 
@@ -23,10 +23,20 @@ data Topic {
 }
 
 // Each of today's notes has the position of its topic.
-data Diary { topics: List<Topic>, notes: List<(Size, Note)> = [], items: List<Item> = [] }
+data Diary {
+  topics: List<Topic>,
+  notes: List<(Size, Note)> = [],
+  items: List<Item> = [],
+  compared: List<(Size, Text, Item?)> = [],  // The notes that she has said are the same.
+}
 
 fn Diary.notes_on(self, topic: Size) -> List<Note> {
   @notes.filter(it => it.0 == topic).map(it => it.1)
+}
+
+fn Diary.reads_alike(self, topic: Size) -> Bool {
+  notes = @notes_on(topic)
+  notes.all(it => it.words == notes[0].words and it.item == notes[0].item)
 }
 
 fn Diary.open(self, kind: FollowUpKind) -> List<Item> {
@@ -50,7 +60,7 @@ fn Diary.next(self, today: Int) -> Diary {
 
   for at, topic in @topics {
     notes = @notes_on(at)
-    do_agree = notes.all(it => it.words == notes[0].words and it.item == notes[0].item)
+    do_agree = @reads_alike(at) or notes.all(it => @compared.has((at, it.words, it.item)))
     if do_agree and notes.any(it => it.is_confirmed) { continue }
     is_essential = topic.is_essential or topic.promised_for < today
     topics.push(Topic { ..topic, is_essential, history: topic.history + notes })
@@ -114,6 +124,10 @@ test "each follow-up agrees with a diary of the visits" {
       take_steps(edit it, day, [:take_down(it.questions()[at].id, note.as_typed())])
       if note.is_confirmed { agree_to(edit it, [diary.notes.size]) }
       diary.notes.push((at, note))
+      if not diary.reads_alike(at) and rng.below(3) > 0 {
+        say_the_same(edit it, it.questions()[at].id)
+        diary.compared.append(diary.notes_on(at).map(one => (at, one.words, one.item)))
+      }
     }
 
     for at in 0..diary.items.size {
