@@ -2,7 +2,6 @@
 import icons { Icon }
 import /site/src/desk
 import /site/src/rules/agenda { Agenda }
-import /site/src/rules/answer { differ }
 import /site/src/rules/appointment { Appointment }
 import /site/src/rules/call { Call }
 import /site/src/rules/question { Question }
@@ -86,7 +85,7 @@ view Item(appointment: Appointment, question: Question) {
 fn progress(call: Call, question: Question) -> Text? {
   answers = call.answers_to(question.id).filter(answer => not answer.wording.is_blank())
   if answers.is_empty() { return none }
-  if differ(answers) { return "Different answers, all kept" }
+  if call.has_different_answers(question.id) { return "Different answers, all kept" }
   if answers.any(answer => answer.is_confirmed()) { return "Confirmed" }
   if answers.any(answer => answer.is_an_answer()) { "Not read back yet" } else { "Note started" }
 }

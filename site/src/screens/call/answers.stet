@@ -3,6 +3,8 @@ import icons { Icon }
 import /site/src/desk
 import /site/src/rules/answer { Answer }
 import /site/src/rules/appointment { Appointment, Step }
+import /site/src/rules/call { Call }
+import /site/src/rules/question { QuestionId }
 import /site/src/rules/script
 import ../wording { WordingLines }
 import ./wording_form { WordingForm }
@@ -61,6 +63,32 @@ view AnswerEditor(appointment: Appointment, answer: Answer, label: Str, takes_fo
   </WordingForm>
 }
 
+fn offers_comparison(call: Call, id: QuestionId) -> Bool {
+  call.has_different_answers(id) or call.are_the_same(id)
+}
+
+// It's one button with two labels, so that it keeps the focus when it's pressed.
+pub view SameOrDifferent(appointment: Appointment, question: QuestionId) {
+  live are_the_same = appointment.call.are_the_same(question)
+
+  fn press() {
+    step: Step = if @are_the_same {
+      :say_different(question)
+    } else {
+      :say_the_same(question, appointment.call.wordings_of(question))
+    }
+
+    desk.take_step(appointment.id, step)
+  }
+
+  if not offers_comparison(appointment.call, question) { return }
+  <div>
+    <button on.click={press()}>
+      if @are_the_same { "They’re different after all" } else { "These say the same" }
+    </button>
+  </div>
+}
+
 // While nobody is on the line, she can finish from memory whatever was interrupted.
 pub view UnfinishedNotes(appointment: Appointment) {
   for answer in appointment.call.answers if answer.stage == :draft {
@@ -89,19 +117,24 @@ view UnfinishedNote(appointment: Appointment, answer: Answer) {
 
 // A wait is also a chance to check the notes that she typed in a hurry.
 pub view NotesSoFar(appointment: Appointment) {
-  live saved = appointment.call.answers.filter(answer => answer.stage != :draft)
+  // An unsaved note is listed only where she's asked to compare it with others.
+  live listed = appointment.call.answers.filter(
+    it => it.stage != :draft
+      or (not it.is_empty() and offers_comparison(appointment.call, it.question))
+  )
 
-  if @saved.is_empty() { return }
+  if @listed.is_empty() { return }
   <section class="panel notes">
     <p class="eyebrow">"Your notes so far"</p>
     for question in appointment.questions() {
-      answers = @saved.filter(answer => answer.question == question.id)
+      answers = @listed.filter(answer => answer.question == question.id)
       if answers.is_empty() { continue }
       <div class="stack" style.--gap="0.5rem">
         <h3>{question.text}</h3>
         <ul class="bare stack" style.--gap="0.5rem">
           for answer in answers { <AnswerCard appointment={appointment} answer={answer}/> }
         </ul>
+        <SameOrDifferent appointment={appointment} question={question.id}/>
       </div>
     }
   </section>

@@ -4,10 +4,11 @@ import router
 import widgets/dialog
 import /site/src/address
 import /site/src/desk
-import /site/src/rules/answer { Answer, differ }
+import /site/src/rules/answer { Answer }
 import /site/src/rules/appointment { Appointment, Step }
 import /site/src/rules/question { Question }
-import ./answers { AnswerCard }
+import /site/src/rules/sheet
+import ./answers { AnswerCard, SameOrDifferent }
 import ./greeting { OfficialFields, Say }
 
 pub view ReadBack(appointment: Appointment) {
@@ -64,7 +65,7 @@ view QuestionToRead(appointment: Appointment, question: Question) {
   if @answers.is_empty() { return }
   <div class="stack" style.--gap="0.5rem">
     <h3>{question.text}</h3>
-    if differ(@answers) {
+    if appointment.call.has_different_answers(question.id) {
       <p class="warning">"You’ve been given different answers. All of them go on the sheet."</p>
     }
     <ul class="bare stack" style.--gap="0.5rem">
@@ -74,6 +75,7 @@ view QuestionToRead(appointment: Appointment, question: Question) {
         </AnswerCard>
       }
     </ul>
+    <SameOrDifferent appointment={appointment} question={question.id}/>
   </div>
 }
 
@@ -117,6 +119,12 @@ fn warning_for(appointment: Appointment) -> Text? {
   if appointment.needs_read_back_prompt() { return none }
   unconfirmed = appointment.unconfirmed_count()
   if unconfirmed > 0 {
+    // The sheet has only one of the answers that she has said are the same.
+    printed = sheet.entries(appointment).flat_map(entry => entry.answers)
+    if printed.count(it => not it.is_confirmed() and not it.wording.is_blank()) < unconfirmed {
+      return "{unconfirmed.with_noun("answer hasn’t", "answers haven’t")} been read back."
+    }
+
     return "The sheet will show {unconfirmed.with_noun("answer", "answers")} as not confirmed."
   }
 
