@@ -21,3 +21,7 @@
 }
 
 h3 { margin: 0; font-size: 1.05rem }
+
+/* The button is as wide with either label, so that a press doesn't change where the row wraps. */
+.question-heading { display: flex; flex-wrap: wrap; gap: 0.5rem; align-items: center; justify-content: space-between }
+.question-heading button { min-width: 14rem }

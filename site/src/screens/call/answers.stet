@@ -4,7 +4,7 @@ import /site/src/desk
 import /site/src/rules/answer { Answer }
 import /site/src/rules/appointment { Appointment, Step }
 import /site/src/rules/call { Call }
-import /site/src/rules/question { QuestionId }
+import /site/src/rules/question { Question, QuestionId }
 import /site/src/rules/script
 import ../wording { WordingLines }
 import ./wording_form { WordingForm }
@@ -67,25 +67,27 @@ fn offers_comparison(call: Call, id: QuestionId) -> Bool {
   call.has_different_answers(id) or call.are_the_same(id)
 }
 
-// It's one button with two labels, so that it keeps the focus when it's pressed.
-pub view SameOrDifferent(appointment: Appointment, question: QuestionId) {
-  live are_the_same = appointment.call.are_the_same(question)
+// The button is above the warning that it takes away, so no other button slides under the pointer.
+pub view QuestionHeading(appointment: Appointment, question: Question) {
+  live are_the_same = appointment.call.are_the_same(question.id)
 
   fn press() {
     step: Step = if @are_the_same {
-      :say_different(question)
+      :say_different(question.id)
     } else {
-      :say_the_same(question, appointment.call.wordings_of(question))
+      :say_the_same(question.id, appointment.call.wordings_of(question.id))
     }
 
     desk.take_step(appointment.id, step)
   }
 
-  if not offers_comparison(appointment.call, question) { return }
-  <div>
-    <button on.click={press()}>
-      if @are_the_same { "They’re different after all" } else { "These say the same" }
-    </button>
+  <div class="question-heading">
+    <h3>{question.text}</h3>
+    if offers_comparison(appointment.call, question.id) {
+      <button on.click={press()}>
+        if @are_the_same { "They’re different after all" } else { "These say the same" }
+      </button>
+    }
   </div>
 }
 
@@ -130,11 +132,10 @@ pub view NotesSoFar(appointment: Appointment) {
       answers = @listed.filter(answer => answer.question == question.id)
       if answers.is_empty() { continue }
       <div class="stack" style.--gap="0.5rem">
-        <h3>{question.text}</h3>
+        <QuestionHeading appointment={appointment} question={question}/>
         <ul class="bare stack" style.--gap="0.5rem">
           for answer in answers { <AnswerCard appointment={appointment} answer={answer}/> }
         </ul>
-        <SameOrDifferent appointment={appointment} question={question.id}/>
       </div>
     }
   </section>

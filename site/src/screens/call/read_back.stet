@@ -8,7 +8,7 @@ import /site/src/rules/answer { Answer }
 import /site/src/rules/appointment { Appointment, Step }
 import /site/src/rules/question { Question }
 import /site/src/rules/sheet
-import ./answers { AnswerCard, SameOrDifferent }
+import ./answers { AnswerCard, QuestionHeading }
 import ./greeting { OfficialFields, Say }
 
 pub view ReadBack(appointment: Appointment) {
@@ -64,7 +64,7 @@ view QuestionToRead(appointment: Appointment, question: Question) {
 
   if @answers.is_empty() { return }
   <div class="stack" style.--gap="0.5rem">
-    <h3>{question.text}</h3>
+    <QuestionHeading appointment={appointment} question={question}/>
     if appointment.call.has_different_answers(question.id) {
       <p class="warning">"You’ve been given different answers. All of them go on the sheet."</p>
     }
@@ -75,7 +75,6 @@ view QuestionToRead(appointment: Appointment, question: Question) {
         </AnswerCard>
       }
     </ul>
-    <SameOrDifferent appointment={appointment} question={question.id}/>
   </div>
 }
 

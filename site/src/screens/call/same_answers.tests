@@ -186,3 +186,12 @@ test "notes that were never saved can be compared during a wait, and finished af
   tab.click("Sam is back")
   expect tab.value("What they said") == "A missed form"
 }
+
+test "the button stays under the pointer, so that a double press can't confirm an answer" {
+  set_time_limit(120s)
+  tab = reading_back_after_a_drop()
+  tab.resize(each(360, 1280), 2000)
+  top = tab.bounding_box(same).y
+  tab.click(same)
+  expect tab.bounding_box(different).y == top and not tab.overflows_horizontally(css("html"))
+}
