@@ -195,6 +195,40 @@ test "the sheet agrees with a plain diary of the call" (moves: List<Move>) {
   }
 }
 
+// Plays the moves on two copies of a call, and presses "These say the same" in only one of them.
+test "once she takes it back, the appointment is as if she had never pressed it" (
+  moves: List<(Move, Bool)>,
+) {
+  var plain = under_way()
+  plain.take_steps(3, [:take_down(1, Wording { text: "A form was missed" }), :save_answer(1)])
+  var pressed = copy plain
+  for i, (move, does_press) in moves {
+    if does_press {
+      for id in 1..=2 {
+        pressed.take_step(:say_the_same(id, pressed.call.wordings_of(id)), at(3))
+      }
+    }
+
+    count = plain.call.answers.size
+    wording = Wording { text: "Note {i % 3}" }
+    steps: List<Step> = match move {
+      :event(event) => [:line(event)]
+      :greet(_) => [
+        :line(:dial), :line(:new_person), :finish_introduction, :record_consent(:confirmed),
+      ]
+      :note(number) => [:take_down(Int(number % 2) + 1, wording), :save_answer(count)]
+      :read_back(number) => [:confirm(number % count, plain.call.answers[number % count].wording)]
+      :correct(number) => [:begin_correction(number % count), :reword(number % count, wording)]
+    }
+
+    plain.take_steps(3, steps)
+    pressed.take_steps(3, steps)
+    var taken_back = copy pressed
+    taken_back.take_steps(3, [:say_different(1), :say_different(2)])
+    expect taken_back == plain
+  }
+}
+
 test "a saved note that an earlier version of the page left open is still an answer" {
   var it = under_way()
   it.take_step(:begin_correction(0), at(3))

@@ -36,6 +36,7 @@ data Diary {
   official: Int = 0,
   has_consent: Bool = false,
   references: List<Text> = [],
+  compared: List<Note> = [],  // These are as they stood when she said that they're the same.
 }
 
 fn title(official: Int) -> Text { "Person {official} in {departments[official % 3]}" }
@@ -62,6 +63,19 @@ fn Diary.may_ask(self, question: Int) -> Bool { @has_consent or question == gene
 
 fn Diary.notes_on(self, question: Int) -> List<Note> {
   @notes.filter(it => it.question == question)
+}
+
+fn Diary.are_the_same(self, question: Int) -> Bool {
+  notes = @notes_on(question)
+  notes.size > 1
+    and notes.all(
+      note => @compared.any(it => it.question == question and it.lines() == note.lines())
+    )
+}
+
+fn Diary.are_different(self, question: Int) -> Bool {
+  notes = @notes_on(question)
+  notes.any(it => it.lines() != notes[0].lines()) and not @are_the_same(question)
 }
 
 fn Diary.greet(edit self, tab: BrowserTab, has_consent: Bool) {
@@ -194,6 +208,29 @@ fn Note.hear(edit self, tab: BrowserTab, card: Str, official: Int, verdict: Verd
   }
 }
 
+// During a hold, she presses one of the buttons that say whether a question's answers are the same.
+fn Diary.compare_notes(edit self, tab: BrowserTab, choice: Int) {
+  var offers = List<(Int, Text)>()
+  for question in 0..questions.size {
+    if @are_different(question) { offers.push((question, "These say the same")) }
+    if @are_the_same(question) { offers.push((question, "They’re different after all")) }
+  }
+
+  tab.click("On hold")
+  expect tab.texts(css(".notes :is(h3:has(+ button), h3 + button)"))
+    == offers.flat_map(it => [questions[it.0], it.1])
+  if not offers.is_empty() {
+    question = offers[choice % offers.size].0
+    row = tab.texts(css(".notes h3")).find(questions[question]) else panic("it's listed")
+    tab.click(css(".notes > div:nth-of-type({row + 1}) h3 + button"))
+    was_different = @are_different(question)
+    @compared.retain(it => it.question != question)
+    if was_different { @compared.append(@notes_on(question)) }
+  }
+
+  tab.click("Person {@official} is back")
+}
+
 fn Note.as_printed(self) -> List<Text> {
   var lines = @lines(), seen: List<Text> = [@lines().join(" · ")]
   for words in @struck {
@@ -220,21 +257,37 @@ fn Diary.compare_with_sheet(self, sheet: BrowserTab) {
     if not notes.any(it => it.is_finished()) { unanswered.push(question) }
     if notes.is_empty() { continue }
     asked.push(question)
-    if notes.any(it => it.lines() != notes[0].lines()) { asked.push(different_answers) }
-    for note in notes { asked.append(note.as_printed()) }
+    if @are_different(number) { asked.push(different_answers) }
+    if not @are_the_same(number) {
+      for note in notes { asked.append(note.as_printed()) }
+      continue
+    }
+
+    best = notes.sorted_by(it => it.heard_by is not none)[notes.size - 1]
+    asked.append(best.as_printed())
+    for official in 1..=@official {
+      if official != best.said_by and notes.any(it => it.said_by == official) {
+        asked.push("{title(official)} said the same.")
+      }
+    }
   }
 
-  expect sheet.texts(css(".entry :is(h3, .differ, .words, s, .source, .mark)")) == asked
+  expect sheet.texts(css(".entry :is(h3, .differ, .words, s, .source, .mark, .same)")) == asked
   still_to_ask = sheet.texts(css(".still-to-ask li"))
   expect questions.filter(it => still_to_ask.any(line => line.starts_with(it))) == unanswered
 
   var promises = List<Text>()
   for note in @notes {
     if not note.has_promise { continue }
-    promises.append(["From {title(note.said_by)}, on “{questions[note.question]}”", note.mark()])
+    promises.push("From {title(note.said_by)}, on “{questions[note.question]}”")
+    if @are_different(note.question) {
+      promises.push("We had different answers to this question. See below.")
+    }
+
+    promises.push(note.mark())
   }
 
-  expect sheet.texts(css(".promise :is(.what + small, .mark)")) == promises
+  expect sheet.texts(css(".promise :is(.what ~ small, .mark)")) == promises
   people = sheet.texts(css(".officials li"))
   expect people.size == @official
   for at, line in people {
@@ -275,6 +328,33 @@ test "the screens agree with a diary of a call that's led from two tabs" {
     }
 
     expect tab.count(css(".item:enabled")) == if diary.has_consent { 6 } else { 1 }
+    diary.compare_with_sheet(sheet)
+  }
+}
+
+// She keeps to two questions, so that their answers are often compared and then added to.
+test "the screens agree with a diary of a call in which answers are said to be the same" {
+  set_time_limit(120s)
+  var rng = random.new(each(1..=3)), diary = Diary {}
+  first = dial_practice_call()
+  first.click("Someone has answered")
+  diary.greet(first, true)
+  tabs = [first, open_tab(first.address())]
+  sheet = open_tab(first.address())
+  sheet.click("Take-home sheet")
+  for _ in 0..30 {
+    tab = tabs[rng.below(2)]
+    words = replies[rng.below(3)]
+    match rng.below(12) {
+      0..=3 => diary.take_down(tab, 1 + rng.below(2), words, Ending.all[rng.below(4)])
+      4..=6 => diary.compare_notes(tab, rng.below(100))
+      7..=9 => diary.read_back(tab, rng.below(100), Verdict.all[rng.below(3)], words)
+      else => {
+        diary.reach_someone_new(tab, Parting.all[rng.below(5)], rng.below(100))
+        diary.greet(tab, rng.below(3) > 0)
+      }
+    }
+
     diary.compare_with_sheet(sheet)
   }
 }
