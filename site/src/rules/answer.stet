@@ -47,7 +47,9 @@ fn Wording.tidied(self) -> Wording {
 
 fn single_spaced(text: Str) -> Text { text.words().list().join(" ") }
 
-pub fn Wording.reads_like(self, other: Wording) -> Bool { @tidied() == other.tidied() }
+pub fn Wording.reads_like(self, other: Wording) -> Bool {
+  self == other or @tidied() == other.tidied()
+}
 
 // `by` is the position among the line's officials of the one who heard the read-back.
 pub type Stage = draft | noted | correcting | confirmed(by: Size)

@@ -3,6 +3,7 @@ import json { Json }
 import ./agenda { Agenda }
 import ./answer { Answer, Wording }
 import ./call { Call, is_kept, may_ask }
+import ./comparing
 import ./guarantees
 import ./history { Carried, EarlierReminder }
 import ./leading { is_good_place, is_short_of_time, is_waiting }
@@ -272,6 +273,9 @@ pub fn Appointment.take_step(edit self, step: Step, now: Moment) {
 
   claim guarantees.leaves_other_questions_alone(old @call, step, @call)
   claim guarantees.marks_are_as_ticked(old @call, step, @call)
+
+  claim comparing.choice_is_hers(old @call, step, @call)
+  claim comparing.buttons_do_nothing_else(old self, step, self)
 
   claim leading.leads_her_well(old self, step, now, self)
   claim leading.keeps_her_place(old self, step, self)

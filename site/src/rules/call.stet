@@ -2,6 +2,7 @@
 // every method, so no screen can break them.
 import json { Json }
 import ./answer { Answer, Wording, differ }
+import ./comparing { are_as_one, are_at_odds, is_on_screen }
 import ./line { Consent, Event, Line }
 import ./question { Question, QuestionId }
 
@@ -67,6 +68,11 @@ pub type Call {
     every i, answer in @answers {
       if answer.stage is :confirmed(_) { (old @answers).get(i) == answer }
     }
+  }
+
+  // Only she says whether answers are the same.
+  claim every pub method except [say_the_same, say_different] {
+    identical(@said_the_same, old @said_the_same)
   }
 
 pub Call is Json
@@ -280,17 +286,46 @@ pub fn Call.wordings_of(self, id: QuestionId) -> List<Wording> {
 
 // Her choice covers only the words that she compared, so it can't hide a later contradiction.
 pub fn Call.are_the_same(self, id: QuestionId) -> Bool {
+  claim result == are_as_one(self, id)
+
   compared = @said_the_same.get(id) else return false
   said = @wordings_of(id)
   said.size > 1 and said.all(wording => compared.any(it => it.reads_like(wording)))
 }
 
 pub fn Call.has_different_answers(self, id: QuestionId) -> Bool {
+  claim result == are_at_odds(self, id)
+
   differ(@answers_to(id)) and not @are_the_same(id)
 }
 
 // `compared` is what the screen was showing, which another tab may have changed since.
 pub fn Call.say_the_same(edit self, id: QuestionId, compared: [Wording]) {
+  // A press does make them the same, unless the notes have changed or there's no difference.
+  claim if is_on_screen(old self, id, compared) and differ((old self).answers_to(id)) {
+    @said_the_same.get(id) == compared and are_as_one(self, id)
+  } else {
+    identical(self, old self)
+  }
+
+  prove every note in @answers {
+    note.question != id or note.wording.is_blank() or @wordings_of(id).has(note.wording)
+  }
+
+  prove every it in compared { it.reads_like(it) }
+  prove if differ(@answers_to(id)) {
+    any one in @answers {
+      any other in @answers {
+        one.id < other.id
+          and one.question == id
+          and other.question == id
+          and not one.wording.is_blank()
+          and not other.wording.is_blank()
+      }
+    }
+  }
+
+  prove if differ(@answers_to(id)) { @wordings_of(id).size > 1 }
   if compared == @wordings_of(id) and differ(@answers_to(id)) { @said_the_same[id] = compared }
 }
 

@@ -40,9 +40,22 @@ pub fn follow_up_to(earlier: Appointment, id: Str, now: Moment, today: Date) -> 
 
 // It counts this call's promises, and the earlier ones that a follow-up would chase again.
 pub fn overdue_count(appointment: Appointment, today: Date) -> Int {
+  spec promised = sheet.reminders(appointment.call.answers, :promise)
+  spec asked = appointment.call.questions.values()
+  claim result
+    == promised.count(it => carrying.is_overdue(it.follow_up, today))
+      + asked.count(it => carrying.is_still_to_chase(it, appointment.call, today))
+
   call = appointment.call
-  sheet.reminders(call.answers, :promise).count(it => has_passed(it.follow_up, today))
-    + call.questions.count((_, it) => is_overdue_chase(it, today) and not is_settled(call, it))
+  questions = call.questions.values()
+  var earlier = 0
+  for at, question in questions {
+    invariant earlier == questions[..at].count(it => carrying.is_still_to_chase(it, call, today))
+
+    if is_overdue_chase(question, today) and not is_settled(call, question) { earlier += 1 }
+  }
+
+  sheet.reminders(call.answers, :promise).count(it => has_passed(it.follow_up, today)) + earlier
 }
 
 fn is_overdue_chase(question: Question, today: Date) -> Bool {

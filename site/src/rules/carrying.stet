@@ -4,6 +4,7 @@ import time { Date }
 import ./answer { Answer, FollowUp }
 import ./appointment { Appointment }
 import ./call { Call }
+import ./comparing { are_at_odds }
 import ./history { Carried, EarlierNote, EarlierReminder, Source, Speaker }
 import ./question { Question, QuestionId }
 
@@ -51,7 +52,7 @@ pub spec fn is_copy_of(
   it.follow_up == follow_up
     and call.questions.get(answer.question)?.text == it.asked
     and is_source_of(it.source, call, answer)
-    and it.had_different_answers == call.has_different_answers(answer.question)
+    and it.had_different_answers == are_at_odds(call, answer.question)
 }
 
 pub spec fn is_promise(follow_up: FollowUp) -> Bool {
@@ -75,7 +76,7 @@ pub spec fn is_chase_of(
 }
 
 pub spec fn is_unsettled(call: Call, id: QuestionId) -> Bool {
-  call.has_different_answers(id) or every answer in call.answers {
+  are_at_odds(call, id) or every answer in call.answers {
     answer.question != id or answer.stage is not :confirmed(_) or answer.is_empty()
   }
 }
@@ -123,6 +124,11 @@ pub spec fn asks_nothing_else(call: Call, next: Call, today: Date) -> Bool {
   every _, it in next.questions {
     is_a_chase(it, call, today) or is_asked_again(it, call, today)
   }
+}
+
+// It chases a promise that's overdue, and a follow-up would ask it again.
+pub spec fn is_still_to_chase(it: Question, call: Call, today: Date) -> Bool {
+  it.chases is some(promise) and is_overdue(promise.follow_up, today) and is_unsettled(call, it.id)
 }
 
 pub spec fn is_still_ahead(follow_up: FollowUp, today: Date) -> Bool {

@@ -3,6 +3,7 @@ import ./agenda { has_essentials_first }
 import ./answer { Answer, FollowUp, FollowUpKind, Wording }
 import ./appointment { Appointment }
 import ./call { Call }
+import ./comparing { are_as_one, prints_one_answer }
 import ./history { Carried, EarlierNote, EarlierReminder }
 import ./question { Question }
 
@@ -28,7 +29,7 @@ pub fn entries(appointment: Appointment) -> List<Entry> {
   claim every answer in appointment.call.answers {
     (answer.wording.is_blank() and answer.earlier.is_empty()) or any entry in result {
       entry.question.id == answer.question
-        and (entry.answers.has(answer) or appointment.call.are_the_same(answer.question))
+        and (entry.answers.has(answer) or are_as_one(appointment.call, answer.question))
     }
   }
 
@@ -39,13 +40,25 @@ pub fn entries(appointment: Appointment) -> List<Entry> {
     }
   }
 
+  // Nothing that an official said is left off, unless she has compared those very words.
+  claim every answer in appointment.call.answers {
+    answer.wording.is_blank()
+      or (any entry in result { entry.answers.has(answer) })
+      or (appointment.call.said_the_same.get(answer.question) is some(compared)
+        and any it in compared { it.reads_like(answer.wording) })
+  }
+
   // An entry has the question's own words, and its answers once each, in the order they were given.
   claim every entry in result {
     appointment.call.questions.get(entry.question.id) == entry.question
-      and (appointment.call.are_the_same(entry.question.id)
-        or entry.answers == appointment.call.answers.filter(
-          it => it.question == entry.question.id and not it.is_empty()
-        ))
+      and if are_as_one(appointment.call, entry.question.id) {
+        prints_one_answer(entry, appointment.call)
+      } else {
+        entry.also_said_by.is_empty()
+          and entry.answers == appointment.call.answers.filter(
+            it => it.question == entry.question.id and not it.is_empty()
+          )
+      }
   }
 
   appointment.questions()
@@ -54,15 +67,33 @@ pub fn entries(appointment: Appointment) -> List<Entry> {
 }
 
 fn entry_for(call: Call, question: Question) -> Entry {
+  claim result.question == question
+  claim if are_as_one(call, question.id) {
+    prints_one_answer(result, call) and every it in result.answers { call.answers.has(it) }
+  } else {
+    result.also_said_by.is_empty() and result.answers == call.answers_to(question.id)
+  }
+
   if not call.are_the_same(question.id) {
     return Entry { question, answers: call.answers_to(question.id) }
   }
 
   said = call.answers.filter(it => it.question == question.id and not it.wording.is_blank())
   printed = said.last_where(it => it.is_confirmed()) else said[said.size - 1]
-  also_said_by = List
-    .filled_by(call.line.officials.size, position => Size(position))
-    .filter(position => position != printed.official and said.any(it => it.official == position))
+  positions = List.filled_by(call.line.officials.size, position => Size(position))
+  also_said_by =
+    positions.filter(at => at != printed.official and said.any(it => it.official == at))
+  prove every it in said { positions[it.official] == it.official }
+  prove every it in said {
+    it.official == printed.official or also_said_by.has(it.official)
+  }
+
+  prove every i in 0..said.size {
+    every j in 0..i { said[j].id < said[i].id }
+  }
+
+  prove comparing.is_the_one_to_print(printed, call, question.id)
+  prove comparing.are_the_others(also_said_by, printed, call, question.id)
   Entry { question, answers: [printed], also_said_by }
 }
 

@@ -1,0 +1,82 @@
+// What "These say the same" must do, spelled out from the notes, apart from the code that does it.
+import ./answer { Answer, Wording, differ }
+import ./appointment { Appointment, Step }
+import ./call { Call }
+import ./question { QuestionId }
+import ./sheet { Entry }
+
+spec fn is_reply_to(note: Answer, id: QuestionId) -> Bool {
+  note.question == id and not note.wording.is_blank()
+}
+
+// The question has two replies or more, and she has compared the words of every one.
+pub spec fn are_as_one(call: Call, id: QuestionId) -> Bool {
+  compared = call.said_the_same.get(id) else return false
+  call.answers.count(it => is_reply_to(it, id)) >= 2 and every note in call.answers {
+    not is_reply_to(note, id) or any it in compared { it.reads_like(note.wording) }
+  }
+}
+
+pub spec fn are_at_odds(call: Call, id: QuestionId) -> Bool {
+  differ(call.answers_to(id)) and not are_as_one(call, id)
+}
+
+pub spec fn is_on_screen(call: Call, id: QuestionId, shown: [Wording]) -> Bool {
+  shown == call.answers.filter(it => is_reply_to(it, id)).map(it => it.wording)
+}
+
+// Only the two buttons change her choice, and only for their own question. One records the words
+// that she was shown, and the other leaves no record at all.
+pub spec fn choice_is_hers(before: Call, step: Step, after: Call) -> Bool {
+  every id: QuestionId {
+    choice = after.said_the_same.get(id)
+    match step {
+      :say_the_same(named, shown)
+        if named == id and is_on_screen(before, id, shown) and differ(before.answers_to(id)) =>
+          choice == shown and are_as_one(after, id)
+      :say_different(named) if named == id => choice is none
+      else => choice == before.said_the_same.get(id)
+    }
+  }
+}
+
+// The buttons are offered in the read-back, and while nobody is talking.
+pub spec fn buttons_do_nothing_else(before: Appointment, step: Step, after: Appointment) -> Bool {
+  if step is not :say_the_same(_, _) | :say_different(_) { return true }
+  is_offered = before.place == :read_back or before.call.line.state != :talking
+  after.call.answers == before.call.answers
+    and after.call.line == before.call.line
+    and after.call.questions == before.call.questions
+    and after.skipped == before.skipped
+    and (after.place == before.place or not is_offered)
+}
+
+// It's the last reply that's confirmed, or the last of all if none is.
+pub spec fn is_the_one_to_print(printed: Answer, call: Call, id: QuestionId) -> Bool {
+  is_reply_to(printed, id) and every note in call.answers {
+    not is_reply_to(note, id)
+      or if note.is_confirmed() == printed.is_confirmed() {
+        note.id <= printed.id
+      } else {
+        printed.is_confirmed()
+      }
+  }
+}
+
+// They're all the other officials who replied, once each, in the order that they picked up.
+pub spec fn are_the_others(others: [Size], printed: Answer, call: Call, id: QuestionId) -> Bool {
+  (every i in 1..others.size { others[i - 1] < others[i] })
+    and (every position in others {
+      position != printed.official
+        and any note in call.answers { is_reply_to(note, id) and note.official == position }
+    })
+    and every note in call.answers {
+      not is_reply_to(note, id) or note.official == printed.official or others.has(note.official)
+    }
+}
+
+pub spec fn prints_one_answer(entry: Entry, call: Call) -> Bool {
+  [printed] = entry.answers else return false
+  is_the_one_to_print(printed, call, entry.question.id)
+    and are_the_others(entry.also_said_by, printed, call, entry.question.id)
+}
