@@ -308,6 +308,7 @@ pub fn Call.say_the_same(edit self, id: QuestionId, compared: [Wording]) {
     identical(self, old self)
   }
 
+  // Each note reads like itself, and it takes two notes to differ.
   prove every note in @answers {
     note.question != id or note.wording.is_blank() or @wordings_of(id).has(note.wording)
   }

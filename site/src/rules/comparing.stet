@@ -18,6 +18,7 @@ pub spec fn are_as_one(call: Call, id: QuestionId) -> Bool {
 }
 
 pub spec fn are_at_odds(call: Call, id: QuestionId) -> Bool {
+  opaque
   differ(call.answers_to(id)) and not are_as_one(call, id)
 }
 

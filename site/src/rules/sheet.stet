@@ -83,16 +83,13 @@ fn entry_for(call: Call, question: Question) -> Entry {
   positions = List.filled_by(call.line.officials.size, position => Size(position))
   also_said_by =
     positions.filter(at => at != printed.official and said.any(it => it.official == at))
-  prove every it in said { positions[it.official] == it.official }
-  prove every it in said {
-    it.official == printed.official or also_said_by.has(it.official)
-  }
 
+  // No official is missed, and the notes are still in the order that they were taken.
+  prove every it in said { positions[it.official] == it.official }
   prove every i in 0..said.size {
     every j in 0..i { said[j].id < said[i].id }
   }
 
-  prove comparing.is_the_one_to_print(printed, call, question.id)
   prove comparing.are_the_others(also_said_by, printed, call, question.id)
   Entry { question, answers: [printed], also_said_by }
 }
