@@ -46,8 +46,8 @@ The page can't hear the call. "Consent" and "read back" below mean that the advi
 button that says so. A *step* is one thing that she does, such as dialling or typing a key.
 
 The proofs are about the code in site/src/rules, for every step from every state. What the screens
-draw, and that each button takes the right step, are only tested. One of those tests makes up whole
-calls, and compares the read-back and the sheet with a plain diary after each move.
+draw, and that each button takes the right step, are only tested. Two of those tests make up whole
+calls, and compare the read-back and the sheet with a plain diary after each move.
 
 **Personal questions stay locked until consent is confirmed with the current official.**
 - Proved: a personal question can't be put in front of her to ask, be given a new answer or have an
@@ -74,7 +74,8 @@ calls, and compares the read-back and the sheet with a plain diary after each mo
   alone, and leaves consent, the answers, their confirmations and her place as they were.
 - Proved: the sheet's lists have every answer, promise, task and date that isn't blank, and what a
   corrected answer said before. A blank note is one with no date, and nothing but spaces in it.
-  An earlier wording that reads the same is left out, and which wordings do is only tested.
+  An earlier wording that reads the same is left out, and which wordings do is only tested. Where
+  she has said that a question's answers are the same, "What we asked" has just one, as below.
 - Proved: "Still to ask" has exactly the questions with no answer, essential ones first.
 - Proved: a note counts as an answer only once she has saved it, or while it's confirmed. Opening it
   or typing in it doesn't make it count, even if it was saved before and then crossed out. One that
@@ -98,10 +99,18 @@ calls, and compares the read-back and the sheet with a plain diary after each mo
   hangs up.
 
 **Answers are treated as the same only while she says so.**
-- Her choice covers just the words that she was shown, so a different answer that comes later is
-  never hidden.
-- Neither button changes a note's words, a confirmation, consent or her place.
-- Once she takes it back, the sheet and a new follow-up are as if she had never pressed it.
+- Proved: only the two buttons change her choice, and only for their own question. "These say the
+  same" takes effect if the answers differ and are still as she was shown them, and not otherwise.
+- Proved: her choice holds just while the question has two or more notes that aren't blank, and each
+  reads like one that she compared. So a different answer that comes later is never left off.
+- Proved: while it holds, the question doesn't count as having different answers. Its entry has the
+  last confirmed answer, or else the last, and each other official who answered, once, in the order
+  that they picked up. Every promise, task and date stays in its list.
+- Proved: neither button changes a note, a confirmation or consent. Nor does it change her place in
+  the read-back or while nobody is talking, which is where it's offered.
+- Proved: taking it back leaves no record of her choice.
+- Only tested: that the sheet and a new follow-up are then as if she had never pressed it, whatever
+  she did in between. So are where the buttons and warnings show, and that her choice is saved.
 
 **Essential questions come first as time runs out.**
 - Proved: time is short in the last ten minutes, or if the unanswered questions wouldn't fit, and at
@@ -155,8 +164,10 @@ calls, and compares the read-back and the sheet with a plain diary after each mo
   while it isn't ticked. Those lists are in order of date.
 - Only tested: a chase's title, department and suggested words, the order of the questions, that the
   older comes first on a tie, that nothing is carried twice, and that Undo brings earlier notes back.
-- Only tested: which day is today, the count of overdue promises, when a follow-up is offered, and
-  where earlier notes are shown and printed.
+- Proved: the count of overdue promises is those under "What they promised" whose day has passed,
+  and the overdue chases that a follow-up would carry again.
+- Only tested: which day is today, when the count is shown and a follow-up is offered, and where
+  earlier notes are shown and printed.
 
 **Nothing from an earlier call counts as consent, an answer or a confirmation in this one.**
 - Proved: a follow-up starts undialled, with no official and no answer, so no question is unlocked
@@ -194,7 +205,7 @@ calls, and compares the read-back and the sheet with a plain diary after each mo
 - "Your notes so far" lists a question's unsaved notes too while it has either button, so that she
   sees all that she's comparing.
 - She's still warned before hanging up about a note that wasn't read back, even one that the sheet
-  leaves off.
+  leaves off. The line above the sheet counts it too.
 - A year from 21 to 99 means 2021 to 2099. A date with no year, or half of one, stops the note from
   being saved. If she leaves the note some other way, its words are kept, with no date.
 - Undo is offered for ten seconds, and not after a reload. Undoing a question's removal also brings
@@ -209,13 +220,14 @@ calls, and compares the read-back and the sheet with a plain diary after each mo
 - A task or a date that's ticked as done also leaves the earlier notes that the sheet prints, so that
   the client isn't told to do it. Prepare and the Call screen still show the whole note.
 - A carried warning of different answers doesn't say "See below", since the question may have gone.
+  It stays whatever she says of a later call's answers.
 
 ## The code
 
 - site/src/rules has no vars or views. Start with call.stet, which holds the record and its claims,
-  and appointment.stet, which lists every step that the adviser can take. guarantees.stet and
-  leading.stet spell out what those steps must do. They never run, and are kept apart from the code
-  so that one slip can't change both.
+  and appointment.stet, which lists every step that the adviser can take. guarantees.stet,
+  leading.stet and comparing.stet spell out what those steps must do. They never run, and are kept
+  apart from the code so that one slip can't change both.
 - In the same folder, carry_over.stet makes a follow-up, history.stet has the types of what it keeps,
   and carrying.stet spells out what it must have. The type `FollowUp` is something else: a promise, a
   task or a date that follows from an answer.
