@@ -43,19 +43,30 @@ that can't be read are counted there, and can be erased together. Nothing is sen
 ## The rules that it keeps
 
 The page can't hear the call. "Consent" and "read back" below mean that the adviser has pressed the
-button that says so. A *step* is one thing that she does, such as dialling or typing a key.
+button that says so. An official is "on the line" while they're talking, and not during a hold.
+A *step* is one thing that she does, such as dialling or typing a key. A note is *blank* if it has
+no date, and nothing but spaces in it.
 
 The proofs are about the code in site/src/rules, for every step from every state. What the screens
 draw, and that each button takes the right step, are only tested. Two of those tests make up whole
 calls, and compare the read-back and the sheet with a plain diary after each move.
 
+Several rules below also rest on these, which are only tested:
+- Whether two notes read the same. That decides which answers are different, which ones "These say
+  the same" covers, and which corrections are printed.
+- Whether two names mean the same department, or the same fact.
+- Turning what she types into a note: reading its dates, and adding or removing a promise, a task or
+  a date. A date that's only half typed isn't recorded, so a hold or a drop loses it.
+
+REVIEWS.md lists the bugs that have been found in the parts that are only tested.
+
 **Personal questions stay locked until consent is confirmed with the current official.**
 - Proved: a personal question can't be put in front of her to ask, be given a new answer or have an
   answer confirmed, unless the official on the line has been introduced and has consent.
-- Proved: each new official starts without consent. It's suspended during a hold, and nothing
-  brings it back after a transfer, a drop or hanging up, except the consent step.
-- Proved: the line does what she says has happened to it, if that can happen, and no other step
-  moves it.
+- Proved: each new official starts without consent. Consent is suspended during a hold. After a
+  transfer, a drop or hanging up, only the consent step brings it back.
+- Proved: the page records a hold, a transfer, a drop or a pick-up just when she reports one that
+  could have happened.
 - Proved: a question is personal or essential just as she ticked it, and no step changes a question
   that it doesn't name. Once one has a note in this call, it can't be removed, reworded or made
   general.
@@ -73,9 +84,8 @@ calls, and compare the read-back and the sheet with a plain diary after each mov
 - Proved: a reference that she notes while nobody is talking is recorded as typed, for that official
   alone, and leaves consent, the answers, their confirmations and her place as they were.
 - Proved: the sheet's lists have every answer, promise, task and date that isn't blank, and what a
-  corrected answer said before. A blank note is one with no date, and nothing but spaces in it.
-  An earlier wording that reads the same is left out, and which wordings do is only tested. Where
-  she has said that a question's answers are the same, "What we asked" has just one, as below.
+  corrected answer said before, unless that reads the same. Where she has said that a question's
+  answers are the same, "What we asked" has just one, as below.
 - Proved: "Still to ask" has exactly the questions with no answer, essential ones first.
 - Proved: a note counts as an answer only once she has saved it, or while it's confirmed. Opening it
   or typing in it doesn't make it count, even if it was saved before and then crossed out. One that
@@ -99,13 +109,14 @@ calls, and compare the read-back and the sheet with a plain diary after each mov
   hangs up.
 
 **Answers are treated as the same only while she says so.**
-- Proved: only the two buttons change her choice, and only for their own question. "These say the
-  same" takes effect if the answers differ and are still as she was shown them, and not otherwise.
+- Proved: only "These say the same" and "They're different after all" change that choice, and only
+  for their own question. The first works just if the answers differ and are still as she saw them.
 - Proved: her choice holds just while the question has two or more notes that aren't blank, and each
   reads like one that she compared. So a different answer that comes later is never left off.
-- Proved: while it holds, the question doesn't count as having different answers. Its entry has the
-  last confirmed answer, or else the last, and each other official who answered, once, in the order
-  that they picked up. Every promise, task and date stays in its list.
+- Proved: while it holds, the question doesn't count as having different answers, even if their
+  dates differ. The sheet has its last confirmed answer, or else its last note, even an unfinished
+  one. It names each other official who answered, once, in the order that they picked up. Every
+  promise, task and date stays in its list.
 - Proved: neither button changes a note, a confirmation or consent. Nor does it change her place in
   the read-back or while nobody is talking, which is where it's offered.
 - Proved: taking it back leaves no record of her choice.
@@ -115,18 +126,18 @@ calls, and compare the read-back and the sheet with a plain diary after each mov
 **Essential questions come first as time runs out.**
 - Proved: time is short in the last ten minutes, or if the unanswered questions wouldn't fit, and at
   no other time. Only dialling and adding time set the clock.
-- Proved: when a step leads her to a question, it's unlocked, unanswered, not skipped, and for the
-  department on the line or for anyone. If time is short, it's optional only when no essential one
-  could be asked instead, here or after a transfer. That leaves out one that she has skipped here,
-  and a question that she picks herself or is already asking.
+- Proved: when the page chooses her next question, it's unlocked, unanswered, not skipped, and for
+  the department on the line or for anyone. She can still pick another, or stay with the one that
+  she's asking.
+- Proved: when time is short, it chooses an optional question only if no essential one could be
+  asked instead, here or after a transfer. One that she has skipped here doesn't count.
 - Proved: when time is short, the agenda has an essential question to offer whenever this official
   could be asked one, even if she has skipped it.
 - Proved: after a step, she's left between questions only if there's none to ask, or if time is
   short and an essential one needs a transfer. The agenda then puts such a department first.
 - Proved: the agenda lists every question, in the part that it belongs in. One that's for another
   department waits for that department, even if she has skipped it here.
-- Only tested: which names count as the same department, that her own order is followed, the
-  clock's figures, and that those offers are shown.
+- Only tested: that her own order is followed, the clock's figures, and that those offers are shown.
 
 **She keeps her place.**
 - Proved: holds, transfers, drops and typing leave her at her question, unless it's locked when she
@@ -136,11 +147,12 @@ calls, and compare the read-back and the sheet with a plain diary after each mov
   unconfirmed, and not otherwise.
 
 **No appointment, readable or not, is erased without a yes to erasing it.**
-- Proved, under Stet's experimental model of a page: whatever code asks shelf.stet to remove an
-  appointment has first had a yes to a question about that one, or about a list of unreadable ones
-  that has it. The compiler stops any other file from using the `Storage` port to write.
+- Proved, under Stet's experimental model of a page: the page asks to remove an appointment only
+  after a yes to erasing that one, or a list of unreadable ones that has it. The compiler lets only
+  one file, shelf.stet, write through Stet's `Storage` port.
 - Only tested: the questions' words, which appointments are unreadable, that a yes does erase them,
   that shelf.stet removes nothing by itself, and that saving one doesn't replace another.
+- Not covered: a tab that has failed to save an appointment can store it again after it's erased.
 
 **A removed fact can be brought back.**
 - Proved: neither removing a fact nor its Undo loses or changes a fact that has another name.
@@ -148,14 +160,18 @@ calls, and compare the read-back and the sheet with a plain diary after each mov
   removals are undone in. If she has since added one with the same name, that one stays as it is.
 
 **A follow-up loses nothing that was left open.**
+
+It's a copy, made when she presses **Prepare a follow-up**. What's essential in it, and which dates
+it carries, go by that day and not by the day of its call. Nothing that she notes afterward in the
+earlier appointment reaches it.
 - Proved: it has the same details and facts, and a practice call's follow-up is a practice call.
-- Proved: every promise that isn't blank has a chase, which holds the promise word for word. It's
-  personal, needs its question's facts, and is essential just if the promise is overdue.
+- Proved: every promise that isn't blank gets a *chase*, a question that holds the promise word for
+  word. It's personal, needs its question's facts, and is essential just if the promise is overdue.
 - Proved: every question with no confirmed answer, or with different answers, is carried with its
-  words, department, marks and facts, and a chase becomes essential once it's overdue. No other
-  question is carried.
-- Proved: each of those has every note on its question that isn't blank, word for word, after the
-  ones from calls before, with its official, their reference and when they picked up.
+  words, department, marks and facts. No other question is carried. An earlier chase that's carried
+  again becomes essential if it's now overdue.
+- Proved: each chase and carried question keeps every note that isn't blank, word for word and
+  oldest first, with its official, their reference and when they picked up.
 - Proved: every task that isn't done is carried, and every date that isn't done and hasn't passed,
   with its source, its mark and any warning of different answers. Nothing else is.
 - Proved: a carried question stays until she removes it. While it's there its earlier notes don't
@@ -166,8 +182,8 @@ calls, and compare the read-back and the sheet with a plain diary after each mov
   older comes first on a tie, that nothing is carried twice, and that Undo brings earlier notes back.
 - Proved: the count of overdue promises is those under "What they promised" whose day has passed,
   and the overdue chases that a follow-up would carry again.
-- Only tested: which day is today, when the count is shown and a follow-up is offered, and where
-  earlier notes are shown and printed.
+- Only tested: which day is today, when the count is shown and a follow-up is offered, where earlier
+  notes are shown and printed, and which tasks a tick takes out of those notes on the sheet.
 
 **Nothing from an earlier call counts as consent, an answer or a confirmation in this one.**
 - Proved: a follow-up starts undialled, with no official and no answer, so no question is unlocked
