@@ -3,30 +3,24 @@ import ../rules/cases {
   dated, first_call, followed_up, greet, hang_up, morning_of, note, say_the_same,
 }
 import ../rules/example
-import ./call/steps { agree, answer, drop_and_redial, meet, pick, talking_to_dev }
+import ./call/steps { add_row, agree, answer, drop_and_redial, meet, pick, talking_to_dev }
 import ./visits { clock_on, dial, home_with, preparing_follow_up }
 
 with test_tabs
-
-fn follow_up(tab: BrowserTab, kind: Str, what: Str, date: Str) {
-  tab.click("Add: {kind}")
-  tab.type(kind, what)
-  tab.type("{kind}: date", date)
-}
 
 // Dev gives two answers and is cut off in a third. Pat contradicts the first and confirms the
 // second.
 fn after_a_bad_call() -> BrowserTab {
   tab = talking_to_dev()
-  follow_up(tab, "They promised", "to post a form", "2027-03-19")
+  add_row(tab, "They promised", "to post a form", "2027-03-19")
   answer(tab, "A missed form")
-  follow_up(tab, "To do", "send the tenancy", "2027-03-08")
+  add_row(tab, "To do", "send the tenancy", "2027-03-08")
   answer(tab, "Not yet")
   tab.type("What they said", "Freep")
   drop_and_redial(tab)
   meet(tab, "Pat", "Payments")
   pick(tab, "Why did the payments stop?")
-  follow_up(tab, "They promised", "to ring back", "2027-03-05")
+  add_row(tab, "They promised", "to ring back", "2027-03-05")
   answer(tab, "A sanction")
   tab.click("Finish")
   agree(tab, "A sanction")
@@ -84,7 +78,7 @@ test "the sheet lists promises by date, what's left to ask, and who to quote" {
 
 test "a correction shows what was first noted, and a bare date takes its question's words" {
   tab = talking_to_dev()
-  follow_up(tab, "Date to note", "", "2027-04-01")
+  add_row(tab, "Date to note", "", "2027-04-01")
   answer(tab, "£15")
   tab.click("Finish")
   tab.click("Correct it")
@@ -130,10 +124,10 @@ test "the sheet is headed with the people, and the day of the call and not of it
 
 test "tasks, promises and dates are under their own headings, each with its own mark" {
   tab = talking_to_dev()
-  follow_up(tab, "Date to note", "next payment", "2027-04-01")
-  follow_up(tab, "They promised", "to write", "")
+  add_row(tab, "Date to note", "next payment", "2027-04-01")
+  add_row(tab, "They promised", "to write", "")
   answer(tab, "A missed form")
-  follow_up(tab, "To do", "send the tenancy", "2027-03-08")
+  add_row(tab, "To do", "send the tenancy", "2027-03-08")
   answer(tab, "Not yet")
   tab.click("Finish")
   agree(tab, "Not yet")
@@ -151,7 +145,7 @@ test "tasks, promises and dates are under their own headings, each with its own 
 
 test "a date is the same day on the sheet in any time zone" {
   tab = talking_to_dev()
-  follow_up(tab, "To do", "send the tenancy", "2027-03-08")
+  add_row(tab, "To do", "send the tenancy", "2027-03-08")
   tab.click("Take-home sheet")
   abroad = open_blank_tab()
   abroad.set_time_zone(each("Pacific/Honolulu", "Pacific/Auckland"))
@@ -194,7 +188,7 @@ test "a follow-up's sheet sets earlier notes apart from today's" with Clock = cl
   tab = preparing_follow_up()
   dial(tab, 30)
   meet(tab, "Sam", "Claims")
-  follow_up(tab, "They promised", "to post it today", "2027-01-20")
+  add_row(tab, "They promised", "to post it today", "2027-01-20")
   answer(tab, "It was never sent")
   tab.click("Skip for now")
   answer(tab, "Until 18 January")

@@ -52,3 +52,10 @@ pub fn pick(tab: BrowserTab, question: Str) { tab.click(css(".agenda .text", tex
 
 // Confirms the read-back of the answer that has these words.
 pub fn agree(tab: BrowserTab, words: Str) { tab.click(in_row(words, "Read back, and they agree")) }
+
+// Adds a promise, a task or a date to the note in front of her.
+pub fn add_row(tab: BrowserTab, kind: Str, what: Str, date: Str) {
+  tab.click("Add: {kind}")
+  tab.type(kind, what)
+  tab.type("{kind}: date", date)
+}

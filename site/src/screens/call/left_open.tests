@@ -1,0 +1,63 @@
+// A call that she leaves without pressing Finish. Dev picks up at 10:00 on 8 January.
+import test_tabs { BrowserTab, css, open_tab, wait }
+import ../visits { clock_on, days_later, dial }
+import ./steps { add_row, answer, give_consent, introduce, line_status, talking_to_dev }
+
+with test_tabs
+with Clock = clock_on(8, after: 1h)
+
+fn left_mid_answer(last_press: Str?) -> BrowserTab {
+  tab = talking_to_dev()
+  add_row(tab, "They promised", "to post a new form", "2027-01-13")
+  answer(tab, "A missed form")
+  tab.type("What they said", "It is chan")
+  if last_press is some(label) { tab.click(label) }
+  tab
+}
+
+fn at_a_minute_to_four(tab: BrowserTab) -> BrowserTab {
+  address = tab.address()
+  tab.close()
+  wait(6h - 1m)
+  open_tab(address)
+}
+
+test "a call ends after six hours, with or without a reload" {
+  set_time_limit(120s)
+  (last_press, status) = each(
+    (none, "Talking to Dev in Claims"),
+    (some("On hold"), "On hold for Dev in Claims"),
+    (some("Line dropped"), "The line dropped"),
+  )
+  tab = at_a_minute_to_four(left_mid_answer(last_press))
+  expect line_status(tab) == status and tab.is_visible("Consent confirmed") == (last_press is none)
+  wait(1m)
+  for _ in 0..2 {
+    expect line_status(tab) == "The call has ended" and tab.count(css(".item:enabled")) == 0
+    expect not tab.is_visible("Consent confirmed") and not tab.is_visible("Dev is back")
+    expect tab.value("Your note so far") == "It is chan"
+    tab.reload()
+  }
+}
+
+test "a week later its sheet is ready, and whoever picks up needs the introduction and consent" {
+  set_time_limit(120s)
+  tab = days_later(left_mid_answer(each(none, some("On hold"), some("Line dropped"))), 7)
+  expect tab.texts(css(".list :is(.badge, button:not(.icon))"))
+    == ["1 overdue promise", "Sheet ready", "Prepare a follow-up"]
+  tab.click("Maureen Okafor")
+  expect tab.texts(css(".entry :is(.words:first-child, .source, .mark)")) == [
+    "A missed form",
+    "From Dev in Claims.",
+    "Not confirmed",
+    "It is chan",
+    "From Dev in Claims. Our note may be unfinished.",
+    "Not confirmed",
+  ]
+  dial(tab, 30)
+  tab.click("Someone has answered")
+  introduce(tab, "Dev", "Claims")
+  expect tab.count(css(".item:enabled")) == 0
+  give_consent(tab)
+  expect tab.count(css(".item:enabled")) == 6
+}
