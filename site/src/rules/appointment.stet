@@ -221,6 +221,8 @@ pub fn Appointment.unconfirmed_count(self) -> Size {
 }
 
 pub fn Appointment.take_step(edit self, step: Step, now: Moment) {
+  claim guarantees.nobody_waits_six_hours(old @call, now, @call)
+
   // While there's something to read back, she can hang up only from the read-back.
   claim if @call.line.state == :ended and old @call.line.state == :talking {
     old @place == :read_back

@@ -147,6 +147,22 @@ pub spec fn line_follows_her(before: State, step: Step, after: State) -> Bool {
   }
 }
 
+// The call is under way, but nothing has happened to the line for six hours.
+pub spec fn is_left_open(line: Line, now: Moment) -> Bool {
+  latest = line.history.last() else return false
+  line.state is not :not_dialled | :ended and now >= latest.from + 6h
+}
+
+// Whatever she presses when she comes back to such a call, its official has gone. They can't be
+// asked anything, be quoted or agree to a read-back, and aren't there to come back from a hold.
+pub spec fn nobody_waits_six_hours(before: Call, now: Moment, after: Call) -> Bool {
+  if not is_left_open(before.line, now) { return true }
+  after.line.state is :ended | :queueing
+    and (every id: QuestionId { not may_ask(after, id) })
+    and after.answers.size == before.answers.size
+    and every i, note in after.answers { not note.is_confirmed() or before.answers.get(i) == note }
+}
+
 // The sheet quotes the officials, so each one's record changes only while they're listening, and
 // then only in the part that the step is about. Any one reference can also be changed while nobody
 // is talking.
