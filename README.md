@@ -71,6 +71,20 @@ REVIEWS.md lists the bugs that have been found in the parts that are only tested
   that it doesn't name. Once one has a note in this call, it can't be removed, reworded or made
   general.
 
+**A call ends by itself six hours after the last dial, pick-up, hold, return, transfer or drop.**
+
+That's so whether or not the page was open, and for appointments that were saved before this rule.
+The appointment is then just as if she had hung up without reading anything more back. The other
+rules here are about what a step does from there.
+- Proved: a call that's under way has ended from that moment, and isn't changed before it. No other
+  step, such as typing or adding time, starts the six hours again.
+- Proved: its ending keeps every note, confirmation and official as they were.
+- Proved: whatever she presses next, nobody is on the line, no question is unlocked, and no answer
+  is added or confirmed. So consent takes a new official, as above.
+- Only tested: that every screen and tab shows the call as ended, within a second.
+- Not covered: it goes by this computer's clock, and the ending is saved only with her next step. If
+  the clock is put back before then, the call is under way again.
+
 **A dropped call never loses an answer, and conflicting answers are both kept.**
 - Proved: nothing that happens to the line changes any answer, even a half-typed one. Nor does
   dialling again, or skipping a question.

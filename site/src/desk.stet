@@ -7,6 +7,7 @@ import ./rules/appointment { Appointment, Details, Step }
 import ./rules/carry_over
 import ./rules/example
 import ./rules/question { Fact, Question, QuestionId, RemovedFact }
+import ./now
 import ./shelf
 
 live saved = shelf.appointments()
@@ -18,9 +19,21 @@ var last_saved = Map<Text, Appointment>()
 pub live is_loading = @saved.is_loading
 pub live cannot_save = @saved.has_failed or @saved.is_unavailable
 pub live unreadable = @saved.unreadable
-pub live newest_first = @saved.all.values().sorted_by(it => it.created).reversed()
 
-pub fn find(id: Str) -> Appointment? { @saved.all.get(id) }
+pub live newest_first =
+  @saved.all.keys().filter_map(id => find(id)).sorted_by(it => it.created).reversed()
+
+// The calls that have ended by themselves, and when. Only her next step saves that, so a tab that's
+// left open never writes over another's work.
+live lapsed = Map.of(
+  @saved.all.values().filter_map(it => (it.id, try it.call.line.lapsed_at(now.moment))),
+  pair => pair,
+)
+
+pub fn find(id: Str) -> Appointment? {
+  appointment = try @saved.all.get(id)
+  if @lapsed.get(id) is some(end) { appointment.as_of(end) } else { appointment }
+}
 
 pub fn other_versions(appointment: Appointment) -> List<Appointment> {
   @newest_first.filter(it => it.first_id() == appointment.first_id() and it.id != appointment.id)
@@ -52,7 +65,7 @@ pub fn erase(id: Str) { @saved.remove(id) }
 
 fn update(id: Str, change: fn(edit Appointment)) {
   if @saved.is_saved { @last_saved.clear() }
-  if not @last_saved.has(id) { @last_saved[id] = find(id) else return }
+  if not @last_saved.has(id) { @last_saved[id] = @saved.all.get(id) else return }
   @saved.change(id, change)
 }
 
@@ -64,7 +77,7 @@ action keep_both_versions() {
   for id in @last_saved.keys() {
     if not @saved.has_failed { return }
     theirs = await read_from_disk(id) else continue
-    ours = find(id) else continue
+    ours = @saved.all.get(id) else continue
     before = @last_saved.get(id) else continue
     if theirs == before or theirs == ours { continue }
     if ours != before { _ = add(ours.copied_as(page.uuid())) }
@@ -79,8 +92,8 @@ fn read_from_disk(id: Str) -> Appointment? {
 }
 
 pub fn take_step(id: Str, step: Step) {
-  now = Clock.now()
-  update(id, it => it.take_step(step, now))
+  moment = Clock.now()
+  update(id, it => it.take_step(step, moment))
 }
 
 pub fn change_details(id: Str, change: fn(edit Details)) {

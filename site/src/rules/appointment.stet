@@ -220,36 +220,62 @@ pub fn Appointment.unconfirmed_count(self) -> Size {
   @call.answers.count(answer => not answer.is_confirmed() and not answer.wording.is_blank())
 }
 
+// A call that has been left open for six hours has ended, as if she had hung up then.
+pub fn Appointment.as_of(take self, now: Moment) -> Appointment {
+  claim if guarantees.is_left_open(@call.line, now) {
+    result.call.line.state == :ended and result.place != :read_back and result.skipped.is_empty()
+  } else {
+    identical(result, self)
+  }
+
+  // It loses nothing, and confirms nothing.
+  claim result.call.answers == @call.answers and result.call.questions == @call.questions
+  claim result.call.line.officials == @call.line.officials
+  claim result.call.said_the_same == @call.said_the_same and result.timer == @timer
+
+  end = @call.line.lapsed_at(now) else return self
+  var ended = self
+
+  // The first press may only lead to the read-back.
+  if @needs_read_back_prompt() { ended.change_line(:hang_up, end) }
+  ended.change_line(:hang_up, end)
+  ended
+}
+
 pub fn Appointment.take_step(edit self, step: Step, now: Moment) {
   claim guarantees.nobody_waits_six_hours(old @call, now, @call)
 
+  // The rest are about the appointment as she sees it, in which such a call has already ended.
+  spec before = (old self).as_of(now)
+
   // While there's something to read back, she can hang up only from the read-back.
-  claim if @call.line.state == :ended and old @call.line.state == :talking {
-    old @place == :read_back
-      or every answer in old @call.answers { not (old @call).awaits_read_back(answer) }
+  claim if @call.line.state == :ended and before.call.line.state == :talking {
+    before.place == :read_back
+      or every answer in before.call.answers { not before.call.awaits_read_back(answer) }
   }
 
   // She's never stopped from hanging up for any other reason.
   claim if step == :line(:hang_up) and @call.line.state is not :ended | :not_dialled {
     @place == :read_back
-      and old @place != :read_back
+      and before.place != :read_back
       and any answer in @call.answers { @call.awaits_read_back(answer) }
   }
 
-  claim guarantees.line_follows_her(old @call.line.state, step, @call.line.state)
-  claim guarantees.officials_are_as_noted(old @call.line, step, @call.line)
-  claim guarantees.newcomers_start_afresh(old @call.line, step, now, @call.line)
+  claim guarantees.line_follows_her(before.call.line.state, step, @call.line.state)
+  claim guarantees.spells_begin_with_events(before.call.line, step, now, @call.line)
+  claim guarantees.officials_are_as_noted(before.call.line, step, @call.line)
+  claim guarantees.newcomers_start_afresh(before.call.line, step, now, @call.line)
 
   // Consent never passes from one official to the next.
-  claim if @call.line.has_consent() { @call.line.officials.size == old @call.line.officials.size }
+  claim if @call.line.has_consent() { @call.line.officials.size == before.call.line.officials.size }
 
   // No other step gives consent or confirms an answer on the side.
-  claim if @call.line.has_consent() and not (old @call.line).has_consent() {
+  claim if @call.line.has_consent() and not before.call.line.has_consent() {
     step is :record_consent(:confirmed) | :line(:same_person)
   }
 
   claim step is :confirm(_, _) or every i, answer in @call.answers {
-    if answer.stage is :confirmed(_) { (old @call.answers).get(i) == answer }
+    if answer.stage is :confirmed(_) { before.call.answers.get(i) == answer }
   }
 
   // The question that she's led to is never a locked one.
@@ -257,48 +283,48 @@ pub fn Appointment.take_step(edit self, step: Step, now: Moment) {
 
   // Nothing that happens to the line changes an answer, and nor does skipping a question.
   claim if step is :dial(_) | :line(_) | :transfer(_) | :skip(_) {
-    @call.answers == old @call.answers
+    @call.answers == before.call.answers
   }
 
   // A reference that she notes during a wait never touches an answer, a confirmation or her place.
-  claim if step is :note_reference(_, _) and old @call.line.state != :talking {
-    @call.answers == old @call.answers
-      and (@place, @skipped, @heading_for) == old (@place, @skipped, @heading_for)
+  claim if step is :note_reference(_, _) and before.call.line.state != :talking {
+    @call.answers == before.call.answers
+      and (@place, @skipped, @heading_for) == (before.place, before.skipped, before.heading_for)
   }
 
-  claim guarantees.leaves_other_notes_alone(old @call, step, @call)
-  claim guarantees.words_are_as_typed(old @call, step, @call)
-  claim guarantees.notes_begin_as_typed(old @call, step, @call)
-  claim guarantees.counts_only_once_saved(old @call, step, @call)
-  claim guarantees.strikes_only_what_was_noted(old @call, step, @call)
-  claim guarantees.confirms_what_was_read_back(old @call, step, @call)
+  claim guarantees.leaves_other_notes_alone(before.call, step, @call)
+  claim guarantees.words_are_as_typed(before.call, step, @call)
+  claim guarantees.notes_begin_as_typed(before.call, step, @call)
+  claim guarantees.counts_only_once_saved(before.call, step, @call)
+  claim guarantees.strikes_only_what_was_noted(before.call, step, @call)
+  claim guarantees.confirms_what_was_read_back(before.call, step, @call)
 
-  claim guarantees.leaves_other_questions_alone(old @call, step, @call)
-  claim guarantees.marks_are_as_ticked(old @call, step, @call)
+  claim guarantees.leaves_other_questions_alone(before.call, step, @call)
+  claim guarantees.marks_are_as_ticked(before.call, step, @call)
 
-  claim comparing.choice_is_hers(old @call, step, @call)
-  claim comparing.buttons_do_nothing_else(old self, step, self)
+  claim comparing.choice_is_hers(before.call, step, @call)
+  claim comparing.buttons_do_nothing_else(before, step, self)
 
-  claim leading.leads_her_well(old self, step, now, self)
-  claim leading.keeps_her_place(old self, step, self)
-  claim leading.resumes_her_question(old self, step, now, self)
+  claim leading.leads_her_well(before, step, now, self)
+  claim leading.keeps_her_place(before, step, self)
+  claim leading.resumes_her_question(before, step, now, self)
 
   // A question is put off only when she skips it, and never past the official that she skipped it
   // with.
-  claim every id in @skipped { (old @skipped).has(id) or step == :skip(id) }
+  claim every id in @skipped { before.skipped.has(id) or step == :skip(id) }
   claim if step == :line(:new_person) { @skipped.is_empty() }
 
   // The clock is set by dialling, and only she can add to it.
   claim match step {
-    :dial(minutes) if old @call.line.state is :not_dialled | :ended =>
+    :dial(minutes) if before.call.line.state is :not_dialled | :ended =>
       @timer?.until == now + 1m * minutes
-    :extend(minutes) if old @timer is some(was) =>
+    :extend(minutes) if before.timer is some(was) =>
       @timer?.until == max(was.until, now) + 1m * minutes
-    else => @timer == old @timer
+    else => @timer == before.timer
   }
 
   // Saving a note that has something in it finishes it.
-  claim every i, was in old @call.answers {
+  claim every i, was in before.call.answers {
     if step == :save_answer(i)
         and was.stage is :draft | :correcting
         and not was.wording.is_blank() {
@@ -306,6 +332,7 @@ pub fn Appointment.take_step(edit self, step: Step, now: Moment) {
     }
   }
 
+  self = @as_of(now)
   match step {
     :save_question(question) => @save_question(question)
     :remove_question(id) => @call.remove_question(id)

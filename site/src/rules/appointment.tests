@@ -292,3 +292,22 @@ test "facts that are added, removed and brought back agree with a plain list" (
     expect it.facts == rows.filter(row => not row.is_struck).map(row => row.fact)
   }
 }
+
+test "a call that's left for six hours is just as if she had hung up then" (steps: List<Step>) {
+  var it = under_way()
+  it.take_steps(3, [:line(:hold), :line(:same_person)] + steps)
+  expect it.as_of(at(363) - 1ms) == it
+  if it.call.line.state == :ended { return }
+  var hung_up = copy it
+  for _ in 0..2 { hung_up.change_line(:hang_up, at(363)) }
+  expect it.as_of(at(363)) == hung_up and it.as_of(at(10_000)) == hung_up
+}
+
+test "typing, consent and added time don't put off the end of a call, but a hold does" {
+  var it = under_way()
+  it.take_steps(360, [:take_down(2, Wording { text: "Yes" }), :record_consent(:confirmed)])
+  it.take_steps(360, [:extend(30), :line(:same_person)])
+  expect it.as_of(at(361)).call.line.state == :ended
+  it.take_step(:line(:hold), at(360))
+  expect [719, 720].map(minute => it.as_of(at(minute)).call.line.state) == [:on_hold, :ended]
+}

@@ -147,6 +147,15 @@ pub spec fn line_follows_her(before: State, step: Step, after: State) -> Bool {
   }
 }
 
+// The six hours start again when something happens to the line, and at no other step.
+pub spec fn spells_begin_with_events(before: Line, step: Step, now: Moment, after: Line) -> Bool {
+  if after.state != before.state or (step == :line(:new_person) and after.state == :talking) {
+    after.history.last()?.from == now
+  } else {
+    after.history == before.history
+  }
+}
+
 // The call is under way, but nothing has happened to the line for six hours.
 pub spec fn is_left_open(line: Line, now: Moment) -> Bool {
   latest = line.history.last() else return false

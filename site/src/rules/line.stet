@@ -1,6 +1,8 @@
 // The phone line: who is on it, what they've agreed to, and what has happened to it so far.
 import json { Json }
 
+const longest_spell = 6h
+
 pub type Consent = not_asked | confirmed | refused
 
 pub data Official {
@@ -86,6 +88,13 @@ pub fn Line.has_consent(self) -> Bool {
       and last.consent == :confirmed)
 
   @is_ready() and @official()?.consent == Consent.confirmed
+}
+
+// The moment at which the call ended by itself, if she has left it open for that long.
+pub fn Line.lapsed_at(self, now: Moment) -> Moment? {
+  if @state is :not_dialled | :ended { return none }
+  end = (try @history.last()).from + longest_spell
+  if end <= now { end } else { none }
 }
 
 // `department` is where the adviser expects a new person to be, until they say for themselves.

@@ -3,7 +3,7 @@ import router
 import ../address
 import ../desk
 import ../rules/appointment { Appointment }
-import ./call/now
+import ../now
 
 pub fn is_on_offer(appointment: Appointment) -> Bool {
   appointment.call.line.state == :ended and desk.follow_up_of(appointment.id) is none

@@ -7,7 +7,7 @@ import ../address
 import ../desk
 import ../rules/appointment { Appointment }
 import ../rules/carry_over
-import ./call/now
+import ../now
 import ./follow_up { FollowUpOffer }
 import ./frame { TopBar }
 

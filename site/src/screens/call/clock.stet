@@ -6,7 +6,7 @@ import /site/src/rules/appointment { Appointment, Place }
 import /site/src/rules/line { Line }
 import /site/src/rules/timer { Pace, Stretch, Timer, digits, read_back_time, time_spent }
 import ./line_bar { tone_of }
-import ./now
+import /site/src/now
 
 // The picture stands still once the call has ended.
 pub fn shown_moment(line: Line, present: Moment) -> Moment {

@@ -61,3 +61,27 @@ test "a week later its sheet is ready, and whoever picks up needs the introducti
   give_consent(tab)
   expect tab.count(css(".item:enabled")) == 6
 }
+
+test "it ends in every tab, and takes an open Transfer dialog with it" {
+  set_time_limit(120s)
+  tab = at_a_minute_to_four(left_mid_answer(none))
+  home = open_tab("/")
+  tab.click("Transfer")
+  expect tab.is_visible("Someone new is already on") and home.is_visible("Call under way")
+  wait(1m)
+  expect not tab.is_visible("Someone new is already on") and home.is_visible("Sheet ready")
+  tab.click("I’ve dialled")
+  expect line_status(tab) == "In the queue" and home.texts(css(".badge")) == ["Call under way"]
+}
+
+test "a failed save after it has ended doesn't make a second version by itself" {
+  tab = days_later(left_mid_answer(none), 7)
+  for label in ["Maureen Okafor", "Call"] { tab.click(label) }
+  tab.set_storage_full(true)
+  tab.type("Your note so far", "It is changed")
+  tab.set_storage_full(false)
+  open_tab("/").click("New appointment")
+  tab.click("Save note")
+  tab.reload()
+  expect tab.is_visible("It is changed") and open_tab("/").count(css(".list li")) == 2
+}

@@ -30,6 +30,13 @@ pub view LineBar(appointment: Appointment) {
   var is_transferring = false
   live phone = appointment.call.line
 
+  // The call may end by itself while the dialog is open.
+  task close_transfer {
+    run while @phone.state == :ended
+
+    @is_transferring = false
+  }
+
   fn tell(event: Event) { desk.take_step(appointment.id, :line(event)) }
 
   <div class="line-bar">

@@ -8,7 +8,7 @@ import ./clock { ClockBar, Hurry, time_left }
 import ./greeting { ConsentStep, Introduction }
 import ./line_bar { LineBar, describe }
 import ./next_move { NextMove }
-import ./now
+import /site/src/now
 import ./read_back { ReadBack }
 import ./references { References }
 import ./to_hand { ToHand }

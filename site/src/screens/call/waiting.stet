@@ -7,7 +7,7 @@ import /site/src/rules/line { Event }
 import /site/src/rules/script
 import /site/src/rules/timer { Minutes, digits }
 import ./facts { FactCards }
-import ./now
+import /site/src/now
 
 const usual_minutes = 30
 

@@ -1,4 +1,4 @@
-// The time, for the views that count it. It's read from the clock each second and not counted up,
+// The time, for whatever depends on it. It's read from the clock each second and not counted up,
 // so it stays right in a tab that has been asleep.
 import locale
 
