@@ -1,7 +1,12 @@
 // The days on the sheet of an appointment that's rung more than once.
+import random
 import test_tabs { BrowserTab, css }
-import ./call/steps { add_row, agree, answer, meet, pick, talking_to_dev }
-import ./visits { clock_on, days_later, dial }
+import ../rules/answer { FollowUpKind }
+import ../rules/appointment { Step }
+import ../rules/cases { agree_to, dated, morning_of, note, say_the_same }
+import ../rules/example
+import ./call/steps { add_row, agree, meet, pick, talking_to_dev }
+import ./visits { clock_on, days_later, dial, home_with }
 
 with test_tabs
 with Clock = clock_on(8, after: 1h)
@@ -14,7 +19,7 @@ test "dialling on a later day doesn't redate an answer" {
   first = talking_to_dev()
   pick(first, deadline)
   add_row(first, "To do", "appeal", "")
-  answer(first, "You have 14 days from today")
+  steps.answer(first, "You have 14 days from today")
   first.click("Finish")
   agree(first, "You have 14 days from today")
   first.click("Hang up")
@@ -28,7 +33,7 @@ test "dialling on a later day doesn't redate an answer" {
 
   dial(tab, 30)
   meet(tab, "Sam", "Claims")
-  answer(tab, "A missed form")
+  steps.answer(tab, "A missed form")
   for label in ["Finish", "Hang up", "Hang up anyway"] { tab.click(label) }
   expect date_on_sheet(tab) == "8 January 2027 and 15 January 2027"
   expect tab.texts(css(".to_do :is(.what, .what ~ small, .mark)"))
@@ -37,4 +42,47 @@ test "dialling on a later day doesn't redate an answer" {
     "A missed form", "From Sam in Claims on 15 January 2027.", "Not confirmed",
     "You have 14 days from today", "From Dev in Claims on 8 January 2027.", "Confirmed",
   ]
+}
+
+// The hours are in no order, as when a computer's clock has been put right.
+test "whenever officials pick up, the sheet has their local days, and says whose is which" {
+  set_time_limit(120s)
+  (zone, offset) = each(("Pacific/Auckland", 13), ("Pacific/Honolulu", -10))
+  var rng = random.new(each(1..=6)), it = example.practice("first", morning_of(1))
+  var days = List<Int>()
+  for i in 0..1 + rng.below(4) {
+    hour = rng.below(48)
+    greeting: List<Step> = [
+      :dial(30),
+      :line(:new_person),
+      :identify("P{i}", "", ""),
+      :finish_introduction,
+      :record_consent(:confirmed),
+    ]
+    for step in greeting { it.take_step(step, morning_of(9) + 1h * hour) }
+    note(edit it, 1, "Reply {i}", follow_ups: FollowUpKind.all.map(kind => dated(kind, "", 20)))
+    days.push(9 + (9 + hour + offset).floor_div(24))
+  }
+
+  agree_to(edit it, [0])
+  say_the_same(edit it, 1)
+  it.take_step(:dial(30), morning_of(15))  // Nobody answers this one.
+  tab = home_with([it], zone: zone)
+  for label in ["Maureen Okafor", "Take-home sheet"] { tab.click(label) }
+
+  listed = [8, 9, 10, 11].filter(day => days.has(day)).map(day => "{day} January 2027")
+  expect date_on_sheet(tab).replace(" and ", ", ") == listed.join(", ")
+  names = List.filled_by(days.size, i => if listed.size > 1 {
+    "P{i} on {days[i]} January 2027"
+  } else {
+    "P{i}"
+  })
+
+  heard = if names.size > 1 { " Read back to {names[names.size - 1]}." } else { "" }
+  expect tab.texts(css(".entry .source")) == ["From {names[0]}.{heard}"]
+  expect tab.texts(css(".same")) == names[1..].map(name => "{name} said the same.")
+  for kind in FollowUpKind.all {
+    expect tab.texts(css(".{kind.name} .what ~ small"))
+      == names.map(name => "From {name}, on “Why did the payments stop?”")
+  }
 }
