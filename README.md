@@ -122,6 +122,13 @@ rules here are about what a step does from there.
 - Only tested: the marks and the sources that are printed beside them, and the warning before she
   hangs up.
 
+**Ringing again doesn't redate an answer.**
+- Only tested: the sheet's "Date" has each local day on which one of this appointment's officials
+  picked up, once, oldest first. If none has, it's the day that she last pressed "I've dialled", or
+  else the day that the appointment was made.
+- Only tested: if there are several days, each official whom the sheet names beside an answer, a
+  promise, a task or a date has their day. That includes one who heard it read back, or said the same.
+
 **Answers are treated as the same only while she says so.**
 - Proved: only "These say the same" and "They're different after all" change that choice, and only
   for their own question. The first works just if the answers differ and are still as she saw them.

@@ -18,19 +18,46 @@ table heading_for(kind: FollowUpKind) -> Str {
   :diary   => "Dates to remember"
 }
 
+// Each local day on which an official picked up, once, oldest first.
+fn days_of(line: Line) -> List<Text> {
+  var days = List<Text>()
+  for moment in line.officials.map(it => it.picked_up).sorted() {
+    day = locale.moment_date(moment, :long)
+    if not days.has(day) { days.push(day) }
+  }
+
+  days
+}
+
+fn date_of(appointment: Appointment) -> Text {
+  days = days_of(appointment.call.line)
+  if not days.is_empty() { return locale.list(days) }
+  locale.moment_date(appointment.timer?.from else appointment.created, :long)
+}
+
+// What each official is called. "14 days from today" needs its day, if the sheet has several.
+fn titles_of(line: Line) -> List<Text> {
+  has_several_days = days_of(line).size > 1
+  List.filled_by(line.officials.size, at => {
+    if not has_several_days { return title_of(line, at) }
+    "{title_of(line, at)} on {locale.moment_date(line.officials[at].picked_up, :long)}"
+  })
+}
+
 pub view Paper(appointment: Appointment, is_large_print: Bool) {
   live entries = sheet.entries(appointment)
   live still_to_ask = sheet.still_to_ask(appointment)
+  live titles = titles_of(appointment.call.line)
 
   <article class="paper light" class.large-print={is_large_print}>
     <Heading appointment={appointment}/>
     for kind in [FollowUpKind.to_do, :promise, :diary] {
-      <Reminders appointment={appointment} kind={kind}/>
+      <Reminders appointment={appointment} kind={kind} titles={@titles}/>
     }
     <section class="answers">
       <h2>"What we asked"</h2>
       for entry in @entries key entry.question.id {
-        <Asked line={appointment.call.line} entry={entry} carried={appointment.carried}/>
+        <Asked entry={entry} titles={@titles} carried={appointment.carried}/>
       }
       if @entries.is_empty() { <p>"We have no answers yet."</p> }
     </section>
@@ -60,7 +87,7 @@ view Heading(appointment: Appointment) {
   live details = appointment.details
   live facts = [
     ("For", @details.client),
-    ("Date", locale.moment_date(appointment.timer?.from else appointment.created, :long)),
+    ("Date", date_of(appointment)),
     ("Their number", @details.phone),
     ("Your adviser", [@details.adviser, @details.venue].filter(it => not it.is_blank()).join(", ")),
   ]
@@ -92,7 +119,7 @@ view EarlierMark(source: Source) {
   <span class="mark" class.sure={source.standing is :confirmed(_)}>{earlier.mark_of(source)}</span>
 }
 
-view Reminders(appointment: Appointment, kind: FollowUpKind) {
+view Reminders(appointment: Appointment, kind: FollowUpKind, titles: [Text]) {
   live reminders = sheet.listed(appointment, kind)
 
   if @reminders.is_empty() { return }
@@ -101,13 +128,13 @@ view Reminders(appointment: Appointment, kind: FollowUpKind) {
     for i, row in @reminders key i {
       match row {
         :earlier(reminder) => <EarlierReminderRow reminder={reminder}/>
-        :today(reminder) => <ReminderRow call={appointment.call} reminder={reminder}/>
+        :today(reminder) => <ReminderRow call={appointment.call} reminder={reminder} titles={titles}/>
       }
     }
   </section>
 }
 
-view ReminderRow(call: Call, reminder: Reminder) {
+view ReminderRow(call: Call, reminder: Reminder, titles: [Text]) {
   live source = reminder.source
   live asked = call.questions.get(@source.question)?.text else ""
 
@@ -115,7 +142,7 @@ view ReminderRow(call: Call, reminder: Reminder) {
     <When due={reminder.follow_up.due} is_deadline={reminder.follow_up.kind != :diary}/>
     <div>
       <p class="what">{or_else(reminder.follow_up.what, @asked)}</p>
-      <small>"From {title_of(call.line, @source.official)}, on “{@asked}”"</small>
+      <small>"From {titles[@source.official]}, on “{@asked}”"</small>
       if call.has_different_answers(@source.question) {
         <small><strong>"We had different answers to this question. See below."</strong></small>
       }
@@ -149,7 +176,7 @@ view When(due: Date?, is_deadline: Bool) {
   </p>
 }
 
-view Asked(line: Line, entry: Entry, carried: [Carried]) {
+view Asked(entry: Entry, titles: [Text], carried: [Carried]) {
   <div class="entry">
     <h3>{entry.question.text}</h3>
     if differ(entry.answers) {
@@ -166,13 +193,13 @@ view Asked(line: Line, entry: Entry, carried: [Carried]) {
               "We first noted, and then corrected: "<s>{lines_of(wording).join(" · ")}</s>
             </small>
           }
-          <small class="source">{source_of(line, answer)}</small>
+          <small class="source">{source_of(answer, titles)}</small>
         </div>
         <Mark answer={answer}/>
       </div>
     }
     for position in entry.also_said_by {
-      <small class="same">"{title_of(line, position)} said the same."</small>
+      <small class="same">"{titles[position]} said the same."</small>
     }
     <EarlierNotes notes={entry.question.earlier_notes} carried={carried}/>
   </div>
@@ -196,10 +223,10 @@ view EarlierNotes(notes: [EarlierNote], carried: [Carried]) {
   </div>
 }
 
-fn source_of(line: Line, answer: Answer) -> Text {
-  from = "From {title_of(line, answer.official)}."
+fn source_of(answer: Answer, titles: [Text]) -> Text {
+  from = "From {titles[answer.official]}."
   match answer.stage {
-    :confirmed(by) if by != answer.official => "{from} Read back to {title_of(line, by)}."
+    :confirmed(by) if by != answer.official => "{from} Read back to {titles[by]}."
     :draft | :correcting => "{from} Our note may be unfinished."
     else => from
   }
