@@ -167,6 +167,11 @@ rules here are about what a step does from there.
 - Proved: after a drop or a hold, a read-back goes on with a new official if any answer is still
   unconfirmed, and not otherwise.
 
+**What she types goes only into the field that she chose, or the one for the step in front of her.**
+- Only tested: no letter or digit moves the cursor. It goes to a correction only when she presses
+  "Correct it", and to a promise, a task or a date only when she adds it. A new question takes it,
+  unless she's typing the official's details.
+
 **No appointment, readable or not, is erased without a yes to erasing it.**
 - Proved, under Stet's experimental model of a page: the page asks to remove an appointment only
   after a yes to erasing that one, or a list of unreadable ones that has it. The compiler lets only

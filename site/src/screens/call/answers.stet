@@ -13,6 +13,11 @@ import ./wording_form { WordingForm }
 pub view AnswerCard(appointment: Appointment, answer: Answer, children: view()) {
   live may_reword = appointment.call.may_reword(answer)
 
+  fn correct() {
+    desk.take_step(appointment.id, :begin_correction(answer.id))
+    Window.focus(box_of(answer))
+  }
+
   <li class="answer" class.confirmed={answer.is_confirmed()}>
     <p class="source">
       <span>"{script.title_of(appointment.call.line, answer.official)} said"</span>
@@ -27,7 +32,6 @@ pub view AnswerCard(appointment: Appointment, answer: Answer, children: view()) 
         appointment={appointment}
         answer={answer}
         label="The corrected answer"
-        takes_focus={true}
       />
     } else {
       <WordingLines wording={answer.wording}/>
@@ -37,7 +41,7 @@ pub view AnswerCard(appointment: Appointment, answer: Answer, children: view()) 
         if @may_reword {
           <button
             class="ghost"
-            on.click={desk.take_step(appointment.id, :begin_correction(answer.id))}
+            on.click={correct()}
           >
             <Icon name={icons.pencil}/>"Correct it"
           </button>
@@ -47,13 +51,15 @@ pub view AnswerCard(appointment: Appointment, answer: Answer, children: view()) 
   </li>
 }
 
-view AnswerEditor(appointment: Appointment, answer: Answer, label: Str, takes_focus: Bool) {
+fn box_of(answer: Answer) -> HtmlName { "note-{answer.id}" }
+
+view AnswerEditor(appointment: Appointment, answer: Answer, label: Str) {
   fn take_step(step: Step) { desk.take_step(appointment.id, step) }
 
   <WordingForm
+    id={box_of(answer)}
     label={label}
     wording={answer.wording}
-    takes_focus={takes_focus}
     on.change={take_step(:reword(answer.id, value))}
     on.save={take_step(:save_answer(answer.id))}
   >
@@ -112,7 +118,6 @@ view UnfinishedNote(appointment: Appointment, answer: Answer) {
       appointment={appointment}
       answer={answer}
       label="Your note so far"
-      takes_focus={false}
     />
   </section>
 }

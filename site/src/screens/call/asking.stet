@@ -13,6 +13,8 @@ import ./greeting { Say }
 import ./wording_form { WordingForm }
 
 pub view Asking(appointment: Appointment, question: Question) {
+  // Typing a department can bring up a question in the middle of a word.
+  var takes_focus = not greeting.is_in_official_fields()
   var is_redirecting = false
   live draft = appointment.call.draft_for(question.id)
   live wording = @draft?.wording else Wording {}
@@ -46,8 +48,10 @@ pub view Asking(appointment: Appointment, question: Question) {
       </p>
     }
     <WordingForm
+      id="new-note"
       label="What they said"
       wording={@wording}
+      takes_focus={@takes_focus}
       on.change={take_step(:take_down(question.id, value))}
       on.save={if @draft is some(draft) { take_step(:save_answer(draft.id)) }}
     >

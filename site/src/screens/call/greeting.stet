@@ -31,6 +31,10 @@ pub view Introduction(appointment: Appointment, official: Official) {
   </section>
 }
 
+pub fn is_in_official_fields() -> Bool {
+  Window.find(".official input", "").any(((_, has_focus)) => has_focus)
+}
+
 pub view OfficialFields(appointment: Appointment, official: Official, takes_focus: Bool = false) {
   fn note(it: Official) {
     desk.take_step(appointment.id, :identify(it.name, it.department, it.reference))

@@ -8,10 +8,12 @@ table hint_for(kind: FollowUpKind) -> Str {
   :diary   => "next payment"
 }
 
+// `id` is that of its box. The cursor goes to a row only when she adds it.
 pub view WordingForm(
+  id: HtmlName,
   label: Str,
   wording: Wording,
-  takes_focus: Bool = true,
+  takes_focus: Bool = false,
   on.change: Wording,
   on.save,
   children: view(),
@@ -22,10 +24,16 @@ pub view WordingForm(
     on.change(changed)
   }
 
+  fn add(kind: FollowUpKind) {
+    Window.focus("{id}-row-{wording.follow_ups.size}")
+    change_follow_ups(all => all.push(FollowUp { kind }))
+  }
+
   <form on.submit={on.save()} on.keydown.enter={if event.ctrl or event.meta { form.submit() }}>
     <label>
       {label}
       <textarea
+        id={id}
         autofocus={takes_focus}
         value={wording.text}
         on.input={on.change(Wording { ..wording, text: value })}
@@ -33,8 +41,8 @@ pub view WordingForm(
     </label>
     for i, follow_up in wording.follow_ups key i {
       <FollowUpFields
+        id="{id}-row-{i}"
         follow_up={follow_up}
-        takes_focus={takes_focus and follow_up.is_blank()}
         on.change={change_follow_ups(all => all[i] = value)}
         on.remove={change_follow_ups(all => _ = all.remove(i))}
       />
@@ -45,7 +53,7 @@ pub view WordingForm(
           type="button"
           class="small"
           aria-label="Add: {kind.label}"
-          on.click={change_follow_ups(all => all.push(FollowUp { kind }))}
+          on.click={add(kind)}
         >
           <Icon name={icons.plus}/>{kind.label}
         </button>
@@ -55,7 +63,7 @@ pub view WordingForm(
   </form>
 }
 
-view FollowUpFields(follow_up: FollowUp, takes_focus: Bool, on.change: FollowUp, on.remove) {
+view FollowUpFields(id: HtmlName, follow_up: FollowUp, on.change: FollowUp, on.remove) {
   // An entry that isn't a date yet stays in the field, where it stops the form from being sent.
   var unfinished_date = ""
   live label = follow_up.kind.label
@@ -77,7 +85,7 @@ view FollowUpFields(follow_up: FollowUp, takes_focus: Bool, on.change: FollowUp,
     <label>
       {@label}
       <input
-        autofocus={takes_focus}
+        id={id}
         autocomplete="off"
         placeholder={hint_for(follow_up.kind)}
         value={follow_up.what}
