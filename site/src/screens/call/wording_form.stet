@@ -49,12 +49,7 @@ pub view WordingForm(
     }
     <div class="row" style.--gap="0.35rem">
       for kind in FollowUpKind.all {
-        <button
-          type="button"
-          class="small"
-          aria-label="Add: {kind.label}"
-          on.click={add(kind)}
-        >
+        <button type="button" class="small" aria-label="Add: {kind.label}" on.click={add(kind)}>
           <Icon name={icons.plus}/>{kind.label}
         </button>
       }

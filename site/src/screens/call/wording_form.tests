@@ -1,5 +1,5 @@
-import test_tabs { BrowserTab, css }
-import ./steps { current_question, talking_to_dev }
+import test_tabs { BrowserTab, css, wait }
+import ./steps { add_row, current_question, talking_to_dev }
 
 with test_tabs
 
@@ -50,4 +50,28 @@ test "however she leaves a note, the sheet has the date that she typed last, and
   }
 
   expect dates_on_sheet(tab) == [printed]
+}
+
+// The second click lands on whatever is then under the pointer.
+fn click_twice(tab: BrowserTab, target: Str, gap: Duration) {
+  tab.hover(target)
+  for _ in 0..2 {
+    tab.pointer_down()
+    tab.pointer_up()
+    wait(gap)
+  }
+}
+
+test "a double click on a row's ✕ removes only that row, and two slow clicks remove two" {
+  set_time_limit(120s)
+  gap = each(100ms, 250ms, 2s)
+  tab = talking_to_dev()
+  tab.resize(1280, 1200)
+  tab.type("What they said", "A missed form")
+  add_row(tab, "They promised", "to post a form", "")
+  add_row(tab, "To do", "appeal", "2027-02-02")
+  click_twice(tab, "Remove: They promised", gap)
+  for label in ["Save answer", "Take-home sheet"] { tab.click(label) }
+  expect tab.texts(css(".reminder :is(.when, .what)")).join(" ")
+    == if gap == 2s { "" } else { "By Tuesday 2 Feb 2027 appeal" }
 }
