@@ -300,3 +300,12 @@ test "once a fact's Undo has gone, a question that needs it brings it back blank
   undo(tab, "Question")
   expect facts(tab).last() == ("Postcode", "", false)
 }
+
+test "a double click removes one question, or one fact" {
+  tab = opened("Try a practice call")
+  tab.double_click("Remove Why did the payments stop?")
+  expect questions(tab).size == 5
+  empty = opened("New appointment")
+  empty.double_click("Remove Date of birth")
+  expect empty.texts(css(".fact label")) == ["National Insurance number", "Postcode"]
+}

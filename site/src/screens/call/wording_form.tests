@@ -1,3 +1,4 @@
+import random
 import test_tabs { BrowserTab, css, wait }
 import ./steps { add_row, current_question, talking_to_dev }
 
@@ -74,4 +75,32 @@ test "a double click on a row's ✕ removes only that row, and two slow clicks r
   for label in ["Save answer", "Take-home sheet"] { tab.click(label) }
   expect tab.texts(css(".reminder :is(.when, .what)")).join(" ")
     == if gap == 2s { "" } else { "By Tuesday 2 Feb 2027 appeal" }
+}
+
+// The rows are of one kind, so nothing but their place tells their buttons apart.
+test "whichever rows she adds and double-clicks away, the rest keep their words and dates" {
+  set_time_limit(120s)
+  var rng = random.new(each(1..=2)), days = List<Int>()
+  tab = talking_to_dev()
+  tab.type("What they said", "A missed form")
+  for label in each("Call", "Line dropped", "Finish,Correct it").split(',') { tab.click(label) }
+  for day in 10..20 {
+    if days.size < 3 or rng.below(3) == 0 {
+      tab.click("Add: To do")
+      days.push(day)
+      row = ".follow-up:nth-of-type({days.size})"
+      tab.type(css("{row} [placeholder]"), "{day}")
+      tab.type(css("{row} [type=date]"), "2027-02-{day}")
+    } else {
+      at = rng.below(days.size)
+      tab.double_click(css(".follow-up:nth-of-type({at + 1}) button"))
+      _ = days.remove(at)
+    }
+
+    expect tab.count(css(".follow-up")) == days.size
+    for i, kept in days {
+      expect tab.value(css(".follow-up:nth-of-type({i + 1}) [placeholder]")) == "{kept}"
+      expect tab.value(css(".follow-up:nth-of-type({i + 1}) [type=date]")) == "2027-02-{kept}"
+    }
+  }
 }
