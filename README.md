@@ -171,6 +171,7 @@ rules here are about what a step does from there.
 - Only tested: no letter or digit moves the cursor. It goes to a correction only when she presses
   "Correct it", and to a promise, a task or a date only when she adds it. A new question takes it,
   unless she's typing the official's details.
+- Only tested: a double click on a ✕ removes only the row that she aimed at.
 
 **No appointment, readable or not, is erased without a yes to erasing it.**
 - Proved, under Stet's experimental model of a page: the page asks to remove an appointment only

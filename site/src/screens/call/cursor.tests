@@ -1,5 +1,5 @@
 // Where the cursor goes, and so where her keys land.
-import test_tabs { BrowserTab, css }
+import test_tabs { BrowserTab, css, wait }
 import ./steps {
   add_row, answer, current_question, dial_practice_call, give_consent, talking_to_dev,
 }
@@ -114,5 +114,7 @@ test "a press that opens a field puts the cursor in it" {
   for kind in ["They promised", "Date to note"] {
     tab.click("Add: {kind}")
     expect tab.is_focused(kind)
+    tab.click(css(".follow-up:nth-of-type(1) button"))
+    wait(1s)
   }
 }

@@ -2,6 +2,8 @@
 import icons { Icon }
 import /site/src/rules/answer { FollowUp, FollowUpKind, Wording, date_meant }
 
+const double_click_time = 500ms
+
 table hint_for(kind: FollowUpKind) -> Str {
   :promise => "to post a new form"
   :to_do   => "send in the fit note"
@@ -18,6 +20,12 @@ pub view WordingForm(
   on.save,
   children: view(),
 ) {
+  // A row keeps its number, and so its own fields, when one above it is removed.
+  var removed = List<Size>()
+  var last_removal: Moment? = none
+  live next_number = wording.follow_ups.size + @removed.size
+  live numbers = List.filled_by(@next_number, i => Size(i)).filter(it => not @removed.has(it))
+
   fn change_follow_ups(change: fn(edit List<FollowUp>)) {
     var changed = wording
     change(edit changed.follow_ups)
@@ -25,8 +33,18 @@ pub view WordingForm(
   }
 
   fn add(kind: FollowUpKind) {
-    Window.focus("{id}-row-{wording.follow_ups.size}")
+    Window.focus("{id}-row-{@next_number}")
     change_follow_ups(all => all.push(FollowUp { kind }))
+  }
+
+  // The next row's ✕ slides under the pointer. This goes by the time, since a browser doesn't
+  // count two quick clicks as a double click if her hand moves a little.
+  fn remove(position: Size) {
+    now = Clock.now()
+    if @last_removal is some(then) and (now - then).abs() < double_click_time { return }
+    @last_removal = now
+    @removed.push(@numbers[position])
+    change_follow_ups(all => _ = all.remove(position))
   }
 
   <form on.submit={on.save()} on.keydown.enter={if event.ctrl or event.meta { form.submit() }}>
@@ -39,12 +57,12 @@ pub view WordingForm(
         on.input={on.change(Wording { ..wording, text: value })}
       ></textarea>
     </label>
-    for i, follow_up in wording.follow_ups key i {
+    for i, follow_up in wording.follow_ups key @numbers[i] {
       <FollowUpFields
-        id="{id}-row-{i}"
+        id="{id}-row-{@numbers[i]}"
         follow_up={follow_up}
         on.change={change_follow_ups(all => all[i] = value)}
-        on.remove={change_follow_ups(all => _ = all.remove(i))}
+        on.remove={remove(i)}
       />
     }
     <div class="row" style.--gap="0.35rem">
@@ -67,12 +85,6 @@ view FollowUpFields(id: HtmlName, follow_up: FollowUp, on.change: FollowUp, on.r
     due = date_meant(typed)
     @unfinished_date = if due is none { typed } else { "" }
     on.change(FollowUp { ..follow_up, due })
-  }
-
-  // The next follow-up moves up into these fields.
-  fn remove() {
-    @unfinished_date = ""
-    on.remove()
   }
 
   // Enter in one of these fields would otherwise save the answer and move on.
@@ -98,7 +110,7 @@ view FollowUpFields(id: HtmlName, follow_up: FollowUp, on.change: FollowUp, on.r
         on.input={note_date(value)}
       />
     </label>
-    <button type="button" class="ghost icon" aria-label="Remove: {@label}" on.click={remove()}>
+    <button type="button" class="ghost icon" aria-label="Remove: {@label}" on.click={on.remove()}>
       <Icon name={icons.x}/>
     </button>
   </div>

@@ -73,8 +73,10 @@ test "a double click on a row's ✕ removes only that row, and two slow clicks r
   add_row(tab, "To do", "appeal", "2027-02-02")
   click_twice(tab, "Remove: They promised", gap)
   for label in ["Save answer", "Take-home sheet"] { tab.click(label) }
+
+  // This runs in Chromium, which applies the sheet's capital letter.
   expect tab.texts(css(".reminder :is(.when, .what)")).join(" ")
-    == if gap == 2s { "" } else { "By Tuesday 2 Feb 2027 appeal" }
+    == if gap == 2s { "" } else { "By Tuesday 2 Feb 2027 Appeal" }
 }
 
 // The rows are of one kind, so nothing but their place tells their buttons apart.
@@ -95,6 +97,7 @@ test "whichever rows she adds and double-clicks away, the rest keep their words 
       at = rng.below(days.size)
       tab.double_click(css(".follow-up:nth-of-type({at + 1}) button"))
       _ = days.remove(at)
+      wait(1s)
     }
 
     expect tab.count(css(".follow-up")) == days.size
@@ -103,4 +106,11 @@ test "whichever rows she adds and double-clicks away, the rest keep their words 
       expect tab.value(css(".follow-up:nth-of-type({i + 1}) [type=date]")) == "2027-02-{kept}"
     }
   }
+}
+
+test "a half-typed date stays in its row when the row above is removed" {
+  tab = noting_a_task()
+  add_row(tab, "They promised", "to write", "0202-03-05")
+  tab.click("Remove: To do")
+  expect tab.value("They promised: date") == "0202-03-05"
 }
