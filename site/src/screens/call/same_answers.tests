@@ -1,7 +1,10 @@
 // Saying that two answers mean the same, from the button to the sheet and the follow-up.
-import test_tabs { BrowserTab, css, open_tab }
+import json
+import test_tabs { BrowserTab, css, in_row, open_tab }
+import /site/src/rules/cases { dated, greet, hang_up, morning_of, note }
+import /site/src/rules/example
 import ../visits { clock_on }
-import ./steps { agree, answer, drop_and_redial, meet, pick, talking_to_dev }
+import ./steps { add_row, agree, answer, drop_and_redial, meet, pick, talking_to_dev }
 
 with test_tabs
 with Clock = clock_on(8)
@@ -194,4 +197,55 @@ test "the button stays under the pointer, so that a double press can't confirm a
   top = tab.bounding_box(same).y
   tab.click(same)
   expect tab.bounding_box(different).y == top and not tab.overflows_horizontally(css("html"))
+}
+
+fn expect_two_deadlines_until_one_is_corrected(tab: BrowserTab) {
+  expect tab.texts(css(".entry .words:first-child")) == ["One month", "A calendar month"]
+  expect tab.texts(css(".to_do .when")) == ["By Monday 18 Jan 2027", "By Thursday 18 Feb 2027"]
+  expect tab.count(css(".differ")) == 1 and tab.count(css(".to_do strong")) == 2
+  tab.click("Call")
+  expect warns(tab) and not tab.is_visible(same) and not tab.is_visible(different)
+  tab.click(in_row("A calendar month", "Correct it"))
+  tab.type("To do: date", "2027-01-18")
+  for label in ["Save note", same, "Take-home sheet"] { tab.click(label) }
+  expect not warns(tab) and tab.texts(css(".same")) == ["Dev in Claims said the same."]
+}
+
+test "two different deadlines can't be said to be the same" {
+  tab = talking_to_dev()
+  pick(tab, deadline)
+  add_row(tab, "To do", "appeal", "2027-01-18")
+  answer(tab, "One month")
+  drop_and_redial(tab)
+  meet(tab, "Sam", "Claims")
+  pick(tab, deadline)
+  add_row(tab, "To do", "appeal", "2027-02-18")
+  answer(tab, "A calendar month")
+  tab.click("Finish")
+  expect tab.is_visible("You’ve been given different answers. All of them go on the sheet.")
+  expect not tab.is_visible(same)
+  hang_up_anyway(tab)
+  expect_two_deadlines_until_one_is_corrected(tab)
+}
+
+test "a press that an earlier version of the page saved doesn't hide a different deadline" {
+  var it = example.practice("first", morning_of(8))
+  greet(edit it, 8, "Dev", "Claims", "")
+  note(edit it, 4, "One month", follow_ups: [dated(:to_do, "appeal", 18)])
+  greet(edit it, 8, "Sam", "Claims", "")
+  note(edit it, 4, "A calendar month", follow_ups: [dated(:to_do, "appeal", 19)])
+  hang_up(edit it, 8)
+  appeal = `"follow_ups":[{"kind":"to_do","what":"appeal","due":`
+  pressed = `"said_the_same":[[4,[{"text":"One month",`
+    + appeal
+    + `"2027-01-18"}]},{"text":"A calendar month",`
+    + appeal
+    + `"2027-02-18"}]}]]]`
+  saved = json.encode(it).replace(`"said_the_same":[]`, pressed)
+  expect saved.contains(pressed)
+  tab = open_tab("/")
+  tab.store_file("appointments/first", saved.replace("2027-01-19", "2027-02-18").bytes)
+  tab.reload()
+  tab.click("Maureen Okafor")
+  expect_two_deadlines_until_one_is_corrected(tab)
 }
