@@ -2,7 +2,7 @@
 // every method, so no screen can break them.
 import json { Json }
 import ./answer { Answer, Wording, differ }
-import ./comparing { are_as_one, are_at_odds, is_on_screen }
+import ./comparing { are_as_one, are_at_odds, is_on_screen, were_given_different_dates }
 import ./line { Consent, Event, Line }
 import ./question { Question, QuestionId }
 
@@ -287,6 +287,7 @@ pub fn Call.wordings_of(self, id: QuestionId) -> List<Wording> {
 // Her choice covers only the words that she compared, so it can't hide a later contradiction.
 pub fn Call.are_the_same(self, id: QuestionId) -> Bool {
   claim result == are_as_one(self, id)
+  claim if were_given_different_dates(self, id) { not result }
 
   compared = @said_the_same.get(id) else return false
   said = @wordings_of(id)
@@ -295,6 +296,7 @@ pub fn Call.are_the_same(self, id: QuestionId) -> Bool {
 
 pub fn Call.has_different_answers(self, id: QuestionId) -> Bool {
   claim result == are_at_odds(self, id)
+  claim if were_given_different_dates(self, id) { result }
 
   differ(@answers_to(id)) and not @are_the_same(id)
 }

@@ -11,6 +11,7 @@ import ./line { Line }
 import ./question { Question, QuestionId }
 import ./script { or_else }
 import ./sheet { Reminder }
+import ./comparing
 
 pub fn follow_up_to(earlier: Appointment, id: Str, now: Moment, today: Date) -> Appointment {
   claim result.id == id and result.follows == earlier.id
@@ -121,6 +122,7 @@ fn unsettled(earlier: Appointment, today: Date) -> List<Question> {
 
 fn is_settled(call: Call, question: Question) -> Bool {
   claim result == not is_unsettled(call, question.id)
+  claim if comparing.were_given_different_dates(call, question.id) { not result }
 
   call.answers_to(question.id).any(answer => answer.is_confirmed())
     and not call.has_different_answers(question.id)

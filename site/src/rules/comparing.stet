@@ -9,6 +9,23 @@ spec fn is_reply_to(note: Answer, id: QuestionId) -> Bool {
   note.question == id and not note.wording.is_blank()
 }
 
+// The second note has dates, but is missing a day that the first has. Their kinds don't matter.
+pub spec fn has_a_day_missing_from(one: Wording, other: Wording) -> Bool {
+  (any it in other.follow_ups { it.due is not none }) and any mine in one.follow_ups {
+    mine.due is not none and every theirs in other.follow_ups { theirs.due != mine.due }
+  }
+}
+
+pub spec fn were_given_different_dates(call: Call, id: QuestionId) -> Bool {
+  any one in call.answers {
+    any other in call.answers {
+      one.question == id
+        and other.question == id
+        and has_a_day_missing_from(one.wording, other.wording)
+    }
+  }
+}
+
 // The question has two replies or more, and she has compared the words of every one.
 pub spec fn are_as_one(call: Call, id: QuestionId) -> Bool {
   compared = call.said_the_same.get(id) else return false

@@ -48,6 +48,13 @@ pub fn entries(appointment: Appointment) -> List<Entry> {
         and any it in compared { it.reads_like(answer.wording) })
   }
 
+  // A client who was given two deadlines is shown both, whatever has been pressed.
+  claim every answer in appointment.call.answers {
+    answer.wording.is_blank()
+      or not comparing.were_given_different_dates(appointment.call, answer.question)
+      or any entry in result { entry.answers.has(answer) and entry.also_said_by.is_empty() }
+  }
+
   // An entry has the question's own words, and its answers once each, in the order they were given.
   claim every entry in result {
     appointment.call.questions.get(entry.question.id) == entry.question

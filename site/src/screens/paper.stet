@@ -128,7 +128,11 @@ view Reminders(appointment: Appointment, kind: FollowUpKind, titles: [Text]) {
     for i, row in @reminders key i {
       match row {
         :earlier(reminder) => <EarlierReminderRow reminder={reminder}/>
-        :today(reminder) => <ReminderRow call={appointment.call} reminder={reminder} titles={titles}/>
+        :today(reminder) => <ReminderRow
+          call={appointment.call}
+          reminder={reminder}
+          titles={titles}
+        />
       }
     }
   </section>

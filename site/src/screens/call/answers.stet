@@ -28,21 +28,14 @@ pub view AnswerCard(appointment: Appointment, answer: Answer, children: view()) 
       }
     </p>
     if answer.stage == :correcting and @may_reword {
-      <AnswerEditor
-        appointment={appointment}
-        answer={answer}
-        label="The corrected answer"
-      />
+      <AnswerEditor appointment={appointment} answer={answer} label="The corrected answer"/>
     } else {
       <WordingLines wording={answer.wording}/>
       if answer.wording.is_blank() { <p class="muted">"Crossed out."</p> }
       <div class="row">
         children()
         if @may_reword {
-          <button
-            class="ghost"
-            on.click={correct()}
-          >
+          <button class="ghost" on.click={correct()}>
             <Icon name={icons.pencil}/>"Correct it"
           </button>
         }
@@ -114,11 +107,7 @@ view UnfinishedNote(appointment: Appointment, answer: Answer) {
       "Finish your note of what {script.name_of(appointment.call.line, answer.official)} said"
     </p>
     <h2>{appointment.call.questions.get(answer.question)?.text else ""}</h2>
-    <AnswerEditor
-      appointment={appointment}
-      answer={answer}
-      label="Your note so far"
-    />
+    <AnswerEditor appointment={appointment} answer={answer} label="Your note so far"/>
   </section>
 }
 
