@@ -131,12 +131,17 @@ rules here are about what a step does from there.
 
 **Answers are treated as the same only while she says so.**
 - Proved: only "These say the same" and "They're different after all" change that choice, and only
-  for their own question. The first works just if the answers differ and are still as she saw them.
-- Proved: her choice holds just while the question has two or more notes that aren't blank, and each
-  reads like one that she compared. So a different answer that comes later is never left off.
-- Proved: while it holds, the question doesn't count as having different answers, even if their
-  dates differ. The sheet has its last confirmed answer, or else its last note, even an unfinished
-  one. It names each other official who answered, once, in the order that they picked up. Every
+  for their own question. The first works just if the answers differ, their dates don't clash, and
+  they're still as she saw them.
+- Proved: her choice holds just while the question has two or more notes that aren't blank, no two
+  clash, and each reads like one that she compared. So a different answer that comes later is never
+  left off.
+- Proved: two of a question's notes *clash* if both have dates, of any kind, and not the same set of
+  days. While any do, it counts as having different answers, the sheet has them all, and a follow-up
+  asks again, whatever she has pressed. Notes from earlier appointments aren't compared.
+- Proved: while her choice holds, the question doesn't count as having different answers. The sheet
+  has its last confirmed answer, or else its last note, even an unfinished one.
+  It names each other official who answered, once, in the order that they picked up. Every
   promise, task and date stays in its list.
 - Proved: neither button changes a note, a confirmation or consent. Nor does it change her place in
   the read-back or while nobody is talking, which is where it's offered.
@@ -245,8 +250,8 @@ earlier appointment reaches it.
 - The one answer is printed with its own corrections. The other notes' corrections are left off,
   and so is a crossed-out note, whose official isn't said to have said the same.
 - Each pick-up is another official, so Dev can be said to have said the same as Dev before a drop.
-- "Your notes so far" lists a question's unsaved notes too while it has either button, so that she
-  sees all that she's comparing.
+- "Your notes so far" lists a question's unsaved notes too while its answers are different or said
+  to be the same, so that she sees all that she's comparing. Neither button shows while dates clash.
 - She's still warned before hanging up about a note that wasn't read back, even one that the sheet
   leaves off. The line above the sheet counts it too.
 - A year from 21 to 99 means 2021 to 2099. A date with no year, or half of one, stops the note from

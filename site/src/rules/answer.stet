@@ -1,5 +1,6 @@
 // What an official said, as the adviser noted it.
 import time { Date }
+import ./comparing { has_a_day_missing_from }
 import ./question { QuestionId }
 
 // Something that follows from an answer: the office's promise, the client's task, or just a date.
@@ -49,6 +50,17 @@ fn single_spaced(text: Str) -> Text { text.words().list().join(" ") }
 
 pub fn Wording.reads_like(self, other: Wording) -> Bool {
   self == other or @tidied() == other.tidied()
+}
+
+fn Wording.days(self) -> List<Date> { @follow_ups.filter_map(it => it.due) }
+
+// Whether both have dates, and not the same set of days.
+pub fn Wording.clashes_with(self, other: Wording) -> Bool {
+  claim result == (has_a_day_missing_from(self, other) or has_a_day_missing_from(other, self))
+
+  (ours, theirs) = (@days(), other.days())
+  if ours.is_empty() or theirs.is_empty() { return false }
+  ours.any(day => not theirs.has(day)) or theirs.any(day => not ours.has(day))
 }
 
 // `by` is the position among the line's officials of the one who heard the read-back.

@@ -284,12 +284,20 @@ pub fn Call.wordings_of(self, id: QuestionId) -> List<Wording> {
   @answers.filter(it => it.question == id and not it.wording.is_blank()).map(it => it.wording)
 }
 
+pub fn Call.has_different_dates(self, id: QuestionId) -> Bool {
+  claim result == were_given_different_dates(self, id)
+
+  notes = @answers.filter(it => it.question == id)
+  notes.any(one => notes.any(other => one.wording.clashes_with(other.wording)))
+}
+
 // Her choice covers only the words that she compared, so it can't hide a later contradiction.
 pub fn Call.are_the_same(self, id: QuestionId) -> Bool {
   claim result == are_as_one(self, id)
   claim if were_given_different_dates(self, id) { not result }
 
   compared = @said_the_same.get(id) else return false
+  if @has_different_dates(id) { return false }
   said = @wordings_of(id)
   said.size > 1 and said.all(wording => compared.any(it => it.reads_like(wording)))
 }
@@ -298,17 +306,19 @@ pub fn Call.has_different_answers(self, id: QuestionId) -> Bool {
   claim result == are_at_odds(self, id)
   claim if were_given_different_dates(self, id) { result }
 
-  differ(@answers_to(id)) and not @are_the_same(id)
+  @has_different_dates(id) or (differ(@answers_to(id)) and not @are_the_same(id))
 }
 
 // `compared` is what the screen was showing, which another tab may have changed since.
 pub fn Call.say_the_same(edit self, id: QuestionId, compared: [Wording]) {
-  // A press does make them the same, unless the notes have changed or there's no difference.
-  claim if is_on_screen(old self, id, compared) and differ((old self).answers_to(id)) {
+  // A press does make them the same, if the notes are as she saw them and differ only in words.
+  claim if is_on_screen(old self, id, compared) and comparing.differ_only_in_words(old self, id) {
     @said_the_same.get(id) == compared and are_as_one(self, id)
   } else {
     identical(self, old self)
   }
+
+  if @has_different_dates(id) { return }
 
   // Each note reads like itself, and it takes two notes to differ.
   prove every note in @answers {

@@ -179,6 +179,31 @@ test "answers that say the same are asked about again only if none is confirmed"
   expect questions[0].text == "{chasing} to write?" and questions[0].earlier_notes.size == 2
 }
 
+test "two notes clash just if both have dates and not the same set of days, of whatever kind" {
+  (devs, sams, do_clash) = each(
+    ("18", "19", true),
+    ("18", "18 19", true),
+    ("18 19", "18", true),
+    ("18 19", "19 18 18", false),
+    ("18", "18", false),
+    ("", "18", false),
+    ("18", "", false),
+  )
+  kinds = [each(FollowUpKind.to_do, :diary, :promise), each(FollowUpKind.to_do, :diary, :promise)]
+  var it = example.practice("first", morning_of(8))
+  greet(edit it, 8, "Dev", "Claims", "")
+  note(edit it, 4, "Soon")
+  for i, days in [devs, sams] {
+    rows = days.words().list().filter_map(day => dated(kinds[i], "appeal", try day.to_int()))
+    note(edit it, 4, "Reply {i}", follow_ups: rows + [FollowUp { kind: kinds[i], what: "undated" }])
+  }
+
+  agree_to(edit it, [0, 1, 2])
+  say_the_same(edit it, 4)
+  expect sheet.entries(it)[0].answers.size == if do_clash { 3 } else { 1 }
+  expect followed_up(it, 15).questions().any(one => one.text.contains("deadline")) == do_clash
+}
+
 test "a warning from an earlier call stays, whatever she says of this call's answers" {
   var second = followed_up(first_call(), 15)
   greet(edit second, 15, "Sam", "Claims", "")

@@ -26,9 +26,10 @@ pub spec fn were_given_different_dates(call: Call, id: QuestionId) -> Bool {
   }
 }
 
-// The question has two replies or more, and she has compared the words of every one.
+// The question has two replies or more, their dates agree, and she has compared the words of each.
 pub spec fn are_as_one(call: Call, id: QuestionId) -> Bool {
   compared = call.said_the_same.get(id) else return false
+  if were_given_different_dates(call, id) { return false }
   call.answers.count(it => is_reply_to(it, id)) >= 2 and every note in call.answers {
     not is_reply_to(note, id) or any it in compared { it.reads_like(note.wording) }
   }
@@ -36,7 +37,11 @@ pub spec fn are_as_one(call: Call, id: QuestionId) -> Bool {
 
 pub spec fn are_at_odds(call: Call, id: QuestionId) -> Bool {
   opaque
-  differ(call.answers_to(id)) and not are_as_one(call, id)
+  were_given_different_dates(call, id) or (differ(call.answers_to(id)) and not are_as_one(call, id))
+}
+
+pub spec fn differ_only_in_words(call: Call, id: QuestionId) -> Bool {
+  differ(call.answers_to(id)) and not were_given_different_dates(call, id)
 }
 
 pub spec fn is_on_screen(call: Call, id: QuestionId, shown: [Wording]) -> Bool {
@@ -50,7 +55,7 @@ pub spec fn choice_is_hers(before: Call, step: Step, after: Call) -> Bool {
     choice = after.said_the_same.get(id)
     match step {
       :say_the_same(named, shown)
-        if named == id and is_on_screen(before, id, shown) and differ(before.answers_to(id)) =>
+        if named == id and is_on_screen(before, id, shown) and differ_only_in_words(before, id) =>
           choice == shown and are_as_one(after, id)
       :say_different(named) if named == id => choice is none
       else => choice == before.said_the_same.get(id)

@@ -39,6 +39,10 @@ fn Diary.reads_alike(self, topic: Size) -> Bool {
   notes.all(it => it.words == notes[0].words and it.item == notes[0].item)
 }
 
+fn Diary.has_two_dates(self, topic: Size) -> Bool {
+  Set.of(@notes_on(topic).filter_map(it => it.item?.due).filter(due => due != no_date)).size > 1
+}
+
 fn Diary.open(self, kind: FollowUpKind) -> List<Item> {
   all = @items + @notes.filter_map(it => it.1.item)
   all.filter(it => it.kind == kind and not it.is_done).sorted_by(it => it.due)
@@ -61,7 +65,7 @@ fn Diary.next(self, today: Int) -> Diary {
   for at, topic in @topics {
     notes = @notes_on(at)
     do_agree = @reads_alike(at) or notes.all(it => @compared.has((at, it.words, it.item)))
-    if do_agree and notes.any(it => it.is_confirmed) { continue }
+    if do_agree and not @has_two_dates(at) and notes.any(it => it.is_confirmed) { continue }
     is_essential = topic.is_essential or topic.promised_for < today
     topics.push(Topic { ..topic, is_essential, history: topic.history + notes })
   }
@@ -126,6 +130,7 @@ test "each follow-up agrees with a diary of the visits" {
       diary.notes.push((at, note))
       if not diary.reads_alike(at) and rng.below(3) > 0 {
         say_the_same(edit it, it.questions()[at].id)
+        if diary.has_two_dates(at) { continue }
         diary.compared.append(diary.notes_on(at).map(one => (at, one.words, one.item)))
       }
     }

@@ -62,7 +62,7 @@ view AnswerEditor(appointment: Appointment, answer: Answer, label: Str) {
   </WordingForm>
 }
 
-fn offers_comparison(call: Call, id: QuestionId) -> Bool {
+fn has_notes_to_compare(call: Call, id: QuestionId) -> Bool {
   call.has_different_answers(id) or call.are_the_same(id)
 }
 
@@ -82,7 +82,7 @@ pub view QuestionHeading(appointment: Appointment, question: Question) {
 
   <div class="question-heading">
     <h3>{question.text}</h3>
-    if offers_comparison(appointment.call, question.id) {
+    if has_notes_to_compare(appointment.call, question.id) and not appointment.call.has_different_dates(question.id) {
       <button on.click={press()}>
         if @are_the_same { "They’re different after all" } else { "These say the same" }
       </button>
@@ -116,7 +116,7 @@ pub view NotesSoFar(appointment: Appointment) {
   // An unsaved note is listed only where she's asked to compare it with others.
   live listed = appointment.call.answers.filter(
     it => it.stage != :draft
-      or (not it.is_empty() and offers_comparison(appointment.call, it.question))
+      or (not it.is_empty() and has_notes_to_compare(appointment.call, it.question))
   )
 
   if @listed.is_empty() { return }
