@@ -249,3 +249,15 @@ test "a press that an earlier version of the page saved doesn't hide a different
   tab.click("Maureen Okafor")
   expect_two_deadlines_until_one_is_corrected(tab)
 }
+
+test "a saved answer is printed ahead of a later one that was cut off" {
+  tab = talking_to_dev()
+  answer(tab, "A missed form")
+  drop_and_redial(tab)
+  meet(tab, "Sam", "Claims")
+  pick(tab, payments)
+  tab.type("What they said", "A missed f")
+  for label in ["Line dropped", same, "Take-home sheet"] { tab.click(label) }
+  expect entries(tab)
+    == ["A missed form", "From Dev in Claims.", "Not confirmed", "Sam in Claims said the same."]
+}
