@@ -1,4 +1,5 @@
 // What "These say the same" must do, spelled out from the notes, apart from the code that does it.
+import ./agenda { counts }
 import ./answer { Answer, Wording, differ }
 import ./appointment { Appointment, Step }
 import ./call { Call }
@@ -74,15 +75,16 @@ pub spec fn buttons_do_nothing_else(before: Appointment, step: Step, after: Appo
     and (after.place == before.place or not is_offered)
 }
 
-// It's the last reply that's confirmed, or the last of all if none is.
+spec fn sureness(reply: Answer) -> Int {
+  if reply.stage is :confirmed(_) { 2 } else if counts(reply) { 1 } else { 0 }
+}
+
+// No reply that's left off is surer than the one that's printed, or as sure and later.
 pub spec fn is_the_one_to_print(printed: Answer, call: Call, id: QuestionId) -> Bool {
   is_reply_to(printed, id) and every note in call.answers {
     not is_reply_to(note, id)
-      or if note.is_confirmed() == printed.is_confirmed() {
-        note.id <= printed.id
-      } else {
-        printed.is_confirmed()
-      }
+      or sureness(note) < sureness(printed)
+      or (sureness(note) == sureness(printed) and note.id <= printed.id)
   }
 }
 

@@ -82,7 +82,8 @@ pub view QuestionHeading(appointment: Appointment, question: Question) {
 
   <div class="question-heading">
     <h3>{question.text}</h3>
-    if has_notes_to_compare(appointment.call, question.id) and not appointment.call.has_different_dates(question.id) {
+    if has_notes_to_compare(appointment.call, question.id)
+        and not appointment.call.has_different_dates(question.id) {
       <button on.click={press()}>
         if @are_the_same { "They’re different after all" } else { "These say the same" }
       </button>
