@@ -7,12 +7,6 @@ the client to take home.
 It's a web page with no server, written in Stet. Stet's pages are experimental, and this one has
 been tried only in Chromium.
 
-## A question for the owner
-
-When she says that answers are the same and none is confirmed, should a saved note be printed ahead
-of a later one that was cut off? The ticket says "the last noted", so today "A missed form" from Dev
-and then "A missed f" from Sam print as "A missed f", with "Our note may be unfinished."
-
 ## Using it
 
 Press **Try a practice call** for a made-up appointment that's ready to dial.
@@ -140,7 +134,7 @@ rules here are about what a step does from there.
   days. While any do, it counts as having different answers, the sheet has them all, and a follow-up
   asks again, whatever she has pressed. Notes from earlier appointments aren't compared.
 - Proved: while her choice holds, the question doesn't count as having different answers. The sheet
-  has its last confirmed answer, or else its last note, even an unfinished one.
+  has its last confirmed note, or else the last that counts as an answer, or else the last of all.
   It names each other official who answered, once, in the order that they picked up. Every
   promise, task and date stays in its list.
 - Proved: neither button changes a note, a confirmation or consent. Nor does it change her place in

@@ -86,7 +86,9 @@ fn entry_for(call: Call, question: Question) -> Entry {
   }
 
   said = call.answers.filter(it => it.question == question.id and not it.wording.is_blank())
-  printed = said.last_where(it => it.is_confirmed()) else said[said.size - 1]
+  printed = said.last_where(it => it.is_confirmed())
+    else said.last_where(it => it.is_an_answer())
+    else said[said.size - 1]
   positions = List.filled_by(call.line.officials.size, position => Size(position))
   also_said_by =
     positions.filter(at => at != printed.official and said.any(it => it.official == at))

@@ -263,7 +263,7 @@ fn Diary.compare_with_sheet(self, sheet: BrowserTab) {
       continue
     }
 
-    best = notes.sorted_by(it => it.heard_by is not none)[notes.size - 1]
+    best = notes.sorted_by(it => (it.heard_by is not none, it.is_finished()))[notes.size - 1]
     asked.append(best.as_printed())
     for official in 1..=@official {
       if official != best.said_by and notes.any(it => it.said_by == official) {
