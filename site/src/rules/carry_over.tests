@@ -213,3 +213,17 @@ test "a warning from an earlier call stays, whatever she says of this call's ans
   expect third.carried.map(it => it.reminder.had_different_answers) == [true, false]
   expect second.call.are_the_same(4) and third.call.said_the_same.is_empty()
 }
+
+test "a promise with no words that answers a chase is chased under that chase's title" {
+  var first = example.practice("first", morning_of(8))
+  greet(edit first, 8, "Dev", "Claims", "")
+  note(edit first, 1, "A missed form", follow_ups: [dated(:promise, "to pay the arrears", 13)])
+  hang_up(edit first, 8)
+  var second = followed_up(first, 15)
+  greet(edit second, 15, "Sam", "Claims", "")
+  note(edit second, 1, "Not yet", follow_ups: [dated(:promise, "", 25)])
+  agree_to(edit second, [0])
+  hang_up(edit second, 15)
+  expect followed_up(second, 26).questions().map(it => it.text)
+    == ["{chasing} to pay the arrears?"] + first.questions().map(it => it.text)
+}
