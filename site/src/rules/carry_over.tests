@@ -227,3 +227,24 @@ test "a promise with no words that answers a chase is chased under that chase's 
   expect followed_up(second, 26).questions().map(it => it.text)
     == ["{chasing} to pay the arrears?"] + first.questions().map(it => it.text)
 }
+
+table Promised | typed: Str {
+  nothing      | ""
+  spaces       | "  "
+  payment      | "to pay"
+  letter       | " to write "
+}
+
+test "however often a promise is renewed, its chase names the last words that it was given" (
+  renewals: List<Promised>,
+) {
+  var it = example.practice("first", morning_of(8)), subject: Text = "Why did the payments stop"
+  for promised in renewals {
+    greet(edit it, 8, "Dev", "Claims", "")
+    note(edit it, 1, "Not yet", follow_ups: [dated(:promise, promised.typed, 25)])
+    agree_to(edit it, [0])
+    it = followed_up(it, 8)
+    if not promised.typed.is_blank() { subject = promised.typed.trim() }
+    expect it.questions()[0].text == "{chasing} {subject}?"
+  }
+}
