@@ -256,6 +256,8 @@ earlier appointment reaches it.
 - Escape or a reload discards a half-written question.
 - She can hang up without a full read-back, after a warning. Those answers are marked "Not confirmed".
 - The prepared facts, such as a National Insurance number, are left off the sheet.
+- A promise with no words is chased under its question's words. If that question was a chase, the
+  new one has the same title.
 - An appointment that has a follow-up still links to it while she rings again.
 - An earlier note or task is dated by the day that its official picked up. If it was read back on a
   later day, its confirmation has that day.

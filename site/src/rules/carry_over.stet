@@ -88,9 +88,8 @@ fn chase(earlier: Appointment, promise: Reminder, departments: [Text], today: Da
 
   call = earlier.call
   asked = call.questions[promise.source.question]
-  words = or_else(promise.follow_up.what, asked.text)
   Question {
-    text: "What has happened about this promise: {words}{if words.ends_with("?") { "" } else { "?" }}",
+    text: title_of_chase(promise.follow_up, asked),
     department: known_spelling(
       call.line.officials[promise.source.official].department,
       departments,
@@ -101,6 +100,12 @@ fn chase(earlier: Appointment, promise: Reminder, departments: [Text], today: Da
     earlier_notes: notes_on(earlier, asked),
     chases: as_history(call, promise),
   }
+}
+
+fn title_of_chase(promise: FollowUp, asked: Question) -> Text {
+  if promise.what.is_blank() and asked.chases is not none { return asked.text }
+  words = or_else(promise.what, asked.text)
+  "What has happened about this promise: {words}{if words.ends_with("?") { "" } else { "?" }}"
 }
 
 fn unsettled(earlier: Appointment, today: Date) -> List<Question> {
