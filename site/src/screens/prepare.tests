@@ -309,3 +309,22 @@ test "a double click removes one question, or one fact" {
   empty.double_click("Remove Date of birth")
   expect empty.texts(css(".fact label")) == ["National Insurance number", "Postcode"]
 }
+
+test "a question whose only note was rubbed out can be removed" {
+  tab = talking_to_dev()
+  for words in ["x", ""] { tab.type("What they said", words) }
+  tab.click("Prepare")
+  expect tab.is_enabled("Remove Why did the payments stop?")
+  for label in ["Remove Why did the payments stop?", "Take-home sheet"] { tab.click(label) }
+  tab.reload()
+  expect tab.count(css(".still-to-ask li")) == 5 and not tab.screen().contains("payments stop")
+}
+
+test "a question whose note was saved and then crossed out can't be removed" {
+  tab = talking_to_dev()
+  tab.type("What they said", "x")
+  for label in ["Save answer", "Finish", "Correct it"] { tab.click(label) }
+  tab.type("The corrected answer", "")
+  for label in ["Cross it out", "Prepare"] { tab.click(label) }
+  expect tab.is_disabled("Remove Why did the payments stop?")
+}
