@@ -145,6 +145,11 @@ pub fn Call.change_question(edit self, question: Question) {
 }
 
 pub fn Call.remove_question(edit self, id: QuestionId) {
+  // It stays just if the sheet would lose a word, a date, or what a note said before a correction.
+  claim @questions.has(id) == any note in old @answers {
+    note.question == id and not (note.wording.is_blank() and note.earlier.is_empty())
+  }
+
   if not @has_notes_on(id) { _ = @questions.swap_remove(id) }
 }
 
