@@ -62,8 +62,9 @@ REVIEWS.md lists the bugs that have been found in the parts that are only tested
 - Proved: the page records a hold, a transfer, a drop or a pick-up just when she reports one that
   could have happened.
 - Proved: a question is personal or essential just as she ticked it, and no step changes a question
-  that it doesn't name. Once one has a note in this call, it can't be removed, reworded or made
-  general.
+  that it doesn't name. Once one has a note in this call, it can't be reworded or made general.
+- Proved: a question can be removed just if it has no note in this call, apart from blank ones that
+  have never been corrected. So one that she rubbed out before saving doesn't hold it.
 
 **A call ends by itself six hours after the last dial, pick-up, hold, return, transfer or drop.**
 

@@ -16,8 +16,10 @@ pub type Call {
 }
   claim every id, question in @questions { question.id == id and id < @next_id }
   claim every i, answer in @answers {
-    answer.id == i and @questions.has(answer.question) and answer.official < @line.officials.size
+    answer.id == i and answer.question < @next_id and answer.official < @line.officials.size
   }
+  // Only a note that was rubbed out can outlast its question. It stays so that no id changes.
+  claim every answer in @answers { @questions.has(answer.question) or answer.is_empty() }
   claim every answer in @answers {
     if answer.stage is :confirmed(by) { by < @line.officials.size }
   }
@@ -32,6 +34,7 @@ pub type Call {
   claim every pub method {
     every answer in old @answers {
       is_same_question((old @questions).get(answer.question), @questions.get(answer.question))
+        or (answer.is_empty() and not @questions.has(answer.question))
     }
   }
 
@@ -114,9 +117,7 @@ pub fn Call.is_unlocked(self, id: QuestionId) -> Bool {
   if question.is_personal { @line.has_consent() } else { @line.is_ready() }
 }
 
-pub fn Call.has_notes_on(self, id: QuestionId) -> Bool {
-  @answers.any(answer => answer.question == id)
-}
+fn Call.has_notes_on(self, id: QuestionId) -> Bool { @answers.any(answer => answer.question == id) }
 
 // Whether it has a note, from this call or an earlier one.
 pub fn Call.has_been_asked(self, question: Question) -> Bool {
@@ -144,13 +145,15 @@ pub fn Call.change_question(edit self, question: Question) {
   kept.facts = question.facts
 }
 
+pub fn Call.may_remove(self, id: QuestionId) -> Bool { @answers_to(id).is_empty() }
+
 pub fn Call.remove_question(edit self, id: QuestionId) {
   // It stays just if the sheet would lose a word, a date, or what a note said before a correction.
   claim @questions.has(id) == any note in old @answers {
     note.question == id and not (note.wording.is_blank() and note.earlier.is_empty())
   }
 
-  if not @has_notes_on(id) { _ = @questions.swap_remove(id) }
+  if @may_remove(id) { _ = @questions.swap_remove(id) }
 }
 
 // Whatever happens to the line, even a drop in the middle of a word, every answer stays as it is.
@@ -211,6 +214,7 @@ pub fn Call.take_down(edit self, id: QuestionId, wording: Wording) {
 // what that person said, so that a second opinion can't be typed over the first.
 pub fn Call.may_reword(self, answer: Answer) -> Bool {
   not answer.is_confirmed()
+    and @questions.has(answer.question)
     and (@line.state != :talking
       or (@is_from_latest_official(answer) and @is_unlocked(answer.question)))
 }

@@ -20,10 +20,11 @@ spec fn is_in_the_box(call: Call, note: Answer, question: QuestionId) -> Bool {
   }
 }
 
-// Whether she may type in this note: it's open, and anyone who is on the line said it and may be
-// asked about it.
+// Whether she may type in this note: it's open, its question is still there, and anyone who is on
+// the line said it and may be asked about it.
 spec fn may_type_in(call: Call, note: Answer) -> Bool {
   note.stage is :draft | :correcting
+    and call.questions.has(note.question)
     and (call.line.state != :talking
       or (note.official == latest_official(call) and may_ask(call, note.question)))
 }

@@ -122,7 +122,7 @@ view QuestionRow(appointment: Appointment, question: Question, on.edit) {
     <button
       class="ghost icon"
       aria-label="Remove {question.text}"
-      disabled={appointment.call.has_notes_on(question.id)}
+      disabled={not appointment.call.may_remove(question.id)}
       on.click={remove_question(appointment.id, question)}
     >
       <Icon name={icons.trash_2}/>

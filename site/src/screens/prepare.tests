@@ -328,3 +328,18 @@ test "a question whose note was saved and then crossed out can't be removed" {
   for label in ["Cross it out", "Prepare"] { tab.click(label) }
   expect tab.is_disabled("Remove Why did the payments stop?")
 }
+
+test "a question whose rubbed-out note is open in another tab takes it along, and can come back" {
+  tab = talking_to_dev()
+  tab.type("What they said", "x")
+  tab.click("On hold")
+  tab.type("Your note so far", "")
+  other = open_tab(tab.address())
+  for label in ["Prepare", "Remove Why did the payments stop?"] { other.click(label) }
+  expect not tab.is_visible("Your note so far")
+  other.click("Undo")
+  tab.click("Dev is back")
+  tab.type("What they said", "A missed form")
+  tab.click("Take-home sheet")
+  expect tab.texts(css(".entry :is(h3, .words)")) == ["Why did the payments stop?", "A missed form"]
+}

@@ -102,12 +102,14 @@ view UnfinishedNote(appointment: Appointment, answer: Answer) {
   // A note that she clears in order to retype it has to stay on the screen.
   var is_touched = false
 
+  question = appointment.call.questions.get(answer.question) else return
+
   if answer.is_empty() and not @is_touched { return }
   <section class="panel unfinished" on.input={@is_touched = true}>
     <p class="eyebrow">
       "Finish your note of what {script.name_of(appointment.call.line, answer.official)} said"
     </p>
-    <h2>{appointment.call.questions.get(answer.question)?.text else ""}</h2>
+    <h2>{question.text}</h2>
     <AnswerEditor appointment={appointment} answer={answer} label="Your note so far"/>
   </section>
 }
