@@ -20,33 +20,35 @@ pub live is_loading = @saved.is_loading
 pub live cannot_save = @saved.has_failed or @saved.is_unavailable
 pub live unreadable = @saved.unreadable
 
-pub live newest_first =
-  @saved.all.keys().filter_map(id => find(id)).sorted_by(it => it.created).reversed()
+live as_saved = @saved.all.values().sorted_by(it => it.created).reversed()
 
 // The calls that have ended by themselves, and when. Only her next step saves that, so a tab that's
 // left open never writes over another's work.
-live lapsed = Map.of(
-  @saved.all.values().filter_map(it => (it.id, try it.call.line.lapsed_at(now.moment))),
-  pair => pair,
-)
+live lapsed =
+  Map.of(@as_saved.filter_map(it => (it.id, try it.call.line.lapsed_at(now.moment))), pair => pair)
 
 pub fn find(id: Str) -> Appointment? {
   appointment = try @saved.all.get(id)
   if @lapsed.get(id) is some(end) { appointment.as_of(end) } else { appointment }
 }
 
+// This isn't a live value, which would be worked out again at each key of a call.
+pub fn newest_first() -> List<Appointment> { @as_saved.filter_map(it => find(it.id)) }
+
 pub fn other_versions(appointment: Appointment) -> List<Appointment> {
-  @newest_first.filter(it => it.first_id() == appointment.first_id() and it.id != appointment.id)
+  @as_saved
+    .filter(it => it.first_id() == appointment.first_id() and it.id != appointment.id)
+    .filter_map(it => find(it.id))
 }
 
 // The id of each appointment's follow-up. If that has two versions, either leads to the other.
-live follow_ups = Map.of(@newest_first.filter_map(it => (try it.follows, it.id)), pair => pair)
+live follow_ups = Map.of(@as_saved.filter_map(it => (try it.follows, it.id)), pair => pair)
 
 pub fn follow_up_of(id: Str) -> Appointment? { find(try @follow_ups.get(id)) }
 
 // Returns the new appointment's id.
 pub fn add_empty() -> Text {
-  known = @newest_first.filter(it => not example.is_practice(it)).map(it => it.details)
+  known = @as_saved.filter(it => not example.is_practice(it)).map(it => it.details)
   add(example.empty(page.uuid(), Clock.now(), known.first() else Details {}))
 }
 

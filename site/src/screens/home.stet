@@ -12,6 +12,8 @@ import ./follow_up { FollowUpOffer }
 import ./frame { TopBar }
 
 pub view Home() {
+  live appointments = desk.newest_first()
+
   <title>"Hold the Line"</title>
   <TopBar/>
   <main class="home">
@@ -32,11 +34,11 @@ pub view Home() {
       </div>
       <HowItGoes/>
     </section>
-    if not desk.newest_first.is_empty() {
+    if not @appointments.is_empty() {
       <section class="panel">
         <h2>"Appointments"</h2>
         <ul class="list" tabindex="-1">
-          for appointment in desk.newest_first key appointment.id {
+          for appointment in @appointments key appointment.id {
             <Row appointment={appointment}/>
           }
         </ul>
