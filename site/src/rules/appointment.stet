@@ -301,6 +301,10 @@ pub fn Appointment.take_step(edit self, step: Step, now: Moment) {
 
   claim guarantees.leaves_other_questions_alone(before.call, step, @call)
   claim guarantees.marks_are_as_ticked(before.call, step, @call)
+  claim if step is :remove_question(id) {
+    @call.questions.has(id)
+      == any note in before.call.answers { note.question == id and not note.is_empty() }
+  }
 
   claim comparing.choice_is_hers(before.call, step, @call)
   claim comparing.buttons_do_nothing_else(before, step, self)
