@@ -7,6 +7,13 @@ the client to take home.
 It's a web page with no server, written in Stet. Stet's pages are experimental, and this one has
 been tried only in Chromium.
 
+## Questions for the owner
+
+- Should a date from an earlier appointment clash with a different one in its follow-up? Today only
+  one appointment's own notes are compared, so the sheet lists both with their days, and no warning.
+- Should the read-back give each official's day, as the sheet does? Today she could read last week's
+  "14 days from today" to a new official with nothing on that screen to say how old it is.
+
 ## Using it
 
 Press **Try a practice call** for a made-up appointment that's ready to dial.
@@ -19,7 +26,8 @@ Press **Try a practice call** for a made-up appointment that's ready to dial.
 3. **Take home.** **Finish** leads to the read-back. Then hang up and print the sheet. If a
    question's answers differ only in their words, press **These say the same**, in the read-back or
    under "Your notes so far". The warning goes, the sheet prints one of them, and a follow-up asks
-   again only if none is confirmed. **They're different after all** takes that back.
+   again only if none is confirmed. **They're different after all** takes that back. Answers with
+   different dates always keep their warning.
 4. **Follow up.** When the client comes back, press **Prepare a follow-up**, on the first screen or
    above the sheet. It chases each promise, and carries over the unsettled questions with their
    earlier notes, the tasks and the dates to come. Tick those off on Prepare. Until an appointment
@@ -76,7 +84,8 @@ rules here are about what a step does from there.
 - Proved: its ending keeps every note, confirmation and official as they were.
 - Proved: whatever she presses next, nobody is on the line, no question is unlocked, and no answer
   is added or confirmed. So consent takes a new official, as above.
-- Only tested: that every screen and tab shows the call as ended, within a second.
+- Only tested: that the rest is as if she had hung up, and that every screen and tab shows the call
+  as ended, within a second.
 - Not covered: it goes by this computer's clock, and the ending is saved only with her next step. If
   the clock is put back before then, the call is under way again.
 
@@ -122,7 +131,8 @@ rules here are about what a step does from there.
   picked up, once, oldest first. If none has, it's the day that she last pressed "I've dialled", or
   else the day that the appointment was made.
 - Only tested: if there are several days, each official whom the sheet names beside an answer, a
-  promise, a task or a date has their day. That includes one who heard it read back, or said the same.
+  promise, a task or a date has their day. That includes one who heard it read back, or who said
+  the same.
 
 **Answers are treated as the same only while she says so.**
 - Proved: only "These say the same" and "They're different after all" change that choice, and only
@@ -136,8 +146,8 @@ rules here are about what a step does from there.
   asks again, whatever she has pressed. Notes from earlier appointments aren't compared.
 - Proved: while her choice holds, the question doesn't count as having different answers. The sheet
   has its last confirmed note, or else the last that counts as an answer, or else the last of all.
-  It names each other official who answered, once, in the order that they picked up. Every
-  promise, task and date stays in its list.
+  It names each other official who answered, once, in the order that they picked up. Every promise,
+  task and date stays in its list.
 - Proved: neither button changes a note, a confirmation or consent. Nor does it change her place in
   the read-back or while nobody is talking, which is where it's offered.
 - Proved: taking it back leaves no record of her choice.
@@ -171,7 +181,8 @@ rules here are about what a step does from there.
 - Only tested: no letter or digit moves the cursor. It goes to a correction only when she presses
   "Correct it", and to a promise, a task or a date only when she adds it. A new question takes it,
   unless she's typing the official's details.
-- Only tested: a double click on a ✕ removes only the row that she aimed at.
+- Only tested: a double click on a ✕ removes only the row that she aimed at. A note ignores a second
+  removal within half a second.
 
 **No appointment, readable or not, is erased without a yes to erasing it.**
 - Proved, under Stet's experimental model of a page: the page asks to remove an appointment only

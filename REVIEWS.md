@@ -1,5 +1,10 @@
 # Reviews
 
+Each review describes the page as it was then. These are still open, and the rest have been mended:
+- From the first, bugs 2 and 3, and the owner's cases 1, 2, 6 and 7. So are the follow-up in case 3
+  and the hold in case 5.
+- From the second, bug 4, and the owner's cases 1, 5, 6 and 7.
+
 ## 9 January 2027, at b460286
 
 I found three bugs. None breaks consent, loses an answer to a drop, or confirms one that wasn't read
