@@ -7,13 +7,6 @@ the client to take home.
 It's a web page with no server, written in Stet. Stet's pages are experimental, and this one has
 been tried only in Chromium.
 
-## Questions for the owner
-
-- Should a date from an earlier appointment clash with a different one in its follow-up? Today only
-  one appointment's own notes are compared, so the sheet lists both with their days, and no warning.
-- Should the read-back give each official's day, as the sheet does? Today she could read last week's
-  "14 days from today" to a new official with nothing on that screen to say how old it is.
-
 ## Using it
 
 Press **Try a practice call** for a made-up appointment that's ready to dial.
@@ -143,7 +136,7 @@ rules here are about what a step does from there.
   left off.
 - Proved: two of a question's notes *clash* if both have dates, of any kind, and not the same set of
   days. While any do, it counts as having different answers, the sheet has them all, and a follow-up
-  asks again, whatever she has pressed. Notes from earlier appointments aren't compared.
+  asks again, whatever she has pressed.
 - Proved: while her choice holds, the question doesn't count as having different answers. The sheet
   has its last confirmed note, or else the last that counts as an answer, or else the last of all.
   It names each other official who answered, once, in the order that they picked up. Every promise,
@@ -153,6 +146,8 @@ rules here are about what a step does from there.
 - Proved: taking it back leaves no record of her choice.
 - Only tested: that the sheet and a new follow-up are then as if she had never pressed it, whatever
   she did in between. So are where the buttons and warnings show, and that her choice is saved.
+- Limit: an earlier appointment's date never clashes with one in its follow-up. Both stay listed,
+  each with its source, and neither gets a warning for that.
 
 **Essential questions come first as time runs out.**
 - Proved: time is short in the last ten minutes, or if the unanswered questions wouldn't fit, and at

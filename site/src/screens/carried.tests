@@ -1,5 +1,8 @@
 import test_tabs { BrowserTab, css, open_tab }
-import ../rules/cases { first_call, second_call }
+import ../rules/cases {
+  dated, first_call, followed_up, greet, hang_up, morning_of, note, second_call,
+}
+import ../rules/example
 import ./visits { clock_on, days_later, home_with, preparing_follow_up }
 
 with test_tabs
@@ -60,4 +63,24 @@ test "a task is carried again, though it's overdue, unless it's done" {
   expect listed(tab).has("ask for a reconsideration") == not is_done
   tab.visit("/?appointment=first&section=sheet")
   expect listed(tab).first() == "ask for a reconsideration"
+}
+
+test "an earlier appointment's date doesn't clash with its follow-up's, and both are listed" {
+  var first = example.practice("first", morning_of(8))
+  greet(edit first, 8, "Dev", "Claims", "")
+  note(edit first, 4, "One month", follow_ups: [dated(:to_do, "appeal", 28)])
+  hang_up(edit first, 8)
+  var second = followed_up(first, 15)
+  greet(edit second, 15, "Sam", "Claims", "")
+  note(edit second, 4, "Ten days", follow_ups: [dated(:to_do, "appeal", 18)])
+  hang_up(edit second, 15)
+  tab = home_with([second])
+  tab.click("Maureen Okafor")
+  deadline = "What is the deadline for challenging the decision?"
+  expect tab.texts(css(".to_do :is(.when, .what ~ small), .differ")) == [
+    "By Monday 18 Jan 2027",
+    "From Sam in Claims, on “{deadline}”",
+    "By Thursday 28 Jan 2027",
+    "From Dev in Claims on 8 January 2027, on “{deadline}”",
+  ]
 }
