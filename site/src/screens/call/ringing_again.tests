@@ -1,7 +1,8 @@
 // The minutes that a second call starts with. Dev picks up the first at 10:00 on 8 January.
-import test_tabs { BrowserTab, css, wait }
+import random
+import test_tabs { BrowserTab, css, open_tab, wait }
 import ../visits { clock_on }
-import ./steps { agree, answer, current_question, meet, talking_to_dev }
+import ./steps { agree, answer, current_question, dial_practice_call, meet, talking_to_dev }
 
 with test_tabs
 with Clock = clock_on(8, after: 1h)
@@ -50,4 +51,50 @@ test "the offer runs down to one minute, and is 30 once the time is up" {
   expect tab.value(minutes) == "30"
   tab.click("I’ve dialled")
   expect tab.texts(css(".left")) == ["30:00 left"]
+}
+
+// The clock as a newly opened tab shows it, which is right to the second.
+fn seconds_left(tab: BrowserTab) -> Int {
+  fresh = open_tab(tab.address())
+  shown = fresh.texts(css(".left"))[0]
+  fresh.close()
+  (whole, some(rest)) = shown.cut(':') else panic("the clock has a colon")
+  60 * (whole.to_int() else panic("it's a number"))
+    + (rest.strip_suffix(" left")?.to_int() else panic("there's time left"))
+}
+
+// The last wait ends just before the time is up, between two ticks of the page's clock.
+test "however long she waits, ringing again before the time is up adds less than a minute" {
+  set_time_limit(120s)
+  var rng = random.new(each(1..=4)), left = 5m
+  tab = dial_practice_call(minutes: 5)
+  for round in 0..4 {
+    for label in ["Finish", "Hang up anyway", "Call"] { tab.click(label) }
+    pause = if round < 3 {
+      1ms * rng.below(left.ms() / 2)
+    } else {
+      left - 1ms * (1 + rng.below(999))
+    }
+
+    wait(pause)
+    left -= pause
+    tab.click("I’ve dialled")
+    restarted = 1s * seconds_left(tab)
+    expect -1s < restarted - left < 1m
+    left = restarted
+  }
+}
+
+test "until she types, the offer is always what a newly opened tab has" {
+  set_time_limit(120s)
+  var rng = random.new(each(1..=2))
+  tab = dial_practice_call(minutes: 4)
+  for label in ["Finish", "Hang up anyway", "Call"] { tab.click(label) }
+  if each(false, true) { tab.focus(minutes) }
+  for _ in 0..8 {
+    wait(1s * (20 + rng.below(50)))
+    fresh = open_tab(tab.address())
+    expect tab.value(minutes) == fresh.value(minutes)
+    fresh.close()
+  }
 }
