@@ -165,6 +165,15 @@ rules here are about what a step does from there.
   department waits for that department, even if she has skipped it here.
 - Only tested: that her own order is followed, the clock's figures, and that those offers are shown.
 
+**Ringing again doesn't put time back on the clock.**
+- Proved: ringing again before the appointment's time is up adds less than a minute to it, unless she
+  has typed the minutes herself. It takes away less than a second, if no more than 240 minutes are
+  left. With more than that, it offers 30.
+- Only tested: whether she has typed in "Minutes left in the appointment". Until she does, it offers
+  what a reload would, within a second. Once she has, it keeps what she typed. The stopped clock
+  above it stays as it was when she hung up.
+- Limit: once the time is up it offers 30, since the page can't tell an overrun from a new visit.
+
 **She keeps her place.**
 - Proved: holds, transfers, drops and typing leave her at her question, unless it's locked when she
   comes back to it. After a new official's consent step she takes it up again if it's still

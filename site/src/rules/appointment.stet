@@ -9,7 +9,7 @@ import ./history { Carried, EarlierReminder }
 import ./leading { is_good_place, is_short_of_time, is_waiting }
 import ./line { Consent, Event, Line }
 import ./question { Fact, Question, QuestionId, RemovedFact, is_same_name }
-import ./timer { Minutes, Pace, Timer }
+import ./timer { Minutes, Pace, Timer, minutes_to_offer }
 
 pub data Details {
   client: Text = "",
@@ -25,7 +25,7 @@ pub type Place = between_questions | question(QuestionId) | read_back
 pub type Step =
   | save_question(Question)
   | remove_question(QuestionId)
-  | dial(minutes_left: Minutes)
+  | dial(minutes_typed: Minutes?)
   | extend(Minutes)
   | line(Event)
   | transfer(department: Text)
@@ -320,11 +320,16 @@ pub fn Appointment.take_step(edit self, step: Step, now: Moment) {
 
   // The clock is set by dialling, and only she can add to it.
   claim match step {
-    :dial(minutes) if before.call.line.state is :not_dialled | :ended =>
-      @timer?.until == now + 1m * minutes
+    :dial(typed) if before.call.line.state is :not_dialled | :ended =>
+      @timer?.until == now + 1m * (typed else minutes_to_offer(before.timer, now))
     :extend(minutes) if before.timer is some(was) =>
       @timer?.until == max(was.until, now) + 1m * minutes
     else => @timer == before.timer
+  }
+
+  // Ringing again before the time is up adds less than a minute, unless she has typed the minutes.
+  claim if step == :dial(none) and before.timer is some(was) and now < was.until {
+    @timer is some(restarted) and restarted.until - was.until < 1m
   }
 
   // Saving a note that has something in it finishes it.
@@ -340,7 +345,7 @@ pub fn Appointment.take_step(edit self, step: Step, now: Moment) {
   match step {
     :save_question(question) => @save_question(question)
     :remove_question(id) => @call.remove_question(id)
-    :dial(minutes_left) => @dial(minutes_left, now)
+    :dial(minutes_typed) => @dial(minutes_typed, now)
     :extend(minutes) => if edit @timer is some(running) { running.extend(1m * minutes, now) }
     :line(event) => @change_line(event, now)
     :transfer(department) => {
@@ -399,8 +404,9 @@ fn Appointment.leave(edit self, id: QuestionId) {
   if @place == :question(id) { @place = :between_questions }
 }
 
-fn Appointment.dial(edit self, minutes_left: Minutes, now: Moment) {
+fn Appointment.dial(edit self, minutes_typed: Minutes?, now: Moment) {
   if @call.line.state is not :not_dialled | :ended { return }
+  minutes_left = minutes_typed else minutes_to_offer(@timer, now)
   @timer = Timer { from: now, until: now + 1m * minutes_left }
   @change_line(:dial, now)
 }

@@ -4,6 +4,7 @@ import ./line { Spell, State }
 pub const read_back_time = 3m
 const time_for_a_question = 2m
 const always_short = 10m
+const usual_minutes = 30
 
 pub type Minutes = Int where 1 <= it <= 240, "Enter from 1 to 240 minutes."
 
@@ -13,6 +14,19 @@ pub fn Timer.left(self, now: Moment) -> Duration { @until - now }
 
 // Time that's added to an appointment that has overrun counts from now.
 pub fn Timer.extend(edit self, extra: Duration, now: Moment) { @until = max(@until, now) + extra }
+
+// A second call in the same appointment has only the time that the first one left.
+pub fn minutes_to_offer(timer: Timer?, now: Moment) -> Minutes {
+  claim if timer is some(it) and 0s < it.until - now <= 240m {
+    -1s < 1m * result - (it.until - now) < 1m
+  }
+
+  claim if timer is some(it) { now < it.until or result == 30 } else { result == 30 }
+
+  left = (timer else return usual_minutes).left(now)
+  if left <= 0s { return usual_minutes }
+  Minutes.of(max(1, left.seconds().ceil_div(60))) else usual_minutes
+}
 
 pub type Pace = steady | short | last_minutes
 

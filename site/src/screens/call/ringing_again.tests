@@ -35,9 +35,12 @@ test "minutes that she has typed are kept, even the ones that were on offer" {
   set_time_limit(120s)
   typed = each("15", "20")
   tab = hung_up_at_ten_past()
-  for text in ["", typed] { tab.type(minutes, text) }
-  wait(12m)
-  expect tab.value(minutes) == typed
+  for text in ["", typed] {
+    tab.type(minutes, text)
+    wait(6m)
+    expect tab.value(minutes) == text
+  }
+
   tab.click("I’ve dialled")
   expect tab.texts(css(".left")) == ["{typed}:00 left"]
 }

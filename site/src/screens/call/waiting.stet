@@ -5,21 +5,27 @@ import /site/src/desk
 import /site/src/rules/appointment { Appointment }
 import /site/src/rules/line { Event }
 import /site/src/rules/script
-import /site/src/rules/timer { Minutes, digits }
+import /site/src/rules/timer { Minutes, digits, minutes_to_offer }
 import ./facts { FactCards }
 import /site/src/now
 
-const usual_minutes = 30
-
-// A second call in the same appointment has only the time that the first one left.
-fn minutes_to_offer(appointment: Appointment, at: Moment) -> Minutes {
-  running = appointment.timer else return usual_minutes
-  Minutes.of(running.left(at).seconds().ceil_div(60)) else usual_minutes
-}
-
 pub view Dial(appointment: Appointment) {
-  var minutes: Minutes? = minutes_to_offer(appointment, Clock.now())
+  var minutes: Minutes? = minutes_to_offer(appointment.timer, Clock.now())
+  var has_typed = false
   live has_ended = appointment.call.line.state == :ended
+
+  task keep_the_offer_fresh {
+    run while not @has_typed
+    restart on now.moment, appointment.timer
+
+    @minutes = minutes_to_offer(appointment.timer, Clock.now())
+  }
+
+  // The step works out an offer for itself, since the one on the screen may be a tick behind.
+  fn dial() {
+    if @minutes is none { return }
+    desk.take_step(appointment.id, :dial(if @has_typed { @minutes } else { none }))
+  }
 
   if @has_ended {
     <section class="panel">
@@ -40,13 +46,10 @@ pub view Dial(appointment: Appointment) {
     <p class="muted">
       "Dial on your own phone, and tell this page what happens. It will show you what to say next."
     </p>
-    <form
-      class="dial"
-      on.submit={if @minutes is some(left) { desk.take_step(appointment.id, :dial(left)) }}
-    >
+    <form class="dial" on.submit={dial()}>
       <label>
         "Minutes left in the appointment"
-        <input inputmode="numeric" required value={edit @minutes}/>
+        <input inputmode="numeric" required value={edit @minutes} on.input={@has_typed = true}/>
       </label>
       <button class="large" class.primary={not @has_ended}>
         <Icon name={icons.phone}/>"I’ve dialled"
