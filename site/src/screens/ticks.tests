@@ -1,0 +1,67 @@
+// What a tick takes out of the earlier notes on the sheet, when two tasks look alike.
+import test_tabs { BrowserTab, css }
+import ./call/steps { add_row, answer, talking_to_dev }
+import ./visits { clock_on, dial }
+
+with test_tabs
+with Clock = clock_on(8, after: 1h)
+
+const payments = "Why did the payments stop?"
+const address = "Is the new address on the claim?"
+
+fn hang_up_and_follow_up(tab: BrowserTab) {
+  for label in ["Finish", "Hang up", "Hang up anyway", "Prepare a follow-up"] { tab.click(label) }
+}
+
+fn tick(tab: BrowserTab, row: Int) {
+  tab.click("Prepare")
+  tab.click(css(".carried > div:nth-of-type({row}) input"))
+  tab.click("Take-home sheet")
+}
+
+fn notes_on_sheet(tab: BrowserTab) -> List<Text> { tab.texts(css(".still-to-ask .item p")) }
+
+test "of two tasks with no words and the same date, only the ticked one is said to be done" {
+  set_time_limit(120s)
+  tab = talking_to_dev()
+  for _ in 0..2 {
+    add_row(tab, "To do", "", "2027-01-18")
+    tab.click("Save answer")
+  }
+
+  hang_up_and_follow_up(tab)
+  (done, open) = ("This has since been done.", "To do: by Monday, 18 January 2027")
+  tick(tab, 1)
+  expect tab.texts(css(".to_do .what")) == [address] and notes_on_sheet(tab) == [done, open]
+  for row in [1, 2] { tick(tab, row) }
+  expect tab.texts(css(".to_do .what")) == [payments] and notes_on_sheet(tab) == [open, done]
+}
+
+fn questions_of_tasks(tab: BrowserTab) -> List<Text> { tab.texts(css(".carried small")) }
+
+fn from_dev(question: Str) -> Text {
+  "From Dev in Claims on 8 January 2027, on “{question}” · Not confirmed"
+}
+
+test "a tick takes a task out of each copy of its own note and no other, in later follow-ups too" {
+  set_time_limit(120s)
+  tab = talking_to_dev()
+  add_row(tab, "To do", "send it in", "")
+  add_row(tab, "They promised", "to post a form", "")
+  answer(tab, "A missed form")
+  add_row(tab, "To do", "send it in", "")
+  answer(tab, "We need the tenancy")
+  hang_up_and_follow_up(tab)
+  expect questions_of_tasks(tab) == [from_dev(payments), from_dev(address)]
+
+  // The first note is under its promise's chase, and under its own question.
+  missed: List<Text> = ["A missed form", "They promised: to post a form"]
+  notes = missed + missed + ["We need the tenancy", "To do: send it in"]
+  tick(tab, 1)
+  expect notes_on_sheet(tab) == notes
+  dial(tab, 30)
+  for label in ["Finish", "Hang up anyway", "Prepare a follow-up"] { tab.click(label) }
+  expect questions_of_tasks(tab) == [from_dev(address)]
+  tab.click("Take-home sheet")
+  expect notes_on_sheet(tab) == notes
+}
