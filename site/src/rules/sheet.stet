@@ -197,6 +197,14 @@ fn day_of(follow_up: FollowUp) -> Int {
 
 // What's printed of an earlier note. A task or a date that's done has left the sheet, even here.
 pub fn still_standing(note: EarlierNote, carried: [Carried]) -> Wording {
+  // A task that she hasn't ticked is never left out of its note, whatever else has been ticked.
+  claim every it in carried {
+    it.is_done
+      or it.reminder.source != note.source
+      or not note.wording.follow_ups.has(it.reminder.follow_up)
+      or result.follow_ups.has(it.reminder.follow_up)
+  }
+
   done = note.ticked(carried)
   Wording { ..note.wording, follow_ups: note.wording.follow_ups.filter(it => not done.has(it)) }
 }

@@ -1,5 +1,5 @@
 // What a tick takes out of the earlier notes on the sheet, when two tasks look alike.
-import test_tabs { BrowserTab, css }
+import test_tabs { BrowserTab, css, open_tab }
 import ./call/steps { add_row, answer, talking_to_dev }
 import ./visits { clock_on, dial }
 
@@ -64,4 +64,30 @@ test "a tick takes a task out of each copy of its own note and no other, in late
   expect questions_of_tasks(tab) == [from_dev(address)]
   tab.click("Take-home sheet")
   expect notes_on_sheet(tab) == notes
+}
+
+// The page saved this before it recorded which note a task came from. Each of three notes has "send
+// it in". She ticked one in the follow-up before, and that version marked all three as done.
+const saved_before: [u8] = embed "saved_with_tasks_alike.json"
+
+test "where the page can't tell a task's note, it stays in the notes until all like it are ticked" {
+  set_time_limit(120s)
+  tab = open_tab("/")
+  tab.store_file("appointments/first-5-6", saved_before)
+  tab.reload()
+  for label in ["Maureen Okafor", "Take-home sheet"] { tab.click(label) }
+  to_do = "To do: send it in"
+  untouched: List<Text> = ["A missed form", to_do, "We need the tenancy", to_do, to_do]
+  expect notes_on_sheet(tab) == untouched
+  tick(tab, each(1, 2))
+  expect notes_on_sheet(tab) == untouched and tab.count(css(".to_do .what")) == 1
+  dial(tab, 30)
+  for label in ["Finish", "Hang up anyway", "Prepare a follow-up", "Take-home sheet"] {
+    tab.click(label)
+  }
+
+  expect notes_on_sheet(tab) == untouched
+  tick(tab, 1)
+  expect notes_on_sheet(tab)
+    == ["A missed form", "We need the tenancy", "This has since been done."]
 }
