@@ -224,8 +224,21 @@ earlier appointment reaches it.
   older comes first on a tie, that nothing is carried twice, and that Undo brings earlier notes back.
 - Proved: the count of overdue promises is those under "What they promised" whose day has passed,
   and the overdue chases that a follow-up would carry again.
-- Only tested: which day is today, when the count is shown and a follow-up is offered, where earlier
-  notes are shown and printed, and which tasks a tick takes out of those notes on the sheet.
+- Only tested: which day is today, when the count is shown and a follow-up is offered, and where
+  earlier notes are shown and printed.
+
+**The sheet never says that a carried task is done, or leaves it out of its note, unless it's ticked.**
+
+Each earlier note, task and date records its appointment and which of that call's notes it came from.
+- Proved: a carried task or date that isn't ticked stays in what's printed of its note.
+- Proved: a tick takes its task or date out of every copy of that note, and out of no other note. If
+  the note has it twice, each tick takes out one. The note keeps its words and its other rows.
+- Only tested: that the right appointment is recorded, that ticks pass on to later follow-ups, when
+  the sheet says "This has since been done.", and that Prepare names each task's question.
+- Limit: a follow-up that an earlier version of the page made didn't record the note. There, and in
+  its own follow-ups, tasks are alike if they have the same words, date and official, and their
+  notes have the same marks. Such a task stays in the notes until all those like it are ticked. One
+  that that version wrongly took out comes back, so long as it's still carried.
 
 **Nothing from an earlier call counts as consent, an answer or a confirmation in this one.**
 - Proved: a follow-up starts undialled, with no official and no answer, so no question is unlocked
@@ -235,8 +248,8 @@ earlier appointment reaches it.
 - Only tested: that it's always shown with its day, and doesn't make today's answer look different.
 
 **Making, changing or erasing one appointment never changes another's record or sheet.**
-- Only tested. A follow-up holds its own copy of all that it shows, and the id of the appointment
-  that it follows. That one holds nothing about it.
+- Only tested. A follow-up holds its own copy of all that it shows, and the ids of the appointments
+  that it came from. They hold nothing about it.
 
 ## Choices where the brief is silent
 

@@ -6,7 +6,7 @@ import ./appointment { Appointment, known_spelling }
 import ./call { Call, may_ask }
 import ./carrying { asks_again, is_chase_of, is_copy_of, is_promise, is_still_ahead, is_unsettled }
 import ./example
-import ./history { EarlierNote, EarlierReminder, Source, Speaker }
+import ./history { EarlierNote, EarlierReminder, NoteId, Source, Speaker }
 import ./line { Line }
 import ./question { Question, QuestionId }
 import ./script { or_else }
@@ -98,7 +98,7 @@ fn chase(earlier: Appointment, promise: Reminder, departments: [Text], today: Da
     is_essential: has_passed(promise.follow_up, today),
     facts: asked.facts,
     earlier_notes: notes_on(earlier, asked),
-    chases: as_history(call, promise),
+    chases: as_history(earlier, promise),
   }
 }
 
@@ -137,10 +137,14 @@ fn is_settled(call: Call, question: Question) -> Bool {
 fn notes_on(earlier: Appointment, question: Question) -> List<EarlierNote> {
   claim carrying.are_notes_on(result, earlier.call, question)
 
-  older = question.earlier_notes.map(it => EarlierNote { ..it, done: it.ticked(earlier.carried) })
+  older = question.earlier_notes.map(it => {
+    (done, _) = it.split_by_tick(earlier.carried)
+    EarlierNote { ..it, done }
+  })
+
   newer = earlier.call.answers
     .filter(it => it.question == question.id and not it.wording.is_blank())
-    .map(it => EarlierNote { wording: it.wording, source: source_of(earlier.call.line, it) })
+    .map(it => EarlierNote { wording: it.wording, source: source_of(earlier, it) })
   older + newer
 }
 
@@ -162,24 +166,27 @@ fn tasks_and_dates(earlier: Appointment, today: Date) -> List<EarlierReminder> {
   to_come = sheet.listed(earlier, :diary).filter(it => not has_passed(it.follow_up(), today))
   (sheet.listed(earlier, :to_do) + to_come).map(it => match it {
     :earlier(reminder) => reminder
-    :today(reminder) => as_history(earlier.call, reminder)
+    :today(reminder) => as_history(earlier, reminder)
   })
 }
 
-fn as_history(call: Call, reminder: Reminder) -> EarlierReminder {
-  proved require call.answers.has(reminder.source)
-  claim is_copy_of(result, call, reminder.source, reminder.follow_up)
+fn as_history(earlier: Appointment, reminder: Reminder) -> EarlierReminder {
+  proved require earlier.call.answers.has(reminder.source)
+  claim is_copy_of(result, earlier.call, reminder.source, reminder.follow_up)
 
+  call = earlier.call
   EarlierReminder {
     follow_up: reminder.follow_up,
     asked: call.questions[reminder.source.question].text,
-    source: source_of(call.line, reminder.source),
+    source: source_of(earlier, reminder.source),
     had_different_answers: call.has_different_answers(reminder.source.question),
   }
 }
 
-fn source_of(line: Line, answer: Answer) -> Source {
+fn source_of(earlier: Appointment, answer: Answer) -> Source {
+  line = earlier.call.line
   Source {
+    note: NoteId { appointment: earlier.id, answer: answer.id },
     said_by: speaker(line, answer.official),
     standing: match answer.stage {
       :draft | :correcting => :unfinished

@@ -20,8 +20,9 @@ spec fn is_official(speaker: Speaker, call: Call, position: Size) -> Bool {
     and speaker.picked_up == official.picked_up
 }
 
-// It names the official who gave the answer, and is confirmed only if the answer was read back.
+// It names the answer and its official, and is confirmed only if the answer was read back.
 pub spec fn is_source_of(source: Source, call: Call, answer: Answer) -> Bool {
+  if source.note?.answer != answer.id { return false }
   is_official(source.said_by, call, answer.official) and match source.standing {
     :confirmed(hearer) => answer.stage is :confirmed(by) and is_official(hearer, call, by)
     :noted => answer.stage == :noted

@@ -1,4 +1,4 @@
-// What a follow-up keeps from earlier calls. These are copies, which refer to nothing in the
+// What a follow-up keeps from earlier calls. These are copies, which need nothing from the
 // appointment that they came from. None is an `Answer` or an `Official`, so none can be corrected,
 // read back or taken for consent.
 import ./answer { FollowUp, Wording }
@@ -14,13 +14,20 @@ pub data Speaker {
 
 pub type Standing = unfinished | noted | confirmed(by: Speaker)
 
+// It tells a note from any other. Every copy of the note has it, and so does each of its tasks.
+pub data NoteId { appointment: Text, answer: Size }
+
 // Who said something, and how far it could be relied on when the follow-up was made.
-pub data Source { said_by: Speaker, standing: Standing }
+pub data Source {
+  said_by: Speaker,
+  standing: Standing,
+  note: NoteId? = none,  // Earlier versions of the page didn't record it.
+}
 
 pub data EarlierNote {
   wording: Wording,
   source: Source,
-  // Its tasks and dates that were ticked before this follow-up was made.
+  // Its tasks and dates that were ticked before this follow-up was made, once for each tick.
   done: List<FollowUp> = [],
 }
 
@@ -35,12 +42,37 @@ pub data EarlierReminder {
 // A task or a date that a follow-up has taken over.
 pub data Carried { reminder: EarlierReminder, is_done: Bool = false }
 
-// The note's tasks and dates that have been ticked, in this follow-up or one before it.
-pub fn EarlierNote.ticked(self, carried: [Carried]) -> List<FollowUp> {
-  @wording.follow_ups.filter(
-    follow_up => @done.has(follow_up)
-      or carried.any(
-        it => it.is_done and it.reminder.follow_up == follow_up and it.reminder.source == @source
-      )
-  )
+// How many of the note's rows that read like this have been ticked, in this follow-up or before it.
+fn EarlierNote.ticks(self, row: FollowUp, carried: [Carried]) -> Int {
+  alike = carried.filter(it => it.reminder.follow_up == row and it.reminder.source == @source)
+  ticks = @done.count(it => it == row) + alike.count(it => it.is_done)
+
+  // A source with no note's id may be shared, and then any task that's open could be this note's.
+  min(ticks, @wording.follow_ups.count(it => it == row) - alike.count(it => not it.is_done))
+}
+
+// The note's rows that have been ticked, and those that haven't.
+pub fn EarlierNote.split_by_tick(self, carried: [Carried]) -> (List<FollowUp>, List<FollowUp>) {
+  claim every row: FollowUp {
+    had = @wording.follow_ups.count(it => it == row)
+    gone = min(had, max(0, @ticks(row, carried)))
+    result.0.count(it => it == row) == gone and result.1.count(it => it == row) == had - gone
+  }
+
+  var done = List<FollowUp>(), standing = List<FollowUp>()
+  for at, row in @wording.follow_ups {
+    invariant every one: FollowUp {
+      seen = @wording.follow_ups[..at].count(it => it == one)
+      gone = min(seen, max(0, @ticks(one, carried)))
+      done.count(it => it == one) == gone and standing.count(it => it == one) == seen - gone
+    }
+
+    if done.count(it => it == row) < @ticks(row, carried) {
+      done.push(row)
+    } else {
+      standing.push(row)
+    }
+  }
+
+  (done, standing)
 }

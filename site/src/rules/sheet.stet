@@ -205,8 +205,18 @@ pub fn still_standing(note: EarlierNote, carried: [Carried]) -> Wording {
       or result.follow_ups.has(it.reminder.follow_up)
   }
 
-  done = note.ticked(carried)
-  Wording { ..note.wording, follow_ups: note.wording.follow_ups.filter(it => not done.has(it)) }
+  // Each tick takes out one row of its own note, unless a task that's still open could be that row.
+  claim result.text == note.wording.text
+  claim every row: FollowUp {
+    had = note.wording.follow_ups.count(it => it == row)
+    own = carried.filter(it => it.reminder.follow_up == row and it.reminder.source == note.source)
+    unticked = had - note.done.count(it => it == row) - own.count(it => it.is_done)
+    result.follow_ups.count(it => it == row)
+      == max(unticked, min(had, own.count(it => not it.is_done)))
+  }
+
+  (_, standing) = note.split_by_tick(carried)
+  Wording { ..note.wording, follow_ups: standing }
 }
 
 // What an answer said before it was corrected, leaving out a correction that changed nothing.

@@ -3,7 +3,7 @@ import ../desk
 import ../rules/answer { FollowUp }
 import ../rules/appointment { Appointment }
 import ../rules/script { or_else }
-import ./earlier { mark_of, who_and_when }
+import ./earlier { mark_of, origin_of }
 import ./wording { describe }
 
 pub view CarriedList(appointment: Appointment) {
@@ -20,12 +20,15 @@ pub view CarriedList(appointment: Appointment) {
         <label>
           <input
             type="checkbox"
+            aria-describedby="carried-{i}"
             checked={item.is_done}
             on.change={desk.tick(appointment.id, i, checked)}
           />
           {describe(FollowUp { ..follow_up, what })}
         </label>
-        <small>"{who_and_when(item.reminder.source)} · {mark_of(item.reminder.source)}"</small>
+        <small id="carried-{i}">
+          "{origin_of(item.reminder)} · {mark_of(item.reminder.source)}"
+        </small>
       </div>
     }
   </section>

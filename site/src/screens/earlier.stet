@@ -7,8 +7,12 @@ import ./wording { WordingLines }
 
 fn day_of(speaker: Speaker) -> Text { locale.moment_date(speaker.picked_up, :long) }
 
-pub fn who_and_when(source: Source) -> Text {
+fn who_and_when(source: Source) -> Text {
   "From {title_of_speaker(source.said_by)} on {day_of(source.said_by)}"
+}
+
+pub fn origin_of(reminder: EarlierReminder) -> Text {
+  "{who_and_when(reminder.source)}, on “{reminder.asked}”"
 }
 
 pub fn source_of(note: EarlierNote) -> Text {

@@ -160,7 +160,7 @@ view EarlierReminderRow(reminder: EarlierReminder) {
     <When due={reminder.follow_up.due} is_deadline={reminder.follow_up.kind != :diary}/>
     <div>
       <p class="what">{or_else(reminder.follow_up.what, reminder.asked)}</p>
-      <small>"{earlier.who_and_when(reminder.source)}, on “{reminder.asked}”"</small>
+      <small>{earlier.origin_of(reminder)}</small>
       if reminder.had_different_answers {
         <small><strong>"We had different answers to this question."</strong></small>
       }
