@@ -15,7 +15,7 @@ fn type_on(tab: BrowserTab, field: Str, keys: Str) {
 }
 
 // The browser's date field has the month, the day and then the year.
-fn retype_date(tab: BrowserTab, part: Int, digits: Str) {
+pub fn retype_date(tab: BrowserTab, part: Int, digits: Str) {
   tab.point_at("To do: date", 18.0, tab.bounding_box("To do: date").height / 2.0)
   tab.pointer_down()
   tab.pointer_up()
