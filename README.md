@@ -188,6 +188,10 @@ rules here are about what a step does from there.
 - Only tested: a double click on a ✕ removes only the row that she aimed at. A note ignores a second
   removal within half a second.
 
+**Ctrl+Enter saves a note just when its button would.**
+- Only tested: it presses the note's own button, wherever a note is typed and wherever the cursor is
+  in it. So it takes a two-digit year that she has only just typed, and refuses half a date.
+
 **No appointment, readable or not, is erased without a yes to erasing it.**
 - Proved, under Stet's experimental model of a page: the page asks to remove an appointment only
   after a yes to erasing that one, or a list of unreadable ones that has it. The compiler lets only

@@ -2,7 +2,7 @@
 import random
 import test_tabs { BrowserTab, css }
 import ./cursor { retype_date }
-import ./steps { current_question, talking_to_dev }
+import ./steps { current_question, pick, talking_to_dev }
 
 with test_tabs
 
@@ -85,4 +85,16 @@ test "whatever a note has, and wherever the cursor is in it, Ctrl+Enter does wha
   })
 
   expect outcomes[0] == outcomes[1]
+}
+
+test "held down, Ctrl+Enter saves one note, as Enter does on the button, and not the next as well" {
+  tab = talking_to_dev()
+  pick(tab, "Is the new address on the claim?")
+  tab.type("What they said", "It is chan")
+  pick(tab, "Why did the payments stop?")
+  tab.type("What they said", "A missed form")
+  if each(true, false) { tab.key_down("ctrl") } else { tab.focus("Save answer") }
+  tab.key_down("enter")
+  tab.key_repeat("enter")
+  expect current_question(tab) == "Is the new address on the claim?"
 }

@@ -47,7 +47,26 @@ pub view WordingForm(
     change_follow_ups(all => _ = all.remove(position))
   }
 
-  <form on.submit={on.save()} on.keydown.enter={if event.ctrl or event.meta { form.submit() }}>
+  // The button takes the cursor first, as it does at a click. Until then a date field still has the
+  // year 0027 that she typed, which the browser would refuse.
+  action press_the_button() {
+    skip if running
+
+    button = "#{id}-form button:not([type=button])"
+    Window.focus_match(button, 0)
+    await next_draw()
+    Window.click_match(button, 0)
+  }
+
+  <form
+    id="{id}-form"
+    on.submit={on.save()}
+    on.keydown.enter={
+      if not event.ctrl and not event.meta { return }
+      event.prevent_default()
+      press_the_button()
+    }
+  >
     <label>
       {label}
       <textarea
