@@ -126,6 +126,8 @@ rules here are about what a step does from there.
 - Only tested: if there are several days, each official whom the sheet names beside an answer, a
   promise, a task or a date has their day. That includes one who heard it read back, or who said
   the same.
+- Only tested: so does each note that the Call screen heads with who said it, as in "Dev in Claims on
+  8 January 2027 said". That covers the read-back, and a note that she's asked to finish.
 
 **Answers are treated as the same only while she says so.**
 - Proved: only "These say the same" and "They're different after all" change that choice, and only

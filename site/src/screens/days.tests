@@ -1,4 +1,4 @@
-// The days on the sheet of an appointment that's rung more than once.
+// The days on the sheet and the Call screen of an appointment that's rung more than once.
 import random
 import test_tabs { BrowserTab, css }
 import ../rules/answer { FollowUpKind }
@@ -44,8 +44,48 @@ test "dialling on a later day doesn't redate an answer" {
   ]
 }
 
+fn headings(tab: BrowserTab) -> List<Text> {
+  tab.texts(css(".unfinished .eyebrow, .answer .source > :first-child"))
+}
+
+test "once the sheet gives each official's day, so does each note on the Call screen" {
+  set_time_limit(120s)
+  deadline = "What is the deadline for challenging the decision?"
+  first = talking_to_dev()
+  pick(first, deadline)
+  steps.answer(first, "You have 14 days from today")
+  first.click("Finish")
+  expect headings(first) == ["Dev in Claims said"]
+  for label in ["Hang up", "Hang up anyway"] { first.click(label) }
+
+  tab = days_later(first, 7)
+  tab.click("Maureen Okafor")
+  dial(tab, 30)
+  expect headings(tab) == ["Dev in Claims said"]
+  meet(tab, "Sam", "Claims")
+  steps.answer(tab, "A missed form")
+  both: List<Text> = [
+    "Sam in Claims on 15 January 2027 said",
+    "Dev in Claims on 8 January 2027 said",
+  ]
+  for label in ["Finish", "On hold"] {
+    tab.click(label)
+    expect headings(tab) == both
+  }
+
+  tab.click("Sam is back")
+  pick(tab, deadline)
+  expect headings(tab) == [both[1]]
+  tab.type("What they said", "A mon")
+  tab.click("Line dropped")
+
+  // Sam's cut-off note is listed beside Dev's as well, since they differ.
+  expect headings(tab)
+    == ["Finish your note of what Sam on 15 January 2027 said"] + both + [both[0]]
+}
+
 // The hours are in no order, as when a computer's clock has been put right.
-test "whenever officials pick up, the sheet has their local days, and says whose is which" {
+test "whenever officials pick up, the sheet has their local days, and each note says whose is which" {
   set_time_limit(120s)
   (zone, offset) = each(("Pacific/Auckland", 13), ("Pacific/Honolulu", -10))
   var rng = random.new(each(1..=6)), it = example.practice("first", morning_of(1))
@@ -85,4 +125,7 @@ test "whenever officials pick up, the sheet has their local days, and says whose
     expect tab.texts(css(".{kind.name} .what ~ small"))
       == names.map(name => "From {name}, on “Why did the payments stop?”")
   }
+
+  tab.click("Call")
+  expect headings(tab) == names.map(name => "{name} said")
 }

@@ -9,6 +9,7 @@ import ../rules/history { Carried, EarlierNote, EarlierReminder, Source }
 import ../rules/line { Line }
 import ../rules/script { name_of, or_else, title_of }
 import ../rules/sheet { Entry, Reminder }
+import ./days { days_of, with_day }
 import ./earlier
 import ./wording { WordingLines, lines_of }
 
@@ -18,30 +19,14 @@ table heading_for(kind: FollowUpKind) -> Str {
   :diary   => "Dates to remember"
 }
 
-// Each local day on which an official picked up, once, oldest first.
-fn days_of(line: Line) -> List<Text> {
-  var days = List<Text>()
-  for moment in line.officials.map(it => it.picked_up).sorted() {
-    day = locale.moment_date(moment, :long)
-    if not days.has(day) { days.push(day) }
-  }
-
-  days
-}
-
 fn date_of(appointment: Appointment) -> Text {
   days = days_of(appointment.call.line)
   if not days.is_empty() { return locale.list(days) }
   locale.moment_date(appointment.timer?.from else appointment.created, :long)
 }
 
-// What each official is called. "14 days from today" needs its day, if the sheet has several.
 fn titles_of(line: Line) -> List<Text> {
-  has_several_days = days_of(line).size > 1
-  List.filled_by(line.officials.size, at => {
-    if not has_several_days { return title_of(line, at) }
-    "{title_of(line, at)} on {locale.moment_date(line.officials[at].picked_up, :long)}"
-  })
+  List.filled_by(line.officials.size, at => with_day(title_of(line, at), line, at))
 }
 
 pub view Paper(appointment: Appointment, is_large_print: Bool) {

@@ -6,12 +6,15 @@ import /site/src/rules/appointment { Appointment, Step }
 import /site/src/rules/call { Call }
 import /site/src/rules/question { Question, QuestionId }
 import /site/src/rules/script
+import ../days { with_day }
 import ../wording { WordingLines }
 import ./wording_form { WordingForm }
 
 // `children` are more buttons, which show unless the answer is being corrected.
 pub view AnswerCard(appointment: Appointment, answer: Answer, children: view()) {
   live may_reword = appointment.call.may_reword(answer)
+  live line = appointment.call.line
+  live who = with_day(script.title_of(@line, answer.official), @line, answer.official)
 
   fn correct() {
     desk.take_step(appointment.id, :begin_correction(answer.id))
@@ -20,7 +23,7 @@ pub view AnswerCard(appointment: Appointment, answer: Answer, children: view()) 
 
   <li class="answer" class.confirmed={answer.is_confirmed()}>
     <p class="source">
-      <span>"{script.title_of(appointment.call.line, answer.official)} said"</span>
+      <span>"{@who} said"</span>
       match answer.stage {
         :confirmed(_) => <span class="badge success"><Icon name={icons.check}/>"Confirmed"</span>
         :noted => <span class="badge">"Not read back"</span>
@@ -101,14 +104,14 @@ pub view UnfinishedNotes(appointment: Appointment) {
 view UnfinishedNote(appointment: Appointment, answer: Answer) {
   // A note that she clears in order to retype it has to stay on the screen.
   var is_touched = false
+  live line = appointment.call.line
+  live who = with_day(script.name_of(@line, answer.official), @line, answer.official)
 
   question = appointment.call.questions.get(answer.question) else return
 
   if answer.is_empty() and not @is_touched { return }
   <section class="panel unfinished" on.input={@is_touched = true}>
-    <p class="eyebrow">
-      "Finish your note of what {script.name_of(appointment.call.line, answer.official)} said"
-    </p>
+    <p class="eyebrow">"Finish your note of what {@who} said"</p>
     <h2>{question.text}</h2>
     <AnswerEditor appointment={appointment} answer={answer} label="Your note so far"/>
   </section>
