@@ -170,11 +170,12 @@ rules here are about what a step does from there.
 **Ringing again doesn't put time back on the clock.**
 - Proved: ringing again before the appointment's time is up adds less than a minute to it, unless she
   has typed the minutes herself. It takes away less than a second, if no more than 240 minutes are
-  left. With more than that, it offers 30.
+  left.
 - Only tested: whether she has typed in "Minutes left in the appointment". Until she does, it offers
   what a reload would, within a second. Once she has, it keeps what she typed. The stopped clock
   above it stays as it was when she hung up.
 - Limit: once the time is up it offers 30, since the page can't tell an overrun from a new visit.
+  It also offers 30 if she has added so much time that more are left than the field's 240.
 
 **She keeps her place.**
 - Proved: holds, transfers, drops and typing leave her at her question, unless it's locked when she
@@ -235,16 +236,18 @@ earlier appointment reaches it.
 
 **The sheet never says that a carried task is done, or leaves it out of its note, unless it's ticked.**
 
-Each earlier note, task and date records its appointment and which of that call's notes it came from.
+Each earlier note, task and date records a source: its appointment, which of that call's notes it
+came from, and who said it. A task's note is the one with the same source.
 - Proved: a carried task or date that isn't ticked stays in what's printed of its note.
 - Proved: a tick takes its task or date out of every copy of that note, and out of no other note. If
   the note has it twice, each tick takes out one. The note keeps its words and its other rows.
-- Only tested: that the right appointment is recorded, that ticks pass on to later follow-ups, when
-  the sheet says "This has since been done.", and that Prepare names each task's question.
+- Only tested: that a task and every copy of its note get the same source, which no other note has,
+  and that just her own ticks pass on to later follow-ups. So are when the sheet says "This has since
+  been done.", and that Prepare names each task's question.
 - Limit: a follow-up that an earlier version of the page made didn't record the note. There, and in
   its own follow-ups, tasks are alike if they have the same words, date and official, and their
-  notes have the same marks. Such a task stays in the notes until all those like it are ticked. One
-  that that version wrongly took out comes back, so long as it's still carried.
+  notes have the same marks. Such a task stays in the notes until all those like it are ticked. If that
+  version wrongly took one out, it comes back, unless it's a date that's no longer carried.
 
 **Nothing from an earlier call counts as consent, an answer or a confirmation in this one.**
 - Proved: a follow-up starts undialled, with no official and no answer, so no question is unlocked

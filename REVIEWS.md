@@ -1,9 +1,11 @@
 # Reviews
 
 Each review describes the page as it was then. These are still open, and the rest have been mended:
-- From the first, bugs 2 and 3, and the owner's cases 1, 2, 6 and 7. So are the follow-up in case 3
-  and the hold in case 5.
-- From the second, bug 4, and the owner's cases 1, 5, 6 and 7.
+- From the first, the owner's cases 1, 2, 6 and 7, and the hold in case 5.
+- From the second, the owner's cases 1, 6 and 7.
+
+The owner has kept two as limits, which README.md gives: the follow-up in the first review's case 3,
+and the second's case 5.
 
 ## 9 January 2027, at b460286
 

@@ -8,6 +8,10 @@ expect pace(181s, 9) == :short
 expect pace(3m, 0) == :last_minutes
 expect pace(-1m, 0) == :last_minutes
 
+expect [1ms, 60s, 61s, 240m, 245m, 0s, -1m].map(
+  left => minutes_to_offer(Timer { from: at(0), until: at(30) }, at(30) - left)
+) == [1, 1, 2, 240, 30, 30, 30]
+
 expect digits(247s) == "4:07"
 expect digits(-75m) == "75:00"
 
