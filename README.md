@@ -53,8 +53,6 @@ Several rules below also rest on these, which are only tested:
 - Turning what she types into a note: reading its dates, and adding or removing a promise, a task or
   a date. A date that's only half typed isn't recorded, so a hold or a drop loses it.
 
-REVIEWS.md lists the bugs that have been found in the parts that are only tested.
-
 **Personal questions stay locked until consent is confirmed with the current official.**
 - Proved: a personal question can't be put in front of her to ask, be given a new answer or have an
   answer confirmed, unless the official on the line has been introduced and has consent.
@@ -259,6 +257,16 @@ came from, and who said it. A task's note is the one with the same source.
 **Making, changing or erasing one appointment never changes another's record or sheet.**
 - Only tested. A follow-up holds its own copy of all that it shows, and the ids of the appointments
   that it came from. They hold nothing about it.
+
+## Limits
+
+- A follow-up that's prepared early can hide an overdue promise. Neither row on the first screen
+  counts it until the follow-up's call has ended, and its chase stays optional.
+- A promise that she notes in an appointment after preparing its follow-up is never chased or
+  counted as overdue, and nothing says that the follow-up is out of date.
+- A promise that's chased before it's due isn't chased again once that answer is confirmed.
+- "Wrong department" doesn't reopen a question that has an answer.
+- "They say something different" leaves the read-back, and Finish returns to it.
 
 ## Choices where the brief is silent
 
