@@ -1,41 +1,31 @@
 import json
 import ./example
+import ./helpers { at, meet, take_steps, texts_of }
 import ./sheet
-
-fn at(minutes: Int) -> Moment { Moment.epoch() + 1m * minutes }
-
-fn Appointment.take_steps(edit self, minute: Int, steps: [Step]) {
-  for step in steps { @take_step(step, at(minute)) }
-}
-
-fn Appointment.meet(edit self, minute: Int, department: Str) {
-  @take_steps(minute, [:line(:new_person), :identify("Dev", department, "")])
-  @take_steps(minute, [:finish_introduction, :record_consent(:confirmed)])
-}
 
 // The practice call, with Claims on the line and the first question answered.
 fn under_way() -> Appointment {
   var it = example.practice("test", at(0))
   it.take_step(:dial(30), at(0))
-  it.meet(1, "Claims")
-  it.take_steps(2, [:take_down(1, Wording { text: "A missed form" }), :save_answer(0)])
+  meet(edit it, at(1), "Dev", "Claims")
+  take_steps(edit it, at(2), [:take_down(1, Wording { text: "A missed form" }), :save_answer(0)])
   it
 }
 
 test "her place is kept through a hold, and through a drop" {
   var it = under_way()
-  it.take_steps(3, [:go_to(:question(3)), :line(:hold), :line(:same_person)])
+  take_steps(edit it, at(3), [:go_to(:question(3)), :line(:hold), :line(:same_person)])
   expect it.place == :question(3)
-  it.take_steps(4, [:line(:drop), :line(:dial)])
-  it.meet(5, "Claims")
+  take_steps(edit it, at(4), [:line(:drop), :line(:dial)])
+  meet(edit it, at(5), "Dev", "Claims")
   expect it.place == :question(3)
 }
 
 test "after a long wait, she starts with what's essential" {
   var it = under_way()
   expect it.place == :question(2)
-  it.take_steps(4, [:line(:drop), :line(:dial)])
-  it.meet(22, "Claims")
+  take_steps(edit it, at(4), [:line(:drop), :line(:dial)])
+  meet(edit it, at(22), "Dev", "Claims")
   expect it.place == :question(4)
 }
 
@@ -55,7 +45,7 @@ test "when time is short, each way of moving on leads to what's essential" {
   expect it.place == :question(4)
 
   // Only optional questions are left here, and Payments has an essential one.
-  it.take_steps(26, [:take_down(4, Wording { text: "A month" }), :save_answer(2)])
+  take_steps(edit it, at(26), [:take_down(4, Wording { text: "A month" }), :save_answer(2)])
   expect it.place == :between_questions
   it.take_step(:extend(30), at(26))
   expect it.current_question()?.is_essential == false
@@ -63,9 +53,9 @@ test "when time is short, each way of moving on leads to what's essential" {
 
 test "a skipped question comes round again with the next official" {
   var it = under_way()
-  it.take_steps(3, [:skip(2), :skip(3), :skip(4)])
+  take_steps(edit it, at(3), [:skip(2), :skip(3), :skip(4)])
   expect it.place == :between_questions
-  it.meet(4, "Claims")
+  meet(edit it, at(4), "Dev", "Claims")
   expect it.place == :question(2)
 }
 
@@ -77,14 +67,12 @@ test "hanging up leads to the read-back first" {
   expect it.call.line.state == :ended
 }
 
-fn Appointment.texts(self) -> List<Text> { @call.answers.map(answer => answer.wording.text) }
-
 test "a half-typed note outlasts a skip, hanging up and dialling again" {
   var it = under_way()
   it.take_step(:take_down(2, Wording { text: "Not ye" }), at(3))
   for step in [Step.skip(2), :line(:hang_up), :line(:hang_up), :dial(20)] {
     it.take_step(step, at(4))
-    expect it.texts() == ["A missed form", "Not ye"]
+    expect texts_of(it.call) == ["A missed form", "Not ye"]
   }
 
   expect it.call.line.state == :queueing
@@ -93,7 +81,12 @@ test "a half-typed note outlasts a skip, hanging up and dialling again" {
 test "reading back one Yes doesn't confirm another" {
   var it = under_way()
   yes = Wording { text: "Yes" }
-  it.take_steps(3, [:take_down(2, yes), :save_answer(1), :take_down(3, yes), :save_answer(2)])
+  take_steps(edit it, at(3), [
+    :take_down(2, yes),
+    :save_answer(1),
+    :take_down(3, yes),
+    :save_answer(2),
+  ])
   id = each(1, 2)
   it.take_step(:confirm(id, yes), at(4))
   expect it.call.answers.filter(answer => answer.is_confirmed()).map(answer => answer.id) == [id]
@@ -104,8 +97,8 @@ test "each official keeps their own name and reference, however many pick up" {
   it.take_step(:dial(30), at(0))
   people = [("Dev", "Claims", "A1"), ("Pat", "Debt", "B2"), ("Sam", "Payments", "C3")]
   for (name, department, reference) in people {
-    it.take_steps(1, [:line(:new_person), :identify(name, department, reference)])
-    it.take_steps(1, [:line(:drop), :identify("Nobody", "", ""), :line(:dial)])
+    take_steps(edit it, at(1), [:line(:new_person), :identify(name, department, reference)])
+    take_steps(edit it, at(1), [:line(:drop), :identify("Nobody", "", ""), :line(:dial)])
   }
 
   expect it.call.line.officials.map(one => "{one.name} {one.department} {one.reference}")
@@ -135,8 +128,8 @@ test "whatever she types and does, the appointment reads back as it was saved" (
   steps: List<Step>,
 ) {
   var it = under_way()
-  it.take_steps(3, [:take_down(2, wording), :begin_correction(1)])
-  it.take_steps(4, steps)
+  take_steps(edit it, at(3), [:take_down(2, wording), :begin_correction(1)])
+  take_steps(edit it, at(4), steps)
   expect json.try_decode<Appointment>(json.encode(it)) == it
 }
 
@@ -157,7 +150,7 @@ test "the sheet agrees with a plain diary of the call" (moves: List<Move>) {
       :event(event) => it.take_step(:line(event), at(3))
       :greet(agrees) => {
         consent = if agrees { Consent.confirmed } else { Consent.refused }
-        it.take_steps(3, [
+        take_steps(edit it, at(3), [
           :line(:dial),
           :line(:new_person),
           :finish_introduction,
@@ -167,7 +160,10 @@ test "the sheet agrees with a plain diary of the call" (moves: List<Move>) {
       :note(number) => {
         id = Int(number % 6) + 1
         count = it.call.answers.size
-        it.take_steps(3, [:take_down(id, Wording { text: "Note {i}" }), :save_answer(count)])
+        take_steps(edit it, at(3), [
+          :take_down(id, Wording { text: "Note {i}" }),
+          :save_answer(count),
+        ])
         if is_open(it, id) { said.push("Note {i}") }
       }
       :read_back(number) => {
@@ -177,7 +173,7 @@ test "the sheet agrees with a plain diary of the call" (moves: List<Move>) {
       }
       :correct(number) => {
         id = Int(number) % it.call.answers.size
-        it.take_steps(3, [
+        take_steps(edit it, at(3), [
           :begin_correction(id),
           :reword(id, Wording { text: "Fix {i}" }),
           :save_answer(id),
@@ -200,7 +196,10 @@ test "once she takes it back, the appointment is as if she had never pressed it"
   moves: List<(Move, Bool)>,
 ) {
   var plain = under_way()
-  plain.take_steps(3, [:take_down(1, Wording { text: "A form was missed" }), :save_answer(1)])
+  take_steps(edit plain, at(3), [
+    :take_down(1, Wording { text: "A form was missed" }),
+    :save_answer(1),
+  ])
   var pressed = copy plain
   for i, (move, does_press) in moves {
     if does_press {
@@ -221,10 +220,10 @@ test "once she takes it back, the appointment is as if she had never pressed it"
       :correct(number) => [:begin_correction(number % count), :reword(number % count, wording)]
     }
 
-    plain.take_steps(3, steps)
-    pressed.take_steps(3, steps)
+    take_steps(edit plain, at(3), steps)
+    take_steps(edit pressed, at(3), steps)
     var taken_back = copy pressed
-    taken_back.take_steps(3, [:say_different(1), :say_different(2)])
+    take_steps(edit taken_back, at(3), [:say_different(1), :say_different(2)])
     expect taken_back == plain
   }
 }
@@ -295,7 +294,7 @@ test "facts that are added, removed and brought back agree with a plain list" (
 
 test "a call that's left for six hours is just as if she had hung up then" (steps: List<Step>) {
   var it = under_way()
-  it.take_steps(3, [:line(:hold), :line(:same_person)] + steps)
+  take_steps(edit it, at(3), [:line(:hold), :line(:same_person)] + steps)
   expect it.as_of(at(363) - 1ms) == it
   if it.call.line.state == :ended { return }
   var hung_up = copy it
@@ -305,8 +304,11 @@ test "a call that's left for six hours is just as if she had hung up then" (step
 
 test "typing, consent and added time don't put off the end of a call, but a hold does" {
   var it = under_way()
-  it.take_steps(360, [:take_down(2, Wording { text: "Yes" }), :record_consent(:confirmed)])
-  it.take_steps(360, [:extend(30), :line(:same_person)])
+  take_steps(edit it, at(360), [
+    :take_down(2, Wording { text: "Yes" }),
+    :record_consent(:confirmed),
+  ])
+  take_steps(edit it, at(360), [:extend(30), :line(:same_person)])
   expect it.as_of(at(361)).call.line.state == :ended
   it.take_step(:line(:hold), at(360))
   expect [719, 720].map(minute => it.as_of(at(minute)).call.line.state) == [:on_hold, :ended]

@@ -1,55 +1,45 @@
 import json
+import ./helpers { call_with, meet_someone, texts_of }
 import ./history { EarlierNote, Source }
 
+const prepared: List<Question> = [
+  Question { text: "Why did it stop?" },
+  Question { text: "Where do forms go?", is_personal: false },
+]
+
+// Their ids.
 const personal = 1
 const general = 2
 
 fn saying(text: Str) -> Wording { Wording { text } }
 
-fn Call.meet_someone(edit self, consent: Consent) {
-  @apply(:dial, Moment.epoch())
-  @apply(:new_person, Moment.epoch())
-  @finish_introduction()
-  @record_consent(consent)
-}
-
-fn call_with(consent: Consent) -> Call {
-  var call = Call()
-  _ = call.add_question(Question { text: "Why did it stop?" })
-  _ = call.add_question(Question { text: "Where do forms go?", is_personal: false })
-  call.meet_someone(consent)
-  call
-}
-
-fn Call.texts(self) -> List<Text> { @answers.map(answer => answer.wording.text) }
-
 test "without consent, only a general question takes an answer" {
-  var call = call_with(:refused)
+  var call = call_with(prepared, :refused)
   call.take_down(personal, saying("A missed form"))
   call.take_down(general, saying("Freepost"))
-  expect call.texts() == ["Freepost"]
+  expect texts_of(call) == ["Freepost"]
 }
 
 test "a half-typed answer outlasts a drop, and can be finished from memory" {
-  var call = call_with(:confirmed)
+  var call = call_with(prepared, :confirmed)
   call.take_down(personal, saying("A mis"))
   call.apply(:drop, Moment.epoch())
-  expect call.texts() == ["A mis"]
+  expect texts_of(call) == ["A mis"]
   call.reword(0, saying("A missed form"))
-  expect call.texts() == ["A missed form"]
+  expect texts_of(call) == ["A missed form"]
 }
 
 test "a second official's answer goes beside the first" {
-  var call = call_with(:confirmed)
+  var call = call_with(prepared, :confirmed)
   call.take_down(personal, saying("A missed form"))
-  call.meet_someone(:confirmed)
+  meet_someone(edit call, :confirmed)
   call.reword(0, saying("Typed over"))
   call.take_down(personal, saying("A sanction"))
-  expect call.texts() == ["A missed form", "A sanction"]
+  expect texts_of(call) == ["A missed form", "A sanction"]
 }
 
 test "a read-back of other words confirms nothing" {
-  var call = call_with(:confirmed)
+  var call = call_with(prepared, :confirmed)
   call.take_down(personal, saying("£50"))
   call.confirm(0, saying("£15"))
   expect call.answers[0].stage == :draft
@@ -58,9 +48,9 @@ test "a read-back of other words confirms nothing" {
 }
 
 test "a personal answer can't be read back to someone without consent" {
-  var call = call_with(:confirmed)
+  var call = call_with(prepared, :confirmed)
   call.take_down(personal, saying("£50"))
-  call.meet_someone(:refused)
+  meet_someone(edit call, :refused)
   call.confirm(0, saying("£50"))
   expect not call.answers[0].is_confirmed()
   call.record_consent(:confirmed)
@@ -69,16 +59,16 @@ test "a personal answer can't be read back to someone without consent" {
 }
 
 test "a correction keeps what was noted first" {
-  var call = call_with(:confirmed)
+  var call = call_with(prepared, :confirmed)
   call.take_down(personal, saying("£15"))
   call.save_answer(0)
   call.begin_correction(0)
   call.reword(0, saying("£50"))
-  expect call.texts() == ["£50"] and call.answers[0].earlier == [saying("£15")]
+  expect texts_of(call) == ["£50"] and call.answers[0].earlier == [saying("£15")]
 }
 
 test "an answered question can't be removed, reworded or made general" {
-  var call = call_with(:confirmed)
+  var call = call_with(prepared, :confirmed)
   call.take_down(personal, saying("A missed form"))
   call.remove_question(personal)
   call.change_question(Question { id: personal, is_personal: false, department: "Debt" })
@@ -89,7 +79,7 @@ test "an answered question can't be removed, reworded or made general" {
 test "a question with earlier notes can be changed or removed, but not reworded or made general" (
   source: Source,
 ) {
-  var call = call_with(:confirmed)
+  var call = call_with(prepared, :confirmed)
   earlier_notes = [EarlierNote { wording: saying("One month"), source }]
   carried = Question { text: "How long is there?", earlier_notes }
   id = call.add_question(carried)
@@ -102,9 +92,9 @@ test "a question with earlier notes can be changed or removed, but not reworded 
 
 // Each of these is said by a new official, and she says that they're the same.
 fn call_agreeing(texts: [Text]) -> Call {
-  var call = call_with(:confirmed)
+  var call = call_with(prepared, :confirmed)
   for text in texts {
-    call.meet_someone(:confirmed)
+    meet_someone(edit call, :confirmed)
     call.take_down(personal, saying(text))
   }
 
@@ -134,7 +124,7 @@ test "only answers that differ can be said to be the same" {
 test "a later note or correction is different unless it reads like one that she compared" {
   (text, is_covered) = each(("Thirteen months", false), (" One  month", true))
   var call = call_agreeing(["One month", "A calendar month"])
-  if each(false, true) { call.meet_someone(:confirmed) }
+  if each(false, true) { meet_someone(edit call, :confirmed) }
   call.take_down(personal, saying(text))
   expect call.are_the_same(personal) == is_covered
   expect call.has_different_answers(personal) != is_covered
@@ -142,7 +132,7 @@ test "a later note or correction is different unless it reads like one that she 
 
 test "her choice holds again once the other words go, so long as two notes are left" {
   var call = call_agreeing(["One month", "A calendar month"])
-  call.meet_someone(:confirmed)
+  meet_someone(edit call, :confirmed)
   call.take_down(personal, saying("Thirteen"))
   call.apply(:drop, Moment.epoch())
   call.reword(2, Wording {})

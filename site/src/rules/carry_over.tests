@@ -1,10 +1,10 @@
 import json
 import time
 import ./answer { FollowUpKind, Wording }
-import ./cases {
-  agree_to, dated, first_call, followed_up, greet, hang_up, january, morning_of, note, say_the_same,
-  second_call, take_steps,
+import ./helpers {
+  agree_to, dated, followed_up, greet, hang_up, january, morning_of, note, say_the_same, take_steps,
 }
+import ./samples { first_call, second_call }
 
 const chasing = "What has happened about this promise:"
 
@@ -37,7 +37,7 @@ test "an earlier promise is counted just while a follow-up would chase it again"
   var it = followed_up(first_call(), 15)
   expect overdue_count(it, january(16)) == 2
   greet(edit it, 15, "Sam", "Claims", "")
-  take_steps(edit it, 15, [:remove_question(2)])
+  take_steps(edit it, morning_of(15), [:remove_question(2)])
   expect overdue_count(it, january(16)) == 1
   note(edit it, 1, "It was sent")
   expect overdue_count(it, january(16)) == 1
@@ -93,7 +93,7 @@ test "a promise in a note that was cut off is chased, and its question is asked 
   greet(edit first, 8, "Dev", each("", "  "), "")
   follow_ups = [FollowUp { kind: :promise, what: "to text the address" }]
   cut_off = Wording { text: "Post it to the Freep", follow_ups }
-  take_steps(edit first, 8, [:take_down(3, cut_off), :line(:drop), :line(:hang_up)])
+  take_steps(edit first, morning_of(8), [:take_down(3, cut_off), :line(:drop), :line(:hang_up)])
   questions = followed_up(first, 15).questions()
   expect questions.map(summary)
     == ["{chasing} to text the address? [] optional personal []"] + first.questions().map(summary)
@@ -118,8 +118,12 @@ test "her own order is kept, and struck-through wordings stay behind" {
   greet(edit first, 8, "Dev", "Claims", "")
   note(edit first, 1, "£15", follow_ups: [dated(:promise, "to write", 9)])
   note(edit first, 2, "Yes")
-  take_steps(edit first, 8, [:begin_correction(0), :reword(0, Wording { text: "£50" })])
-  take_steps(edit first, 8, [:begin_correction(1), :reword(1, Wording {}), :save_answer(1)])
+  take_steps(edit first, morning_of(8), [:begin_correction(0), :reword(0, Wording { text: "£50" })])
+  take_steps(edit first, morning_of(8), [
+    :begin_correction(1),
+    :reword(1, Wording {}),
+    :save_answer(1),
+  ])
   questions = followed_up(first, 15).questions()
   expect questions.map(it => it.text) == first.questions().map(it => it.text)
   expect questions[..3].map(notes_of) == [[], [], ["8 Dev [] £50, unfinished"]]

@@ -1,7 +1,7 @@
 import time { Date }
 import ./answer { differ }
-import ./cases { agree_to, greet, morning_of, note, say_the_same, take_steps }
 import ./example
+import ./helpers { agree_to, greet, morning_of, note, say_the_same, take_steps }
 
 fn promising(id: Size, what: Str, due: Str) -> Answer {
   follow_ups = [
@@ -67,7 +67,11 @@ fn said_in_four_ways() -> Appointment {
     for letter in letters.words() { note(edit it, 1, letter) }
   }
 
-  take_steps(edit it, 8, [:begin_correction(4), :reword(4, Wording {}), :save_answer(4)])
+  take_steps(edit it, morning_of(8), [
+    :begin_correction(4),
+    :reword(4, Wording {}),
+    :save_answer(4),
+  ])
   say_the_same(edit it, 1)
   it
 }

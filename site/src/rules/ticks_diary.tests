@@ -4,8 +4,8 @@ import json
 import random
 import ./answer { FollowUp }
 import ./appointment { Appointment }
-import ./cases { dated, followed_up, greet, january, morning_of, note }
 import ./example
+import ./helpers { dated, followed_up, greet, january, morning_of, note }
 import ./sheet
 
 // `note` is the words of its note, and no two notes have the same.

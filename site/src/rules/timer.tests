@@ -1,4 +1,4 @@
-fn at(minutes: Int) -> Moment { Moment.epoch() + 1m * minutes }
+import ./helpers { at }
 
 expect pace(601s, 0) == :steady
 expect pace(10m, 0) == :short

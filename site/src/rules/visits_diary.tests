@@ -5,8 +5,8 @@ import random
 import ./answer { FollowUp, FollowUpKind, Wording }
 import ./appointment { Appointment }
 import ./carry_over { overdue_count }
-import ./cases { agree_to, followed_up, greet, january, morning_of, say_the_same, take_steps }
 import ./example
+import ./helpers { agree_to, followed_up, greet, january, morning_of, say_the_same, take_steps }
 import ./sheet
 
 const no_date = 99
@@ -125,7 +125,7 @@ test "each follow-up agrees with a diary of the visits" {
       }
 
       greet(edit it, day, "Dev", note.department, "")
-      take_steps(edit it, day, [:take_down(it.questions()[at].id, note.as_typed())])
+      take_steps(edit it, morning_of(day), [:take_down(it.questions()[at].id, note.as_typed())])
       if note.is_confirmed { agree_to(edit it, [diary.notes.size]) }
       diary.notes.push((at, note))
       if not diary.reads_alike(at) and rng.below(3) > 0 {

@@ -1,8 +1,7 @@
 import test_tabs { BrowserTab, css, open_tab }
-import ../rules/cases {
-  dated, first_call, followed_up, greet, hang_up, morning_of, note, second_call,
-}
 import ../rules/example
+import ../rules/helpers { dated, followed_up, greet, hang_up, morning_of, note }
+import ../rules/samples { first_call, second_call }
 import ./visits { clock_on, days_later, home_with, preparing_follow_up }
 
 with test_tabs

@@ -2,9 +2,8 @@
 import random
 import test_tabs { BrowserTab, css }
 import ../rules/answer { FollowUpKind }
-import ../rules/appointment { Step }
-import ../rules/cases { agree_to, dated, morning_of, note, say_the_same }
 import ../rules/example
+import ../rules/helpers { agree_to, dated, morning_of, note, say_the_same }
 import ./call/steps { add_row, agree, meet, pick, talking_to_dev }
 import ./visits { clock_on, days_later, dial, home_with }
 
@@ -92,14 +91,9 @@ test "whenever officials pick up, the sheet has their local days, and each note 
   var days = List<Int>()
   for i in 0..1 + rng.below(4) {
     hour = rng.below(48)
-    greeting: List<Step> = [
-      :dial(30),
-      :line(:new_person),
-      :identify("P{i}", "", ""),
-      :finish_introduction,
-      :record_consent(:confirmed),
-    ]
-    for step in greeting { it.take_step(step, morning_of(9) + 1h * hour) }
+    picked_up = morning_of(9) + 1h * hour
+    it.take_step(:dial(30), picked_up)
+    helpers.meet(edit it, picked_up, "P{i}", "")
     note(edit it, 1, "Reply {i}", follow_ups: FollowUpKind.all.map(kind => dated(kind, "", 20)))
     days.push(9 + (9 + hour + offset).floor_div(24))
   }

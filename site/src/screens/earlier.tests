@@ -1,6 +1,6 @@
 import test_tabs { BrowserTab, css, open_tab }
-import ../rules/cases { agree_to, dated, first_call, greet, hang_up, morning_of, note }
 import ../rules/example
+import ../rules/helpers { agree_to, dated, greet, hang_up, morning_of, note }
 import ./call/steps { answer, current_question, give_consent, introduce, meet, pick }
 import ./visits { clock_on, dial, home_with, preparing_follow_up }
 

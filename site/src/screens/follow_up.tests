@@ -1,9 +1,8 @@
 import json
 import test_tabs { BrowserTab, css, in_row, open_tab, wait }
-import ../rules/cases {
-  agree_to, dated, first_call, followed_up, greet, hang_up, morning_of, note, second_call,
-}
 import ../rules/example
+import ../rules/helpers { agree_to, dated, followed_up, greet, hang_up, morning_of, note }
+import ../rules/samples { first_call, second_call }
 import ./call/steps { agree, dial_practice_call, meet }
 import ./visits { clock_on, days_later, dial, home_with, preparing_follow_up }
 

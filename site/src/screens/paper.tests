@@ -1,8 +1,7 @@
 import test_tabs { BrowserTab, css, open_blank_tab, open_tab, wait }
-import ../rules/cases {
-  dated, first_call, followed_up, greet, hang_up, morning_of, note, say_the_same,
-}
 import ../rules/example
+import ../rules/helpers { dated, followed_up, greet, hang_up, morning_of, note, say_the_same }
+import ../rules/samples { first_call }
 import ./call/steps { add_row, agree, answer, drop_and_redial, meet, pick, talking_to_dev }
 import ./visits { clock_on, dial, home_with, preparing_follow_up }
 

@@ -3,7 +3,8 @@ import clock { FakeClock }
 import json
 import test_tabs { BrowserTab, open_blank_tab, open_tab, wait }
 import ../rules/appointment { Appointment }
-import ../rules/cases { first_call, morning_of }
+import ../rules/helpers { morning_of }
+import ../rules/samples { first_call }
 
 pub fn clock_on(day: Int, after: Duration = 0s) -> FakeClock {
   FakeClock { ms: (morning_of(day) + after).ms() }

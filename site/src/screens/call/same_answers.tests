@@ -1,8 +1,8 @@
 // Saying that two answers mean the same, from the button to the sheet and the follow-up.
 import json
 import test_tabs { BrowserTab, css, in_row, open_tab }
-import /site/src/rules/cases { dated, greet, hang_up, morning_of, note }
 import /site/src/rules/example
+import /site/src/rules/helpers { dated, greet, hang_up, morning_of, note }
 import ../visits { clock_on }
 import ./steps { add_row, agree, answer, drop_and_redial, meet, pick, talking_to_dev }
 
