@@ -4,8 +4,11 @@ import test_tabs { BrowserTab, css }
 import ../rules/answer { FollowUpKind }
 import ../rules/example
 import ../rules/helpers { agree_to, dated, morning_of, note, say_the_same }
-import ./call/steps { add_row, agree, meet, pick, talking_to_dev }
-import ./visits { clock_on, days_later, dial, home_with }
+import ./call/steps {
+  add_row, dial, give_up, hang_up_from_read_back, hang_up_without_reading_back, meet, pick,
+  read_back_and_hang_up, talking_to_dev,
+}
+import ./visits { clock_on, days_later, home_with }
 
 with test_tabs
 with Clock = clock_on(8, after: 1h)
@@ -19,21 +22,19 @@ test "dialling on a later day doesn't redate an answer" {
   pick(first, deadline)
   add_row(first, "To do", "appeal", "")
   steps.answer(first, "You have 14 days from today")
-  first.click("Finish")
-  agree(first, "You have 14 days from today")
-  first.click("Hang up")
+  read_back_and_hang_up(first, ["You have 14 days from today"])
   on_the_day = first.texts(css(".paper"))
 
   tab = days_later(first, 7)
   tab.click("Maureen Okafor")
   dial(tab, 30)
-  for label in ["Finish", "Hang up anyway"] { tab.click(label) }
+  give_up(tab)
   expect date_on_sheet(tab) == "8 January 2027" and tab.texts(css(".paper")) == on_the_day
 
   dial(tab, 30)
   meet(tab, "Sam", "Claims")
   steps.answer(tab, "A missed form")
-  for label in ["Finish", "Hang up", "Hang up anyway"] { tab.click(label) }
+  hang_up_without_reading_back(tab)
   expect date_on_sheet(tab) == "8 January 2027 and 15 January 2027"
   expect tab.texts(css(".to_do :is(.what, .what ~ small, .mark)"))
     == ["appeal", "From Dev in Claims on 8 January 2027, on “{deadline}”", "Confirmed"]
@@ -55,7 +56,7 @@ test "once the sheet gives each official's day, so does each note on the Call sc
   steps.answer(first, "You have 14 days from today")
   first.click("Finish")
   expect headings(first) == ["Dev in Claims said"]
-  for label in ["Hang up", "Hang up anyway"] { first.click(label) }
+  hang_up_from_read_back(first)
 
   tab = days_later(first, 7)
   tab.click("Maureen Okafor")

@@ -1,8 +1,10 @@
 import test_tabs { BrowserTab, css, open_tab }
 import ../rules/example
 import ../rules/helpers { agree_to, dated, greet, hang_up, morning_of, note }
-import ./call/steps { answer, current_question, give_consent, introduce, meet, pick }
-import ./visits { clock_on, dial, home_with, preparing_follow_up }
+import ./call/steps {
+  add_row, answer, current_question, dial, give_consent, give_up, introduce, meet, pick,
+}
+import ./visits { clock_on, home_with, preparing_follow_up }
 
 with test_tabs
 with Clock = clock_on(15)
@@ -101,12 +103,10 @@ test "a note that was cut off is carried as one that may be unfinished" {
   give_consent(tab)
   pick(tab, "Where should a fit note be sent?")
   tab.type("What they said", "Post it to the Freep")
-  tab.click("Add: They promised")
-  tab.type("They promised", "to text the address")
-  for label in ["Line dropped", "Finish", "Hang up anyway", "Prepare a follow-up"] {
-    tab.click(label)
-  }
-
+  add_row(tab, "They promised", "to text the address", "")
+  tab.click("Line dropped")
+  give_up(tab)
+  tab.click("Prepare a follow-up")
   expect tab.count(css(".question")) == 7
   (first, fourth) =
     ("[aria-label='Questions'] > :first-child", "[aria-label='Questions'] > :nth-child(4)")

@@ -3,8 +3,8 @@ import test_tabs { BrowserTab, css, in_row, open_tab, wait }
 import ../rules/example
 import ../rules/helpers { agree_to, dated, followed_up, greet, hang_up, morning_of, note }
 import ../rules/samples { first_call, second_call }
-import ./call/steps { agree, dial_practice_call, meet }
-import ./visits { clock_on, days_later, dial, home_with, preparing_follow_up }
+import ./call/steps { agree, dial, dial_practice_call, give_up, meet }
+import ./visits { clock_on, days_later, home_with, preparing_follow_up }
 
 with test_tabs
 with Clock = clock_on(15)
@@ -74,7 +74,8 @@ test "only an appointment whose call has ended offers a follow-up, above its she
   for it in [tab, home] { expect not it.is_visible("Prepare a follow-up") }
   home.click("Hold the Line")
   expect rows(home).sorted() == ["Call under way", "Preparing"]
-  for label in ["Call", "Finish", "Hang up anyway"] { tab.click(label) }
+  tab.click("Call")
+  give_up(tab)
   expect rows(home).sorted() == ["Prepare a follow-up", "Preparing", "Sheet ready"]
   home.click("Prepare a follow-up")
   expect not tab.is_visible("Prepare a follow-up")

@@ -1,5 +1,5 @@
 import test_tabs { BrowserTab, TabStorageArea, css, open_tab, wait }
-import ./call/steps { agree, answer, line_status, talking_to_dev }
+import ./call/steps { answer, give_up, line_status, read_back_and_hang_up, talking_to_dev }
 
 with test_tabs
 
@@ -31,8 +31,7 @@ test "an appointment opens where she left off" {
   expect tab.texts(css(".list .badge")) == ["Call under way"]
   tab.click("Maureen Okafor")
   expect line_status(tab) == "Talking to Dev in Claims"
-  tab.click("Finish")
-  tab.click("Hang up anyway")
+  give_up(tab)
   tab.visit("/")
   expect tab.texts(css(".list .badge")) == ["Sheet ready"]
   tab.click("Maureen Okafor")
@@ -64,9 +63,7 @@ test "changing or erasing one appointment leaves the others as they were" {
 test "starting another call doesn't erase a practice call that has ended" {
   tab = talking_to_dev()
   answer(tab, "A missed form")
-  tab.click("Finish")
-  agree(tab, "A missed form")
-  tab.click("Hang up")
+  read_back_and_hang_up(tab, ["A missed form"])
   for label in ["Try a practice call", "New appointment"] {
     wait(1m)
     tab.click("Hold the Line")

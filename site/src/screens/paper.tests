@@ -2,8 +2,11 @@ import test_tabs { BrowserTab, css, open_blank_tab, open_tab, wait }
 import ../rules/example
 import ../rules/helpers { dated, followed_up, greet, hang_up, morning_of, note, say_the_same }
 import ../rules/samples { first_call }
-import ./call/steps { add_row, agree, answer, drop_and_redial, meet, pick, talking_to_dev }
-import ./visits { clock_on, dial, home_with, preparing_follow_up }
+import ./call/steps {
+  add_row, agree, answer, dial, drop_and_redial, hang_up_from_read_back, meet, pick,
+  read_back_and_hang_up, talking_to_dev,
+}
+import ./visits { clock_on, home_with, preparing_follow_up }
 
 with test_tabs
 
@@ -26,8 +29,7 @@ fn after_a_bad_call() -> BrowserTab {
   agree(tab, "Not yet")
   tab.click(css("summary", text: "Check their name and the call’s reference"))
   tab.type("Call reference, if any", "AB123")
-  tab.click("Hang up")
-  tab.click("Hang up anyway")
+  hang_up_from_read_back(tab)
   tab
 }
 
@@ -191,9 +193,7 @@ test "a follow-up's sheet sets earlier notes apart from today's" with Clock = cl
   answer(tab, "It was never sent")
   tab.click("Skip for now")
   answer(tab, "Until 18 January")
-  tab.click("Finish")
-  for words in ["It was never sent", "Until 18 January"] { agree(tab, words) }
-  tab.click("Hang up")
+  read_back_and_hang_up(tab, ["It was never sent", "Until 18 January"])
   expect tab.texts(css(".paper dd"))[1] == "15 January 2027"
   expect tab.texts(css(".officials li")) == ["Sam in Claims, 15 Jan 2027, 09:00."]
   expect tab.texts(css(".promise .what")) == ["to post it today"]

@@ -1,17 +1,13 @@
 // What a tick takes out of the earlier notes on the sheet, when two tasks look alike.
 import test_tabs { BrowserTab, css, open_tab }
-import ./call/steps { add_row, answer, talking_to_dev }
-import ./visits { clock_on, dial }
+import ./call/steps { add_row, answer, dial, give_up, hang_up_without_reading_back, talking_to_dev }
+import ./visits { clock_on }
 
 with test_tabs
 with Clock = clock_on(8, after: 1h)
 
 const payments = "Why did the payments stop?"
 const address = "Is the new address on the claim?"
-
-fn hang_up_and_follow_up(tab: BrowserTab) {
-  for label in ["Finish", "Hang up", "Hang up anyway", "Prepare a follow-up"] { tab.click(label) }
-}
 
 fn tick(tab: BrowserTab, row: Int) {
   tab.click("Prepare")
@@ -29,7 +25,8 @@ test "of two tasks with no words and the same date, only the ticked one is said 
     tab.click("Save answer")
   }
 
-  hang_up_and_follow_up(tab)
+  hang_up_without_reading_back(tab)
+  tab.click("Prepare a follow-up")
   (done, open) = ("This has since been done.", "To do: by Monday, 18 January 2027")
   tick(tab, 1)
   expect tab.texts(css(".to_do .what")) == [address] and notes_on_sheet(tab) == [done, open]
@@ -51,7 +48,8 @@ test "a tick takes a task out of each copy of its own note and no other, in late
   answer(tab, "A missed form")
   add_row(tab, "To do", "send it in", "")
   answer(tab, "We need the tenancy")
-  hang_up_and_follow_up(tab)
+  hang_up_without_reading_back(tab)
+  tab.click("Prepare a follow-up")
   expect questions_of_tasks(tab) == [from_dev(payments), from_dev(address)]
 
   // The first note is under its promise's chase, and under its own question.
@@ -60,7 +58,8 @@ test "a tick takes a task out of each copy of its own note and no other, in late
   tick(tab, 1)
   expect notes_on_sheet(tab) == notes
   dial(tab, 30)
-  for label in ["Finish", "Hang up anyway", "Prepare a follow-up"] { tab.click(label) }
+  give_up(tab)
+  tab.click("Prepare a follow-up")
   expect questions_of_tasks(tab) == [from_dev(address)]
   tab.click("Take-home sheet")
   expect notes_on_sheet(tab) == notes
@@ -82,10 +81,8 @@ test "where the page can't tell a task's note, it stays in the notes until all l
   tick(tab, each(1, 2))
   expect notes_on_sheet(tab) == untouched and tab.count(css(".to_do .what")) == 1
   dial(tab, 30)
-  for label in ["Finish", "Hang up anyway", "Prepare a follow-up", "Take-home sheet"] {
-    tab.click(label)
-  }
-
+  give_up(tab)
+  for label in ["Prepare a follow-up", "Take-home sheet"] { tab.click(label) }
   expect notes_on_sheet(tab) == untouched
   tick(tab, 1)
   expect notes_on_sheet(tab)

@@ -35,9 +35,3 @@ pub fn days_later(tab: BrowserTab, days: Int) -> BrowserTab {
   wait(24h * days)
   open_tab("/")
 }
-
-pub fn dial(tab: BrowserTab, minutes: Int) {
-  tab.click("Call")
-  tab.type("Minutes left in the appointment", "{minutes}")
-  tab.click("I’ve dialled")
-}

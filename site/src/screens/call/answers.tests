@@ -1,5 +1,7 @@
 import test_tabs { css, in_row, wait }
-import ./steps { agree, answer, drop_and_redial, meet, talking_to_dev }
+import ./steps {
+  agree, answer, drop_and_redial, give_up, meet, read_back_and_hang_up, talking_to_dev,
+}
 
 with test_tabs
 
@@ -33,16 +35,13 @@ test "a second call has the time that's left, and can confirm the first call's a
   tab = talking_to_dev()
   answer(tab, "A missed form")
   tab.click("Line dropped")
-  tab.click("Finish")
-  tab.click("Hang up anyway")
+  give_up(tab)
   wait(2m)
   tab.click("Ring again")
   expect tab.value("Minutes left in the appointment") == "28"
   tab.click("I’ve dialled")
   meet(tab, "Pat", "Claims")
-  tab.click("Finish")
-  agree(tab, "A missed form")
-  tab.click("Hang up")
+  read_back_and_hang_up(tab, ["A missed form"])
   expect tab.texts(css(".paper .mark")) == ["Confirmed"]
 }
 

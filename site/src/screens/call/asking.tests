@@ -1,6 +1,6 @@
 import test_tabs { css, open_tab }
 import ./steps {
-  answer, current_question, dial_practice_call, drop_and_redial, introduce, meet, pick,
+  add_row, answer, current_question, dial_practice_call, drop_and_redial, introduce, meet, pick,
   talking_to_dev,
 }
 
@@ -37,9 +37,7 @@ test "withdrawing consent locks the question that she was on" {
 test "a half-typed answer outlasts a hold and a reload" {
   tab = talking_to_dev()
   tab.type("What they said", "A mis")
-  tab.click("Add: They promised")
-  tab.type("They promised", "to post it")
-  tab.type("They promised: date", "2027-03-05")
+  add_row(tab, "They promised", "to post it", "2027-03-05")
   tab.click("On hold")
   tab.reload()
   tab.click("Dev is back")
@@ -70,8 +68,7 @@ test "the next official is asked the question that was cut off, and can't overwr
 
 test "removing one follow-up leaves the other as it was" {
   tab = talking_to_dev()
-  tab.click("Add: They promised")
-  tab.type("They promised: date", "2027-03-05")
+  add_row(tab, "They promised", "", "2027-03-05")
   tab.click("Add: To do")
   tab.type("To do", "sign it")
   tab.press("enter")
@@ -126,8 +123,7 @@ test "each follow-up keeps its own words and date, and can be the whole answer" 
   tab.type("Date to note: date", "2027-04-01")
   tab.type("They promised", "to write")
   tab.type("Date to note", "next payment")
-  tab.click("Add: To do")
-  tab.type("To do", "sign it")
+  add_row(tab, "To do", "sign it", "")
   expect tab.texts(css(".follow-up label + label")) == ["By", "On", "By"]
   tab.click("Remove: To do")
   tab.click("Add: To do")  // This one is left blank.
@@ -154,9 +150,7 @@ test "a date that's half typed, or far off, doesn't stop the note from being kep
   // One digit of a year isn't enough to make a date.
   (typed, kept) = each(("0002-03-05", ""), ("9999-12-31", "9999-12-31"))
   tab.type("What they said", "“£50” <b>\\ 🙂")
-  tab.click("Add: To do")
-  tab.type("To do", "sign it")
-  tab.type("To do: date", typed)
+  add_row(tab, "To do", "sign it", typed)
   tab.click("Line dropped")
   tab.reload()
   expect tab.value("Your note so far") == "“£50” <b>\\ 🙂" and tab.value("To do: date") == kept

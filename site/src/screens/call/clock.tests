@@ -1,5 +1,5 @@
 import test_tabs { BrowserTab, css, wait }
-import ./steps { answer, current_question, dial_practice_call, meet, pick, talking_to_dev }
+import ./steps { answer, current_question, dial_practice_call, give_up, meet, pick, talking_to_dev }
 
 with test_tabs
 
@@ -67,8 +67,7 @@ test "a transfer counts as waiting, a dead line doesn't, and the clock stops wit
   wait(20s)
   tab.click("Line dropped")
   wait(10s)
-  tab.click("Finish")
-  tab.click("Hang up anyway")
+  give_up(tab)
   wait(15s)
   tab.click("Call")
   expect figures(tab) == ["11:30 left", "Talking 0:00", "Waiting 0:20"]

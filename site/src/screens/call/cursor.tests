@@ -1,27 +1,11 @@
 // Where the cursor goes, and so where her keys land.
 import test_tabs { BrowserTab, css, wait }
 import ./steps {
-  add_row, answer, current_question, dial_practice_call, give_consent, talking_to_dev,
+  add_row, answer, current_question, dial_practice_call, give_consent, retype_date, talking_to_dev,
+  type_on,
 }
 
 with test_tabs
-
-// Presses each key wherever the cursor is, and checks that it stays in the field.
-fn type_on(tab: BrowserTab, field: Str, keys: Str) {
-  for letter in keys.chars {
-    tab.press(if letter == ' ' { "space" } else { "{letter}" })
-    expect tab.is_focused(field)
-  }
-}
-
-// The browser's date field has the month, the day and then the year.
-pub fn retype_date(tab: BrowserTab, part: Int, digits: Str) {
-  tab.point_at("To do: date", 18.0, tab.bounding_box("To do: date").height / 2.0)
-  tab.pointer_down()
-  tab.pointer_up()
-  for _ in 0..part { tab.press("right") }
-  type_on(tab, "To do: date", digits)
-}
 
 fn tasks_on_sheet(tab: BrowserTab) -> List<Text> {
   tab.click("Take-home sheet")

@@ -1,7 +1,7 @@
 // A call that she leaves without pressing Finish. Dev picks up at 10:00 on 8 January.
 import test_tabs { BrowserTab, css, open_tab, wait }
-import ../visits { clock_on, days_later, dial }
-import ./steps { add_row, answer, give_consent, introduce, line_status, talking_to_dev }
+import ../visits { clock_on, days_later }
+import ./steps { add_row, answer, dial, give_consent, introduce, line_status, talking_to_dev }
 
 with test_tabs
 with Clock = clock_on(8, after: 1h)

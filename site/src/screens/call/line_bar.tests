@@ -1,5 +1,7 @@
 import test_tabs { BrowserTab, css, open_tab }
-import ./steps { answer, dial_practice_call, drop_and_redial, line_status, meet, talking_to_dev }
+import ./steps {
+  answer, dial_practice_call, drop_and_redial, give_up, line_status, meet, talking_to_dev,
+}
 
 with test_tabs
 
@@ -31,8 +33,7 @@ test "the bar says what's happening, and offers only what can happen next" {
   expect line_status(tab) == "On hold for Pat in Debt"
   tab.click("Line dropped")
   expect bar(tab) == ["The line dropped", "Finish"] and tab.is_visible("01632 960 412")
-  tab.click("Finish")
-  tab.click("Hang up anyway")
+  give_up(tab)
   tab.click("Call")
   expect bar(tab) == ["The call has ended"] and tab.title() == "Call · Hold the Line"
   expect not tab.is_visible("Add 5 minutes") and not tab.is_visible("Have these ready")

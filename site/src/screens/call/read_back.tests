@@ -1,7 +1,7 @@
 import test_tabs { BrowserTab, css, open_tab, wait }
 import ./steps {
-  agree, answer, current_question, drop_and_redial, give_consent, introduce, line_status, meet,
-  pick, talking_to_dev,
+  add_row, agree, answer, current_question, drop_and_redial, give_consent, give_up, introduce,
+  line_status, meet, pick, talking_to_dev,
 }
 
 with test_tabs
@@ -12,9 +12,7 @@ test "finishing leads to a read-back of every answer, even one that wasn't saved
   tab = talking_to_dev()
   answer(tab, "A missed form")
   tab.type("What they said", "Yes")
-  tab.click("Add: They promised")
-  tab.type("They promised", "to write")
-  tab.type("They promised: date", "2027-03-05")
+  add_row(tab, "They promised", "to write", "2027-03-05")
   tab.click("Finish")
   expect line_status(tab) == "Talking to Dev in Claims"
   expect tab.texts(css(".words"))
@@ -99,8 +97,7 @@ test "giving up during a hold warns of answers that weren't read back" {
   tab = talking_to_dev()
   answer(tab, "A missed form")
   tab.click("On hold")
-  tab.click("Finish")
-  tab.click("Hang up anyway")
+  give_up(tab)
   expect tab.address().ends_with("section=sheet")
 }
 

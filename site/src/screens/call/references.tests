@@ -1,6 +1,7 @@
 import test_tabs { BrowserTab, css, wait }
 import ./steps {
-  agree, answer, current_question, drop_and_redial, give_consent, introduce, meet, talking_to_dev,
+  answer, current_question, drop_and_redial, give_consent, introduce, meet, read_back_and_hang_up,
+  talking_to_dev,
 }
 
 with test_tabs
@@ -36,9 +37,8 @@ test "after hanging up, each official can be given a reference, and a confirmed 
   answer(tab, "A missed form")
   for label in ["Transfer", "Payments"] { tab.click(label) }
   meet(tab, "Ola", "Payments")
-  tab.click("Finish")
-  agree(tab, "A missed form")
-  for label in ["Hang up", "Call"] { tab.click(label) }
+  read_back_and_hang_up(tab, ["A missed form"])
+  tab.click("Call")
   tab.type(devs, "AB1234")
   tab.type("Reference from Ola in Payments", "ZX9")
   expect who_we_spoke_to(tab) == [

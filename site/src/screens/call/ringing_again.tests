@@ -2,7 +2,9 @@
 import random
 import test_tabs { BrowserTab, css, open_tab, wait }
 import ../visits { clock_on }
-import ./steps { agree, answer, current_question, dial_practice_call, meet, talking_to_dev }
+import ./steps {
+  agree, answer, current_question, dial_practice_call, give_up, meet, talking_to_dev,
+}
 
 with test_tabs
 with Clock = clock_on(8, after: 1h)
@@ -72,7 +74,8 @@ test "however long she waits, ringing again before the time is up adds less than
   var rng = random.new(each(1..=4)), left = 5m
   tab = dial_practice_call(minutes: 5)
   for round in 0..4 {
-    for label in ["Finish", "Hang up anyway", "Call"] { tab.click(label) }
+    give_up(tab)
+    tab.click("Call")
     pause = if round < 3 {
       1ms * rng.below(left.ms() / 2)
     } else {
@@ -92,7 +95,8 @@ test "until she types, the offer is always what a newly opened tab has" {
   set_time_limit(120s)
   var rng = random.new(each(1..=2))
   tab = dial_practice_call(minutes: 4)
-  for label in ["Finish", "Hang up anyway", "Call"] { tab.click(label) }
+  give_up(tab)
+  tab.click("Call")
   if each(false, true) { tab.focus(minutes) }
   for _ in 0..8 {
     wait(1s * (20 + rng.below(50)))

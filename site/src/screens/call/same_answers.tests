@@ -4,7 +4,10 @@ import test_tabs { BrowserTab, css, in_row, open_tab }
 import /site/src/rules/example
 import /site/src/rules/helpers { dated, greet, hang_up, morning_of, note }
 import ../visits { clock_on }
-import ./steps { add_row, agree, answer, drop_and_redial, meet, pick, talking_to_dev }
+import ./steps {
+  add_row, agree, answer, drop_and_redial, give_up, hang_up_from_read_back,
+  hang_up_without_reading_back, meet, pick, talking_to_dev,
+}
 
 with test_tabs
 with Clock = clock_on(8)
@@ -22,11 +25,6 @@ fn entries(tab: BrowserTab) -> List<Text> {
 }
 
 fn warns(tab: BrowserTab) -> Bool { tab.screen().lower_ascii().contains("different answers") }
-
-fn hang_up_anyway(tab: BrowserTab) {
-  if not tab.is_visible("Hang up") { tab.click("Finish") }
-  for label in ["Hang up", "Hang up anyway"] { tab.click(label) }
-}
 
 fn press_and_see_sheet(tab: BrowserTab, button: Str) {
   for label in ["Call", button, "Take-home sheet"] { tab.click(label) }
@@ -74,7 +72,7 @@ test "she can take it back under her notes, and the sheet and a follow-up have b
   tab = reading_back_after_a_drop()
   tab.click(same)
   agree(tab, "A missed form")
-  hang_up_anyway(tab)
+  hang_up_from_read_back(tab)
   press_and_see_sheet(tab, different)
   expect entries(tab) == [
     "We had different answers. If they disagree, ask the office to say in writing which is right.",
@@ -91,9 +89,7 @@ test "she can take it back under her notes, and the sheet and a follow-up have b
 test "a confirmed answer is printed ahead of a later one, and its task loses its warning" {
   tab = talking_to_dev()
   pick(tab, deadline)
-  tab.click("Add: To do")
-  tab.type("To do", "ask for a reconsideration")
-  tab.type("To do: date", "2027-01-18")
+  add_row(tab, "To do", "ask for a reconsideration", "2027-01-18")
   answer(tab, "One month")
   tab.click("Finish")
   agree(tab, "One month")
@@ -101,7 +97,7 @@ test "a confirmed answer is printed ahead of a later one, and its task loses its
   meet(tab, "Ola", "Payments")
   pick(tab, deadline)
   answer(tab, "A calendar month")
-  hang_up_anyway(tab)
+  hang_up_without_reading_back(tab)
   expect tab.count(css(".to_do strong")) == 1
   press_and_see_sheet(tab, same)
   expect entries(tab) == [
@@ -121,8 +117,7 @@ test "a confirmed answer is printed ahead of a later one, and its task loses its
 test "with nothing read back, the last answer is printed, and the others' promises stay" {
   tab = talking_to_dev()
   pick(tab, address)
-  tab.click("Add: They promised")
-  tab.type("They promised", "to send a letter")
+  add_row(tab, "They promised", "to send a letter", "")
   answer(tab, "Yes")
   for (name, words) in [("Sam", "It is"), ("Kim", "It has been changed")] {
     drop_and_redial(tab)
@@ -131,7 +126,7 @@ test "with nothing read back, the last answer is printed, and the others' promis
     answer(tab, words)
   }
 
-  hang_up_anyway(tab)
+  hang_up_without_reading_back(tab)
   press_and_see_sheet(tab, same)
   expect entries(tab) == [
     "It has been changed",
@@ -169,7 +164,7 @@ test "a contradiction that comes after she has pressed it is warned of and print
   other.type("What they said", "A sanction")
   tab.click("Line dropped")
   expect warns(tab) and tab.is_visible(same) and not tab.is_visible(different)
-  for label in ["Finish", "Hang up anyway"] { tab.click(label) }
+  give_up(tab)
   expect tab.texts(css(".entry .words")) == ["A missed f", "A missed form", "A sanction"]
   expect warns(tab) and tab.count(css(".same")) == 0 and follow_up(tab).has(payments)
 }
@@ -224,7 +219,7 @@ test "two different deadlines can't be said to be the same" {
   tab.click("Finish")
   expect tab.is_visible("You’ve been given different answers. All of them go on the sheet.")
   expect not tab.is_visible(same)
-  hang_up_anyway(tab)
+  hang_up_from_read_back(tab)
   expect_two_deadlines_until_one_is_corrected(tab)
 }
 

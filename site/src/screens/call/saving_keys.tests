@@ -1,8 +1,7 @@
 // Ctrl+Enter, with real keys. A browser's date field acts differently while the cursor is in it.
 import random
 import test_tabs { BrowserTab, css }
-import ./cursor { retype_date }
-import ./steps { current_question, pick, talking_to_dev }
+import ./steps { add_row, current_question, pick, retype_date, talking_to_dev }
 
 with test_tabs
 
@@ -19,8 +18,7 @@ fn typing_a_task(editor: Editor, words: Str, what: Str, date_keys: Str) -> Brows
   tab.type("What they said", "One month")
   for label in editor.way.split(',') { tab.click(label) }
   tab.type(editor.box, words)
-  tab.click("Add: To do")
-  tab.type("To do", what)
+  add_row(tab, "To do", what, "")
   retype_date(tab, 0, date_keys)
   tab
 }

@@ -6,8 +6,7 @@ with test_tabs
 
 fn noting_a_task() -> BrowserTab {
   tab = talking_to_dev()
-  tab.click("Add: To do")
-  tab.type("To do", "appeal")
+  add_row(tab, "To do", "appeal", "")
   tab
 }
 
