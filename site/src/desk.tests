@@ -1,5 +1,6 @@
 import random
 import test_tabs { BrowserTab, css, in_row, open_tab }
+import ./rules/titles
 import ./screens/call/steps { answer, pick, talking_to_dev }
 
 with test_tabs
@@ -44,7 +45,7 @@ test "whichever tab notes an answer, and whichever saves fail, each is saved in 
   for words in said {
     tab = tabs[rng.below(2)]
     tab.set_storage_full(rng.below(2) == 0)
-    pick(tab, "Why did the payments stop?")
+    pick(tab, titles.why_stopped)
     answer(tab, words)
   }
 

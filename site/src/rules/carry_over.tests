@@ -5,6 +5,7 @@ import ./helpers {
   agree_to, dated, followed_up, greet, hang_up, january, morning_of, note, say_the_same, take_steps,
 }
 import ./samples { first_call, second_call }
+import ./titles
 
 const chasing = "What has happened about this promise:"
 
@@ -55,9 +56,9 @@ test "a follow-up chases each promise, and then asks what's unsettled" {
   expect next.questions().map(summary) == [
     "{chasing} to post a new form? [Claims] essential personal [Date on the letter, Last payment]",
     "{chasing} to ring back? [Payments] optional personal [Last payment]",
-    "Is the new address on the claim? [Claims] optional personal [Postcode]",
-    "What is the deadline for challenging the decision? [Claims] essential personal [Date on the letter]",
-    "Can the monthly deductions be lowered? [Debt] optional personal []",
+    "{titles.address} [Claims] optional personal [Postcode]",
+    "{titles.deadline} [Claims] essential personal [Date on the letter]",
+    "{titles.deductions} [Debt] optional personal []",
   ]
   expect next.questions().map(notes_of) == [
     ["8 Dev [AB1234] A missed form, confirmed by Dev"],
@@ -73,8 +74,8 @@ test "a second follow-up keeps an open chase once, and the notes of both calls" 
   expect third.questions().map(summary) == [
     "{chasing} to post it today? [Claims] essential personal [Date on the letter, Last payment]",
     "{chasing} to ring back? [Payments] essential personal [Last payment]",
-    "Is the new address on the claim? [Claims] optional personal [Postcode]",
-    "Can the monthly deductions be lowered? [Debt] optional personal []",
+    "{titles.address} [Claims] optional personal [Postcode]",
+    "{titles.deductions} [Debt] optional personal []",
   ]
   expect third.questions().map(notes_of) == [
     [
@@ -106,9 +107,9 @@ test "chases are in the sheet's order, and a promise with no words takes its que
   note(edit first, 1, "", follow_ups: [FollowUp { kind: :promise, what: " to write " }])
   note(edit first, 2, "", follow_ups: [FollowUp { kind: :promise }, dated(:promise, " ", 20)])
   expect followed_up(first, 15).questions()[..3].map(it => "{it.text} {it.department}") == [
-    "{chasing} Is the new address on the claim? Claims",
+    "{chasing} {titles.address} Claims",
     "{chasing} to write? Claims",
-    "Why did the payments stop? Claims",
+    "{titles.why_stopped} Claims",
   ]
 }
 

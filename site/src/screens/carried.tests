@@ -2,6 +2,7 @@ import test_tabs { BrowserTab, css, open_tab }
 import ../rules/example
 import ../rules/helpers { dated, followed_up, greet, hang_up, morning_of, note }
 import ../rules/samples { first_call, second_call }
+import ../rules/titles
 import ./visits { clock_on, days_later, home_with, preparing_follow_up }
 
 with test_tabs
@@ -15,7 +16,7 @@ fn listed(tab: BrowserTab) -> List<Text> { tab.texts(css(".paper .reminder .what
 test "the sheet has the carried tasks and dates, even once their question is removed" {
   tab = preparing_follow_up()
   expect tab.texts(css(".carried label")) == [the_task, the_date]
-  tab.click("Remove What is the deadline for challenging the decision?")
+  tab.click("Remove {titles.deadline}")
   tab.click("Take-home sheet")
 
   // Removing a question moves this test to Chromium, where the styles give each row a capital.
@@ -24,13 +25,13 @@ test "the sheet has the carried tasks and dates, even once their question is rem
       "What you need to do",
       "By Monday 18 Jan 2027",
       "Ask for a reconsideration",
-      "From Dev in Claims on 8 January 2027, on “What is the deadline for challenging the decision?”",
+      "From Dev in Claims on 8 January 2027, on “{titles.deadline}”",
       "We had different answers to this question.",
       "Confirmed on 8 January 2027",
       "Dates to remember",
       "On Thursday 28 Jan 2027",
       "Next payment",
-      "From Ola in Payments on 8 January 2027, on “When will the missed money be paid?”",
+      "From Ola in Payments on 8 January 2027, on “{titles.missed_money}”",
       "Confirmed on 8 January 2027",
     ]
 }
@@ -75,11 +76,10 @@ test "an earlier appointment's date doesn't clash with its follow-up's, and both
   hang_up(edit second, 15)
   tab = home_with([second])
   tab.click("Maureen Okafor")
-  deadline = "What is the deadline for challenging the decision?"
   expect tab.texts(css(".to_do :is(.when, .what ~ small), .differ")) == [
     "By Monday 18 Jan 2027",
-    "From Sam in Claims, on “{deadline}”",
+    "From Sam in Claims, on “{titles.deadline}”",
     "By Thursday 28 Jan 2027",
-    "From Dev in Claims on 8 January 2027, on “{deadline}”",
+    "From Dev in Claims on 8 January 2027, on “{titles.deadline}”",
   ]
 }

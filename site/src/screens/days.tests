@@ -4,6 +4,7 @@ import test_tabs { BrowserTab, css }
 import ../rules/answer { FollowUpKind }
 import ../rules/example
 import ../rules/helpers { agree_to, dated, morning_of, note, say_the_same }
+import ../rules/titles
 import ./call/steps {
   add_row, dial, give_up, hang_up_from_read_back, hang_up_without_reading_back, meet, pick,
   read_back_and_hang_up, talking_to_dev,
@@ -17,9 +18,8 @@ fn date_on_sheet(tab: BrowserTab) -> Text { tab.texts(css(".paper dd"))[1] }
 
 test "dialling on a later day doesn't redate an answer" {
   set_time_limit(120s)
-  deadline = "What is the deadline for challenging the decision?"
   first = talking_to_dev()
-  pick(first, deadline)
+  pick(first, titles.deadline)
   add_row(first, "To do", "appeal", "")
   steps.answer(first, "You have 14 days from today")
   read_back_and_hang_up(first, ["You have 14 days from today"])
@@ -37,7 +37,7 @@ test "dialling on a later day doesn't redate an answer" {
   hang_up_without_reading_back(tab)
   expect date_on_sheet(tab) == "8 January 2027 and 15 January 2027"
   expect tab.texts(css(".to_do :is(.what, .what ~ small, .mark)"))
-    == ["appeal", "From Dev in Claims on 8 January 2027, on “{deadline}”", "Confirmed"]
+    == ["appeal", "From Dev in Claims on 8 January 2027, on “{titles.deadline}”", "Confirmed"]
   expect tab.texts(css(".entry :is(.words:first-child, .source, .mark)")) == [
     "A missed form", "From Sam in Claims on 15 January 2027.", "Not confirmed",
     "You have 14 days from today", "From Dev in Claims on 8 January 2027.", "Confirmed",
@@ -50,9 +50,8 @@ fn headings(tab: BrowserTab) -> List<Text> {
 
 test "once the sheet gives each official's day, so does each note on the Call screen" {
   set_time_limit(120s)
-  deadline = "What is the deadline for challenging the decision?"
   first = talking_to_dev()
-  pick(first, deadline)
+  pick(first, titles.deadline)
   steps.answer(first, "You have 14 days from today")
   first.click("Finish")
   expect headings(first) == ["Dev in Claims said"]
@@ -74,7 +73,7 @@ test "once the sheet gives each official's day, so does each note on the Call sc
   }
 
   tab.click("Sam is back")
-  pick(tab, deadline)
+  pick(tab, titles.deadline)
   expect headings(tab) == [both[1]]
   tab.type("What they said", "A mon")
   tab.click("Line dropped")
@@ -118,7 +117,7 @@ test "whenever officials pick up, the sheet has their local days, and each note 
   expect tab.texts(css(".same")) == names[1..].map(name => "{name} said the same.")
   for kind in FollowUpKind.all {
     expect tab.texts(css(".{kind.name} .what ~ small"))
-      == names.map(name => "From {name}, on “Why did the payments stop?”")
+      == names.map(name => "From {name}, on “{titles.why_stopped}”")
   }
 
   tab.click("Call")

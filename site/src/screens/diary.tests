@@ -2,17 +2,13 @@
 // The diary uses none of the page's own code.
 import random
 import test_tabs { BrowserTab, css, open_tab }
+import ../rules/titles
 import ./call/steps { dial_practice_call, drop_and_redial, give_consent, introduce, pick }
 
 with test_tabs
 
 // The first four questions of the practice call.
-const questions: List<Text> = [
-  "Why did the payments stop?",
-  "Is the new address on the claim?",
-  "Where should a fit note be sent?",
-  "What is the deadline for challenging the decision?",
-]
+const questions: List<Text> = [titles.why_stopped, titles.address, titles.fit_note, titles.deadline]
 
 const general_question = 2
 

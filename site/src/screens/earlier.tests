@@ -1,16 +1,15 @@
 import test_tabs { BrowserTab, css, open_tab }
 import ../rules/example
 import ../rules/helpers { agree_to, dated, greet, hang_up, morning_of, note }
+import ../rules/titles
 import ./call/steps {
-  add_row, answer, current_question, dial, give_consent, give_up, introduce, meet, pick,
+  add_row, answer, current_question, dial, give_consent, give_up, introduce, meet, personal_box,
+  pick,
 }
 import ./visits { clock_on, home_with, preparing_follow_up }
 
 with test_tabs
 with Clock = clock_on(15)
-
-const deadline = "What is the deadline for challenging the decision?"
-const personal = "Personal: it stays locked until there’s consent"
 
 fn notes(tab: BrowserTab, within: Str = "main") -> List<Text> {
   tab.texts(css("{within} .earlier :is(.words, .source, .badge)"))
@@ -55,7 +54,7 @@ test "during the call, earlier notes show only under the question that she's ask
   expect tab.is_visible("5 questions have no answer yet.")
   tab.click("Not yet")
   answer(tab, "It was never sent")
-  expect current_question(tab) == deadline and notes(tab) == on_the_deadline
+  expect current_question(tab) == titles.deadline and notes(tab) == on_the_deadline
   expect tab.count(css(".asking blockquote")) == 0
   answer(tab, "Until 18 January")
   expect tab.texts(css(".agenda small")) == ["Not read back yet", "Not read back yet"]
@@ -70,27 +69,27 @@ test "a question with earlier notes keeps its words and its lock, and Undo bring
   tab = preparing_follow_up()
   fourth = "[aria-label='Questions'] > :nth-child(4)"
   expect notes(tab, within: fourth) == on_the_deadline
-  tab.click("Edit {deadline}")
-  expect tab.attribute("Question", "readonly") is not none and tab.is_disabled(personal)
+  tab.click("Edit {titles.deadline}")
+  expect tab.attribute("Question", "readonly") is not none and tab.is_disabled(personal_box)
   tab.type("Who can answer it", "Appeals")
   tab.click("Essential: it goes first when time is short")
   tab.click("Save question")
-  tab.click("Remove {deadline}")
+  tab.click("Remove {titles.deadline}")
   expect not tab.is_visible("One month")
   tab.click("Undo")
   tab.reload()
   expect tab.texts(css("{fourth} .question :is(strong, .badge)"))
-    == [deadline, "Appeals", "Personal"]
+    == [titles.deadline, "Appeals", "Personal"]
   expect notes(tab, within: fourth) == on_the_deadline
-  tab.click("Edit Can the monthly deductions be lowered?")
-  expect tab.attribute("Question", "readonly") is none and tab.is_enabled(personal)
+  tab.click("Edit {titles.deductions}")
+  expect tab.attribute("Question", "readonly") is none and tab.is_enabled(personal_box)
   tab.click("Cancel")
   dial(tab, 30)
   meet(tab, "Sam", "Claims")
-  pick(tab, deadline)
+  pick(tab, titles.deadline)
   tab.type("What they said", "Until")
   tab.click("Prepare")
-  expect tab.is_disabled("Remove {deadline}")
+  expect tab.is_disabled("Remove {titles.deadline}")
 }
 
 test "a note that was cut off is carried as one that may be unfinished" {
@@ -101,7 +100,7 @@ test "a note that was cut off is carried as one that may be unfinished" {
   tab.type("Their name", "Dev")
   tab.click("Next: consent")
   give_consent(tab)
-  pick(tab, "Where should a fit note be sent?")
+  pick(tab, titles.fit_note)
   tab.type("What they said", "Post it to the Freep")
   add_row(tab, "They promised", "to text the address", "")
   tab.click("Line dropped")
@@ -114,7 +113,7 @@ test "a note that was cut off is carried as one that may be unfinished" {
     "What has happened about this promise: to text the address?",
     "Anyone",
     "Personal",
-    "Where should a fit note be sent?",
+    titles.fit_note,
     "Anyone",
   ]
   expect notes(tab, within: fourth) == [
@@ -142,7 +141,7 @@ test "a note that was read back days later has both days, and a bare promise sti
     "Confirmed on 11 January 2027",
   ]
   expect tab.texts(css(".asking blockquote")) == [
-    "On 8 January 2027, a colleague of yours promised something about “Why did the payments stop?”, "
+    "On 8 January 2027, a colleague of yours promised something about “{titles.why_stopped}”, "
       + "by 13 January 2027. What has happened about that?",
   ]
 }

@@ -3,6 +3,7 @@ import test_tabs { BrowserTab, css, in_row, open_tab, wait }
 import ../rules/example
 import ../rules/helpers { agree_to, dated, followed_up, greet, hang_up, morning_of, note }
 import ../rules/samples { first_call, second_call }
+import ../rules/titles
 import ./call/steps { agree, dial, dial_practice_call, give_up, meet }
 import ./visits { clock_on, days_later, home_with, preparing_follow_up }
 
@@ -111,8 +112,8 @@ test "an appointment that was saved before there were follow-ups opens, and can 
   tab.click("Prepare a follow-up")
   expect tab.texts(css(".question strong")) == [
     "What has happened about this promise: to post a new form?",
-    "Why did the payments stop?",
-    "Where should a fit note be sent?",
+    titles.why_stopped,
+    titles.fit_note,
   ]
 }
 

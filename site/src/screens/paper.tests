@@ -2,6 +2,7 @@ import test_tabs { BrowserTab, css, open_blank_tab, open_tab, wait }
 import ../rules/example
 import ../rules/helpers { dated, followed_up, greet, hang_up, morning_of, note, say_the_same }
 import ../rules/samples { first_call }
+import ../rules/titles
 import ./call/steps {
   add_row, agree, answer, dial, drop_and_redial, hang_up_from_read_back, meet, pick,
   read_back_and_hang_up, talking_to_dev,
@@ -21,7 +22,7 @@ fn after_a_bad_call() -> BrowserTab {
   tab.type("What they said", "Freep")
   drop_and_redial(tab)
   meet(tab, "Pat", "Payments")
-  pick(tab, "Why did the payments stop?")
+  pick(tab, titles.why_stopped)
   add_row(tab, "They promised", "to ring back", "2027-03-05")
   answer(tab, "A sanction")
   tab.click("Finish")
@@ -36,7 +37,7 @@ fn after_a_bad_call() -> BrowserTab {
 test "the sheet keeps both conflicting answers, and confirms only what was read back" {
   tab = after_a_bad_call()
   expect tab.texts(css(".entry :is(h3, .words, .source, .mark)")) == [
-    "Why did the payments stop?",
+    titles.why_stopped,
     "A missed form",
     "They promised: to post a form, by Friday, 19 March 2027",
     "From Dev in Claims.",
@@ -45,12 +46,12 @@ test "the sheet keeps both conflicting answers, and confirms only what was read 
     "They promised: to ring back, by Friday, 5 March 2027",
     "From Pat in Payments.",
     "Confirmed",
-    "Is the new address on the claim?",
+    titles.address,
     "Not yet",
     "To do: send the tenancy, by Monday, 8 March 2027",
     "From Dev in Claims. Read back to Pat in Payments.",
     "Confirmed",
-    "Where should a fit note be sent?",
+    titles.fit_note,
     "Freep",
     "From Dev in Claims. Our note may be unfinished.",
     "Not confirmed",
@@ -67,10 +68,10 @@ test "the sheet lists promises by date, what's left to ask, and who to quote" {
   expect tab.count(css(".promise strong")) == 2 and tab.count(css(".to_do strong")) == 0
   expect tab.texts(css(".to_do .what")) == ["send the tenancy"]
   expect tab.texts(css(".still-to-ask li")) == [
-    "What is the deadline for challenging the decision? (ask Claims) Important.",
-    "When will the missed money be paid? (ask Payments) Important.",
-    "Where should a fit note be sent?",
-    "Can the monthly deductions be lowered? (ask Debt)",
+    "{titles.deadline} (ask Claims) Important.",
+    "{titles.missed_money} (ask Payments) Important.",
+    titles.fit_note,
+    "{titles.deductions} (ask Debt)",
   ]
   expect tab.texts(css(".officials li"))
     == ["Dev in Claims, 1 Mar 2027, 09:00.", "Pat in Payments, 1 Mar 2027, 09:00. Reference: AB123"]
@@ -89,7 +90,7 @@ test "a correction shows what was first noted, and a bare date takes its questio
   tab.click("Hang up")
   expect tab.texts(css("s")) == ["£15 · Date to note: on Thursday, 1 April 2027"]
   expect tab.texts(css(".diary :is(.when, .what, .mark)"))
-    == ["On Thursday 1 Apr 2027", "Why did the payments stop?", "Confirmed"]
+    == ["On Thursday 1 Apr 2027", titles.why_stopped, "Confirmed"]
   expect tab.is_visible("Ready to print.")
 }
 
@@ -178,7 +179,7 @@ test "a stray space or an empty row isn't printed as a conflict or a correction"
   answer(tab, "Yes")
   tab.click("Finish")
   for label in ["Correct it", "Add: To do", "Save note"] { tab.click(label) }
-  pick(tab, "Why did the payments stop?")
+  pick(tab, titles.why_stopped)
   answer(tab, "Yes ")
   tab.click("Take-home sheet")
   expect tab.texts(css(".entry :is(.differ, .words, s)")) == ["Yes", "Yes"]
@@ -205,7 +206,7 @@ test "a follow-up's sheet sets earlier notes apart from today's" with Clock = cl
     "Confirmed on 8 January 2027",
   ]
   expect tab.texts(css(".entry:last-child :is(h3, h4, .differ, .words, .source, .mark)")) == [
-    "What is the deadline for challenging the decision?",
+    titles.deadline,
     "Until 18 January",
     "From Sam in Claims.",
     "Confirmed",
@@ -268,7 +269,7 @@ test "answers that say the same are printed once, and their task stays without i
   tab = home_with([it])
   tab.click("Maureen Okafor")
   expect tab.texts(css(".entry:nth-of-type(4) :is(h3, .words, .source, .mark, .same)")) == [
-    "What is the deadline for challenging the decision?",
+    titles.deadline,
     "Thirteen months",
     "From Ola in Payments.",
     "Confirmed",

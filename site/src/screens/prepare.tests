@@ -1,6 +1,7 @@
 import random
 import test_tabs { BrowserTab, css, open_tab, wait }
-import ./call/steps { answer, drop_and_redial, introduce, pick, talking_to_dev }
+import ../rules/titles
+import ./call/steps { answer, drop_and_redial, introduce, personal_box, pick, talking_to_dev }
 
 with test_tabs
 
@@ -33,11 +34,11 @@ test "a new question is personal to begin with, and brings its facts with it" {
 
 test "an edit that's cancelled changes nothing" {
   tab = opened("Try a practice call")
-  tab.click("Edit Why did the payments stop?")
+  tab.click("Edit {titles.why_stopped}")
   tab.type("Question", "Why?")
   tab.click("Cancel")
-  expect questions(tab).first() == "Why did the payments stop?"
-  tab.click("Edit Why did the payments stop?")
+  expect questions(tab).first() == titles.why_stopped
+  tab.click("Edit {titles.why_stopped}")
   tab.type("Question", "Why?")
   tab.click("Save question")
   expect questions(tab).first() == "Why?" and questions(tab).size == 6
@@ -45,10 +46,10 @@ test "an edit that's cancelled changes nothing" {
 
 test "a removed question can be brought back" {
   tab = opened("Try a practice call")
-  tab.click("Remove Why did the payments stop?")
+  tab.click("Remove {titles.why_stopped}")
   expect questions(tab).size == 5
   tab.click("Undo")
-  expect questions(tab).first() == "Why did the payments stop?"
+  expect questions(tab).first() == titles.why_stopped
 }
 
 test "the next appointment has the adviser's details, and none of the last client's" {
@@ -76,14 +77,12 @@ test "a fact can be added once, and removed" {
     == ["Date of birth", "National Insurance number", "Claim number"]
 }
 
-const personal = "Personal: it stays locked until there’s consent"
-
 test "the tick that makes a question personal is what locks it during the call" {
   tab = talking_to_dev()
   tab.click("Prepare")
-  for question in ["Why did the payments stop?", "Where should a fit note be sent?"] {
+  for question in [titles.why_stopped, titles.fit_note] {
     tab.click("Edit {question}")
-    tab.click(personal)
+    tab.click(personal_box)
     tab.click("Save question")
   }
 
@@ -92,14 +91,14 @@ test "the tick that makes a question personal is what locks it during the call" 
   tab.click("Go to the call")
   tab.click("Consent confirmed")
   tab.click("Go on without consent")
-  expect tab.texts(css(".item:enabled .text")) == ["Why did the payments stop?"]
+  expect tab.texts(css(".item:enabled .text")) == [titles.why_stopped]
 }
 
 test "a general question can be locked once its answer has turned out to be personal" {
   tab = talking_to_dev()
-  pick(tab, "Where should a fit note be sent?")
+  pick(tab, titles.fit_note)
   answer(tab, "To the fraud team, who have her file")
-  for label in ["Prepare", "Edit Where should a fit note be sent?", personal, "Save question"] {
+  for label in ["Prepare", "Edit {titles.fit_note}", personal_box, "Save question"] {
     tab.click(label)
   }
 
@@ -116,17 +115,17 @@ test "a question that's answered in another tab keeps its words and its lock" {
   tab = talking_to_dev()
   other = open_tab(tab.address())
   other.click("Prepare")
-  other.click("Edit Why did the payments stop?")
+  other.click("Edit {titles.why_stopped}")
   other.type("Question", "Why?")
-  other.click(personal)
+  other.click(personal_box)
   fixed = "It has been asked, so it can’t be reworded or unlocked."
   expect not other.is_visible(fixed)
   tab.type("What they said", "A mis")
-  expect other.is_visible(fixed) and other.is_disabled(personal)
+  expect other.is_visible(fixed) and other.is_disabled(personal_box)
   other.click("Save question")
-  expect other.is_disabled("Remove Why did the payments stop?")
+  expect other.is_disabled("Remove {titles.why_stopped}")
   expect tab.texts(css(".asking :is(h2, header .badge)"))
-    == ["Essential", "Claims", "Personal", "Why did the payments stop?"]
+    == ["Essential", "Claims", "Personal", titles.why_stopped]
   expect tab.value("What they said") == "A mis"
 }
 
@@ -160,7 +159,7 @@ test "undoing a removal keeps the order of the other questions" {
   expect tab.texts(css(".question small"))[..3]
     == ["Needs: Date on the letter, Last payment", "Needs: Postcode", "Needs: Date on the letter"]
   expect not tab.is_visible(css(".empty"))
-  tab.click("Remove Where should a fit note be sent?")
+  tab.click("Remove {titles.fit_note}")
   tab.click("Undo")
   expect questions(tab) == before
 }
@@ -218,7 +217,7 @@ test "her own order outlasts any two removals that are undone" {
   set_time_limit(120s)
   tab = opened("Try a practice call")
   if each(false, true) {
-    tab.press_in("Move Why did the payments stop?", "space")
+    tab.press_in("Move {titles.why_stopped}", "space")
     for key in ["down", "space"] { tab.press(key) }
   }
 
@@ -275,7 +274,7 @@ test "whatever she removes, undoing it all in any order leaves the preparation a
   before = (facts(tab), questions(tab))
 
   // The postcode can't be removed until the question that needs it has gone.
-  tab.click("Remove Is the new address on the claim?")
+  tab.click("Remove {titles.address}")
   var removed: List<Text> = [
     "Date of birth",
     "National Insurance number",
@@ -293,7 +292,7 @@ test "whatever she removes, undoing it all in any order leaves the preparation a
 
 test "once a fact's Undo has gone, a question that needs it brings it back blank" {
   tab = opened("Try a practice call")
-  tab.click("Remove Is the new address on the claim?")
+  tab.click("Remove {titles.address}")
   tab.click("Remove Postcode")
   tab.click(css("[data-kind]:first-child [aria-label='Dismiss']"))
   wait(1s)
@@ -303,7 +302,7 @@ test "once a fact's Undo has gone, a question that needs it brings it back blank
 
 test "a double click removes one question, or one fact" {
   tab = opened("Try a practice call")
-  tab.double_click("Remove Why did the payments stop?")
+  tab.double_click("Remove {titles.why_stopped}")
   expect questions(tab).size == 5
   empty = opened("New appointment")
   empty.double_click("Remove Date of birth")
@@ -314,8 +313,8 @@ test "a question whose only note was rubbed out can be removed" {
   tab = talking_to_dev()
   for words in ["x", ""] { tab.type("What they said", words) }
   tab.click("Prepare")
-  expect tab.is_enabled("Remove Why did the payments stop?")
-  for label in ["Remove Why did the payments stop?", "Take-home sheet"] { tab.click(label) }
+  expect tab.is_enabled("Remove {titles.why_stopped}")
+  for label in ["Remove {titles.why_stopped}", "Take-home sheet"] { tab.click(label) }
   tab.reload()
   expect tab.count(css(".still-to-ask li")) == 5 and not tab.screen().contains("payments stop")
 }
@@ -326,7 +325,7 @@ test "a question whose note was saved and then crossed out can't be removed" {
   for label in ["Save answer", "Finish", "Correct it"] { tab.click(label) }
   tab.type("The corrected answer", "")
   for label in ["Cross it out", "Prepare"] { tab.click(label) }
-  expect tab.is_disabled("Remove Why did the payments stop?")
+  expect tab.is_disabled("Remove {titles.why_stopped}")
 }
 
 test "a question whose rubbed-out note is open in another tab takes it along, and can come back" {
@@ -335,11 +334,11 @@ test "a question whose rubbed-out note is open in another tab takes it along, an
   tab.click("On hold")
   tab.type("Your note so far", "")
   other = open_tab(tab.address())
-  for label in ["Prepare", "Remove Why did the payments stop?"] { other.click(label) }
+  for label in ["Prepare", "Remove {titles.why_stopped}"] { other.click(label) }
   expect not tab.is_visible("Your note so far")
   other.click("Undo")
   tab.click("Dev is back")
   tab.type("What they said", "A missed form")
   tab.click("Take-home sheet")
-  expect tab.texts(css(".entry :is(h3, .words)")) == ["Why did the payments stop?", "A missed form"]
+  expect tab.texts(css(".entry :is(h3, .words)")) == [titles.why_stopped, "A missed form"]
 }

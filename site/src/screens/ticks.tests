@@ -1,13 +1,11 @@
 // What a tick takes out of the earlier notes on the sheet, when two tasks look alike.
 import test_tabs { BrowserTab, css, open_tab }
+import ../rules/titles
 import ./call/steps { add_row, answer, dial, give_up, hang_up_without_reading_back, talking_to_dev }
 import ./visits { clock_on }
 
 with test_tabs
 with Clock = clock_on(8, after: 1h)
-
-const payments = "Why did the payments stop?"
-const address = "Is the new address on the claim?"
 
 fn tick(tab: BrowserTab, row: Int) {
   tab.click("Prepare")
@@ -29,9 +27,10 @@ test "of two tasks with no words and the same date, only the ticked one is said 
   tab.click("Prepare a follow-up")
   (done, open) = ("This has since been done.", "To do: by Monday, 18 January 2027")
   tick(tab, 1)
-  expect tab.texts(css(".to_do .what")) == [address] and notes_on_sheet(tab) == [done, open]
+  expect tab.texts(css(".to_do .what")) == [titles.address] and notes_on_sheet(tab) == [done, open]
   for row in [1, 2] { tick(tab, row) }
-  expect tab.texts(css(".to_do .what")) == [payments] and notes_on_sheet(tab) == [open, done]
+  expect tab.texts(css(".to_do .what")) == [titles.why_stopped]
+    and notes_on_sheet(tab) == [open, done]
 }
 
 fn questions_of_tasks(tab: BrowserTab) -> List<Text> { tab.texts(css(".carried small")) }
@@ -50,7 +49,7 @@ test "a tick takes a task out of each copy of its own note and no other, in late
   answer(tab, "We need the tenancy")
   hang_up_without_reading_back(tab)
   tab.click("Prepare a follow-up")
-  expect questions_of_tasks(tab) == [from_dev(payments), from_dev(address)]
+  expect questions_of_tasks(tab) == [from_dev(titles.why_stopped), from_dev(titles.address)]
 
   // The first note is under its promise's chase, and under its own question.
   missed: List<Text> = ["A missed form", "They promised: to post a form"]
@@ -60,7 +59,7 @@ test "a tick takes a task out of each copy of its own note and no other, in late
   dial(tab, 30)
   give_up(tab)
   tab.click("Prepare a follow-up")
-  expect questions_of_tasks(tab) == [from_dev(address)]
+  expect questions_of_tasks(tab) == [from_dev(titles.address)]
   tab.click("Take-home sheet")
   expect notes_on_sheet(tab) == notes
 }

@@ -1,4 +1,5 @@
 import test_tabs { BrowserTab, css, open_tab }
+import /site/src/rules/titles
 import ./steps {
   agree, answer, current_question, dial_practice_call, drop_and_redial, introduce, meet, pick,
   talking_to_dev,
@@ -15,31 +16,31 @@ test "the questions are regrouped for the department that she's transferred to" 
   tab.click("Skip for now")
   expect listed(tab) == [
     "For Claims",
-    "Where should a fit note be sent?",
-    "What is the deadline for challenging the decision?",
+    titles.fit_note,
+    titles.deadline,
     "Waiting for Debt",
-    "Can the monthly deductions be lowered?",
+    titles.deductions,
     "Waiting for Payments",
-    "When will the missed money be paid?",
+    titles.missed_money,
     "Skipped for now",
-    "Is the new address on the claim?",
+    titles.address,
     "Answered",
-    "Why did the payments stop?",
+    titles.why_stopped,
   ]
   tab.click("Transfer")
   tab.click("Payments")
   meet(tab, "Pat", "Payments")
   expect listed(tab) == [
     "For Payments",
-    "Where should a fit note be sent?",
-    "When will the missed money be paid?",
+    titles.fit_note,
+    titles.missed_money,
     "Waiting for Claims",
-    "Is the new address on the claim?",
-    "What is the deadline for challenging the decision?",
+    titles.address,
+    titles.deadline,
     "Waiting for Debt",
-    "Can the monthly deductions be lowered?",
+    titles.deductions,
     "Answered",
-    "Why did the payments stop?",
+    titles.why_stopped,
   ]
 }
 
@@ -49,7 +50,7 @@ test "a personal question can't be picked from the list until there's consent" {
   tab.click("Someone has answered")
   introduce(tab, "Dev", "Claims")
   tab.click("Go on without consent")
-  expect tab.texts(css(".item:enabled .text")) == ["Where should a fit note be sent?"]
+  expect tab.texts(css(".item:enabled .text")) == [titles.fit_note]
   expect tab.count(css("[aria-label='Locked until consent']")) == 5
   tab.click("Skip for now")
   expect tab.is_visible("3 personal questions are still locked.")
@@ -73,19 +74,19 @@ test "a question that comes up during the call can be added and asked" {
   tab.click("Save question")
   pick(tab, "Which form?")
   expect current_question(tab) == "Which form?" and tab.value("What they said") == ""
-  pick(tab, "Why did the payments stop?")
+  pick(tab, titles.why_stopped)
   expect tab.value("What they said") == "A missed"
 }
 
 test "the order that she dragged the questions into is the order of the call" {
   tab = dial_practice_call()
   tab.click("Prepare")
-  tab.press_in("Move Why did the payments stop?", "space")
+  tab.press_in("Move {titles.why_stopped}", "space")
   tab.press("down")
   tab.press("space")
   tab.click("Go to the call")
   meet(tab, "Dev", "Claims")
-  expect current_question(tab) == "Is the new address on the claim?"
+  expect current_question(tab) == titles.address
 }
 
 test "a question can be sent to a department that she hadn't planned on" {
@@ -93,17 +94,12 @@ test "a question can be sent to a department that she hadn't planned on" {
   tab.click("Wrong department")
   tab.type("Another department", "Reviews")
   tab.press("enter")
-  expect current_question(tab) == "Is the new address on the claim?"
+  expect current_question(tab) == titles.address
   tab.click("Skip for now")
   tab.click("Transfer")
   tab.click("Reviews")
-  expect listed(tab)[..5] == [
-    "For Reviews",
-    "Why did the payments stop?",
-    "Where should a fit note be sent?",
-    "Waiting for Claims",
-    "Is the new address on the claim?",
-  ]
+  expect listed(tab)[..5]
+    == ["For Reviews", titles.why_stopped, titles.fit_note, "Waiting for Claims", titles.address]
 }
 
 test "before she leaves a department, she's reminded of what she skipped" {
@@ -111,23 +107,20 @@ test "before she leaves a department, she's reminded of what she skipped" {
   for _ in 0..4 { tab.click("Skip for now") }
   expect tab.is_visible("You skipped 4 questions.")
   tab.click("Go back and ask")
-  expect current_question(tab) == "Why did the payments stop?"
+  expect current_question(tab) == titles.why_stopped
 }
 
 test "the list marks where she is, what's essential, and which answers are confirmed" {
   tab = talking_to_dev()
   answer(tab, "A missed form")
   answer(tab, "Yes")
-  expect tab.texts(css(".item[aria-current] .text")) == ["Where should a fit note be sent?"]
-  expect tab.texts(css(".item:has([aria-label='Essential']) .text")) == [
-    "What is the deadline for challenging the decision?",
-    "When will the missed money be paid?",
-    "Why did the payments stop?",
-  ]
+  expect tab.texts(css(".item[aria-current] .text")) == [titles.fit_note]
+  expect tab.texts(css(".item:has([aria-label='Essential']) .text"))
+    == [titles.deadline, titles.missed_money, titles.why_stopped]
   expect tab.count(css(".item .success")) == 0
   tab.click("Finish")
   agree(tab, "Yes")
-  expect tab.texts(css(".item:has(.success) .text")) == ["Is the new address on the claim?"]
+  expect tab.texts(css(".item:has(.success) .text")) == [titles.address]
 }
 
 test "the same words from two officials count as one answer in the list" {

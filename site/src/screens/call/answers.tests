@@ -1,4 +1,5 @@
 import test_tabs { css, in_row, wait }
+import /site/src/rules/titles
 import ./steps {
   agree, answer, drop_and_redial, give_up, meet, read_back_and_hang_up, talking_to_dev,
 }
@@ -28,7 +29,7 @@ test "an answer under the wrong question can be crossed out, and the question is
   tab.click("Cross it out")
   tab.click("Take-home sheet")
   expect tab.texts(css("s")) == ["By post"]
-  expect tab.has_text(css(".still-to-ask"), "Why did the payments stop?")
+  expect tab.has_text(css(".still-to-ask"), titles.why_stopped)
 }
 
 test "a second call has the time that's left, and can confirm the first call's answers" {
@@ -65,13 +66,13 @@ test "during a wait, each note is shown under its own question and official, and
   tab.click("On hold")
   expect tab.texts(css(".unfinished :is(.eyebrow, h2)")) == [
     "Finish your note of what Dev said",
-    "Is the new address on the claim?",
+    titles.address,
     "Finish your note of what Pat said",
-    "Can the monthly deductions be lowered?",
+    titles.deductions,
   ]
   expect tab.texts(css(".notes :is(h3, .source > :first-child, .words)")) == [
-    "Why did the payments stop?", "Dev in Claims said", "A missed form",
-    "Where should a fit note be sent?", "Pat in Debt said", "By post",
+    titles.why_stopped, "Dev in Claims said", "A missed form",
+    titles.fit_note, "Pat in Debt said", "By post",
   ]
   tab.type(css(".unfinished + .unfinished textarea"), "To £10")
   tab.click(css(".unfinished + .unfinished button", text: "Save note"))

@@ -1,4 +1,5 @@
 import test_tabs { css, open_tab }
+import /site/src/rules/titles
 import ./steps {
   add_row, answer, current_question, dial_practice_call, drop_and_redial, introduce, meet, pick,
   talking_to_dev,
@@ -8,12 +9,12 @@ with test_tabs
 
 test "questions come one after another, each with its own facts and an empty box" {
   tab = talking_to_dev()
-  expect current_question(tab) == "Why did the payments stop?"
+  expect current_question(tab) == titles.why_stopped
   expect tab.texts(css(".asking dd")) == ["18 December", "£393.45 on 28 November"]
   expect tab.is_disabled("Save answer")
   tab.type("What they said", "A missed form")
   tab.press("ctrl+enter")
-  expect current_question(tab) == "Is the new address on the claim?"
+  expect current_question(tab) == titles.address
   expect tab.value("What they said") == "" and tab.is_focused("What they said")
 }
 
@@ -22,7 +23,7 @@ test "without consent, she's led only to the general question" {
   tab.click("Someone has answered")
   introduce(tab, "Dev", "Claims")
   tab.click("Go on without consent")
-  expect current_question(tab) == "Where should a fit note be sent?"
+  expect current_question(tab) == titles.fit_note
   answer(tab, "By post")
   expect not tab.is_visible("What they said")
 }
@@ -31,7 +32,7 @@ test "withdrawing consent locks the question that she was on" {
   tab = talking_to_dev()
   tab.click("Consent confirmed")
   tab.click("Go on without consent")
-  expect current_question(tab) == "Where should a fit note be sent?"
+  expect current_question(tab) == titles.fit_note
 }
 
 test "a half-typed answer outlasts a hold and a reload" {
@@ -61,7 +62,7 @@ test "the next official is asked the question that was cut off, and can't overwr
   tab.type("What they said", "A mis")
   drop_and_redial(tab)
   meet(tab, "Pat", "Claims")
-  expect current_question(tab) == "Why did the payments stop?"
+  expect current_question(tab) == titles.why_stopped
   expect tab.texts(css(".answer .words")) == ["A mis"] and tab.value("What they said") == ""
   expect not tab.is_visible("Correct it")
 }
@@ -93,11 +94,11 @@ test "a question that's asked again shows what was said before, apart from what 
   expect tab.count(css(".asking .answer")) == 0 and not tab.is_visible(reminder)
   expect not tab.is_visible("Move on")
   tab.click("Save answer")
-  pick(tab, "Why did the payments stop?")
+  pick(tab, titles.why_stopped)
   tab.type("What they said", "A sanction")
   expect tab.texts(css(".asking .words")) == ["A missed form"] and tab.is_visible(reminder)
   tab.click("Move on")
-  expect current_question(tab) == "Is the new address on the claim?"
+  expect current_question(tab) == titles.address
 }
 
 test "a half-typed note outlasts being skipped or sent to another department" {
@@ -109,9 +110,9 @@ test "a half-typed note outlasts being skipped or sent to another department" {
   expect tab.texts(css("dialog .row button")) == ["Ask Debt", "Ask Payments"]
   expect tab.is_disabled("Move the question")
   tab.click("Ask Debt")
-  pick(tab, "Why did the payments stop?")
+  pick(tab, titles.why_stopped)
   expect tab.value("What they said") == "A mis"
-  pick(tab, "Is the new address on the claim?")
+  pick(tab, titles.address)
   expect tab.value("What they said") == "Not ye"
 }
 

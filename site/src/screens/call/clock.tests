@@ -1,4 +1,5 @@
 import test_tabs { BrowserTab, css, wait }
+import /site/src/rules/titles
 import ./steps { answer, current_question, dial_practice_call, give_up, meet, pick, talking_to_dev }
 
 with test_tabs
@@ -36,11 +37,10 @@ test "when time gets short, an essential question is offered without losing what
   tab.type("What they said", "Yes, since")
   expect not tab.is_visible("Ask it now")
   wait(4m)  // Five questions and a read-back need 13 minutes, and now there are 12.
-  expect current_question(tab) == "Is the new address on the claim?"
-  expect tab.texts(css(".agenda .text")).first()
-    == "What is the deadline for challenging the decision?"
+  expect current_question(tab) == titles.address
+  expect tab.texts(css(".agenda .text")).first() == titles.deadline
   tab.click("Ask it now")
-  expect current_question(tab) == "What is the deadline for challenging the decision?"
+  expect current_question(tab) == titles.deadline
   expect tab.is_visible("Note started")
 
   // The optional questions for Claims now give way to the essential one for Payments.
@@ -52,7 +52,7 @@ test "when time gets short, an essential question is offered without losing what
 test "while she waits, she sees her place and any fact that's missing" {
   tab = talking_to_dev()
   tab.click("On hold")
-  expect tab.texts(css(".meanwhile strong")) == ["Why did the payments stop?"]
+  expect tab.texts(css(".meanwhile strong")) == [titles.why_stopped]
   tab.click("Prepare")
   tab.type("Postcode", "")
   tab.click("Go to the call")
@@ -75,10 +75,10 @@ test "a transfer counts as waiting, a dead line doesn't, and the clock stops wit
 
 test "she isn't hurried away from an essential question, or to a read-back of nothing" {
   tab = talking_to_dev(minutes: 2)
-  expect current_question(tab) == "Why did the payments stop?" and tab.count(css(".nudge")) == 0
-  pick(tab, "Where should a fit note be sent?")
+  expect current_question(tab) == titles.why_stopped and tab.count(css(".nudge")) == 0
+  pick(tab, titles.fit_note)
   expect tab.texts(css(".nudge span"))
-    == ["Time is short, and this is essential: Why did the payments stop?"]
+    == ["Time is short, and this is essential: {titles.why_stopped}"]
   tab.type("What they said", "By post")
   expect tab.texts(css(".nudge button")) == ["Read back now"]
 }
@@ -87,12 +87,12 @@ test "when time is short, an essential question that she skipped is offered ahea
   tab = talking_to_dev(minutes: 12)
   tab.click("Skip for now")
   answer(tab, "A month")
-  pick(tab, "When will the missed money be paid?")
+  pick(tab, titles.missed_money)
   answer(tab, "Friday")
-  expect current_question(tab) == "Is the new address on the claim?"
+  expect current_question(tab) == titles.address
   expect tab.count(css(".nudge")) == 0
   wait(2m)
-  offer: List<Text> = ["Time is short, and this is essential: Why did the payments stop?"]
+  offer: List<Text> = ["Time is short, and this is essential: {titles.why_stopped}"]
   for words in ["Yes", "By post"] {
     expect tab.texts(css(".nudge span")) == offer
     answer(tab, words)
@@ -100,5 +100,5 @@ test "when time is short, an essential question that she skipped is offered ahea
 
   expect tab.is_visible("Ask to be put through to Debt") and tab.texts(css(".nudge span")) == offer
   tab.click("Ask it now")
-  expect current_question(tab) == "Why did the payments stop?" and tab.count(css(".nudge")) == 0
+  expect current_question(tab) == titles.why_stopped and tab.count(css(".nudge")) == 0
 }

@@ -1,5 +1,6 @@
 // Where the cursor goes, and so where her keys land.
 import test_tabs { BrowserTab, css, wait }
+import /site/src/rules/titles
 import ./steps {
   add_row, answer, current_question, dial_practice_call, give_consent, retype_date, talking_to_dev,
   type_on,
@@ -19,11 +20,11 @@ test "the date of a task with no words can be retyped key by key" {
   add_row(tab, "To do", "", "2027-01-18")
   retype_date(tab, 0, "02")
   tab.click("Save answer")
-  expect tasks_on_sheet(tab) == ["By Thursday 18 Feb 2027", "Why did the payments stop?"]
+  expect tasks_on_sheet(tab) == ["By Thursday 18 Feb 2027", titles.why_stopped]
   for label in ["Call", "Finish", "Correct it"] { tab.click(label) }
   retype_date(tab, 2, "2028")
   tab.click("Save note")
-  expect tasks_on_sheet(tab) == ["By Friday 18 Feb 2028", "Why did the payments stop?"]
+  expect tasks_on_sheet(tab) == ["By Friday 18 Feb 2028", titles.why_stopped]
 }
 
 // Dev has given no department, so there's nothing left to ask him.
@@ -58,7 +59,7 @@ test "no key moves the cursor, in any field of a note, wherever the note is open
     expect tab.is_focused(field)
   }
 
-  expect tasks_on_sheet(tab) == ["By Wednesday 9 Feb 2028", "Why did the payments stop?"]
+  expect tasks_on_sheet(tab) == ["By Wednesday 9 Feb 2028", titles.why_stopped]
 }
 
 test "no key moves the cursor from an official's details, even one that brings up a question" {

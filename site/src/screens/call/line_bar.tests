@@ -1,4 +1,5 @@
 import test_tabs { BrowserTab, css, open_tab }
+import /site/src/rules/titles
 import ./steps {
   answer, dial_practice_call, drop_and_redial, give_up, line_status, meet, talking_to_dev,
 }
@@ -22,8 +23,7 @@ test "the bar says what's happening, and offers only what can happen next" {
   ]
   tab.click("On hold")
   expect bar(tab) == ["On hold for Dev in Claims", "Transfer", "Line dropped", "Finish"]
-  expect tab.texts(css(".meanwhile p:first-child"))
-    == ["You had got to: Why did the payments stop?"]
+  expect tab.texts(css(".meanwhile p:first-child")) == ["You had got to: {titles.why_stopped}"]
   tab.click("Transfer")
   tab.click("Debt")
   expect bar(tab) == ["Being transferred", "Line dropped", "Finish"]

@@ -1,4 +1,5 @@
 import test_tabs { BrowserTab, css, wait }
+import /site/src/rules/titles
 import ./steps {
   agree, answer, current_question, dial_practice_call, give_consent, introduce, line_status, meet,
   pick, talking_to_dev,
@@ -51,12 +52,12 @@ test "trying for consent again goes through the consent step, and skips no lock"
     "2 personal questions are still locked.", "Try consent again",
   ]
   tab.click("Go back and ask")
-  expect current_question(tab) == "Where should a fit note be sent?"
+  expect current_question(tab) == titles.fit_note
   answer(tab, "By post")
   tab.click("Try consent again")
   expect tab.is_disabled("Unlock personal questions") and tab.count(css(".item:enabled")) == 0
   give_consent(tab)
-  expect current_question(tab) == "Is the new address on the claim?"
+  expect current_question(tab) == titles.address
 }
 
 test "when time gets short at an optional question, she's offered the transfer that's essential" {
@@ -80,7 +81,7 @@ test "when time gets short at an optional question, she's offered the transfer t
 
 test "a question that she tried on the wrong department, and skipped, still leads to a transfer" {
   tab = talking_to_dev(minutes: 9)
-  pick(tab, "When will the missed money be paid?")
+  pick(tab, titles.missed_money)
   tab.click("Skip for now")
   for words in ["A missed form", "A month"] { answer(tab, words) }
   expect offered(tab).first() == "Ask to be put through to Payments"

@@ -1,4 +1,5 @@
 import test_tabs { BrowserTab, css, open_tab, wait }
+import /site/src/rules/titles
 import ./steps {
   add_row, agree, answer, current_question, drop_and_redial, give_consent, give_up, introduce,
   line_status, meet, pick, talking_to_dev,
@@ -113,13 +114,13 @@ test "the read-back warns of different answers only under the question that has 
   tab = talking_to_dev()
   answer(tab, "A missed form")
   answer(tab, "Yes")
-  pick(tab, "Is the new address on the claim?")
+  pick(tab, titles.address)
   answer(tab, "No")
   tab.click("Finish")
   expect tab.texts(css(".read-back :is(h3, .warning, .words)")) == [
-    "Why did the payments stop?",
+    titles.why_stopped,
     "A missed form",
-    "Is the new address on the claim?",
+    titles.address,
     "You’ve been given different answers. All of them go on the sheet.",
     "Yes",
     "No",
@@ -149,7 +150,7 @@ test "a read-back that's over isn't started again with the next official" {
   agree(tab, "A missed form")
   drop_and_redial(tab)
   meet(tab, "Pat", "Payments")
-  expect current_question(tab) == "When will the missed money be paid?"
+  expect current_question(tab) == titles.missed_money
 }
 
 test "a slip on Finish doesn't end a call that she has redialled after a read-back" {
@@ -190,7 +191,7 @@ test "a cut-off note that's confirmed by a slip is unfinished again after Undo" 
   agree(tab, "A mis")
   tab.click("Undo")
   tab.click("Take-home sheet")
-  expect tab.has_text(css(".still-to-ask"), "Why did the payments stop?")
+  expect tab.has_text(css(".still-to-ask"), titles.why_stopped)
   expect tab.texts(css(".source")) == ["From Dev in Claims. Our note may be unfinished."]
 }
 
@@ -200,23 +201,22 @@ fn listed_under(tab: BrowserTab, heading: Str) -> List<Text> {
   tab.texts(css(".agenda > div:nth-of-type({part + 1}) .text"))
 }
 
-const why = "Why did the payments stop?"
-
 test "a cut-off note isn't an answer just because she began to correct it" {
   tab = talking_to_dev()
   tab.type("What they said", "A missed f")
   for label in ["Finish", "Correct it", "Line dropped"] { tab.click(label) }
-  expect listed_under(tab, "Waiting for Claims").first() == why
+  expect listed_under(tab, "Waiting for Claims").first() == titles.why_stopped
   expect tab.texts(css(".agenda small")) == ["Note started"]
   tab.click("Take-home sheet")
-  expect tab.texts(css(".still-to-ask li")).first() == "{why} (ask Claims) Important."
+  expect tab.texts(css(".still-to-ask li")).first()
+    == "{titles.why_stopped} (ask Claims) Important."
   expect tab.texts(css(".entry :is(.words, s, .source, .mark)"))
     == ["A missed f", "From Dev in Claims. Our note may be unfinished.", "Not confirmed"]
   tab.click("Call")
   tab.click("I’ve redialled")
   meet(tab, "Sam", "Claims")
   tab.click("Back to the questions (6 left)")
-  expect current_question(tab) == why
+  expect current_question(tab) == titles.why_stopped
 }
 
 test "a note that she has saved is still an answer while she corrects it" {
@@ -225,14 +225,15 @@ test "a note that she has saved is still an answer while she corrects it" {
   for label in ["Finish", "Correct it"] { tab.click(label) }
   tab.type("The corrected answer", "A missed form")
   tab.click("Save note")
-  expect listed_under(tab, "Answered") == [why]
+  expect listed_under(tab, "Answered") == [titles.why_stopped]
   sheet = open_tab(tab.address())
   sheet.click("Take-home sheet")
-  expect not sheet.has_text(css(".still-to-ask"), why)
+  expect not sheet.has_text(css(".still-to-ask"), titles.why_stopped)
   tab.click("Correct it")
   tab.type("The corrected answer", "A late f")
   tab.click("Line dropped")
-  expect listed_under(tab, "Answered") == [why] and not sheet.has_text(css(".still-to-ask"), why)
+  expect listed_under(tab, "Answered") == [titles.why_stopped]
+    and not sheet.has_text(css(".still-to-ask"), titles.why_stopped)
   expect sheet.texts(css(".entry .words")) == ["A late f"]
   expect sheet.texts(css(".entry s")) == ["A missed f", "A missed form"]
 }

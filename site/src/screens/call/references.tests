@@ -1,4 +1,5 @@
 import test_tabs { BrowserTab, css, wait }
+import /site/src/rules/titles
 import ./steps {
   answer, current_question, drop_and_redial, give_consent, introduce, meet, read_back_and_hang_up,
   talking_to_dev,
@@ -29,7 +30,7 @@ test "a reference that's given just before a drop reaches the sheet, and stays w
   introduce(tab, "Sam", "Claims")
   expect tab.count(css(".item:enabled")) == 0 and not tab.is_visible(devs)
   give_consent(tab)
-  expect current_question(tab) == "Is the new address on the claim?" and not tab.is_visible(devs)
+  expect current_question(tab) == titles.address and not tab.is_visible(devs)
 }
 
 test "after hanging up, each official can be given a reference, and a confirmed answer stays so" {
@@ -56,7 +57,7 @@ test "noting a reference during a hold keeps her consent and her place" {
   tab.type(devs, "AB1234")
   tab.click("Dev is back")
   expect tab.is_visible("Consent confirmed")
-  expect current_question(tab) == "Why did the payments stop?"
+  expect current_question(tab) == titles.why_stopped
   tab.click(css("summary", text: "Their name and reference"))
   expect tab.value("Call reference, if any") == "AB1234"
 }

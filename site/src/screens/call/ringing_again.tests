@@ -1,6 +1,7 @@
 // The minutes that a second call starts with. Dev picks up the first at 10:00 on 8 January.
 import random
 import test_tabs { BrowserTab, css, open_tab, wait }
+import /site/src/rules/titles
 import ../visits { clock_on }
 import ./steps {
   agree, answer, current_question, dial_practice_call, give_up, meet, talking_to_dev,
@@ -30,7 +31,7 @@ test "the time that she spends tidying her notes isn't put back on the clock" {
   tab.click("I’ve dialled")
   meet(tab, "Dev", "Claims")
   expect tab.texts(css(".left, .pace")) == ["8:00 left", "Time is short: essentials first"]
-  expect current_question(tab) == "What is the deadline for challenging the decision?"
+  expect current_question(tab) == titles.deadline
 }
 
 test "minutes that she has typed are kept, even the ones that were on offer" {

@@ -3,6 +3,7 @@ import json
 import test_tabs { BrowserTab, css, in_row, open_tab }
 import /site/src/rules/example
 import /site/src/rules/helpers { dated, greet, hang_up, morning_of, note }
+import /site/src/rules/titles
 import ../visits { clock_on }
 import ./steps {
   add_row, agree, answer, drop_and_redial, give_up, hang_up_from_read_back,
@@ -14,11 +15,6 @@ with Clock = clock_on(8)
 
 const same = "These say the same"
 const different = "They’re different after all"
-
-const payments = "Why did the payments stop?"
-const address = "Is the new address on the claim?"
-const fit_note = "Where should a fit note be sent?"
-const deadline = "What is the deadline for challenging the decision?"
 
 fn entries(tab: BrowserTab) -> List<Text> {
   tab.texts(css(".entry :is(.differ, .words, s, .source, .mark, .same)"))
@@ -65,7 +61,7 @@ test "an answer that was cut off and then heard in full is printed once, and not
   }
 
   questions = follow_up(tab)
-  expect questions.size == 5 and not questions.has(payments)
+  expect questions.size == 5 and not questions.has(titles.why_stopped)
 }
 
 test "she can take it back under her notes, and the sheet and a follow-up have both again" {
@@ -88,14 +84,14 @@ test "she can take it back under her notes, and the sheet and a follow-up have b
 
 test "a confirmed answer is printed ahead of a later one, and its task loses its warning" {
   tab = talking_to_dev()
-  pick(tab, deadline)
+  pick(tab, titles.deadline)
   add_row(tab, "To do", "ask for a reconsideration", "2027-01-18")
   answer(tab, "One month")
   tab.click("Finish")
   agree(tab, "One month")
   for label in ["Transfer", "Not sure"] { tab.click(label) }
   meet(tab, "Ola", "Payments")
-  pick(tab, deadline)
+  pick(tab, titles.deadline)
   answer(tab, "A calendar month")
   hang_up_without_reading_back(tab)
   expect tab.count(css(".to_do strong")) == 1
@@ -109,20 +105,20 @@ test "a confirmed answer is printed ahead of a later one, and its task loses its
   ]
   expect tab.texts(css(".to_do .what")) == ["ask for a reconsideration"] and not warns(tab)
   questions = follow_up(tab)
-  expect questions.size == 5 and not questions.has(deadline)
+  expect questions.size == 5 and not questions.has(titles.deadline)
   tab.click("Take-home sheet")
   expect tab.texts(css(".to_do .what")) == ["ask for a reconsideration"] and not warns(tab)
 }
 
 test "with nothing read back, the last answer is printed, and the others' promises stay" {
   tab = talking_to_dev()
-  pick(tab, address)
+  pick(tab, titles.address)
   add_row(tab, "They promised", "to send a letter", "")
   answer(tab, "Yes")
   for (name, words) in [("Sam", "It is"), ("Kim", "It has been changed")] {
     drop_and_redial(tab)
     meet(tab, name, "Claims")
-    pick(tab, address)
+    pick(tab, titles.address)
     answer(tab, words)
   }
 
@@ -136,20 +132,20 @@ test "with nothing read back, the last answer is printed, and the others' promis
     "Sam in Claims said the same.",
   ]
   expect tab.texts(css(".promise :is(.what, .what ~ small, .mark)"))
-    == ["to send a letter", "From Dev in Claims, on “{address}”", "Not confirmed"]
+    == ["to send a letter", "From Dev in Claims, on “{titles.address}”", "Not confirmed"]
   questions = follow_up(tab)
-  expect questions.size == 7 and questions[2] == address
+  expect questions.size == 7 and questions[2] == titles.address
   expect tab.texts(css("[aria-label='Questions'] > :nth-child(3) .words"))
     == ["Yes", "They promised: to send a letter", "It is", "It has been changed"]
 }
 
 test "one answer has no such button, and an official isn't said to agree with themselves" {
   tab = talking_to_dev()
-  pick(tab, fit_note)
+  pick(tab, titles.fit_note)
   answer(tab, "By post")
   tab.click("Finish")
   expect not tab.is_visible(same) and not tab.is_visible(different)
-  pick(tab, fit_note)
+  pick(tab, titles.fit_note)
   answer(tab, "Post it")
   for label in ["Finish", same, "Take-home sheet"] { tab.click(label) }
   expect entries(tab) == ["Post it", "From Dev in Claims.", "Not confirmed"]
@@ -160,13 +156,13 @@ test "a contradiction that comes after she has pressed it is warned of and print
   tab.click(same)
   agree(tab, "A missed form")
   other = open_tab(tab.address())
-  pick(other, payments)
+  pick(other, titles.why_stopped)
   other.type("What they said", "A sanction")
   tab.click("Line dropped")
   expect warns(tab) and tab.is_visible(same) and not tab.is_visible(different)
   give_up(tab)
   expect tab.texts(css(".entry .words")) == ["A missed f", "A missed form", "A sanction"]
-  expect warns(tab) and tab.count(css(".same")) == 0 and follow_up(tab).has(payments)
+  expect warns(tab) and tab.count(css(".same")) == 0 and follow_up(tab).has(titles.why_stopped)
 }
 
 test "notes that were never saved can be compared during a wait, and finished afterwards" {
@@ -208,12 +204,12 @@ fn expect_two_deadlines_until_one_is_corrected(tab: BrowserTab) {
 
 test "two different deadlines can't be said to be the same" {
   tab = talking_to_dev()
-  pick(tab, deadline)
+  pick(tab, titles.deadline)
   add_row(tab, "To do", "appeal", "2027-01-18")
   answer(tab, "One month")
   drop_and_redial(tab)
   meet(tab, "Sam", "Claims")
-  pick(tab, deadline)
+  pick(tab, titles.deadline)
   add_row(tab, "To do", "appeal", "2027-02-18")
   answer(tab, "A calendar month")
   tab.click("Finish")
@@ -250,7 +246,7 @@ test "a saved answer is printed ahead of a later one that was cut off" {
   answer(tab, "A missed form")
   drop_and_redial(tab)
   meet(tab, "Sam", "Claims")
-  pick(tab, payments)
+  pick(tab, titles.why_stopped)
   tab.type("What they said", "A missed f")
   for label in ["Line dropped", same, "Take-home sheet"] { tab.click(label) }
   expect entries(tab)

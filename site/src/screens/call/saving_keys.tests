@@ -1,6 +1,7 @@
 // Ctrl+Enter, with real keys. A browser's date field acts differently while the cursor is in it.
 import random
 import test_tabs { BrowserTab, css }
+import /site/src/rules/titles
 import ./steps { add_row, current_question, pick, retype_date, talking_to_dev }
 
 with test_tabs
@@ -30,7 +31,7 @@ test "Ctrl+Enter saves a note just after a two-digit year, wherever it's typed" 
   tab.press("ctrl+enter")
   expect not tab.is_visible("To do: date")
   if editor == :asking {
-    expect current_question(tab) == "Is the new address on the claim?"
+    expect current_question(tab) == titles.address
     expect tab.is_focused("What they said")
   }
 
@@ -87,12 +88,12 @@ test "whatever a note has, and wherever the cursor is in it, Ctrl+Enter does wha
 
 test "held down, Ctrl+Enter saves one note, as Enter does on the button, and not the next as well" {
   tab = talking_to_dev()
-  pick(tab, "Is the new address on the claim?")
+  pick(tab, titles.address)
   tab.type("What they said", "It is chan")
-  pick(tab, "Why did the payments stop?")
+  pick(tab, titles.why_stopped)
   tab.type("What they said", "A missed form")
   if each(true, false) { tab.key_down("ctrl") } else { tab.focus("Save answer") }
   tab.key_down("enter")
   tab.key_repeat("enter")
-  expect current_question(tab) == "Is the new address on the claim?"
+  expect current_question(tab) == titles.address
 }

@@ -1,6 +1,8 @@
 // What an adviser does over and over, for the page tests to share.
 import test_tabs { BrowserTab, css, in_row, open_tab }
 
+pub const personal_box = "Personal: it stays locked until there’s consent"
+
 pub fn dial(tab: BrowserTab, minutes: Int) {
   tab.click("Call")
   tab.type("Minutes left in the appointment", "{minutes}")

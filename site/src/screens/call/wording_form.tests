@@ -1,5 +1,6 @@
 import random
 import test_tabs { BrowserTab, css, wait }
+import /site/src/rules/titles
 import ./steps { add_row, current_question, talking_to_dev }
 
 with test_tabs
@@ -27,7 +28,7 @@ test "Ctrl+Enter, like the button, doesn't move on from a date that makes no sen
   tab = noting_a_task()
   tab.type("To do: date", "0202-03-05")
   if each(false, true) { tab.press("ctrl+enter") } else { tab.click("Save answer") }
-  expect current_question(tab) == "Why did the payments stop?"
+  expect current_question(tab) == titles.why_stopped
 }
 
 test "however she leaves a note, the sheet has the date that she typed last, and no other" {
