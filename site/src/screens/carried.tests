@@ -3,6 +3,9 @@ import ../rules/example
 import ../rules/helpers { dated, followed_up, greet, hang_up, morning_of, note }
 import ../rules/samples { first_call, second_call }
 import ../rules/titles
+import ./call/steps {
+  add_row, agree, answer, dial, drop_and_redial, hang_up_from_read_back, meet, pick, talking_to_dev,
+}
 import ./visits { clock_on, days_later, home_with, preparing_follow_up }
 
 with test_tabs
@@ -82,4 +85,41 @@ test "an earlier appointment's date doesn't clash with its follow-up's, and both
     "By Thursday 28 Jan 2027",
     "From Dev in Claims on 8 January 2027, on “{titles.deadline}”",
   ]
+}
+
+// One official notes a task, the line drops, and Sam answers the same question differently.
+fn be_told_two_things(tab: BrowserTab, first: Str, what: Str, date: Str, second: Str) {
+  add_row(tab, "To do", what, date)
+  answer(tab, first)
+  drop_and_redial(tab)
+  meet(tab, "Sam", "Claims")
+  pick(tab, titles.why_stopped)
+  answer(tab, second)
+  tab.click("Finish")
+  agree(tab, first)
+  hang_up_from_read_back(tab)
+}
+
+test "a carried task and one of today's differ in their day, their warning and their mark"
+    with Clock = clock_on(8, after: 1h) {
+  set_time_limit(120s)
+  first = talking_to_dev()
+  be_told_two_things(first, "A missed form", "appeal", "2027-01-18", "A late form")
+  tab = days_later(first, 7)
+  tab.click("Prepare a follow-up")
+  dial(tab, 30)
+  meet(tab, "Ola", "Claims")
+  be_told_two_things(tab, "A lost form", "ring back", "2027-01-20", "No form")
+  expect tab.texts(css(".to_do :is(.what, .what ~ small, .mark)")) == [
+    "appeal",
+    "From Dev in Claims on 8 January 2027, on “{titles.why_stopped}”",
+    "We had different answers to this question.",
+    "Confirmed on 8 January 2027",
+    "ring back",
+    "From Ola in Claims, on “{titles.why_stopped}”",
+    "We had different answers to this question. See below.",
+    "Confirmed",
+  ]
+  expect tab.count(css(".to_do .mark.sure")) == 2
+  expect tab.texts(css(".to_do .mark:has(svg)")) == ["Confirmed"]
 }

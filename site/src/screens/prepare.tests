@@ -290,6 +290,22 @@ test "whatever she removes, undoing it all in any order leaves the preparation a
   expect (facts(tab), questions(tab)) == before
 }
 
+test "a question's Undo brings back just the facts that it needs, each to its own place" {
+  set_time_limit(120s)
+  tab = opened("Try a practice call")
+  (prepared, asked) = (facts(tab), questions(tab))
+  tab.click("Remove Date of birth")
+  tab.reload()
+  for it in [titles.address, "Postcode", "National Insurance number"] { tab.click("Remove {it}") }
+  undo(tab, "Question")
+  expect questions(tab) == asked and questions(tab)[1] == titles.address
+  expect facts(tab) == prepared[2..] and tab.value("Postcode") == "EG4 7TL"
+  undo(tab, "National Insurance number")
+  expect facts(tab) == prepared[1..]
+  expect tab.texts(css(".fact label"))
+    == ["National Insurance number", "Postcode", "Date on the letter", "Last payment"]
+}
+
 test "once a fact's Undo has gone, a question that needs it brings it back blank" {
   tab = opened("Try a practice call")
   tab.click("Remove {titles.address}")

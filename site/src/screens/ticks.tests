@@ -87,3 +87,48 @@ test "where the page can't tell a task's note, it stays in the notes until all l
   expect notes_on_sheet(tab)
     == ["A missed form", "We need the tenancy", "This has since been done."]
 }
+
+test "a tick in a later follow-up leaves the one before it as it was" {
+  set_time_limit(120s)
+  second = talking_to_dev()
+  add_row(second, "To do", "appeal", "2027-01-18")
+  answer(second, "A missed form")
+  hang_up_without_reading_back(second)
+  second.click("Prepare a follow-up")
+  dial(second, 30)
+  give_up(second)
+  before = second.texts(css(".paper"))
+
+  third = open_tab(second.address())
+  third.click("Prepare a follow-up")
+  tick(third, 1)
+  expect notes_on_sheet(third) == ["A missed form"] and not third.screen().contains("appeal")
+
+  second.reload()
+  the_task = "To do: appeal, by Monday, 18 January 2027"
+  expect second.texts(css(".paper")) == before and second.texts(css(".to_do .what")) == ["appeal"]
+  expect notes_on_sheet(second) == ["A missed form", the_task]
+  second.click("Prepare")
+  expect not second.is_checked(the_task)
+}
+
+test "of a task that its note has twice, a tick takes out the first, and the rest keep their order" {
+  set_time_limit(120s)
+  tab = talking_to_dev()
+  add_row(tab, "To do", "send it in", "")
+  add_row(tab, "Date to note", "next payment", "2027-01-12")
+  tab.click("Add: To do")
+  tab.type(css(".follow-up:nth-of-type(3) [placeholder]"), "send it in")
+  answer(tab, "A missed form")
+  hang_up_without_reading_back(tab)
+  tab.click("Prepare a follow-up")
+
+  // Prepare lists both tasks, and then the date.
+  the_date = "Date to note: next payment, on Tuesday, 12 January 2027"
+  tick(tab, 1)
+  expect notes_on_sheet(tab) == ["A missed form", the_date, "To do: send it in"]
+  tick(tab, 3)
+  expect notes_on_sheet(tab) == ["A missed form", "To do: send it in"]
+  tick(tab, 2)
+  expect notes_on_sheet(tab) == ["A missed form"]
+}

@@ -1,7 +1,11 @@
 // A call that she leaves without pressing Finish. Dev picks up at 10:00 on 8 January.
 import test_tabs { BrowserTab, css, open_tab, wait }
+import /site/src/rules/titles
 import ../visits { clock_on, days_later }
-import ./steps { add_row, answer, dial, give_consent, introduce, line_status, talking_to_dev }
+import ./steps {
+  add_row, answer, current_question, dial, give_consent, introduce, line_status, meet,
+  talking_to_dev,
+}
 
 with test_tabs
 with Clock = clock_on(8, after: 1h)
@@ -84,4 +88,26 @@ test "a failed save after it has ended doesn't make a second version by itself" 
   tab.click("Save note")
   tab.reload()
   expect tab.is_visible("It is changed") and open_tab("/").count(css(".list li")) == 2
+}
+
+test "a correction that's open in the read-back outlasts the call, but the read-back doesn't" {
+  set_time_limit(120s)
+  before = talking_to_dev()
+  answer(before, "A missed form")
+  for label in ["Finish", "Correct it"] { before.click(label) }
+  before.type("The corrected answer", "A late form")
+  tab = at_a_minute_to_four(before)
+  wait(1m)
+  expect line_status(tab) == "The call has ended"
+  expect tab.value("The corrected answer") == "A late form"
+  tab.click("Take-home sheet")
+  expect tab.texts(css(".entry :is(.words, s, .source, .mark)")) == [
+    "A late form",
+    "A missed form",
+    "From Dev in Claims. Our note may be unfinished.",
+    "Not confirmed",
+  ]
+  dial(tab, 30)
+  meet(tab, "Sam", "Claims")
+  expect current_question(tab) == titles.address and not tab.is_visible("Read the answers back")
 }

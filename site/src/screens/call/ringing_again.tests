@@ -48,6 +48,16 @@ test "minutes that she has typed are kept, even the ones that were on offer" {
   expect tab.texts(css(".left")) == ["{typed}:00 left"]
 }
 
+test "minutes that she has typed are forgotten once she leaves the screen" {
+  set_time_limit(120s)
+  tab = hung_up_at_ten_past()
+  tab.type(minutes, "15")
+  wait(12m)
+  expect tab.value(minutes) == "15"
+  for label in ["Take-home sheet", "Call"] { tab.click(label) }
+  expect tab.value(minutes) == "8"
+}
+
 test "the offer runs down to one minute, and is 30 once the time is up" {
   set_time_limit(120s)
   tab = hung_up_at_ten_past()
