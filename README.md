@@ -319,8 +319,7 @@ came from, and who said it. A task's note is the one with the same source.
   leading.stet and comparing.stet spell out what those steps must do. They never run, and are kept
   apart from the code so that one slip can't change both.
 - In the same folder, carry_over.stet makes a follow-up, history.stet has the types of what it keeps,
-  and carrying.stet spells out what it must have. The type `FollowUp` is something else: a promise, a
-  task or a date that follows from an answer.
+  and carrying.stet spells out what it must have.
 - site/src/desk.stet saves appointments, by way of shelf.stet, and site/src/screens draws them.
 
 It uses Stet's look, icons, dialogs, toasts, tooltips, combobox and sortable list. It leaves out

@@ -1,18 +1,20 @@
 // What an official said, as the adviser noted it.
+import json { Json }
 import time { Date }
 import ./comparing { has_a_day_missing_from }
 import ./question { QuestionId }
 
-// Something that follows from an answer: the office's promise, the client's task, or just a date.
-pub table FollowUpKind | label: Str {
-  promise              | "They promised"
-  to_do                | "To do"
-  diary                | "Date to note"
+pub table UpshotKind | label: Str {
+  promise            | "They promised"
+  to_do              | "To do"
+  diary              | "Date to note"
 }
 
-pub data FollowUp { kind: FollowUpKind, what: Text = "", due: Date? = none }
+// What comes of an answer: the office's promise, the client's task, or just a date. Each is a row
+// of the note.
+pub data Upshot { kind: UpshotKind, what: Text = "", due: Date? = none }
 
-pub fn FollowUp.is_blank(self) -> Bool {
+pub fn Upshot.is_blank(self) -> Bool {
   claim result == (@due is none and @what.is_blank())
 
   @what.is_blank() and @due is none
@@ -26,23 +28,26 @@ pub fn date_meant(typed: Str) -> Date? {
 }
 
 // Everything that's read back together, so that a promise or a date is confirmed with its answer.
-pub data Wording { text: Text = "", follow_ups: List<FollowUp> = [] }
+pub data Wording { text: Text = "", upshots: List<Upshot> = [] }
+
+// Appointments are already saved under this name.
+pub Wording is Json { upshots as "follow_ups" }
 
 pub fn Wording.is_blank(self) -> Bool {
   // Other claims let off a blank note, so one that has a word or a date anywhere mustn't count.
   claim result
     == (@text.is_blank()
-      and every follow_up in @follow_ups { follow_up.what.is_blank() and follow_up.due is none })
+      and every upshot in @upshots { upshot.what.is_blank() and upshot.due is none })
 
-  @text.is_blank() and @follow_ups.all(follow_up => follow_up.is_blank())
+  @text.is_blank() and @upshots.all(upshot => upshot.is_blank())
 }
 
 // The wording as it reads on paper, where stray spaces and empty rows don't show.
 fn Wording.tidied(self) -> Wording {
-  filled_in = @follow_ups.filter(it => not it.is_blank())
+  filled_in = @upshots.filter(it => not it.is_blank())
   Wording {
     text: single_spaced(@text),
-    follow_ups: filled_in.map(it => FollowUp { ..it, what: single_spaced(it.what) }),
+    upshots: filled_in.map(it => Upshot { ..it, what: single_spaced(it.what) }),
   }
 }
 
@@ -52,7 +57,7 @@ pub fn Wording.reads_like(self, other: Wording) -> Bool {
   self == other or @tidied() == other.tidied()
 }
 
-fn Wording.days(self) -> List<Date> { @follow_ups.filter_map(it => it.due) }
+fn Wording.days(self) -> List<Date> { @upshots.filter_map(it => it.due) }
 
 // Whether both have dates, and not the same set of days.
 pub fn Wording.clashes_with(self, other: Wording) -> Bool {

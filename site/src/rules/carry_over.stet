@@ -1,7 +1,7 @@
 // What a follow-up takes over from the appointment before it.
 import time { Date }
 import ./agenda { has_an_answer }
-import ./answer { Answer, FollowUp }
+import ./answer { Answer, Upshot }
 import ./appointment { Appointment, known_spelling }
 import ./call { Call, may_ask }
 import ./carrying { asks_again, is_chase_of, is_copy_of, is_promise, is_still_ahead, is_unsettled }
@@ -44,7 +44,7 @@ pub fn overdue_count(appointment: Appointment, today: Date) -> Int {
   spec promised = sheet.reminders(appointment.call.answers, :promise)
   spec asked = appointment.call.questions.values()
   claim result
-    == promised.count(it => carrying.is_overdue(it.follow_up, today))
+    == promised.count(it => carrying.is_overdue(it.upshot, today))
       + asked.count(it => carrying.is_still_to_chase(it, appointment.call, today))
 
   call = appointment.call
@@ -56,20 +56,20 @@ pub fn overdue_count(appointment: Appointment, today: Date) -> Int {
     if is_overdue_chase(question, today) and not is_settled(call, question) { earlier += 1 }
   }
 
-  sheet.reminders(call.answers, :promise).count(it => has_passed(it.follow_up, today)) + earlier
+  sheet.reminders(call.answers, :promise).count(it => has_passed(it.upshot, today)) + earlier
 }
 
 fn is_overdue_chase(question: Question, today: Date) -> Bool {
-  question.chases is some(promise) and has_passed(promise.follow_up, today)
+  question.chases is some(promise) and has_passed(promise.upshot, today)
 }
 
-fn has_passed(follow_up: FollowUp, today: Date) -> Bool {
-  follow_up.due is some(due) and due.day_number() < today.day_number()
+fn has_passed(upshot: Upshot, today: Date) -> Bool {
+  upshot.due is some(due) and due.day_number() < today.day_number()
 }
 
 fn chases(earlier: Appointment, today: Date) -> List<Question> {
   claim every answer in earlier.call.answers {
-    every promise in answer.wording.follow_ups {
+    every promise in answer.wording.upshots {
       not is_promise(promise)
         or any it in result { is_chase_of(it, earlier.call, answer, promise, today) }
     }
@@ -84,25 +84,25 @@ fn chases(earlier: Appointment, today: Date) -> List<Question> {
 
 fn chase(earlier: Appointment, promise: Reminder, departments: [Text], today: Date) -> Question {
   proved require earlier.call.answers.has(promise.source)
-  claim is_chase_of(result, earlier.call, promise.source, promise.follow_up, today)
+  claim is_chase_of(result, earlier.call, promise.source, promise.upshot, today)
 
   call = earlier.call
   asked = call.questions[promise.source.question]
   Question {
-    text: title_of_chase(promise.follow_up, asked),
+    text: title_of_chase(promise.upshot, asked),
     department: known_spelling(
       call.line.officials[promise.source.official].department,
       departments,
     ),
     is_personal: true,
-    is_essential: has_passed(promise.follow_up, today),
+    is_essential: has_passed(promise.upshot, today),
     facts: asked.facts,
     earlier_notes: notes_on(earlier, asked),
     chases: as_history(earlier, promise),
   }
 }
 
-fn title_of_chase(promise: FollowUp, asked: Question) -> Text {
+fn title_of_chase(promise: Upshot, asked: Question) -> Text {
   if promise.what.is_blank() and asked.chases is not none { return asked.text }
   words = or_else(promise.what, asked.text)
   "What has happened about this promise: {words}{if words.ends_with("?") { "" } else { "?" }}"
@@ -150,20 +150,20 @@ fn notes_on(earlier: Appointment, question: Question) -> List<EarlierNote> {
 
 fn tasks_and_dates(earlier: Appointment, today: Date) -> List<EarlierReminder> {
   claim every was in earlier.carried {
-    was.is_done or not is_still_ahead(was.reminder.follow_up, today) or result.has(was.reminder)
+    was.is_done or not is_still_ahead(was.reminder.upshot, today) or result.has(was.reminder)
   }
 
   claim every answer in earlier.call.answers {
-    every follow_up in answer.wording.follow_ups {
-      follow_up.is_blank()
-        or not is_still_ahead(follow_up, today)
-        or any it in result { is_copy_of(it, earlier.call, answer, follow_up) }
+    every upshot in answer.wording.upshots {
+      upshot.is_blank()
+        or not is_still_ahead(upshot, today)
+        or any it in result { is_copy_of(it, earlier.call, answer, upshot) }
     }
   }
 
   claim every it in result { carrying.is_an_open_task(it, earlier, today) }
 
-  to_come = sheet.listed(earlier, :diary).filter(it => not has_passed(it.follow_up(), today))
+  to_come = sheet.listed(earlier, :diary).filter(it => not has_passed(it.upshot(), today))
   (sheet.listed(earlier, :to_do) + to_come).map(it => match it {
     :earlier(reminder) => reminder
     :today(reminder) => as_history(earlier, reminder)
@@ -172,11 +172,11 @@ fn tasks_and_dates(earlier: Appointment, today: Date) -> List<EarlierReminder> {
 
 fn as_history(earlier: Appointment, reminder: Reminder) -> EarlierReminder {
   proved require earlier.call.answers.has(reminder.source)
-  claim is_copy_of(result, earlier.call, reminder.source, reminder.follow_up)
+  claim is_copy_of(result, earlier.call, reminder.source, reminder.upshot)
 
   call = earlier.call
   EarlierReminder {
-    follow_up: reminder.follow_up,
+    upshot: reminder.upshot,
     asked: call.questions[reminder.source.question].text,
     source: source_of(earlier, reminder.source),
     had_different_answers: call.has_different_answers(reminder.source.question),

@@ -1,6 +1,6 @@
 import json
 import time
-import ./answer { FollowUpKind, Wording }
+import ./answer { UpshotKind, Wording }
 import ./helpers {
   agree_to, dated, followed_up, greet, hang_up, january, morning_of, note, say_the_same, take_steps,
 }
@@ -44,7 +44,7 @@ test "an earlier promise is counted just while a follow-up would chase it again"
   expect overdue_count(it, january(16)) == 1
   agree_to(edit it, [0])
   expect overdue_count(it, january(16)) == 0
-  note(edit it, 1, "It was never sent", follow_ups: [dated(:promise, "to post it today", 15)])
+  note(edit it, 1, "It was never sent", upshots: [dated(:promise, "to post it today", 15)])
   expect overdue_count(it, january(16)) == 2
 }
 
@@ -92,8 +92,8 @@ test "a second follow-up keeps an open chase once, and the notes of both calls" 
 test "a promise in a note that was cut off is chased, and its question is asked again" {
   var first = example.practice("first", morning_of(8))
   greet(edit first, 8, "Dev", each("", "  "), "")
-  follow_ups = [FollowUp { kind: :promise, what: "to text the address" }]
-  cut_off = Wording { text: "Post it to the Freep", follow_ups }
+  upshots = [Upshot { kind: :promise, what: "to text the address" }]
+  cut_off = Wording { text: "Post it to the Freep", upshots }
   take_steps(edit first, morning_of(8), [:take_down(3, cut_off), :line(:drop), :line(:hang_up)])
   questions = followed_up(first, 15).questions()
   expect questions.map(summary)
@@ -104,8 +104,8 @@ test "a promise in a note that was cut off is chased, and its question is asked 
 test "chases are in the sheet's order, and a promise with no words takes its question's" {
   var first = example.practice("first", morning_of(8))
   greet(edit first, 8, "Dev", " claims", "")
-  note(edit first, 1, "", follow_ups: [FollowUp { kind: :promise, what: " to write " }])
-  note(edit first, 2, "", follow_ups: [FollowUp { kind: :promise }, dated(:promise, " ", 20)])
+  note(edit first, 1, "", upshots: [Upshot { kind: :promise, what: " to write " }])
+  note(edit first, 2, "", upshots: [Upshot { kind: :promise }, dated(:promise, " ", 20)])
   expect followed_up(first, 15).questions()[..3].map(it => "{it.text} {it.department}") == [
     "{chasing} {titles.address} Claims",
     "{chasing} to write? Claims",
@@ -117,7 +117,7 @@ test "her own order is kept, and struck-through wordings stay behind" {
   var first = example.practice("first", morning_of(8))
   first.order = [5, 2, 1]
   greet(edit first, 8, "Dev", "Claims", "")
-  note(edit first, 1, "£15", follow_ups: [dated(:promise, "to write", 9)])
+  note(edit first, 1, "£15", upshots: [dated(:promise, "to write", 9)])
   note(edit first, 2, "Yes")
   take_steps(edit first, morning_of(8), [:begin_correction(0), :reword(0, Wording { text: "£50" })])
   take_steps(edit first, morning_of(8), [
@@ -138,7 +138,7 @@ test "a practice call from an earlier version of the page has a practice call fo
   expect not followed_up(first, 15).is_practice
 }
 
-fn carried(it: Appointment) -> List<Text> { it.carried.map(item => item.reminder.follow_up.what) }
+fn carried(it: Appointment) -> List<Text> { it.carried.map(item => item.reminder.upshot.what) }
 
 test "every task is carried, and every date that hasn't passed" {
   (task_name, payment) = ("ask for a reconsideration", "next payment")
@@ -149,25 +149,25 @@ test "every task is carried, and every date that hasn't passed" {
 }
 
 test "carried tasks and dates join today's in order of date, the older first on a tie" {
-  kind = each(FollowUpKind.to_do, :diary)
+  kind = each(UpshotKind.to_do, :diary)
   var it = example.practice("first", morning_of(1))
   for day, due in [25, 24, 25] {
     greet(edit it, day + 1, "Dev", "Claims", "")
-    follow_ups = [FollowUp { kind, what: "undated {day}" }, dated(kind, "dated {day}", due)]
-    note(edit it, 1, "", follow_ups: follow_ups + [FollowUp { kind }])
+    upshots = [Upshot { kind, what: "undated {day}" }, dated(kind, "dated {day}", due)]
+    note(edit it, 1, "", upshots: upshots + [Upshot { kind }])
     if day < 2 { it = followed_up(it, day + 2) }
   }
 
   expected: List<Text> = ["dated 1", "dated 0", "dated 2", "undated 0", "undated 1", "undated 2"]
-  expect sheet.listed(it, kind).map(row => row.follow_up().what) == expected
+  expect sheet.listed(it, kind).map(row => row.upshot().what) == expected
   expect carried(followed_up(it, 4)) == expected
 }
 
 test "answers that say the same are asked about again only if none is confirmed" {
   var first = example.practice("first", morning_of(8))
   greet(edit first, 8, "Dev", "Claims", "")
-  follow_ups = [dated(:to_do, "appeal", 18), dated(:diary, "last day", 19)]
-  note(edit first, 4, "One month", follow_ups: follow_ups + [dated(:promise, "to write", 20)])
+  upshots = [dated(:to_do, "appeal", 18), dated(:diary, "last day", 19)]
+  note(edit first, 4, "One month", upshots: upshots + [dated(:promise, "to write", 20)])
   greet(edit first, 8, "Ola", "Payments", "")
   note(edit first, 4, "A calendar month")
   say_the_same(edit first, 4)
@@ -194,13 +194,13 @@ test "two notes clash just if both have dates and not the same set of days, of w
     ("", "18", false),
     ("18", "", false),
   )
-  kinds = [each(FollowUpKind.to_do, :diary, :promise), each(FollowUpKind.to_do, :diary, :promise)]
+  kinds = [each(UpshotKind.to_do, :diary, :promise), each(UpshotKind.to_do, :diary, :promise)]
   var it = example.practice("first", morning_of(8))
   greet(edit it, 8, "Dev", "Claims", "")
   note(edit it, 4, "Soon")
   for i, days in [devs, sams] {
     rows = days.words().list().filter_map(day => dated(kinds[i], "appeal", try day.to_int()))
-    note(edit it, 4, "Reply {i}", follow_ups: rows + [FollowUp { kind: kinds[i], what: "undated" }])
+    note(edit it, 4, "Reply {i}", upshots: rows + [Upshot { kind: kinds[i], what: "undated" }])
   }
 
   agree_to(edit it, [0, 1, 2])
@@ -222,11 +222,11 @@ test "a warning from an earlier call stays, whatever she says of this call's ans
 test "a promise with no words that answers a chase is chased under that chase's title" {
   var first = example.practice("first", morning_of(8))
   greet(edit first, 8, "Dev", "Claims", "")
-  note(edit first, 1, "A missed form", follow_ups: [dated(:promise, "to pay the arrears", 13)])
+  note(edit first, 1, "A missed form", upshots: [dated(:promise, "to pay the arrears", 13)])
   hang_up(edit first, 8)
   var second = followed_up(first, 15)
   greet(edit second, 15, "Sam", "Claims", "")
-  note(edit second, 1, "Not yet", follow_ups: [dated(:promise, "", 25)])
+  note(edit second, 1, "Not yet", upshots: [dated(:promise, "", 25)])
   agree_to(edit second, [0])
   hang_up(edit second, 15)
   expect followed_up(second, 26).questions().map(it => it.text)
@@ -246,7 +246,7 @@ test "however often a promise is renewed, its chase names the last words that it
   var it = example.practice("first", morning_of(8)), subject: Text = "Why did the payments stop"
   for promised in renewals {
     greet(edit it, 8, "Dev", "Claims", "")
-    note(edit it, 1, "Not yet", follow_ups: [dated(:promise, promised.typed, 25)])
+    note(edit it, 1, "Not yet", upshots: [dated(:promise, promised.typed, 25)])
     agree_to(edit it, [0])
     it = followed_up(it, 8)
     if not promised.typed.is_blank() { subject = promised.typed.trim() }

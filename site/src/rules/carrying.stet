@@ -1,15 +1,15 @@
 // What a follow-up must have, spelled out from the earlier call's own notes, apart from the code
 // that makes one.
 import time { Date }
-import ./answer { Answer, FollowUp }
+import ./answer { Answer, Upshot }
 import ./appointment { Appointment }
 import ./call { Call }
 import ./comparing { are_at_odds }
 import ./history { Carried, EarlierNote, EarlierReminder, Source, Speaker }
 import ./question { Question, QuestionId }
 
-pub spec fn is_overdue(follow_up: FollowUp, today: Date) -> Bool {
-  follow_up.due is some(due) and today.day_number() - due.day_number() >= 1
+pub spec fn is_overdue(upshot: Upshot, today: Date) -> Bool {
+  upshot.due is some(due) and today.day_number() - due.day_number() >= 1
 }
 
 spec fn is_official(speaker: Speaker, call: Call, position: Size) -> Bool {
@@ -44,27 +44,20 @@ pub spec fn are_notes_on(notes: [EarlierNote], call: Call, question: Question) -
     }
 }
 
-pub spec fn is_copy_of(
-  it: EarlierReminder,
-  call: Call,
-  answer: Answer,
-  follow_up: FollowUp,
-) -> Bool {
-  it.follow_up == follow_up
+pub spec fn is_copy_of(it: EarlierReminder, call: Call, answer: Answer, upshot: Upshot) -> Bool {
+  it.upshot == upshot
     and call.questions.get(answer.question)?.text == it.asked
     and is_source_of(it.source, call, answer)
     and it.had_different_answers == are_at_odds(call, answer.question)
 }
 
-pub spec fn is_promise(follow_up: FollowUp) -> Bool {
-  follow_up.kind == :promise and not follow_up.is_blank()
-}
+pub spec fn is_promise(upshot: Upshot) -> Bool { upshot.kind == :promise and not upshot.is_blank() }
 
 pub spec fn is_chase_of(
   it: Question,
   call: Call,
   answer: Answer,
-  promise: FollowUp,
+  promise: Upshot,
   today: Date,
 ) -> Bool {
   asked = call.questions.get(answer.question) else return false
@@ -83,7 +76,7 @@ pub spec fn is_unsettled(call: Call, id: QuestionId) -> Bool {
 }
 
 pub spec fn asks_again(it: Question, call: Call, was: Question, today: Date) -> Bool {
-  is_pressing = was.chases is some(promise) and is_overdue(promise.follow_up, today)
+  is_pressing = was.chases is some(promise) and is_overdue(promise.upshot, today)
   it.text == was.text
     and it.department == was.department
     and it.is_personal == was.is_personal
@@ -95,7 +88,7 @@ pub spec fn asks_again(it: Question, call: Call, was: Question, today: Date) -> 
 
 pub spec fn chases_every_promise(call: Call, next: Call, today: Date) -> Bool {
   every answer in call.answers {
-    every promise in answer.wording.follow_ups {
+    every promise in answer.wording.upshots {
       not is_promise(promise)
         or any _, it in next.questions { is_chase_of(it, call, answer, promise, today) }
     }
@@ -110,7 +103,7 @@ pub spec fn asks_all_that_is_unsettled(call: Call, next: Call, today: Date) -> B
 
 pub spec fn is_a_chase(it: Question, call: Call, today: Date) -> Bool {
   any answer in call.answers {
-    any promise in answer.wording.follow_ups {
+    any promise in answer.wording.upshots {
       is_promise(promise) and is_chase_of(it, call, answer, promise, today)
     }
   }
@@ -129,33 +122,32 @@ pub spec fn asks_nothing_else(call: Call, next: Call, today: Date) -> Bool {
 
 // It chases a promise that's overdue, and a follow-up would ask it again.
 pub spec fn is_still_to_chase(it: Question, call: Call, today: Date) -> Bool {
-  it.chases is some(promise) and is_overdue(promise.follow_up, today) and is_unsettled(call, it.id)
+  it.chases is some(promise) and is_overdue(promise.upshot, today) and is_unsettled(call, it.id)
 }
 
-pub spec fn is_still_ahead(follow_up: FollowUp, today: Date) -> Bool {
-  follow_up.kind == :to_do or (follow_up.kind == :diary and not is_overdue(follow_up, today))
+pub spec fn is_still_ahead(upshot: Upshot, today: Date) -> Bool {
+  upshot.kind == :to_do or (upshot.kind == :diary and not is_overdue(upshot, today))
 }
 
 pub spec fn keeps_every_task(earlier: Appointment, next: Appointment, today: Date) -> Bool {
   (every was in earlier.carried {
-    was.is_done or not is_still_ahead(was.reminder.follow_up, today) or next.carried.has(was)
+    was.is_done or not is_still_ahead(was.reminder.upshot, today) or next.carried.has(was)
   })
     and every answer in earlier.call.answers {
-      every follow_up in answer.wording.follow_ups {
-        follow_up.is_blank()
-          or not is_still_ahead(follow_up, today)
-          or any it in next.carried { is_copy_of(it.reminder, earlier.call, answer, follow_up) }
+      every upshot in answer.wording.upshots {
+        upshot.is_blank()
+          or not is_still_ahead(upshot, today)
+          or any it in next.carried { is_copy_of(it.reminder, earlier.call, answer, upshot) }
       }
     }
 }
 
 // That rules out a promise, a date that has passed, and one that she has ticked.
 pub spec fn is_an_open_task(it: EarlierReminder, earlier: Appointment, today: Date) -> Bool {
-  is_still_ahead(it.follow_up, today)
+  is_still_ahead(it.upshot, today)
     and (earlier.carried.has(Carried { reminder: it, is_done: false })
       or any answer in earlier.call.answers {
-        answer.wording.follow_ups.has(it.follow_up)
-          and is_copy_of(it, earlier.call, answer, it.follow_up)
+        answer.wording.upshots.has(it.upshot) and is_copy_of(it, earlier.call, answer, it.upshot)
       })
 }
 

@@ -12,8 +12,8 @@ spec fn is_reply_to(note: Answer, id: QuestionId) -> Bool {
 
 // The second note has dates, but is missing a day that the first has. Their kinds don't matter.
 pub spec fn has_a_day_missing_from(one: Wording, other: Wording) -> Bool {
-  (any it in other.follow_ups { it.due is not none }) and any mine in one.follow_ups {
-    mine.due is not none and every theirs in other.follow_ups { theirs.due != mine.due }
+  (any it in other.upshots { it.due is not none }) and any mine in one.upshots {
+    mine.due is not none and every theirs in other.upshots { theirs.due != mine.due }
   }
 }
 

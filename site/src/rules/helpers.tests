@@ -1,7 +1,7 @@
 // An adviser's steps, taken without a screen, for the tests of the rules and the screens to share.
 // A `day` is one of January 2027.
 import time { Date }
-import ./answer { FollowUp, FollowUpKind, Wording }
+import ./answer { Upshot, UpshotKind, Wording }
 import ./appointment { Appointment, Step }
 import ./call { Call }
 import ./carry_over { follow_up_to }
@@ -15,8 +15,8 @@ pub fn morning_of(day: Int) -> Moment { january(day).start_of_day() + 9h }
 // For a test that has no use for the day.
 pub fn at(minutes: Int) -> Moment { Moment.epoch() + 1m * minutes }
 
-pub fn dated(kind: FollowUpKind, what: Str, day: Int) -> FollowUp {
-  FollowUp { kind, what, due: january(day) }
+pub fn dated(kind: UpshotKind, what: Str, day: Int) -> Upshot {
+  Upshot { kind, what, due: january(day) }
 }
 
 pub fn take_steps(edit it: Appointment, now: Moment, steps: [Step]) {
@@ -38,12 +38,9 @@ pub fn greet(edit it: Appointment, day: Int, name: Str, department: Str, referen
 // Noting, confirming and comparing don't record when they were done, so any day will do.
 const any_time = morning_of(1)
 
-pub fn note(edit it: Appointment, question: QuestionId, text: Str, follow_ups: [FollowUp] = []) {
+pub fn note(edit it: Appointment, question: QuestionId, text: Str, upshots: [Upshot] = []) {
   id = it.call.answers.size
-  take_steps(edit it, any_time, [
-    :take_down(question, Wording { text, follow_ups }),
-    :save_answer(id),
-  ])
+  take_steps(edit it, any_time, [:take_down(question, Wording { text, upshots }), :save_answer(id)])
 }
 
 pub fn agree_to(edit it: Appointment, ids: [Size]) {

@@ -1,7 +1,8 @@
 // What a follow-up keeps from earlier calls. These are copies, which need nothing from the
 // appointment that they came from. None is an `Answer` or an `Official`, so none can be corrected,
 // read back or taken for consent.
-import ./answer { FollowUp, Wording }
+import json { Json }
+import ./answer { Upshot, Wording }
 
 // An official of an earlier call. `position` is among that call's officials.
 pub data Speaker {
@@ -28,41 +29,44 @@ pub data EarlierNote {
   wording: Wording,
   source: Source,
   // Its tasks and dates that were ticked before this follow-up was made, once for each tick.
-  done: List<FollowUp> = [],
+  done: List<Upshot> = [],
 }
 
 // A promise, a task or a date. `asked` is the question that it came from, which may have gone.
 pub data EarlierReminder {
-  follow_up: FollowUp,
+  upshot: Upshot,
   asked: Text,
   source: Source,
   had_different_answers: Bool,
 }
 
+// Appointments are already saved under this name.
+pub EarlierReminder is Json { upshot as "follow_up" }
+
 // A task or a date that a follow-up has taken over.
 pub data Carried { reminder: EarlierReminder, is_done: Bool = false }
 
 // How many of the note's rows that read like this have been ticked, in this follow-up or before it.
-fn EarlierNote.ticks(self, row: FollowUp, carried: [Carried]) -> Int {
-  alike = carried.filter(it => it.reminder.follow_up == row and it.reminder.source == @source)
+fn EarlierNote.ticks(self, row: Upshot, carried: [Carried]) -> Int {
+  alike = carried.filter(it => it.reminder.upshot == row and it.reminder.source == @source)
   ticks = @done.count(it => it == row) + alike.count(it => it.is_done)
 
   // A source with no note's id may be shared, and then any task that's open could be this note's.
-  min(ticks, @wording.follow_ups.count(it => it == row) - alike.count(it => not it.is_done))
+  min(ticks, @wording.upshots.count(it => it == row) - alike.count(it => not it.is_done))
 }
 
 // The note's rows that have been ticked, and those that haven't.
-pub fn EarlierNote.split_by_tick(self, carried: [Carried]) -> (List<FollowUp>, List<FollowUp>) {
-  claim every row: FollowUp {
-    had = @wording.follow_ups.count(it => it == row)
+pub fn EarlierNote.split_by_tick(self, carried: [Carried]) -> (List<Upshot>, List<Upshot>) {
+  claim every row: Upshot {
+    had = @wording.upshots.count(it => it == row)
     gone = min(had, max(0, @ticks(row, carried)))
     result.0.count(it => it == row) == gone and result.1.count(it => it == row) == had - gone
   }
 
-  var done = List<FollowUp>(), standing = List<FollowUp>()
-  for at, row in @wording.follow_ups {
-    invariant every one: FollowUp {
-      seen = @wording.follow_ups[..at].count(it => it == one)
+  var done = List<Upshot>(), standing = List<Upshot>()
+  for at, row in @wording.upshots {
+    invariant every one: Upshot {
+      seen = @wording.upshots[..at].count(it => it == one)
       gone = min(seen, max(0, @ticks(one, carried)))
       done.count(it => it == one) == gone and standing.count(it => it == one) == seen - gone
     }

@@ -1,6 +1,6 @@
 // What goes on the take-home sheet.
 import ./agenda { has_essentials_first }
-import ./answer { Answer, FollowUp, FollowUpKind, Wording }
+import ./answer { Answer, Upshot, UpshotKind, Wording }
 import ./appointment { Appointment }
 import ./call { Call }
 import ./comparing { are_as_one, prints_one_answer }
@@ -12,15 +12,15 @@ import ./question { Question }
 pub data Entry { question: Question, answers: List<Answer>, also_said_by: List<Size> = [] }
 
 // A promise, a task or a date, with the answer that it came from.
-pub data Reminder { follow_up: FollowUp, source: Answer }
+pub data Reminder { upshot: Upshot, source: Answer }
 
 // A row of one of the sheet's lists.
 pub type Listed = earlier(EarlierReminder) | today(Reminder)
 
-pub fn Listed.follow_up(self) -> FollowUp {
+pub fn Listed.upshot(self) -> Upshot {
   match self {
-    :earlier(reminder) => reminder.follow_up
-    :today(reminder) => reminder.follow_up
+    :earlier(reminder) => reminder.upshot
+    :today(reminder) => reminder.upshot
   }
 }
 
@@ -127,72 +127,70 @@ pub fn still_to_ask(appointment: Appointment) -> List<Question> {
 }
 
 // The soonest comes first, and those with no date come last.
-pub fn reminders(answers: [Answer], kind: FollowUpKind) -> List<Reminder> {
+pub fn reminders(answers: [Answer], kind: UpshotKind) -> List<Reminder> {
   claim every reminder in result {
-    answers.has(reminder.source) and reminder.source.wording.follow_ups.has(reminder.follow_up)
+    answers.has(reminder.source) and reminder.source.wording.upshots.has(reminder.upshot)
   }
 
   claim every source in answers {
-    every follow_up in source.wording.follow_ups {
-      follow_up.kind != kind or follow_up.is_blank() or result.has(Reminder { follow_up, source })
+    every upshot in source.wording.upshots {
+      upshot.kind != kind or upshot.is_blank() or result.has(Reminder { upshot, source })
     }
   }
 
   // A promise is never listed as the client's own task, or the other way round.
   claim every reminder in result {
-    reminder.follow_up.kind == kind and not reminder.follow_up.is_blank()
+    reminder.upshot.kind == kind and not reminder.upshot.is_blank()
   }
 
   claim every i in 1..result.size {
-    if result[i].follow_up.due is some(later) {
-      result[i - 1].follow_up.due is some(sooner) and sooner.day_number() <= later.day_number()
+    if result[i].upshot.due is some(later) {
+      result[i - 1].upshot.due is some(sooner) and sooner.day_number() <= later.day_number()
     }
   }
 
   answers
-    .flat_map(source => source.wording.follow_ups.map(follow_up => Reminder { follow_up, source }))
-    .filter(reminder => reminder.follow_up.kind == kind and not reminder.follow_up.is_blank())
-    .sorted_by(reminder => day_of(reminder.follow_up))
+    .flat_map(source => source.wording.upshots.map(upshot => Reminder { upshot, source }))
+    .filter(reminder => reminder.upshot.kind == kind and not reminder.upshot.is_blank())
+    .sorted_by(reminder => day_of(reminder.upshot))
 }
 
 // Those that were carried and aren't done join today's, and come first on a tie.
-pub fn listed(appointment: Appointment, kind: FollowUpKind) -> List<Listed> {
+pub fn listed(appointment: Appointment, kind: UpshotKind) -> List<Listed> {
   // A carried one is on the sheet just until it's ticked, and none of today's is crowded out.
   claim every it in appointment.carried {
-    it.is_done or it.reminder.follow_up.kind != kind or result.has(:earlier(it.reminder))
+    it.is_done or it.reminder.upshot.kind != kind or result.has(:earlier(it.reminder))
   }
 
   claim every source in appointment.call.answers {
-    every follow_up in source.wording.follow_ups {
-      follow_up.kind != kind
-        or follow_up.is_blank()
-        or result.has(:today(Reminder { follow_up, source }))
+    every upshot in source.wording.upshots {
+      upshot.kind != kind or upshot.is_blank() or result.has(:today(Reminder { upshot, source }))
     }
   }
 
   claim every row in result {
-    row.follow_up().kind == kind and match row {
+    row.upshot().kind == kind and match row {
       :earlier(reminder) => appointment.carried.has(Carried { reminder, is_done: false })
       :today(reminder) => appointment.call.answers.has(reminder.source)
-        and reminder.source.wording.follow_ups.has(reminder.follow_up)
-        and not reminder.follow_up.is_blank()
+        and reminder.source.wording.upshots.has(reminder.upshot)
+        and not reminder.upshot.is_blank()
     }
   }
 
   claim every i in 1..result.size {
-    if result[i].follow_up().due is some(later) {
-      result[i - 1].follow_up().due is some(sooner) and sooner.day_number() <= later.day_number()
+    if result[i].upshot().due is some(later) {
+      result[i - 1].upshot().due is some(sooner) and sooner.day_number() <= later.day_number()
     }
   }
 
-  open = appointment.carried.filter(it => it.reminder.follow_up.kind == kind and not it.is_done)
+  open = appointment.carried.filter(it => it.reminder.upshot.kind == kind and not it.is_done)
   earlier = open.map(it => Listed.earlier(it.reminder))
   today = reminders(appointment.call.answers, kind).map(it => Listed.today(it))
-  (earlier + today).sorted_by(it => day_of(it.follow_up()))
+  (earlier + today).sorted_by(it => day_of(it.upshot()))
 }
 
-fn day_of(follow_up: FollowUp) -> Int {
-  if follow_up.due is some(due) { due.day_number() } else { Int.max_value() }
+fn day_of(upshot: Upshot) -> Int {
+  if upshot.due is some(due) { due.day_number() } else { Int.max_value() }
 }
 
 // What's printed of an earlier note. A task or a date that's done has left the sheet, even here.
@@ -201,22 +199,22 @@ pub fn still_standing(note: EarlierNote, carried: [Carried]) -> Wording {
   claim every it in carried {
     it.is_done
       or it.reminder.source != note.source
-      or not note.wording.follow_ups.has(it.reminder.follow_up)
-      or result.follow_ups.has(it.reminder.follow_up)
+      or not note.wording.upshots.has(it.reminder.upshot)
+      or result.upshots.has(it.reminder.upshot)
   }
 
   // Each tick takes out one row of its own note, unless a task that's still open could be that row.
   claim result.text == note.wording.text
-  claim every row: FollowUp {
-    had = note.wording.follow_ups.count(it => it == row)
-    own = carried.filter(it => it.reminder.follow_up == row and it.reminder.source == note.source)
+  claim every row: Upshot {
+    had = note.wording.upshots.count(it => it == row)
+    own = carried.filter(it => it.reminder.upshot == row and it.reminder.source == note.source)
     unticked = had - note.done.count(it => it == row) - own.count(it => it.is_done)
-    result.follow_ups.count(it => it == row)
+    result.upshots.count(it => it == row)
       == max(unticked, min(had, own.count(it => not it.is_done)))
   }
 
   (_, standing) = note.split_by_tick(carried)
-  Wording { ..note.wording, follow_ups: standing }
+  Wording { ..note.wording, upshots: standing }
 }
 
 // What an answer said before it was corrected, leaving out a correction that changed nothing.

@@ -2,7 +2,7 @@
 // the page's own code, and writes each date as a day of January.
 import json
 import random
-import ./answer { FollowUp, FollowUpKind, Wording }
+import ./answer { Upshot, UpshotKind, Wording }
 import ./appointment { Appointment }
 import ./carry_over { overdue_count }
 import ./example
@@ -11,7 +11,7 @@ import ./sheet
 
 const no_date = 99
 
-data Item { kind: FollowUpKind, what: Text, due: Int, is_done: Bool = false }
+data Item { kind: UpshotKind, what: Text, due: Int, is_done: Bool = false }
 data Note { words: Text, item: Item?, day: Int, department: Text, is_confirmed: Bool }
 
 data Topic {
@@ -43,7 +43,7 @@ fn Diary.has_two_dates(self, topic: Size) -> Bool {
   Set.of(@notes_on(topic).filter_map(it => it.item?.due).filter(due => due != no_date)).size > 1
 }
 
-fn Diary.open(self, kind: FollowUpKind) -> List<Item> {
+fn Diary.open(self, kind: UpshotKind) -> List<Item> {
   all = @items + @notes.filter_map(it => it.1.item)
   all.filter(it => it.kind == kind and not it.is_done).sorted_by(it => it.due)
 }
@@ -73,12 +73,12 @@ fn Diary.next(self, today: Int) -> Diary {
   Diary { topics, items: @open(:to_do) + @open(:diary).filter(it => it.due >= today) }
 }
 
-fn Item.as_typed(self) -> FollowUp {
-  FollowUp { kind: @kind, what: @what, due: if @due == no_date { none } else { january(@due) } }
+fn Item.as_typed(self) -> Upshot {
+  Upshot { kind: @kind, what: @what, due: if @due == no_date { none } else { january(@due) } }
 }
 
 fn Note.as_typed(self) -> Wording {
-  Wording { text: @words, follow_ups: if @item is some(item) { [item.as_typed()] } else { [] } }
+  Wording { text: @words, upshots: if @item is some(item) { [item.as_typed()] } else { [] } }
 }
 
 fn Diary.compare(self, it: Appointment) {
@@ -91,9 +91,8 @@ fn Diary.compare(self, it: Appointment) {
     ) == @topics[at].history.map(one => (one.as_typed(), morning_of(one.day), one.is_confirmed))
   }
 
-  for kind in FollowUpKind.all {
-    expect sheet.listed(it, kind).map(row => row.follow_up())
-      == @open(kind).map(one => one.as_typed())
+  for kind in UpshotKind.all {
+    expect sheet.listed(it, kind).map(row => row.upshot()) == @open(kind).map(one => one.as_typed())
   }
 }
 
@@ -115,7 +114,7 @@ test "each follow-up agrees with a diary of the visits" {
       if diary.topics.is_empty() { break }
       at = rng.below(diary.topics.size)
       due = if rng.below(4) == 0 { no_date } else { 9 + 5 * rng.below(3) + rng.below(2) }
-      item = Item { kind: FollowUpKind.all[rng.below(3)], what: "item {rng.below(9)}", due }
+      item = Item { kind: UpshotKind.all[rng.below(3)], what: "item {rng.below(9)}", due }
       note = Note {
         words: "reply {rng.below(2)}",
         item: if rng.below(3) > 0 { item } else { none },

@@ -1,6 +1,6 @@
 // The tasks and dates that a follow-up has taken over, for her to tick off.
 import ../desk
-import ../rules/answer { FollowUp }
+import ../rules/answer { Upshot }
 import ../rules/appointment { Appointment }
 import ../rules/script { or_else }
 import ./earlier { mark_of, origin_of }
@@ -14,8 +14,8 @@ pub view CarriedList(appointment: Appointment) {
       <p>"Tick any that are done, to take them off the sheet."</p>
     </hgroup>
     for i, item in appointment.carried key i {
-      follow_up = item.reminder.follow_up
-      what = or_else(follow_up.what, item.reminder.asked)
+      upshot = item.reminder.upshot
+      what = or_else(upshot.what, item.reminder.asked)
       <div>
         <label>
           <input
@@ -24,7 +24,7 @@ pub view CarriedList(appointment: Appointment) {
             checked={item.is_done}
             on.change={desk.tick(appointment.id, i, checked)}
           />
-          {describe(FollowUp { ..follow_up, what })}
+          {describe(Upshot { ..upshot, what })}
         </label>
         <small id="carried-{i}">
           "{origin_of(item.reminder)} · {mark_of(item.reminder.source)}"

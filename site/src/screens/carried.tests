@@ -71,11 +71,11 @@ test "a task is carried again, though it's overdue, unless it's done" {
 test "an earlier appointment's date doesn't clash with its follow-up's, and both are listed" {
   var first = example.practice("first", morning_of(8))
   greet(edit first, 8, "Dev", "Claims", "")
-  note(edit first, 4, "One month", follow_ups: [dated(:to_do, "appeal", 28)])
+  note(edit first, 4, "One month", upshots: [dated(:to_do, "appeal", 28)])
   hang_up(edit first, 8)
   var second = followed_up(first, 15)
   greet(edit second, 15, "Sam", "Claims", "")
-  note(edit second, 4, "Ten days", follow_ups: [dated(:to_do, "appeal", 18)])
+  note(edit second, 4, "Ten days", upshots: [dated(:to_do, "appeal", 18)])
   hang_up(edit second, 15)
   tab = home_with([second])
   tab.click("Maureen Okafor")

@@ -1,7 +1,7 @@
 // The days on the sheet and the Call screen of an appointment that's rung more than once.
 import random
 import test_tabs { BrowserTab, css }
-import ../rules/answer { FollowUpKind }
+import ../rules/answer { UpshotKind }
 import ../rules/example
 import ../rules/helpers { agree_to, dated, morning_of, note, say_the_same }
 import ../rules/titles
@@ -94,7 +94,7 @@ test "whenever officials pick up, the sheet has their local days, and each note 
     picked_up = morning_of(9) + 1h * hour
     it.take_step(:dial(30), picked_up)
     helpers.meet(edit it, picked_up, "P{i}", "")
-    note(edit it, 1, "Reply {i}", follow_ups: FollowUpKind.all.map(kind => dated(kind, "", 20)))
+    note(edit it, 1, "Reply {i}", upshots: UpshotKind.all.map(kind => dated(kind, "", 20)))
     days.push(9 + (9 + hour + offset).floor_div(24))
   }
 
@@ -115,7 +115,7 @@ test "whenever officials pick up, the sheet has their local days, and each note 
   heard = if names.size > 1 { " Read back to {names[names.size - 1]}." } else { "" }
   expect tab.texts(css(".entry .source")) == ["From {names[0]}.{heard}"]
   expect tab.texts(css(".same")) == names[1..].map(name => "{name} said the same.")
-  for kind in FollowUpKind.all {
+  for kind in UpshotKind.all {
     expect tab.texts(css(".{kind.name} .what ~ small"))
       == names.map(name => "From {name}, on “{titles.why_stopped}”")
   }

@@ -36,10 +36,10 @@ pub fn mark_of(source: Source) -> Text {
 pub fn words_to_chase(promise: EarlierReminder) -> Text {
   said_by = promise.source.said_by
   who = in_department(or_else(said_by.name, "a colleague of yours"), said_by.department)
-  what = promise.follow_up.what.trim()
+  what = promise.upshot.what.trim()
   var words = "On {day_of(said_by)}, {who} promised "
   words.add(if what.is_empty() { "something about “{promise.asked}”" } else { "“{what}”" })
-  if promise.follow_up.due is some(due) { words.add(", by {locale.date(due, :long)}") }
+  if promise.upshot.due is some(due) { words.add(", by {locale.date(due, :long)}") }
   if not said_by.reference.is_blank() { words.add(". The reference is {said_by.reference.trim()}") }
   "{words}. What has happened about that?"
 }

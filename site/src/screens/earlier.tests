@@ -127,7 +127,7 @@ test "a note that was cut off is carried as one that may be unfinished" {
 test "a note that was read back days later has both days, and a bare promise still makes sense" {
   var first = example.practice("first", morning_of(4))
   greet(edit first, 8, "", "", "")
-  note(edit first, 1, "A missed form", follow_ups: [dated(:promise, "", 13)])
+  note(edit first, 1, "A missed form", upshots: [dated(:promise, "", 13)])
   hang_up(edit first, 8)
   greet(edit first, 11, "Pat", "Claims", "P1")
   agree_to(edit first, [0])

@@ -36,11 +36,11 @@ test "a follow-up's row also counts an overdue promise that it didn't get to cha
   var first = example.practice("first", morning_of(8))
   greet(edit first, 8, "Dev", "Claims", "")
   promises = [dated(:promise, "to post a new form", 13), dated(:promise, "to ring back", 15)]
-  note(edit first, 1, "A missed form", follow_ups: promises)
+  note(edit first, 1, "A missed form", upshots: promises)
   hang_up(edit first, 8)
   var second = followed_up(first, 15)
   greet(edit second, 15, "Sam", "Claims", "")
-  note(edit second, 1, "It was never sent", follow_ups: [dated(:promise, "to post it today", 20)])
+  note(edit second, 1, "It was never sent", upshots: [dated(:promise, "to post it today", 20)])
   agree_to(edit second, [0])
   hang_up(edit second, 15)
   var tab = home_with([first, second])

@@ -2,7 +2,7 @@
 import icons { Icon }
 import locale
 import time { Date }
-import ../rules/answer { Answer, FollowUpKind, differ }
+import ../rules/answer { Answer, UpshotKind, differ }
 import ../rules/appointment { Appointment }
 import ../rules/call { Call }
 import ../rules/history { Carried, EarlierNote, EarlierReminder, Source }
@@ -13,7 +13,7 @@ import ./days { days_of, with_day }
 import ./earlier
 import ./wording { WordingLines, lines_of }
 
-table heading_for(kind: FollowUpKind) -> Str {
+table heading_for(kind: UpshotKind) -> Str {
   :to_do   => "What you need to do"
   :promise => "What they promised"
   :diary   => "Dates to remember"
@@ -36,7 +36,7 @@ pub view Paper(appointment: Appointment, is_large_print: Bool) {
 
   <article class="paper light" class.large-print={is_large_print}>
     <Heading appointment={appointment}/>
-    for kind in [FollowUpKind.to_do, :promise, :diary] {
+    for kind in [UpshotKind.to_do, :promise, :diary] {
       <Reminders appointment={appointment} kind={kind} titles={@titles}/>
     }
     <section class="answers">
@@ -104,7 +104,7 @@ view EarlierMark(source: Source) {
   <span class="mark" class.sure={source.standing is :confirmed(_)}>{earlier.mark_of(source)}</span>
 }
 
-view Reminders(appointment: Appointment, kind: FollowUpKind, titles: [Text]) {
+view Reminders(appointment: Appointment, kind: UpshotKind, titles: [Text]) {
   live reminders = sheet.listed(appointment, kind)
 
   if @reminders.is_empty() { return }
@@ -128,9 +128,9 @@ view ReminderRow(call: Call, reminder: Reminder, titles: [Text]) {
   live asked = call.questions.get(@source.question)?.text else ""
 
   <div class="item reminder">
-    <When due={reminder.follow_up.due} is_deadline={reminder.follow_up.kind != :diary}/>
+    <When due={reminder.upshot.due} is_deadline={reminder.upshot.kind != :diary}/>
     <div>
-      <p class="what">{or_else(reminder.follow_up.what, @asked)}</p>
+      <p class="what">{or_else(reminder.upshot.what, @asked)}</p>
       <small>"From {titles[@source.official]}, on “{@asked}”"</small>
       if call.has_different_answers(@source.question) {
         <small><strong>"We had different answers to this question. See below."</strong></small>
@@ -142,9 +142,9 @@ view ReminderRow(call: Call, reminder: Reminder, titles: [Text]) {
 
 view EarlierReminderRow(reminder: EarlierReminder) {
   <div class="item reminder">
-    <When due={reminder.follow_up.due} is_deadline={reminder.follow_up.kind != :diary}/>
+    <When due={reminder.upshot.due} is_deadline={reminder.upshot.kind != :diary}/>
     <div>
-      <p class="what">{or_else(reminder.follow_up.what, reminder.asked)}</p>
+      <p class="what">{or_else(reminder.upshot.what, reminder.asked)}</p>
       <small>{earlier.origin_of(reminder)}</small>
       if reminder.had_different_answers {
         <small><strong>"We had different answers to this question."</strong></small>

@@ -251,7 +251,7 @@ test "a task that was done stays off later sheets, though its note is carried on
     with Clock = clock_on(22) {
   var first = example.practice("first", morning_of(8))
   greet(edit first, 8, "Dev", "Claims", "")
-  note(edit first, 1, "", follow_ups: [dated(:to_do, "send the tenancy", 18)])
+  note(edit first, 1, "", upshots: [dated(:to_do, "send the tenancy", 18)])
   hang_up(edit first, 8)
   var second = followed_up(first, 15)
   second.tick(0, true)

@@ -118,7 +118,7 @@ test "of a task that its note has twice, a tick takes out the first, and the res
   add_row(tab, "To do", "send it in", "")
   add_row(tab, "Date to note", "next payment", "2027-01-12")
   tab.click("Add: To do")
-  tab.type(css(".follow-up:nth-of-type(3) [placeholder]"), "send it in")
+  tab.type(css(".upshot:nth-of-type(3) [placeholder]"), "send it in")
   answer(tab, "A missed form")
   hang_up_without_reading_back(tab)
   tab.click("Prepare a follow-up")

@@ -1,26 +1,26 @@
 // An answer's words, as they're read back and as they're printed.
 import locale
-import ../rules/answer { FollowUp, Wording }
+import ../rules/answer { Upshot, Wording }
 
 // The wording as lines: what was said, and then each thing that follows from it.
 pub fn lines_of(wording: Wording) -> List<Text> {
   var lines = List<Text>()
   if not wording.text.is_blank() { lines.push(wording.text.trim()) }
-  for follow_up in wording.follow_ups {
-    if not follow_up.is_blank() { lines.push(describe(follow_up)) }
+  for upshot in wording.upshots {
+    if not upshot.is_blank() { lines.push(describe(upshot)) }
   }
 
   lines
 }
 
-pub fn describe(follow_up: FollowUp) -> Text {
+pub fn describe(upshot: Upshot) -> Text {
   var parts = List<Text>()
-  if not follow_up.what.is_blank() { parts.push(follow_up.what.trim()) }
-  if follow_up.due is some(due) {
-    parts.push("{if follow_up.kind == :diary { "on" } else { "by" }} {locale.date(due, :full)}")
+  if not upshot.what.is_blank() { parts.push(upshot.what.trim()) }
+  if upshot.due is some(due) {
+    parts.push("{if upshot.kind == :diary { "on" } else { "by" }} {locale.date(due, :full)}")
   }
 
-  "{follow_up.kind.label}: {parts.join(", ")}"
+  "{upshot.kind.label}: {parts.join(", ")}"
 }
 
 pub view WordingLines(wording: Wording) {

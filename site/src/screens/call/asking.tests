@@ -67,7 +67,7 @@ test "the next official is asked the question that was cut off, and can't overwr
   expect not tab.is_visible("Correct it")
 }
 
-test "removing one follow-up leaves the other as it was" {
+test "removing one row leaves the other as it was" {
   tab = talking_to_dev()
   add_row(tab, "They promised", "", "2027-03-05")
   tab.click("Add: To do")
@@ -116,7 +116,7 @@ test "a half-typed note outlasts being skipped or sent to another department" {
   expect tab.value("What they said") == "Not ye"
 }
 
-test "each follow-up keeps its own words and date, and can be the whole answer" {
+test "each row keeps its own words and date, and can be the whole answer" {
   tab = talking_to_dev()
   tab.click("Add: They promised")
   tab.click("Add: Date to note")
@@ -125,7 +125,7 @@ test "each follow-up keeps its own words and date, and can be the whole answer" 
   tab.type("They promised", "to write")
   tab.type("Date to note", "next payment")
   add_row(tab, "To do", "sign it", "")
-  expect tab.texts(css(".follow-up label + label")) == ["By", "On", "By"]
+  expect tab.texts(css(".upshot label + label")) == ["By", "On", "By"]
   tab.click("Remove: To do")
   tab.click("Add: To do")  // This one is left blank.
   tab.click("Save answer")

@@ -99,7 +99,7 @@ test "a press that opens a field puts the cursor in it" {
   for kind in ["They promised", "Date to note"] {
     tab.click("Add: {kind}")
     expect tab.is_focused(kind)
-    tab.click(css(".follow-up:nth-of-type(1) button"))
+    tab.click(css(".upshot:nth-of-type(1) button"))
     wait(1s)
   }
 }

@@ -222,9 +222,9 @@ test "two different deadlines can't be said to be the same" {
 test "a press that an earlier version of the page saved doesn't hide a different deadline" {
   var it = example.practice("first", morning_of(8))
   greet(edit it, 8, "Dev", "Claims", "")
-  note(edit it, 4, "One month", follow_ups: [dated(:to_do, "appeal", 18)])
+  note(edit it, 4, "One month", upshots: [dated(:to_do, "appeal", 18)])
   greet(edit it, 8, "Sam", "Claims", "")
-  note(edit it, 4, "A calendar month", follow_ups: [dated(:to_do, "appeal", 19)])
+  note(edit it, 4, "A calendar month", upshots: [dated(:to_do, "appeal", 19)])
   hang_up(edit it, 8)
   appeal = `"follow_ups":[{"kind":"to_do","what":"appeal","due":`
   pressed = `"said_the_same":[[4,[{"text":"One month",`

@@ -1,10 +1,10 @@
 // Where an answer is typed. It has no copy of its own, since each key goes straight to the record.
 import icons { Icon }
-import /site/src/rules/answer { FollowUp, FollowUpKind, Wording, date_meant }
+import /site/src/rules/answer { Upshot, UpshotKind, Wording, date_meant }
 
 const double_click_time = 500ms
 
-table hint_for(kind: FollowUpKind) -> Str {
+table hint_for(kind: UpshotKind) -> Str {
   :promise => "to post a new form"
   :to_do   => "send in the fit note"
   :diary   => "next payment"
@@ -23,18 +23,18 @@ pub view WordingForm(
   // A row keeps its number, and so its own fields, when one above it is removed.
   var removed = List<Size>()
   var last_removal: Moment? = none
-  live next_number = wording.follow_ups.size + @removed.size
+  live next_number = wording.upshots.size + @removed.size
   live numbers = List.filled_by(@next_number, i => Size(i)).filter(it => not @removed.has(it))
 
-  fn change_follow_ups(change: fn(edit List<FollowUp>)) {
+  fn change_upshots(change: fn(edit List<Upshot>)) {
     var changed = wording
-    change(edit changed.follow_ups)
+    change(edit changed.upshots)
     on.change(changed)
   }
 
-  fn add(kind: FollowUpKind) {
+  fn add(kind: UpshotKind) {
     Window.focus("{id}-row-{@next_number}")
-    change_follow_ups(all => all.push(FollowUp { kind }))
+    change_upshots(all => all.push(Upshot { kind }))
   }
 
   // The next row's ✕ slides under the pointer. This goes by the time, since a browser doesn't
@@ -44,7 +44,7 @@ pub view WordingForm(
     if @last_removal is some(then) and (now - then).abs() < double_click_time { return }
     @last_removal = now
     @removed.push(@numbers[position])
-    change_follow_ups(all => _ = all.remove(position))
+    change_upshots(all => _ = all.remove(position))
   }
 
   // The button takes the cursor first, as it does at a click. Until then a date field still has the
@@ -76,16 +76,16 @@ pub view WordingForm(
         on.input={on.change(Wording { ..wording, text: value })}
       ></textarea>
     </label>
-    for i, follow_up in wording.follow_ups key @numbers[i] {
-      <FollowUpFields
+    for i, upshot in wording.upshots key @numbers[i] {
+      <UpshotFields
         id="{id}-row-{@numbers[i]}"
-        follow_up={follow_up}
-        on.change={change_follow_ups(all => all[i] = value)}
+        upshot={upshot}
+        on.change={change_upshots(all => all[i] = value)}
         on.remove={remove(i)}
       />
     }
     <div class="row" style.--gap="0.35rem">
-      for kind in FollowUpKind.all {
+      for kind in UpshotKind.all {
         <button type="button" class="small" aria-label="Add: {kind.label}" on.click={add(kind)}>
           <Icon name={icons.plus}/>{kind.label}
         </button>
@@ -95,37 +95,37 @@ pub view WordingForm(
   </form>
 }
 
-view FollowUpFields(id: HtmlName, follow_up: FollowUp, on.change: FollowUp, on.remove) {
+view UpshotFields(id: HtmlName, upshot: Upshot, on.change: Upshot, on.remove) {
   // An entry that isn't a date yet stays in the field, where it stops the form from being sent.
   var unfinished_date = ""
-  live label = follow_up.kind.label
+  live label = upshot.kind.label
 
   fn note_date(typed: Str) {
     due = date_meant(typed)
     @unfinished_date = if due is none { typed } else { "" }
-    on.change(FollowUp { ..follow_up, due })
+    on.change(Upshot { ..upshot, due })
   }
 
   // Enter in one of these fields would otherwise save the answer and move on.
-  <div class="follow-up" on.keydown.enter={if event.in_text_field { event.prevent_default() }}>
+  <div class="upshot" on.keydown.enter={if event.in_text_field { event.prevent_default() }}>
     <label>
       {@label}
       <input
         id={id}
         autocomplete="off"
-        placeholder={hint_for(follow_up.kind)}
-        value={follow_up.what}
-        on.input={on.change(FollowUp { ..follow_up, what: value })}
+        placeholder={hint_for(upshot.kind)}
+        value={upshot.what}
+        on.input={on.change(Upshot { ..upshot, what: value })}
       />
     </label>
     <label>
-      if follow_up.kind == :diary { "On" } else { "By" }
+      if upshot.kind == :diary { "On" } else { "By" }
       <input
         type="date"
         aria-label="{@label}: date"
         min="2000-01-01"
         max="9999-12-31"
-        value={if follow_up.due is some(due) { "{due}" } else { @unfinished_date }}
+        value={if upshot.due is some(due) { "{due}" } else { @unfinished_date }}
         on.input={note_date(value)}
       />
     </label>

@@ -90,20 +90,20 @@ test "whichever rows she adds and double-clicks away, the rest keep their words 
     if days.size < 3 or rng.below(3) == 0 {
       tab.click("Add: To do")
       days.push(day)
-      row = ".follow-up:nth-of-type({days.size})"
+      row = ".upshot:nth-of-type({days.size})"
       tab.type(css("{row} [placeholder]"), "{day}")
       tab.type(css("{row} [type=date]"), "2027-02-{day}")
     } else {
       at = rng.below(days.size)
-      tab.double_click(css(".follow-up:nth-of-type({at + 1}) button"))
+      tab.double_click(css(".upshot:nth-of-type({at + 1}) button"))
       _ = days.remove(at)
       wait(1s)
     }
 
-    expect tab.count(css(".follow-up")) == days.size
+    expect tab.count(css(".upshot")) == days.size
     for i, kept in days {
-      expect tab.value(css(".follow-up:nth-of-type({i + 1}) [placeholder]")) == "{kept}"
-      expect tab.value(css(".follow-up:nth-of-type({i + 1}) [type=date]")) == "2027-02-{kept}"
+      expect tab.value(css(".upshot:nth-of-type({i + 1}) [placeholder]")) == "{kept}"
+      expect tab.value(css(".upshot:nth-of-type({i + 1}) [type=date]")) == "2027-02-{kept}"
     }
   }
 }
