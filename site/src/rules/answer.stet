@@ -78,10 +78,13 @@ pub data Answer {
   official: Size,
   wording: Wording,
   stage: Stage = :draft,
-  earlier: List<Wording> = [],             // What it said before each correction.
+  former_wordings: List<Wording> = [],     // What it said before each correction.
   before_read_back: Unconfirmed = :noted,  // The stage that Undo goes back to.
   was_an_answer: Bool = true,              // Whether it was one when she began to correct it.
 }
+
+// Appointments are already saved under this name.
+pub Answer is Json { former_wordings as "earlier" }
 
 pub fn Answer.is_confirmed(self) -> Bool {
   claim result == (@stage is not :draft | :noted | :correcting)
@@ -96,8 +99,11 @@ pub fn Answer.is_an_answer(self) -> Bool {
 
 pub fn Answer.is_being_typed(self) -> Bool { @stage is :draft | :correcting }
 
-// An answer that was typed and then rubbed out before it was saved has nothing to show.
-pub fn Answer.is_empty(self) -> Bool { @wording.is_blank() and @earlier.is_empty() }
+// A note that she rubbed out before saving it has nothing to show. One that she crossed out later
+// is blank too, but the sheet prints what it said.
+pub fn Answer.is_blank_and_uncorrected(self) -> Bool {
+  @wording.is_blank() and @former_wordings.is_empty()
+}
 
 // The page can't tell a contradiction from an addition, so any difference in wording counts.
 pub fn differ(answers: [Answer]) -> Bool {

@@ -302,8 +302,9 @@ pub fn Appointment.take_step(edit self, step: Step, now: Moment) {
   claim guarantees.leaves_other_questions_alone(before.call, step, @call)
   claim guarantees.marks_are_as_ticked(before.call, step, @call)
   claim if step is :remove_question(id) {
-    @call.questions.has(id)
-      == any note in before.call.answers { note.question == id and not note.is_empty() }
+    @call.questions.has(id) == any note in before.call.answers {
+      note.question == id and not note.is_blank_and_uncorrected()
+    }
   }
 
   claim comparing.choice_is_hers(before.call, step, @call)
@@ -448,7 +449,7 @@ fn Appointment.redirect(edit self, id: QuestionId, department: Str) {
 
 fn Appointment.save_answer(edit self, id: Size) {
   answer = @call.answers.get(id) else return
-  if answer.stage == :draft and not answer.is_empty() { @leave(answer.question) }
+  if answer.stage == :draft and not answer.is_blank_and_uncorrected() { @leave(answer.question) }
   @call.save_answer(id)
 }
 

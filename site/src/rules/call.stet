@@ -19,7 +19,9 @@ pub type Call {
     answer.id == i and answer.question < @next_id and answer.official < @line.officials.size
   }
   // Only a note that was rubbed out can outlast its question. It stays so that no id changes.
-  claim every answer in @answers { @questions.has(answer.question) or answer.is_empty() }
+  claim every answer in @answers {
+    @questions.has(answer.question) or answer.is_blank_and_uncorrected()
+  }
   claim every answer in @answers {
     if answer.stage is :confirmed(by) { by < @line.officials.size }
   }
@@ -34,7 +36,7 @@ pub type Call {
   claim every pub method {
     every answer in old @answers {
       is_same_question((old @questions).get(answer.question), @questions.get(answer.question))
-        or (answer.is_empty() and not @questions.has(answer.question))
+        or (answer.is_blank_and_uncorrected() and not @questions.has(answer.question))
     }
   }
 
@@ -84,9 +86,9 @@ pub Call is Json
 pub spec fn is_kept(was: Answer, now: Answer) -> Bool {
   now.question == was.question
     and now.official == was.official
-    and (every wording in was.earlier { now.earlier.has(wording) })
+    and (every wording in was.former_wordings { now.former_wordings.has(wording) })
     and (was.stage is :draft | :correcting or now.wording == was.wording)
-    and (not is_saved(was) or is_saved(now) or now.earlier.has(was.wording))
+    and (not is_saved(was) or is_saved(now) or now.former_wordings.has(was.wording))
 }
 
 spec fn is_saved(answer: Answer) -> Bool {
@@ -125,7 +127,7 @@ pub fn Call.has_been_asked(self, question: Question) -> Bool {
 }
 
 pub fn Call.answers_to(self, id: QuestionId) -> List<Answer> {
-  @answers.filter(answer => answer.question == id and not answer.is_empty())
+  @answers.filter(answer => answer.question == id and not answer.is_blank_and_uncorrected())
 }
 
 pub fn Call.add_question(edit self, question: Question) -> QuestionId {
@@ -150,7 +152,7 @@ pub fn Call.may_remove(self, id: QuestionId) -> Bool { @answers_to(id).is_empty(
 pub fn Call.remove_question(edit self, id: QuestionId) {
   // It stays just if the sheet would lose a word, a date, or what a note said before a correction.
   claim @questions.has(id) == any note in old @answers {
-    note.question == id and not (note.wording.is_blank() and note.earlier.is_empty())
+    note.question == id and not (note.wording.is_blank() and note.former_wordings.is_empty())
   }
 
   if @may_remove(id) { _ = @questions.swap_remove(id) }
@@ -230,7 +232,9 @@ pub fn Call.reword(edit self, id: Size, wording: Wording) {
 
 pub fn Call.save_answer(edit self, id: Size) {
   answer = @answers.get(id) else return
-  if answer.is_being_typed() and not answer.is_empty() { @answers[id].stage = :noted }
+  if answer.is_being_typed() and not answer.is_blank_and_uncorrected() {
+    @answers[id].stage = :noted
+  }
 }
 
 pub fn Call.begin_correction(edit self, id: Size) {
@@ -239,7 +243,7 @@ pub fn Call.begin_correction(edit self, id: Size) {
   @answers[id] = Answer {
     ..answer,
     stage: :correcting,
-    earlier: answer.earlier + [answer.wording],
+    former_wordings: answer.former_wordings + [answer.wording],
     was_an_answer: answer.is_an_answer(),
   }
 }

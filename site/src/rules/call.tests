@@ -64,7 +64,7 @@ test "a correction keeps what was noted first" {
   call.save_answer(0)
   call.begin_correction(0)
   call.reword(0, saying("£50"))
-  expect texts_of(call) == ["£50"] and call.answers[0].earlier == [saying("£15")]
+  expect texts_of(call) == ["£50"] and call.answers[0].former_wordings == [saying("£15")]
 }
 
 test "an answered question can't be removed, reworded or made general" {
@@ -155,4 +155,11 @@ test "a call reads back from JSON as it was saved" {
   var call = call_agreeing(["Fifty pounds", "£50"])
   call.confirm(1, saying("£50"))
   expect json.try_decode<Call>(json.encode(call)) == call
+}
+
+test "corrections and upshots are saved under the names that browsers already have" {
+  var call = call_with(prepared, :confirmed)
+  call.take_down(personal, saying("£15"))
+  call.begin_correction(0)
+  expect json.encode(call).contains(`"earlier":[{"text":"£15","follow_ups":[]}]`)
 }

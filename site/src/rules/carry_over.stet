@@ -83,15 +83,15 @@ fn chases(earlier: Appointment, today: Date) -> List<Question> {
 }
 
 fn chase(earlier: Appointment, promise: Reminder, departments: [Text], today: Date) -> Question {
-  proved require earlier.call.answers.has(promise.source)
-  claim is_chase_of(result, earlier.call, promise.source, promise.upshot, today)
+  proved require earlier.call.answers.has(promise.answer)
+  claim is_chase_of(result, earlier.call, promise.answer, promise.upshot, today)
 
   call = earlier.call
-  asked = call.questions[promise.source.question]
+  asked = call.questions[promise.answer.question]
   Question {
     text: title_of_chase(promise.upshot, asked),
     department: known_spelling(
-      call.line.officials[promise.source.official].department,
+      call.line.officials[promise.answer.official].department,
       departments,
     ),
     is_personal: true,
@@ -171,15 +171,15 @@ fn tasks_and_dates(earlier: Appointment, today: Date) -> List<EarlierReminder> {
 }
 
 fn as_history(earlier: Appointment, reminder: Reminder) -> EarlierReminder {
-  proved require earlier.call.answers.has(reminder.source)
-  claim is_copy_of(result, earlier.call, reminder.source, reminder.upshot)
+  proved require earlier.call.answers.has(reminder.answer)
+  claim is_copy_of(result, earlier.call, reminder.answer, reminder.upshot)
 
   call = earlier.call
   EarlierReminder {
     upshot: reminder.upshot,
-    asked: call.questions[reminder.source.question].text,
-    source: source_of(earlier, reminder.source),
-    had_different_answers: call.has_different_answers(reminder.source.question),
+    asked: call.questions[reminder.answer.question].text,
+    source: source_of(earlier, reminder.answer),
+    had_different_answers: call.has_different_answers(reminder.answer.question),
   }
 }
 

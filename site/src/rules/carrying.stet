@@ -71,7 +71,7 @@ pub spec fn is_chase_of(
 
 pub spec fn is_unsettled(call: Call, id: QuestionId) -> Bool {
   are_at_odds(call, id) or every answer in call.answers {
-    answer.question != id or answer.stage is not :confirmed(_) or answer.is_empty()
+    answer.question != id or answer.stage is not :confirmed(_) or answer.is_blank_and_uncorrected()
   }
 }
 

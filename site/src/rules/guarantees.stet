@@ -64,7 +64,7 @@ pub spec fn notes_begin_as_typed(before: Call, step: Step, after: Call) -> Bool 
   note = after.answers.get(count) else return false
   after.answers.size == count + 1
     and note.wording == typed
-    and note.earlier.is_empty()
+    and note.former_wordings.is_empty()
     and is_begun_by_latest(before, note, question)
 }
 
@@ -124,9 +124,9 @@ pub proof fn undo_takes_back_a_slip(call: Call, id: Size) {
 // What's struck through on the sheet is only ever what the note said when she began to correct it.
 pub spec fn strikes_only_what_was_noted(before: Call, step: Step, after: Call) -> Bool {
   every i, was in before.answers {
-    earlier = after.answers.get(i)?.earlier else []
-    earlier == was.earlier
-      or (step == :begin_correction(i) and earlier == was.earlier + [was.wording])
+    struck = after.answers.get(i)?.former_wordings else []
+    struck == was.former_wordings
+      or (step == :begin_correction(i) and struck == was.former_wordings + [was.wording])
   }
 }
 

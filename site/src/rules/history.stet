@@ -46,20 +46,24 @@ pub EarlierReminder is Json { upshot as "follow_up" }
 // A task or a date that a follow-up has taken over.
 pub data Carried { reminder: EarlierReminder, is_done: Bool = false }
 
-// How many of the note's rows that read like this have been ticked, in this follow-up or before it.
-fn EarlierNote.ticks(self, row: Upshot, carried: [Carried]) -> Int {
+// How many of the note's rows that read like this one are done, in this follow-up or before it.
+fn EarlierNote.count_done(self, row: Upshot, carried: [Carried]) -> Int {
+  claim 0 <= result <= @wording.upshots.count(it => it == row)
+
   alike = carried.filter(it => it.reminder.upshot == row and it.reminder.source == @source)
   ticks = @done.count(it => it == row) + alike.count(it => it.is_done)
 
   // A source with no note's id may be shared, and then any task that's open could be this note's.
-  min(ticks, @wording.upshots.count(it => it == row) - alike.count(it => not it.is_done))
+  // There may even be more of those than the note has rows.
+  not_open = max(0, @wording.upshots.count(it => it == row) - alike.count(it => not it.is_done))
+  min(ticks, not_open)
 }
 
 // The note's rows that have been ticked, and those that haven't.
 pub fn EarlierNote.split_by_tick(self, carried: [Carried]) -> (List<Upshot>, List<Upshot>) {
   claim every row: Upshot {
     had = @wording.upshots.count(it => it == row)
-    gone = min(had, max(0, @ticks(row, carried)))
+    gone = @count_done(row, carried)
     result.0.count(it => it == row) == gone and result.1.count(it => it == row) == had - gone
   }
 
@@ -67,11 +71,11 @@ pub fn EarlierNote.split_by_tick(self, carried: [Carried]) -> (List<Upshot>, Lis
   for at, row in @wording.upshots {
     invariant every one: Upshot {
       seen = @wording.upshots[..at].count(it => it == one)
-      gone = min(seen, max(0, @ticks(one, carried)))
+      gone = min(seen, @count_done(one, carried))
       done.count(it => it == one) == gone and standing.count(it => it == one) == seen - gone
     }
 
-    if done.count(it => it == row) < @ticks(row, carried) {
+    if done.count(it => it == row) < @count_done(row, carried) {
       done.push(row)
     } else {
       standing.push(row)

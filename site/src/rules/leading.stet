@@ -67,7 +67,7 @@ spec fn moves_on(call: Call, step: Step, id: QuestionId) -> Bool {
     :save_answer(number) => call.answers.get(number) is some(note)
       and note.question == id
       and note.stage == :draft
-      and not (note.wording.is_blank() and note.earlier.is_empty())
+      and not (note.wording.is_blank() and note.former_wordings.is_empty())
     :go_to(place) => place == :between_questions
     :record_consent(_) => not call.line.is_ready()
     else => false

@@ -12,7 +12,7 @@ import ./question { Question }
 pub data Entry { question: Question, answers: List<Answer>, also_said_by: List<Size> = [] }
 
 // A promise, a task or a date, with the answer that it came from.
-pub data Reminder { upshot: Upshot, source: Answer }
+pub data Reminder { upshot: Upshot, answer: Answer }
 
 // A row of one of the sheet's lists.
 pub type Listed = earlier(EarlierReminder) | today(Reminder)
@@ -27,7 +27,7 @@ pub fn Listed.upshot(self) -> Upshot {
 pub fn entries(appointment: Appointment) -> List<Entry> {
   // Every answer is on the sheet under its own question, unless she has said that they're the same.
   claim every answer in appointment.call.answers {
-    (answer.wording.is_blank() and answer.earlier.is_empty()) or any entry in result {
+    (answer.wording.is_blank() and answer.former_wordings.is_empty()) or any entry in result {
       entry.question.id == answer.question
         and (entry.answers.has(answer) or are_as_one(appointment.call, answer.question))
     }
@@ -63,7 +63,7 @@ pub fn entries(appointment: Appointment) -> List<Entry> {
       } else {
         entry.also_said_by.is_empty()
           and entry.answers == appointment.call.answers.filter(
-            it => it.question == entry.question.id and not it.is_empty()
+            it => it.question == entry.question.id and not it.is_blank_and_uncorrected()
           )
       }
   }
@@ -126,15 +126,14 @@ pub fn still_to_ask(appointment: Appointment) -> List<Question> {
   )
 }
 
-// The soonest comes first, and those with no date come last.
 pub fn reminders(answers: [Answer], kind: UpshotKind) -> List<Reminder> {
   claim every reminder in result {
-    answers.has(reminder.source) and reminder.source.wording.upshots.has(reminder.upshot)
+    answers.has(reminder.answer) and reminder.answer.wording.upshots.has(reminder.upshot)
   }
 
-  claim every source in answers {
-    every upshot in source.wording.upshots {
-      upshot.kind != kind or upshot.is_blank() or result.has(Reminder { upshot, source })
+  claim every answer in answers {
+    every upshot in answer.wording.upshots {
+      upshot.kind != kind or upshot.is_blank() or result.has(Reminder { upshot, answer })
     }
   }
 
@@ -150,9 +149,9 @@ pub fn reminders(answers: [Answer], kind: UpshotKind) -> List<Reminder> {
   }
 
   answers
-    .flat_map(source => source.wording.upshots.map(upshot => Reminder { upshot, source }))
+    .flat_map(answer => answer.wording.upshots.map(upshot => Reminder { upshot, answer }))
     .filter(reminder => reminder.upshot.kind == kind and not reminder.upshot.is_blank())
-    .sorted_by(reminder => day_of(reminder.upshot))
+    .sorted_by(reminder => soonest_first(reminder.upshot))
 }
 
 // Those that were carried and aren't done join today's, and come first on a tie.
@@ -162,17 +161,17 @@ pub fn listed(appointment: Appointment, kind: UpshotKind) -> List<Listed> {
     it.is_done or it.reminder.upshot.kind != kind or result.has(:earlier(it.reminder))
   }
 
-  claim every source in appointment.call.answers {
-    every upshot in source.wording.upshots {
-      upshot.kind != kind or upshot.is_blank() or result.has(:today(Reminder { upshot, source }))
+  claim every answer in appointment.call.answers {
+    every upshot in answer.wording.upshots {
+      upshot.kind != kind or upshot.is_blank() or result.has(:today(Reminder { upshot, answer }))
     }
   }
 
   claim every row in result {
     row.upshot().kind == kind and match row {
       :earlier(reminder) => appointment.carried.has(Carried { reminder, is_done: false })
-      :today(reminder) => appointment.call.answers.has(reminder.source)
-        and reminder.source.wording.upshots.has(reminder.upshot)
+      :today(reminder) => appointment.call.answers.has(reminder.answer)
+        and reminder.answer.wording.upshots.has(reminder.upshot)
         and not reminder.upshot.is_blank()
     }
   }
@@ -186,10 +185,11 @@ pub fn listed(appointment: Appointment, kind: UpshotKind) -> List<Listed> {
   open = appointment.carried.filter(it => it.reminder.upshot.kind == kind and not it.is_done)
   earlier = open.map(it => Listed.earlier(it.reminder))
   today = reminders(appointment.call.answers, kind).map(it => Listed.today(it))
-  (earlier + today).sorted_by(it => day_of(it.upshot()))
+  (earlier + today).sorted_by(it => soonest_first(it.upshot()))
 }
 
-fn day_of(upshot: Upshot) -> Int {
+// A sort key, by which one with no date comes last.
+fn soonest_first(upshot: Upshot) -> Int {
   if upshot.due is some(due) { due.day_number() } else { Int.max_value() }
 }
 
@@ -219,16 +219,16 @@ pub fn still_standing(note: EarlierNote, carried: [Carried]) -> Wording {
 
 // What an answer said before it was corrected, leaving out a correction that changed nothing.
 pub fn superseded(answer: Answer) -> List<Wording> {
-  claim every wording in answer.earlier {
+  claim every wording in answer.former_wordings {
     wording.reads_like(answer.wording) or wording.is_blank() or result.has(wording)
   }
 
   claim every wording in result {
-    answer.earlier.has(wording) and not wording.reads_like(answer.wording)
+    answer.former_wordings.has(wording) and not wording.reads_like(answer.wording)
   }
 
   var found = List<Wording>()
-  for wording in answer.earlier {
+  for wording in answer.former_wordings {
     if not wording.reads_like(answer.wording)
         and not wording.is_blank()
         and not found.has(wording) {

@@ -22,7 +22,14 @@ test "promises are in order of date, with the undated last and the blank left ou
 
 test "a correction that changed nothing leaves no trace" {
   (first, last) = (Wording { text: "£15" }, Wording { text: "£50" })
-  answer = Answer { id: 0, question: 1, official: 0, wording: last, earlier: [first, first, last] }
+  answer = Answer {
+    id: 0,
+    question: 1,
+    official: 0,
+    wording: last,
+    former_wordings: [first, first, last],
+  }
+
   expect superseded(answer) == [first]
 }
 
@@ -50,7 +57,7 @@ test "two wordings are a conflict or a correction just when they read differentl
     for i, neat in replies(" ", "") {
       first = Answer { id: 0, question: 1, official: 0, wording: neat }
       expect differ([first, Answer { ..first, id: 1, wording: hurried }]) == (i != j)
-      expect superseded(Answer { ..first, earlier: [hurried] }).is_empty() == (i == j)
+      expect superseded(Answer { ..first, former_wordings: [hurried] }).is_empty() == (i == j)
     }
   }
 }

@@ -124,19 +124,19 @@ view Reminders(appointment: Appointment, kind: UpshotKind, titles: [Text]) {
 }
 
 view ReminderRow(call: Call, reminder: Reminder, titles: [Text]) {
-  live source = reminder.source
-  live asked = call.questions.get(@source.question)?.text else ""
+  live answer = reminder.answer
+  live asked = call.questions.get(@answer.question)?.text else ""
 
   <div class="item reminder">
     <When due={reminder.upshot.due} is_deadline={reminder.upshot.kind != :diary}/>
     <div>
       <p class="what">{or_else(reminder.upshot.what, @asked)}</p>
-      <small>"From {titles[@source.official]}, on “{@asked}”"</small>
-      if call.has_different_answers(@source.question) {
+      <small>"From {titles[@answer.official]}, on “{@asked}”"</small>
+      if call.has_different_answers(@answer.question) {
         <small><strong>"We had different answers to this question. See below."</strong></small>
       }
     </div>
-    <Mark answer={@source}/>
+    <Mark answer={@answer}/>
   </div>
 }
 

@@ -59,8 +59,12 @@ view AnswerEditor(appointment: Appointment, answer: Answer, label: Str) {
     on.change={take_step(:reword(answer.id, value))}
     on.save={take_step(:save_answer(answer.id))}
   >
-    <button disabled={answer.is_empty()}>
-      if answer.wording.is_blank() and not answer.is_empty() { "Cross it out" } else { "Save note" }
+    <button disabled={answer.is_blank_and_uncorrected()}>
+      if answer.wording.is_blank() and not answer.is_blank_and_uncorrected() {
+        "Cross it out"
+      } else {
+        "Save note"
+      }
     </button>
   </WordingForm>
 }
@@ -109,7 +113,7 @@ view UnfinishedNote(appointment: Appointment, answer: Answer) {
 
   question = appointment.call.questions.get(answer.question) else return
 
-  if answer.is_empty() and not @is_touched { return }
+  if answer.is_blank_and_uncorrected() and not @is_touched { return }
   <section class="panel unfinished" on.input={@is_touched = true}>
     <p class="eyebrow">"Finish your note of what {@who} said"</p>
     <h2>{question.text}</h2>
@@ -122,7 +126,7 @@ pub view NotesSoFar(appointment: Appointment) {
   // An unsaved note is listed only where she's asked to compare it with others.
   live listed = appointment.call.answers.filter(
     it => it.stage != :draft
-      or (not it.is_empty() and has_notes_to_compare(appointment.call, it.question))
+      or (not it.is_blank_and_uncorrected() and has_notes_to_compare(appointment.call, it.question))
   )
 
   if @listed.is_empty() { return }
