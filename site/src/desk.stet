@@ -3,10 +3,10 @@ import json
 import page
 import storage
 import time { Date }
-import ./rules/appointment { Appointment, Details, Step }
+import ./rules/appointment { Appointment, Details, RemovedFact, Step }
 import ./rules/carry_over
 import ./rules/example
-import ./rules/question { Fact, Question, QuestionId, RemovedFact }
+import ./rules/question { Fact, Question, QuestionId }
 import ./now
 import ./shelf
 
@@ -104,18 +104,11 @@ pub fn change_details(id: Str, change: fn(edit Details)) {
 
 pub fn reorder(id: Str, order: [QuestionId]) { update(id, it => it.order = copy order) }
 
-// A removed question comes back under a new id, which takes the old one's place in the order.
-pub fn restore_question(id: Str, question: Question) {
-  before = find(id) else return
-  new_id = before.call.next_id
-  unlisted = List.filled_by(new_id, i => i).filter(it => not before.order.has(it))
-  take_step(id, :save_question(question))
-  reorder(id, (before.order + unlisted).map(it => if it == question.id { new_id } else { it }))
-}
-
 pub fn tick(id: Str, position: Size, is_done: Bool) { update(id, it => it.tick(position, is_done)) }
 
-pub fn add_fact(id: Str, label: Str) { update(id, it => _ = it.add_fact(label)) }
+pub fn add_fact(id: Str, label: Str) {
+  update(id, it => _ = question.add_fact(edit it.facts, label))
+}
 
 pub fn change_fact(id: Str, label: Str, change: fn(edit Fact)) {
   update(id, it => {
@@ -130,3 +123,8 @@ pub fn remove_fact(id: Str, label: Str) -> RemovedFact? {
 }
 
 pub fn restore_fact(id: Str, removed: RemovedFact) { update(id, it => it.restore_fact(removed)) }
+
+pub fn restore_question(id: Str, question: Question, on_offer: [RemovedFact]) {
+  moment = Clock.now()
+  update(id, it => appointment.restore_question(edit it, question, on_offer, moment))
+}

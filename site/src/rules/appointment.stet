@@ -8,8 +8,10 @@ import ./guarantees
 import ./history { Carried, EarlierReminder }
 import ./leading { is_good_place, is_short_of_time, is_waiting }
 import ./line { Consent, Event, Line }
-import ./question { Fact, Question, QuestionId, RemovedFact, is_same_name }
+import ./question { Fact, Question, QuestionId, add_fact, is_same_name, known_spelling }
 import ./timer { Minutes, Pace, Timer, minutes_to_offer }
+
+part undo
 
 pub data Details {
   client: Text = "",
@@ -53,7 +55,7 @@ pub type Appointment {
   pub is_practice: Bool = false,
   pub details: Details,
   pub facts: List<Fact>,
-  pub readonly fact_gaps: List<Size> = [],  // The places of the facts that have been removed.
+  pub readonly fact_gaps: List<Size> = [],  // Where removed facts were. See undo.stet.
   pub order: List<QuestionId> = [],         // A question that isn't listed goes last.
   pub readonly call: Call = Call(),
   pub readonly timer: Timer? = none,
@@ -459,7 +461,7 @@ fn Appointment.save_question(edit self, question: Question) {
   department = known_spelling(question.department, agenda.departments_of(others))
   var facts = List<Text>()
   for typed in question.facts {
-    label = @add_fact(typed)
+    label = add_fact(edit @facts, typed)
     if not facts.has(label) { facts.push(label) }
   }
 
@@ -469,49 +471,4 @@ fn Appointment.save_question(edit self, question: Question) {
   } else {
     _ = @call.add_question(tidied)
   }
-}
-
-// Adds the fact unless it's there already, and returns its label.
-pub fn Appointment.add_fact(edit self, typed: Str) -> Text {
-  label = known_spelling(typed, @facts.map(fact => fact.label))
-  if not @facts.any(fact => fact.label == label) { @facts.push(Fact { label }) }
-  label
-}
-
-pub fn Appointment.remove_fact(edit self, label: Str) -> RemovedFact? {
-  claim every fact in old @facts { @facts.has(fact) or fact.label == label }
-
-  at = try @facts.find_where(fact => fact.label == label)
-  var place = at
-  for gap in @fact_gaps.sorted() {
-    if gap <= place { place += 1 }
-  }
-
-  @fact_gaps.push(place)
-  RemovedFact { fact: @facts.remove(at), place }
-}
-
-// Of two facts with the same name, the newer one stands. That's the one that's further down.
-pub fn Appointment.restore_fact(edit self, removed: RemovedFact) {
-  // Undo never disturbs a fact that has another name.
-  claim every fact in old @facts {
-    @facts.has(fact) or is_same_name(fact.label, removed.fact.label)
-  }
-
-  if not @fact_gaps.has(removed.place) { return }
-  at = removed.place - @fact_gaps.count(gap => gap < removed.place)
-  namesake = @facts.find_where(fact => is_same_name(fact.label, removed.fact.label))
-  if namesake is some(newer) and newer >= at { return }
-  @fact_gaps.retain(gap => gap != removed.place)
-  @facts.insert(at, removed.fact)
-  if namesake is some(older) {
-    // A question may need it by that spelling.
-    label = copy @facts[older].label
-    @facts[at].label = label
-    _ = @remove_fact(label)
-  }
-}
-
-pub fn known_spelling(typed: Str, known: [Text]) -> Text {
-  known.first_where(name => is_same_name(name, typed)) else typed.trim()
 }

@@ -2,13 +2,13 @@
 import time { Date }
 import ./agenda { has_an_answer }
 import ./answer { Answer, Upshot }
-import ./appointment { Appointment, known_spelling }
+import ./appointment { Appointment }
 import ./call { Call, may_ask }
 import ./carrying { asks_again, is_chase_of, is_copy_of, is_promise, is_still_ahead, is_unsettled }
 import ./example
 import ./history { EarlierNote, EarlierReminder, NoteId, Source, Speaker }
 import ./line { Line }
-import ./question { Question, QuestionId }
+import ./question { Question, QuestionId, known_spelling }
 import ./script { or_else }
 import ./sheet { Reminder }
 import ./comparing

@@ -17,12 +17,20 @@ pub data Question {
 
 pub data Fact { key label: Text, value: Text = "", is_for_security: Bool = false }
 
-// What Undo needs. `place` is among all the facts that the list has had, even those that have gone.
-pub data RemovedFact { fact: Fact, place: Size }
-
 // Whether two departments or two labels are the same, whatever their capitals and spaces.
 pub fn is_same_name(one: Str, other: Str) -> Bool {
   one == other or unicode.name_key(one) == unicode.name_key(other)
+}
+
+pub fn known_spelling(typed: Str, known: [Text]) -> Text {
+  known.first_where(name => is_same_name(name, typed)) else typed.trim()
+}
+
+// Adds the fact unless it's there already, and returns its label.
+pub fn add_fact(edit facts: List<Fact>, typed: Str) -> Text {
+  label = known_spelling(typed, facts.map(fact => fact.label))
+  if not facts.any(fact => fact.label == label) { facts.push(Fact { label }) }
+  label
 }
 
 pub fn Question.is_for(self, department: Str) -> Bool {

@@ -1,14 +1,14 @@
 // Before the call: who it's for, the questions, and the facts to have ready.
 import icons { Icon }
 import extra/sortable { Sortable }
-import widgets/toasts
 import ../address
 import ../desk
 import ../rules/appointment { Appointment, Details }
-import ../rules/question { Fact, Question, RemovedFact, is_same_name }
+import ../rules/question { Fact, Question }
 import ./carried { CarriedList }
 import ./earlier { EarlierNotes }
 import ./question_form { QuestionBadges, QuestionForm }
+import ./removing
 
 pub view Prepare(appointment: Appointment) {
   <title>"Prepare · Hold the Line"</title>
@@ -123,38 +123,11 @@ view QuestionRow(appointment: Appointment, question: Question, on.edit) {
       class="ghost icon"
       aria-label="Remove {question.text}"
       disabled={not appointment.call.may_remove(question.id)}
-      on.click={remove_question(appointment.id, question)}
+      on.click={removing.remove_question(appointment.id, question)}
     >
       <Icon name={icons.trash_2}/>
     </button>
   </div>
-}
-
-// The facts whose Undo is still on offer, each with its appointment's id.
-var undoable_facts = List<(Text, RemovedFact)>()
-
-action remove_question(id: Text, question: Question) {
-  overlap if running
-
-  desk.take_step(id, :remove_question(question.id))
-  if await toasts.show_with_button("Question removed", "Undo") {
-    // The question would otherwise bring these back blank, and their own Undo would do nothing.
-    for (owner, removed) in @undoable_facts {
-      is_needed = question.facts.any(label => is_same_name(label, removed.fact.label))
-      if owner == id and is_needed { desk.restore_fact(id, removed) }
-    }
-
-    desk.restore_question(id, question)
-  }
-}
-
-action remove_fact(id: Text, label: Text) {
-  overlap if running
-
-  removed = desk.remove_fact(id, label) else return
-  @undoable_facts.push((id, removed))
-  if await toasts.show_with_button("{label} removed", "Undo") { desk.restore_fact(id, removed) }
-  if @undoable_facts.find((id, removed)) is some(at) { @undoable_facts.remove(at) }
 }
 
 view Facts(appointment: Appointment) {
@@ -211,7 +184,7 @@ view FactRow(appointment: Appointment, fact: Fact) {
       aria-label="Remove {fact.label}"
       title={if @is_needed { "A question needs this fact" }}
       disabled={@is_needed}
-      on.click={remove_fact(@id, fact.label)}
+      on.click={removing.remove_fact(@id, fact.label)}
     >
       <Icon name={icons.trash_2}/>
     </button>
