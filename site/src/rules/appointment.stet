@@ -238,9 +238,9 @@ pub fn Appointment.as_of(take self, now: Moment) -> Appointment {
   end = @call.line.lapsed_at(now) else return self
   var ended = self
 
-  // The first press may only lead to the read-back.
-  if @needs_read_back_prompt() { ended.change_line(:hang_up, end) }
-  ended.change_line(:hang_up, end)
+  // Hanging up would have gone by way of the read-back, which takes her from her question.
+  if @needs_read_back_prompt() { ended.place = :between_questions }
+  ended.record_event(:hang_up, end)
   ended
 }
 
@@ -414,12 +414,16 @@ fn Appointment.dial(edit self, minutes_typed: Minutes?, now: Moment) {
   @change_line(:dial, now)
 }
 
+// While there's something to read back, her first try at hanging up only leads there.
 fn Appointment.change_line(edit self, event: Event, now: Moment) {
   if event == :hang_up and @needs_read_back_prompt() {
     @place = :read_back
-    return
+  } else {
+    @record_event(event, now)
   }
+}
 
+fn Appointment.record_event(edit self, event: Event, now: Moment) {
   @call.apply(event, now, department: @heading_for)
   @heading_for = ""
   if event is not :hold | :same_person { @skipped.clear() }
