@@ -1,5 +1,5 @@
 // Which question comes next, and how the rest are grouped.
-import ./answer { Answer }
+import ./answering { has_an_answer }
 import ./call { Call, may_ask }
 import ./question { Question, QuestionId, is_same_name }
 
@@ -18,23 +18,6 @@ pub fn is_answered(call: Call, id: QuestionId) -> Bool {
   claim result == has_an_answer(call, id)
 
   call.answers.any(answer => answer.question == id and answer.is_an_answer())
-}
-
-// The same, spelled out apart from the code for the claims to use.
-pub spec fn has_an_answer(call: Call, id: QuestionId) -> Bool {
-  any note in call.answers {
-    note.question == id and counts(note) and not note.wording.is_blank()
-  }
-}
-
-// Whether any words in this note are an answer.
-pub spec fn counts(note: Answer) -> Bool {
-  match note.stage {
-    :draft => false
-    :noted => not note.wording.is_blank()
-    :correcting => note.was_an_answer
-    :confirmed(_) => true
-  }
 }
 
 // The adviser's own order stands until time is short.

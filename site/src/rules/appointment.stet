@@ -2,6 +2,7 @@
 import json { Json }
 import ./agenda { Agenda }
 import ./answer { Answer, Wording }
+import ./answering { has_an_answer }
 import ./call { Call, is_kept, may_ask }
 import ./comparing
 import ./guarantees
@@ -181,7 +182,7 @@ pub fn Appointment.agenda(self, pace: Pace) -> Agenda {
   }
 
   claim every _, it in @call.questions {
-    if agenda.has_an_answer(@call, it.id) {
+    if has_an_answer(@call, it.id) {
       result.answered.has(it)
     } else if it.is_for(@department()) {
       not @skipped.has(it.id) or result.skipped.has(it)
@@ -196,7 +197,7 @@ pub fn Appointment.agenda(self, pace: Pace) -> Agenda {
 
   claim (result.urgent_transfer() is not none)
     == (pace != :steady and any _, it in @call.questions {
-      it.is_essential and not agenda.has_an_answer(@call, it.id) and not it.is_for(@department())
+      it.is_essential and not has_an_answer(@call, it.id) and not it.is_for(@department())
     })
 
   Agenda(@call, @questions(), @department(), @skipped, pace != :steady)

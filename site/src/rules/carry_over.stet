@@ -1,17 +1,17 @@
 // What a follow-up takes over from the appointment before it.
 import time { Date }
-import ./agenda { has_an_answer }
 import ./answer { Answer, Upshot }
+import ./answering { has_an_answer }
 import ./appointment { Appointment }
 import ./call { Call, may_ask }
 import ./carrying { asks_again, is_chase_of, is_copy_of, is_promise, is_still_ahead, is_unsettled }
+import ./comparing
 import ./example
 import ./history { EarlierNote, EarlierReminder, NoteId, Source, Speaker }
 import ./line { Line }
 import ./question { Question, QuestionId, known_spelling }
 import ./script { or_else }
 import ./sheet { Reminder }
-import ./comparing
 
 pub fn follow_up_to(earlier: Appointment, id: Str, now: Moment, today: Date) -> Appointment {
   claim result.id == id and result.follows == earlier.id

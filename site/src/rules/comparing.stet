@@ -1,6 +1,8 @@
-// What "These say the same" must do, spelled out from the notes, apart from the code that does it.
-import ./agenda { counts }
+// When a question's answers differ, spelled out from the notes, apart from the code. That covers
+// the rule on clashing dates, which no press can overrule, what "These say the same" must do, and
+// which answer the sheet then prints.
 import ./answer { Answer, Wording, differ }
+import ./answering { counts }
 import ./appointment { Appointment, Step }
 import ./call { Call }
 import ./question { QuestionId }

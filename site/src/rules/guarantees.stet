@@ -1,7 +1,7 @@
 // What `Appointment.take_step` guarantees, spelled out apart from the code that keeps it. Each
 // function looks at one step, and at how things stood before and after it.
-import ./agenda { counts }
 import ./answer { Answer }
+import ./answering { counts }
 import ./appointment { Step }
 import ./call { Call, may_ask }
 import ./line { Line, Official, State }

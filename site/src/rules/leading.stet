@@ -1,6 +1,6 @@
 // Where a step may leave the adviser, spelled out from the questions themselves, apart from the
 // agenda and the code that moves her place.
-import ./agenda { has_an_answer }
+import ./answering { has_an_answer }
 import ./appointment { Appointment, Place, Step }
 import ./call { Call, may_ask }
 import ./question { Question, QuestionId }

@@ -7,7 +7,8 @@ import ../rules/appointment { Appointment, Details }
 import ../rules/question { Fact, Question }
 import ./carried { CarriedList }
 import ./earlier { EarlierNotes }
-import ./question_form { QuestionBadges, QuestionForm }
+import ./question_badges { QuestionBadges }
+import ./question_form { QuestionForm }
 import ./removing
 
 pub view Prepare(appointment: Appointment) {

@@ -1,11 +1,11 @@
 // The dialog in which a question is written, before the call or during it.
-import icons { Icon }
 import text_search
 import widgets/combobox
 import widgets/dialog
 import ../desk
 import ../rules/appointment { Appointment }
 import ../rules/question { Question }
+import ./department_field { DepartmentField }
 
 pub view QuestionForm(appointment: Appointment, question: Question, on.close) {
   var draft = question
@@ -56,28 +56,6 @@ pub view QuestionForm(appointment: Appointment, question: Question, on.close) {
   </dialog.AlertDialog>
 }
 
-pub view DepartmentField(
-  label: Str,
-  placeholder: Str,
-  known: [Text],
-  department: Str,
-  on.change: Text,
-) {
-  <label>
-    {label}
-    <combobox.Combobox
-      placeholder={placeholder}
-      text={department}
-      options={known.filter(name => text_search.contains(name, department))}
-      no_options=""
-      on.input={on.change(value)}
-      on.pick={on.change(value)}
-    >
-      view row(name) { {name} }
-    </combobox.Combobox>
-  </label>
-}
-
 view FactsField(known: [Text], edit labels: List<Text>) {
   var search = ""
 
@@ -97,15 +75,3 @@ view FactsField(known: [Text], edit labels: List<Text>) {
 }
 
 fn as_option(label: Text) -> combobox.Option { combobox.Option { value: label, label } }
-
-pub view QuestionBadges(question: Question) {
-  if question.is_essential {
-    <span class="badge warning"><Icon name={icons.star}/>"Essential"</span>
-  }
-  <span class="badge">
-    if question.department.is_empty() { "Anyone" } else { {question.department} }
-  </span>
-  if question.is_personal {
-    <span class="badge hue-1"><Icon name={icons.user_lock}/>"Personal"</span>
-  }
-}

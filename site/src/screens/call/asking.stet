@@ -6,15 +6,16 @@ import /site/src/rules/answer { Wording }
 import /site/src/rules/appointment { Appointment, Step }
 import /site/src/rules/question { Question }
 import ../earlier { EarlierNotes, words_to_chase }
-import ../question_form { QuestionBadges }
+import ../question_badges { QuestionBadges }
 import ./answers { AnswerCard }
 import ./facts { FactCards }
-import ./greeting { Say }
+import ./official_fields
+import ./say { Say }
 import ./wording_form { WordingForm }
 
 pub view Asking(appointment: Appointment, question: Question) {
   // Typing a department can bring up a question in the middle of a word.
-  var takes_focus = not greeting.is_in_official_fields()
+  var takes_focus = not official_fields.has_cursor()
   var is_redirecting = false
   live draft = appointment.call.draft_for(question.id)
   live wording = @draft?.wording else Wording {}

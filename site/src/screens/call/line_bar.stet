@@ -4,7 +4,7 @@ import /site/src/desk
 import /site/src/rules/appointment { Appointment }
 import /site/src/rules/line { Event, Line, State, state_after }
 import /site/src/rules/script
-import ./read_back
+import ./finishing
 import ./transfer { TransferDialog }
 
 pub table tone_of(state: State) -> Literal {
@@ -53,7 +53,7 @@ pub view LineBar(appointment: Appointment) {
         <button disabled={not allows(@phone, :drop)} on.click={tell(:drop)}>
           <Icon name={icons.unplug}/>"Line dropped"
         </button>
-        <button on.click={read_back.finish_call(appointment.id)}>
+        <button on.click={finishing.finish_call(appointment.id)}>
           <Icon name={icons.phone_off}/>"Finish"
         </button>
       </div>

@@ -3,8 +3,8 @@ import icons { Icon }
 import /site/src/desk
 import /site/src/rules/agenda { Agenda, Group }
 import /site/src/rules/appointment { Appointment, Step }
-import ./greeting { Say }
-import ./read_back
+import ./finishing
+import ./say { Say }
 
 pub view NextMove(appointment: Appointment, agenda: Agenda) {
   live locked = agenda.here.count(question => not appointment.call.is_unlocked(question.id))
@@ -35,7 +35,7 @@ pub view NextMove(appointment: Appointment, agenda: Agenda) {
           <Icon name={icons.phone_forwarded}/>"They’re transferring us"
         </button>
       } else if @unread == 0 {
-        <button class="primary large" on.click={read_back.finish_call(appointment.id)}>
+        <button class="primary large" on.click={finishing.finish_call(appointment.id)}>
           <Icon name={icons.phone_off}/>"Hang up"
         </button>
       }

@@ -1,7 +1,7 @@
 // What an official may ask for or give at any point: any of the facts, and their own details.
 import /site/src/rules/appointment { Appointment }
 import ./facts { FactCards }
-import ./greeting { OfficialFields }
+import ./official_fields { OfficialFields }
 
 pub view ToHand(appointment: Appointment) {
   official = appointment.call.line.official() else return

@@ -8,12 +8,3 @@
   color: var(--foreground);
   font: 1.35rem/1.35 var(--font-heading);
 }
-
-.official {
-  display: grid;
-  grid-template-columns: repeat(auto-fit, minmax(12rem, 1fr));
-  gap: 0.75rem 1rem;
-  align-items: start;
-}
-
-.official [aria-pressed="true"] { background: var(--selected); color: var(--primary-text) }
