@@ -1,29 +1,9 @@
 // The words that the page suggests. Each still reads properly when a name has been left blank.
 import ./appointment { Details }
-import ./history { Speaker }
 import ./line { Line }
 
 pub fn or_else(text: Str, fallback: Str) -> Text {
   if text.is_blank() { fallback } else { text.trim() }
-}
-
-// An official who gave no name has a number, so that two of them can be told apart.
-fn name_or_number(name: Str, position: Size) -> Text { or_else(name, "Official {position + 1}") }
-
-pub fn in_department(name: Str, department: Str) -> Text {
-  if department.is_blank() { name } else { "{name} in {department.trim()}" }
-}
-
-pub fn name_of(line: Line, position: Size) -> Text {
-  name_or_number(line.officials[position].name, position)
-}
-
-pub fn title_of(line: Line, position: Size) -> Text {
-  in_department(name_of(line, position), line.officials[position].department)
-}
-
-pub fn title_of_speaker(speaker: Speaker) -> Text {
-  in_department(name_or_number(speaker.name, speaker.position), speaker.department)
 }
 
 pub fn introduction(details: Details, line: Line) -> Text {

@@ -1,15 +1,12 @@
 // Notes from earlier calls, in the words that the screens and the sheet share.
 import icons { Icon }
 import locale
-import ../rules/history { EarlierNote, EarlierReminder, Source, Speaker }
-import ../rules/script { in_department, or_else, title_of_speaker }
+import ../rules/history { EarlierNote, EarlierReminder, Source }
+import ../rules/script { or_else }
+import ./officials { dated_title_of_speaker, day_of, in_department, title_of_speaker }
 import ./wording { WordingLines }
 
-fn day_of(speaker: Speaker) -> Text { locale.moment_date(speaker.picked_up, :long) }
-
-fn who_and_when(source: Source) -> Text {
-  "From {title_of_speaker(source.said_by)} on {day_of(source.said_by)}"
-}
+fn who_and_when(source: Source) -> Text { "From {dated_title_of_speaker(source.said_by)}" }
 
 pub fn origin_of(reminder: EarlierReminder) -> Text {
   "{who_and_when(reminder.source)}, on “{reminder.asked}”"
@@ -30,14 +27,18 @@ pub fn source_of(note: EarlierNote) -> Text {
 
 // The day keeps it from passing for one of today's confirmations.
 pub fn mark_of(source: Source) -> Text {
-  if source.standing is :confirmed(by) { "Confirmed on {day_of(by)}" } else { "Not confirmed" }
+  if source.standing is :confirmed(by) {
+    "Confirmed on {day_of(by.picked_up)}"
+  } else {
+    "Not confirmed"
+  }
 }
 
 pub fn words_to_chase(promise: EarlierReminder) -> Text {
   said_by = promise.source.said_by
   who = in_department(or_else(said_by.name, "a colleague of yours"), said_by.department)
   what = promise.upshot.what.trim()
-  var words = "On {day_of(said_by)}, {who} promised "
+  var words = "On {day_of(said_by.picked_up)}, {who} promised "
   words.add(if what.is_empty() { "something about “{promise.asked}”" } else { "“{what}”" })
   if promise.upshot.due is some(due) { words.add(", by {locale.date(due, :long)}") }
   if not said_by.reference.is_blank() { words.add(". The reference is {said_by.reference.trim()}") }

@@ -7,10 +7,10 @@ import ../rules/appointment { Appointment }
 import ../rules/call { Call }
 import ../rules/history { Carried, EarlierNote, EarlierReminder, Source }
 import ../rules/line { Line }
-import ../rules/script { name_of, or_else, title_of }
+import ../rules/script { or_else }
 import ../rules/sheet { Entry, Reminder }
-import ./days { days_of, with_day }
 import ./earlier
+import ./officials { dated_title_of, day_of, days_of, title_of }
 import ./wording { WordingLines, lines_of }
 
 table heading_for(kind: UpshotKind) -> Str {
@@ -22,27 +22,22 @@ table heading_for(kind: UpshotKind) -> Str {
 fn date_of(appointment: Appointment) -> Text {
   days = days_of(appointment.call.line)
   if not days.is_empty() { return locale.list(days) }
-  locale.moment_date(appointment.timer?.from else appointment.created, :long)
-}
-
-fn titles_of(line: Line) -> List<Text> {
-  List.filled_by(line.officials.size, at => with_day(title_of(line, at), line, at))
+  day_of(appointment.timer?.from else appointment.created)
 }
 
 pub view Paper(appointment: Appointment, is_large_print: Bool) {
   live entries = sheet.entries(appointment)
   live still_to_ask = sheet.still_to_ask(appointment)
-  live titles = titles_of(appointment.call.line)
 
   <article class="paper light" class.large-print={is_large_print}>
     <Heading appointment={appointment}/>
     for kind in [UpshotKind.to_do, :promise, :diary] {
-      <Reminders appointment={appointment} kind={kind} titles={@titles}/>
+      <Reminders appointment={appointment} kind={kind}/>
     }
     <section class="answers">
       <h2>"What we asked"</h2>
       for entry in @entries key entry.question.id {
-        <Asked entry={entry} titles={@titles} carried={appointment.carried}/>
+        <Asked entry={entry} line={appointment.call.line} carried={appointment.carried}/>
       }
       if @entries.is_empty() { <p>"We have no answers yet."</p> }
     </section>
@@ -104,7 +99,7 @@ view EarlierMark(source: Source) {
   <span class="mark" class.sure={source.standing is :confirmed(_)}>{earlier.mark_of(source)}</span>
 }
 
-view Reminders(appointment: Appointment, kind: UpshotKind, titles: [Text]) {
+view Reminders(appointment: Appointment, kind: UpshotKind) {
   live reminders = sheet.listed(appointment, kind)
 
   if @reminders.is_empty() { return }
@@ -113,17 +108,13 @@ view Reminders(appointment: Appointment, kind: UpshotKind, titles: [Text]) {
     for i, row in @reminders key i {
       match row {
         :earlier(reminder) => <EarlierReminderRow reminder={reminder}/>
-        :today(reminder) => <ReminderRow
-          call={appointment.call}
-          reminder={reminder}
-          titles={titles}
-        />
+        :today(reminder) => <ReminderRow call={appointment.call} reminder={reminder}/>
       }
     }
   </section>
 }
 
-view ReminderRow(call: Call, reminder: Reminder, titles: [Text]) {
+view ReminderRow(call: Call, reminder: Reminder) {
   live answer = reminder.answer
   live asked = call.questions.get(@answer.question)?.text else ""
 
@@ -131,7 +122,7 @@ view ReminderRow(call: Call, reminder: Reminder, titles: [Text]) {
     <When due={reminder.upshot.due} is_deadline={reminder.upshot.kind != :diary}/>
     <div>
       <p class="what">{or_else(reminder.upshot.what, @asked)}</p>
-      <small>"From {titles[@answer.official]}, on “{@asked}”"</small>
+      <small>"From {dated_title_of(call.line, @answer.official)}, on “{@asked}”"</small>
       if call.has_different_answers(@answer.question) {
         <small><strong>"We had different answers to this question. See below."</strong></small>
       }
@@ -165,7 +156,7 @@ view When(due: Date?, is_deadline: Bool) {
   </p>
 }
 
-view Asked(entry: Entry, titles: [Text], carried: [Carried]) {
+view Asked(entry: Entry, line: Line, carried: [Carried]) {
   <div class="entry">
     <h3>{entry.question.text}</h3>
     if differ(entry.answers) {
@@ -182,13 +173,13 @@ view Asked(entry: Entry, titles: [Text], carried: [Carried]) {
               "We first noted, and then corrected: "<s>{lines_of(wording).join(" · ")}</s>
             </small>
           }
-          <small class="source">{source_of(answer, titles)}</small>
+          <small class="source">{source_of(answer, line)}</small>
         </div>
         <Mark answer={answer}/>
       </div>
     }
     for position in entry.also_said_by {
-      <small class="same">"{titles[position]} said the same."</small>
+      <small class="same">"{dated_title_of(line, position)} said the same."</small>
     }
     <EarlierNotes notes={entry.question.earlier_notes} carried={carried}/>
   </div>
@@ -212,10 +203,10 @@ view EarlierNotes(notes: [EarlierNote], carried: [Carried]) {
   </div>
 }
 
-fn source_of(answer: Answer, titles: [Text]) -> Text {
-  from = "From {titles[answer.official]}."
+fn source_of(answer: Answer, line: Line) -> Text {
+  from = "From {dated_title_of(line, answer.official)}."
   match answer.stage {
-    :confirmed(by) if by != answer.official => "{from} Read back to {titles[by]}."
+    :confirmed(by) if by != answer.official => "{from} Read back to {dated_title_of(line, by)}."
     :draft | :correcting => "{from} Our note may be unfinished."
     else => from
   }

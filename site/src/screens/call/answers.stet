@@ -5,16 +5,14 @@ import /site/src/rules/answer { Answer }
 import /site/src/rules/appointment { Appointment, Step }
 import /site/src/rules/call { Call }
 import /site/src/rules/question { Question, QuestionId }
-import /site/src/rules/script
-import ../days { with_day }
+import ../officials { dated_name_of, dated_title_of }
 import ../wording { WordingLines }
 import ./wording_form { WordingForm }
 
 // `children` are more buttons, which show unless the answer is being corrected.
 pub view AnswerCard(appointment: Appointment, answer: Answer, children: view()) {
   live may_reword = appointment.call.may_reword(answer)
-  live line = appointment.call.line
-  live who = with_day(script.title_of(@line, answer.official), @line, answer.official)
+  live who = dated_title_of(appointment.call.line, answer.official)
 
   fn correct() {
     desk.take_step(appointment.id, :begin_correction(answer.id))
@@ -108,8 +106,7 @@ pub view UnfinishedNotes(appointment: Appointment) {
 view UnfinishedNote(appointment: Appointment, answer: Answer) {
   // A note that she clears in order to retype it has to stay on the screen.
   var is_touched = false
-  live line = appointment.call.line
-  live who = with_day(script.name_of(@line, answer.official), @line, answer.official)
+  live who = dated_name_of(appointment.call.line, answer.official)
 
   question = appointment.call.questions.get(answer.question) else return
 

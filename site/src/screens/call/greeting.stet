@@ -4,6 +4,7 @@ import /site/src/desk
 import /site/src/rules/appointment { Appointment }
 import /site/src/rules/line { Consent, Official }
 import /site/src/rules/script
+import ../officials { name_of }
 import ./facts { FactCards }
 import ./official_fields { OfficialFields }
 import ./say { Say }
@@ -35,7 +36,7 @@ pub view ConsentStep(appointment: Appointment) {
   <section class="panel">
     <hgroup>
       <p class="eyebrow">"A new person · step 2 of 2"</p>
-      <h2>"Confirm consent with {script.name_of(@phone, @phone.officials.size - 1)}"</h2>
+      <h2>"Confirm consent with {name_of(@phone, @phone.officials.size - 1)}"</h2>
     </hgroup>
     <Say words={script.request_for_consent(appointment.details)}/>
     <FactCards

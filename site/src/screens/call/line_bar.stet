@@ -3,7 +3,7 @@ import icons { Icon }
 import /site/src/desk
 import /site/src/rules/appointment { Appointment }
 import /site/src/rules/line { Event, Line, State, state_after }
-import /site/src/rules/script
+import ../officials { title_of }
 import ./finishing
 import ./transfer { TransferDialog }
 
@@ -18,8 +18,8 @@ pub fn describe(line: Line) -> Text {
   match line.state {
     :not_dialled => "Not dialled yet"
     :queueing => "In the queue"
-    :talking => "Talking to {script.title_of(line, line.officials.size - 1)}"
-    :on_hold => "On hold for {script.title_of(line, line.officials.size - 1)}"
+    :talking => "Talking to {title_of(line, line.officials.size - 1)}"
+    :on_hold => "On hold for {title_of(line, line.officials.size - 1)}"
     :transferring => "Being transferred"
     :dropped => "The line dropped"
     :ended => "The call has ended"

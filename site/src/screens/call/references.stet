@@ -2,7 +2,7 @@
 import locale
 import /site/src/desk
 import /site/src/rules/appointment { Appointment }
-import /site/src/rules/script
+import ../officials { title_of }
 
 pub view References(appointment: Appointment) {
   live phone = appointment.call.line
@@ -14,7 +14,7 @@ pub view References(appointment: Appointment) {
       for position, official in @phone.officials key position {
         <li>
           <label>
-            "Reference from {script.title_of(@phone, position)}"
+            "Reference from {title_of(@phone, position)}"
             <input
               autocomplete="off"
               aria-describedby="picked-up-{position}"

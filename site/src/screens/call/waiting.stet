@@ -6,6 +6,7 @@ import /site/src/rules/appointment { Appointment }
 import /site/src/rules/line { Event }
 import /site/src/rules/script
 import /site/src/rules/timer { Minutes, digits, minutes_to_offer }
+import ../officials { name_of }
 import ./facts { FactCards }
 import /site/src/now
 
@@ -79,7 +80,7 @@ pub view Waiting(appointment: Appointment) {
       <p class="figure" role="timer">{digits(max(0s, now.moment - spell.from))}</p>
     }
     if @phone.state == :on_hold {
-      name = script.name_of(@phone, @phone.officials.size - 1)
+      name = name_of(@phone, @phone.officials.size - 1)
       <h2>"Who comes back on the line?"</h2>
       <div class="row">
         <button class="primary large" on.click={tell(:same_person)}>"{name} is back"</button>
