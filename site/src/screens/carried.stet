@@ -3,7 +3,7 @@ import ../desk
 import ../rules/answer { Upshot }
 import ../rules/appointment { Appointment }
 import ../rules/script { or_else }
-import ./earlier { mark_of, origin_of }
+import ./attribution
 import ./wording { describe }
 
 pub view CarriedList(appointment: Appointment) {
@@ -16,6 +16,7 @@ pub view CarriedList(appointment: Appointment) {
     for i, item in appointment.carried key i {
       upshot = item.reminder.upshot
       what = or_else(upshot.what, item.reminder.asked)
+      origin = attribution.of_source(item.reminder.source)
       <div>
         <label>
           <input
@@ -27,7 +28,7 @@ pub view CarriedList(appointment: Appointment) {
           {describe(Upshot { ..upshot, what })}
         </label>
         <small id="carried-{i}">
-          "{origin_of(item.reminder)} · {mark_of(item.reminder.source)}"
+          "{origin.under_reminder(item.reminder.asked)} · {origin.mark.label()}"
         </small>
       </div>
     }

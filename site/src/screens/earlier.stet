@@ -1,38 +1,11 @@
-// Notes from earlier calls, in the words that the screens and the sheet share.
+// What the adviser is shown of earlier calls, on Prepare and on the Call screen.
 import icons { Icon }
 import locale
-import ../rules/history { EarlierNote, EarlierReminder, Source }
+import ../rules/history { EarlierNote, EarlierReminder }
 import ../rules/script { or_else }
-import ./officials { dated_title_of_speaker, day_of, in_department, title_of_speaker }
+import ./attribution
+import ./officials { day_of, in_department }
 import ./wording { WordingLines }
-
-fn who_and_when(source: Source) -> Text { "From {dated_title_of_speaker(source.said_by)}" }
-
-pub fn origin_of(reminder: EarlierReminder) -> Text {
-  "{who_and_when(reminder.source)}, on “{reminder.asked}”"
-}
-
-pub fn source_of(note: EarlierNote) -> Text {
-  said_by = note.source.said_by
-  var text = "{who_and_when(note.source)}."
-  if not said_by.reference.is_blank() { text.add(" Reference: {said_by.reference.trim()}.") }
-  match note.source.standing {
-    :confirmed(by) if by != said_by => text.add(" Read back to {title_of_speaker(by)}.")
-    :unfinished => text.add(" Our note may be unfinished.")
-    else => {}
-  }
-
-  text
-}
-
-// The day keeps it from passing for one of today's confirmations.
-pub fn mark_of(source: Source) -> Text {
-  if source.standing is :confirmed(by) {
-    "Confirmed on {day_of(by.picked_up)}"
-  } else {
-    "Not confirmed"
-  }
-}
 
 pub fn words_to_chase(promise: EarlierReminder) -> Text {
   said_by = promise.source.said_by
@@ -45,16 +18,18 @@ pub fn words_to_chase(promise: EarlierReminder) -> Text {
   "{words}. What has happened about that?"
 }
 
+// She sees each note whole. The client's sheet leaves out what's done.
 pub view EarlierNotes(notes: [EarlierNote]) {
   if notes.is_empty() { return }
   <div class="earlier">
     <p class="eyebrow"><Icon name={icons.history}/>"From earlier calls"</p>
     for i, note in notes key i {
+      origin = attribution.of_source(note.source)
       <div class="note">
         <WordingLines wording={note.wording}/>
         <p class="about">
-          <span class="source">{source_of(note)}</span>
-          <span class="badge">{mark_of(note.source)}</span>
+          <span class="source">{origin.under_note()}</span>
+          <span class="badge">{origin.mark.label()}</span>
         </p>
       </div>
     }

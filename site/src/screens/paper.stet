@@ -2,14 +2,13 @@
 import icons { Icon }
 import locale
 import time { Date }
-import ../rules/answer { Answer, UpshotKind, differ }
+import ../rules/answer { Upshot, UpshotKind, Wording, differ }
 import ../rules/appointment { Appointment }
-import ../rules/call { Call }
-import ../rules/history { Carried, EarlierNote, EarlierReminder, Source }
+import ../rules/history { Carried, EarlierNote }
 import ../rules/line { Line }
 import ../rules/script { or_else }
-import ../rules/sheet { Entry, Reminder }
-import ./earlier
+import ../rules/sheet { Entry }
+import ./attribution { Attribution, Mark }
 import ./officials { dated_title_of, day_of, days_of, title_of }
 import ./wording { WordingLines, lines_of }
 
@@ -52,7 +51,7 @@ pub view Paper(appointment: Appointment, is_large_print: Bool) {
               if question.is_essential { <strong>" Important."</strong> }
               // A question with an unfinished note is under "What we asked" as well.
               if not @entries.any(entry => entry.question.id == question.id) {
-                <EarlierNotes notes={question.earlier_notes} carried={appointment.carried}/>
+                <FromEarlierCalls notes={question.earlier_notes} carried={appointment.carried}/>
               }
             </li>
           }
@@ -87,17 +86,15 @@ view Heading(appointment: Appointment) {
   </header>
 }
 
-view Mark(answer: Answer) {
-  if answer.is_confirmed() {
-    <span class="mark sure"><Icon name={icons.check}/>"Confirmed"</span>
-  } else {
-    <span class="mark">"Not confirmed"</span>
-  }
+// Only this call's confirmations have a tick.
+view PrintedMark(mark: Mark) {
+  <span class="mark" class.sure={mark != :not_confirmed}>
+    if mark == :confirmed { <Icon name={icons.check}/> }
+    {mark.label()}
+  </span>
 }
 
-view EarlierMark(source: Source) {
-  <span class="mark" class.sure={source.standing is :confirmed(_)}>{earlier.mark_of(source)}</span>
-}
+const different_answers = "We had different answers to this question."
 
 view Reminders(appointment: Appointment, kind: UpshotKind) {
   live reminders = sheet.listed(appointment, kind)
@@ -107,41 +104,39 @@ view Reminders(appointment: Appointment, kind: UpshotKind) {
     <h2>{heading_for(kind)}</h2>
     for i, row in @reminders key i {
       match row {
-        :earlier(reminder) => <EarlierReminderRow reminder={reminder}/>
-        :today(reminder) => <ReminderRow call={appointment.call} reminder={reminder}/>
+        // Its question may have gone from the sheet, so its warning doesn't point there.
+        :earlier(it) => <ReminderRow
+          upshot={it.upshot}
+          asked={it.asked}
+          origin={attribution.of_source(it.source)}
+          warning={if it.had_different_answers { different_answers } else { none }}
+        />
+        :today(it) => <ReminderRow
+          upshot={it.upshot}
+          asked={appointment.call.questions.get(it.answer.question)?.text else ""}
+          origin={attribution.of_answer(it.answer, appointment.call.line)}
+          warning={
+            if appointment.call.has_different_answers(it.answer.question) {
+              "{different_answers} See below."
+            } else {
+              none
+            }
+          }
+        />
       }
     }
   </section>
 }
 
-view ReminderRow(call: Call, reminder: Reminder) {
-  live answer = reminder.answer
-  live asked = call.questions.get(@answer.question)?.text else ""
-
+view ReminderRow(upshot: Upshot, asked: Str, origin: Attribution, warning: Text?) {
   <div class="item reminder">
-    <When due={reminder.upshot.due} is_deadline={reminder.upshot.kind != :diary}/>
+    <When due={upshot.due} is_deadline={upshot.kind != :diary}/>
     <div>
-      <p class="what">{or_else(reminder.upshot.what, @asked)}</p>
-      <small>"From {dated_title_of(call.line, @answer.official)}, on “{@asked}”"</small>
-      if call.has_different_answers(@answer.question) {
-        <small><strong>"We had different answers to this question. See below."</strong></small>
-      }
+      <p class="what">{or_else(upshot.what, asked)}</p>
+      <small>{origin.under_reminder(asked)}</small>
+      if warning is some(words) { <small><strong>{words}</strong></small> }
     </div>
-    <Mark answer={@answer}/>
-  </div>
-}
-
-view EarlierReminderRow(reminder: EarlierReminder) {
-  <div class="item reminder">
-    <When due={reminder.upshot.due} is_deadline={reminder.upshot.kind != :diary}/>
-    <div>
-      <p class="what">{or_else(reminder.upshot.what, reminder.asked)}</p>
-      <small>{earlier.origin_of(reminder)}</small>
-      if reminder.had_different_answers {
-        <small><strong>"We had different answers to this question."</strong></small>
-      }
-    </div>
-    <EarlierMark source={reminder.source}/>
+    <PrintedMark mark={origin.mark}/>
   </div>
 }
 
@@ -165,51 +160,44 @@ view Asked(entry: Entry, line: Line, carried: [Carried]) {
       </p>
     }
     for answer in entry.answers {
-      <div class="item">
-        <div>
-          <WordingLines wording={answer.wording}/>
-          for i, wording in sheet.superseded(answer) key i {
-            <small>
-              "We first noted, and then corrected: "<s>{lines_of(wording).join(" · ")}</s>
-            </small>
-          }
-          <small class="source">{source_of(answer, line)}</small>
-        </div>
-        <Mark answer={answer}/>
-      </div>
+      <PrintedNote wording={answer.wording} origin={attribution.of_answer(answer, line)}>
+        for i, wording in sheet.superseded(answer) key i {
+          <small>
+            "We first noted, and then corrected: "<s>{lines_of(wording).join(" · ")}</s>
+          </small>
+        }
+      </PrintedNote>
     }
     for position in entry.also_said_by {
       <small class="same">"{dated_title_of(line, position)} said the same."</small>
     }
-    <EarlierNotes notes={entry.question.earlier_notes} carried={carried}/>
+    <FromEarlierCalls notes={entry.question.earlier_notes} carried={carried}/>
   </div>
 }
 
-view EarlierNotes(notes: [EarlierNote], carried: [Carried]) {
+view FromEarlierCalls(notes: [EarlierNote], carried: [Carried]) {
   if notes.is_empty() { return }
   <div class="earlier">
     <h4>"From earlier calls, not this one"</h4>
     for i, note in notes key i {
       wording = sheet.still_standing(note, carried)
-      <div class="item">
-        <div>
-          <WordingLines wording={wording}/>
-          if wording.is_blank() { <p>"This has since been done."</p> }
-          <small class="source">{earlier.source_of(note)}</small>
-        </div>
-        <EarlierMark source={note.source}/>
-      </div>
+      <PrintedNote wording={wording} origin={attribution.of_source(note.source)}>
+        if wording.is_blank() { <p>"This has since been done."</p> }
+      </PrintedNote>
     }
   </div>
 }
 
-fn source_of(answer: Answer, line: Line) -> Text {
-  from = "From {dated_title_of(line, answer.official)}."
-  match answer.stage {
-    :confirmed(by) if by != answer.official => "{from} Read back to {dated_title_of(line, by)}."
-    :draft | :correcting => "{from} Our note may be unfinished."
-    else => from
-  }
+// `children` are any remarks on its words.
+view PrintedNote(wording: Wording, origin: Attribution, children: view()) {
+  <div class="item">
+    <div>
+      <WordingLines wording={wording}/>
+      children()
+      <small class="source">{origin.under_note()}</small>
+    </div>
+    <PrintedMark mark={origin.mark}/>
+  </div>
 }
 
 view Officials(line: Line) {
