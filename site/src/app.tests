@@ -1,7 +1,52 @@
-import test_tabs { css, open_tab, role, wait }
+import test_tabs { css, in_row, open_tab, role, wait }
+import ./rules/titles
 import ./screens/call/steps { answer, talking_to_dev }
 
 with test_tabs
+
+// It takes no shortcuts, so that it can be read beside README.md.
+test "the example in README.md runs as shown" {
+  tab = open_tab("/")
+  for label in ["Try a practice call", "Go to the call", "I’ve dialled", "Someone has answered"] {
+    tab.click(label)
+  }
+
+  tab.type("Their name", "Dev")
+  for label in ["Claims", "Next: consent"] { tab.click(label) }
+  tab.click("Permission was given, and this official accepted it")
+  tab.click("Unlock personal questions")
+  tab.type("What they said", "A missed form")
+  tab.click(css("button", text: "To do"))
+  tab.type("To do", "Appeal")
+  tab.type("To do: date", "2027-01-18")
+  tab.click("Save answer")
+  tab.type("What they said", "Yes")
+  for label in ["Save answer", "Finish"] { tab.click(label) }
+  tab.click(in_row("A missed form", "Read back, and they agree"))
+  tab.click("Hang up")
+  expect tab.is_visible("The sheet will show 1 answer as not confirmed.")
+  tab.click("Hang up anyway")
+
+  expect tab.texts(css(":is(.to_do, .answers) :is(h2, h3, p, div > small, .mark)")) == [
+    "What you need to do",
+    "By Monday 18 Jan 2027",
+    "Appeal",
+    "From Dev in Claims, on “{titles.why_stopped}”",
+    "Confirmed",
+    "What we asked",
+    titles.why_stopped,
+    "A missed form",
+    "To do: Appeal, by Monday, 18 January 2027",
+    "From Dev in Claims.",
+    "Confirmed",
+    titles.address,
+    "Yes",
+    "From Dev in Claims.",
+    "Not confirmed",
+  ]
+  expect tab.texts(css(".paper h2"))[2..] == ["Still to ask", "Who we spoke to"]
+  expect tab.count(css(".still-to-ask li")) == 4
+}
 
 test "an address that leads nowhere says so" {
   tab = open_tab("/?appointment=gone&section=call")

@@ -53,6 +53,7 @@ test "an answer that was cut off and then heard in full is printed once, and not
   tab.click("Hang up")
   expect tab.is_visible("1 answer hasn’t been read back.")
   tab.click("Hang up anyway")
+  expect tab.has_text(css(".standing"), "1 answer wasn’t read back.")
   for _ in 0..2 {
     expect entries(tab)
       == ["A missed form", "From Sam in Claims.", "Confirmed", "Dev in Claims said the same."]
